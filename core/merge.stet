@@ -1,0 +1,70 @@
+// Merges two runs, one comparison at a time.
+
+import ./ordering { Index, Question, Run }
+
+// A run whose items before `at` have been merged.
+type Cursor { run: Run, at: Size = 0 }
+
+fn Cursor.rest(self) -> [Index] { @run[@at..] }
+
+// Searches `target` for the place of `source`'s next item, which is somewhere in `low..=high`.
+pub type Merge { merged: Run, source: Cursor, target: Cursor, low: Size, high: Size }
+
+// A search passes about this many items before its strides start to double.
+const gallop_after = 4
+
+pub fn Merge.new(take source: Run, take target: Run) -> Merge {
+  require not target.is_empty()
+
+  var merged = List<Index>()
+  merged.reserve(source.size + target.size)
+  high = target.size
+  Merge { merged, source: Cursor { run: source }, target: Cursor { run: target }, low: 0, high }
+}
+
+// Returns none once the merge is done.
+pub fn Merge.question(self) -> Question? {
+  second = try @source.run.get(@source.at)
+  Question { first: @target.run[@probe()], second }
+}
+
+pub fn Merge.is_done(self) -> Bool { @source.at == @source.run.size }
+
+pub fn Merge.answer(edit self, is_before: Bool) {
+  require not @is_done()
+
+  probe = @probe()
+  (low, high) = if is_before { (probe + 1, @high) } else { (@low, probe) }
+  if low == high { @place(low) } else { (@low, @high) = (low, high) }
+}
+
+// Runs of like size are walked an item at a time. The stride is longer if the target is much the
+// longer run or keeps winning, up to a plain binary search.
+fn Merge.probe(self) -> Size {
+  spacing = @target.rest().size / @source.rest().size
+  stride = max(1, max(spacing, @low - @target.at - gallop_after))
+  min(@low + stride - 1, (@low + @high) / 2)
+}
+
+// Merges the target's items up to `position`, and then the source's next item.
+fn Merge.place(edit self, position: Size) {
+  is_source_ahead = position == @target.at
+  @merged.extend(@target.run[@target.at..position])
+  @merged.push(@source.run[@source.at])
+  @target.at = position
+  @source.at += 1
+
+  // Only the target is passed in strides, so the run that's ahead takes that part.
+  if not @source.rest().is_empty() and (is_source_ahead or @target.rest().is_empty()) {
+    swap(edit @source, edit @target)
+  }
+
+  (@low, @high) = (@target.at, @target.run.size)
+}
+
+// Stops, and returns the items as two runs. The second is empty if the merge was done.
+pub fn Merge.into_runs(take self) -> (Run, Run) {
+  var merged = take @merged
+  merged.extend(@target.rest())
+  (merged, copy @source.rest())
+}
