@@ -1,0 +1,107 @@
+// Sorts a pile, one comparison at a time, by finding the runs in its loose items and merging them.
+
+import ./merge { Merge }
+import ./ordering { Index, Question, Run }
+import ./pile { Pile }
+import ./scan { Scan }
+
+type Step = idle | scanning(Scan) | merging(Merge)
+
+// The pile's runs are used as a stack. `insertions_left` is how many more loose items go into the
+// newest one.
+pub type MergeSort { pile: Pile, step: Step, insertions_left: Size }
+
+// A run shorter than this is probably chance. Scanning shuffled items wastes comparisons, so such a
+// run is grown to `grown_run_size` by binary insertion.
+const natural_run_size = 6
+const grown_run_size = 32
+
+pub fn MergeSort.new(take pile: Pile) -> MergeSort {
+  var insertions_left: Size = 0
+  step = begin_step(edit pile, edit insertions_left)
+  MergeSort { pile, step, insertions_left }
+}
+
+pub fn MergeSort.is_done(self) -> Bool { @step is :idle }
+
+// Returns none once the sort is done.
+pub fn MergeSort.question(self) -> Question? {
+  match @step {
+    :idle => none
+    :scanning(scan) => scan.question(@pile.loose[@pile.loose.size - 1])
+    :merging(merge) => merge.question()
+  }
+}
+
+pub fn MergeSort.answer(edit self, is_before: Bool) {
+  require not @is_done()
+
+  if advance_step(edit @step, edit @pile.loose, is_before) { return }
+  if @step is :scanning(scan) and scan.size() < natural_run_size {
+    @insertions_left = grown_run_size - scan.size()
+  }
+
+  end_step(replace(edit @step, :idle), edit @pile)
+  @step = begin_step(edit @pile, edit @insertions_left)
+}
+
+// Stops, and returns the items along with the runs that have been made so far.
+pub fn MergeSort.into_pile(take self) -> Pile {
+  var pile = take @pile
+  end_step(take @step, edit pile)
+  pile
+}
+
+pub fn MergeSort.into_run(take self) -> Run {
+  require @is_done()
+
+  var runs = take @pile.runs
+  runs.pop() else []  // A pile of no items has no run.
+}
+
+// Moves the next step's items out of the pile. It's idle only if the pile is sorted.
+fn begin_step(edit pile: Pile, edit insertions_left: Size) -> Step {
+  if insertions_left > 0 and not pile.runs.is_empty() and not pile.loose.is_empty() {
+    insertions_left -= 1
+    return :merging(Merge([pile.take_loose()], pile.take_run()))
+  }
+
+  if pile.loose.size == 1 { pile.add_run([pile.take_loose()]) }
+  if should_merge(pile) { return :merging(Merge(pile.take_run(), pile.take_run())) }
+  if pile.loose.is_empty() { :idle } else { :scanning(Scan(pile.take_loose())) }
+}
+
+// The two newest runs are merged once the newer is about as long as the older, as in Shivers' sort.
+fn should_merge(pile: Pile) -> Bool {
+  [.., older, newer] = pile.runs else return false
+  pile.loose.is_empty() or u64(newer.size).leading_zeros() <= u64(older.size).leading_zeros()
+}
+
+// Returns whether the step has another question.
+fn advance_step(edit step: Step, edit loose: List<Index>, is_before: Bool) -> Bool {
+  match edit step {
+    :idle => false
+    :scanning(scan) => {
+      if not scan.answer(loose[loose.size - 1], is_before) { return false }
+      loose.truncate(loose.size - 1)
+      not loose.is_empty()
+    }
+    :merging(merge) => {
+      merge.answer(is_before)
+      not merge.is_done()
+    }
+  }
+}
+
+// Puts a step's items back in the pile, whether or not it has finished.
+fn end_step(take step: Step, edit pile: Pile) {
+  match take step {
+    :idle => {}
+    :scanning(scan) => pile.add_run(scan.into_run())
+    :merging(merge) => {
+      (merged, rest) = merge.into_runs()
+      pile.add_run(merged)
+      pile.add_run(rest)
+    }
+  }
+}

@@ -1,0 +1,25 @@
+// Finds a run that's already in order, or in the opposite order.
+
+import ./ordering { Index, Question, Run }
+
+pub type Scan { found: List<Index>, is_rising: Bool }
+
+pub fn Scan.new(first: Index) -> Scan { Scan { found: [first], is_rising: true } }
+
+pub fn Scan.size(self) -> Size { @found.size }
+
+pub fn Scan.question(self, next: Index) -> Question {
+  Question { first: @found[@found.size - 1], second: next }
+}
+
+// Takes `next` if it continues the run, and returns whether it did.
+pub fn Scan.answer(edit self, next: Index, is_before: Bool) -> Bool {
+  if @found.size > 1 and is_before != @is_rising { return false }
+  @is_rising = is_before
+  @found.push(next)
+  true
+}
+
+pub fn Scan.into_run(take self) -> Run {
+  if @is_rising { take @found } else { @found.reversed() }
+}
