@@ -1,0 +1,49 @@
+// Tests the library through its C header.
+#include "harness.h"
+
+static void test_sort_matches_qsort(void) {
+  for (int64_t count = 0; count < 300; count++) {
+    Items items = random_items(count, 1 + count / 3);
+    int64_t *expected = plain_order(&items);
+    lazysort_Sorter sorter = new_sorter(count);
+    expect_indexes(lazysort_Sorter_sort(&sorter, compare_keys, &items), expected, count);
+    lazysort_drop_Sorter(&sorter);
+    free(expected);
+    free(items.keys);
+  }
+}
+
+static void test_a_canceled_sort_resumes(void) {
+  Items unbroken = random_items(1000, 100), items = unbroken;
+  int64_t *expected = plain_order(&items);
+  lazysort_Sorter sorter = new_sorter(items.count);
+  expect_indexes(lazysort_Sorter_sort(&sorter, compare_keys, &unbroken), expected, items.count);
+  lazysort_drop_Sorter(&sorter);
+
+  items.cancel_every = 2;
+  sorter = new_sorter(items.count);
+  lazysort_IntListOrProblem got = lazysort_Sorter_sort(&sorter, compare_keys, &items);
+  while (got.kind == lazysort_IntListOrProblem_failed) {
+    EXPECT(got.failed.kind == lazysort_Problem_interrupted);
+    EXPECT(got.failed.interrupted.error == ECANCELED);
+    got = lazysort_Sorter_sort(&sorter, compare_keys, &items);
+  }
+  expect_indexes(got, expected, items.count);
+  EXPECT(items.answers == unbroken.answers);
+  lazysort_drop_Sorter(&sorter);
+  free(expected);
+  free(items.keys);
+}
+
+static void test_an_impossible_count_is_refused(void) {
+  lazysort_SorterOrProblem made = lazysort_Sorter_new(-1);
+  EXPECT(made.kind == lazysort_SorterOrProblem_failed);
+  EXPECT(made.failed.kind == lazysort_Problem_out_of_range);
+}
+
+int main(void) {
+  test_sort_matches_qsort();
+  test_a_canceled_sort_resumes();
+  test_an_impossible_count_is_refused();
+  puts("The C tests passed.");
+}
