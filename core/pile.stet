@@ -23,3 +23,9 @@ pub fn Pile.take_loose(edit self) -> Index {
 
   @loose.remove(@loose.size - 1)
 }
+
+// Adds the items to `out`, in no particular order.
+pub fn Pile.list_into(self, edit out: List<Index>) {
+  for run in @runs { out.extend(run) }
+  out.extend(@loose)
+}

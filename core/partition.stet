@@ -1,0 +1,51 @@
+// Splits a pile into the items that come before a pivot and the rest, one comparison at a time.
+// A run is cut by a binary search and stays in order, so what a sort has learned isn't lost.
+
+import ./ordering { Index, Question }
+import ./pile { Pile }
+
+// Of the last run in `rest`, between `low` and `high` items come before the pivot.
+pub type Partition { pivot: Index, rest: Pile, before: Pile, after: Pile, low: Size, high: Size }
+
+pub fn Partition.new(take pile: Pile, pivot: Index) -> Partition {
+  high = last_run_size(pile)
+  Partition { pivot, rest: pile, before: Pile {}, after: Pile {}, low: 0, high }
+}
+
+fn last_run_size(pile: Pile) -> Size { pile.runs.last()?.size else 0 }
+
+pub fn Partition.is_done(self) -> Bool { @rest.loose.is_empty() and @rest.runs.is_empty() }
+
+// Returns none once the partition is done. One question may compare the pivot with itself.
+pub fn Partition.question(self) -> Question? {
+  if @rest.loose.last() is some(item) { return Question { first: item, second: @pivot } }
+  run = try @rest.runs.last()
+  Question { first: run[(@low + @high) / 2], second: @pivot }
+}
+
+pub fn Partition.answer(edit self, is_before: Bool) {
+  require not @is_done()
+
+  if not @rest.loose.is_empty() {
+    item = @rest.take_loose()
+    if is_before { @before.loose.push(item) } else { @after.loose.push(item) }
+    return
+  }
+
+  middle = (@low + @high) / 2
+  (low, high) = if is_before { (middle + 1, @high) } else { (@low, middle) }
+  if low == high { @cut_run(low) } else { (@low, @high) = (low, high) }
+}
+
+fn Partition.cut_run(edit self, position: Size) {
+  run = @rest.take_run()
+  @before.add_run(run[..position])
+  @after.add_run(run[position..])
+  (@low, @high) = (0, last_run_size(@rest))
+}
+
+pub fn Partition.into_piles(take self) -> (Pile, Pile) {
+  require @is_done()
+
+  (take @before, take @after)
+}

@@ -1,0 +1,35 @@
+// Partitions by the indexes' own values, and also returns how many questions that took.
+fn partition_all(pile: Pile, pivot: Index) -> (Pile, Pile, Int) {
+  var partition = Partition(pile, pivot), asked = 0
+  while partition.question() is some(question) {
+    partition.answer(question.first < question.second)
+    asked += 1
+  }
+
+  (before, after) = partition.into_piles()
+  (before, after, asked)
+}
+
+fn sorted_items(pile: Pile) -> List<Index> {
+  var items = List<Index>()
+  pile.list_into(edit items)
+  items.sorted()
+}
+
+test "each item goes to its side, and runs stay in order" (
+  runs: List<List<Index>>,
+  loose: List<Index>,
+  pivot: Index,
+) {
+  var pile = Pile.of(loose)
+  for run in runs { pile.add_run(run.sorted()) }
+  (before, after, _) = partition_all(pile, pivot)
+  expect sorted_items(before) == sorted_items(pile).filter(item => item < pivot)
+  expect sorted_items(after) == sorted_items(pile).filter(item => item >= pivot)
+  expect (before.runs + after.runs).all(run => run.is_sorted())
+}
+
+test "a run takes a search, and a loose item takes one question" {
+  pile = Pile { runs: [List.filled_by(1023, at => Index(at))], loose: [2000, 2001] }
+  expect partition_all(pile, each(0, 400, 2000)).2 == 12
+}
