@@ -29,3 +29,5 @@ pub fn Pile.list_into(self, edit out: List<Index>) {
   for run in @runs { out.extend(run) }
   out.extend(@loose)
 }
+
+pub fn Pile.size(self) -> Size { @runs.sum(run => run.size) + @loose.size }

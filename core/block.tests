@@ -1,0 +1,35 @@
+const everything = Span { from: 0, to: 1000 }
+const first_ten = Span { from: 0, to: 10 }
+
+fn scrambled_block() -> Block { Block(List.filled_by(1000, at => Index(at * 387 % 1000))) }
+
+// Answers by the indexes' own values, up to `limit` times.
+fn Block.work_toward(edit self, wanted: Span, limit: Int = Int.max_value()) {
+  for _ in 0..limit {
+    @aim_at(wanted)
+    question = @question() else return
+    @answer(question.first < question.second)
+  }
+}
+
+test "a block that's all wanted is sorted" {
+  var block = scrambled_block()
+  block.work_toward(everything)
+  expect block.into_outcome() is :sorted(run) and run == List.filled_by(1000, at => Index(at))
+}
+
+test "a few wanted ranks are split off in a small part, even partway through a sort" {
+  var block = scrambled_block()
+  block.work_toward(everything, each(0, 1, 5000))
+  block.work_toward(first_ten)
+  :split(before, after) = block.into_outcome() else panic("the block wasn't split")
+  expect 10 <= before.size <= 250 and before.size + after.size == 1000
+  expect (before.bad_splits, after.bad_splits) == (0, 1)
+}
+
+test "a split that has begun is finished before a sort" {
+  var block = scrambled_block()
+  block.work_toward(first_ten, each(1, 500))
+  block.work_toward(everything)
+  expect block.into_outcome() is :split(_, _)
+}

@@ -1,0 +1,51 @@
+// Decides whether to sort a block or split it, and where. These choices only affect how many
+// comparisons are made, and never the order.
+
+import random
+
+// The ranks `from..to`, counted from the start of a block or a subtree.
+pub data Span { from: Size, to: Size }
+
+// Splitting a block this small saves next to nothing.
+const small_size = 12
+
+// A block's `bad_splits` are the splits above it that left it most of their items. An aimed split
+// is meant to be one, so aiming stops early, or scrolling would take a pass for every page. Only
+// bad luck or a hostile callback reaches the second limit, which keeps the cost to O(n log n).
+const max_aimed_splits = 2
+pub const max_bad_splits = 5
+
+pub fn is_bad_split(part_size: Size, whole_size: Size) -> Bool { 8 * part_size > 7 * whole_size }
+
+pub fn should_sort(size: Size, bad_splits: Size, wanted: Span) -> Bool {
+  size <= small_size or bad_splits >= max_bad_splits or 4 * (wanted.to - wanted.from) >= 3 * size
+}
+
+// Returns about √size rising positions. Each is jittered within its stretch, so that a pattern in
+// the items can't line up with them. The seed is fixed so that a run can be repeated.
+pub fn sample_positions(size: Size) -> List<Size> {
+  require size > 0
+
+  count = size.isqrt()
+  stretch = size / count
+  var rng = random.new(size)
+  List.filled_by(count, at => Size(at * stretch + rng.below(stretch)))
+}
+
+// Returns which item of the sorted sample to split at. As in Floyd and Rivest's selection, it aims
+// just beyond the wanted ranks, so that they probably land in a small part.
+pub fn pivot_position(sample_size: Size, size: Size, bad_splits: Size, wanted: Span) -> Size {
+  require sample_size > 0, size > 0, wanted.from <= size
+
+  middle = sample_size / 2
+  if bad_splits >= max_aimed_splits { return middle }
+
+  stretch = size.ceil_div(sample_size)
+  from_start = with_margin(wanted.to.ceil_div(stretch))
+  from_end = with_margin((size - wanted.from).ceil_div(stretch))
+  if from_start < middle { return from_start }
+  if from_end < middle { sample_size - 1 - from_end } else { middle }
+}
+
+// Adds about one and a half standard deviations to an expected number of sampled items.
+fn with_margin(expected: Size) -> Int { expected + (2 * expected).isqrt() }
