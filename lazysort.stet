@@ -1,10 +1,11 @@
 // Sorts items by a comparison that may be slow, fail or be canceled. The caller keeps the items,
 // and compares them by index.
 
+import ./core/block { Block }
 import ./core/callback { Interruption, Reply }
-import ./core/merge_sort { MergeSort }
 import ./core/ordering { Index }
-import ./core/pile { Pile }
+import ./core/strategy { Span }
+import ./core/tree { Tree }
 
 pub type Problem =
   // The callback returned an error. No work is lost, so make the same call again to go on.
@@ -14,7 +15,7 @@ pub type Problem =
 
 // All that has been learned about the order of one list of items. If the items or the way that
 // they're compared change, make a new one.
-pub type Sorter { work: MergeSort }
+pub type Sorter { count: Size, tree: Tree }
 
 // The most items that a List can hold.
 const max_count = 1 << 48
@@ -22,14 +23,41 @@ const max_count = 1 << 48
 // Returns a sorter for the items 0 to count - 1. It compares nothing yet.
 export fn Sorter.new(count: Int) -> Sorter fails Problem {
   if not 0 <= count <= max_count { fail :out_of_range }
-  Sorter { work: MergeSort(Pile.of(List.filled_by(count, index => Index(index)))) }
+  Sorter { count, tree: :open(Block(List.filled_by(count, index => Index(index)))) }
 }
 
 // Returns every index, in order.
 export fn Sorter.sort(edit self, compare: fn(Index, Index) -> Reply) -> List<Index> fails Problem {
-  while @work.question() is some(question) {
-    @work.answer(callback.is_before(question, compare) catch stop { fail :interrupted(stop) })
-  }
+  @page(0, @count, compare)
+}
 
-  (copy @work).into_run()
+// Returns the `size` indexes from rank `start` on, where the first rank is 0. A page that runs past
+// the last item is shorter, or empty. Only a negative number is out of range.
+export fn Sorter.page(
+  edit self,
+  start: Int,
+  size: Int,
+  compare: fn(Index, Index) -> Reply,
+) -> List<Index> fails Problem {
+  if start < 0 or size < 0 { fail :out_of_range }
+  if start >= @count { return [] }
+
+  wanted = Span { from: start, to: start + min(size, @count - start) }
+  @tree.settle(wanted, compare) catch stop { fail :interrupted(stop) }
+
+  var page = List<Index>()
+  for rank in wanted.from..wanted.to { page.push(@tree.item_at(rank) else panic("it was settled")) }
+  page
+}
+
+// Returns the index at one rank, from 0 to count - 1.
+export fn Sorter.select(edit self, rank: Int, compare: fn(Index, Index) -> Reply) -> Index
+    fails Problem {
+  if not 0 <= rank < @count { fail :out_of_range }
+  @page(rank, 1, compare)[0]
+}
+
+// Returns the index at a rank if that's already known, without comparing anything.
+export fn Sorter.peek(self, rank: Int) -> Index? {
+  if 0 <= rank < @count { @tree.item_at(rank) } else { none }
 }

@@ -63,17 +63,18 @@ test "an error comes back with its pair, whatever the sign beside it" {
   expect sorter.sort((_, _) => Reply { sign: Int.min_value() }) == [0, 1]
 }
 
-test "a sort that's canceled at every other call asks just what an unbroken one does" {
+test "a request that's canceled at every other call asks just what an unbroken one does" {
   keys = random_keys(150, 40, 1)
+  (start, size) = each((0, 150), (0, 10), (70, 1), (30, 90), (140, 10))
   var unbroken = Sorter(keys.size), expected = List<(Index, Index)>()
-  _ = unbroken.sort((a, b) => {
+  _ = unbroken.page(start, size, (a, b) => {
     expected.push((a, b))
     by_keys(keys, a, b)
   })
 
   var sorter = Sorter(keys.size), answered = List<(Index, Index)>()
   for allowed in 1..=expected.size {
-    order = sorter.sort((a, b) => {
+    page = sorter.page(start, size, (a, b) => {
       if answered.size == allowed { return Reply { error: canceled } }
       answered.push((a, b))
       by_keys(keys, a, b)
@@ -81,8 +82,119 @@ test "a sort that's canceled at every other call asks just what an unbroken one 
       continue
     }
 
-    expect allowed == expected.size and order == plain_order(keys)
+    expect allowed == expected.size and page == plain_order(keys)[start..start + size]
   }
 
   expect answered == expected
+}
+
+// A request for a page, whose callback cancels it after `patience` answers.
+data Request { start: u8, size: u8, patience: u16 }
+
+// Returns none if the request was canceled.
+fn Sorter.attempt(edit self, request: Request, compare: fn(Index, Index) -> Reply) -> List<Index>? {
+  var answers = 0
+  @page(request.start, request.size, (a, b) => {
+    answers += 1
+    if answers > request.patience { Reply { error: canceled } } else { compare(a, b) }
+  }) catch :interrupted(_) {
+    return none
+  }
+}
+
+test "pages in any sequence match the plain version, though some are abandoned" (
+  requests: List<Request>,
+  spread: u8,
+  seed: Int,
+) {
+  keys = random_keys(250, Int(spread) + 1, seed)
+  expected = plain_order(keys)
+  var sorter = Sorter(keys.size)
+  for request in requests {
+    page = sorter.attempt(request, (a, b) => by_keys(keys, a, b)) else continue
+    expect page == expected[min(Int(request.start), 250)..].first_items(request.size)
+  }
+
+  expect sorter.sort((a, b) => by_keys(keys, a, b)) == expected
+}
+
+test "even with random replies, a page never changes and no index is on two" (
+  requests: List<Request>,
+  seed: Int,
+) {
+  var sorter = Sorter(255), rng = random.new(seed), shown = List<(u8, List<Index>)>()
+  for request in requests {
+    page = sorter.attempt(request, (_, _) => Reply { sign: rng.below(3) - 1 }) else continue
+    shown.push((request.start, page))
+  }
+
+  order = sorter.sort((_, _) => Reply { sign: rng.below(3) - 1 })
+  expect has_each_index_once(order, 255)
+  for (start, page) in shown { expect order[start..].starts_with(page) }
+}
+
+test "a callback that always says the same still gets every index once" {
+  sign = each(-1, 0, 1)
+  var sorter = Sorter(300)
+  _ = sorter.select(each(0, 150, 299), (_, _) => Reply { sign })
+  expect has_each_index_once(sorter.sort((_, _) => Reply { sign }), 300)
+}
+
+test "each rank can be selected first, and is then known" {
+  keys = random_keys(60, 15, 2)
+  rank = each(0..60)
+  var sorter = Sorter(60)
+  expect sorter.peek(rank) is none
+  expect sorter.select(rank, (a, b) => by_keys(keys, a, b)) == plain_order(keys)[rank]
+  expect sorter.peek(rank) == plain_order(keys)[rank]
+  expect sorter.select(rank, (_, _) => Reply { error: canceled }) == plain_order(keys)[rank]
+}
+
+test "a page is cut off at the end, and a rank that doesn't exist is refused" {
+  var sorter = Sorter(3)
+  huge = Int.max_value()
+  expect sorter.page(each(3, 4, huge), huge, (_, _) => Reply { error: canceled }).is_empty()
+  expect sorter.page(1, 0, (_, _) => Reply { error: canceled }).is_empty()
+  expect sorter.page(1, huge, (_, _) => Reply {}) == [1, 2]
+  expect sorter.page(-1, 1, (_, _) => Reply {}) fails :out_of_range
+  expect sorter.page(0, -1, (_, _) => Reply {}) fails :out_of_range
+  expect sorter.select(each(-1, 3), (_, _) => Reply {}) fails :out_of_range
+  expect sorter.peek(each(-1, 3)) is none
+}
+
+// Returns how many comparisons a page takes.
+fn Sorter.cost_of_page(edit self, start: Int, size: Int, keys: [Int]) -> Int {
+  var cost = 0
+  _ = @page(start, size, (a, b) => {
+    cost += 1
+    by_keys(keys, a, b)
+  })
+
+  cost
+}
+
+test "a page at either end takes little over one pass, and the middle under three" {
+  (start, limit) = each((0, 6500), (4980, 6500), (2490, 15_000))
+  var sorter = Sorter(5000)
+  expect sorter.cost_of_page(start, 20, random_keys(5000, 5000, 3)) <= limit
+}
+
+test "scrolling through every page takes at most half as much again as one sort" {
+  keys = random_keys(5000, 5000, 4)
+  var whole = Sorter(5000), paged = Sorter(5000), cost = 0
+  for start in 0..5000 by 20 { cost += paged.cost_of_page(start, 20, keys) }
+  expect 2 * cost <= 3 * whole.cost_of_page(0, 5000, keys)
+}
+
+test "a page uses the runs that a canceled sort made" {
+  keys = random_keys(5000, 5000, 5)
+  var sorter = Sorter(5000)
+  most_of_a_sort = 50_000
+  var answers = 0
+  expect sorter.sort((a, b) => {
+    answers += 1
+    if answers > most_of_a_sort { Reply { error: canceled } } else { by_keys(keys, a, b) }
+  }) fails :interrupted(_)
+
+  expect sorter.cost_of_page(0, 20, keys) <= 1000
 }

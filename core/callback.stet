@@ -25,6 +25,7 @@ pub fn ask(question: Question, compare: fn(Index, Index) -> Reply) -> Relation f
 
 pub fn is_before(question: Question, compare: fn(Index, Index) -> Reply) -> Bool
     fails Interruption {
+  if question.first == question.second { return false }  // A partition has come to its own pivot.
   match ask(question, compare) {
     :less => true
     :equal => question.first < question.second

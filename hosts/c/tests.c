@@ -35,6 +35,29 @@ static void test_a_canceled_sort_resumes(void) {
   free(items.keys);
 }
 
+static void test_pages_match_between_abandoned_requests(void) {
+  Items items = random_items(2000, 300);
+  int64_t *expected = plain_order(&items);
+  lazysort_Sorter sorter = new_sorter(items.count);
+  for (int round = 0; round < 20; round++) {
+    items.cancel_every = 1 + rand() % 300;
+    lazysort_IntListOrProblem abandoned = lazysort_Sorter_sort(&sorter, compare_keys, &items);
+    EXPECT(abandoned.kind == lazysort_IntListOrProblem_failed);
+
+    items.cancel_every = 0;
+    int64_t start = rand() % 1980, rank = rand() % 2000;
+    expect_indexes(lazysort_Sorter_page(&sorter, start, 20, compare_keys, &items),
+                   expected + start, 20);
+    lazysort_IntOrProblem selected = lazysort_Sorter_select(&sorter, rank, compare_keys, &items);
+    EXPECT(selected.kind == lazysort_IntOrProblem_ok && selected.ok == expected[rank]);
+    lazysort_IntOrNone known = lazysort_Sorter_peek(&sorter, rank);
+    EXPECT(known.is_some && known.value == expected[rank]);
+  }
+  lazysort_drop_Sorter(&sorter);
+  free(expected);
+  free(items.keys);
+}
+
 static void test_an_impossible_count_is_refused(void) {
   lazysort_SorterOrProblem made = lazysort_Sorter_new(-1);
   EXPECT(made.kind == lazysort_SorterOrProblem_failed);
@@ -44,6 +67,7 @@ static void test_an_impossible_count_is_refused(void) {
 int main(void) {
   test_sort_matches_qsort();
   test_a_canceled_sort_resumes();
+  test_pages_match_between_abandoned_requests();
   test_an_impossible_count_is_refused();
   puts("The C tests passed.");
 }
