@@ -1,0 +1,107 @@
+// Runs a million items through each call. It checks the answers and the number of comparisons, and
+// prints that number for each item, along with the time.
+#include "harness.h"
+#include <time.h>
+
+enum { COUNT = 1000000, PAGE = 50 };
+
+static void report(const char *name, int64_t comparisons, clock_t began, double limit_per_item) {
+  double per_item = (double)comparisons / COUNT;
+  printf("%-36s %6.2f per item %6.2f s\n", name, per_item,
+         (double)(clock() - began) / CLOCKS_PER_SEC);
+  EXPECT(per_item <= limit_per_item);
+}
+
+// Asks a new sorter for the ranks from..to, a page at a time, and repeats each canceled call.
+static void measure(const char *name, Items items, const int64_t *expected, int64_t from,
+                    int64_t to, int64_t page_size, double limit_per_item) {
+  clock_t began = clock();
+  lazysort_Sorter sorter = new_sorter(COUNT);
+  for (int64_t start = from; start < to; start += page_size) {
+    lazysort_IntListOrProblem got;
+    do got = lazysort_Sorter_page(&sorter, start, page_size, compare_keys, &items);
+    while (got.kind == lazysort_IntListOrProblem_failed);
+    expect_indexes(got, expected + start, page_size);
+  }
+  lazysort_drop_Sorter(&sorter);
+  report(name, items.answers, began, limit_per_item);
+}
+
+static void measure_sort(const char *name, Items items, double limit_per_item) {
+  int64_t *expected = plain_order(&items);
+  measure(name, items, expected, 0, COUNT, COUNT, limit_per_item);
+  free(expected);
+}
+
+static void measure_shuffled(void) {
+  Items items = random_items(COUNT, COUNT);
+  clock_t began = clock();
+  int64_t *expected = plain_order(&items);
+  report("shuffled, by qsort", qsort_items.answers, began, COUNT);
+  measure("shuffled", items, expected, 0, COUNT, COUNT, 19);
+  measure("the first page", items, expected, 0, PAGE, PAGE, 1.1);
+  measure("the last page", items, expected, COUNT - PAGE, COUNT, PAGE, 1.1);
+  measure("the median", items, expected, COUNT / 2, COUNT / 2 + 1, 1, 2.2);
+  measure("every page in turn", items, expected, 0, COUNT, PAGE, 24);
+  items.cancel_every = 2;
+  measure("canceled at every other call", items, expected, 0, COUNT, COUNT, 19);
+  free(expected);
+  free(items.keys);
+}
+
+static void measure_runs(void) {
+  Items items = random_items(COUNT, 1);
+  measure_sort("all equal", items, 1);
+  for (int64_t i = 0; i < COUNT; i++) items.keys[i] = -i;
+  measure_sort("in the opposite order", items, 1);
+  for (int64_t i = 0; i < COUNT; i++) items.keys[i] = -i / 3;
+  measure_sort("in the opposite order, with ties", items, 5);
+  for (int64_t i = 0; i < COUNT; i++) items.keys[i] = i % (COUNT / 8);
+  measure_sort("eight runs", items, 4);
+  for (int64_t i = 0; i < COUNT; i++) items.keys[i] = i;
+  measure_sort("in order", items, 1);
+  for (int64_t i = 0; i < COUNT / 100; i++) items.keys[rand() % COUNT] = rand() % COUNT;
+  measure_sort("in order, with 1% changed", items, 2.5);
+  free(items.keys);
+}
+
+// McIlroy's adversary. Its answers are consistent, but it leaves each key undecided, and above all
+// the others, for as long as it can. So every pivot turns out to be among the least items.
+typedef struct {
+  Items items;
+  int64_t decided, candidate;
+} Adversary;
+
+enum { UNDECIDED = COUNT };
+
+static lazysort_Reply compare_as_adversary(void *context, int64_t first, int64_t second) {
+  Adversary *adversary = context;
+  int64_t *keys = adversary->items.keys;
+  if (keys[first] == UNDECIDED && keys[second] == UNDECIDED) {
+    keys[first == adversary->candidate ? first : second] = adversary->decided++;
+  }
+  if (keys[first] == UNDECIDED) adversary->candidate = first;
+  if (keys[second] == UNDECIDED) adversary->candidate = second;
+  return compare_keys(&adversary->items, first, second);
+}
+
+static void measure_adversary(void) {
+  Adversary adversary = {.items = random_items(COUNT, 1)};
+  for (int64_t i = 0; i < COUNT; i++) adversary.items.keys[i] = UNDECIDED;
+  clock_t began = clock();
+  lazysort_Sorter sorter = new_sorter(COUNT);
+  lazysort_IntOrProblem median =
+      lazysort_Sorter_select(&sorter, COUNT / 2, compare_as_adversary, &adversary);
+  report("the median, against an adversary", adversary.items.answers, began, 25);
+  int64_t *expected = plain_order(&adversary.items);
+  EXPECT(median.kind == lazysort_IntOrProblem_ok && median.ok == expected[COUNT / 2]);
+  lazysort_drop_Sorter(&sorter);
+  free(expected);
+  free(adversary.items.keys);
+}
+
+int main(void) {
+  measure_shuffled();
+  measure_runs();
+  measure_adversary();
+}
