@@ -16,6 +16,15 @@ pub data Interruption { first: Index, second: Index, error: i32 }
 
 pub type Relation = less | equal | greater
 
+// One answer from the callback, which said that `first` is less than, equal to or greater than
+// `second`.
+pub data Comparison { first: Index, second: Index, relation: Relation }
+
+// Whether a stable sort puts `first` before `second`.
+pub fn Comparison.is_in_order(self) -> Bool {
+  @relation is :less or (@relation is :equal and @first < @second)
+}
+
 pub fn ask(question: Question, compare: fn(Index, Index) -> Reply) -> Relation fails Interruption {
   Question { first, second } = question
   reply = compare(first, second)
@@ -25,10 +34,7 @@ pub fn ask(question: Question, compare: fn(Index, Index) -> Reply) -> Relation f
 
 pub fn is_before(question: Question, compare: fn(Index, Index) -> Reply) -> Bool
     fails Interruption {
-  if question.first == question.second { return false }  // A partition has come to its own pivot.
-  match ask(question, compare) {
-    :less => true
-    :equal => question.first < question.second
-    :greater => false
-  }
+  Question { first, second } = question
+  if first == second { return false }  // A partition has come to its own pivot.
+  Comparison { first, second, relation: ask(question, compare) }.is_in_order()
 }
