@@ -1,8 +1,10 @@
 // Sorts items by a comparison that may be slow, fail or be canceled. The caller keeps the items,
 // and compares them by index.
 
+import ./core/audit { Audit, Finding }
 import ./core/block { Block }
 import ./core/callback { Interruption, Reply }
+import ./core/check { Check }
 import ./core/ordering { Index }
 import ./core/strategy { Span }
 import ./core/tree { Tree }
@@ -15,7 +17,7 @@ pub type Problem =
 
 // All that has been learned about the order of one list of items. If the items or the way that
 // they're compared change, make a new one.
-pub type Sorter { count: Size, tree: Tree }
+pub type Sorter { count: Size, tree: Tree, unfinished_check: Check? = none }
 
 // The most items that a List can hold.
 const max_count = 1 << 48
@@ -60,4 +62,21 @@ export fn Sorter.select(edit self, rank: Int, compare: fn(Index, Index) -> Reply
 // Returns the index at a rank if that's already known, without comparing anything.
 export fn Sorter.peek(self, rank: Int) -> Index? {
   if 0 <= rank < @count { @tree.item_at(rank) } else { none }
+}
+
+// Finishes the sort, and then compares every two items that are at most `reach` ranks apart, both
+// ways round, until an answer contradicts the others. That takes about 2 * reach * count
+// comparisons. A reach of 2 is the least that can find a circle of three, and a reach of count
+// tries every pair. One under 1 is out of range.
+//
+// An interrupted check resumes, and a finished one starts afresh. It never changes a settled rank.
+export fn Sorter.check(edit self, reach: Int, compare: fn(Index, Index) -> Reply) -> Finding
+    fails Problem {
+  if reach < 1 { fail :out_of_range }
+
+  var pass = @unfinished_check.take() else Check.auditing(Audit(@sort(compare)))
+  pass.run(reach, compare) catch stop {
+    @unfinished_check = pass
+    fail :interrupted(stop)
+  }
 }

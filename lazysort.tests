@@ -83,9 +83,11 @@ test "a request that's canceled at every other call asks just what an unbroken o
     }
 
     expect allowed == expected.size and page == plain_order(keys)[start..start + size]
+    expect answered == expected
+    return
   }
 
-  expect answered == expected
+  panic("the request didn't finish")
 }
 
 // A request for a page, whose callback cancels it after `patience` answers.
@@ -197,4 +199,98 @@ test "a page uses the runs that a canceled sort made" {
   }) fails :interrupted(_)
 
   expect sorter.cost_of_page(0, 20, keys) <= 1000
+}
+
+// Each pair's sign is looked up in a table, so the answers may be circular but never change.
+type Signs = List<List<Int>>
+
+// Starts from consistent answers, and gives a few pairs a random one.
+fn spoiled_signs(count: Size, spoiled_pairs: Size, seed: Int) -> Signs {
+  keys = random_keys(count, count, seed)
+  var signs = keys.map(a => keys.map(b => (a - b).sign())), rng = random.stream(seed, 1)
+  for _ in 0..spoiled_pairs {
+    (a, b, sign) = (rng.below(count), rng.below(count), rng.below(3) - 1)
+    if a != b { (signs[a][b], signs[b][a]) = (sign, -sign) }
+  }
+
+  signs
+}
+
+// The plain version of a check: the answers have to match how many items each one is above.
+fn is_consistent(signs: Signs) -> Bool {
+  above = signs.map(row => row.count(sign => sign > 0))
+  every a in 0..signs.size {
+    every b in 0..signs.size { signs[a][b] == (above[a] - above[b]).sign() }
+  }
+}
+
+fn is_real_circle(finding: Finding, signs: Signs) -> Bool {
+  :circular(links) = finding else return false
+  given = links.map(link => signs[link.first][link.second])
+  links.map(link => Int(link.relation) - 1) == given
+    and given.has(-1) != given.has(1)
+    and every at, link in links { link.second == links[(at + 1) % links.size].first }
+}
+
+test "a check of every pair finds a real circle, exactly if there is one" {
+  seed = each(0..300)
+  signs = spoiled_signs(30, [0, 1, 3, 30, 300][seed % 5], seed)
+  var sorter = Sorter(30)
+  _ = sorter.page(seed % 37, 2, (a, b) => Reply { sign: signs[a][b] })
+  finding = sorter.check(30, (a, b) => Reply { sign: signs[a][b] })
+  expect if is_consistent(signs) { finding == :consistent } else { is_real_circle(finding, signs) }
+}
+
+test "every possible callback for three items is judged rightly" {
+  code = each(0..729)
+  var signs: Signs = List.filled(3, List.filled(3, 0))
+  for at, (a, b) in [(0, 1), (1, 0), (0, 2), (2, 0), (1, 2), (2, 1)] {
+    signs[a][b] = code / 3.pow(at) % 3 - 1
+  }
+
+  var sorter = Sorter(3)
+  finding = sorter.check(2, (a, b) => Reply { sign: signs[a][b] })
+  expect if is_consistent(signs) { finding == :consistent } else { is_real_circle(finding, signs) }
+}
+
+test "an item that changed after a check is misplaced at the next, and stays where it was" {
+  var sorter = Sorter(3)
+  expect sorter.check(2, (a, b) => by_keys([10, 20, 30], a, b)) == :consistent
+  expect sorter.check(2, (a, b) => by_keys([10, 99, 30], a, b)) is :misplaced(pair)
+    and (pair.first, pair.second, pair.relation) == (1, 2, :greater)
+  expect sorter.sort((_, _) => Reply { error: canceled }) == [0, 1, 2]
+}
+
+test "a check that's canceled at every other call does just what an unbroken one does" {
+  signs = spoiled_signs(20, each(0, 2, 40), each(0..4))
+  var unbroken = Sorter(20), cost = 0
+
+  // An order that came from other answers takes the check through all of its stages.
+  if each(false, true) { _ = unbroken.sort((_, _) => Reply {}) }
+  var sorter = copy unbroken, answers = 0
+  expected = unbroken.check(3, (a, b) => {
+    cost += 1
+    Reply { sign: signs[a][b] }
+  })
+
+  for allowed in 1..=cost {
+    finding = sorter.check(3, (a, b) => {
+      if answers == allowed { return Reply { error: canceled } }
+      answers += 1
+      Reply { sign: signs[a][b] }
+    }) catch :interrupted(_) {
+      continue
+    }
+
+    expect allowed == cost and finding == expected
+    return
+  }
+
+  panic("the check didn't finish")
+}
+
+test "a check needs a reach, but no items" {
+  var sorter = Sorter(each(0, 1))
+  expect sorter.check(each(0, -1), (_, _) => Reply {}) fails :out_of_range
+  expect sorter.check(1, (_, _) => Reply { error: canceled }) == :consistent
 }

@@ -65,6 +65,20 @@ static void measure_runs(void) {
   free(items.keys);
 }
 
+static void measure_check(void) {
+  Items items = random_items(COUNT, 1);
+  items.cancel_every = 2;
+  clock_t began = clock();
+  lazysort_Sorter sorter = new_sorter(COUNT);
+  lazysort_FindingOrProblem got;
+  do got = lazysort_Sorter_check(&sorter, 2, compare_keys, &items);
+  while (got.kind == lazysort_FindingOrProblem_failed);
+  EXPECT(got.ok.kind == lazysort_Finding_consistent);
+  lazysort_drop_Sorter(&sorter);
+  report("in order, checked to a reach of 2", items.answers, began, 5);
+  free(items.keys);
+}
+
 // McIlroy's adversary. Its answers are consistent, but it leaves each key undecided, and above all
 // the others, for as long as it can. So every pivot turns out to be among the least items.
 typedef struct {
@@ -103,5 +117,6 @@ static void measure_adversary(void) {
 int main(void) {
   measure_shuffled();
   measure_runs();
+  measure_check();
   measure_adversary();
 }

@@ -58,6 +58,50 @@ static void test_pages_match_between_abandoned_requests(void) {
   free(items.keys);
 }
 
+static lazysort_Reply rock_paper_scissors(void *context, int64_t first, int64_t second) {
+  (void)context;
+  return (lazysort_Reply){.sign = (first + 1) % 3 == second ? INT64_MIN : INT64_MAX};
+}
+
+static void test_a_circle_is_reported(void) {
+  lazysort_Sorter sorter = new_sorter(3);
+  lazysort_FindingOrProblem got = lazysort_Sorter_check(&sorter, 2, rock_paper_scissors, NULL);
+  EXPECT(got.kind == lazysort_FindingOrProblem_ok && got.ok.kind == lazysort_Finding_circular);
+  EXPECT(got.ok.circular.size == 3);
+  for (int64_t i = 0; i < 3; i++) {
+    lazysort_Comparison link = got.ok.circular.data[i];
+    EXPECT(link.first == i && link.second == (i + 1) % 3);
+    EXPECT(link.relation == lazysort_Relation_less);
+  }
+  lazysort_drop_Finding(&got.ok);
+  lazysort_drop_Sorter(&sorter);
+}
+
+// Gives any sign at all, and now and then an error.
+static lazysort_Reply compare_at_random(void *context, int64_t first, int64_t second) {
+  compare_keys(context, first, second);  // This tests the indexes.
+  return (lazysort_Reply){.sign = rand() % 7 - 3, .error = rand() % 100 ? 0 : -rand()};
+}
+
+static void test_a_random_callback_loses_no_index(void) {
+  enum { COUNT = 500 };
+  Items items = random_items(COUNT, 1);
+  lazysort_Sorter sorter = new_sorter(COUNT);
+  bool seen[COUNT] = {false};
+  for (int64_t i = 0; i < COUNT; i++) {
+    lazysort_FindingOrProblem finding = lazysort_Sorter_check(&sorter, 3, compare_at_random, &items);
+    if (finding.kind == lazysort_FindingOrProblem_ok) lazysort_drop_Finding(&finding.ok);
+
+    lazysort_IntOrProblem got;
+    do got = lazysort_Sorter_select(&sorter, i * 187 % COUNT, compare_at_random, &items);
+    while (got.kind == lazysort_IntOrProblem_failed);
+    EXPECT(0 <= got.ok && got.ok < COUNT && !seen[got.ok]);
+    seen[got.ok] = true;
+  }
+  lazysort_drop_Sorter(&sorter);
+  free(items.keys);
+}
+
 static void test_an_impossible_count_is_refused(void) {
   lazysort_SorterOrProblem made = lazysort_Sorter_new(-1);
   EXPECT(made.kind == lazysort_SorterOrProblem_failed);
@@ -68,6 +112,8 @@ int main(void) {
   test_sort_matches_qsort();
   test_a_canceled_sort_resumes();
   test_pages_match_between_abandoned_requests();
+  test_a_circle_is_reported();
+  test_a_random_callback_loses_no_index();
   test_an_impossible_count_is_refused();
   puts("The C tests passed.");
 }
