@@ -14,3 +14,30 @@ dist/tests
 
 compile large
 dist/large
+
+compile browse
+work=$(mktemp -d)
+trap 'rm -r "$work"' EXIT
+mkdir "$work/folder"
+for number in $(seq 10 32); do head -c $((50 - number)) /dev/zero >"$work/folder/f$number"; done
+ln -s nowhere "$work/folder/broken"
+
+# Takes the exit code and then the arguments. The expected output comes from standard input.
+expect_browse() {
+  wanted_code=$1
+  shift
+  code=0
+  dist/browse "$work/folder" "$@" >"$work/out" 2>"$work/errors" || code=$?
+  diff - "$work/out"
+  echo "broken: No such file or directory" | diff - "$work/errors"
+  test "$code" = "$wanted_code"
+}
+
+printf 'f%s\n' $(seq 32 -1 23) | expect_browse 0
+printf '%s\n' f12 f11 f10 broken | expect_browse 0 3 0
+expect_browse 1 9 1 <<END
+These comparisons are circular:
+  f28 = f29
+  f29 = f30
+  f30 < f28
+END
