@@ -18,18 +18,31 @@ pub type Problem =
 // All that has been learned about the order of one list of items. If the items or the way that
 // they're compared change, make a new one.
 pub type Sorter { count: Size, tree: Tree, unfinished_check: Check? = none }
+  // No index is ever lost or repeated, however the callback behaves.
+  claim @tree.is_valid() and has_each_index_once(@tree.items(), @count)
+
+pub spec fn has_each_index_once(order: [Index], count: Int) -> Bool {
+  order.size == count and every index: Index {
+    order.count_of(index) == if index < count { 1 } else { 0 }
+  }
+}
 
 // The most items that a List can hold.
 const max_count = 1 << 48
 
 // Returns a sorter for the items 0 to count - 1. It compares nothing yet.
 export fn Sorter.new(count: Int) -> Sorter fails Problem {
+  claim succeeds == (0 <= count <= max_count)
+  claim if succeeds { result.count == count }
+
   if not 0 <= count <= max_count { fail :out_of_range }
   Sorter { count, tree: :open(Block(List.filled_by(count, index => Index(index)))) }
 }
 
 // Returns every index, in order.
 export fn Sorter.sort(edit self, compare: fn(Index, Index) -> Reply) -> List<Index> fails Problem {
+  claim if succeeds { has_each_index_once(result, @count) }
+
   @page(0, @count, compare)
 }
 
@@ -41,6 +54,10 @@ export fn Sorter.page(
   size: Int,
   compare: fn(Index, Index) -> Reply,
 ) -> List<Index> fails Problem {
+  claim if succeeds {
+    result == @tree.items()[min(start, @count)..min(start + size, @count)]
+  }
+
   if start < 0 or size < 0 { fail :out_of_range }
   if start >= @count { return [] }
 

@@ -14,11 +14,42 @@ type Work =
   | sampling(Pile, MergeSort)
   | splitting(Partition)
 
+spec fn Work.items(self) -> [Index] {
+  match self {
+    :waiting(pile) | :sampling(pile, _) => pile.items()
+    :sorting(sort) => sort.items()
+    :splitting(partition) => partition.items()
+  }
+}
+
+spec fn Work.is_valid(self) -> Bool {
+  match self {
+    :waiting(pile) => pile.has_no_empty_run()
+    :sorting(_) => true
+    :sampling(pile, sample) => pile.has_no_empty_run()
+      and sample.items().size > 0
+      and every item in sample.items() { pile.items().has(item) }
+    :splitting(partition) => partition.items().has(partition.pivot)
+  }
+}
+
 pub type Block { pub readonly size: Size, bad_splits: Size, work: Work }
+  claim @work.is_valid() and @size == @work.items().size
+
+pub spec fn Block.items(self) -> [Index] { @work.items() }
 
 pub type Outcome = sorted(Run) | split(Block, Block)
 
+pub spec fn Outcome.items(self) -> [Index] {
+  match self {
+    :sorted(run) => run
+    :split(before, after) => before.items() + after.items()
+  }
+}
+
 pub fn Block.new(items: [Index]) -> Block {
+  claim is_permutation(result.items(), items)
+
   Block { size: items.size, bad_splits: 0, work: :waiting(Pile.of(items)) }
 }
 
@@ -27,6 +58,10 @@ pub fn Block.new(items: [Index]) -> Block {
 // A sort gives way to a split, which can use its runs. A split that has begun is always finished,
 // so requests that keep interrupting each other still make progress.
 pub fn Block.aim_at(edit self, wanted: Span) {
+  require wanted.from <= @size
+  claim is_permutation(@items(), (old self).items())
+  claim @is_done() or @question() is not none
+
   should_sort = strategy.should_sort(@size, @bad_splits, wanted)
   is_on_course = match @work {
     :waiting(_) => false
@@ -50,6 +85,10 @@ pub fn Block.aim_at(edit self, wanted: Span) {
 }
 
 fn begin_sampling(take pile: Pile) -> Work {
+  proved require pile.has_no_empty_run() and pile.items().size >= 4
+  claim result.is_valid() and result.items() == (old pile).items()
+  claim result is :sampling(_, sort) and not sort.is_done()
+
   var items = List<Index>()
   pile.list_into(edit items)
   sample = strategy.sample_positions(items.size).map(at => items[at])
@@ -66,6 +105,8 @@ pub fn Block.is_done(self) -> Bool {
 
 // Returns none once the block is done.
 pub fn Block.question(self) -> Question? {
+  claim if result is some(question) { question.is_about(@items()) }
+
   match @work {
     :waiting(_) => none
     :sorting(sort) | :sampling(_, sort) => sort.question()
@@ -74,6 +115,9 @@ pub fn Block.question(self) -> Question? {
 }
 
 pub fn Block.answer(edit self, is_before: Bool) {
+  proved require @question() is not none
+  claim is_permutation(@items(), (old self).items())
+
   match edit @work {
     :waiting(_) => panic("a block that's waiting has asked nothing")
     :sorting(sort) => sort.answer(is_before)
@@ -83,6 +127,9 @@ pub fn Block.answer(edit self, is_before: Bool) {
 }
 
 pub fn Block.into_outcome(take self) -> Outcome {
+  require @is_done()
+  claim result.items() == (old self).items()
+
   (size, bad_splits) = (@size, @bad_splits)
   match take @work {
     :waiting(_) | :sampling(_, _) => panic("the block isn't done")
@@ -95,6 +142,8 @@ pub fn Block.into_outcome(take self) -> Outcome {
 }
 
 fn part_of(take pile: Pile, whole_size: Size, bad_splits: Size) -> Block {
+  proved require pile.has_no_empty_run()
+
   size = pile.size()
   is_bad = strategy.is_bad_split(size, whole_size)
   Block { size, bad_splits: if is_bad { bad_splits + 1 } else { bad_splits }, work: :waiting(pile) }

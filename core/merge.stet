@@ -4,17 +4,23 @@ import ./ordering { Index, Question, Run }
 
 // A run whose items before `at` have been merged.
 type Cursor { run: Run, at: Size = 0 }
+  claim @at <= @run.size
 
 fn Cursor.rest(self) -> [Index] { @run[@at..] }
 
 // Searches `target` for the place of `source`'s next item, which is somewhere in `low..=high`.
 pub type Merge { merged: Run, source: Cursor, target: Cursor, low: Size, high: Size }
+  claim @source.at == @source.run.size or @target.at <= @low < @high <= @target.run.size
+
+pub spec fn Merge.items(self) -> [Index] { @merged + @target.rest() + @source.rest() }
 
 // A search passes about this many items before its strides start to double.
 const gallop_after = 4
 
 pub fn Merge.new(take source: Run, take target: Run) -> Merge {
   require not target.is_empty()
+  claim result.items() == target + source
+  claim result.is_done() == source.is_empty()
 
   var merged = List<Index>()
   merged.reserve(source.size + target.size)
@@ -24,6 +30,9 @@ pub fn Merge.new(take source: Run, take target: Run) -> Merge {
 
 // Returns none once the merge is done.
 pub fn Merge.question(self) -> Question? {
+  claim (result is none) == @is_done()
+  claim if result is some(question) { question.is_about(@items()) }
+
   second = try @source.run.get(@source.at)
   Question { first: @target.run[@probe()], second }
 }
@@ -32,6 +41,7 @@ pub fn Merge.is_done(self) -> Bool { @source.at == @source.run.size }
 
 pub fn Merge.answer(edit self, is_before: Bool) {
   require not @is_done()
+  claim is_permutation(@items(), (old self).items())
 
   probe = @probe()
   (low, high) = if is_before { (probe + 1, @high) } else { (@low, probe) }
@@ -41,6 +51,9 @@ pub fn Merge.answer(edit self, is_before: Bool) {
 // Runs of like size are walked an item at a time. The stride is longer if the target is much the
 // longer run or keeps winning, up to a plain binary search.
 fn Merge.probe(self) -> Size {
+  require not @is_done()
+  claim @low <= result < @high
+
   spacing = @target.rest().size / @source.rest().size
   stride = max(1, max(spacing, @low - @target.at - gallop_after))
   min(@low + stride - 1, (@low + @high) / 2)
@@ -48,6 +61,9 @@ fn Merge.probe(self) -> Size {
 
 // Merges the target's items up to `position`, and then the source's next item.
 fn Merge.place(edit self, position: Size) {
+  require not @is_done(), @low <= position <= @high
+  claim is_permutation(@items(), (old self).items())
+
   is_source_ahead = position == @target.at
   @merged.extend(@target.run[@target.at..position])
   @merged.push(@source.run[@source.at])
@@ -64,6 +80,8 @@ fn Merge.place(edit self, position: Size) {
 
 // Stops, and returns the items as two runs. The second is empty if the merge was done.
 pub fn Merge.into_runs(take self) -> (Run, Run) {
+  claim result.0 + result.1 == (old self).items()
+
   var merged = take @merged
   merged.extend(@target.rest())
   (merged, copy @source.rest())

@@ -7,9 +7,29 @@ import ./scan { Scan }
 
 type Step = idle | scanning(Scan) | merging(Merge)
 
+spec fn Step.items(self) -> [Index] {
+  match self {
+    :idle => []
+    :scanning(scan) => scan.items()
+    :merging(merge) => merge.items()
+  }
+}
+
+// The step has a question, unless there's nothing left to sort.
+spec fn Step.is_ready(self, pile: Pile) -> Bool {
+  match self {
+    :idle => pile.loose.is_empty() and pile.runs.size <= 1
+    :scanning(_) => not pile.loose.is_empty()
+    :merging(merge) => not merge.is_done()
+  }
+}
+
 // The pile's runs are used as a stack. `insertions_left` is how many more loose items go into the
 // newest one.
 pub type MergeSort { pile: Pile, step: Step, insertions_left: Size }
+  claim @pile.has_no_empty_run() and @step.is_ready(@pile)
+
+pub spec fn MergeSort.items(self) -> [Index] { @pile.items() + @step.items() }
 
 // A run shorter than this is probably chance. Scanning shuffled items wastes comparisons, so such a
 // run is grown to `grown_run_size` by binary insertion.
@@ -17,6 +37,10 @@ const natural_run_size = 6
 const grown_run_size = 32
 
 pub fn MergeSort.new(take pile: Pile) -> MergeSort {
+  proved require pile.has_no_empty_run()
+  claim is_permutation(result.items(), (old pile).items())
+  claim if (old pile).loose.size > 1 { not result.is_done() }
+
   var insertions_left: Size = 0
   step = begin_step(edit pile, edit insertions_left)
   MergeSort { pile, step, insertions_left }
@@ -26,6 +50,9 @@ pub fn MergeSort.is_done(self) -> Bool { @step is :idle }
 
 // Returns none once the sort is done.
 pub fn MergeSort.question(self) -> Question? {
+  claim (result is none) == @is_done()
+  claim if result is some(question) { question.is_about(@items()) }
+
   match @step {
     :idle => none
     :scanning(scan) => scan.question(@pile.loose[@pile.loose.size - 1])
@@ -35,6 +62,7 @@ pub fn MergeSort.question(self) -> Question? {
 
 pub fn MergeSort.answer(edit self, is_before: Bool) {
   require not @is_done()
+  claim is_permutation(@items(), (old self).items())
 
   if advance_step(edit @step, edit @pile.loose, is_before) { return }
   if @step is :scanning(scan) and scan.size() < natural_run_size {
@@ -47,6 +75,8 @@ pub fn MergeSort.answer(edit self, is_before: Bool) {
 
 // Stops, and returns the items along with the runs that have been made so far.
 pub fn MergeSort.into_pile(take self) -> Pile {
+  claim is_permutation(result.items(), (old self).items()) and result.has_no_empty_run()
+
   var pile = take @pile
   end_step(take @step, edit pile)
   pile
@@ -54,6 +84,7 @@ pub fn MergeSort.into_pile(take self) -> Pile {
 
 pub fn MergeSort.into_run(take self) -> Run {
   require @is_done()
+  claim result == (old self).items()
 
   var runs = take @pile.runs
   runs.pop() else []  // A pile of no items has no run.
@@ -61,6 +92,10 @@ pub fn MergeSort.into_run(take self) -> Run {
 
 // Moves the next step's items out of the pile. It's idle only if the pile is sorted.
 fn begin_step(edit pile: Pile, edit insertions_left: Size) -> Step {
+  proved require pile.has_no_empty_run()
+  claim pile.has_no_empty_run() and result.is_ready(pile)
+  claim is_permutation(pile.items() + result.items(), (old pile).items())
+
   if insertions_left > 0 and not pile.runs.is_empty() and not pile.loose.is_empty() {
     insertions_left -= 1
     return :merging(Merge([pile.take_loose()], pile.take_run()))
@@ -79,6 +114,8 @@ fn should_merge(pile: Pile) -> Bool {
 
 // Returns whether the step has another question.
 fn advance_step(edit step: Step, edit loose: List<Index>, is_before: Bool) -> Bool {
+  claim is_permutation(loose + step.items(), old loose + (old step).items())
+
   match edit step {
     :idle => false
     :scanning(scan) => {
@@ -95,6 +132,8 @@ fn advance_step(edit step: Step, edit loose: List<Index>, is_before: Bool) -> Bo
 
 // Puts a step's items back in the pile, whether or not it has finished.
 fn end_step(take step: Step, edit pile: Pile) {
+  claim is_permutation(pile.items(), (old pile).items() + (old step).items())
+
   match take step {
     :idle => {}
     :scanning(scan) => pile.add_run(scan.into_run())

@@ -12,3 +12,7 @@ pub type Run = List<Index>
 // Does `first` come before `second`? A tie goes to the lower index, so the result is stable however
 // the steps move items about.
 pub data Question { first: Index, second: Index }
+
+pub spec fn Question.is_about(self, items: [Index]) -> Bool {
+  items.has(@first) and items.has(@second)
+}

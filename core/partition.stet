@@ -5,9 +5,23 @@ import ./ordering { Index, Question }
 import ./pile { Pile }
 
 // Of the last run in `rest`, between `low` and `high` items come before the pivot.
-pub type Partition { pivot: Index, rest: Pile, before: Pile, after: Pile, low: Size, high: Size }
+pub type Partition {
+  pub readonly pivot: Index,
+  rest: Pile,
+  before: Pile,
+  after: Pile,
+  low: Size,
+  high: Size,
+}
+  claim @rest.has_no_empty_run() and @before.has_no_empty_run() and @after.has_no_empty_run()
+  claim if @rest.runs.last() is some(run) { @low < @high <= run.size }
+
+pub spec fn Partition.items(self) -> [Index] { @before.items() + @after.items() + @rest.items() }
 
 pub fn Partition.new(take pile: Pile, pivot: Index) -> Partition {
+  proved require pile.has_no_empty_run()
+  claim result.items() == (old pile).items() and result.pivot == pivot
+
   high = last_run_size(pile)
   Partition { pivot, rest: pile, before: Pile {}, after: Pile {}, low: 0, high }
 }
@@ -18,6 +32,9 @@ pub fn Partition.is_done(self) -> Bool { @rest.loose.is_empty() and @rest.runs.i
 
 // Returns none once the partition is done. One question may compare the pivot with itself.
 pub fn Partition.question(self) -> Question? {
+  claim (result is none) == @is_done()
+  claim if result is some(question) { @items().has(question.first) and question.second == @pivot }
+
   if @rest.loose.last() is some(item) { return Question { first: item, second: @pivot } }
   run = try @rest.runs.last()
   Question { first: run[(@low + @high) / 2], second: @pivot }
@@ -25,6 +42,7 @@ pub fn Partition.question(self) -> Question? {
 
 pub fn Partition.answer(edit self, is_before: Bool) {
   require not @is_done()
+  claim is_permutation(@items(), (old self).items()) and @pivot == old @pivot
 
   if not @rest.loose.is_empty() {
     item = @rest.take_loose()
@@ -38,6 +56,8 @@ pub fn Partition.answer(edit self, is_before: Bool) {
 }
 
 fn Partition.cut_run(edit self, position: Size) {
+  claim is_permutation(@items(), (old self).items())
+
   run = @rest.take_run()
   @before.add_run(run[..position])
   @after.add_run(run[position..])
@@ -46,6 +66,8 @@ fn Partition.cut_run(edit self, position: Size) {
 
 pub fn Partition.into_piles(take self) -> (Pile, Pile) {
   require @is_done()
+  claim result.0.items() + result.1.items() == (old self).items()
+  claim result.0.has_no_empty_run() and result.1.has_no_empty_run()
 
   (take @before, take @after)
 }

@@ -5,29 +5,49 @@ import ./ordering { Index, Run }
 // Nothing is known about the `loose` items. The steps take them from the end.
 pub data Pile { runs: List<Run> = [], loose: List<Index> = [] }
 
+pub spec fn Pile.items(self) -> [Index] { @runs.flat_map(run => run) + @loose }
+
+pub spec fn Pile.has_no_empty_run(self) -> Bool {
+  every run in @runs { run.size > 0 }
+}
+
 // Returns a pile whose items will be looked at in the order given.
-pub fn Pile.of(items: [Index]) -> Pile { Pile { loose: items.reversed() } }
+pub fn Pile.of(items: [Index]) -> Pile {
+  claim is_permutation(result.items(), items) and result.runs.is_empty()
+
+  Pile { loose: items.reversed() }
+}
 
 pub fn Pile.add_run(edit self, take run: Run) {
+  claim is_permutation(@items(), (old self).items() + old run)
+
   if not run.is_empty() { @runs.push(run) }
 }
 
 pub fn Pile.take_run(edit self) -> Run {
   require not @runs.is_empty()
+  claim is_permutation(@items() + result, (old self).items())
 
   @runs.remove(@runs.size - 1)
 }
 
 pub fn Pile.take_loose(edit self) -> Index {
   require not @loose.is_empty()
+  claim @items() + [result] == (old self).items()
 
   @loose.remove(@loose.size - 1)
 }
 
 // Adds the items to `out`, in no particular order.
 pub fn Pile.list_into(self, edit out: List<Index>) {
+  claim out == old out + @items()
+
   for run in @runs { out.extend(run) }
   out.extend(@loose)
 }
 
-pub fn Pile.size(self) -> Size { @runs.sum(run => run.size) + @loose.size }
+pub fn Pile.size(self) -> Size {
+  claim result == @items().size
+
+  @runs.sum(run => run.size) + @loose.size
+}

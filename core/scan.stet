@@ -3,6 +3,9 @@
 import ./ordering { Index, Question, Run }
 
 pub type Scan { found: List<Index>, is_rising: Bool }
+  claim not @found.is_empty()
+
+pub spec fn Scan.items(self) -> [Index] { @found }
 
 pub fn Scan.new(first: Index) -> Scan { Scan { found: [first], is_rising: true } }
 
@@ -21,5 +24,7 @@ pub fn Scan.answer(edit self, next: Index, is_before: Bool) -> Bool {
 }
 
 pub fn Scan.into_run(take self) -> Run {
+  claim is_permutation(result, (old self).items())
+
   if @is_rising { take @found } else { @found.reversed() }
 }

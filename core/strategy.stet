@@ -25,6 +25,7 @@ pub fn should_sort(size: Size, bad_splits: Size, wanted: Span) -> Bool {
 // the items can't line up with them. The seed is fixed so that a run can be repeated.
 pub fn sample_positions(size: Size) -> List<Size> {
   require size > 0
+  claim result.size == size.isqrt() and every position in result { position < size }
 
   count = size.isqrt()
   stretch = size / count
@@ -36,6 +37,7 @@ pub fn sample_positions(size: Size) -> List<Size> {
 // just beyond the wanted ranks, so that they probably land in a small part.
 pub fn pivot_position(sample_size: Size, size: Size, bad_splits: Size, wanted: Span) -> Size {
   require sample_size > 0, size > 0, wanted.from <= size
+  claim result < sample_size
 
   middle = sample_size / 2
   if bad_splits >= max_aimed_splits { return middle }

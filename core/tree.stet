@@ -9,8 +9,40 @@ import ./strategy { Span }
 // up one of its few bad splits, so the depth is logarithmic whatever the callback does.
 pub type Tree = open(Block) | sorted(Run) | split(Size, Tree, Tree)
 
+// An item that's settled is at its rank here.
+pub spec fn Tree.items(self) -> [Index] {
+  match self {
+    :open(block) => block.items()
+    :sorted(run) => run
+    :split(_, before, after) => before.items() + after.items()
+  }
+}
+
+pub spec fn Tree.is_valid(self) -> Bool {
+  :split(cut, before, after) = self else return true
+  cut == before.items().size and before.is_valid() and after.is_valid()
+}
+
+pub spec fn Tree.is_settled(self, rank: Int) -> Bool {
+  claim if result and @is_valid() { 0 <= rank < @items().size }
+
+  match self {
+    :open(_) => false
+    :sorted(run) => 0 <= rank < run.size
+    :split(cut, before, after) => if rank < cut {
+      before.is_settled(rank)
+    } else {
+      after.is_settled(rank - cut)
+    }
+  }
+}
+
 // Returns the item at a rank, or none if that isn't settled yet.
 pub fn Tree.item_at(self, rank: Size) -> Index? {
+  proved require @is_valid()
+  claim (result is not none) == @is_settled(rank)
+  claim if result is some(item) { item == @items()[rank] }
+
   match self {
     :open(_) => none
     :sorted(run) => run.get(rank)
@@ -24,6 +56,18 @@ pub fn Tree.item_at(self, rank: Size) -> Index? {
 
 // Compares items until each of the wanted ranks has its item.
 pub fn Tree.settle(edit self, wanted: Span, compare: fn(Index, Index) -> Reply) fails Interruption {
+  proved require @is_valid() and wanted.from <= wanted.to <= @items().size
+  claim @is_valid() and is_permutation(@items(), (old self).items())
+  claim if succeeds {
+    every rank in wanted.from..wanted.to { @is_settled(rank) }
+  }
+
+  claim every rank: Int {
+    if (old self).is_settled(rank) {
+      @is_settled(rank) and @items()[rank] == (old self).items()[rank]
+    }
+  }
+
   if wanted.from == wanted.to { return }
 
   if edit self is :open(block) {
@@ -41,7 +85,13 @@ pub fn Tree.settle(edit self, wanted: Span, compare: fn(Index, Index) -> Reply) 
 }
 
 fn finish(edit block: Block, wanted: Span, compare: fn(Index, Index) -> Reply) fails Interruption {
+  require wanted.from <= block.size
+  claim is_permutation(block.items(), (old block).items())
+  claim if succeeds { block.is_done() }
+
   loop {
+    invariant is_permutation(block.items(), (old block).items())
+
     block.aim_at(wanted)
     question = block.question() else return
     block.answer(callback.is_before(question, compare))
