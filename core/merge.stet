@@ -1,6 +1,6 @@
 // Merges two runs, one comparison at a time.
 
-import ./ordering { Index, Question, Run }
+import ./ordering { Index, Keys, Question, Run, are_split, is_run, is_true_answer, precedes }
 
 // A run whose items before `at` have been merged.
 type Cursor { run: Run, at: Size = 0 }
@@ -14,6 +14,18 @@ pub type Merge { merged: Run, source: Cursor, target: Cursor, low: Size, high: S
 
 pub spec fn Merge.items(self) -> [Index] { @merged + @target.rest() + @source.rest() }
 
+pub spec fn Merge.fits(self, keys: Keys) -> Bool {
+  is_run(@merged, keys)
+    and is_run(@source.run, keys)
+    and is_run(@target.run, keys)
+    and are_split(@merged, @source.rest(), keys)
+    and are_split(@merged, @target.rest(), keys)
+    and if @source.run.get(@source.at) is some(item) {
+      (every at in @target.at..@low { precedes(@target.run[at], item, keys) })
+        and (every at in @high..@target.run.size { not precedes(@target.run[at], item, keys) })
+    }
+}
+
 // A search passes about this many items before its strides start to double.
 const gallop_after = 4
 
@@ -21,6 +33,9 @@ pub fn Merge.new(take source: Run, take target: Run) -> Merge {
   require not target.is_empty()
   claim result.items() == target + source
   claim result.is_done() == source.is_empty()
+  claim every keys: Keys {
+    if is_run(source, keys) and is_run(target, keys) { result.fits(keys) }
+  }
 
   var merged = List<Index>()
   merged.reserve(source.size + target.size)
@@ -42,6 +57,11 @@ pub fn Merge.is_done(self) -> Bool { @source.at == @source.run.size }
 pub fn Merge.answer(edit self, is_before: Bool) {
   require not @is_done()
   claim is_permutation(@items(), (old self).items())
+  claim every keys: Keys {
+    if (old self).fits(keys) and is_true_answer((old self).question(), is_before, keys) {
+      @fits(keys)
+    }
+  }
 
   probe = @probe()
   (low, high) = if is_before { (probe + 1, @high) } else { (@low, probe) }
@@ -59,10 +79,20 @@ fn Merge.probe(self) -> Size {
   min(@low + stride - 1, (@low + @high) / 2)
 }
 
+spec fn Merge.is_place(self, position: Int, keys: Keys) -> Bool {
+  item = @source.run.get(@source.at) else return false
+  every at in @target.at..@target.run.size {
+    precedes(@target.run[at], item, keys) == (at < position)
+  }
+}
+
 // Merges the target's items up to `position`, and then the source's next item.
 fn Merge.place(edit self, position: Size) {
   require not @is_done(), @low <= position <= @high
   claim is_permutation(@items(), (old self).items())
+  claim every keys: Keys {
+    if (old self).fits(keys) and (old self).is_place(position, keys) { @fits(keys) }
+  }
 
   is_source_ahead = position == @target.at
   @merged.extend(@target.run[@target.at..position])
@@ -81,6 +111,9 @@ fn Merge.place(edit self, position: Size) {
 // Stops, and returns the items as two runs. The second is empty if the merge was done.
 pub fn Merge.into_runs(take self) -> (Run, Run) {
   claim result.0 + result.1 == (old self).items()
+  claim every keys: Keys {
+    if (old self).fits(keys) { is_run(result.0, keys) and is_run(result.1, keys) }
+  }
 
   var merged = take @merged
   merged.extend(@target.rest())

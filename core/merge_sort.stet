@@ -1,7 +1,7 @@
 // Sorts a pile, one comparison at a time, by finding the runs in its loose items and merging them.
 
 import ./merge { Merge }
-import ./ordering { Index, Question, Run }
+import ./ordering { Index, Keys, Question, Run, is_run, is_true_answer }
 import ./pile { Pile }
 import ./scan { Scan }
 
@@ -12,6 +12,14 @@ spec fn Step.items(self) -> [Index] {
     :idle => []
     :scanning(scan) => scan.items()
     :merging(merge) => merge.items()
+  }
+}
+
+spec fn Step.fits(self, keys: Keys) -> Bool {
+  match self {
+    :idle => true
+    :scanning(scan) => scan.fits(keys)
+    :merging(merge) => merge.fits(keys)
   }
 }
 
@@ -30,6 +38,7 @@ pub type MergeSort { pile: Pile, step: Step, insertions_left: Size }
   claim @pile.has_no_empty_run() and @step.is_ready(@pile)
 
 pub spec fn MergeSort.items(self) -> [Index] { @pile.items() + @step.items() }
+pub spec fn MergeSort.fits(self, keys: Keys) -> Bool { @pile.fits(keys) and @step.fits(keys) }
 
 // A run shorter than this is probably chance. Scanning shuffled items wastes comparisons, so such a
 // run is grown to `grown_run_size` by binary insertion.
@@ -40,6 +49,9 @@ pub fn MergeSort.new(take pile: Pile) -> MergeSort {
   proved require pile.has_no_empty_run()
   claim is_permutation(result.items(), (old pile).items())
   claim if (old pile).loose.size > 1 { not result.is_done() }
+  claim every keys: Keys {
+    if (old pile).fits(keys) { result.fits(keys) }
+  }
 
   var insertions_left: Size = 0
   step = begin_step(edit pile, edit insertions_left)
@@ -63,6 +75,11 @@ pub fn MergeSort.question(self) -> Question? {
 pub fn MergeSort.answer(edit self, is_before: Bool) {
   require not @is_done()
   claim is_permutation(@items(), (old self).items())
+  claim every keys: Keys {
+    if (old self).fits(keys) and is_true_answer((old self).question(), is_before, keys) {
+      @fits(keys)
+    }
+  }
 
   if advance_step(edit @step, edit @pile.loose, is_before) { return }
   if @step is :scanning(scan) and scan.size() < natural_run_size {
@@ -76,6 +93,9 @@ pub fn MergeSort.answer(edit self, is_before: Bool) {
 // Stops, and returns the items along with the runs that have been made so far.
 pub fn MergeSort.into_pile(take self) -> Pile {
   claim is_permutation(result.items(), (old self).items()) and result.has_no_empty_run()
+  claim every keys: Keys {
+    if (old self).fits(keys) { result.fits(keys) }
+  }
 
   var pile = take @pile
   end_step(take @step, edit pile)
@@ -85,6 +105,9 @@ pub fn MergeSort.into_pile(take self) -> Pile {
 pub fn MergeSort.into_run(take self) -> Run {
   require @is_done()
   claim result == (old self).items()
+  claim every keys: Keys {
+    if (old self).fits(keys) { is_run(result, keys) }
+  }
 
   var runs = take @pile.runs
   runs.pop() else []  // A pile of no items has no run.
@@ -95,6 +118,9 @@ fn begin_step(edit pile: Pile, edit insertions_left: Size) -> Step {
   proved require pile.has_no_empty_run()
   claim pile.has_no_empty_run() and result.is_ready(pile)
   claim is_permutation(pile.items() + result.items(), (old pile).items())
+  claim every keys: Keys {
+    if (old pile).fits(keys) { pile.fits(keys) and result.fits(keys) }
+  }
 
   if insertions_left > 0 and not pile.runs.is_empty() and not pile.loose.is_empty() {
     insertions_left -= 1
@@ -133,6 +159,11 @@ fn advance_step(edit step: Step, edit loose: List<Index>, is_before: Bool) -> Bo
 // Puts a step's items back in the pile, whether or not it has finished.
 fn end_step(take step: Step, edit pile: Pile) {
   claim is_permutation(pile.items(), (old pile).items() + (old step).items())
+  claim every keys: Keys {
+    if (old pile).fits(keys) and (old step).fits(keys) { pile.fits(keys) }
+  }
+
+  claim if (old pile).has_no_empty_run() { pile.has_no_empty_run() }
 
   match take step {
     :idle => {}

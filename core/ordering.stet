@@ -16,3 +16,34 @@ pub data Question { first: Index, second: Index }
 pub spec fn Question.is_about(self, items: [Index]) -> Bool {
   items.has(@first) and items.has(@second)
 }
+
+// Comparisons are consistent if some key for each index explains them all. Claims about the order
+// are made for every such list of keys. A step's `fits(keys)` says that all it knows is true of
+// them.
+pub type Keys = List<Int>
+
+pub spec fn key_of(index: Int, keys: Keys) -> Int {
+  if 0 <= index < keys.size { keys[index] } else { 0 }
+}
+
+// The stable order.
+pub spec fn precedes(a: Int, b: Int, keys: Keys) -> Bool {
+  key_of(a, keys) < key_of(b, keys) or (key_of(a, keys) == key_of(b, keys) and a < b)
+}
+
+pub spec fn is_run(items: [Index], keys: Keys) -> Bool {
+  every j in 0..items.size {
+    every i in 0..j { not precedes(items[j], items[i], keys) }
+  }
+}
+
+// None of the later items precedes any of the earlier ones.
+pub spec fn are_split(earlier: [Index], later: [Index], keys: Keys) -> Bool {
+  every a in earlier {
+    every b in later { not precedes(b, a, keys) }
+  }
+}
+
+pub spec fn is_true_answer(question: Question?, is_before: Bool, keys: Keys) -> Bool {
+  question is some(asked) and is_before == precedes(asked.first, asked.second, keys)
+}

@@ -1,7 +1,7 @@
 // Splits a pile into the items that come before a pivot and the rest, one comparison at a time.
 // A run is cut by a binary search and stays in order, so what a sort has learned isn't lost.
 
-import ./ordering { Index, Question }
+import ./ordering { Index, Keys, Question, are_split, is_true_answer, precedes }
 import ./pile { Pile }
 
 // Of the last run in `rest`, between `low` and `high` items come before the pivot.
@@ -18,9 +18,24 @@ pub type Partition {
 
 pub spec fn Partition.items(self) -> [Index] { @before.items() + @after.items() + @rest.items() }
 
+pub spec fn Partition.fits(self, keys: Keys) -> Bool {
+  @rest.fits(keys)
+    and @before.fits(keys)
+    and @after.fits(keys)
+    and (every item in @before.items() { precedes(item, @pivot, keys) })
+    and (every item in @after.items() { not precedes(item, @pivot, keys) })
+    and if @rest.runs.last() is some(run) {
+      (every at in 0..@low { precedes(run[at], @pivot, keys) })
+        and (every at in @high..run.size { not precedes(run[at], @pivot, keys) })
+    }
+}
+
 pub fn Partition.new(take pile: Pile, pivot: Index) -> Partition {
   proved require pile.has_no_empty_run()
   claim result.items() == (old pile).items() and result.pivot == pivot
+  claim every keys: Keys {
+    if (old pile).fits(keys) { result.fits(keys) }
+  }
 
   high = last_run_size(pile)
   Partition { pivot, rest: pile, before: Pile {}, after: Pile {}, low: 0, high }
@@ -43,6 +58,11 @@ pub fn Partition.question(self) -> Question? {
 pub fn Partition.answer(edit self, is_before: Bool) {
   require not @is_done()
   claim is_permutation(@items(), (old self).items()) and @pivot == old @pivot
+  claim every keys: Keys {
+    if (old self).fits(keys) and is_true_answer((old self).question(), is_before, keys) {
+      @fits(keys)
+    }
+  }
 
   if not @rest.loose.is_empty() {
     item = @rest.take_loose()
@@ -55,8 +75,16 @@ pub fn Partition.answer(edit self, is_before: Bool) {
   if low == high { @cut_run(low) } else { (@low, @high) = (low, high) }
 }
 
+spec fn Partition.is_cut(self, position: Int, keys: Keys) -> Bool {
+  run = @rest.runs.last() else return false
+  every at in 0..run.size { precedes(run[at], @pivot, keys) == (at < position) }
+}
+
 fn Partition.cut_run(edit self, position: Size) {
   claim is_permutation(@items(), (old self).items())
+  claim every keys: Keys {
+    if (old self).fits(keys) and (old self).is_cut(position, keys) { @fits(keys) }
+  }
 
   run = @rest.take_run()
   @before.add_run(run[..position])
@@ -68,6 +96,13 @@ pub fn Partition.into_piles(take self) -> (Pile, Pile) {
   require @is_done()
   claim result.0.items() + result.1.items() == (old self).items()
   claim result.0.has_no_empty_run() and result.1.has_no_empty_run()
+  claim every keys: Keys {
+    if (old self).fits(keys) {
+      result.0.fits(keys)
+        and result.1.fits(keys)
+        and are_split(result.0.items(), result.1.items(), keys)
+    }
+  }
 
   (take @before, take @after)
 }

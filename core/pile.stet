@@ -1,6 +1,6 @@
 // Some items, and what's known so far about their order.
 
-import ./ordering { Index, Run }
+import ./ordering { Index, Keys, Run, is_run }
 
 // Nothing is known about the `loose` items. The steps take them from the end.
 pub data Pile { runs: List<Run> = [], loose: List<Index> = [] }
@@ -9,6 +9,10 @@ pub spec fn Pile.items(self) -> [Index] { @runs.flat_map(run => run) + @loose }
 
 pub spec fn Pile.has_no_empty_run(self) -> Bool {
   every run in @runs { run.size > 0 }
+}
+
+pub spec fn Pile.fits(self, keys: Keys) -> Bool {
+  every run in @runs { is_run(run, keys) }
 }
 
 // Returns a pile whose items will be looked at in the order given.

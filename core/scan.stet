@@ -1,11 +1,23 @@
 // Finds a run that's already in order, or in the opposite order.
 
-import ./ordering { Index, Question, Run }
+import ./ordering { Index, Keys, Question, Run, is_run, is_true_answer, precedes }
 
 pub type Scan { found: List<Index>, is_rising: Bool }
   claim not @found.is_empty()
 
 pub spec fn Scan.items(self) -> [Index] { @found }
+
+pub spec fn Scan.fits(self, keys: Keys) -> Bool {
+  every j in 0..@found.size {
+    every i in 0..j {
+      not if @is_rising {
+        precedes(@found[j], @found[i], keys)
+      } else {
+        precedes(@found[i], @found[j], keys)
+      }
+    }
+  }
+}
 
 pub fn Scan.new(first: Index) -> Scan { Scan { found: [first], is_rising: true } }
 
@@ -17,6 +29,12 @@ pub fn Scan.question(self, next: Index) -> Question {
 
 // Takes `next` if it continues the run, and returns whether it did.
 pub fn Scan.answer(edit self, next: Index, is_before: Bool) -> Bool {
+  claim every keys: Keys {
+    if (old self).fits(keys) and is_true_answer((old self).question(next), is_before, keys) {
+      @fits(keys)
+    }
+  }
+
   if @found.size > 1 and is_before != @is_rising { return false }
   @is_rising = is_before
   @found.push(next)
@@ -25,6 +43,9 @@ pub fn Scan.answer(edit self, next: Index, is_before: Bool) -> Bool {
 
 pub fn Scan.into_run(take self) -> Run {
   claim is_permutation(result, (old self).items())
+  claim every keys: Keys {
+    if (old self).fits(keys) { is_run(result, keys) }
+  }
 
   if @is_rising { take @found } else { @found.reversed() }
 }
