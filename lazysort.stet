@@ -3,9 +3,10 @@
 
 import ./core/audit { Audit, Finding }
 import ./core/block { Block }
-import ./core/callback { Interruption, Reply }
+import ./core/callback { Interruption, Reply, Transcript }
 import ./core/check { Check }
-import ./core/ordering { Index }
+import ./core/ordering { Index, Keys }
+import ./core/ranks { has_each_index_once, rank_of }
 import ./core/strategy { Span }
 import ./core/tree { Tree }
 
@@ -17,15 +18,17 @@ pub type Problem =
 
 // All that has been learned about the order of one list of items. If the items or the way that
 // they're compared change, make a new one.
-pub type Sorter { count: Size, tree: Tree, unfinished_check: Check? = none }
+pub type Sorter {
+  count: Size,
+  tree: Tree,
+  unfinished_check: Check? = none,
+  transcript: Transcript = Transcript(),
+}
   // No index is ever lost or repeated, however the callback behaves.
   claim @tree.is_valid() and has_each_index_once(@tree.items(), @count)
-
-pub spec fn has_each_index_once(order: [Index], count: Int) -> Bool {
-  order.size == count and every index: Index {
-    order.count_of(index) == if index < count { 1 } else { 0 }
+  claim every keys: Keys {
+    if @transcript.follows(keys) { @tree.fits(keys) }
   }
-}
 
 // The most items that a List can hold.
 const max_count = 1 << 48
@@ -42,6 +45,11 @@ export fn Sorter.new(count: Int) -> Sorter fails Problem {
 // Returns every index, in order.
 export fn Sorter.sort(edit self, compare: fn(Index, Index) -> Reply) -> List<Index> fails Problem {
   claim if succeeds { has_each_index_once(result, @count) }
+  claim every keys: Keys {
+    if succeeds and @transcript.follows(keys) {
+      every rank, index in result { rank_of(index, @count, keys) == rank }
+    }
+  }
 
   @page(0, @count, compare)
 }
@@ -58,11 +66,19 @@ export fn Sorter.page(
     result == @tree.items()[min(start, @count)..min(start + size, @count)]
   }
 
+  claim every keys: Keys {
+    if succeeds and @transcript.follows(keys) {
+      every at, index in result { rank_of(index, @count, keys) == start + at }
+    }
+  }
+
   if start < 0 or size < 0 { fail :out_of_range }
   if start >= @count { return [] }
 
   wanted = Span { from: start, to: start + min(size, @count - start) }
-  @tree.settle(wanted, compare) catch stop { fail :interrupted(stop) }
+  @tree.settle(wanted, edit @transcript, compare) catch stop { fail :interrupted(stop) }
+
+  proof ranks.settled_items_are_at_their_ranks(@tree, @count)
 
   var page = List<Index>()
   for rank in wanted.from..wanted.to { page.push(@tree.item_at(rank) else panic("it was settled")) }
@@ -72,6 +88,10 @@ export fn Sorter.page(
 // Returns the index at one rank, from 0 to count - 1.
 export fn Sorter.select(edit self, rank: Int, compare: fn(Index, Index) -> Reply) -> Index
     fails Problem {
+  claim every keys: Keys {
+    if succeeds and @transcript.follows(keys) { rank_of(result, @count, keys) == rank }
+  }
+
   if not 0 <= rank < @count { fail :out_of_range }
   @page(rank, 1, compare)[0]
 }
@@ -92,7 +112,7 @@ export fn Sorter.check(edit self, reach: Int, compare: fn(Index, Index) -> Reply
   if reach < 1 { fail :out_of_range }
 
   var pass = @unfinished_check.take() else Check.auditing(Audit(@sort(compare)))
-  pass.run(reach, compare) catch stop {
+  pass.run(reach, edit @transcript, compare) catch stop {
     @unfinished_check = pass
     fail :interrupted(stop)
   }

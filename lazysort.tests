@@ -22,7 +22,7 @@ fn plain_order(keys: [Int]) -> List<Index> {
   order
 }
 
-fn has_each_index_once(order: [Index], count: Size) -> Bool {
+fn lists_each_index(order: [Index], count: Size) -> Bool {
   order.sorted() == List.filled_by(count, index => Index(index))
 }
 
@@ -34,7 +34,7 @@ test "equal items keep their original order" {
 test "no items, or one, need no comparison" {
   count = each(0, 1)
   var sorter = Sorter(count)
-  expect has_each_index_once(sorter.sort((_, _) => Reply { error: canceled }), count)
+  expect lists_each_index(sorter.sort((_, _) => Reply { error: canceled }), count)
 }
 
 test "an impossible count is refused" {
@@ -49,7 +49,7 @@ test "a sort matches the plain version" (count: u8, spread: u8, seed: Int) {
 
 test "random replies still give every index once" (count: u8, seed: Int) {
   var sorter = Sorter(count), rng = random.new(seed)
-  expect has_each_index_once(sorter.sort((_, _) => Reply { sign: rng.below(3) - 1 }), count)
+  expect lists_each_index(sorter.sort((_, _) => Reply { sign: rng.below(3) - 1 }), count)
 }
 
 test "an error comes back with its pair, whatever the sign beside it" {
@@ -131,7 +131,7 @@ test "even with random replies, a page never changes and no index is on two" (
   }
 
   order = sorter.sort((_, _) => Reply { sign: rng.below(3) - 1 })
-  expect has_each_index_once(order, 255)
+  expect lists_each_index(order, 255)
   for (start, page) in shown { expect order[start..].starts_with(page) }
 }
 
@@ -139,7 +139,7 @@ test "a callback that always says the same still gets every index once" {
   sign = each(-1, 0, 1)
   var sorter = Sorter(300)
   _ = sorter.select(each(0, 150, 299), (_, _) => Reply { sign })
-  expect has_each_index_once(sorter.sort((_, _) => Reply { sign }), 300)
+  expect lists_each_index(sorter.sort((_, _) => Reply { sign }), 300)
 }
 
 test "each rank can be selected first, and is then known" {

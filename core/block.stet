@@ -2,7 +2,7 @@
 // ends when it's either sorted or split in two.
 
 import ./merge_sort { MergeSort }
-import ./ordering { Index, Question, Run }
+import ./ordering { Index, Keys, Question, Run, are_split, is_run, is_true_answer }
 import ./partition { Partition }
 import ./pile { Pile }
 import ./strategy { Span }
@@ -38,6 +38,14 @@ pub type Block { pub readonly size: Size, bad_splits: Size, work: Work }
 
 pub spec fn Block.items(self) -> [Index] { @work.items() }
 
+pub spec fn Block.fits(self, keys: Keys) -> Bool {
+  match @work {
+    :waiting(pile) | :sampling(pile, _) => pile.fits(keys)
+    :sorting(sort) => sort.fits(keys)
+    :splitting(partition) => partition.fits(keys)
+  }
+}
+
 pub type Outcome = sorted(Run) | split(Block, Block)
 
 pub spec fn Outcome.items(self) -> [Index] {
@@ -47,8 +55,17 @@ pub spec fn Outcome.items(self) -> [Index] {
   }
 }
 
+pub spec fn Outcome.fits(self, keys: Keys) -> Bool {
+  match self {
+    :sorted(run) => is_run(run, keys)
+    :split(before, after) =>
+      before.fits(keys) and after.fits(keys) and are_split(before.items(), after.items(), keys)
+  }
+}
+
 pub fn Block.new(items: [Index]) -> Block {
   claim is_permutation(result.items(), items)
+  claim every keys: Keys { result.fits(keys) }
 
   Block { size: items.size, bad_splits: 0, work: :waiting(Pile.of(items)) }
 }
@@ -61,6 +78,9 @@ pub fn Block.aim_at(edit self, wanted: Span) {
   require wanted.from <= @size
   claim is_permutation(@items(), (old self).items())
   claim @is_done() or @question() is not none
+  claim every keys: Keys {
+    if (old self).fits(keys) { @fits(keys) }
+  }
 
   should_sort = strategy.should_sort(@size, @bad_splits, wanted)
   is_on_course = match @work {
@@ -117,6 +137,11 @@ pub fn Block.question(self) -> Question? {
 pub fn Block.answer(edit self, is_before: Bool) {
   proved require @question() is not none
   claim is_permutation(@items(), (old self).items())
+  claim every keys: Keys {
+    if (old self).fits(keys) and is_true_answer((old self).question(), is_before, keys) {
+      @fits(keys)
+    }
+  }
 
   match edit @work {
     :waiting(_) => panic("a block that's waiting has asked nothing")
@@ -129,6 +154,9 @@ pub fn Block.answer(edit self, is_before: Bool) {
 pub fn Block.into_outcome(take self) -> Outcome {
   require @is_done()
   claim result.items() == (old self).items()
+  claim every keys: Keys {
+    if (old self).fits(keys) { result.fits(keys) }
+  }
 
   (size, bad_splits) = (@size, @bad_splits)
   match take @work {

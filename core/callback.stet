@@ -1,6 +1,6 @@
 // The one place that calls the caller's comparison.
 
-import ./ordering { Index, Question }
+import ./ordering { Index, Keys, Question, key_of, precedes }
 
 // What the callback returns for a pair of items. Every value of both fields has a meaning, so no
 // callback can return one that stops the program.
@@ -25,16 +25,65 @@ pub fn Comparison.is_in_order(self) -> Bool {
   @relation is :less or (@relation is :equal and @first < @second)
 }
 
-pub fn ask(question: Question, compare: fn(Index, Index) -> Reply) -> Relation fails Interruption {
+pub spec fn Comparison.is_true_of(self, keys: Keys) -> Bool {
+  (first_key, second_key) = (key_of(@first, keys), key_of(@second, keys))
+  match @relation {
+    :less => first_key < second_key
+    :equal => first_key == second_key
+    :greater => first_key > second_key
+  }
+}
+
+// Every answer that the callback has given. Only claims read it, so it takes no memory.
+pub type Transcript { pub readonly answers: ProofOnly<List<Comparison>> }
+
+pub fn Transcript.new() -> Transcript { Transcript { answers: proof_only([]) } }
+
+pub spec fn Transcript.follows(self, keys: Keys) -> Bool {
+  every answer in @answers { answer.is_true_of(keys) }
+}
+
+pub spec fn Transcript.includes(self, answers: [Comparison]) -> Bool {
+  every answer in answers { @answers.has(answer) }
+}
+
+pub fn Transcript.ask(edit self, question: Question, compare: fn(Index, Index) -> Reply) -> Relation
+    fails Interruption {
+  claim @answers
+    == if succeeds {
+      old @answers
+        + [Comparison { first: question.first, second: question.second, relation: result }]
+    } else {
+      old @answers
+    }
+
   Question { first, second } = question
   reply = compare(first, second)
   if reply.error != 0 { fail Interruption { first, second, error: reply.error } }
-  if reply.sign < 0 { :less } else if reply.sign == 0 { :equal } else { :greater }
+
+  relation: Relation = if reply.sign < 0 {
+    :less
+  } else if reply.sign == 0 {
+    :equal
+  } else {
+    :greater
+  }
+
+  @answers = proof_only(@answers + [Comparison { first, second, relation }])
+  relation
 }
 
-pub fn is_before(question: Question, compare: fn(Index, Index) -> Reply) -> Bool
-    fails Interruption {
+pub fn Transcript.ask_is_before(
+  edit self,
+  question: Question,
+  compare: fn(Index, Index) -> Reply,
+) -> Bool fails Interruption {
+  claim @includes(old @answers)
+  claim every keys: Keys {
+    if succeeds and @follows(keys) { result == precedes(question.first, question.second, keys) }
+  }
+
   Question { first, second } = question
   if first == second { return false }  // A partition has come to its own pivot.
-  Comparison { first, second, relation: ask(question, compare) }.is_in_order()
+  Comparison { first, second, relation: @ask(question, compare) }.is_in_order()
 }

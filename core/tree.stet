@@ -1,8 +1,8 @@
 // The splits that have been made so far. Each request works only on the blocks that it overlaps.
 
 import ./block { Block }
-import ./callback { Interruption, Reply }
-import ./ordering { Index, Run }
+import ./callback { Interruption, Reply, Transcript }
+import ./ordering { Index, Keys, Run, are_split, is_run, precedes }
 import ./strategy { Span }
 
 // A split holds the size of its first part. Each split either shrinks a block by an eighth or uses
@@ -37,6 +37,15 @@ pub spec fn Tree.is_settled(self, rank: Int) -> Bool {
   }
 }
 
+pub spec fn Tree.fits(self, keys: Keys) -> Bool {
+  match self {
+    :open(block) => block.fits(keys)
+    :sorted(run) => is_run(run, keys)
+    :split(_, before, after) =>
+      before.fits(keys) and after.fits(keys) and are_split(before.items(), after.items(), keys)
+  }
+}
+
 // Returns the item at a rank, or none if that isn't settled yet.
 pub fn Tree.item_at(self, rank: Size) -> Index? {
   proved require @is_valid()
@@ -55,7 +64,12 @@ pub fn Tree.item_at(self, rank: Size) -> Index? {
 }
 
 // Compares items until each of the wanted ranks has its item.
-pub fn Tree.settle(edit self, wanted: Span, compare: fn(Index, Index) -> Reply) fails Interruption {
+pub fn Tree.settle(
+  edit self,
+  wanted: Span,
+  edit transcript: Transcript,
+  compare: fn(Index, Index) -> Reply,
+) fails Interruption {
   proved require @is_valid() and wanted.from <= wanted.to <= @items().size
   claim @is_valid() and is_permutation(@items(), (old self).items())
   claim if succeeds {
@@ -68,10 +82,15 @@ pub fn Tree.settle(edit self, wanted: Span, compare: fn(Index, Index) -> Reply) 
     }
   }
 
+  claim transcript.includes(old transcript.answers)
+  claim every keys: Keys {
+    if (old self).fits(keys) and transcript.follows(keys) { @fits(keys) }
+  }
+
   if wanted.from == wanted.to { return }
 
   if edit self is :open(block) {
-    finish(edit block, wanted, compare)
+    finish(edit block, wanted, edit transcript, compare)
     self = match replace(edit block, Block([])).into_outcome() {
       :sorted(run) => :sorted(run)
       :split(before, after) => :split(before.size, :open(before), :open(after))
@@ -79,21 +98,42 @@ pub fn Tree.settle(edit self, wanted: Span, compare: fn(Index, Index) -> Reply) 
   }
 
   if edit self is :split(cut, before, after) {
-    before.settle(Span { from: min(wanted.from, cut), to: min(wanted.to, cut) }, compare)
-    after.settle(Span { from: max(wanted.from - cut, 0), to: max(wanted.to - cut, 0) }, compare)
+    before.settle(
+      Span { from: min(wanted.from, cut), to: min(wanted.to, cut) },
+      edit transcript,
+      compare,
+    )
+    after.settle(
+      Span { from: max(wanted.from - cut, 0), to: max(wanted.to - cut, 0) },
+      edit transcript,
+      compare,
+    )
   }
 }
 
-fn finish(edit block: Block, wanted: Span, compare: fn(Index, Index) -> Reply) fails Interruption {
+fn finish(
+  edit block: Block,
+  wanted: Span,
+  edit transcript: Transcript,
+  compare: fn(Index, Index) -> Reply,
+) fails Interruption {
   require wanted.from <= block.size
   claim is_permutation(block.items(), (old block).items())
   claim if succeeds { block.is_done() }
+  claim transcript.includes(old transcript.answers)
+  claim every keys: Keys {
+    if (old block).fits(keys) and transcript.follows(keys) { block.fits(keys) }
+  }
 
   loop {
     invariant is_permutation(block.items(), (old block).items())
+    invariant transcript.includes(old transcript.answers)
+    invariant every keys: Keys {
+      if (old block).fits(keys) and transcript.follows(keys) { block.fits(keys) }
+    }
 
     block.aim_at(wanted)
     question = block.question() else return
-    block.answer(callback.is_before(question, compare))
+    block.answer(transcript.ask_is_before(question, compare))
   }
 }
