@@ -5,7 +5,7 @@ import ./core/audit { Audit, Finding }
 import ./core/block { Block }
 import ./core/callback { Interruption, Reply, Transcript }
 import ./core/check { Check }
-import ./core/ordering { Index, Keys }
+import ./core/ordering { Index, Keys, is_run }
 import ./core/ranks { has_each_index_once, rank_of }
 import ./core/strategy { Span }
 import ./core/tree { Tree }
@@ -19,16 +19,27 @@ pub type Problem =
 // All that has been learned about the order of one list of items. If the items or the way that
 // they're compared change, make a new one.
 pub type Sorter {
-  count: Size,
+  pub readonly count: Size,
   tree: Tree,
   unfinished_check: Check? = none,
-  transcript: Transcript = Transcript(),
+  pub readonly transcript: Transcript = Transcript(),
 }
   // No index is ever lost or repeated, however the callback behaves.
   claim @tree.is_valid() and has_each_index_once(@tree.items(), @count)
+  // If some keys explain all the answers so far, all that the sorter knows is true of them.
   claim every keys: Keys {
     if @transcript.follows(keys) { @tree.fits(keys) }
   }
+  // Once a rank has its index, it keeps it, however the callback behaves.
+  claim every method {
+    @count == old @count and every rank: Int {
+      if (old self).settled_at(rank) is some(index) { @settled_at(rank) == index }
+    }
+  }
+
+pub spec fn Sorter.settled_at(self, rank: Int) -> Index? {
+  if @tree.is_settled(rank) { @tree.items().get(rank) } else { none }
+}
 
 // The most items that a List can hold.
 const max_count = 1 << 48
@@ -45,13 +56,20 @@ export fn Sorter.new(count: Int) -> Sorter fails Problem {
 // Returns every index, in order.
 export fn Sorter.sort(edit self, compare: fn(Index, Index) -> Reply) -> List<Index> fails Problem {
   claim if succeeds { has_each_index_once(result, @count) }
+  claim if succeeds {
+    every rank, index in result { @settled_at(rank) == index }
+  }
+
+  claim never fails :out_of_range
   claim every keys: Keys {
     if succeeds and @transcript.follows(keys) {
-      every rank, index in result { rank_of(index, @count, keys) == rank }
+      is_run(result, keys) and every rank, index in result { rank_of(index, @count, keys) == rank }
     }
   }
 
-  @page(0, @count, compare)
+  order = @page(0, @count, compare)
+  proof ranks.ranked_items_are_a_run(order, @count)
+  order
 }
 
 // Returns the `size` indexes from rank `start` on, where the first rank is 0. A page that runs past
@@ -62,6 +80,11 @@ export fn Sorter.page(
   size: Int,
   compare: fn(Index, Index) -> Reply,
 ) -> List<Index> fails Problem {
+  claim (fails :out_of_range) == (start < 0 or size < 0)
+  claim if succeeds {
+    every at, index in result { index < @count and @settled_at(start + at) == index }
+  }
+
   claim if succeeds {
     result == @tree.items()[min(start, @count)..min(start + size, @count)]
   }
@@ -88,6 +111,8 @@ export fn Sorter.page(
 // Returns the index at one rank, from 0 to count - 1.
 export fn Sorter.select(edit self, rank: Int, compare: fn(Index, Index) -> Reply) -> Index
     fails Problem {
+  claim (fails :out_of_range) == not 0 <= rank < @count
+  claim if succeeds { result < @count and @settled_at(rank) == result }
   claim every keys: Keys {
     if succeeds and @transcript.follows(keys) { rank_of(result, @count, keys) == rank }
   }
@@ -98,6 +123,8 @@ export fn Sorter.select(edit self, rank: Int, compare: fn(Index, Index) -> Reply
 
 // Returns the index at a rank if that's already known, without comparing anything.
 export fn Sorter.peek(self, rank: Int) -> Index? {
+  claim result == @settled_at(rank)
+
   if 0 <= rank < @count { @tree.item_at(rank) } else { none }
 }
 

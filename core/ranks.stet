@@ -1,6 +1,6 @@
 // What an item's rank is, and why a settled item is at its rank. Only claims use this.
 
-import ./ordering { Index, Keys, precedes }
+import ./ordering { Index, Keys, is_run, precedes }
 import ./tree { Tree }
 
 pub spec fn has_each_index_once(order: [Index], count: Int) -> Bool {
@@ -81,6 +81,25 @@ proof fn settled_item_splits_the_rest(tree: Tree, rank: Int, keys: Keys) {
       settled_item_splits_the_rest(before, rank, keys)
     } else {
       settled_item_splits_the_rest(after, rank - cut, keys)
+    }
+  }
+}
+
+// So no two indexes have the same rank.
+pub proof fn ranks_follow_the_order(a: Index, b: Index, count: Size, keys: Keys) {
+  require a < count
+  claim if precedes(a, b, keys) { rank_of(a, count, keys) < rank_of(b, count, keys) }
+}
+
+pub proof fn ranked_items_are_a_run(order: [Index], count: Size) {
+  require has_each_index_once(order, count)
+  claim every keys: Keys {
+    if (every rank, index in order { rank_of(index, count, keys) == rank }) { is_run(order, keys) }
+  } by {
+    prove every j in 0..order.size {
+      every i in 0..j { not precedes(order[j], order[i], keys) }
+    } by {
+      ranks_follow_the_order(order[j], order[i], count, keys)
     }
   }
 }
