@@ -1,7 +1,7 @@
 // Sorts items by a comparison that may be slow, fail or be canceled. The caller keeps the items,
 // and compares them by index.
 
-import ./core/audit { Audit, Finding }
+import ./core/audit { Audit, Finding, are_neighbors }
 import ./core/block { Block }
 import ./core/callback { Interruption, Reply, Transcript }
 import ./core/check { Check }
@@ -29,6 +29,9 @@ pub type Sorter {
   // If some keys explain all the answers so far, all that the sorter knows is true of them.
   claim every keys: Keys {
     if @transcript.follows(keys) { @tree.fits(keys) }
+  }
+  claim if @unfinished_check is some(pass) {
+    pass.is_valid(@tree.items(), @transcript) and every rank in 0..@count { @tree.is_settled(rank) }
   }
   // Once a rank has its index, it keeps it, however the callback behaves.
   claim every method {
@@ -136,11 +139,26 @@ export fn Sorter.peek(self, rank: Int) -> Index? {
 // An interrupted check resumes, and a finished one starts afresh. It never changes a settled rank.
 export fn Sorter.check(edit self, reach: Int, compare: fn(Index, Index) -> Reply) -> Finding
     fails Problem {
+  claim (fails :out_of_range) == (reach < 1)
+
+  // The evidence is made of answers that the callback gave.
+  claim if succeeds { result.is_backed_by(@transcript) }
+  claim if succeeds and result is :misplaced(pair) { are_neighbors(pair, @tree.items()) }
+
+  // A consistent callback is never accused.
+  claim every keys: Keys {
+    if succeeds and @transcript.follows(keys) { result is :consistent }
+  }
+
   if reach < 1 { fail :out_of_range }
 
   var pass = @unfinished_check.take() else Check.auditing(Audit(@sort(compare)))
-  pass.run(reach, edit @transcript, compare) catch stop {
+  finding = pass.run(proof_only(@tree.items()), reach, edit @transcript, compare) catch stop {
     @unfinished_check = pass
     fail :interrupted(stop)
   }
+
+  proof ranks.settled_items_are_at_their_ranks(@tree, @count)
+  proof ranks.ranked_items_are_a_run(@tree.items(), @count)
+  finding
 }

@@ -4,8 +4,8 @@
 // round. So when a pair first disagrees with the order, an item between them has agreed with both,
 // and the three make a circle.
 
-import ./callback { Comparison, Relation }
-import ./ordering { Index, Question }
+import ./callback { Comparison, Relation, Transcript }
+import ./ordering { Index, Keys, Question }
 
 // What a checking pass found.
 pub type Finding =
@@ -18,6 +18,24 @@ pub type Finding =
   // met no circle. Either its answers have changed, or finding the circle takes a longer reach.
   | misplaced(Comparison)
 
+// The links join up, none points the opposite way to another, and they aren't all ties.
+pub spec fn is_circle(links: [Comparison]) -> Bool {
+  claim every keys: Keys {
+    if result {
+      any link in links { not link.is_true_of(keys) }
+    }
+  }
+
+  is_joined = match links {
+    [a, b] => a.second == b.first and b.second == a.first
+    [a, b, c] => a.second == b.first and b.second == c.first and c.second == a.first
+    else => false
+  }
+
+  is_joined
+    and links.any(link => link.relation is :less) != links.any(link => link.relation is :greater)
+}
+
 pub type Audit {
   pub readonly order: List<Index>,
   // For each position so far, how many times the order has risen and not tied before it.
@@ -28,12 +46,58 @@ pub type Audit {
   // The answer for that pair, while it's asked the other way round.
   forward: Relation? = none,
 }
+  claim @distance >= 1 and (@distance >= @order.size or @at + @distance < @order.size)
+  claim @levels.size == if @distance == 1 { @at + 1 } else { @order.size }
+  claim every j in 0..@levels.size {
+    @levels[j] <= j and every i in 0..j { @levels[i] <= @levels[j] }
+  }
 
-pub fn Audit.new(take order: List<Index>) -> Audit { Audit { order } }
+// The callback really gave each answer that the audit remembers.
+pub spec fn Audit.is_backed_by(self, transcript: Transcript) -> Bool {
+  (every to in 0..@levels.size {
+    every from in 0..to {
+      if @has_passed(from, to) { transcript.answers.has(@expected(from, to)) }
+    }
+  })
+    and if @forward is some(relation) and @distance < @order.size {
+      transcript.answers.has(Comparison {
+        first: @order[@at],
+        second: @order[@at + @distance],
+        relation,
+      })
+    }
+}
+
+spec fn Audit.has_passed(self, from: Int, to: Int) -> Bool {
+  to < @order.size and (to - from < @distance or (to - from == @distance and from < @at))
+}
+
+pub spec fn Finding.is_backed_by(self, transcript: Transcript) -> Bool {
+  match self {
+    :consistent => true
+    :circular(links) => is_circle(links) and transcript.includes(links)
+    :misplaced(pair) => not pair.is_in_order() and transcript.answers.has(pair)
+  }
+}
+
+pub spec fn are_neighbors(pair: Comparison, order: [Index]) -> Bool {
+  any at in 1..order.size { order[at - 1] == pair.first and order[at] == pair.second }
+}
+
+pub fn Audit.new(take order: List<Index>) -> Audit {
+  claim result.order == order and every transcript: Transcript { result.is_backed_by(transcript) }
+
+  Audit { order }
+}
 
 // Returns none once every pair that's at most `reach` apart has agreed with the order.
 pub fn Audit.question(self, reach: Int) -> Question? {
-  if @distance > reach or @distance >= @order.size { return none }
+  if @distance > reach or @distance >= @order.size { none } else { @next_pair() }
+}
+
+fn Audit.next_pair(self) -> Question {
+  require @distance < @order.size
+
   (earlier, later) = (@order[@at], @order[@at + @distance])
   if @forward is none {
     Question { first: earlier, second: later }
@@ -45,6 +109,18 @@ pub fn Audit.question(self, reach: Int) -> Question? {
 // Returns a finding if this answer shows a contradiction.
 pub fn Audit.answer(edit self, relation: Relation) -> Finding? {
   require @distance < @order.size
+  spec asked = (old self).next_pair()
+  claim @order == old @order and result != some(:consistent)
+  claim if result is some(:misplaced(pair)) { are_neighbors(pair, @order) }
+  claim every transcript: Transcript {
+    if (old self).is_backed_by(transcript) and transcript.answers.has(Comparison {
+      first: asked.first,
+      second: asked.second,
+      relation,
+    }) {
+      @is_backed_by(transcript) and if result is some(finding) { finding.is_backed_by(transcript) }
+    }
+  }
 
   forward = @forward else {
     @forward = relation

@@ -4,7 +4,7 @@
 // them. An audit can't go on from there, so the pass then merges a copy of the order, which
 // compares every two items that it leaves as neighbors, and looks for the circle in that.
 
-import ./audit { Audit, Finding }
+import ./audit { Audit, Finding, are_neighbors }
 import ./callback { Comparison, Interruption, Reply, Transcript }
 import ./merge_sort { MergeSort }
 import ./ordering { Index }
@@ -13,12 +13,33 @@ import ./pile { Pile }
 // The later stages keep the misplaced pair, to report it if they find no circle.
 pub type Check = auditing(Audit) | merging(Comparison, MergeSort) | auditing_copy(Comparison, Audit)
 
+// It's a check of this order, and the callback really gave each answer that it remembers.
+pub spec fn Check.is_valid(self, order: [Index], transcript: Transcript) -> Bool {
+  match self {
+    :auditing(audit) => audit.order == order and audit.is_backed_by(transcript)
+    :merging(pair, sort) =>
+      is_misplaced(pair, order, transcript) and is_permutation(sort.items(), order)
+    :auditing_copy(pair, audit) => is_misplaced(pair, order, transcript)
+      and is_permutation(audit.order, order)
+      and audit.is_backed_by(transcript)
+  }
+}
+
+spec fn is_misplaced(pair: Comparison, order: [Index], transcript: Transcript) -> Bool {
+  Finding.misplaced(pair).is_backed_by(transcript) and are_neighbors(pair, order)
+}
+
 pub fn Check.run(
   edit self,
+  order: ProofOnly<List<Index>>,
   reach: Int,
   edit transcript: Transcript,
   compare: fn(Index, Index) -> Reply,
 ) -> Finding fails Interruption {
+  proved require @is_valid(order, transcript)
+  claim @is_valid(order, transcript)
+  claim if succeeds { result.is_backed_by(transcript) }
+  claim if succeeds and result is :misplaced(pair) { are_neighbors(pair, order) }
   claim transcript.includes(old transcript.answers)
 
   if edit self is :auditing(audit) {
@@ -50,6 +71,10 @@ fn finish_audit(
   edit transcript: Transcript,
   compare: fn(Index, Index) -> Reply,
 ) -> Finding fails Interruption {
+  proved require audit.is_backed_by(transcript)
+  claim audit.is_backed_by(transcript) and audit.order == old audit.order
+  claim if succeeds { result.is_backed_by(transcript) }
+  claim if succeeds and result is :misplaced(pair) { are_neighbors(pair, audit.order) }
   claim transcript.includes(old transcript.answers)
 
   while audit.question(reach) is some(question) {
