@@ -1,6 +1,8 @@
 // Sorts items by a comparison that may be slow, fail or be canceled. The caller keeps the items,
 // and compares them by index.
 
+must only panic explicitly
+
 import ./core/audit { Audit, Finding, are_neighbors }
 import ./core/block { Block }
 import ./core/callback { Interruption, Reply, Transcript }
@@ -22,10 +24,11 @@ pub type Sorter {
   pub readonly count: Size,
   tree: Tree,
   unfinished_check: Check? = none,
-  pub readonly transcript: Transcript = Transcript(),
+  pub readonly transcript: Transcript,
 }
   // No index is ever lost or repeated, however the callback behaves.
   claim @tree.is_valid() and has_each_index_once(@tree.items(), @count)
+  claim @transcript.count == @count
   // If some keys explain all the answers so far, all that the sorter knows is true of them.
   claim every keys: Keys {
     if @transcript.follows(keys) { @tree.fits(keys) }
@@ -49,11 +52,16 @@ const max_count = 1 << 48
 
 // Returns a sorter for the items 0 to count - 1. It compares nothing yet.
 export fn Sorter.new(count: Int) -> Sorter fails Problem {
+  claim never panics
   claim succeeds == (0 <= count <= max_count)
   claim if succeeds { result.count == count }
 
   if not 0 <= count <= max_count { fail :out_of_range }
-  Sorter { count, tree: :open(Block(List.filled_by(count, index => Index(index)))) }
+  Sorter {
+    count,
+    tree: :open(Block(List.filled_by(count, index => Index(index)))),
+    transcript: Transcript(count),
+  }
 }
 
 // Returns every index, in order.
@@ -63,6 +71,7 @@ export fn Sorter.sort(edit self, compare: fn(Index, Index) -> Reply) -> List<Ind
     every rank, index in result { @settled_at(rank) == index }
   }
 
+  claim never panics except ["deep recursion"]
   claim never fails :out_of_range
   claim every keys: Keys {
     if succeeds and @transcript.follows(keys) {
@@ -83,6 +92,7 @@ export fn Sorter.page(
   size: Int,
   compare: fn(Index, Index) -> Reply,
 ) -> List<Index> fails Problem {
+  claim never panics except ["deep recursion"]
   claim (fails :out_of_range) == (start < 0 or size < 0)
   claim if succeeds {
     every at, index in result { index < @count and @settled_at(start + at) == index }
@@ -114,6 +124,7 @@ export fn Sorter.page(
 // Returns the index at one rank, from 0 to count - 1.
 export fn Sorter.select(edit self, rank: Int, compare: fn(Index, Index) -> Reply) -> Index
     fails Problem {
+  claim never panics except ["deep recursion"]
   claim (fails :out_of_range) == not 0 <= rank < @count
   claim if succeeds { result < @count and @settled_at(rank) == result }
   claim every keys: Keys {
@@ -126,6 +137,7 @@ export fn Sorter.select(edit self, rank: Int, compare: fn(Index, Index) -> Reply
 
 // Returns the index at a rank if that's already known, without comparing anything.
 export fn Sorter.peek(self, rank: Int) -> Index? {
+  claim never panics except ["deep recursion"]
   claim result == @settled_at(rank)
 
   if 0 <= rank < @count { @tree.item_at(rank) } else { none }
@@ -139,6 +151,7 @@ export fn Sorter.peek(self, rank: Int) -> Index? {
 // An interrupted check resumes, and a finished one starts afresh. It never changes a settled rank.
 export fn Sorter.check(edit self, reach: Int, compare: fn(Index, Index) -> Reply) -> Finding
     fails Problem {
+  claim never panics except ["deep recursion"]
   claim (fails :out_of_range) == (reach < 1)
 
   // The evidence is made of answers that the callback gave.

@@ -52,7 +52,8 @@ pub fn select_two(edit sorter: Sorter, rank: Int, other_rank: Int) -> (Index, In
 // The other claims suppose that the transcript follows some keys. It does if the callback compares
 // by them.
 pub fn ask_by_keys(edit transcript: Transcript, question: Question, keys: Keys) fails Interruption {
-  require question.first < keys.size, question.second < keys.size
+  require question.first < keys.size, question.second < keys.size, question.first != question.second
+  proved require keys.size == transcript.count
   claim succeeds
   claim if (old transcript).follows(keys) { transcript.follows(keys) }
 

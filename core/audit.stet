@@ -138,6 +138,8 @@ pub fn Audit.answer(edit self, relation: Relation) -> Finding? {
 }
 
 fn Audit.contradiction(self, forward: Relation, backward: Relation) -> Finding? {
+  require @distance < @order.size
+
   (from, to) = (@at, @at + @distance)
   there = Comparison { first: @order[from], second: @order[to], relation: forward }
   back = Comparison { first: @order[to], second: @order[from], relation: backward }
@@ -153,6 +155,8 @@ fn Audit.contradiction(self, forward: Relation, backward: Relation) -> Finding? 
 
 // What the neighbors' answers imply for two positions, where `from` is the earlier.
 fn Audit.expected(self, from: Size, to: Size) -> Comparison {
+  require from < to, to < @levels.size, to < @order.size
+
   relation: Relation = if @levels[from] == @levels[to] { :equal } else { :less }
   Comparison { first: @order[from], second: @order[to], relation }
 }

@@ -35,6 +35,7 @@ spec fn Work.is_valid(self) -> Bool {
 
 pub type Block { pub readonly size: Size, bad_splits: Size, work: Work }
   claim @work.is_valid() and @size == @work.items().size
+  claim @bad_splits < strategy.max_bad_splits or @work is :waiting(_) | :sorting(_)
 
 pub spec fn Block.items(self) -> [Index] { @work.items() }
 
@@ -170,7 +171,8 @@ pub fn Block.into_outcome(take self) -> Outcome {
 }
 
 fn part_of(take pile: Pile, whole_size: Size, bad_splits: Size) -> Block {
-  proved require pile.has_no_empty_run()
+  proved require pile.has_no_empty_run() and pile.items().size <= whole_size
+  proved require bad_splits < strategy.max_bad_splits
 
   size = pile.size()
   is_bad = strategy.is_bad_split(size, whole_size)

@@ -34,10 +34,16 @@ pub spec fn Comparison.is_true_of(self, keys: Keys) -> Bool {
   }
 }
 
-// Every answer that the callback has given. Only claims read it, so it takes no memory.
-pub type Transcript { pub readonly answers: ProofOnly<List<Comparison>> }
+// Every answer that the callback has given about `count` items. Only claims read it, so it takes no
+// memory.
+pub type Transcript {
+  pub readonly count: ProofOnly<Size>,
+  pub readonly answers: ProofOnly<List<Comparison>>,
+}
 
-pub fn Transcript.new() -> Transcript { Transcript { answers: proof_only([]) } }
+pub fn Transcript.new(count: Size) -> Transcript {
+  Transcript { count: proof_only(count), answers: proof_only([]) }
+}
 
 pub spec fn Transcript.follows(self, keys: Keys) -> Bool {
   every answer in @answers { answer.is_true_of(keys) }
@@ -47,8 +53,15 @@ pub spec fn Transcript.includes(self, answers: [Comparison]) -> Bool {
   every answer in answers { @answers.has(answer) }
 }
 
+pub spec fn Transcript.can_ask_about(self, items: [Index]) -> Bool {
+  every item in items { item < @count }
+}
+
 pub fn Transcript.ask(edit self, question: Question, compare: fn(Index, Index) -> Reply) -> Relation
     fails Interruption {
+  // The callback is only asked about two different items that exist.
+  proved require question.first < @count and question.second < @count
+  proved require question.first != question.second
   claim @answers
     == if succeeds {
       old @answers
@@ -78,6 +91,7 @@ pub fn Transcript.ask_is_before(
   question: Question,
   compare: fn(Index, Index) -> Reply,
 ) -> Bool fails Interruption {
+  proved require question.first < @count and question.second < @count
   claim @includes(old @answers)
   claim every keys: Keys {
     if succeeds and @follows(keys) { result == precedes(question.first, question.second, keys) }

@@ -9,6 +9,7 @@ import ./callback { Comparison, Interruption, Reply, Transcript }
 import ./merge_sort { MergeSort }
 import ./ordering { Index }
 import ./pile { Pile }
+import ./ranks { has_each_index_once }
 
 // The later stages keep the misplaced pair, to report it if they find no circle.
 pub type Check = auditing(Audit) | merging(Comparison, MergeSort) | auditing_copy(Comparison, Audit)
@@ -36,7 +37,7 @@ pub fn Check.run(
   edit transcript: Transcript,
   compare: fn(Index, Index) -> Reply,
 ) -> Finding fails Interruption {
-  proved require @is_valid(order, transcript)
+  proved require @is_valid(order, transcript) and has_each_index_once(order, transcript.count)
   claim @is_valid(order, transcript)
   claim if succeeds { result.is_backed_by(transcript) }
   claim if succeeds and result is :misplaced(pair) { are_neighbors(pair, order) }
@@ -49,10 +50,7 @@ pub fn Check.run(
   }
 
   if edit self is :merging(pair, sort) {
-    while sort.question() is some(question) {
-      sort.answer(transcript.ask_is_before(question, compare))
-    }
-
+    finish_sort(edit sort, edit transcript, compare)
     self = :auditing_copy(pair, Audit((copy sort).into_run()))
   }
 
@@ -72,6 +70,7 @@ fn finish_audit(
   compare: fn(Index, Index) -> Reply,
 ) -> Finding fails Interruption {
   proved require audit.is_backed_by(transcript)
+    and has_each_index_once(audit.order, transcript.count)
   claim audit.is_backed_by(transcript) and audit.order == old audit.order
   claim if succeeds { result.is_backed_by(transcript) }
   claim if succeeds and result is :misplaced(pair) { are_neighbors(pair, audit.order) }
@@ -82,4 +81,18 @@ fn finish_audit(
   }
 
   :consistent
+}
+
+fn finish_sort(
+  edit sort: MergeSort,
+  edit transcript: Transcript,
+  compare: fn(Index, Index) -> Reply,
+) fails Interruption {
+  proved require transcript.can_ask_about(sort.items())
+  claim is_permutation(sort.items(), (old sort).items()) and if succeeds { sort.is_done() }
+  claim transcript.includes(old transcript.answers)
+
+  while sort.question() is some(question) {
+    sort.answer(transcript.ask_is_before(question, compare))
+  }
 }

@@ -140,6 +140,7 @@ fn should_merge(pile: Pile) -> Bool {
 
 // Returns whether the step has another question.
 fn advance_step(edit step: Step, edit loose: List<Index>, is_before: Bool) -> Bool {
+  proved require step is not :idle and step.is_ready(Pile { loose })
   claim is_permutation(loose + step.items(), old loose + (old step).items())
 
   match edit step {

@@ -81,6 +81,7 @@ spec fn Partition.is_cut(self, position: Int, keys: Keys) -> Bool {
 }
 
 fn Partition.cut_run(edit self, position: Size) {
+  require @rest.runs.last() is some(last) and position <= last.size
   claim is_permutation(@items(), (old self).items())
   claim every keys: Keys {
     if (old self).fits(keys) and (old self).is_cut(position, keys) { @fits(keys) }

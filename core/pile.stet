@@ -51,7 +51,16 @@ pub fn Pile.list_into(self, edit out: List<Index>) {
 }
 
 pub fn Pile.size(self) -> Size {
+  proved require @items().size <= 1 << 56
   claim result == @items().size
 
-  @runs.sum(run => run.size) + @loose.size
+  var size = @loose.size
+  for at, run in @runs {
+    invariant size == @loose.size + @runs[..at].flat_map(each => each).size
+
+    prove @runs == @runs[..at] + [run] + @runs[at + 1..]
+    size += run.size
+  }
+
+  size
 }

@@ -71,6 +71,7 @@ pub fn Tree.settle(
   compare: fn(Index, Index) -> Reply,
 ) fails Interruption {
   proved require @is_valid() and wanted.from <= wanted.to <= @items().size
+  proved require transcript.can_ask_about(@items())
   claim @is_valid() and is_permutation(@items(), (old self).items())
   claim if succeeds {
     every rank in wanted.from..wanted.to { @is_settled(rank) }
@@ -118,6 +119,7 @@ fn finish(
   compare: fn(Index, Index) -> Reply,
 ) fails Interruption {
   require wanted.from <= block.size
+  proved require transcript.can_ask_about(block.items())
   claim is_permutation(block.items(), (old block).items())
   claim if succeeds { block.is_done() }
   claim transcript.includes(old transcript.answers)
