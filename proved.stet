@@ -59,3 +59,15 @@ pub fn ask_by_keys(edit transcript: Transcript, question: Question, keys: Keys) 
 
   _ = transcript.ask(question, (a, b) => Reply { sign: keys[a] - keys[b] })
 }
+
+// Every call ends, whatever the callback replies, as long as the callback itself returns.
+pub fn make_each_call(edit sorter: Sorter, start: Int, size: Int, reach: Int) {
+  claim terminates
+
+  _ = sorter.peek(start)
+  var paged = copy sorter, selected = copy sorter, sorted = copy sorter
+  _ = paged.page(start, size, (a, b) => Callback.compare(a, b)) catch _ {}
+  _ = selected.select(start, (a, b) => Callback.compare(a, b)) catch _ {}
+  _ = sorted.sort((a, b) => Callback.compare(a, b)) catch _ {}
+  _ = sorter.check(reach, (a, b) => Callback.compare(a, b)) catch _ {}
+}

@@ -41,10 +41,10 @@ pub type Audit {
   // For each position so far, how many times the order has risen and not tied before it.
   levels: List<Size> = [0],
   // The pair that's being asked about is at `at` and `at + distance`.
-  at: Size = 0,
-  distance: Size = 1,
+  pub readonly at: Size = 0,
+  pub readonly distance: Size = 1,
   // The answer for that pair, while it's asked the other way round.
-  forward: Relation? = none,
+  pub readonly forward: Relation? = none,
 }
   claim @distance >= 1 and (@distance >= @order.size or @at + @distance < @order.size)
   claim @levels.size == if @distance == 1 { @at + 1 } else { @order.size }

@@ -1,6 +1,7 @@
 // Items that are known to fill a range of ranks, in an order that isn't known yet. Work on a block
 // ends when it's either sorted or split in two.
 
+import ./effort { Effort }
 import ./merge_sort { MergeSort }
 import ./ordering { Index, Keys, Question, Run, are_split, is_run, is_true_answer }
 import ./partition { Partition }
@@ -47,6 +48,18 @@ pub spec fn Block.fits(self, keys: Keys) -> Bool {
   }
 }
 
+pub spec fn Block.effort(self) -> Effort {
+  match @work {
+    :waiting(_) => Effort { stages: 3 }
+    :sorting(sort) => Effort { ..sort.effort(), stages: 2 }
+    :sampling(_, sample) => Effort { ..sample.effort(), stages: 1 }
+    :splitting(partition) => partition.effort()
+  }
+}
+
+// No chain of splits below this block is longer, since each one shrinks it or is a bad split.
+pub spec fn Block.splits_left(self) -> Int { @size + max(0, strategy.max_bad_splits - @bad_splits) }
+
 pub type Outcome = sorted(Run) | split(Block, Block)
 
 pub spec fn Outcome.items(self) -> [Index] {
@@ -77,6 +90,7 @@ pub fn Block.new(items: [Index]) -> Block {
 // so requests that keep interrupting each other still make progress.
 pub fn Block.aim_at(edit self, wanted: Span) {
   require wanted.from <= @size
+  claim identical(self, old self) or @effort().is_less((old self).effort())
   claim is_permutation(@items(), (old self).items())
   claim @is_done() or @question() is not none
   claim every keys: Keys {
@@ -137,6 +151,7 @@ pub fn Block.question(self) -> Question? {
 
 pub fn Block.answer(edit self, is_before: Bool) {
   proved require @question() is not none
+  claim @effort().is_less((old self).effort())
   claim is_permutation(@items(), (old self).items())
   claim every keys: Keys {
     if (old self).fits(keys) and is_true_answer((old self).question(), is_before, keys) {
@@ -154,6 +169,10 @@ pub fn Block.answer(edit self, is_before: Bool) {
 
 pub fn Block.into_outcome(take self) -> Outcome {
   require @is_done()
+  claim if result is :split(before, after) {
+    max(before.splits_left(), after.splits_left()) < (old self).splits_left()
+  }
+
   claim result.items() == (old self).items()
   claim every keys: Keys {
     if (old self).fits(keys) { result.fits(keys) }

@@ -77,6 +77,12 @@ fn finish_audit(
   claim transcript.includes(old transcript.answers)
 
   while audit.question(reach) is some(question) {
+    decreases (
+      audit.order.size - audit.distance,
+      audit.order.size - audit.at,
+      Int(audit.forward is none),
+    )
+
     if audit.answer(transcript.ask(question, compare)) is some(finding) { return finding }
   }
 
@@ -93,6 +99,8 @@ fn finish_sort(
   claim transcript.includes(old transcript.answers)
 
   while sort.question() is some(question) {
+    decreases (sort.effort().steps, sort.effort().items, sort.effort().places)
+
     sort.answer(transcript.ask_is_before(question, compare))
   }
 }

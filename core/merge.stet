@@ -1,5 +1,6 @@
 // Merges two runs, one comparison at a time.
 
+import ./effort { Effort }
 import ./ordering { Index, Keys, Question, Run, are_split, is_run, is_true_answer, precedes }
 
 // A run whose items before `at` have been merged.
@@ -29,6 +30,10 @@ pub spec fn Merge.fits(self, keys: Keys) -> Bool {
 // A search passes about this many items before its strides start to double.
 const gallop_after = 4
 
+pub spec fn Merge.effort(self) -> Effort {
+  Effort { items: @source.rest().size + @target.rest().size, places: @high - @low }
+}
+
 pub fn Merge.new(take source: Run, take target: Run) -> Merge {
   require not target.is_empty()
   claim result.items() == target + source
@@ -56,6 +61,7 @@ pub fn Merge.is_done(self) -> Bool { @source.at == @source.run.size }
 
 pub fn Merge.answer(edit self, is_before: Bool) {
   require not @is_done()
+  claim @effort().is_less((old self).effort())
   claim is_permutation(@items(), (old self).items())
   claim every keys: Keys {
     if (old self).fits(keys) and is_true_answer((old self).question(), is_before, keys) {

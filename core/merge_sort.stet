@@ -1,5 +1,6 @@
 // Sorts a pile, one comparison at a time, by finding the runs in its loose items and merging them.
 
+import ./effort { Effort }
 import ./merge { Merge }
 import ./ordering { Index, Keys, Question, Run, is_run, is_true_answer }
 import ./pile { Pile }
@@ -40,6 +41,16 @@ pub type MergeSort { pile: Pile, step: Step, insertions_left: Size }
 pub spec fn MergeSort.items(self) -> [Index] { @pile.items() + @step.items() }
 pub spec fn MergeSort.fits(self, keys: Keys) -> Bool { @pile.fits(keys) and @step.fits(keys) }
 
+pub spec fn MergeSort.effort(self) -> Effort {
+  steps = steps_left(@pile, @step)
+  if @step is :merging(merge) { Effort { ..merge.effort(), steps } } else { Effort { steps } }
+}
+
+// A loose item has to be put in a run, and a run has to be merged.
+spec fn steps_left(pile: Pile, step: Step) -> Int {
+  2 * pile.loose.size + pile.runs.size + if step is :idle { 0 } else { 2 }
+}
+
 // A run shorter than this is probably chance. Scanning shuffled items wastes comparisons, so such a
 // run is grown to `grown_run_size` by binary insertion.
 const natural_run_size = 6
@@ -74,6 +85,7 @@ pub fn MergeSort.question(self) -> Question? {
 
 pub fn MergeSort.answer(edit self, is_before: Bool) {
   require not @is_done()
+  claim @effort().is_less((old self).effort())
   claim is_permutation(@items(), (old self).items())
   claim every keys: Keys {
     if (old self).fits(keys) and is_true_answer((old self).question(), is_before, keys) {
@@ -117,6 +129,7 @@ pub fn MergeSort.into_run(take self) -> Run {
 fn begin_step(edit pile: Pile, edit insertions_left: Size) -> Step {
   proved require pile.has_no_empty_run()
   claim pile.has_no_empty_run() and result.is_ready(pile)
+  claim steps_left(pile, result) <= steps_left(old pile, :idle)
   claim is_permutation(pile.items() + result.items(), (old pile).items())
   claim every keys: Keys {
     if (old pile).fits(keys) { pile.fits(keys) and result.fits(keys) }

@@ -1,6 +1,7 @@
 // Splits a pile into the items that come before a pivot and the rest, one comparison at a time.
 // A run is cut by a binary search and stays in order, so what a sort has learned isn't lost.
 
+import ./effort { Effort }
 import ./ordering { Index, Keys, Question, are_split, is_true_answer, precedes }
 import ./pile { Pile }
 
@@ -30,6 +31,10 @@ pub spec fn Partition.fits(self, keys: Keys) -> Bool {
     }
 }
 
+pub spec fn Partition.effort(self) -> Effort {
+  Effort { items: @rest.loose.size + @rest.runs.size, places: @high - @low }
+}
+
 pub fn Partition.new(take pile: Pile, pivot: Index) -> Partition {
   proved require pile.has_no_empty_run()
   claim result.items() == (old pile).items() and result.pivot == pivot
@@ -57,6 +62,7 @@ pub fn Partition.question(self) -> Question? {
 
 pub fn Partition.answer(edit self, is_before: Bool) {
   require not @is_done()
+  claim @effort().is_less((old self).effort())
   claim is_permutation(@items(), (old self).items()) and @pivot == old @pivot
   claim every keys: Keys {
     if (old self).fits(keys) and is_true_answer((old self).question(), is_before, keys) {

@@ -46,6 +46,16 @@ pub spec fn Tree.fits(self, keys: Keys) -> Bool {
   }
 }
 
+spec fn Tree.max_height(self) -> Int {
+  claim result >= 0
+
+  match self {
+    :open(block) => block.splits_left()
+    :sorted(_) => 0
+    :split(_, before, after) => 1 + max(before.max_height(), after.max_height())
+  }
+}
+
 // Returns the item at a rank, or none if that isn't settled yet.
 pub fn Tree.item_at(self, rank: Size) -> Index? {
   proved require @is_valid()
@@ -64,6 +74,7 @@ pub fn Tree.item_at(self, rank: Size) -> Index? {
 }
 
 // Compares items until each of the wanted ranks has its item.
+// allow(may-not-terminate): proved.stet shows that it ends, and the tree is shallow.
 pub fn Tree.settle(
   edit self,
   wanted: Span,
@@ -72,6 +83,7 @@ pub fn Tree.settle(
 ) fails Interruption {
   proved require @is_valid() and wanted.from <= wanted.to <= @items().size
   proved require transcript.can_ask_about(@items())
+  decreases @max_height()
   claim @is_valid() and is_permutation(@items(), (old self).items())
   claim if succeeds {
     every rank in wanted.from..wanted.to { @is_settled(rank) }
@@ -122,12 +134,19 @@ fn finish(
   proved require transcript.can_ask_about(block.items())
   claim is_permutation(block.items(), (old block).items())
   claim if succeeds { block.is_done() }
+  claim block.splits_left() == (old block).splits_left()
   claim transcript.includes(old transcript.answers)
   claim every keys: Keys {
     if (old block).fits(keys) and transcript.follows(keys) { block.fits(keys) }
   }
 
   loop {
+    decreases (
+      block.effort().stages,
+      block.effort().steps,
+      block.effort().items,
+      block.effort().places,
+    )
     invariant is_permutation(block.items(), (old block).items())
     invariant transcript.includes(old transcript.answers)
     invariant every keys: Keys {
