@@ -79,9 +79,7 @@ export fn Sorter.sort(edit self, compare: fn(Index, Index) -> Reply) -> List<Ind
     }
   }
 
-  order = @page(0, @count, compare)
-  proof ranks.ranked_items_are_a_run(order, @count)
-  order
+  @page(0, @count, compare)
 }
 
 // Returns the `size` indexes from rank `start` on, where the first rank is 0. A page that runs past

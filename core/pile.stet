@@ -58,7 +58,6 @@ pub fn Pile.size(self) -> Size {
   for at, run in @runs {
     invariant size == @loose.size + @runs[..at].flat_map(each => each).size
 
-    prove @runs == @runs[..at] + [run] + @runs[at + 1..]
     size += run.size
   }
 

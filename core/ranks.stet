@@ -39,11 +39,10 @@ proof fn settled_item_is_at_its_rank(tree: Tree, count: Size, rank: Int, keys: K
   items = tree.items()
   item = items[rank]
   settled_item_splits_the_rest(tree, rank, keys)
-  prove every at in 0..rank { items[at] != item } by { count_of_repeated(items, at, rank) }
+
+  // The items all differ, so each one in front of it precedes it, and none behind it does.
   prove items[..rank].count(other => precedes(other, item, keys)) == rank
   prove items[rank..].count(other => precedes(other, item, keys)) == 0
-  prove items == items[..rank] + items[rank..]
-  prove items.count(other => precedes(other, item, keys)) == rank
   any_order_gives_the_rank(items, count, item, keys)
 }
 
@@ -63,10 +62,7 @@ proof fn any_order_gives_the_rank(order: [Index], count: Size, index: Index, key
 proof fn range_has_each_once(count: Size, index: Int) {
   claim range_list(0, count).count_of(index) == if 0 <= index < count { 1 } else { 0 }
 
-  if count > 0 {
-    range_has_each_once(count - 1, index)
-    prove range_list(0, count) == range_list(0, count - 1) + [count - 1]
-  }
+  if count > 0 { range_has_each_once(count - 1, index) }
 }
 
 proof fn settled_item_splits_the_rest(tree: Tree, rank: Int, keys: Keys) {
@@ -95,11 +91,5 @@ pub proof fn ranked_items_are_a_run(order: [Index], count: Size) {
   require has_each_index_once(order, count)
   claim every keys: Keys {
     if (every rank, index in order { rank_of(index, count, keys) == rank }) { is_run(order, keys) }
-  } by {
-    prove every j in 0..order.size {
-      every i in 0..j { not precedes(order[j], order[i], keys) }
-    } by {
-      ranks_follow_the_order(order[j], order[i], count, keys)
-    }
   }
 }

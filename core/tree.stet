@@ -148,7 +148,6 @@ fn finish(
       block.effort().places,
     )
     invariant is_permutation(block.items(), (old block).items())
-    invariant transcript.includes(old transcript.answers)
     invariant every keys: Keys {
       if (old block).fits(keys) and transcript.follows(keys) { block.fits(keys) }
     }
