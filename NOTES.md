@@ -12,3 +12,14 @@
 5. A circle that's reported is real: the callback gave each of its answers, and no order satisfies them all.
 6. The callback is only asked about two different items that exist.
 7. Comparisons aren't wasted: a sorted folder takes one pass, and one page costs far less than a full sort.
+
+## Other rules
+- A page that runs past the last item is shorter, and one that starts past it is empty.
+- These are `out_of_range`, and change nothing: a negative start or size, a rank for `select` that doesn't exist, a reach under 1, and a count that's negative or over 2^48, the most that a List holds.
+- A reply with an error is an error, whatever its sign. The library doesn't tell a failure from a cancel: the caller's code does.
+- An interrupted call returns no indexes. `peek` gives those that are already settled.
+- Ranks that are settled cost no comparisons when they're asked for again.
+- After an interruption the caller may ask for something else. A page uses the runs of an unfinished sort, though the step that was in progress may repeat a few comparisons. A partition that has begun is finished by the next request that overlaps it.
+- Answers aren't cached, so a pair may be asked about more than once, and either way round.
+- A check reports one contradiction, and never repairs the order. An interrupted check resumes, with the new call's reach, and a finished one starts afresh.
+- Items that come in the opposite order with ties among them aren't one run, so they take a few passes.

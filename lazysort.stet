@@ -19,7 +19,7 @@ pub type Problem =
   | out_of_range
 
 // All that has been learned about the order of one list of items. If the items or the way that
-// they're compared change, make a new one.
+// they're compared change, make a new one. A callback mustn't use the sorter that called it.
 pub type Sorter {
   pub readonly count: Size,
   tree: Tree,
