@@ -11,7 +11,7 @@
 4. A failure or a cancel loses no work: repeating the call goes on from the comparison that was interrupted.
 5. A circle that's reported is real: the callback gave each of its answers, and no order satisfies them all.
 6. The callback is only asked about two different items that exist.
-7. Comparisons aren't wasted: a sorted folder takes one pass, and one page costs far less than a full sort.
+7. Comparisons aren't wasted: a sorted folder takes one pass, whatever pages or ranks are asked for, and one page of a shuffled folder costs far less than a full sort.
 
 ## Other rules
 - A page that runs past the last item is shorter, and one that starts past it is empty.
@@ -22,4 +22,5 @@
 - After an interruption the caller may ask for something else. A page uses the runs of an unfinished sort, though the step that was in progress may repeat a few comparisons. A partition that has begun is finished by the next request that overlaps it.
 - Answers aren't cached, so a pair may be asked about more than once, and either way round.
 - A check reports one contradiction, and never repairs the order. An interrupted check resumes, with the new call's reach, and a finished one starts afresh.
+- A page follows only the run that its items start with, and partitions the rest. So a folder with changes all through it is much cheaper to sort whole than to page through.
 - Items that come in the opposite order with ties among them aren't one run, so they take a few passes.

@@ -2,7 +2,7 @@
 
 A library for C that sorts, selects and pages through items whose comparison may be slow, fail or be canceled. You keep the items and compare them by index, and it gives you indexes in order. It's written in Stet.
 
-- A full sort uses the runs that are already in order. A page or a rank partitions only as much as it needs.
+- A full sort uses the runs that are already in order. A page or a rank partitions only as much as it needs. Items that are all in order take one pass, whatever you ask for.
 - Equal items keep their original order, and pages match a full sort, in whatever sequence you ask for them.
 - Any comparison may stop the call. Make the call again, and it goes on from that comparison.
 - A checking pass reports the circular comparisons that it meets.
@@ -84,8 +84,9 @@ These are comparisons per item, for a million items, as hosts/c/large.c counts t
 | Request | Comparisons per item |
 |-|-:|
 | Sort, shuffled (glibc's qsort also takes 18.7) | 18.7 |
-| Sort, in order or strictly reversed | 1.0 |
+| Sort, one page or every page, in order or strictly reversed | 1.0 |
 | Sort, in order with 1% changed | 1.5 |
+| Every page in turn, in order with 1% changed | 16.8 |
 | The first or last page of 50, shuffled | 1.01 |
 | The median, shuffled | 1.6 |
 | Every page in turn, shuffled | 22.5 |

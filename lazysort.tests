@@ -188,6 +188,48 @@ test "scrolling through every page takes at most half as much again as one sort"
   expect 2 * cost <= 3 * whole.cost_of_page(0, 5000, keys)
 }
 
+type Folder = in_order | reversed | all_equal | rising_with_ties
+
+fn Folder.keys(self, count: Size) -> List<Int> {
+  List.filled_by(count, at => match self {
+    :in_order => at
+    :reversed => -at
+    :all_equal => 0
+    :rising_with_ties => at / 3
+  })
+}
+
+test "any page of a sorted folder takes one pass, and all the others are then free" {
+  count = each(2, 13, 14, 2000)
+  keys = each(Folder.all).keys(count)
+  var sorter = Sorter(count)
+  expect sorter.cost_of_page(each(0, count / 2, count - 1), each(1, 50), keys) == count - 1
+  for start in 0..count by 50 { expect sorter.cost_of_page(start, 50, keys) == 0 }
+}
+
+test "a sorted folder takes one pass, however its requests interrupt each other" (
+  folder: Folder,
+  requests: List<(u8, u8, u8)>,
+) {
+  keys = folder.keys(250)
+  var sorter = Sorter(250), cost = 0
+  for (start, size, patience) in requests {
+    _ = sorter.attempt(Request { start, size, patience }, (a, b) => {
+      cost += 1
+      by_keys(keys, a, b)
+    })
+  }
+
+  expect cost + sorter.cost_of_page(0, 250, keys) == 249
+}
+
+test "the pass isn't wasted if a few new items follow the sorted ones" {
+  keys = Folder.in_order.keys(4990) + random_keys(10, 5000, 6)
+  var sorter = Sorter(5000), cost = 0
+  for start in 0..5000 by 20 { cost += sorter.cost_of_page(start, 20, keys) }
+  expect cost <= 6500
+}
+
 test "a page uses the runs that a canceled sort made" {
   keys = random_keys(5000, 5000, 5)
   var sorter = Sorter(5000)

@@ -86,8 +86,9 @@ pub fn Block.new(items: [Index]) -> Block {
 
 // Chooses the work that leads to the wanted ranks. Call it before each `question`.
 //
-// A sort gives way to a split, which can use its runs. A split that has begun is always finished,
-// so requests that keep interrupting each other still make progress.
+// Whatever is wanted, a sort goes on while the items make one run, so those that are already in
+// order take one pass. After that it gives way to a split, which can use its runs. A split that has
+// begun is always finished, so requests that keep interrupting each other still make progress.
 pub fn Block.aim_at(edit self, wanted: Span) {
   require wanted.from <= @size
   claim identical(self, old self) or @effort().is_less((old self).effort())
@@ -100,14 +101,18 @@ pub fn Block.aim_at(edit self, wanted: Span) {
   should_sort = strategy.should_sort(@size, @bad_splits, wanted)
   is_on_course = match @work {
     :waiting(_) => false
-    :sorting(_) => should_sort
+    :sorting(sort) => should_sort or sort.has_one_run()
     :sampling(_, sample) => not sample.is_done()
     :splitting(_) => true
   }
 
   if is_on_course { return }
   @work = match replace(edit @work, :waiting(Pile {})) {
-    :waiting(pile) => if should_sort { :sorting(MergeSort(pile)) } else { begin_sampling(pile) }
+    :waiting(pile) => if should_sort or pile.may_be_one_run() {
+      :sorting(MergeSort(pile))
+    } else {
+      begin_sampling(pile)
+    }
     :sorting(sort) => begin_sampling(sort.into_pile())
     :sampling(pile, sample) => {
       run = sample.into_run()

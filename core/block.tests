@@ -29,7 +29,8 @@ test "a few wanted ranks are split off in a small part, even partway through a s
 
 test "a split that has begun is finished before a sort" {
   var block = scrambled_block()
-  block.work_toward(first_ten, each(1, 500))
+  first_scan = 3  // The fourth item ends the first run.
+  block.work_toward(first_ten, first_scan + each(1, 500))
   block.work_toward(everything)
   expect block.into_outcome() is :split(_, _)
 }

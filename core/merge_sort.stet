@@ -71,6 +71,11 @@ pub fn MergeSort.new(take pile: Pile) -> MergeSort {
 
 pub fn MergeSort.is_done(self) -> Bool { @step is :idle }
 
+// Whether all the items that it has looked at so far make one run.
+pub fn MergeSort.has_one_run(self) -> Bool {
+  @is_done() or (@step is :scanning(_) and @pile.runs.is_empty())
+}
+
 // Returns none once the sort is done.
 pub fn MergeSort.question(self) -> Question? {
   claim (result is none) == @is_done()

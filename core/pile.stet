@@ -15,6 +15,11 @@ pub spec fn Pile.fits(self, keys: Keys) -> Bool {
   every run in @runs { is_run(run, keys) }
 }
 
+// Whether the items are one run, or a scan might yet find that they are.
+pub fn Pile.may_be_one_run(self) -> Bool {
+  @runs.is_empty() or (@runs.size == 1 and @loose.is_empty())
+}
+
 // Returns a pile whose items will be looked at in the order given.
 pub fn Pile.of(items: [Index]) -> Pile {
   claim is_permutation(result.items(), items) and result.runs.is_empty()

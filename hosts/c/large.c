@@ -50,19 +50,31 @@ static void measure_shuffled(void) {
   free(items.keys);
 }
 
+// Items that are one run take one pass, whatever is asked for.
+static void measure_one_run(const char *name, Items items) {
+  int64_t *expected = plain_order(&items);
+  measure(name, items, expected, 0, COUNT, COUNT, 1);
+  measure("  the middle page", items, expected, COUNT / 2, COUNT / 2 + PAGE, PAGE, 1);
+  measure("  every page in turn", items, expected, 0, COUNT, PAGE, 1);
+  free(expected);
+}
+
 static void measure_runs(void) {
   Items items = random_items(COUNT, 1);
-  measure_sort("all equal", items, 1);
+  measure_one_run("all equal", items);
   for (int64_t i = 0; i < COUNT; i++) items.keys[i] = -i;
-  measure_sort("in the opposite order", items, 1);
+  measure_one_run("in the opposite order", items);
   for (int64_t i = 0; i < COUNT; i++) items.keys[i] = -i / 3;
   measure_sort("in the opposite order, with ties", items, 5);
   for (int64_t i = 0; i < COUNT; i++) items.keys[i] = i % (COUNT / 8);
   measure_sort("eight runs", items, 4);
   for (int64_t i = 0; i < COUNT; i++) items.keys[i] = i;
-  measure_sort("in order", items, 1);
+  measure_one_run("in order", items);
   for (int64_t i = 0; i < COUNT / 100; i++) items.keys[rand() % COUNT] = rand() % COUNT;
   measure_sort("in order, with 1% changed", items, 2.5);
+  int64_t *expected = plain_order(&items);
+  measure("  every page in turn", items, expected, 0, COUNT, PAGE, 18);
+  free(expected);
   free(items.keys);
 }
 
@@ -103,11 +115,14 @@ static lazysort_Reply compare_as_adversary(void *context, int64_t first, int64_t
 static void measure_adversary(void) {
   Adversary adversary = {.items = random_items(COUNT, 1)};
   for (int64_t i = 0; i < COUNT; i++) adversary.items.keys[i] = UNDECIDED;
+  // Left to itself it would make the items one run, and no pivot would be chosen.
+  adversary.items.keys[1] = adversary.decided++;
   clock_t began = clock();
   lazysort_Sorter sorter = new_sorter(COUNT);
   lazysort_IntOrProblem median =
       lazysort_Sorter_select(&sorter, COUNT / 2, compare_as_adversary, &adversary);
   report("the median, against an adversary", adversary.items.answers, began, 25);
+  EXPECT(adversary.items.answers > 5 * COUNT);  // It really did spoil five pivots.
   int64_t *expected = plain_order(&adversary.items);
   EXPECT(median.kind == lazysort_IntOrProblem_ok && median.ok == expected[COUNT / 2]);
   lazysort_drop_Sorter(&sorter);
