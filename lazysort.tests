@@ -243,6 +243,62 @@ test "a page uses the runs that a canceled sort made" {
   expect sorter.cost_of_page(0, 20, keys) <= 1000
 }
 
+// What the callback has answered. A pair is the same either way round.
+type Tally { answers: Int = 0, pairs: Set<(Index, Index)> = Set() }
+
+fn Tally.repeats(self) -> Int { @answers - @pairs.size }
+
+// Makes the requests in turn, again and again, until each has had its page. The callback cancels a
+// request after `patience` answers.
+fn take_turns(keys: [Int], pages: [(Int, Int)], patience: Int) -> Tally {
+  var sorter = Sorter(keys.size), tally = Tally {}, waiting = Deque<(Int, Int)>()
+  for page in pages { waiting.push_back(page) }
+  while waiting.pop_front() is some((start, size)) {
+    allowed = tally.answers + patience
+    _ = sorter.page(start, size, (a, b) => {
+      if tally.answers == allowed { return Reply { error: canceled } }
+      tally.answers += 1
+      tally.pairs.add((min(a, b), max(a, b)))
+      by_keys(keys, a, b)
+    }) catch :interrupted(_) {
+      waiting.push_back((start, size))
+    }
+
+    expect tally.answers <= 20 * keys.size  // Requests that undid each other would never end.
+  }
+
+  tally
+}
+
+fn scattered_pages(count: Size) -> List<(Int, Int)> {
+  List.filled_by(count, at => (at * 777 % 1980, 20))
+}
+
+test "requests that keep interrupting each other cost little more than they would one by one" {
+  keys = random_keys(2000, 2000, each(1, 2))
+  ends: List<(Int, Int)> = [(0, 20), (1980, 20)]
+  close_together: List<(Int, Int)> = [(990, 20), (1000, 1), (1005, 20)]
+  pages = each(ends, close_together, scattered_pages(1), scattered_pages(8), scattered_pages(40))
+  sorts: List<(Int, Int)> = if each(false, true) { [(0, 2000)] } else { [] }
+  one_by_one = take_turns(keys, pages + sorts, 1_000_000)
+
+  // The sort goes first here, so that the pages break into it.
+  for patience in [1, 30, 1000, 8000] {
+    tally = take_turns(keys, sorts + pages, patience)
+    expect tally.answers <= one_by_one.answers * 110 / 100
+    expect tally.repeats() <= one_by_one.repeats() + keys.size / 10
+  }
+}
+
+test "wherever a page breaks into a sort, the two cost little more than the sort alone" {
+  keys = random_keys(300, 300, 7)
+  alone = take_turns(keys, [(0, 300)], 1_000_000)
+  start = each(0, 140, 290)
+  for patience in 1..alone.answers by 13 {
+    expect take_turns(keys, [(0, 300), (start, 10)], patience).answers <= alone.answers * 115 / 100
+  }
+}
+
 // Each pair's sign is looked up in a table, so the answers may be circular but never change.
 type Signs = List<List<Int>>
 
@@ -301,6 +357,60 @@ test "an item that changed after a check is misplaced at the next, and stays whe
   expect sorter.check(2, (a, b) => by_keys([10, 99, 30], a, b)) is :misplaced(pair)
     and (pair.first, pair.second, pair.relation) == (1, 2, :greater)
   expect sorter.sort((_, _) => Reply { error: canceled }) == [0, 1, 2]
+}
+
+type Call = page(u8, u8) | select(u8) | sort | check(u8)
+
+// What a call returned, in a form that suits them all.
+type Returned = indexes(List<Index>) | finding(Finding)
+
+fn Sorter.make(edit self, call: Call, compare: fn(Index, Index) -> Reply) -> Returned {
+  match call {
+    :page(start, size) => :indexes(@page(start % @count, size % 16, compare))
+    :select(rank) => :indexes([@select(rank % @count, compare)])
+    :sort => :indexes(@sort(compare))
+    :check(reach) => :finding(@check(1 + reach % 4, compare))
+  }
+}
+
+test "after any history, a call that's repeated until it ends does just what an unbroken one does" (
+  history: List<(Call, u8)>,
+  call: Call,
+  spoiled_pairs: u8,
+  seed: Int,
+) {
+  signs = spoiled_signs(70, spoiled_pairs, seed)
+  var sorter = Sorter(70), rng = random.new(seed)
+  for (earlier, patience) in history.first_items(4) {
+    var answers = 0
+    _ = sorter.make(earlier, (a, b) => {
+      answers += 1
+      if answers > patience { Reply { error: canceled } } else { Reply { sign: signs[a][b] } }
+    }) catch :interrupted(_) {}
+  }
+
+  var unbroken = copy sorter, questions = List<(Index, Index)>()
+  expected = unbroken.make(call, (a, b) => {
+    questions.push((a, b))
+    Reply { sign: signs[a][b] }
+  })
+
+  // Half of the comparisons fail, some of them several times in a row.
+  var answered = 0, error: i32 = 0
+  loop {
+    returned = sorter.make(call, (a, b) => {
+      expect error == 0 and questions.get(answered) == (a, b)
+      if rng.below(2) == 0 { answered += 1 } else { error = i32(1 + rng.below(100)) }
+      Reply { sign: signs[a][b], error }
+    }) catch :interrupted(stop) {
+      expect (stop.first, stop.second) == questions[answered] and stop.error == error
+      error = 0
+      continue
+    }
+
+    expect error == 0 and answered == questions.size and returned == expected
+    return
+  }
 }
 
 test "a check that's canceled at every other call does just what an unbroken one does" {
