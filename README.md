@@ -65,7 +65,18 @@ What a caller has to do:
 
 - Make a new sorter when the items or the comparison change.
 - Use a sorter from one thread at a time, and never from its own callback. To cancel from elsewhere, set a flag that the callback reads. Have the callback return, and not `longjmp`.
-- Running out of memory aborts the process, unless you make the calls in `lazysort_TRY` (see out/lazysort_rt.h).
+
+## Running out of memory
+
+That aborts the process, unless you make the call in `lazysort_TRY`. Give each sorter a zeroed `lazysort_Heap`, and use it for every call that makes, changes or drops the sorter or one of its results:
+
+```c
+lazysort_Heap heap = {0};  // Set its limit to cap the memory.
+lazysort_SorterOrProblem made;
+if (lazysort_TRY(&heap, made = lazysort_Sorter_new(count)) != lazysort_RETURNED) return ENOMEM;
+```
+
+Unlike an interruption, `lazysort_OUT_OF_MEMORY` can't be resumed. **The sorter is lost, along with its work and every list or finding that it has returned.** Their memory has already been freed, so don't read or drop them, and copy any page that you need to keep. A later `lazysort_TRY` with that heap makes no call, and gives `lazysort_HEAP_LOST`. Start again with a new heap and a new sorter. Sorters that have other heaps aren't affected.
 
 ## The demo
 
@@ -79,7 +90,7 @@ out/browse core 1 500
 
 ## What it costs
 
-These are comparisons per item, for a million items, as hosts/c/large.c counts them. The library's own work takes about 40 ns a comparison, and its memory is linear in the count.
+These are comparisons per item, for a million items, as hosts/c/large.c counts them. The library's own work takes about 40 ns a comparison, and its memory peaks at 30 to 40 bytes an item.
 
 | Request | Comparisons per item |
 |-|-:|

@@ -12,6 +12,9 @@ compile() {
 compile tests
 dist/tests
 
+compile memory
+dist/memory
+
 compile large
 dist/large
 
