@@ -21,6 +21,6 @@
 - Ranks that are settled cost no comparisons when they're asked for again.
 - After an interruption the caller may ask for something else. A page uses the runs of an unfinished sort, though the step that was in progress may repeat a few comparisons. A partition that has begun is finished by the next request that overlaps it.
 - Answers aren't cached, so a pair may be asked about more than once, and either way round.
-- A check reports one contradiction, and never repairs the order. An interrupted check resumes, with the new call's reach, and a finished one starts afresh.
+- A check reports one contradiction, and never repairs the order. An interrupted check resumes, with the new call's reach, and a finished one starts afresh. If that reach is shorter, a pair that has been asked one way round is still asked the other.
 - A page follows only the run that its items start with, and partitions the rest. So a folder with changes all through it is much cheaper to sort whole than to page through.
 - Items that come in the opposite order with ties among them aren't one run, so they take a few passes.

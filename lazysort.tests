@@ -339,6 +339,82 @@ test "a check of every pair finds a real circle, exactly if there is one" {
   expect if is_consistent(signs) { finding == :consistent } else { is_real_circle(finding, signs) }
 }
 
+// The plain version of a shorter check: each stretch that it spans is consistent, and in order.
+fn is_sound_within(reach: Int, order: [Index], signs: Signs) -> Bool {
+  every from in 0..order.size {
+    stretch = order[from..].first_items(reach + 1)
+    is_consistent(stretch.map(a => stretch.map(b => signs[a][b])))
+      and every b in stretch[1..] { (signs[order[from]][b], order[from]) < (0, b) }
+  }
+}
+
+fn is_real_evidence(finding: Finding, order: [Index], signs: Signs) -> Bool {
+  :misplaced(pair) = finding else return is_real_circle(finding, signs)
+  at = order.find(pair.first) else return false
+  sign = signs[pair.first][pair.second]
+  order.get(at + 1) == pair.second
+    and Int(pair.relation) - 1 == sign
+    and (sign, pair.first) > (0, pair.second)
+}
+
+test "a check finds one changed answer, exactly if it makes a contradiction within reach" {
+  keys = [3, 1, 4, 1, 5, 9, 2, 6, 5]
+  var sorter = Sorter(9), signs = keys.map(a => keys.map(b => (a - b).sign()))
+  order = sorter.sort((a, b) => by_keys(keys, a, b))
+  (from, to) = (each(0..9), each(0..9))
+  if from == to { return }
+
+  (first, second) = (order[from], order[to])
+  signs[first][second] = (signs[first][second] + each(2, 3)) % 3 - 1
+  if each(false, true) { signs[second][first] = -signs[first][second] }
+
+  for reach in 1..=9 {
+    finding = sorter.check(reach, (a, b) => Reply { sign: signs[a][b] })
+    expect (finding == :consistent) == is_sound_within(reach, order, signs)
+    if reach < (from - to).abs() { expect finding == :consistent }
+    if finding != :consistent { expect is_real_evidence(finding, order, signs) }
+  }
+}
+
+test "a check that resumes with other reaches covers its last, and ignores no answer" {
+  seed = each(0..1500)
+  signs = spoiled_signs(10, seed % 4, seed)
+  var sorter = Sorter(10), rng = random.stream(seed, 2), asked = List<(Index, Index)>(), longest = 0
+  order = sorter.sort((a, b) => Reply { sign: signs[a][b] })
+  loop {
+    (reach, allowed) = (1 + rng.below(6), asked.size + rng.below(50))
+    longest = max(longest, reach)
+    finding = sorter.check(reach, (a, b) => {
+      if asked.size == allowed { return Reply { error: canceled } }
+      asked.push((a, b))
+      Reply { sign: signs[a][b] }
+    }) catch :interrupted(_) {
+      continue
+    }
+
+    if finding == :consistent {
+      expect is_sound_within(reach, order, signs)
+      expect Set.of(asked).size == asked.size and asked.all(((a, b)) => asked.has((b, a)))
+    } else {
+      expect is_real_evidence(finding, order, signs) and not is_sound_within(longest, order, signs)
+    }
+
+    return
+  }
+}
+
+test "a check that resumes with a shorter reach still reports the circle that it has met" {
+  var sorter = Sorter(3)
+  _ = sorter.sort((a, b) => Reply { sign: a - b })
+  rock_paper_scissors: Signs = [[0, -1, 1], [1, 0, -1], [-1, 1, 0]]
+  expect sorter.check(2, (a, b) => {
+    Reply { sign: rock_paper_scissors[a][b], error: if (a, b) == (2, 0) { canceled } else { 0 } }
+  }) fails :interrupted(_)
+
+  finding = sorter.check(1, (a, b) => Reply { sign: rock_paper_scissors[a][b] })
+  expect is_real_circle(finding, rock_paper_scissors)
+}
+
 test "every possible callback for three items is judged rightly" {
   code = each(0..729)
   var signs: Signs = List.filled(3, List.filled(3, 0))

@@ -90,9 +90,11 @@ pub fn Audit.new(take order: List<Index>) -> Audit {
   Audit { order }
 }
 
-// Returns none once every pair that's at most `reach` apart has agreed with the order.
+// Returns none once every pair that's at most `reach` apart has agreed with the order. A pair that
+// was begun under a longer reach is finished, since its first answer hasn't been judged yet.
 pub fn Audit.question(self, reach: Int) -> Question? {
-  if @distance > reach or @distance >= @order.size { none } else { @next_pair() }
+  is_due = @distance <= reach or @forward is not none
+  if is_due and @distance < @order.size { @next_pair() } else { none }
 }
 
 fn Audit.next_pair(self) -> Question {
