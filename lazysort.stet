@@ -5,7 +5,7 @@ must only panic explicitly
 
 import ./core/audit { Audit, Finding, are_neighbors }
 import ./core/block { Block }
-import ./core/callback { Interruption, Reply, Transcript }
+import ./core/callback { Interruption, Reply, Transcript, replies_follow }
 import ./core/check { Check }
 import ./core/ordering { Index, Keys, is_run }
 import ./core/ranks { has_each_index_once, rank_of }
@@ -79,6 +79,11 @@ export fn Sorter.sort(edit self, compare: fn(Index, Index) -> Reply) -> List<Ind
     }
   }
 
+  claim @transcript.is_faithful_since(old @transcript)
+  claim every keys: Keys {
+    if (old @transcript).follows(keys) and replies_follow(keys) { @transcript.follows(keys) }
+  }
+
   @page(0, @count, compare)
 }
 
@@ -106,6 +111,11 @@ export fn Sorter.page(
     }
   }
 
+  claim @transcript.is_faithful_since(old @transcript)
+  claim every keys: Keys {
+    if (old @transcript).follows(keys) and replies_follow(keys) { @transcript.follows(keys) }
+  }
+
   if start < 0 or size < 0 { fail :out_of_range }
   if start >= @count { return [] }
 
@@ -127,6 +137,11 @@ export fn Sorter.select(edit self, rank: Int, compare: fn(Index, Index) -> Reply
   claim if succeeds { result < @count and @settled_at(rank) == result }
   claim every keys: Keys {
     if succeeds and @transcript.follows(keys) { rank_of(result, @count, keys) == rank }
+  }
+
+  claim @transcript.is_faithful_since(old @transcript)
+  claim every keys: Keys {
+    if (old @transcript).follows(keys) and replies_follow(keys) { @transcript.follows(keys) }
   }
 
   if not 0 <= rank < @count { fail :out_of_range }
@@ -159,6 +174,11 @@ export fn Sorter.check(edit self, reach: Int, compare: fn(Index, Index) -> Reply
   // A consistent callback is never accused.
   claim every keys: Keys {
     if succeeds and @transcript.follows(keys) { result is :consistent }
+  }
+
+  claim @transcript.is_faithful_since(old @transcript)
+  claim every keys: Keys {
+    if (old @transcript).follows(keys) and replies_follow(keys) { @transcript.follows(keys) }
   }
 
   if reach < 1 { fail :out_of_range }

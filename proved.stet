@@ -1,8 +1,9 @@
 // Laws about several calls. This file is only here for its proofs.
 
-import ./core/callback { Interruption, Reply, Transcript }
-import ./core/ordering { Index, Keys, Question }
-import ./core/ranks
+import ./core/audit { Finding }
+import ./core/callback { Interruption, Reply, Transcript, replies_follow }
+import ./core/ordering { Index, Keys, Question, is_run }
+import ./core/ranks { has_each_index_once }
 import ./lazysort { Problem, Sorter }
 
 // A proof has to allow for any reply from a port, so this stands for any callback at all.
@@ -49,12 +50,36 @@ pub fn select_two(edit sorter: Sorter, rank: Int, other_rank: Int) -> (Index, In
   (index, sorter.select(other_rank, (a, b) => Callback.compare(a, b)))
 }
 
-// The other claims suppose that the transcript follows some keys. It does if the callback compares
-// by them.
+// A sorter's whole life, judged by nothing but what the callback replied. The first page may be
+// interrupted.
+pub fn browse(
+  count: Size,
+  start: Size,
+  size: Size,
+  reach: Int,
+) -> (List<Index>, List<Index>, Finding) fails Problem {
+  require start + size <= count
+  claim every keys: Keys {
+    if succeeds and replies_follow(keys) {
+      has_each_index_once(result.1, count)
+        and is_run(result.1, keys)
+        and result.0 == result.1[start..start + size]
+        and result.2 is :consistent
+    }
+  }
+
+  var sorter = Sorter(count)
+  _ = sorter.page(0, size, (a, b) => Callback.compare(a, b)) catch _ {}
+  page = sorter.page(start, size, (a, b) => Callback.compare(a, b))
+  order = sorter.sort((a, b) => Callback.compare(a, b))
+  (page, order, sorter.check(reach, (a, b) => Callback.compare(a, b)))
+}
+
+// `replies_follow` means what it says: it's true of a callback that compares by the keys.
 pub fn ask_by_keys(edit transcript: Transcript, question: Question, keys: Keys) fails Interruption {
   require question.first < keys.size, question.second < keys.size, question.first != question.second
   proved require keys.size == transcript.count
-  claim succeeds
+  claim succeeds and replies_follow(keys)
   claim if (old transcript).follows(keys) { transcript.follows(keys) }
 
   _ = transcript.ask(question, (a, b) => Reply { sign: keys[a] - keys[b] })

@@ -57,11 +57,46 @@ pub spec fn Transcript.can_ask_about(self, items: [Index]) -> Bool {
   every item in items { item < @count }
 }
 
+// A claim can't name a callback's calls, so it names this function's.
+fn call_back(question: Question, compare: fn(Index, Index) -> Reply) -> Reply {
+  compare(question.first, question.second)
+}
+
+spec fn Reply.gives(self, answer: Comparison) -> Bool {
+  @error == 0 and match answer.relation {
+    :less => @sign < 0
+    :equal => @sign == 0
+    :greater => @sign > 0
+  }
+}
+
+// The callback gave this answer during the current call.
+pub spec fn was_given(answer: Comparison) -> Bool {
+  any call_back(asked, _) returned reply {
+    asked.first == answer.first and asked.second == answer.second and reply.gives(answer)
+  }
+}
+
+// Whatever has been added to the earlier answers came from the callback, during the current call.
+pub spec fn Transcript.is_faithful_since(self, earlier: Transcript) -> Bool {
+  every answer in @answers { earlier.answers.has(answer) or was_given(answer) }
+}
+
+// The callback has compared by these keys throughout the current call, apart from its errors.
+pub spec fn replies_follow(keys: Keys) -> Bool {
+  every call_back(asked, _) returned reply {
+    difference = key_of(asked.first, keys) - key_of(asked.second, keys)
+    reply.error != 0
+      or ((reply.sign < 0) == (difference < 0) and (reply.sign > 0) == (difference > 0))
+  }
+}
+
 pub fn Transcript.ask(edit self, question: Question, compare: fn(Index, Index) -> Reply) -> Relation
     fails Interruption {
   // The callback is only asked about two different items that exist.
   proved require question.first < @count and question.second < @count
   proved require question.first != question.second
+  claim @is_faithful_since(old self)
   claim @answers
     == if succeeds {
       old @answers
@@ -71,7 +106,7 @@ pub fn Transcript.ask(edit self, question: Question, compare: fn(Index, Index) -
     }
 
   Question { first, second } = question
-  reply = compare(first, second)
+  reply = call_back(question, compare)
   if reply.error != 0 { fail Interruption { first, second, error: reply.error } }
 
   relation: Relation = if reply.sign < 0 {
@@ -93,6 +128,7 @@ pub fn Transcript.ask_is_before(
 ) -> Bool fails Interruption {
   proved require question.first < @count and question.second < @count
   claim @includes(old @answers)
+  claim @is_faithful_since(old self)
   claim every keys: Keys {
     if succeeds and @follows(keys) { result == precedes(question.first, question.second, keys) }
   }

@@ -42,6 +42,7 @@ pub fn Check.run(
   claim if succeeds { result.is_backed_by(transcript) }
   claim if succeeds and result is :misplaced(pair) { are_neighbors(pair, order) }
   claim transcript.includes(old transcript.answers)
+  claim transcript.is_faithful_since(old transcript)
 
   if edit self is :auditing(audit) {
     finding = finish_audit(edit audit, reach, edit transcript, compare)
@@ -75,6 +76,7 @@ fn finish_audit(
   claim if succeeds { result.is_backed_by(transcript) }
   claim if succeeds and result is :misplaced(pair) { are_neighbors(pair, audit.order) }
   claim transcript.includes(old transcript.answers)
+  claim transcript.is_faithful_since(old transcript)
 
   while audit.question(reach) is some(question) {
     decreases (
@@ -97,6 +99,7 @@ fn finish_sort(
   proved require transcript.can_ask_about(sort.items())
   claim is_permutation(sort.items(), (old sort).items()) and if succeeds { sort.is_done() }
   claim transcript.includes(old transcript.answers)
+  claim transcript.is_faithful_since(old transcript)
 
   while sort.question() is some(question) {
     decreases (sort.effort().steps, sort.effort().items, sort.effort().places)

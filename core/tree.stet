@@ -96,6 +96,7 @@ pub fn Tree.settle(
   }
 
   claim transcript.includes(old transcript.answers)
+  claim transcript.is_faithful_since(old transcript)
   claim every keys: Keys {
     if (old self).fits(keys) and transcript.follows(keys) { @fits(keys) }
   }
@@ -136,6 +137,7 @@ fn finish(
   claim if succeeds { block.is_done() }
   claim block.splits_left() == (old block).splits_left()
   claim transcript.includes(old transcript.answers)
+  claim transcript.is_faithful_since(old transcript)
   claim every keys: Keys {
     if (old block).fits(keys) and transcript.follows(keys) { block.fits(keys) }
   }
