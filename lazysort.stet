@@ -5,7 +5,9 @@ must only panic explicitly
 
 import ./core/audit { Audit, Finding, are_neighbors }
 import ./core/block { Block }
-import ./core/callback { Interruption, Reply, Transcript, replies_follow }
+import ./core/callback {
+  Interruption, Reply, Transcript, no_reply_is_an_error, replies_follow, was_stopped_by,
+}
 import ./core/check { Check }
 import ./core/ordering { Index, Keys, is_run }
 import ./core/ranks { has_each_index_once, rank_of }
@@ -40,6 +42,12 @@ pub type Sorter {
   claim every method {
     @count == old @count and every rank: Int {
       if (old self).settled_at(rank) is some(index) { @settled_at(rank) == index }
+    }
+  }
+  // The transcript has only what the callback replied, so it follows any keys that the replies do.
+  claim every method {
+    @transcript.is_faithful_since(old @transcript) and every keys: Keys {
+      if (old @transcript).follows(keys) and replies_follow(keys) { @transcript.follows(keys) }
     }
   }
 
@@ -79,10 +87,9 @@ export fn Sorter.sort(edit self, compare: fn(Index, Index) -> Reply) -> List<Ind
     }
   }
 
-  claim @transcript.is_faithful_since(old @transcript)
-  claim every keys: Keys {
-    if (old @transcript).follows(keys) and replies_follow(keys) { @transcript.follows(keys) }
-  }
+  // The callback's first error stops the call and is returned, and nothing else interrupts it.
+  claim if fails :interrupted(stop) { was_stopped_by(stop) } else { no_reply_is_an_error() }
+  claim before callback.call_back(_, _) { no_reply_is_an_error() }
 
   @page(0, @count, compare)
 }
@@ -111,10 +118,8 @@ export fn Sorter.page(
     }
   }
 
-  claim @transcript.is_faithful_since(old @transcript)
-  claim every keys: Keys {
-    if (old @transcript).follows(keys) and replies_follow(keys) { @transcript.follows(keys) }
-  }
+  claim if fails :interrupted(stop) { was_stopped_by(stop) } else { no_reply_is_an_error() }
+  claim before callback.call_back(_, _) { no_reply_is_an_error() }
 
   if start < 0 or size < 0 { fail :out_of_range }
   if start >= @count { return [] }
@@ -139,10 +144,8 @@ export fn Sorter.select(edit self, rank: Int, compare: fn(Index, Index) -> Reply
     if succeeds and @transcript.follows(keys) { rank_of(result, @count, keys) == rank }
   }
 
-  claim @transcript.is_faithful_since(old @transcript)
-  claim every keys: Keys {
-    if (old @transcript).follows(keys) and replies_follow(keys) { @transcript.follows(keys) }
-  }
+  claim if fails :interrupted(stop) { was_stopped_by(stop) } else { no_reply_is_an_error() }
+  claim before callback.call_back(_, _) { no_reply_is_an_error() }
 
   if not 0 <= rank < @count { fail :out_of_range }
   @page(rank, 1, compare)[0]
@@ -176,10 +179,8 @@ export fn Sorter.check(edit self, reach: Int, compare: fn(Index, Index) -> Reply
     if succeeds and @transcript.follows(keys) { result is :consistent }
   }
 
-  claim @transcript.is_faithful_since(old @transcript)
-  claim every keys: Keys {
-    if (old @transcript).follows(keys) and replies_follow(keys) { @transcript.follows(keys) }
-  }
+  claim if fails :interrupted(stop) { was_stopped_by(stop) } else { no_reply_is_an_error() }
+  claim before callback.call_back(_, _) { no_reply_is_an_error() }
 
   if reach < 1 { fail :out_of_range }
 

@@ -91,12 +91,24 @@ pub spec fn replies_follow(keys: Keys) -> Bool {
   }
 }
 
+pub spec fn no_reply_is_an_error() -> Bool {
+  every call_back(_, _) returned reply { reply.error == 0 }
+}
+
+// The callback's latest reply was this error, for this pair.
+pub spec fn was_stopped_by(stop: Interruption) -> Bool {
+  stop.error != 0
+    and last call_back(asked, _) returned reply
+    and stop == Interruption { first: asked.first, second: asked.second, error: reply.error }
+}
+
 pub fn Transcript.ask(edit self, question: Question, compare: fn(Index, Index) -> Reply) -> Relation
     fails Interruption {
   // The callback is only asked about two different items that exist.
   proved require question.first < @count and question.second < @count
   proved require question.first != question.second
   claim @is_faithful_since(old self)
+  claim if fails stop { was_stopped_by(stop) } else { no_reply_is_an_error() }
   claim @answers
     == if succeeds {
       old @answers
@@ -129,6 +141,7 @@ pub fn Transcript.ask_is_before(
   proved require question.first < @count and question.second < @count
   claim @includes(old @answers)
   claim @is_faithful_since(old self)
+  claim if fails stop { was_stopped_by(stop) } else { no_reply_is_an_error() }
   claim every keys: Keys {
     if succeeds and @follows(keys) { result == precedes(question.first, question.second, keys) }
   }

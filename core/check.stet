@@ -5,7 +5,9 @@
 // compares every two items that it leaves as neighbors, and looks for the circle in that.
 
 import ./audit { Audit, Finding, are_neighbors }
-import ./callback { Comparison, Interruption, Reply, Transcript }
+import ./callback {
+  Comparison, Interruption, Reply, Transcript, no_reply_is_an_error, was_stopped_by,
+}
 import ./merge_sort { MergeSort }
 import ./ordering { Index }
 import ./pile { Pile }
@@ -43,6 +45,8 @@ pub fn Check.run(
   claim if succeeds and result is :misplaced(pair) { are_neighbors(pair, order) }
   claim transcript.includes(old transcript.answers)
   claim transcript.is_faithful_since(old transcript)
+  claim if fails stop { was_stopped_by(stop) } else { no_reply_is_an_error() }
+  claim before callback.call_back(_, _) { no_reply_is_an_error() }
 
   if edit self is :auditing(audit) {
     finding = finish_audit(edit audit, reach, edit transcript, compare)
@@ -77,6 +81,8 @@ fn finish_audit(
   claim if succeeds and result is :misplaced(pair) { are_neighbors(pair, audit.order) }
   claim transcript.includes(old transcript.answers)
   claim transcript.is_faithful_since(old transcript)
+  claim if fails stop { was_stopped_by(stop) } else { no_reply_is_an_error() }
+  claim before callback.call_back(_, _) { no_reply_is_an_error() }
 
   while audit.question(reach) is some(question) {
     decreases (
@@ -100,6 +106,8 @@ fn finish_sort(
   claim is_permutation(sort.items(), (old sort).items()) and if succeeds { sort.is_done() }
   claim transcript.includes(old transcript.answers)
   claim transcript.is_faithful_since(old transcript)
+  claim if fails stop { was_stopped_by(stop) } else { no_reply_is_an_error() }
+  claim before callback.call_back(_, _) { no_reply_is_an_error() }
 
   while sort.question() is some(question) {
     decreases (sort.effort().steps, sort.effort().items, sort.effort().places)

@@ -1,7 +1,7 @@
 // The splits that have been made so far. Each request works only on the blocks that it overlaps.
 
 import ./block { Block }
-import ./callback { Interruption, Reply, Transcript }
+import ./callback { Interruption, Reply, Transcript, no_reply_is_an_error, was_stopped_by }
 import ./ordering { Index, Keys, Run, are_split, is_run, precedes }
 import ./strategy { Span }
 
@@ -97,6 +97,7 @@ pub fn Tree.settle(
 
   claim transcript.includes(old transcript.answers)
   claim transcript.is_faithful_since(old transcript)
+  claim if fails stop { was_stopped_by(stop) } else { no_reply_is_an_error() }
   claim every keys: Keys {
     if (old self).fits(keys) and transcript.follows(keys) { @fits(keys) }
   }
@@ -138,6 +139,7 @@ fn finish(
   claim block.splits_left() == (old block).splits_left()
   claim transcript.includes(old transcript.answers)
   claim transcript.is_faithful_since(old transcript)
+  claim if fails stop { was_stopped_by(stop) } else { no_reply_is_an_error() }
   claim every keys: Keys {
     if (old block).fits(keys) and transcript.follows(keys) { block.fits(keys) }
   }
