@@ -3,10 +3,10 @@
 
 must only panic explicitly
 
-import ./core/audit { Audit, Finding, are_neighbors }
+import ./core/audit { Audit, Finding, are_neighbors, confirms }
 import ./core/block { Block }
 import ./core/callback {
-  Interruption, Reply, Transcript, no_reply_is_an_error, replies_follow, was_stopped_by,
+  Interruption, Reply, Transcript, no_reply_is_an_error, replies_follow, was_given, was_stopped_by,
 }
 import ./core/check { Check }
 import ./core/ordering { Index, Keys, is_run }
@@ -38,6 +38,7 @@ pub type Sorter {
   claim if @unfinished_check is some(pass) {
     pass.is_valid(@tree.items(), @transcript) and every rank in 0..@count { @tree.is_settled(rank) }
   }
+  claim if @unfinished_check is some(pass) { pass.accounts_for(@transcript.recent) }
   // Once a rank has its index, it keeps it, however the callback behaves.
   claim every method {
     @count == old @count and every rank: Int {
@@ -121,6 +122,13 @@ export fn Sorter.page(
   claim if fails :interrupted(stop) { was_stopped_by(stop) } else { no_reply_is_an_error() }
   claim before callback.call_back(_, _) { no_reply_is_an_error() }
 
+  // Ranks that are settled cost no comparisons.
+  claim if (every rank in start..min(start + size, @count) {
+    (old self).settled_at(rank) is not none
+  }) {
+    identical(@transcript, old @transcript) and not (fails :interrupted(_))
+  }
+
   if start < 0 or size < 0 { fail :out_of_range }
   if start >= @count { return [] }
 
@@ -174,6 +182,13 @@ export fn Sorter.check(edit self, reach: Int, compare: fn(Index, Index) -> Reply
   claim if succeeds { result.is_backed_by(@transcript) }
   claim if succeeds and result is :misplaced(pair) { are_neighbors(pair, @tree.items()) }
 
+  // It misses nothing within reach, and goes only by the answers that it was given itself.
+  claim if succeeds and result is :consistent { confirms(@transcript.recent, @tree.items(), reach) }
+  claim if succeeds { @unfinished_check is none }
+  claim if old @unfinished_check is none and (succeeds or @unfinished_check is not none) {
+    every answer in @transcript.recent { was_given(answer) }
+  }
+
   // A consistent callback is never accused.
   claim every keys: Keys {
     if succeeds and @transcript.follows(keys) { result is :consistent }
@@ -184,7 +199,7 @@ export fn Sorter.check(edit self, reach: Int, compare: fn(Index, Index) -> Reply
 
   if reach < 1 { fail :out_of_range }
 
-  var pass = @unfinished_check.take() else Check.auditing(Audit(@sort(compare)))
+  var pass = @unfinished_check.take() else @begin_check(compare)
   finding = pass.run(proof_only(@tree.items()), reach, edit @transcript, compare) catch stop {
     @unfinished_check = pass
     fail :interrupted(stop)
@@ -193,4 +208,12 @@ export fn Sorter.check(edit self, reach: Int, compare: fn(Index, Index) -> Reply
   proof ranks.settled_items_are_at_their_ranks(@tree, @count)
   proof ranks.ranked_items_are_a_run(@tree.items(), @count)
   finding
+}
+
+fn Sorter.begin_check(edit self, compare: fn(Index, Index) -> Reply) -> Check fails Problem {
+  proved require @unfinished_check is none
+
+  order = @sort(compare)
+  @transcript.begin_check()
+  :auditing(Audit(order))
 }

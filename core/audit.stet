@@ -5,7 +5,8 @@
 // and the three make a circle.
 
 import ./callback { Comparison, Relation, Transcript }
-import ./ordering { Index, Keys, Question }
+import ./ordering { Index, Keys, Question, is_run, key_of }
+import ./ranks { has_each_index_once }
 
 // What a checking pass found.
 pub type Finding =
@@ -51,6 +52,9 @@ pub type Audit {
   claim every j in 0..@levels.size {
     @levels[j] <= j and every i in 0..j { @levels[i] <= @levels[j] }
   }
+  claim every j in 0..min(@levels.size, @order.size) {
+    every i in 0..j { @levels[i] < @levels[j] or @order[i] < @order[j] }
+  }
 
 // The callback really gave each answer that the audit remembers.
 pub spec fn Audit.is_backed_by(self, transcript: Transcript) -> Bool {
@@ -72,6 +76,70 @@ spec fn Audit.has_passed(self, from: Int, to: Int) -> Bool {
   to < @order.size and (to - from < @distance or (to - from == @distance and from < @at))
 }
 
+// What `consistent` means. Every two items within reach were asked about both ways round, and some
+// keys both explain all the answers and put the items in this order.
+pub spec fn confirms(answers: [Comparison], order: [Index], reach: Int) -> Bool {
+  (every to in 0..order.size {
+    every from in 0..to {
+      if to - from <= reach { was_asked_both_ways(order[from], order[to], answers) }
+    }
+  }) and any keys: Keys { explains(keys, answers, order) }
+}
+
+spec fn explains(keys: Keys, answers: [Comparison], order: [Index]) -> Bool {
+  is_run(order, keys) and every answer in answers { answer.is_true_of(keys) }
+}
+
+spec fn was_asked_both_ways(a: Index, b: Index, answers: [Comparison]) -> Bool {
+  was_asked(a, b, answers) and was_asked(b, a, answers)
+}
+
+spec fn was_asked(first: Index, second: Index, answers: [Comparison]) -> Bool {
+  any answer in answers { answer.first == first and answer.second == second }
+}
+
+// These are the answers that the audit has had, and its levels explain all that it has judged.
+pub spec fn Audit.accounts_for(self, answers: [Comparison]) -> Bool {
+  (every to in 0..@order.size {
+    every from in 0..to {
+      if @has_passed(from, to) { was_asked_both_ways(@order[from], @order[to], answers) }
+    }
+  })
+    and (if @unjudged() is some(answer) { answers.has(answer) })
+    and every keys: Keys {
+      if @has_levels_of(keys) {
+        every answer in answers { answer.is_true_of(keys) or @unjudged() == answer }
+      }
+    }
+}
+
+spec fn Audit.unjudged(self) -> Comparison? {
+  relation = try @forward
+  if @distance >= @order.size { return none }
+  Comparison { first: @order[@at], second: @order[@at + @distance], relation }
+}
+
+spec fn Audit.has_levels_of(self, keys: Keys) -> Bool {
+  every at in 0..min(@levels.size, @order.size) { key_of(@order[at], keys) == @levels[at] }
+}
+
+// Each item's level will do as its key.
+pub proof fn finished_audit_confirms(audit: Audit, answers: [Comparison], reach: Int) {
+  require has_each_index_once(audit.order, audit.order.size)
+  require reach >= 1, audit.accounts_for(answers), audit.question(reach) is none
+  claim confirms(answers, audit.order, reach)
+
+  keys = range_list(0, audit.order.size).map(index => audit.level_of(index))
+  prove every at in 0..audit.order.size { audit.level_of(audit.order[at]) == audit.levels[at] }
+  prove audit.has_levels_of(keys)
+  prove explains(keys, answers, audit.order)
+}
+
+spec fn Audit.level_of(self, index: Int) -> Int {
+  at = @order.find_where(item => item == index) else return 0
+  @levels.get(at) else 0
+}
+
 pub spec fn Finding.is_backed_by(self, transcript: Transcript) -> Bool {
   match self {
     :consistent => true
@@ -86,6 +154,7 @@ pub spec fn are_neighbors(pair: Comparison, order: [Index]) -> Bool {
 
 pub fn Audit.new(take order: List<Index>) -> Audit {
   claim result.order == order and every transcript: Transcript { result.is_backed_by(transcript) }
+  claim result.accounts_for([])
 
   Audit { order }
 }
@@ -121,6 +190,12 @@ pub fn Audit.answer(edit self, relation: Relation) -> Finding? {
       relation,
     }) {
       @is_backed_by(transcript) and if result is some(finding) { finding.is_backed_by(transcript) }
+    }
+  }
+
+  claim every answers: [Comparison] {
+    if result is none and (old self).accounts_for(answers) {
+      @accounts_for(answers + [Comparison { first: asked.first, second: asked.second, relation }])
     }
   }
 

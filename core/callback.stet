@@ -39,11 +39,15 @@ pub spec fn Comparison.is_true_of(self, keys: Keys) -> Bool {
 pub type Transcript {
   pub readonly count: ProofOnly<Size>,
   pub readonly answers: ProofOnly<List<Comparison>>,
+  // Those since `begin_check`. A check has to ask for itself, and can't rest on older answers.
+  pub readonly recent: ProofOnly<List<Comparison>>,
 }
 
 pub fn Transcript.new(count: Size) -> Transcript {
-  Transcript { count: proof_only(count), answers: proof_only([]) }
+  Transcript { count: proof_only(count), answers: proof_only([]), recent: proof_only([]) }
 }
+
+pub fn Transcript.begin_check(edit self) { @recent = proof_only([]) }
 
 pub spec fn Transcript.follows(self, keys: Keys) -> Bool {
   every answer in @answers { answer.is_true_of(keys) }
@@ -79,7 +83,8 @@ pub spec fn was_given(answer: Comparison) -> Bool {
 
 // Whatever has been added to the earlier answers came from the callback, during the current call.
 pub spec fn Transcript.is_faithful_since(self, earlier: Transcript) -> Bool {
-  every answer in @answers { earlier.answers.has(answer) or was_given(answer) }
+  (every answer in @answers { earlier.answers.has(answer) or was_given(answer) })
+    and every answer in @recent { earlier.recent.has(answer) or was_given(answer) }
 }
 
 // The callback has compared by these keys throughout the current call, apart from its errors.
@@ -109,13 +114,12 @@ pub fn Transcript.ask(edit self, question: Question, compare: fn(Index, Index) -
   proved require question.first != question.second
   claim @is_faithful_since(old self)
   claim if fails stop { was_stopped_by(stop) } else { no_reply_is_an_error() }
-  claim @answers
-    == if succeeds {
-      old @answers
-        + [Comparison { first: question.first, second: question.second, relation: result }]
-    } else {
-      old @answers
-    }
+  claim if succeeds {
+    answer = Comparison { first: question.first, second: question.second, relation: result }
+    @answers == old @answers + [answer] and @recent == old @recent + [answer]
+  } else {
+    identical(self, old self)
+  }
 
   Question { first, second } = question
   reply = call_back(question, compare)
@@ -130,6 +134,7 @@ pub fn Transcript.ask(edit self, question: Question, compare: fn(Index, Index) -
   }
 
   @answers = proof_only(@answers + [Comparison { first, second, relation }])
+  @recent = proof_only(@recent + [Comparison { first, second, relation }])
   relation
 }
 

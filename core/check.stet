@@ -4,7 +4,7 @@
 // them. An audit can't go on from there, so the pass then merges a copy of the order, which
 // compares every two items that it leaves as neighbors, and looks for the circle in that.
 
-import ./audit { Audit, Finding, are_neighbors }
+import ./audit { Audit, Finding, are_neighbors, confirms, finished_audit_confirms }
 import ./callback {
   Comparison, Interruption, Reply, Transcript, no_reply_is_an_error, was_stopped_by,
 }
@@ -28,6 +28,11 @@ pub spec fn Check.is_valid(self, order: [Index], transcript: Transcript) -> Bool
   }
 }
 
+// It has met no contradiction in these answers, unless it's already past its first audit.
+pub spec fn Check.accounts_for(self, answers: [Comparison]) -> Bool {
+  if self is :auditing(audit) { audit.accounts_for(answers) } else { true }
+}
+
 spec fn is_misplaced(pair: Comparison, order: [Index], transcript: Transcript) -> Bool {
   Finding.misplaced(pair).is_backed_by(transcript) and are_neighbors(pair, order)
 }
@@ -40,7 +45,10 @@ pub fn Check.run(
   compare: fn(Index, Index) -> Reply,
 ) -> Finding fails Interruption {
   proved require @is_valid(order, transcript) and has_each_index_once(order, transcript.count)
+  proved require @accounts_for(transcript.recent) and reach >= 1
   claim @is_valid(order, transcript)
+  claim if fails { @accounts_for(transcript.recent) }
+  claim if succeeds and result is :consistent { confirms(transcript.recent, order, reach) }
   claim if succeeds { result.is_backed_by(transcript) }
   claim if succeeds and result is :misplaced(pair) { are_neighbors(pair, order) }
   claim transcript.includes(old transcript.answers)
@@ -50,6 +58,7 @@ pub fn Check.run(
 
   if edit self is :auditing(audit) {
     finding = finish_audit(edit audit, reach, edit transcript, compare)
+    proof if finding is :consistent { finished_audit_confirms(audit, transcript.recent, reach) }
     :misplaced(pair) = finding else return finding
     self = :merging(pair, MergeSort(Pile.of(audit.order)))
   }
@@ -79,6 +88,11 @@ fn finish_audit(
   claim audit.is_backed_by(transcript) and audit.order == old audit.order
   claim if succeeds { result.is_backed_by(transcript) }
   claim if succeeds and result is :misplaced(pair) { are_neighbors(pair, audit.order) }
+  claim if succeeds and result is :consistent { audit.question(reach) is none }
+  claim if (old audit).accounts_for(old transcript.recent) and (fails or result is :consistent) {
+    audit.accounts_for(transcript.recent)
+  }
+
   claim transcript.includes(old transcript.answers)
   claim transcript.is_faithful_since(old transcript)
   claim if fails stop { was_stopped_by(stop) } else { no_reply_is_an_error() }
@@ -90,6 +104,9 @@ fn finish_audit(
       audit.order.size - audit.at,
       Int(audit.forward is none),
     )
+    invariant if (old audit).accounts_for(old transcript.recent) {
+      audit.accounts_for(transcript.recent)
+    }
 
     if audit.answer(transcript.ask(question, compare)) is some(finding) { return finding }
   }

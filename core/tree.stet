@@ -95,6 +95,10 @@ pub fn Tree.settle(
     }
   }
 
+  claim if (every rank in wanted.from..wanted.to { (old self).is_settled(rank) }) {
+    succeeds and identical(transcript, old transcript)
+  }
+
   claim transcript.includes(old transcript.answers)
   claim transcript.is_faithful_since(old transcript)
   claim if fails stop { was_stopped_by(stop) } else { no_reply_is_an_error() }
