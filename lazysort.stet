@@ -13,6 +13,7 @@ import ./core/ordering { Index, Keys, is_run }
 import ./core/ranks { has_each_index_once, rank_of }
 import ./core/strategy { Span }
 import ./core/tree { Tree }
+import ./core/unbroken { State }
 
 pub type Problem =
   // The callback returned an error. No work is lost, so make the same call again to go on.
@@ -56,6 +57,20 @@ pub spec fn Sorter.settled_at(self, rank: Int) -> Index? {
   if @tree.is_settled(rank) { @tree.items().get(rank) } else { none }
 }
 
+pub proof fn Sorter.settled_ranks_differ(self, rank: Int, other_rank: Int) {
+  claim if @settled_at(rank) is some(index) and @settled_at(other_rank) == index {
+    rank == other_rank
+  }
+}
+
+pub spec fn Sorter.state(self) -> State { State { tree: @tree, transcript: @transcript } }
+
+// The ranks of a page that exist.
+pub spec fn Sorter.span(self, start: Int, size: Int) -> Span {
+  from = min(max(start, 0), @count)
+  Span { from, to: min(max(start + size, from), @count) }
+}
+
 // The most items that a List can hold.
 const max_count = 1 << 48
 
@@ -92,6 +107,10 @@ export fn Sorter.sort(edit self, compare: fn(Index, Index) -> Reply) -> List<Ind
   claim if fails :interrupted(stop) { was_stopped_by(stop) } else { no_reply_is_an_error() }
   claim before callback.call_back(_, _) { no_reply_is_an_error() }
 
+  // An interruption loses no work, and the same request goes on from that comparison.
+  claim (old self).state().leads_to(@state(), @span(0, @count))
+  claim if fails :interrupted(stop) { @state().waits_at(stop, @span(0, @count)) }
+
   @page(0, @count, compare)
 }
 
@@ -121,6 +140,9 @@ export fn Sorter.page(
 
   claim if fails :interrupted(stop) { was_stopped_by(stop) } else { no_reply_is_an_error() }
   claim before callback.call_back(_, _) { no_reply_is_an_error() }
+
+  claim (old self).state().leads_to(@state(), @span(start, size))
+  claim if fails :interrupted(stop) { @state().waits_at(stop, @span(start, size)) }
 
   // Ranks that are settled cost no comparisons.
   claim if (every rank in start..min(start + size, @count) {
@@ -154,6 +176,9 @@ export fn Sorter.select(edit self, rank: Int, compare: fn(Index, Index) -> Reply
 
   claim if fails :interrupted(stop) { was_stopped_by(stop) } else { no_reply_is_an_error() }
   claim before callback.call_back(_, _) { no_reply_is_an_error() }
+
+  claim (old self).state().leads_to(@state(), @span(rank, 1))
+  claim if fails :interrupted(stop) { @state().waits_at(stop, @span(rank, 1)) }
 
   if not 0 <= rank < @count { fail :out_of_range }
   @page(rank, 1, compare)[0]

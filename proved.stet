@@ -4,6 +4,7 @@ import ./core/audit { Finding }
 import ./core/callback { Interruption, Reply, Transcript, replies_follow }
 import ./core/ordering { Index, Keys, Question, is_run }
 import ./core/ranks { has_each_index_once }
+import ./core/unbroken { Script, keeps_to }
 import ./lazysort { Problem, Sorter }
 
 // A proof has to allow for any reply from a port, so this stands for any callback at all.
@@ -26,8 +27,8 @@ pub fn page_and_sort(
     }
   }
 
-  page = paged.page(start, size, (a, b) => Callback.compare(a, b))
-  order = whole.sort((a, b) => Callback.compare(a, b))
+  page = paged.page(start, size, Callback.compare)
+  order = whole.sort(Callback.compare)
   prove every keys: Keys {
     if paged.transcript.follows(keys) and whole.transcript.follows(keys) {
       page == order[start..start + size]
@@ -46,8 +47,10 @@ pub fn page_and_sort(
 pub fn select_two(edit sorter: Sorter, rank: Int, other_rank: Int) -> (Index, Index) fails Problem {
   claim if succeeds { (result.0 == result.1) == (rank == other_rank) }
 
-  index = sorter.select(rank, (a, b) => Callback.compare(a, b))
-  (index, sorter.select(other_rank, (a, b) => Callback.compare(a, b)))
+  index = sorter.select(rank, Callback.compare)
+  other = sorter.select(other_rank, Callback.compare)
+  proof sorter.settled_ranks_differ(rank, other_rank)
+  (index, other)
 }
 
 // A sorter's whole life, judged by nothing but what the callback replied. The first page may be
@@ -69,10 +72,39 @@ pub fn browse(
   }
 
   var sorter = Sorter(count)
-  _ = sorter.page(0, size, (a, b) => Callback.compare(a, b)) catch _ {}
-  page = sorter.page(start, size, (a, b) => Callback.compare(a, b))
-  order = sorter.sort((a, b) => Callback.compare(a, b))
-  (page, order, sorter.check(reach, (a, b) => Callback.compare(a, b)))
+  _ = sorter.page(0, size, Callback.compare) catch _ {}
+  page = sorter.page(start, size, Callback.compare)
+  order = sorter.sort(Callback.compare)
+  (page, order, sorter.check(reach, Callback.compare))
+}
+
+// A request that's repeated after any number of interruptions asks just what an unbroken one does,
+// in the same order, and gives the same page. The callback only has to give both the same answers.
+pub fn repeat_page(
+  edit whole: Sorter,
+  edit repeated: Sorter,
+  start: Size,
+  size: Size,
+  breaks: Size,
+) -> (List<Index>, List<Index>) fails Problem {
+  proved require identical(whole, repeated)
+  claim every script: Script {
+    if succeeds and keeps_to(whole.transcript, script) and keeps_to(repeated.transcript, script) {
+      repeated.transcript.answers == whole.transcript.answers and result.0 == result.1
+    }
+  }
+
+  spec wanted = whole.span(start, size)
+  expected = whole.page(start, size, Callback.compare)
+  for _ in 0..breaks {
+    invariant (old repeated).state().leads_to(repeated.state(), wanted)
+
+    _ = repeated.page(start, size, Callback.compare) catch _ {}
+  }
+
+  page = repeated.page(start, size, Callback.compare)
+  proof unbroken.endings_agree((old whole).state(), whole.state(), repeated.state(), wanted)
+  (expected, page)
 }
 
 // `replies_follow` means what it says: it's true of a callback that compares by the keys.
@@ -91,8 +123,8 @@ pub fn make_each_call(edit sorter: Sorter, start: Int, size: Int, reach: Int) {
 
   _ = sorter.peek(start)
   var paged = copy sorter, selected = copy sorter, sorted = copy sorter
-  _ = paged.page(start, size, (a, b) => Callback.compare(a, b)) catch _ {}
-  _ = selected.select(start, (a, b) => Callback.compare(a, b)) catch _ {}
-  _ = sorted.sort((a, b) => Callback.compare(a, b)) catch _ {}
-  _ = sorter.check(reach, (a, b) => Callback.compare(a, b)) catch _ {}
+  _ = paged.page(start, size, Callback.compare) catch _ {}
+  _ = selected.select(start, Callback.compare) catch _ {}
+  _ = sorted.sort(Callback.compare) catch _ {}
+  _ = sorter.check(reach, Callback.compare) catch _ {}
 }

@@ -94,19 +94,14 @@ pub fn Block.aim_at(edit self, wanted: Span) {
   claim identical(self, old self) or @effort().is_less((old self).effort())
   claim is_permutation(@items(), (old self).items())
   claim @is_done() or @question() is not none
+  claim @is_on_course(wanted) and if (old self).is_on_course(wanted) { identical(self, old self) }
   claim every keys: Keys {
     if (old self).fits(keys) { @fits(keys) }
   }
 
-  should_sort = strategy.should_sort(@size, @bad_splits, wanted)
-  is_on_course = match @work {
-    :waiting(_) => false
-    :sorting(sort) => should_sort or sort.has_one_run()
-    :sampling(_, sample) => not sample.is_done()
-    :splitting(_) => true
-  }
+  if @is_on_course(wanted) { return }
 
-  if is_on_course { return }
+  should_sort = strategy.should_sort(@size, @bad_splits, wanted)
   @work = match replace(edit @work, :waiting(Pile {})) {
     :waiting(pile) => if should_sort or pile.may_be_one_run() {
       :sorting(MergeSort(pile))
@@ -121,6 +116,15 @@ pub fn Block.aim_at(edit self, wanted: Span) {
       )
     }
     :splitting(partition) => :splitting(partition)
+  }
+}
+
+pub fn Block.is_on_course(self, wanted: Span) -> Bool {
+  match @work {
+    :waiting(_) => false
+    :sorting(sort) => sort.has_one_run() or strategy.should_sort(@size, @bad_splits, wanted)
+    :sampling(_, sample) => not sample.is_done()
+    :splitting(_) => true
   }
 }
 

@@ -1,6 +1,7 @@
 // The one place that calls the caller's comparison.
 
 import ./ordering { Index, Keys, Question, key_of, precedes }
+import ./unbroken { has_answered }
 
 // What the callback returns for a pair of items. Every value of both fields has a meaning, so no
 // callback can return one that stops the program.
@@ -145,6 +146,14 @@ pub fn Transcript.ask_is_before(
 ) -> Bool fails Interruption {
   proved require question.first < @count and question.second < @count
   claim @includes(old @answers)
+  claim if fails stop {
+    identical(self, old self)
+      and stop.first == question.first
+      and stop.second == question.second
+      and question.first != question.second
+  }
+
+  claim if succeeds { has_answered(self, old self, question, result) }
   claim @is_faithful_since(old self)
   claim if fails stop { was_stopped_by(stop) } else { no_reply_is_an_error() }
   claim every keys: Keys {

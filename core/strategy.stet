@@ -6,6 +6,13 @@ import random
 // The ranks `from..to`, counted from the start of a block or a subtree.
 pub data Span { from: Size, to: Size }
 
+// The ranks in each part of a split, counted from the start of that part.
+pub fn Span.before(self, cut: Size) -> Span { Span { from: min(@from, cut), to: min(@to, cut) } }
+
+pub fn Span.after(self, cut: Size) -> Span {
+  Span { from: max(@from - cut, 0), to: max(@to - cut, 0) }
+}
+
 // Splitting a block this small saves next to nothing.
 const small_size = 12
 

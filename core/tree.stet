@@ -4,6 +4,7 @@ import ./block { Block }
 import ./callback { Interruption, Reply, Transcript, no_reply_is_an_error, was_stopped_by }
 import ./ordering { Index, Keys, Run, are_split, is_run, precedes }
 import ./strategy { Span }
+import ./unbroken { State, opened }
 
 // A split holds the size of its first part. Each split either shrinks a block by an eighth or uses
 // up one of its few bad splits, so the depth is logarithmic whatever the callback does.
@@ -46,7 +47,7 @@ pub spec fn Tree.fits(self, keys: Keys) -> Bool {
   }
 }
 
-spec fn Tree.max_height(self) -> Int {
+pub spec fn Tree.max_height(self) -> Int {
   claim result >= 0
 
   match self {
@@ -106,27 +107,36 @@ pub fn Tree.settle(
     if (old self).fits(keys) and transcript.follows(keys) { @fits(keys) }
   }
 
+  spec start = State { tree: old self, transcript: old transcript }
+  claim start.leads_to(State { tree: self, transcript }, wanted)
+  claim if fails stop { State { tree: self, transcript }.waits_at(stop, wanted) }
+
   if wanted.from == wanted.to { return }
 
   if edit self is :open(block) {
     finish(edit block, wanted, edit transcript, compare)
-    self = match replace(edit block, Block([])).into_outcome() {
-      :sorted(run) => :sorted(run)
-      :split(before, after) => :split(before.size, :open(before), :open(after))
-    }
+    spec done = block
+    self = Tree.of(replace(edit block, Block([])))
+    proof unbroken.growing_leads_on(done, self, transcript, wanted)
   }
 
   if edit self is :split(cut, before, after) {
-    before.settle(
-      Span { from: min(wanted.from, cut), to: min(wanted.to, cut) },
-      edit transcript,
-      compare,
-    )
-    after.settle(
-      Span { from: max(wanted.from - cut, 0), to: max(wanted.to - cut, 0) },
-      edit transcript,
-      compare,
-    )
+    prove start.leads_to(State { tree: :split(cut, before, after), transcript }, wanted)
+    proof unbroken.first_part_leads_on(cut, before, after, transcript, wanted)
+    before.settle(wanted.before(cut), edit transcript, compare)
+    prove start.leads_to(State { tree: :split(cut, before, after), transcript }, wanted)
+    proof unbroken.second_part_leads_on(cut, before, after, transcript, wanted)
+    after.settle(wanted.after(cut), edit transcript, compare)
+    prove start.leads_to(State { tree: :split(cut, before, after), transcript }, wanted)
+  }
+}
+
+pub fn Tree.of(take block: Block) -> Tree {
+  require block.is_done()
+
+  match block.into_outcome() {
+    :sorted(run) => :sorted(run)
+    :split(before, after) => :split(before.size, :open(before), :open(after))
   }
 }
 
@@ -137,9 +147,9 @@ fn finish(
   compare: fn(Index, Index) -> Reply,
 ) fails Interruption {
   require wanted.from <= block.size
-  proved require transcript.can_ask_about(block.items())
+  proved require wanted.from != wanted.to and transcript.can_ask_about(block.items())
   claim is_permutation(block.items(), (old block).items())
-  claim if succeeds { block.is_done() }
+  claim if succeeds { block.is_done() and block.is_on_course(wanted) }
   claim block.splits_left() == (old block).splits_left()
   claim transcript.includes(old transcript.answers)
   claim transcript.is_faithful_since(old transcript)
@@ -147,6 +157,9 @@ fn finish(
   claim every keys: Keys {
     if (old block).fits(keys) and transcript.follows(keys) { block.fits(keys) }
   }
+
+  claim opened(old block, old transcript).leads_to(opened(block, transcript), wanted)
+  claim if fails stop { opened(block, transcript).waits_at(stop, wanted) }
 
   loop {
     decreases (
@@ -160,8 +173,16 @@ fn finish(
       if (old block).fits(keys) and transcript.follows(keys) { block.fits(keys) }
     }
 
+    invariant opened(old block, old transcript).leads_to(opened(block, transcript), wanted)
+
+    spec unaimed = block
     block.aim_at(wanted)
+    proof unbroken.aiming_leads_on(unaimed, block, transcript, wanted)
     question = block.question() else return
-    block.answer(transcript.ask_is_before(question, compare))
+
+    spec (ready, earlier) = (block, transcript)
+    is_before = transcript.ask_is_before(question, compare)
+    block.answer(is_before)
+    proof unbroken.answering_leads_on(ready, earlier, is_before, block, transcript, wanted)
   }
 }

@@ -1,0 +1,353 @@
+// What a request would do if nothing interrupted it. Only claims use this.
+//
+// Each step claims that it leaves the request's ending as it was. So an interruption changes
+// neither what's asked nor the result, and proved.stet draws that law.
+
+import ./block { Block }
+import ./callback { Comparison, Interruption, Relation, Transcript }
+import ./effort { Effort }
+import ./ordering { Question }
+import ./strategy { Span }
+import ./tree { Tree }
+
+// What the callback says, in turn, over a sorter's whole life, leaving out its errors. Every
+// callback has one, whether or not it's consistent.
+pub type Script = List<Relation>
+
+pub spec fn keeps_to(transcript: Transcript, script: Script) -> Bool {
+  opaque
+  every at, answer in transcript.answers { answer.relation == said_at(at, script) }
+}
+
+spec fn said_at(at: Int, script: Script) -> Relation { script.get(at) else :equal }
+
+// Returns what `Transcript.ask_is_before` would, and the answers that it would leave.
+pub spec fn scripted(
+  question: Question,
+  so_far: [Comparison],
+  script: Script,
+) -> (Bool, [Comparison]) {
+  Question { first, second } = question
+  if first == second { return (false, so_far) }
+  answer = Comparison { first, second, relation: said_at(so_far.size, script) }
+  (answer.is_in_order(), so_far + [answer])
+}
+
+// The tree once the wanted ranks are settled, and all the answers that there have been by then.
+pub spec data Ending { tree: Tree, answers: List<Comparison> }
+
+pub spec fn ending(tree: Tree, wanted: Span, so_far: [Comparison], script: Script) -> Ending {
+  opaque
+
+  decreases (
+    tree.max_height(),
+    Int(tree is :open(_)),
+    effort(tree).stages,
+    effort(tree).steps,
+    effort(tree).items,
+    effort(tree).places,
+  )
+  claim so_far.is_prefix_of(result.answers)
+
+  if wanted.from == wanted.to { return Ending { tree, answers: so_far } }
+  match tree {
+    :sorted(_) => Ending { tree, answers: so_far }
+    :split(cut, before, after) => {
+      first = ending(before, wanted.before(cut), so_far, script)
+      second = ending(after, wanted.after(cut), first.answers, script)
+      Ending { tree: :split(cut, first.tree, second.tree), answers: second.answers }
+    }
+    :open(block) => {
+      ready = aimed(block, wanted) else return Ending { tree, answers: so_far }
+      question = ready.question() else {
+        parts = grown(ready) else return Ending { tree: :open(ready), answers: so_far }
+        return ending(parts, wanted, so_far, script)
+      }
+
+      (is_before, answers) = scripted(question, so_far, script)
+      next = answered(ready, is_before) else return Ending { tree: :open(ready), answers }
+      ending(:open(next), wanted, answers, script)
+    }
+  }
+}
+
+spec fn effort(tree: Tree) -> Effort {
+  if tree is :open(block) { block.effort() } else { Effort {} }
+}
+
+// These run the real steps on a copy. A recursive spec function can't suppose that code returns, so
+// their results are optional, and to a proof they're none if it doesn't.
+
+fn aimed(block: Block, wanted: Span) -> Block? {
+  if wanted.from > block.size { return none }
+  var next = copy block
+  next.aim_at(wanted)
+  next
+}
+
+fn answered(block: Block, is_before: Bool) -> Block? {
+  if block.question() is none { return none }
+  var next = copy block
+  next.answer(is_before)
+  next
+}
+
+fn grown(block: Block) -> Tree? {
+  if block.is_done() { Tree.of(block) } else { none }
+}
+
+// A tree, and the answers that it has had.
+pub spec data State { tree: Tree, transcript: Transcript }
+
+pub spec fn opened(block: Block, transcript: Transcript) -> State {
+  State { tree: :open(block), transcript }
+}
+
+pub spec fn State.ending(self, wanted: Span, script: Script) -> Ending {
+  ending(@tree, wanted, @transcript.answers, script)
+}
+
+// An unbroken request would end the same way from either state.
+pub spec fn State.leads_to(self, later: State, wanted: Span) -> Bool {
+  opaque
+
+  claim if identical(self, later) { result }
+
+  every script: Script {
+    if keeps_to(later.transcript, script) {
+      keeps_to(@transcript, script)
+        and identical(later.ending(wanted, script), @ending(wanted, script))
+    }
+  }
+}
+
+// The interrupted comparison is the next that the request would make.
+pub spec fn State.waits_at(self, stop: Interruption, wanted: Span) -> Bool {
+  opaque
+  every script: Script {
+    is_next(stop, @transcript.answers, @ending(wanted, script).answers)
+  }
+}
+
+spec fn is_next(stop: Interruption, so_far: [Comparison], in_all: [Comparison]) -> Bool {
+  in_all.get(so_far.size) is some(next) and next.first == stop.first and next.second == stop.second
+}
+
+// The rest are lemmas. There's one for each kind of step that `Tree.settle` takes.
+
+proof fn steps_join_up(first: State, second: State, third: State, wanted: Span) {
+  about first.leads_to(second, wanted), second.leads_to(third, wanted)
+  claim if first.leads_to(second, wanted) and second.leads_to(third, wanted) {
+    first.leads_to(third, wanted)
+  }
+}
+
+pub proof fn aiming_leads_on(block: Block, ready: Block, transcript: Transcript, wanted: Span) {
+  require wanted.from != wanted.to, identical(aimed(block, wanted), some(ready))
+  claim opened(block, transcript).leads_to(opened(ready, transcript), wanted)
+  claim every stop: Interruption {
+    if stop.first != stop.second
+        and ready.question() == Question { first: stop.first, second: stop.second } {
+      opened(ready, transcript).waits_at(stop, wanted)
+    }
+  }
+
+  prove identical(aimed(ready, wanted), some(ready))
+  prove every script: Script {
+    identical(
+      opened(ready, transcript).ending(wanted, script),
+      opened(block, transcript).ending(wanted, script),
+    )
+  } by {
+    unfold ending(:open(ready), wanted, transcript.answers, script)
+    unfold ending(:open(block), wanted, transcript.answers, script)
+  }
+
+  prove every script: Script {
+    if ready.question() is some(question) {
+      scripted(question, transcript.answers, script).1
+        .is_prefix_of(opened(ready, transcript).ending(wanted, script).answers)
+    }
+  } by {
+    unfold ending(:open(ready), wanted, transcript.answers, script)
+  }
+}
+
+// `now` has one more answer than `earlier`, unless the question needed none, and it means this.
+pub spec fn has_answered(
+  now: Transcript,
+  earlier: Transcript,
+  question: Question,
+  is_before: Bool,
+) -> Bool {
+  every script: Script {
+    if keeps_to(now, script) {
+      keeps_to(earlier, script)
+        and scripted(question, earlier.answers, script) == (is_before, now.answers)
+    }
+  }
+}
+
+pub proof fn answering_leads_on(
+  ready: Block,
+  earlier: Transcript,
+  is_before: Bool,
+  next: Block,
+  now: Transcript,
+  wanted: Span,
+) {
+  require wanted.from != wanted.to, wanted.from <= ready.size, ready.is_on_course(wanted)
+  require ready.question() is some(question) and has_answered(now, earlier, question, is_before)
+  require identical(answered(ready, is_before), some(next))
+  claim opened(ready, earlier).leads_to(opened(next, now), wanted)
+
+  prove identical(aimed(ready, wanted), some(ready))
+  prove every script: Script {
+    if keeps_to(now, script) {
+      identical(
+        opened(next, now).ending(wanted, script),
+        opened(ready, earlier).ending(wanted, script),
+      )
+    }
+  } by {
+    unfold ending(:open(ready), wanted, earlier.answers, script)
+  }
+}
+
+pub proof fn growing_leads_on(done: Block, tree: Tree, transcript: Transcript, wanted: Span) {
+  require wanted.from != wanted.to, wanted.from <= done.size, done.is_on_course(wanted)
+  require identical(grown(done), some(tree))
+  claim opened(done, transcript).leads_to(State { tree, transcript }, wanted)
+
+  prove identical(aimed(done, wanted), some(done)) and done.question() is none
+  prove every script: Script {
+    identical(
+      ending(tree, wanted, transcript.answers, script),
+      opened(done, transcript).ending(wanted, script),
+    )
+  } by {
+    unfold ending(:open(done), wanted, transcript.answers, script)
+  }
+}
+
+// Work on one part of a split is work on the whole, if the whole would do that part next.
+pub spec fn is_next_part(
+  part: State,
+  part_wanted: Span,
+  whole: State,
+  wanted: Span,
+  later: State,
+  later_whole: State,
+) -> Bool {
+  (if part.leads_to(later, part_wanted) { whole.leads_to(later_whole, wanted) })
+    and every stop: Interruption {
+      if later.waits_at(stop, part_wanted) { later_whole.waits_at(stop, wanted) }
+    }
+}
+
+proof fn split_ends_by_parts(
+  cut: Size,
+  before: Tree,
+  after: Tree,
+  wanted: Span,
+  so_far: [Comparison],
+  script: Script,
+) {
+  about ending(:split(cut, before, after), wanted, so_far, script)
+  spec first = ending(before, wanted.before(cut), so_far, script)
+  spec second = ending(after, wanted.after(cut), first.answers, script)
+  claim identical(ending(:split(cut, before, after), wanted, so_far, script), Ending {
+    tree: :split(cut, first.tree, second.tree),
+    answers: second.answers,
+  })
+}
+
+pub proof fn first_part_leads_on(
+  cut: Size,
+  before: Tree,
+  after: Tree,
+  transcript: Transcript,
+  wanted: Span,
+) {
+  claim every later: State {
+    is_next_part(
+      State { tree: before, transcript },
+      wanted.before(cut),
+      State { tree: :split(cut, before, after), transcript },
+      wanted,
+      later,
+      State { tree: :split(cut, later.tree, after), transcript: later.transcript },
+    )
+  }
+}
+
+pub proof fn second_part_leads_on(
+  cut: Size,
+  before: Tree,
+  after: Tree,
+  transcript: Transcript,
+  wanted: Span,
+) {
+  require wanted.from <= wanted.to
+  require every rank in wanted.before(cut).from..wanted.before(cut).to { before.is_settled(rank) }
+  claim every later: State {
+    is_next_part(
+      State { tree: after, transcript },
+      wanted.after(cut),
+      State { tree: :split(cut, before, after), transcript },
+      wanted,
+      later,
+      State { tree: :split(cut, before, later.tree), transcript: later.transcript },
+    )
+  }
+
+  settled_tree_has_ended(before, wanted.before(cut), transcript.answers)
+  prove every later: State {
+    every script: Script {
+      identical(ending(before, wanted.before(cut), later.transcript.answers, script), Ending {
+        tree: before,
+        answers: later.transcript.answers,
+      })
+    }
+  } by {
+    settled_tree_has_ended(before, wanted.before(cut), later.transcript.answers)
+  }
+}
+
+proof fn settled_tree_has_ended(tree: Tree, wanted: Span, so_far: [Comparison]) {
+  require wanted.from <= wanted.to, every rank in wanted.from..wanted.to { tree.is_settled(rank) }
+  claim every script: Script {
+    identical(ending(tree, wanted, so_far, script), Ending { tree, answers: so_far })
+  }
+
+  if wanted.from < wanted.to {
+    prove tree.is_settled(wanted.from)
+    if tree is :split(cut, before, after) {
+      prove every rank in wanted.after(cut).from..wanted.after(cut).to {
+        after.is_settled(rank)
+      } by {
+        prove tree.is_settled(rank + cut)
+      }
+
+      settled_tree_has_ended(before, wanted.before(cut), so_far)
+      settled_tree_has_ended(after, wanted.after(cut), so_far)
+    }
+  }
+}
+
+// Two finished runs of one request are the same, however they were broken up.
+pub proof fn endings_agree(start: State, one: State, other: State, wanted: Span) {
+  require wanted.from <= wanted.to, start.leads_to(one, wanted), start.leads_to(other, wanted)
+  require every rank in wanted.from..wanted.to {
+    one.tree.is_settled(rank) and other.tree.is_settled(rank)
+  }
+
+  claim every script: Script {
+    if keeps_to(one.transcript, script) and keeps_to(other.transcript, script) {
+      identical(one.tree, other.tree) and one.transcript.answers == other.transcript.answers
+    }
+  }
+
+  settled_tree_has_ended(one.tree, wanted, one.transcript.answers)
+  settled_tree_has_ended(other.tree, wanted, other.transcript.answers)
+}
