@@ -59,7 +59,7 @@ out/example
 
 - `consistent`: all those answers agree with the order.
 - `circular`: two or three answers that no order can satisfy, such as a = b, b = c, c < a.
-- `misplaced`: an answer that puts two neighbors the other way round, with no circle in reach. An item may have changed since it was sorted.
+- `misplaced`: an answer that puts two neighbors the other way round, where the check met no circle. An item may have changed since it was sorted, or the circle may need a longer reach.
 
 What a caller has to do:
 
@@ -109,18 +109,34 @@ However the callback behaves, as long as it returns:
 
 - A sort gives every index exactly once. Two ranks never have the same index, and a rank keeps its index once it has one.
 - The callback is only asked about two different items that exist.
-- Every call ends, and none panics, short of running out of memory or stack.
+- Every call ends, and none panics. A call is refused exactly when a number is out of range.
+- The callback's first error stops the call, which reports that code and pair. Nothing else interrupts a call.
+- An interrupted sort, page or select loses no work. Repeat it, and it starts with the pair that failed. However often that happens, it makes the comparisons that an unbroken call would, in the same order, and gives the same result, if the callback gives the same answers.
+- A page whose ranks are all settled costs no comparisons.
 - Each answer in a finding was given by the callback, and no order can satisfy those in a circle.
+- A check that reports `consistent` has itself asked about every two items within reach, both ways round, and all its answers agree with each other and with the order. That holds even if it was interrupted, and resumed with another reach.
 
-If the callback's answers so far are consistent, meaning that some number for each item explains them all, then after any sequence of calls and interruptions:
+If the callback's replies so far are consistent, meaning that some number for each item explains them all, then after any sequence of calls and interruptions:
 
 - A sort is in order, with equal items in their original order. Pages and ranks match it.
 - A check reports `consistent`.
 
+The claims are on the functions in lazysort.stet, and proved.stet has the laws about several calls.
+
+### Where the proofs stop
+
+- They're about the Stet code. They trust the compiler and its C interface, and that the caller does what's listed under "Using it".
+- They suppose that memory and stack don't run out.
+- They see the callback's replies through `Transcript.ask` in core/callback.stet, which is the one place that calls it. They wouldn't see new code that called it some other way.
+- "Loses no work" compares a request with the same request unbroken, with nothing else asked in between. It doesn't say that either takes few comparisons.
+
 ## What's only tested
 
-- A call is interrupted exactly when the callback returns an error, and reports that code and pair.
-- A resumed call asks just what an unbroken one would.
-- A check misses no contradiction within its reach.
-- The numbers of comparisons, including against a callback that spoils every pivot.
+- The numbers of comparisons. That includes one pass for a sorted folder, whatever is asked for, and a callback that spoils every pivot.
+- Different requests that keep interrupting each other cost at most 15% more than they would one by one, on the lists that were tried.
+- An interrupted check loses no work.
+- A check of every pair reports a circle if there is one, as long as the answers don't change. The proof only rules out `consistent`, so it would allow `misplaced`.
+- What happens when memory runs out, how much is used, and that a small stack is enough.
 - The C interface and the demo, which test/hosts.sh runs.
+
+No rule rests on a check at run time.
