@@ -97,6 +97,7 @@ pub fn repeat_page(
   spec wanted = whole.span(start, size)
   expected = whole.page(start, size, Callback.compare)
   for _ in 0..breaks {
+    // No attempt changes how the request will end, however far it gets.
     invariant (old repeated).state().leads_to(repeated.state(), wanted)
 
     _ = repeated.page(start, size, Callback.compare) catch _ {}

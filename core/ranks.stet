@@ -40,8 +40,10 @@ proof fn settled_item_is_at_its_rank(tree: Tree, count: Size, rank: Int, keys: K
   item = items[rank]
   settled_item_splits_the_rest(tree, rank, keys)
 
-  // The items all differ, so each one in front of it precedes it, and none behind it does.
+  // The items all differ, so each one in front of it precedes it.
   prove items[..rank].count(other => precedes(other, item, keys)) == rank
+
+  // And none behind it does.
   prove items[rank..].count(other => precedes(other, item, keys)) == 0
   any_order_gives_the_rank(items, count, item, keys)
 }

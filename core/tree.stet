@@ -122,6 +122,8 @@ pub fn Tree.settle(
 
   if edit self is :split(cut, before, after) {
     prove start.leads_to(State { tree: :split(cut, before, after), transcript }, wanted)
+
+    // An unbroken request would settle the parts in this order too.
     proof unbroken.first_part_leads_on(cut, before, after, transcript, wanted)
     before.settle(wanted.before(cut), edit transcript, compare)
     prove start.leads_to(State { tree: :split(cut, before, after), transcript }, wanted)
@@ -169,10 +171,8 @@ fn finish(
       block.effort().places,
     )
     invariant is_permutation(block.items(), (old block).items())
-    invariant every keys: Keys {
-      if (old block).fits(keys) and transcript.follows(keys) { block.fits(keys) }
-    }
 
+    // Wherever this stops, the request's ending is as it was.
     invariant opened(old block, old transcript).leads_to(opened(block, transcript), wanted)
 
     spec unaimed = block

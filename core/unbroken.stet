@@ -153,23 +153,12 @@ pub proof fn aiming_leads_on(block: Block, ready: Block, transcript: Transcript,
   }
 
   prove identical(aimed(ready, wanted), some(ready))
-  prove every script: Script {
-    identical(
-      opened(ready, transcript).ending(wanted, script),
-      opened(block, transcript).ending(wanted, script),
-    )
-  } by {
-    unfold ending(:open(ready), wanted, transcript.answers, script)
-    unfold ending(:open(block), wanted, transcript.answers, script)
-  }
 
   prove every script: Script {
     if ready.question() is some(question) {
       scripted(question, transcript.answers, script).1
         .is_prefix_of(opened(ready, transcript).ending(wanted, script).answers)
     }
-  } by {
-    unfold ending(:open(ready), wanted, transcript.answers, script)
   }
 }
 
@@ -218,16 +207,6 @@ pub proof fn growing_leads_on(done: Block, tree: Tree, transcript: Transcript, w
   require wanted.from != wanted.to, wanted.from <= done.size, done.is_on_course(wanted)
   require identical(grown(done), some(tree))
   claim opened(done, transcript).leads_to(State { tree, transcript }, wanted)
-
-  prove identical(aimed(done, wanted), some(done)) and done.question() is none
-  prove every script: Script {
-    identical(
-      ending(tree, wanted, transcript.answers, script),
-      opened(done, transcript).ending(wanted, script),
-    )
-  } by {
-    unfold ending(:open(done), wanted, transcript.answers, script)
-  }
 }
 
 // Work on one part of a split is work on the whole, if the whole would do that part next.
@@ -301,7 +280,6 @@ pub proof fn second_part_leads_on(
     )
   }
 
-  settled_tree_has_ended(before, wanted.before(cut), transcript.answers)
   prove every later: State {
     every script: Script {
       identical(ending(before, wanted.before(cut), later.transcript.answers, script), Ending {
@@ -320,18 +298,9 @@ proof fn settled_tree_has_ended(tree: Tree, wanted: Span, so_far: [Comparison]) 
     identical(ending(tree, wanted, so_far, script), Ending { tree, answers: so_far })
   }
 
-  if wanted.from < wanted.to {
-    prove tree.is_settled(wanted.from)
-    if tree is :split(cut, before, after) {
-      prove every rank in wanted.after(cut).from..wanted.after(cut).to {
-        after.is_settled(rank)
-      } by {
-        prove tree.is_settled(rank + cut)
-      }
-
-      settled_tree_has_ended(before, wanted.before(cut), so_far)
-      settled_tree_has_ended(after, wanted.after(cut), so_far)
-    }
+  if tree is :split(cut, before, after) {
+    settled_tree_has_ended(before, wanted.before(cut), so_far)
+    settled_tree_has_ended(after, wanted.after(cut), so_far)
   }
 }
 
