@@ -15,6 +15,9 @@ dist/tests
 compile memory
 dist/memory
 
+compile history
+dist/history
+
 compile large
 dist/large
 
