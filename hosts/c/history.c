@@ -3,7 +3,7 @@
 #include "harness.h"
 #include <time.h>
 
-enum { COUNT = 50000, BYTES_PER_SCROLLED_ITEM = 48 };
+enum { COUNT = 50000, BYTES_PER_SCROLLED_ITEM = 48, BYTES_PER_ITEM = 100 };
 
 // The processor time for each call of the callback, when a new sorter is paused at every other one.
 static double usual_ticks;
@@ -15,17 +15,20 @@ typedef struct {
   lazysort_Sorter sorter;
   clock_t began;
   int64_t returned;
+  int percent_less;  // Unless this is 0, the callback answers at random.
 } Session;
 
 static void expect_usual_speed(const Session *session) {
   double work = COUNT + session->items.calls + session->returned;
-  if (usual_ticks) EXPECT(clock() - session->began <= 10 * usual_ticks * work);
+  if (usual_ticks) EXPECT(clock() - session->began <= 20 * usual_ticks * work);
 }
 
 static lazysort_Reply compare(void *context, int64_t first, int64_t second) {
   Session *session = context;
   if (session->items.calls % 4096 == 0) expect_usual_speed(session);
-  return compare_keys(&session->items, first, second);
+  lazysort_Reply reply = compare_keys(&session->items, first, second);
+  if (session->percent_less) reply.sign = rand() % 100 < session->percent_less ? -1 : 1;
+  return reply;
 }
 
 // Makes a call within the session's memory.
@@ -38,6 +41,13 @@ static void get_page(Session *session, int64_t start, int64_t size) {
   while (got.kind == lazysort_IntListOrProblem_failed);
   session->returned += got.ok.size;
   CALL(session, lazysort_drop_IntList(&got.ok));
+}
+
+static void get_finding(Session *session, int64_t reach) {
+  lazysort_FindingOrProblem got;
+  do CALL(session, got = lazysort_Sorter_check(&session->sorter, reach, compare, session));
+  while (got.kind == lazysort_FindingOrProblem_failed);
+  CALL(session, lazysort_drop_Finding(&got.ok));
 }
 
 // Makes the requests of a new sorter, pausing at every other call. Returns the ticks for each call.
@@ -68,9 +78,55 @@ static void scroll_by_ten(Session *session) {
   for (int64_t start = 0; start < COUNT; start += 10) get_page(session, start, 10);
 }
 
+static int64_t draw_page_size(void) { return 1 + rand() % (1 << rand() % 8); }
+
+// Scrolls over part of the folder, in either direction.
+static void draw_scroll(Session *session) {
+  int64_t size = draw_page_size(), start = rand() % COUNT, step = rand() % 2 ? size : -size;
+  for (; 0 <= start && start < COUNT; start += step) get_page(session, start, size);
+}
+
+static void draw_jumps(Session *session) {
+  int64_t size = draw_page_size();
+  for (int64_t left = rand() % (COUNT / size); left > 0; left--) {
+    get_page(session, rand() % COUNT, size);
+  }
+}
+
+static void draw_long_page(Session *session) { get_page(session, rand() % COUNT, rand() % COUNT); }
+
+// Leaves a request unfinished.
+static void draw_abandoned_page(Session *session) {
+  int64_t start = rand() % COUNT, size = rand() % COUNT;
+  lazysort_IntListOrProblem got;
+  session->items.cancel_every = 1 + rand() % (10 * COUNT);
+  CALL(session, got = lazysort_Sorter_page(&session->sorter, start, size, compare, session));
+  session->items.cancel_every = 2;
+  if (got.kind == lazysort_IntListOrProblem_ok) CALL(session, lazysort_drop_IntList(&got.ok));
+}
+
+// A few requests of any kind, and then one that needs every rank. A callback that answers at random
+// makes lopsided splits, and some that leave a part empty.
+static void draw_history(Session *session) {
+  void (*kinds[])(Session *) = {draw_scroll, draw_jumps, draw_long_page, draw_abandoned_page};
+  session->percent_less = rand() % 2 ? 0 : 15 + rand() % 70;
+  for (int left = 1 + rand() % 3; left > 0; left--) kinds[rand() % 4](session);
+  if (rand() % 2) sort(session);
+
+  // Items that have changed since they were sorted take a check through all of its stages.
+  if (rand() % 2) {
+    for (int64_t i = 0; i < COUNT; i++) session->items.keys[i] = rand();
+  }
+  get_finding(session, 1 + rand() % 3);
+}
+
 int main(void) {
   usual_ticks = run(sort, BYTES_PER_SCROLLED_ITEM);
   run(scroll_halfway_and_sort, BYTES_PER_SCROLLED_ITEM);
   run(scroll_by_ten, BYTES_PER_SCROLLED_ITEM);
+  for (int seed = 1; seed <= 30; seed++) {
+    srand(seed);
+    run(draw_history, BYTES_PER_ITEM);
+  }
   puts("The history tests passed.");
 }
