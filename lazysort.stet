@@ -83,7 +83,7 @@ export fn Sorter.new(count: Int) -> Sorter fails Problem {
   if not 0 <= count <= max_count { fail :out_of_range }
   Sorter {
     count,
-    tree: :open(Block(List.filled_by(count, index => Index(index)))),
+    tree: Tree(Block(List.filled_by(count, index => Index(index)))),
     transcript: Transcript(count),
   }
 }

@@ -4,7 +4,7 @@ import ./block { Block }
 import ./callback { Interruption, Reply, Transcript, no_reply_is_an_error, was_stopped_by }
 import ./ordering { Index, Keys, Run, are_split, is_run, precedes }
 import ./strategy { Span }
-import ./unbroken { State, opened }
+import ./unbroken { State, joined, opened }
 
 // A split holds the size of its first part. Each split either shrinks a block by an eighth or uses
 // up one of its few bad splits, so the depth is logarithmic whatever the callback does.
@@ -19,9 +19,17 @@ pub spec fn Tree.items(self) -> [Index] {
   }
 }
 
+// Every split has a rank that isn't settled. So a request that resumes has only a few nodes to pass
+// on its way back to the comparison that was interrupted, however many ranks come before that.
 pub spec fn Tree.is_valid(self) -> Bool {
-  :split(cut, before, after) = self else return true
-  cut == before.items().size and before.is_valid() and after.is_valid()
+  match self {
+    :open(block) => block.size > 0
+    :sorted(_) => true
+    :split(cut, before, after) => cut == before.items().size
+      and before.is_valid()
+      and after.is_valid()
+      and not (before is :sorted(_) and after is :sorted(_))
+  }
 }
 
 pub spec fn Tree.is_settled(self, rank: Int) -> Bool {
@@ -57,6 +65,11 @@ pub spec fn Tree.max_height(self) -> Int {
   }
 }
 
+// No request would ever settle a block of no items, so that starts as sorted.
+pub fn Tree.new(take block: Block) -> Tree {
+  if block.size == 0 { :sorted([]) } else { :open(block) }
+}
+
 // Returns the item at a rank, or none if that isn't settled yet.
 pub fn Tree.item_at(self, rank: Size) -> Index? {
   proved require @is_valid()
@@ -90,6 +103,7 @@ pub fn Tree.settle(
     every rank in wanted.from..wanted.to { @is_settled(rank) }
   }
 
+  claim if fails { self is not :sorted(_) }
   claim every rank: Int {
     if (old self).is_settled(rank) {
       @is_settled(rank) and @items()[rank] == (old self).items()[rank]
@@ -120,6 +134,9 @@ pub fn Tree.settle(
     proof unbroken.growing_leads_on(done, self, transcript, wanted)
   }
 
+  prove @is_valid() and is_permutation(@items(), (old self).items())
+  spec grown = self
+
   if edit self is :split(cut, before, after) {
     prove start.leads_to(State { tree: :split(cut, before, after), transcript }, wanted)
 
@@ -131,14 +148,42 @@ pub fn Tree.settle(
     after.settle(wanted.after(cut), edit transcript, compare)
     prove start.leads_to(State { tree: :split(cut, before, after), transcript }, wanted)
   }
+
+  prove is_permutation(@items(), grown.items())
+  prove is_permutation(@items(), (old self).items())
+  prove start.leads_to(State { tree: self, transcript }, wanted)
+  spec apart = self
+  @join()
+  proof unbroken.joining_leads_on(start, apart, self, transcript, wanted)
+}
+
+// Makes one run of a split whose parts are both sorted.
+fn Tree.join(edit self) {
+  proved require if self is :split(cut, before, after) {
+    cut == before.items().size and before.is_valid() and after.is_valid()
+  } else {
+    @is_valid()
+  }
+
+  claim identical(self, joined(old self)) and @items() == (old self).items()
+  claim @is_valid() and every rank: Int { @is_settled(rank) == (old self).is_settled(rank) }
+  claim every keys: Keys {
+    if (old self).fits(keys) { @fits(keys) }
+  }
+
+  if self is :split(_, :sorted(before), :sorted(after)) { self = :sorted(before + after) }
 }
 
 pub fn Tree.of(take block: Block) -> Tree {
   require block.is_done()
+  claim result.items() == (old block).items() and if (old block).size > 0 { result.is_valid() }
+  claim every keys: Keys {
+    if (old block).fits(keys) { result.fits(keys) }
+  }
 
   match block.into_outcome() {
     :sorted(run) => :sorted(run)
-    :split(before, after) => :split(before.size, :open(before), :open(after))
+    :split(before, after) => :split(before.size, Tree(before), Tree(after))
   }
 }
 

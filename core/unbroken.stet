@@ -55,7 +55,7 @@ pub spec fn ending(tree: Tree, wanted: Span, so_far: [Comparison], script: Scrip
     :split(cut, before, after) => {
       first = ending(before, wanted.before(cut), so_far, script)
       second = ending(after, wanted.after(cut), first.answers, script)
-      Ending { tree: :split(cut, first.tree, second.tree), answers: second.answers }
+      Ending { tree: joined(:split(cut, first.tree, second.tree)), answers: second.answers }
     }
     :open(block) => {
       ready = aimed(block, wanted) else return Ending { tree, answers: so_far }
@@ -69,6 +69,13 @@ pub spec fn ending(tree: Tree, wanted: Span, so_far: [Comparison], script: Scrip
       ending(:open(next), wanted, answers, script)
     }
   }
+}
+
+// What `Tree.join` leaves. A proof's lists have no limit, but a tree's do.
+pub spec fn joined(tree: Tree) -> Tree {
+  opaque
+  :split(_, :sorted(before), :sorted(after)) = tree else return tree
+  if before.size + after.size <= Size.max_items() { :sorted(before + after) } else { tree }
 }
 
 spec fn effort(tree: Tree) -> Effort {
@@ -209,6 +216,20 @@ pub proof fn growing_leads_on(done: Block, tree: Tree, transcript: Transcript, w
   claim opened(done, transcript).leads_to(State { tree, transcript }, wanted)
 }
 
+pub proof fn joining_leads_on(
+  start: State,
+  apart: Tree,
+  tree: Tree,
+  transcript: Transcript,
+  wanted: Span,
+) {
+  require wanted.from != wanted.to, identical(tree, joined(apart))
+  require start.leads_to(State { tree: apart, transcript }, wanted)
+  claim start.leads_to(State { tree, transcript }, wanted)
+
+  prove State { tree: apart, transcript }.leads_to(State { tree, transcript }, wanted)
+}
+
 // Work on one part of a split is work on the whole, if the whole would do that part next.
 pub spec fn is_next_part(
   part: State,
@@ -235,10 +256,12 @@ proof fn split_ends_by_parts(
   about ending(:split(cut, before, after), wanted, so_far, script)
   spec first = ending(before, wanted.before(cut), so_far, script)
   spec second = ending(after, wanted.after(cut), first.answers, script)
-  claim identical(ending(:split(cut, before, after), wanted, so_far, script), Ending {
-    tree: :split(cut, first.tree, second.tree),
-    answers: second.answers,
-  })
+  claim if wanted.from != wanted.to {
+    identical(ending(:split(cut, before, after), wanted, so_far, script), Ending {
+      tree: joined(:split(cut, first.tree, second.tree)),
+      answers: second.answers,
+    })
+  }
 }
 
 pub proof fn first_part_leads_on(
@@ -248,6 +271,7 @@ pub proof fn first_part_leads_on(
   transcript: Transcript,
   wanted: Span,
 ) {
+  require wanted.from != wanted.to
   claim every later: State {
     is_next_part(
       State { tree: before, transcript },
@@ -267,7 +291,7 @@ pub proof fn second_part_leads_on(
   transcript: Transcript,
   wanted: Span,
 ) {
-  require wanted.from <= wanted.to
+  require wanted.from < wanted.to, before.is_valid()
   require every rank in wanted.before(cut).from..wanted.before(cut).to { before.is_settled(rank) }
   claim every later: State {
     is_next_part(
@@ -293,7 +317,8 @@ pub proof fn second_part_leads_on(
 }
 
 proof fn settled_tree_has_ended(tree: Tree, wanted: Span, so_far: [Comparison]) {
-  require wanted.from <= wanted.to, every rank in wanted.from..wanted.to { tree.is_settled(rank) }
+  require tree.is_valid(), wanted.from <= wanted.to
+  require every rank in wanted.from..wanted.to { tree.is_settled(rank) }
   claim every script: Script {
     identical(ending(tree, wanted, so_far, script), Ending { tree, answers: so_far })
   }
@@ -307,6 +332,7 @@ proof fn settled_tree_has_ended(tree: Tree, wanted: Span, so_far: [Comparison]) 
 // Two finished runs of one request are the same, however they were broken up.
 pub proof fn endings_agree(start: State, one: State, other: State, wanted: Span) {
   require wanted.from <= wanted.to, start.leads_to(one, wanted), start.leads_to(other, wanted)
+  require one.tree.is_valid(), other.tree.is_valid()
   require every rank in wanted.from..wanted.to {
     one.tree.is_settled(rank) and other.tree.is_settled(rank)
   }
