@@ -8,12 +8,13 @@ import ./partition { Partition }
 import ./pile { Pile }
 import ./strategy { Span }
 
+// Every node of the tree has room for one of these, so the large ones are boxed.
 type Work =
   | waiting(Pile)
-  | sorting(MergeSort)
+  | sorting(Box<MergeSort>)
   // The sort has copies of a few of the pile's items, and one of them will be the pivot.
-  | sampling(Pile, MergeSort)
-  | splitting(Partition)
+  | sampling(Pile, Box<MergeSort>)
+  | splitting(Box<Partition>)
 
 spec fn Work.items(self) -> [Index] {
   match self {
@@ -104,16 +105,15 @@ pub fn Block.aim_at(edit self, wanted: Span) {
   should_sort = strategy.should_sort(@size, @bad_splits, wanted)
   @work = match replace(edit @work, :waiting(Pile {})) {
     :waiting(pile) => if should_sort or pile.may_be_one_run() {
-      :sorting(MergeSort(pile))
+      :sorting(Box.of(MergeSort(pile)))
     } else {
       begin_sampling(pile)
     }
     :sorting(sort) => begin_sampling(sort.into_pile())
     :sampling(pile, sample) => {
       run = sample.into_run()
-      :splitting(
-        Partition(pile, run[strategy.pivot_position(run.size, @size, @bad_splits, wanted)])
-      )
+      pivot = run[strategy.pivot_position(run.size, @size, @bad_splits, wanted)]
+      :splitting(Box.of(Partition(pile, pivot)))
     }
     :splitting(partition) => :splitting(partition)
   }
@@ -136,7 +136,7 @@ fn begin_sampling(take pile: Pile) -> Work {
   var items = List<Index>()
   pile.list_into(edit items)
   sample = strategy.sample_positions(items.size).map(at => items[at])
-  :sampling(pile, MergeSort(Pile.of(sample)))
+  :sampling(pile, Box.of(MergeSort(Pile.of(sample))))
 }
 
 pub fn Block.is_done(self) -> Bool {
