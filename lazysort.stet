@@ -40,6 +40,13 @@ pub type Sorter {
     pass.is_valid(@tree.items(), @transcript) and every rank in 0..@count { @tree.is_settled(rank) }
   }
   claim if @unfinished_check is some(pass) { pass.accounts_for(@transcript.recent) }
+  // No call makes an unfinished check forget an answer, and only `check` can end one.
+  claim every method {
+    if old @unfinished_check is not none {
+      @transcript.check_began_at() == (old @transcript).check_began_at()
+    }
+  }
+  claim every method except [check] { identical(@unfinished_check, old @unfinished_check) }
   // Once a rank has its index, it keeps it, however the callback behaves.
   claim every method {
     @count == old @count and every rank: Int {
@@ -111,6 +118,9 @@ export fn Sorter.sort(edit self, compare: fn(Index, Index) -> Reply) -> List<Ind
   claim (old self).state().leads_to(@state(), @span(0, @count))
   claim if fails :interrupted(stop) { @state().waits_at(stop, @span(0, @count)) }
 
+  // A finished sort costs no comparisons.
+  claim if old @tree is :sorted(_) { succeeds and identical(@transcript, old @transcript) }
+
   @page(0, @count, compare)
 }
 
@@ -124,6 +134,7 @@ export fn Sorter.page(
 ) -> List<Index> fails Problem {
   claim never panics except ["deep recursion"]
   claim (fails :out_of_range) == (start < 0 or size < 0)
+  claim if fails :out_of_range { identical(self, old self) }
   claim if succeeds {
     every at, index in result { index < @count and @settled_at(start + at) == index }
   }
@@ -169,6 +180,7 @@ export fn Sorter.select(edit self, rank: Int, compare: fn(Index, Index) -> Reply
     fails Problem {
   claim never panics except ["deep recursion"]
   claim (fails :out_of_range) == not 0 <= rank < @count
+  claim if fails :out_of_range { identical(self, old self) }
   claim if succeeds { result < @count and @settled_at(rank) == result }
   claim every keys: Keys {
     if succeeds and @transcript.follows(keys) { rank_of(result, @count, keys) == rank }
@@ -202,6 +214,7 @@ export fn Sorter.check(edit self, reach: Int, compare: fn(Index, Index) -> Reply
     fails Problem {
   claim never panics except ["deep recursion"]
   claim (fails :out_of_range) == (reach < 1)
+  claim if fails :out_of_range { identical(self, old self) }
 
   // The evidence is made of answers that the callback gave.
   claim if succeeds { result.is_backed_by(@transcript) }
@@ -212,6 +225,12 @@ export fn Sorter.check(edit self, reach: Int, compare: fn(Index, Index) -> Reply
   claim if succeeds { @unfinished_check is none }
   claim if old @unfinished_check is none and (succeeds or @unfinished_check is not none) {
     every answer in @transcript.recent { was_given(answer) }
+  }
+
+  // Each answer after the sort counts toward the finding, however often the check is interrupted.
+  claim if fails :interrupted(_) and @tree is :sorted(_) { @unfinished_check is not none }
+  claim if old @unfinished_check is none and old @tree is :sorted(_) and reach >= 1 {
+    @transcript.check_began_at() == (old @transcript.answers).size
   }
 
   // A consistent callback is never accused.
@@ -237,6 +256,9 @@ export fn Sorter.check(edit self, reach: Int, compare: fn(Index, Index) -> Reply
 
 fn Sorter.begin_check(edit self, compare: fn(Index, Index) -> Reply) -> Check fails Problem {
   proved require @unfinished_check is none
+  claim if old @tree is :sorted(_) {
+    succeeds and @transcript.check_began_at() == (old @transcript.answers).size
+  }
 
   order = @sort(compare)
   @transcript.begin_check()

@@ -50,6 +50,9 @@ pub fn Transcript.new(count: Size) -> Transcript {
 
 pub fn Transcript.begin_check(edit self) { @recent = proof_only([]) }
 
+// How many answers came before the latest check began, and so aren't among the recent ones.
+pub spec fn Transcript.check_began_at(self) -> Int { @answers.size - @recent.size }
+
 pub spec fn Transcript.follows(self, keys: Keys) -> Bool {
   every answer in @answers { answer.is_true_of(keys) }
 }

@@ -52,6 +52,7 @@ pub fn Check.run(
   claim if succeeds { result.is_backed_by(transcript) }
   claim if succeeds and result is :misplaced(pair) { are_neighbors(pair, order) }
   claim transcript.includes(old transcript.answers)
+  claim transcript.check_began_at() == (old transcript).check_began_at()
   claim transcript.is_faithful_since(old transcript)
   claim if fails stop { was_stopped_by(stop) } else { no_reply_is_an_error() }
   claim before callback.call_back(_, _) { no_reply_is_an_error() }
@@ -94,6 +95,7 @@ fn finish_audit(
   }
 
   claim transcript.includes(old transcript.answers)
+  claim transcript.check_began_at() == (old transcript).check_began_at()
   claim transcript.is_faithful_since(old transcript)
   claim if fails stop { was_stopped_by(stop) } else { no_reply_is_an_error() }
   claim before callback.call_back(_, _) { no_reply_is_an_error() }
@@ -122,6 +124,7 @@ fn finish_sort(
   proved require transcript.can_ask_about(sort.items())
   claim is_permutation(sort.items(), (old sort).items()) and if succeeds { sort.is_done() }
   claim transcript.includes(old transcript.answers)
+  claim transcript.check_began_at() == (old transcript).check_began_at()
   claim transcript.is_faithful_since(old transcript)
   claim if fails stop { was_stopped_by(stop) } else { no_reply_is_an_error() }
   claim before callback.call_back(_, _) { no_reply_is_an_error() }
