@@ -489,6 +489,29 @@ test "after any history, a call that's repeated until it ends does just what an 
   }
 }
 
+// Returns how many times the callback was called.
+fn Sorter.count_calls(edit self, call: Call, patience: Int, signs: Signs) -> Int {
+  tested claim if succeeds { result == callback.call_back.calls.size }
+
+  var calls = 0
+  _ = @make(call, (a, b) => {
+    calls += 1
+    if calls > patience { Reply { error: canceled } } else { Reply { sign: signs[a][b] } }
+  }) catch :interrupted(_) {}
+
+  calls
+}
+
+test "the proofs see every call of the callback" (history: List<(Call, u8)>, seed: Int) {
+  signs = spoiled_signs(20, 40, seed)
+  var sorter = Sorter(20)
+  for (call, patience) in history.first_items(4) { _ = sorter.count_calls(call, patience, signs) }
+
+  // An order that came from other answers takes the check through all of its stages.
+  _ = sorter.sort((_, _) => Reply {})
+  expect sorter.count_calls(:check(2), Int.max_value(), signs) > 0
+}
+
 test "a check that's canceled at every other call does just what an unbroken one does" {
   signs = spoiled_signs(20, each(0, 2, 40), each(0..4))
   var unbroken = Sorter(20), cost = 0
