@@ -47,3 +47,9 @@ These comparisons are circular:
   f29 = f30
   f30 < f28
 END
+
+# A listing that can't be written is an error. Here the output is closed.
+code=0
+dist/browse "$work/folder" >&- 2>"$work/errors" || code=$?
+test "$code" = 2
+grep -q '^standard output: ' "$work/errors"
