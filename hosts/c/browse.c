@@ -148,5 +148,9 @@ int main(int argc, char **argv) {
   for (int i = 0; i < count; i++) free(folder.entries[i]);
   free(folder.entries);
   free(folder.sizes);
+  if (fflush(stdout) != 0 || ferror(stdout)) {
+    perror("standard output");
+    return 2;
+  }
   return is_fine ? 0 : 1;
 }
