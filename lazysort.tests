@@ -299,6 +299,18 @@ test "wherever a page breaks into a sort, the two cost little more than the sort
   }
 }
 
+test "a page that breaks into the sort of a nearly sorted folder adds under three passes" {
+  new_first = random_keys(10, 1000, 8) + Folder.in_order.keys(990)
+  falling_ties = List.filled_by(1000, at => -at / 50)
+  zigzag = List.filled_by(1000, at => if at % 2 == 0 { -at } else { at })
+  keys = each(new_first, falling_ties, zigzag)
+  alone = take_turns(keys, [(0, 1000)], 1_000_000)
+  start = each(0, 500, 990)
+  for patience in 1..alone.answers by 97 {
+    expect take_turns(keys, [(0, 1000), (start, 10)], patience).answers < alone.answers + 3 * 1000
+  }
+}
+
 // Each pair's sign is looked up in a table, so the answers may be circular but never change.
 type Signs = List<List<Int>>
 
