@@ -5,7 +5,7 @@ A library for C that sorts, selects and pages through items whose comparison may
 - A full sort uses the runs that are already in order. A page or a rank partitions only as much as it needs. Items that are all in order take one pass, whatever you ask for.
 - Equal items keep their original order, and pages match a full sort, in whatever sequence you ask for them.
 - Any comparison may stop the call. Make the call again, and it goes on from that comparison.
-- A checking pass reports the circular comparisons that it meets.
+- A checking pass reports circular comparisons among items that are near each other in the order.
 
 ## Using it
 
@@ -57,9 +57,9 @@ out/example
 
 `check` finishes the sort, and then compares every two items that are at most `reach` ranks apart, both ways round. A reach of 2 is the least that can find a circle of three, and a reach of `count` tries every pair. The finding is one of these:
 
-- `consistent`: all those answers agree with the order.
+- `consistent`: all those answers agree with the order. The sort's answers aren't kept or judged, even if `check` did the sorting, so only a check of every pair rules out every circle.
 - `circular`: two or three answers that no order can satisfy, such as a = b, b = c, c < a.
-- `misplaced`: an answer that puts two neighbors the other way round, where the check met no circle. An item may have changed since it was sorted, or the circle may need a longer reach.
+- `misplaced`: an answer that puts two neighbors the other way round, where the check found no circle. An item may have changed since it was sorted, or the circle may need a longer reach.
 
 What a caller has to do:
 
@@ -90,7 +90,7 @@ out/browse core 1 500
 
 ## What it costs
 
-These are comparisons per item, for a million items, as hosts/c/large.c counts them. The library's own work takes about 40 ns a comparison, and its memory peaks at 30 to 40 bytes an item.
+These are comparisons per item, for a million items, as hosts/c/large.c counts them. The library's own work takes about 40 ns a comparison, and two or three times that if it's paused at every other one.
 
 | Request | Comparisons per item |
 |-|-:|
@@ -103,18 +103,20 @@ These are comparisons per item, for a million items, as hosts/c/large.c counts t
 | Every page in turn, shuffled | 22.5 |
 | A check, after the sort | 2 × reach |
 
+Memory peaks at 20 to 48 bytes an item for a sort, a check or scrolling. Small pages from all over the folder leave it in many pieces, so if you set a heap's limit, allow 100 bytes an item plus 64 KB.
+
 ## What's proved
 
 However the callback behaves, as long as it returns:
 
 - A sort gives every index exactly once. Two ranks never have the same index, and a rank keeps its index once it has one.
 - The callback is only asked about two different items that exist.
-- Every call ends, and none panics. A call is refused exactly when a number is out of range.
+- Every call ends, and none panics. A call is refused exactly when a number is out of range, and then changes nothing.
 - The callback's first error stops the call, which reports that code and pair. Nothing else interrupts a call.
 - An interrupted sort, page or select loses no work. Repeat it, and it starts with the pair that failed. However often that happens, it makes the comparisons that an unbroken call would, in the same order, and gives the same result, if the callback gives the same answers.
-- A page whose ranks are all settled costs no comparisons.
+- A page whose ranks are all settled costs no comparisons, and nor does repeating a sort.
 - Each answer in a finding was given by the callback, and no order can satisfy those in a circle.
-- A check that reports `consistent` has itself asked about every two items within reach, both ways round, and all its answers agree with each other and with the order. That holds even if it was interrupted, and resumed with another reach.
+- A check that reports `consistent` has itself asked about every two items within reach, both ways round, and all the answers that it has had since the sort agree with each other and with the order. That holds even if it was interrupted, and resumed with another reach.
 
 If the callback's replies so far are consistent, meaning that some number for each item explains them all, then after any sequence of calls and interruptions:
 
@@ -127,14 +129,15 @@ The claims are on the functions in lazysort.stet, and proved.stet has the laws a
 
 - They're about the Stet code. They trust the compiler and its C interface, and that the caller does what's listed under "Using it".
 - They suppose that memory and stack don't run out.
-- They see the callback's replies through `Transcript.ask` in core/callback.stet, which is the one place that calls it. They wouldn't see new code that called it some other way.
+- They see the callback's replies through `Transcript.ask` in core/callback.stet, which is the one place that calls it. That nothing calls it some other way is only tested.
 - "Loses no work" compares a request with the same request unbroken, with nothing else asked in between. It doesn't say that either takes few comparisons.
 
 ## What's only tested
 
 - The numbers of comparisons. That includes one pass for a sorted folder, whatever is asked for, and a callback that spoils every pivot.
-- Different requests that keep interrupting each other cost at most 15% more than they would one by one, on the lists that were tried.
-- An interrupted check loses no work.
+- On shuffled folders, different requests that keep interrupting each other cost at most 15% more than they would one by one. On nearly sorted ones, a page that breaks into a sort adds under three comparisons an item.
+- The library's own time keeps in step with the comparisons, whatever was asked before and however often it's paused.
+- An interrupted check repeats no comparison. The proof only says that it forgets no answer.
 - A check of every pair reports a circle if there is one, as long as the answers don't change. The proof only rules out `consistent`, so it would allow `misplaced`.
 - What happens when memory runs out, how much is used, and that a small stack is enough.
 - The C interface and the demo, which test/hosts.sh runs.

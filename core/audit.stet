@@ -10,13 +10,13 @@ import ./ranks { has_each_index_once }
 
 // What a checking pass found.
 pub type Finding =
-  // Every comparison that the pass made agrees with the order.
+  // Every comparison that the pass made agrees with the order. The sort's own aren't judged.
   | consistent
   // Two or three answers that no order can satisfy. Each one's second item is the next one's first,
   // and the last leads back to the start, as in a < b, b = c, c < a.
   | circular(List<Comparison>)
   // The order has `first` just before `second`, and the callback now says otherwise, but the pass
-  // met no circle. Either its answers have changed, or finding the circle takes a longer reach.
+  // found no circle. Either its answers have changed, or finding the circle takes a longer reach.
   | misplaced(Comparison)
 
 // The links join up, none points the opposite way to another, and they aren't all ties.
