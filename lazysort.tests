@@ -439,6 +439,33 @@ test "every possible callback for three items is judged rightly" {
   expect if is_consistent(signs) { finding == :consistent } else { is_real_circle(finding, signs) }
 }
 
+// A common slip in C, which keeps only the low 32 bits of a difference.
+fn wrapped_signs(sizes: [Int]) -> Signs {
+  sizes.map(a => sizes.map(b => Int(i32.wrap(a - b)).sign()))
+}
+
+test "a difference that wraps is a circle, though every pair within reach agrees" {
+  signs = wrapped_signs([2_000_000_000, 3_000_000_000, 4_000_000_000, 700_000_000])
+  var sorter = Sorter(4)
+  expect sorter.sort((a, b) => Reply { sign: signs[a][b] }) == [0, 1, 2, 3]
+
+  finding = sorter.check(2, (a, b) => Reply { sign: signs[a][b] })
+  expect is_real_circle(finding, signs)
+  expect finding is :circular(links)
+    and links.size == 3
+    and links.any(link => (link.first, link.second) is (0, 3) | (3, 0))
+  expect sorter.sort((a, b) => Reply { sign: signs[a][b] }) == [0, 1, 2, 3]
+}
+
+test "a reach of 1 finds the circle that a tolerance makes of three sizes" {
+  sizes = [12, 6, 9]
+  signs = sizes.map(a => sizes.map(b => if (a - b).abs() <= 4 { 0 } else { (a - b).sign() }))
+  var sorter = Sorter(3)
+  finding = sorter.check(1, (a, b) => Reply { sign: signs[a][b] })
+  expect is_real_circle(finding, signs)
+  expect finding is :circular(links) and links.size == 3
+}
+
 test "an item that changed after a check is misplaced at the next, and stays where it was" {
   var sorter = Sorter(3)
   expect sorter.check(2, (a, b) => by_keys([10, 20, 30], a, b)) == :consistent
