@@ -220,7 +220,8 @@ export fn Sorter.check(edit self, reach: Int, compare: fn(Index, Index) -> Reply
   claim if succeeds { result.is_backed_by(@transcript) }
   claim if succeeds and result is :misplaced(pair) { are_neighbors(pair, @tree.items()) }
 
-  // It misses nothing within reach, and goes only by the answers that it was given itself.
+  // It misses no pair that's within reach or has the first item, and goes only by the answers that
+  // it was given itself.
   claim if succeeds and result is :consistent { confirms(@transcript.recent, @tree.items(), reach) }
   claim if succeeds { @unfinished_check is none }
   claim if old @unfinished_check is none and (succeeds or @unfinished_check is not none) {

@@ -351,11 +351,13 @@ test "a check of every pair finds a real circle, exactly if there is one" {
   expect if is_consistent(signs) { finding == :consistent } else { is_real_circle(finding, signs) }
 }
 
-// The plain version of a shorter check: each stretch that it spans is consistent, and in order.
+// The plain version of a shorter check: each stretch that it spans is in order, and is consistent
+// when the first item is added to it.
 fn is_sound_within(reach: Int, order: [Index], signs: Signs) -> Bool {
   every from in 0..order.size {
     stretch = order[from..].first_items(reach + 1)
-    is_consistent(stretch.map(a => stretch.map(b => signs[a][b])))
+    items = order[..1] + stretch
+    is_consistent(items.map(a => items.map(b => signs[a][b])))
       and every b in stretch[1..] { (signs[order[from]][b], order[from]) < (0, b) }
   }
 }
@@ -369,7 +371,7 @@ fn is_real_evidence(finding: Finding, order: [Index], signs: Signs) -> Bool {
     and (sign, pair.first) > (0, pair.second)
 }
 
-test "a check finds one changed answer, exactly if it makes a contradiction within reach" {
+test "a check finds one changed answer, exactly if it contradicts the others that it asks for" {
   keys = [3, 1, 4, 1, 5, 9, 2, 6, 5]
   var sorter = Sorter(9), signs = keys.map(a => keys.map(b => (a - b).sign()))
   order = sorter.sort((a, b) => by_keys(keys, a, b))
@@ -383,9 +385,21 @@ test "a check finds one changed answer, exactly if it makes a contradiction with
   for reach in 1..=9 {
     finding = sorter.check(reach, (a, b) => Reply { sign: signs[a][b] })
     expect (finding == :consistent) == is_sound_within(reach, order, signs)
-    if reach < (from - to).abs() { expect finding == :consistent }
+    if reach < (from - to).abs() { expect (finding == :consistent) == (min(from, to) > 0) }
     if finding != :consistent { expect is_real_evidence(finding, order, signs) }
   }
+}
+
+// What a check has to ask, if it meets no contradiction.
+fn questions_due(reach: Int, order: [Index]) -> Set<(Index, Index)> {
+  var due = Set<(Index, Index)>()
+  for from, a in order {
+    for to, b in order {
+      if a != b and (min(from, to) == 0 or (from - to).abs() <= reach) { due.add((a, b)) }
+    }
+  }
+
+  due
 }
 
 test "a check that resumes with other reaches covers its last, and ignores no answer" {
@@ -407,6 +421,8 @@ test "a check that resumes with other reaches covers its last, and ignores no an
     if finding == :consistent {
       expect is_sound_within(reach, order, signs)
       expect Set.of(asked).size == asked.size and asked.all(((a, b)) => asked.has((b, a)))
+      expect Set.of(asked).has_all(questions_due(reach, order))
+      expect questions_due(longest, order).has_all(Set.of(asked))
     } else {
       expect is_real_evidence(finding, order, signs) and not is_sound_within(longest, order, signs)
     }
@@ -455,6 +471,24 @@ test "a difference that wraps is a circle, though every pair within reach agrees
     and links.size == 3
     and links.any(link => (link.first, link.second) is (0, 3) | (3, 0))
   expect sorter.sort((a, b) => Reply { sign: signs[a][b] }) == [0, 1, 2, 3]
+}
+
+test "whatever the sizes, a short check passes a wrapped difference only if it's consistent" (
+  count: u8,
+  seed: Int,
+) {
+  largest = each(2_000_000_000, 3_000_000_000, 8_000_000_000)
+  signs = wrapped_signs(random_keys(count, largest, seed))
+  var sorter = Sorter(count)
+  if each(false, true) {
+    _ = sorter.page(count / 2, 2, (a, b) => Reply { sign: signs[a][b] })
+  }
+
+  is_sound = is_consistent(signs)
+  for reach in 1..=3 {
+    finding = sorter.check(reach, (a, b) => Reply { sign: signs[a][b] })
+    expect if is_sound { finding == :consistent } else { is_real_circle(finding, signs) }
+  }
 }
 
 test "a reach of 1 finds the circle that a tolerance makes of three sizes" {

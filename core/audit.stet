@@ -76,12 +76,13 @@ spec fn Audit.has_passed(self, from: Int, to: Int) -> Bool {
   to < @order.size and (to - from < @distance or (to - from == @distance and from < @at))
 }
 
-// What `consistent` means. Every two items within reach were asked about both ways round, and some
-// keys both explain all the answers and put the items in this order.
+// What `consistent` means. Every two items within reach, and the first item with every other, were
+// asked about both ways round, and some keys both explain all the answers and put the items in this
+// order.
 pub spec fn confirms(answers: [Comparison], order: [Index], reach: Int) -> Bool {
   (every to in 0..order.size {
     every from in 0..to {
-      if to - from <= reach { was_asked_both_ways(order[from], order[to], answers) }
+      if from == 0 or to - from <= reach { was_asked_both_ways(order[from], order[to], answers) }
     }
   }) and any keys: Keys { explains(keys, answers, order) }
 }
