@@ -204,10 +204,10 @@ export fn Sorter.peek(self, rank: Int) -> Index? {
   if 0 <= rank < @count { @tree.item_at(rank) } else { none }
 }
 
-// Finishes the sort, and then compares every two items that are at most `reach` ranks apart, both
-// ways round, until an answer contradicts the others. That takes about 2 * reach * count
-// comparisons. A reach of 2 is the least that can find a circle of three, and a reach of count
-// tries every pair. One under 1 is out of range.
+// Finishes the sort, and then compares every two items that are at most `reach` ranks apart, and
+// the item at rank 0 with every other, both ways round, until an answer contradicts the others.
+// That takes about 2 * (reach + 1) * count comparisons. A reach of count tries every pair, and a
+// short one can miss a circle among items that are far apart. One under 1 is out of range.
 //
 // An interrupted check resumes, and a finished one starts afresh. It never changes a settled rank.
 export fn Sorter.check(edit self, reach: Int, compare: fn(Index, Index) -> Reply) -> Finding

@@ -1,8 +1,9 @@
 // Tests an order against the callback, one comparison at a time.
 //
 // It asks about each pair of neighbors, then each pair that's two apart, and so on, both ways
-// round. So when a pair first disagrees with the order, an item between them has agreed with both,
-// and the three make a circle.
+// round. Last come the first item's pairs that are out of reach, nearest first. So when a pair
+// first disagrees with the order, an item between them has agreed with both, and the three make a
+// circle.
 
 import ./callback { Comparison, Relation, Transcript }
 import ./ordering { Index, Keys, Question, is_run, key_of }
@@ -37,17 +38,33 @@ pub spec fn is_circle(links: [Comparison]) -> Bool {
     and links.any(link => link.relation is :less) != links.any(link => link.relation is :greater)
 }
 
+// Two positions in the order, where `from` is the earlier.
+pub data Pair { from: Size, to: Size }
+
 pub type Audit {
   pub readonly order: List<Index>,
   // For each position so far, how many times the order has risen and not tied before it.
   levels: List<Size> = [0],
-  // The pair that's being asked about is at `at` and `at + distance`.
+  // The next pair by distance is at `at` and `at + distance`.
   pub readonly at: Size = 0,
   pub readonly distance: Size = 1,
-  // The answer for that pair, while it's asked the other way round.
-  pub readonly forward: Relation? = none,
+  // The first item has agreed with each one before this position.
+  pub readonly next_for_first: Size = 1,
+  // A pair and its answer, while it's asked the other way round.
+  pub readonly begun: (Pair, Relation)? = none,
 }
-  claim @distance >= 1 and (@distance >= @order.size or @at + @distance < @order.size)
+  claim @distance >= 1 and (@at <= 1 or @at + @distance < @order.size)
+  claim if @at == 0 { @next_for_first == @distance } else { @next_for_first > @distance }
+  claim if @distance == 1 { @next_for_first <= 2 }
+  // A begun pair is the next by distance, or the first item's next once the neighbors are done.
+  claim if @begun is some((pair, _)) {
+    pair.to < @order.size
+      and if pair.from == 0 {
+        pair.to == @next_for_first and (@at == 0 or @distance > 1)
+      } else {
+        pair.from == @at and pair.to == @at + @distance
+      }
+  }
   claim @levels.size == if @distance == 1 { @at + 1 } else { @order.size }
   claim every j in 0..@levels.size {
     @levels[j] <= j and every i in 0..j { @levels[i] <= @levels[j] }
@@ -62,18 +79,16 @@ pub spec fn Audit.is_backed_by(self, transcript: Transcript) -> Bool {
     every from in 0..to {
       if @has_passed(from, to) { transcript.answers.has(@expected(from, to)) }
     }
-  })
-    and if @forward is some(relation) and @distance < @order.size {
-      transcript.answers.has(Comparison {
-        first: @order[@at],
-        second: @order[@at + @distance],
-        relation,
-      })
-    }
+  }) and if @unjudged() is some(answer) { transcript.answers.has(answer) }
 }
 
 spec fn Audit.has_passed(self, from: Int, to: Int) -> Bool {
-  to < @order.size and (to - from < @distance or (to - from == @distance and from < @at))
+  to < @order.size
+    and if from == 0 {
+      to < @next_for_first
+    } else {
+      to - from < @distance or (to - from == @distance and from < @at)
+    }
 }
 
 // What `consistent` means. Every two items within reach, and the first item with every other, were
@@ -115,9 +130,8 @@ pub spec fn Audit.accounts_for(self, answers: [Comparison]) -> Bool {
 }
 
 spec fn Audit.unjudged(self) -> Comparison? {
-  relation = try @forward
-  if @distance >= @order.size { return none }
-  Comparison { first: @order[@at], second: @order[@at + @distance], relation }
+  (pair, relation) = try @begun
+  Comparison { first: @order[pair.from], second: @order[pair.to], relation }
 }
 
 spec fn Audit.has_levels_of(self, keys: Keys) -> Bool {
@@ -160,65 +174,84 @@ pub fn Audit.new(take order: List<Index>) -> Audit {
   Audit { order }
 }
 
-// Returns none once every pair that's at most `reach` apart has agreed with the order. A pair that
-// was begun under a longer reach is finished, since its first answer hasn't been judged yet.
+// Returns none once every pair that's at most `reach` apart, or has the first item, has agreed with
+// the order.
 pub fn Audit.question(self, reach: Int) -> Question? {
-  is_due = @distance <= reach or @forward is not none
-  if is_due and @distance < @order.size { @next_pair() } else { none }
-}
-
-fn Audit.next_pair(self) -> Question {
-  require @distance < @order.size
-
-  (earlier, later) = (@order[@at], @order[@at + @distance])
-  if @forward is none {
+  pair = try @next_pair(reach)
+  (earlier, later) = (@order[pair.from], @order[pair.to])
+  if @begun is none {
     Question { first: earlier, second: later }
   } else {
     Question { first: later, second: earlier }
   }
 }
 
-// Returns a finding if this answer shows a contradiction.
-pub fn Audit.answer(edit self, relation: Relation) -> Finding? {
-  require @distance < @order.size
-  spec asked = (old self).next_pair()
+// A pair that was begun under another reach is finished, since its first answer hasn't been judged
+// yet.
+fn Audit.next_pair(self, reach: Int) -> Pair? {
+  if @begun is some((pair, _)) { return pair }
+  if @distance <= reach and @at + @distance < @order.size {
+    return Pair { from: @at, to: @at + @distance }
+  }
+
+  if @next_for_first < @order.size { Pair { from: 0, to: @next_for_first } } else { none }
+}
+
+// Takes the answer to `question(reach)`. Returns a finding if it shows a contradiction.
+pub fn Audit.answer(edit self, reach: Int, relation: Relation) -> Finding? {
+  require reach >= 1, @next_pair(reach) is not none
+  spec given = (old self).question(reach).map(asked => {
+    Comparison { first: asked.first, second: asked.second, relation }
+  })
+
   claim @order == old @order and result != some(:consistent)
   claim if result is some(:misplaced(pair)) { are_neighbors(pair, @order) }
   claim every transcript: Transcript {
-    if (old self).is_backed_by(transcript) and transcript.answers.has(Comparison {
-      first: asked.first,
-      second: asked.second,
-      relation,
-    }) {
+    if (old self).is_backed_by(transcript)
+        and given is some(answer)
+        and transcript.answers.has(answer) {
       @is_backed_by(transcript) and if result is some(finding) { finding.is_backed_by(transcript) }
     }
   }
 
   claim every answers: [Comparison] {
-    if result is none and (old self).accounts_for(answers) {
-      @accounts_for(answers + [Comparison { first: asked.first, second: asked.second, relation }])
+    if result is none and (old self).accounts_for(answers) and given is some(answer) {
+      @accounts_for(answers + [answer])
     }
   }
 
-  forward = @forward else {
-    @forward = relation
+  pair = @next_pair(reach) else panic("a pair is due")
+  (_, forward) = @begun else {
+    @begun = (pair, relation)
     return none
   }
 
-  if @contradiction(forward, relation) is some(finding) { return finding }
+  if @contradiction(pair, forward, relation) is some(finding) { return finding }
   if @distance == 1 {
     @levels.push(@levels[@at] + if forward is :less { 1 } else { 0 })
   }
 
-  @forward = none
-  if @at + @distance + 1 < @order.size { @at += 1 } else { (@at, @distance) = (0, @distance + 1) }
+  @begun = none
+
+  // The pair may be both the first item's next and the next by distance.
+  if pair.from == 0 { @next_for_first += 1 }
+  if pair.from == @at {
+    if pair.to + 1 < @order.size {
+      @at += 1
+    } else {
+      // Under a shorter reach, the first item may have had its pair at the new distance already.
+      @distance += 1
+      @at = if @distance < @next_for_first { 1 } else { 0 }
+    }
+  }
+
   none
 }
 
-fn Audit.contradiction(self, forward: Relation, backward: Relation) -> Finding? {
-  require @distance < @order.size
+fn Audit.contradiction(self, pair: Pair, forward: Relation, backward: Relation) -> Finding? {
+  require @begun == (pair, forward)
 
-  (from, to) = (@at, @at + @distance)
+  Pair { from, to } = pair
   there = Comparison { first: @order[from], second: @order[to], relation: forward }
   back = Comparison { first: @order[to], second: @order[from], relation: backward }
   if backward != opposite(forward) { return :circular([there, back]) }
@@ -228,7 +261,10 @@ fn Audit.contradiction(self, forward: Relation, backward: Relation) -> Finding? 
   }
 
   if there == @expected(from, to) { return none }
-  :circular([@expected(from, from + 1), @expected(from + 1, to), back])
+
+  // Out of reach, only the item just before `to` is sure to have been asked about with both.
+  between = if to - from > @distance { to - 1 } else { from + 1 }
+  :circular([@expected(from, between), @expected(between, to), back])
 }
 
 // What the neighbors' answers imply for two positions, where `from` is the earlier.

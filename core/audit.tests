@@ -1,7 +1,9 @@
 fn audit_all(order: List<Index>, reach: Int, relate: fn(Index, Index) -> Relation) -> Finding {
   var audit = Audit(order)
   while audit.question(reach) is some(question) {
-    if audit.answer(relate(question.first, question.second)) is some(finding) { return finding }
+    if audit.answer(reach, relate(question.first, question.second)) is some(finding) {
+      return finding
+    }
   }
 
   :consistent
@@ -15,8 +17,8 @@ fn said(first: Index, relation: Relation, second: Index) -> Comparison {
   Comparison { first, second, relation }
 }
 
-test "a right order is consistent, and each pair in reach is asked both ways" {
-  (reach, pairs) = each((1, 4), (2, 7), (4, 10), (Int.max_value(), 10))
+test "a right order is consistent, and each pair that's due is asked both ways" {
+  (reach, pairs) = each((1, 7), (2, 9), (4, 10), (Int.max_value(), 10))
   var asked = List<(Index, Index)>()
   finding = audit_all([0, 1, 2, 3, 4], reach, (a, b) => {
     asked.push((a, b))

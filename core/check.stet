@@ -86,6 +86,7 @@ fn finish_audit(
 ) -> Finding fails Interruption {
   proved require audit.is_backed_by(transcript)
     and has_each_index_once(audit.order, transcript.count)
+    and reach >= 1
   claim audit.is_backed_by(transcript) and audit.order == old audit.order
   claim if succeeds { result.is_backed_by(transcript) }
   claim if succeeds and result is :misplaced(pair) { are_neighbors(pair, audit.order) }
@@ -104,13 +105,14 @@ fn finish_audit(
     decreases (
       audit.order.size - audit.distance,
       audit.order.size - audit.at,
-      Int(audit.forward is none),
+      audit.order.size - audit.next_for_first,
+      Int(audit.begun is none),
     )
     invariant if (old audit).accounts_for(old transcript.recent) {
       audit.accounts_for(transcript.recent)
     }
 
-    if audit.answer(transcript.ask(question, compare)) is some(finding) { return finding }
+    if audit.answer(reach, transcript.ask(question, compare)) is some(finding) { return finding }
   }
 
   :consistent

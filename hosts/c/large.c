@@ -88,7 +88,8 @@ static void measure_check(void) {
   while (got.kind == lazysort_FindingOrProblem_failed);
   EXPECT(got.ok.kind == lazysort_Finding_consistent);
   lazysort_drop_Sorter(&sorter);
-  report("in order, checked to a reach of 2", items.answers, began, 5);
+  report("in order, checked to a reach of 2", items.answers, began, 7);
+  EXPECT(items.answers == (COUNT - 1) + (6 * COUNT - 12));  // The sort's, and then the check's.
   free(items.keys);
 }
 
