@@ -500,6 +500,84 @@ test "a reach of 1 finds the circle that a tolerance makes of three sizes" {
   expect finding is :circular(links) and links.size == 3
 }
 
+test "the first item of a sorted copy is compared with every other too" {
+  signs = wrapped_signs([3_000_000_000, 2_000_000_000, 4_000_000_000, 700_000_000])
+  var sorter = Sorter(4)
+  _ = sorter.sort((a, b) => Reply { sign: a - b })
+  expect signs[0][1] > 0  // These neighbors are misplaced, so the check goes on with a copy.
+  expect is_real_circle(sorter.check(1, (a, b) => Reply { sign: signs[a][b] }), signs)
+  expect sorter.sort((_, _) => Reply { error: canceled }) == [0, 1, 2, 3]
+}
+
+fn signs_by_keys(keys: [Int]) -> Signs { keys.map(a => keys.map(b => (a - b).sign())) }
+
+test "a consistent check asks each pair that's due once each way, and no others" {
+  (count, reach, cost) =
+    each((1000, 1, 3994), (1000, 2, 5988), (0, 1, 0), (1, 1, 0), (2, 1, 2), (6, 6, 30))
+  var sorter = Sorter(count), asked = List<(Index, Index)>()
+  order = sorter.sort((a, b) => Reply { sign: a - b })
+  finding = sorter.check(reach, (a, b) => {
+    asked.push((a, b))
+    Reply { sign: a - b }
+  })
+
+  expect finding == :consistent and asked.size == cost
+  expect asked.sorted() == questions_due(reach, order).keys().sorted()
+}
+
+test "a first and last item that are each less than the other are a circle of two" {
+  var sorter = Sorter(6), signs = signs_by_keys([0, 1, 2, 3, 4, 5])
+  signs[5][0] = -1
+  expect sorter.check(1, (a, b) => Reply { sign: signs[a][b] }) is :circular(links)
+    and links.map(link => (link.first, link.relation, link.second))
+      == [(0, :less, 5), (5, :less, 0)]
+}
+
+test "a check that fails at the first and last items resumes, and repeats no answer" {
+  (count, reach, next_reach, cost) = each((1000, 2, 2, 5988), (10, 1, 3, 60))
+  error: i32 = each(5, canceled)
+  last = Index(count - 1)
+  var sorter = Sorter(count), asked = List<(Index, Index)>()
+  order = sorter.sort((a, b) => Reply { sign: a - b })
+  expect sorter.check(reach, (a, b) => {
+    if (min(a, b), max(a, b)) == (0, last) { return Reply { error } }
+    asked.push((a, b))
+    Reply { sign: a - b }
+  }) fails :interrupted(stop) and stop == Interruption { first: 0, second: last, error }
+
+  resumed_at = asked.size
+  finding = sorter.check(next_reach, (a, b) => {
+    asked.push((a, b))
+    Reply { sign: a - b }
+  })
+
+  expect finding == :consistent and asked.size == cost
+  expect asked.sorted() == questions_due(next_reach, order).keys().sorted()
+
+  // The same call starts with the pair that failed, and a longer reach with the pairs that it adds.
+  expect asked[resumed_at] == if next_reach == reach { (0, last) } else { (1, 3) }
+}
+
+test "a circle without the first item is missed until it's within reach" {
+  var sorter = Sorter(6), signs = signs_by_keys([0, 1, 2, 3, 4, 5]), cost = 0
+  (signs[5][1], signs[1][5]) = (-1, 1)
+  _ = sorter.sort((a, b) => Reply { sign: signs[a][b] })
+  finding = sorter.check(2, (a, b) => {
+    cost += 1
+    Reply { sign: signs[a][b] }
+  })
+
+  expect finding == :consistent and cost == 24
+  expect is_real_circle(sorter.check(4, (a, b) => Reply { sign: signs[a][b] }), signs)
+}
+
+test "a circle through a tie with the first item is missed until its other two are within reach" {
+  var sorter = Sorter(6), signs = signs_by_keys([0, 0, 0, 0, 0, 0])
+  (signs[5][1], signs[1][5]) = (-1, 1)  // So 0 = 5, 5 < 1 and 1 = 0.
+  expect sorter.check(3, (a, b) => Reply { sign: signs[a][b] }) == :consistent
+  expect is_real_circle(sorter.check(4, (a, b) => Reply { sign: signs[a][b] }), signs)
+}
+
 test "an item that changed after a check is misplaced at the next, and stays where it was" {
   var sorter = Sorter(3)
   expect sorter.check(2, (a, b) => by_keys([10, 20, 30], a, b)) == :consistent

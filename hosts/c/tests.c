@@ -77,6 +77,23 @@ static void test_a_circle_is_reported(void) {
   lazysort_drop_Sorter(&sorter);
 }
 
+static lazysort_Reply compare_low_bits(void *context, int64_t first, int64_t second) {
+  return (lazysort_Reply){.sign = (int32_t)compare_keys(context, first, second).sign};
+}
+
+static void test_a_wrapped_difference_is_reported(void) {
+  for (int folder = 0; folder < 100; folder++) {
+    Items items = random_items(500, 1000000000);
+    for (int64_t i = 0; i < items.count; i++) items.keys[i] *= 8;  // Sizes up to 8 GB.
+    lazysort_Sorter sorter = new_sorter(items.count);
+    lazysort_FindingOrProblem got = lazysort_Sorter_check(&sorter, 2, compare_low_bits, &items);
+    EXPECT(got.kind == lazysort_FindingOrProblem_ok && got.ok.kind == lazysort_Finding_circular);
+    lazysort_drop_Finding(&got.ok);
+    lazysort_drop_Sorter(&sorter);
+    free(items.keys);
+  }
+}
+
 // Gives any sign at all, and now and then an error.
 static lazysort_Reply compare_at_random(void *context, int64_t first, int64_t second) {
   compare_keys(context, first, second);  // This tests the indexes.
@@ -113,6 +130,7 @@ int main(void) {
   test_a_canceled_sort_resumes();
   test_pages_match_between_abandoned_requests();
   test_a_circle_is_reported();
+  test_a_wrapped_difference_is_reported();
   test_a_random_callback_loses_no_index();
   test_an_impossible_count_is_refused();
   puts("The C tests passed.");
