@@ -5,7 +5,7 @@ A library for C that sorts, selects and pages through items whose comparison may
 - A full sort uses the runs that are already in order. A page or a rank partitions only as much as it needs. Items that are all in order take one pass, whatever you ask for.
 - Equal items keep their original order, and pages match a full sort, in whatever sequence you ask for them.
 - Any comparison may stop the call. Make the call again, and it goes on from that comparison.
-- A checking pass reports circular comparisons among items that are near each other in the order.
+- A checking pass reports circular comparisons among items that are near each other in the order, and tests the first item against all the rest.
 
 ## Using it
 
@@ -55,11 +55,13 @@ out/example
 | `peek(&sorter, rank)` | The same if it's already known, with no comparison | |
 | `check(&sorter, reach, compare, context)` | A finding | `lazysort_drop_Finding` |
 
-`check` finishes the sort, and then compares every two items that are at most `reach` ranks apart, both ways round. A reach of 2 is the least that can find a circle of three, and a reach of `count` tries every pair. The finding is one of these:
+`check` finishes the sort, and then compares every two items that are at most `reach` ranks apart, and the item at rank 0 with every other, both ways round. The least reach is 1, and a reach of `count` tries every pair. The finding is one of these:
 
-- `consistent`: all those answers agree with the order. The sort's answers aren't kept or judged, even if `check` did the sorting, so only a check of every pair rules out every circle.
+- `consistent`: all those answers agree with the order. The sort's answers aren't kept or judged, even if `check` did the sorting.
 - `circular`: two or three answers that no order can satisfy, such as a = b, b = c, c < a.
 - `misplaced`: an answer that puts two neighbors the other way round, where the check found no circle. An item may have changed since it was sorted, or the circle may need a longer reach.
+
+Only a check of every pair rules out every circle. **A circle among items that are far apart can still be missed, if the first item isn't in it.** So can one with the first item, if that ties with another item in the circle, as in first = a, a < b, b = first, where a and b are out of each other's reach.
 
 What a caller has to do:
 
@@ -101,7 +103,7 @@ These are comparisons per item, for a million items, as hosts/c/large.c counts t
 | The first or last page of 50, shuffled | 1.01 |
 | The median, shuffled | 1.6 |
 | Every page in turn, shuffled | 22.5 |
-| A check, after the sort | 2 × reach |
+| A check that says `consistent`, after the sort | 2 × reach + 2 |
 
 Memory peaks at 20 to 48 bytes an item for a sort, a check or scrolling. Small pages from all over the folder leave it in many pieces, so if you set a heap's limit, allow 100 bytes an item plus 64 KB.
 
@@ -116,7 +118,7 @@ However the callback behaves, as long as it returns:
 - An interrupted sort, page or select loses no work. Repeat it, and it starts with the pair that failed. However often that happens, it makes the comparisons that an unbroken call would, in the same order, and gives the same result, if the callback gives the same answers.
 - A page whose ranks are all settled costs no comparisons, and nor does repeating a sort.
 - Each answer in a finding was given by the callback, and no order can satisfy those in a circle.
-- A check that reports `consistent` has itself asked about every two items within reach, both ways round, and all the answers that it has had since the sort agree with each other and with the order. That holds even if it was interrupted, and resumed with another reach.
+- A check that reports `consistent` has itself asked about every two items within reach, and the first item with every other, both ways round, and all the answers that it has had since the sort agree with each other and with the order. That holds even if it was interrupted, and resumed with another reach.
 
 If the callback's replies so far are consistent, meaning that some number for each item explains them all, then after any sequence of calls and interruptions:
 
@@ -137,7 +139,9 @@ The claims are on the functions in lazysort.stet, and proved.stet has the laws a
 - The numbers of comparisons. That includes one pass for a sorted folder, whatever is asked for, and a callback that spoils every pivot.
 - On shuffled folders, different requests that keep interrupting each other cost at most 15% more than they would one by one. On nearly sorted ones, a page that breaks into a sort adds under three comparisons an item.
 - The library's own time keeps in step with the comparisons, whatever was asked before and however often it's paused.
-- An interrupted check repeats no comparison. The proof only says that it forgets no answer.
+- A check that reports `consistent` asks each of its pairs just once each way, and no others, even if it's interrupted and resumed with another reach. The proof only says that it leaves out no pair and forgets no answer.
+- A difference that wraps at 32 bits is reported as a circle even at a short reach, if it makes one.
+- The copy that a check sorts after it meets misplaced neighbors has its first item compared with every other too.
 - A check of every pair reports a circle if there is one, as long as the answers don't change. The proof only rules out `consistent`, so it would allow `misplaced`.
 - What happens when memory runs out, how much is used, and that a small stack is enough.
 - The C interface and the demo, which test/hosts.sh runs.
