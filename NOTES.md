@@ -1,7 +1,7 @@
 # Notes
 
 ## Open questions
-- Is it acceptable that a check can miss a circle that has the first item in it? That takes a tie with the first item. If six items are all equal, except that 5 comes before 1, then 0 = 5, 5 < 1 and 1 = 0 is a circle, and a reach under 4 never asks about 1 and 5. Ruling that out would take every pair, so the check says `consistent`, and README.md gives this limit too.
+None.
 
 ## Rules that must always hold
 1. No file is lost or listed twice, however the callback behaves.
@@ -13,6 +13,12 @@
 7. Comparisons aren't wasted: a sorted folder takes one pass, whatever pages or ranks are asked for, and one page of a shuffled folder costs far less than a full sort.
 8. Resuming is cheap: the library's own work keeps in step with its comparisons and the indexes that it returns, whatever was asked before.
 9. A check says `consistent` only if every pair within reach, and the first item with every other, agreed with the order both ways round, however it was interrupted.
+10. With consistent comparisons and every change declared, a refreshed sorter gives just the order, pages and ranks that a new sorter of that listing would, whatever was asked, interrupted or refreshed before.
+11. A refreshed sorter keeps all these rules for the new listing, so the callback is never asked about an item that's gone.
+12. A refresh compares nothing and leaves the old sorter as it was. Its time keeps in step with the sizes of the two listings.
+13. A refresh keeps what was learned about the kept items, even by way of one that's gone. Only the step in progress may be done again, at up to two comparisons an item.
+14. After a finished sort, a removal costs nothing, and each new item at most 3 × ⌈log₂ count⌉ comparisons in all, whatever is asked for.
+15. `peek` gives a rank only once no new item could move it.
 
 ## Other rules
 - A page that runs past the last item is shorter, and one that starts past it is empty.
@@ -29,3 +35,5 @@
 - A check that meets two neighbors the wrong way round sorts a copy and checks that in the same way, with the copy's own first item, to look for the circle. So it can cost another sort and another pass.
 - The demo exits with 1 if its check finds a contradiction, and with 2 if it can't read the folder or write the listing.
 - Items that come in the opposite order with ties among them aren't one run, so they take a few passes.
+- A list for `refresh` is `out_of_range` unless its old indexes exist and strictly rise, with -1 anywhere among them.
+- A refresh doesn't carry over an unfinished check.
