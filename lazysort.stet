@@ -8,8 +8,10 @@ import ./core/block { Block }
 import ./core/callback {
   Interruption, Reply, Transcript, no_reply_is_an_error, replies_follow, was_given, was_stopped_by,
 }
+import ./core/changes { Changes, is_listing, new_items }
 import ./core/check { Check }
 import ./core/ordering { Index, Keys, is_run }
+import ./core/pile { Pile }
 import ./core/ranks { has_each_index_once, rank_of }
 import ./core/strategy { Span }
 import ./core/tree { Tree }
@@ -21,8 +23,8 @@ pub type Problem =
   // A number was out of range, and nothing was done.
   | out_of_range
 
-// All that has been learned about the order of one list of items. If the items or the way that
-// they're compared change, make a new one. A callback mustn't use the sorter that called it.
+// All that has been learned about the order of one list of items. If the items change, `refresh`
+// it, and if the comparison does, make a new one. A callback mustn't use the sorter that called it.
 pub type Sorter {
   pub readonly count: Size,
   tree: Tree,
@@ -93,6 +95,28 @@ export fn Sorter.new(count: Int) -> Sorter fails Problem {
     tree: Tree(Block(List.filled_by(count, index => Index(index)))),
     transcript: Transcript(count),
   }
+}
+
+// Returns a sorter for a new listing, which knows what this one has learned about the items that
+// were kept. It compares nothing, and the two sorters share nothing.
+//
+// `old_indexes` has a number for each item of the new listing: its old index, or -1 if it's new or
+// has changed. It's out of range unless the old indexes exist and strictly rise.
+export fn Sorter.refresh(self, old_indexes: [Int]) -> Sorter fails Problem {
+  claim never panics except ["deep recursion"]
+  claim succeeds == is_listing(old_indexes, @count)
+  claim never fails :interrupted(_)
+  claim if succeeds {
+    result.count == old_indexes.size and result.unfinished_check is none
+  }
+
+  changes = Changes.of(old_indexes, @count) else fail :out_of_range
+  count = old_indexes.size
+  :sorted(run) = @tree else return Sorter(count)
+
+  var pile = Pile.of(new_items(old_indexes))
+  pile.add_run(changes.carry(run))
+  Sorter { count, tree: Tree.leaf(Block.of(pile)), transcript: Transcript(count) }
 }
 
 // Returns every index, in order.

@@ -696,3 +696,85 @@ test "a check needs a reach, but no items" {
   expect sorter.check(each(0, -1), (_, _) => Reply {}) fails :out_of_range
   expect sorter.check(1, (_, _) => Reply { error: canceled }) == :consistent
 }
+
+const the_four: List<Int> = [30, 10, 20, 10]
+
+fn sorted_by_keys(keys: [Int]) -> Sorter {
+  var sorter = Sorter(keys.size)
+  _ = sorter.sort((a, b) => by_keys(keys, a, b))
+  sorter
+}
+
+fn Sorter.peek_all(self) -> List<Index?> { List.filled_by(@count, rank => @peek(rank)) }
+
+test "after a sort, removing an item leaves every rank settled" {
+  var sorter = sorted_by_keys(the_four).refresh([0, 1, 3])
+  expect sorter.peek_all() == [1, 2, 0]
+  expect sorter.sort((_, _) => Reply { error: canceled }) == [1, 2, 0]
+}
+
+test "new items land among their equals in the order of the listing, and the old sorter stays" {
+  keys = [10, 30, 10, 10, 20, 10, 10]
+  var earlier = sorted_by_keys(the_four)
+  var sorter = earlier.refresh([-1, 0, 1, -1, 2, 3, -1])
+  expect sorter.peek_all().all(index => index is none)
+  expect sorter.page(1, 3, (a, b) => by_keys(keys, a, b)) == [2, 3, 5]
+  expect sorter.sort((a, b) => by_keys(keys, a, b)) == [0, 2, 3, 5, 6, 4, 1]
+  expect earlier.sort((_, _) => Reply { error: canceled }) == [1, 3, 2, 0]
+}
+
+test "a changed item moves if that's declared, and otherwise a check finds it misplaced" {
+  (earlier, keys) = (sorted_by_keys(the_four), [5, 10, 20, 10])
+  var told = earlier.refresh([-1, 1, 2, 3]), stale = earlier.refresh([0, 1, 2, 3])
+  expect told.sort((a, b) => by_keys(keys, a, b)) == [0, 1, 3, 2]
+  expect stale.sort((a, b) => by_keys(keys, a, b)) == [1, 3, 2, 0]
+  expect stale.check(1, (a, b) => by_keys(keys, a, b)) is :misplaced(pair)
+    and (pair.first, pair.second) == (2, 0)
+}
+
+test "old indexes that don't exist or don't rise are refused" {
+  lists: List<List<Int>> = [
+    [0, 4],
+    [1, 1],
+    [2, -1, 1],
+    [-2],
+    [0, -1, 0],
+    [Int.min_value()],
+    [Int.max_value()],
+  ]
+  expect sorted_by_keys(the_four).refresh(each(lists)) fails :out_of_range
+}
+
+test "a folder can be emptied, and filled again" {
+  var empty = sorted_by_keys(the_four).refresh([])
+  expect empty.sort((_, _) => Reply { error: canceled }).is_empty()
+  var filled = empty.refresh([-1, -1])
+  expect filled.sort((a, b) => by_keys([7, 3], a, b)) == [1, 0]
+}
+
+test "a sort goes on without the item that it couldn't read" {
+  var earlier = Sorter(4)
+  expect earlier.sort((a, b) => {
+    if a == 2 or b == 2 { Reply { error: 5 } } else { by_keys(the_four, a, b) }
+  }) fails :interrupted(stop) and stop.error == 5
+
+  var sorter = earlier.refresh([0, 1, 3])
+  expect sorter.sort((a, b) => by_keys([30, 10, 10], a, b)) == [1, 2, 0]
+}
+
+test "a refreshed sorter's first check starts afresh" {
+  var earlier = sorted_by_keys(Folder.in_order.keys(1000)), answers = 0
+  expect earlier.check(1, (a, b) => {
+    if answers == 501 { return Reply { error: canceled } }
+    answers += 1
+    Reply { sign: a - b }
+  }) fails :interrupted(_)
+
+  var sorter = earlier.refresh(List.filled_by(999, index => index)), cost = 0
+  finding = sorter.check(1, (a, b) => {
+    cost += 1
+    Reply { sign: a - b }
+  })
+
+  expect finding == :consistent and cost == 3990
+}

@@ -85,6 +85,23 @@ pub fn Block.new(items: [Index]) -> Block {
   Block { size: items.size, bad_splits: 0, work: :waiting(Pile.of(items)) }
 }
 
+pub fn Block.of(take pile: Pile) -> Block {
+  proved require pile.has_no_empty_run() and pile.items().size <= Size.max_items()
+
+  Block { size: pile.size(), bad_splits: 0, work: :waiting(pile) }
+}
+
+// Returns the items in order, if that's known without any work.
+pub fn Block.known_order(self) -> [Index]? {
+  claim if result is some(run) {
+    run == @items() and every keys: Keys {
+      if @fits(keys) { is_run(run, keys) }
+    }
+  }
+
+  if @work is :waiting(pile) and pile.is_one_run() { pile.runs[0] } else { none }
+}
+
 // Chooses the work that leads to the wanted ranks. Call it before each `question`.
 //
 // Whatever is wanted, a sort goes on while the items make one run, so those that are already in

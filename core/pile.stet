@@ -15,10 +15,10 @@ pub spec fn Pile.fits(self, keys: Keys) -> Bool {
   every run in @runs { is_run(run, keys) }
 }
 
+pub fn Pile.is_one_run(self) -> Bool { @runs.size == 1 and @loose.is_empty() }
+
 // Whether the items are one run, or a scan might yet find that they are.
-pub fn Pile.may_be_one_run(self) -> Bool {
-  @runs.is_empty() or (@runs.size == 1 and @loose.is_empty())
-}
+pub fn Pile.may_be_one_run(self) -> Bool { @runs.is_empty() or @is_one_run() }
 
 // Returns a pile whose items will be looked at in the order given.
 pub fn Pile.of(items: [Index]) -> Pile {

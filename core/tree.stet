@@ -70,6 +70,11 @@ pub fn Tree.new(take block: Block) -> Tree {
   if block.size == 0 { :sorted([]) } else { :open(block) }
 }
 
+// The same, except that items whose order is known are settled at once.
+pub fn Tree.leaf(take block: Block) -> Tree {
+  if block.known_order() is some(run) { :sorted(run) } else { Tree(block) }
+}
+
 // Returns the item at a rank, or none if that isn't settled yet.
 pub fn Tree.item_at(self, rank: Size) -> Index? {
   proved require @is_valid()

@@ -1,0 +1,93 @@
+// How a new listing differs from the old one.
+
+import ./ordering { Index, Keys, is_run, key_of }
+
+// Stands for an item that the other listing doesn't have.
+const absent = -1
+
+// The old indexes exist and strictly rise, with -1 anywhere among them. So a tie between two kept
+// items goes the same way in both listings.
+pub spec fn is_listing(old_indexes: [Int], old_count: Int) -> Bool {
+  every index, was in old_indexes {
+    was == -1 or (0 <= was < old_count and every earlier in 0..index { old_indexes[earlier] < was })
+  }
+}
+
+// Every change was declared: each item that was kept has the key that it had.
+pub spec fn keeps_keys(old_indexes: [Int], old_keys: Keys, keys: Keys) -> Bool {
+  every index, was in old_indexes { was == -1 or key_of(index, keys) == key_of(was, old_keys) }
+}
+
+// Each list has an entry for every item of one listing, which is its index in the other.
+pub type Changes { pub readonly old_indexes: ProofOnly<List<Int>>, new_indexes: List<Int> }
+  claim is_listing(@old_indexes, @new_indexes.size) and @old_indexes.size <= Size.max_items()
+  claim every index, was in @old_indexes { was == absent or @new_indexes.get(was) == index }
+  claim every was, index in @new_indexes { index == absent or @old_indexes.get(index) == was }
+
+pub spec fn Changes.old_index(self, index: Int) -> Int { @old_indexes.get(index) else absent }
+
+pub spec fn Changes.keeps(self, old_keys: Keys, keys: Keys) -> Bool {
+  keeps_keys(@old_indexes, old_keys, keys)
+}
+
+// `items` are just the ones that were kept of `old_items`, by their new indexes, in any order.
+pub spec fn Changes.carries(self, old_items: [Index], items: [Index]) -> Bool {
+  every index: Index {
+    items.count_of(index) == old_items.count_of(@old_index(index))
+  }
+}
+
+// Returns none if the list isn't one that a refresh takes.
+pub fn Changes.of(old_indexes: [Int], old_count: Size) -> Changes? {
+  claim (result is not none) == is_listing(old_indexes, old_count)
+  claim if result is some(changes) { changes.old_indexes == old_indexes }
+
+  var new_indexes = List.filled(old_count, absent), latest = absent
+  for index, was in old_indexes {
+    if was == absent { continue }
+    if not latest < was < old_count { return none }
+    new_indexes[was] = index
+    latest = was
+  }
+
+  Changes { old_indexes: proof_only(old_indexes), new_indexes }
+}
+
+// Returns the items that are new or have changed, in the order of the listing.
+pub fn new_items(old_indexes: [Int]) -> List<Index> {
+  claim every index: Index {
+    result.count_of(index) == if old_indexes.get(index) == -1 { 1 } else { 0 }
+  }
+
+  var items = List<Index>()
+  for index, was in old_indexes {
+    if was == absent { items.push(index) }
+  }
+
+  items
+}
+
+// Returns none if the item is gone.
+pub fn Changes.new_index(self, old_index: Index) -> Index? {
+  claim every index: Index { (result == index) == (@old_index(index) == old_index) }
+
+  Index.of(try @new_indexes.get(old_index))
+}
+
+// Returns the new indexes of the items that were kept, in the same order.
+pub fn Changes.carry(self, old_items: [Index]) -> List<Index> {
+  claim @carries(old_items, result) and result.size <= old_items.size
+  claim every old_keys: Keys {
+    every keys: Keys {
+      if @keeps(old_keys, keys) and is_run(old_items, old_keys) { is_run(result, keys) }
+    }
+  }
+
+  var items = List<Index>()
+  items.reserve(old_items.size)
+  for old_item in old_items {
+    if @new_index(old_item) is some(item) { items.push(item) }
+  }
+
+  items
+}
