@@ -11,7 +11,6 @@ import ./core/callback {
 import ./core/changes { Changes, is_listing, new_items }
 import ./core/check { Check }
 import ./core/ordering { Index, Keys, is_run }
-import ./core/pile { Pile }
 import ./core/ranks { has_each_index_once, rank_of }
 import ./core/strategy { Span }
 import ./core/tree { Tree }
@@ -112,11 +111,14 @@ export fn Sorter.refresh(self, old_indexes: [Int]) -> Sorter fails Problem {
 
   changes = Changes.of(old_indexes, @count) else fail :out_of_range
   count = old_indexes.size
-  :sorted(run) = @tree else return Sorter(count)
+  var block = match @tree {
+    :open(earlier) => earlier.carried(changes)
+    :sorted(run) => Block.of_run(changes.carry(run))
+    :split(_, _, _) => return Sorter(count)
+  }
 
-  var pile = Pile.of(new_items(old_indexes))
-  pile.add_run(changes.carry(run))
-  Sorter { count, tree: Tree.leaf(Block.of(pile)), transcript: Transcript(count) }
+  for item in reverse new_items(old_indexes) { block.add(item) }
+  Sorter { count, tree: Tree.leaf(block), transcript: Transcript(count) }
 }
 
 // Returns every index, in order.

@@ -778,3 +778,121 @@ test "a refreshed sorter's first check starts afresh" {
 
   expect finding == :consistent and cost == 3990
 }
+
+// A folder after some changes, and the list that tells a sorter of them.
+type Listing { keys: List<Int>, old_indexes: List<Int> }
+
+fn unchanged(keys: [Int]) -> Listing {
+  Listing { keys, old_indexes: List.filled_by(keys.size, index => index) }
+}
+
+fn Listing.remove(edit self, index: Int) {
+  _ = @keys.remove(index)
+  _ = @old_indexes.remove(index)
+}
+
+fn Listing.insert(edit self, index: Int, key: Int) {
+  @keys.insert(index, key)
+  @old_indexes.insert(index, -1)
+}
+
+// Removes items and adds others, at drawn places and with drawn keys.
+fn changed(keys: [Int], removed: Int, added: Int, spread: Int, seed: Int) -> Listing {
+  var listing = unchanged(keys), rng = random.stream(seed, 3)
+  for _ in 0..min(removed, keys.size) { listing.remove(rng.below(listing.keys.size)) }
+  for _ in 0..added {
+    listing.insert(rng.below(listing.keys.size + 1), rng.below(spread))
+  }
+
+  listing
+}
+
+// A refresh removes and adds that many items, halved up to seven times.
+type Event = ask(Request) | glance(u8) | refresh(u8, u8, u8)
+
+// Takes a folder of 120 through the events, and returns its last sorter and keys. Each page that's
+// returned goes to `inspect`, with the folder's keys and the rank that it starts at.
+fn live_through(
+  events: [Event],
+  spread: Int,
+  seed: Int,
+  compare: fn([Int], Index, Index) -> Reply,
+  inspect: fn([Int], Int, [Index]),
+) -> (Sorter, List<Int>) {
+  var keys = random_keys(120, spread, seed), sorter = Sorter(120)
+  for at, event in events {
+    request = match event {
+      :ask(asked) => asked
+      :glance(start) => Request { start, size: 3, patience: 5000 }
+      :refresh(removed, added, halvings) => {
+        listing =
+          changed(keys, removed >> (halvings % 8), added >> (halvings % 8), spread, seed ^ at)
+        (sorter, keys) = (sorter.refresh(listing.old_indexes), listing.keys)
+        continue
+      }
+    }
+
+    page = sorter.attempt(request, (a, b) => compare(keys, a, b)) else continue
+    inspect(keys, min(Int(request.start), keys.size), page)
+  }
+
+  (sorter, keys)
+}
+
+test "after any history of refreshes, pages, peeks and a sort match the plain version" (
+  events: List<Event>,
+  spread: u8,
+  seed: Int,
+) {
+  (last, keys) = live_through(
+    events.first_items(12),
+    Int(spread) + 1,
+    seed,
+    by_keys,
+    (folder, start, page) => { expect plain_order(folder)[start..].starts_with(page) },
+  )
+
+  var sorter = last
+  expected = plain_order(keys)
+  for rank, known in sorter.peek_all() { expect known is none or known == expected[rank] }
+  expect sorter.sort((a, b) => by_keys(keys, a, b)) == expected
+}
+
+test "even with random replies, a refreshed sorter has each item once, and asks about no other" (
+  events: List<Event>,
+  seed: Int,
+) {
+  var rng = random.new(seed)
+  (last, keys) = live_through(
+    events.first_items(12),
+    1,
+    seed,
+    (folder, a, b) => {
+      expect a != b and a < folder.size and b < folder.size
+      Reply { sign: rng.below(3) - 1 }
+    },
+    (_, _, _) => {},
+  )
+
+  var sorter = last
+  expect lists_each_index(sorter.sort((_, _) => Reply { sign: rng.below(3) - 1 }), keys.size)
+}
+
+test "dropping each file that can't be read doesn't start a page again" {
+  var keys = random_keys(3000, 3000, 10), sorter = Sorter(3000), cost = 0
+  loop {
+    page = sorter.page(0, 20, (a, b) => {
+      if keys[a] % 100 == 0 or keys[b] % 100 == 0 { return Reply { error: 5 } }
+      cost += 1
+      by_keys(keys, a, b)
+    }) catch :interrupted(stop) {
+      var listing = unchanged(keys)
+      listing.remove(if keys[stop.first] % 100 == 0 { stop.first } else { stop.second })
+      (sorter, keys) = (sorter.refresh(listing.old_indexes), listing.keys)
+      continue
+    }
+
+    expect keys.size < 2990 and page == plain_order(keys)[..20] and cost <= 4000
+    return
+  }
+}

@@ -1,6 +1,7 @@
 // Items that are known to fill a range of ranks, in an order that isn't known yet. Work on a block
 // ends when it's either sorted or split in two.
 
+import ./changes { Changes }
 import ./effort { Effort }
 import ./merge_sort { MergeSort }
 import ./ordering { Index, Keys, Question, Run, are_split, is_run, is_true_answer }
@@ -35,19 +36,36 @@ spec fn Work.is_valid(self) -> Bool {
   }
 }
 
+spec fn Work.fits(self, keys: Keys) -> Bool {
+  match self {
+    :waiting(pile) | :sampling(pile, _) => pile.fits(keys)
+    :sorting(sort) => sort.fits(keys)
+    :splitting(partition) => partition.fits(keys)
+  }
+}
+
+// Gives up the step that's in progress, and keeps the runs.
+fn Work.into_pile(take self) -> Pile {
+  proved require @is_valid()
+  claim is_permutation(result.items(), (old self).items()) and result.has_no_empty_run()
+  claim every keys: Keys {
+    if (old self).fits(keys) { result.fits(keys) }
+  }
+
+  match take self {
+    :waiting(pile) | :sampling(pile, _) => pile
+    :sorting(sort) => sort.into_pile()
+    :splitting(partition) => partition.into_pile()
+  }
+}
+
 pub type Block { pub readonly size: Size, bad_splits: Size, work: Work }
   claim @work.is_valid() and @size == @work.items().size
   claim @bad_splits < strategy.max_bad_splits or @work is :waiting(_) | :sorting(_)
 
 pub spec fn Block.items(self) -> [Index] { @work.items() }
 
-pub spec fn Block.fits(self, keys: Keys) -> Bool {
-  match @work {
-    :waiting(pile) | :sampling(pile, _) => pile.fits(keys)
-    :sorting(sort) => sort.fits(keys)
-    :splitting(partition) => partition.fits(keys)
-  }
-}
+pub spec fn Block.fits(self, keys: Keys) -> Bool { @work.fits(keys) }
 
 pub spec fn Block.effort(self) -> Effort {
   match @work {
@@ -85,9 +103,14 @@ pub fn Block.new(items: [Index]) -> Block {
   Block { size: items.size, bad_splits: 0, work: :waiting(Pile.of(items)) }
 }
 
-pub fn Block.of(take pile: Pile) -> Block {
-  proved require pile.has_no_empty_run() and pile.items().size <= Size.max_items()
+pub fn Block.of_run(take run: Run) -> Block {
+  claim is_permutation(result.items(), old run)
+  claim every keys: Keys {
+    if is_run(old run, keys) { result.fits(keys) }
+  }
 
+  var pile = Pile {}
+  pile.add_run(run)
   Block { size: pile.size(), bad_splits: 0, work: :waiting(pile) }
 }
 
@@ -222,4 +245,42 @@ fn part_of(take pile: Pile, whole_size: Size, bad_splits: Size) -> Block {
   size = pile.size()
   is_bad = strategy.is_bad_split(size, whole_size)
   Block { size, bad_splits: if is_bad { bad_splits + 1 } else { bad_splits }, work: :waiting(pile) }
+}
+
+// Returns a block of the items that were kept. A split goes on from where it was, unless its pivot
+// is gone.
+pub fn Block.carried(self, changes: Changes) -> Block {
+  claim changes.carries(@items(), result.items())
+  claim every old_keys: Keys {
+    every keys: Keys {
+      if changes.keeps(old_keys, keys) and @fits(old_keys) { result.fits(keys) }
+    }
+  }
+
+  if @work is :splitting(begun) and begun.carried(changes) is some(partition) {
+    size = partition.size()
+    return Block { size, bad_splits: @bad_splits, work: :splitting(Box.of(partition)) }
+  }
+
+  pile = (copy @work).into_pile().carried(changes)
+  Block { size: pile.size(), bad_splits: @bad_splits, work: :waiting(pile) }
+}
+
+// Adds an item that belongs somewhere among the block's ranks.
+pub fn Block.add(edit self, item: Index) {
+  proved require @size < Size.max_items()
+  claim is_permutation(@items(), (old self).items() + [item])
+  claim every keys: Keys {
+    if (old self).fits(keys) { @fits(keys) }
+  }
+
+  if edit @work is :splitting(partition) {
+    partition.add(item)
+  } else {
+    var pile = replace(edit @work, :waiting(Pile {})).into_pile()
+    pile.loose.push(item)
+    @work = :waiting(pile)
+  }
+
+  @size += 1
 }

@@ -32,7 +32,7 @@ pub spec fn Changes.keeps(self, old_keys: Keys, keys: Keys) -> Bool {
 
 // `items` are just the ones that were kept of `old_items`, by their new indexes, in any order.
 pub spec fn Changes.carries(self, old_items: [Index], items: [Index]) -> Bool {
-  every index: Index {
+  items.size <= old_items.size and every index: Index {
     items.count_of(index) == old_items.count_of(@old_index(index))
   }
 }
@@ -76,7 +76,7 @@ pub fn Changes.new_index(self, old_index: Index) -> Index? {
 
 // Returns the new indexes of the items that were kept, in the same order.
 pub fn Changes.carry(self, old_items: [Index]) -> List<Index> {
-  claim @carries(old_items, result) and result.size <= old_items.size
+  claim @carries(old_items, result)
   claim every old_keys: Keys {
     every keys: Keys {
       if @keeps(old_keys, keys) and is_run(old_items, old_keys) { is_run(result, keys) }

@@ -1,6 +1,7 @@
 // Splits a pile into the items that come before a pivot and the rest, one comparison at a time.
 // A run is cut by a binary search and stays in order, so what a sort has learned isn't lost.
 
+import ./changes { Changes }
 import ./effort { Effort }
 import ./ordering { Index, Keys, Question, are_split, is_true_answer, precedes }
 import ./pile { Pile }
@@ -47,6 +48,13 @@ pub fn Partition.new(take pile: Pile, pivot: Index) -> Partition {
 }
 
 fn last_run_size(pile: Pile) -> Size { pile.runs.last()?.size else 0 }
+
+pub fn Partition.size(self) -> Size {
+  proved require @items().size <= 1 << 56
+  claim result == @items().size
+
+  @before.size() + @after.size() + @rest.size()
+}
 
 pub fn Partition.is_done(self) -> Bool { @rest.loose.is_empty() and @rest.runs.is_empty() }
 
@@ -112,4 +120,51 @@ pub fn Partition.into_piles(take self) -> (Pile, Pile) {
   }
 
   (take @before, take @after)
+}
+
+// Stops, and returns the items. The runs that were cut are joined up again.
+pub fn Partition.into_pile(take self) -> Pile {
+  claim is_permutation(result.items(), (old self).items()) and result.has_no_empty_run()
+  claim every keys: Keys {
+    if (old self).fits(keys) { result.fits(keys) }
+  }
+
+  var pile = take @rest, before = take @before, after = take @after
+  while not (before.runs.is_empty() and after.runs.is_empty()) {
+    pile.add_run((before.runs.pop() else []) + (after.runs.pop() else []))
+  }
+
+  pile.loose.append(after.loose.reversed())
+  pile.loose.append(before.loose.reversed())
+  pile
+}
+
+// Returns the same split of the items that were kept, or none if its pivot is gone.
+pub fn Partition.carried(self, changes: Changes) -> Partition? {
+  claim if result is some(partition) {
+    changes.carries(@items(), partition.items()) and changes.old_index(partition.pivot) == @pivot
+  }
+
+  claim if result is some(partition) {
+    every old_keys: Keys {
+      every keys: Keys {
+        if changes.keeps(old_keys, keys) and @fits(old_keys) { partition.fits(keys) }
+      }
+    }
+  }
+
+  pivot = try changes.new_index(@pivot)
+  (rest, before, after) =
+    (@rest.carried(changes), @before.carried(changes), @after.carried(changes))
+  high = last_run_size(rest)
+  Partition { pivot, rest, before, after, low: 0, high }
+}
+
+pub fn Partition.add(edit self, item: Index) {
+  claim @items() == (old self).items() + [item] and @pivot == old @pivot
+  claim every keys: Keys {
+    if (old self).fits(keys) { @fits(keys) }
+  }
+
+  @rest.loose.push(item)
 }

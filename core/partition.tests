@@ -33,3 +33,14 @@ test "a run takes a search, and a loose item takes one question" {
   pile = Pile { runs: [List.filled_by(1023, at => Index(at))], loose: [2000, 2001] }
   expect partition_all(pile, each(0, 400, 2000)).2 == 12
 }
+
+test "a split that's given up has its runs whole again" {
+  pile = Pile { runs: [[0, 2, 4, 6, 8], [3, 9, 10], [1, 5, 7]], loose: [12, 11] }
+  var partition = Partition(pile, 6)
+  for _ in 0..each(0..12) {
+    question = partition.question() else break
+    partition.answer(question.first < question.second)
+  }
+
+  expect partition.into_pile() == pile
+}

@@ -1,5 +1,6 @@
 // Some items, and what's known so far about their order.
 
+import ./changes { Changes }
 import ./ordering { Index, Keys, Run, is_run }
 
 // Nothing is known about the `loose` items. The steps take them from the end.
@@ -67,4 +68,18 @@ pub fn Pile.size(self) -> Size {
   }
 
   size
+}
+
+// Returns the items that were kept, by their new indexes. A run stays a run, whatever has left it.
+pub fn Pile.carried(self, changes: Changes) -> Pile {
+  claim changes.carries(@items(), result.items()) and result.has_no_empty_run()
+  claim every old_keys: Keys {
+    every keys: Keys {
+      if changes.keeps(old_keys, keys) and @fits(old_keys) { result.fits(keys) }
+    }
+  }
+
+  var pile = Pile { loose: changes.carry(@loose) }
+  for run in @runs { pile.add_run(changes.carry(run)) }
+  pile
 }
