@@ -1,6 +1,7 @@
 // Items that are known to fill a range of ranks, in an order that isn't known yet. Work on a block
 // ends when it's either sorted or split in two.
 
+import ./bounds { Bounds, End, Search }
 import ./changes { Changes }
 import ./effort { Effort }
 import ./merge_sort { MergeSort }
@@ -59,13 +60,23 @@ fn Work.into_pile(take self) -> Pile {
   }
 }
 
-pub type Block { pub readonly size: Size, bad_splits: Size, work: Work }
+pub type Block {
+  pub readonly size: Size,
+  pub readonly bounds: Bounds = Bounds {},
+  bad_splits: Size,
+  work: Work,
+}
   claim @work.is_valid() and @size == @work.items().size
   claim @bad_splits < strategy.max_bad_splits or @work is :waiting(_) | :sorting(_)
 
 pub spec fn Block.items(self) -> [Index] { @work.items() }
 
-pub spec fn Block.fits(self, keys: Keys) -> Bool { @work.fits(keys) }
+pub spec fn Block.fits(self, keys: Keys) -> Bool {
+  @work.fits(keys) and @bounds.fits(@items(), keys)
+}
+
+// An inconsistent callback can leave a bound on the wrong side of a split.
+pub spec fn Block.has_its_bounds(self) -> Bool { @bounds.are_among(@items()) }
 
 pub spec fn Block.effort(self) -> Effort {
   match @work {
@@ -104,14 +115,15 @@ pub fn Block.new(items: [Index]) -> Block {
 }
 
 pub fn Block.of_run(take run: Run) -> Block {
-  claim is_permutation(result.items(), old run)
+  claim is_permutation(result.items(), old run) and result.has_its_bounds()
   claim every keys: Keys {
     if is_run(old run, keys) { result.fits(keys) }
   }
 
+  bounds = Bounds { least: run.first(), greatest: run.last() }
   var pile = Pile {}
   pile.add_run(run)
-  Block { size: pile.size(), bad_splits: 0, work: :waiting(pile) }
+  Block { size: pile.size(), bounds, bad_splits: 0, work: :waiting(pile) }
 }
 
 // Returns the items in order, if that's known without any work.
@@ -227,52 +239,66 @@ pub fn Block.into_outcome(take self) -> Outcome {
     if (old self).fits(keys) { result.fits(keys) }
   }
 
-  (size, bad_splits) = (@size, @bad_splits)
+  (size, bounds, bad_splits) = (@size, @bounds, @bad_splits)
   match take @work {
     :waiting(_) | :sampling(_, _) => panic("the block isn't done")
     :sorting(sort) => :sorted(sort.into_run())
     :splitting(partition) => {
+      (lower, upper) = (Bounds { least: bounds.least }, Bounds { ..bounds, least: partition.pivot })
       (before, after) = partition.into_piles()
-      :split(part_of(before, size, bad_splits), part_of(after, size, bad_splits))
+      :split(part_of(before, lower, size, bad_splits), part_of(after, upper, size, bad_splits))
     }
   }
 }
 
-fn part_of(take pile: Pile, whole_size: Size, bad_splits: Size) -> Block {
+fn part_of(take pile: Pile, bounds: Bounds, whole_size: Size, bad_splits: Size) -> Block {
   proved require pile.has_no_empty_run() and pile.items().size <= whole_size
   proved require bad_splits < strategy.max_bad_splits
 
   size = pile.size()
   is_bad = strategy.is_bad_split(size, whole_size)
-  Block { size, bad_splits: if is_bad { bad_splits + 1 } else { bad_splits }, work: :waiting(pile) }
+  Block {
+    size,
+    bounds,
+    bad_splits: if is_bad { bad_splits + 1 } else { bad_splits },
+    work: :waiting(pile),
+  }
 }
 
-// Returns a block of the items that were kept. A split goes on from where it was, unless its pivot
-// is gone.
+// Returns a block of the items that were kept, by their new indexes.
 pub fn Block.carried(self, changes: Changes) -> Block {
-  claim changes.carries(@items(), result.items())
+  claim changes.carries(@items(), result.items()) and result.has_its_bounds()
   claim every old_keys: Keys {
     every keys: Keys {
       if changes.keeps(old_keys, keys) and @fits(old_keys) { result.fits(keys) }
     }
   }
 
-  if @work is :splitting(begun) and begun.carried(changes) is some(partition) {
-    size = partition.size()
-    return Block { size, bad_splits: @bad_splits, work: :splitting(Box.of(partition)) }
+  pile = (copy @work).into_pile().carried(changes)
+  (size, bounds) = (pile.size(), @bounds.carried(changes, pile))
+
+  // A split goes on from where it was, unless its pivot is gone.
+  work: Work = if @work is :splitting(begun) and begun.carried(changes) is some(partition) {
+    :splitting(Box.of(partition))
+  } else {
+    :waiting(pile)
   }
 
-  pile = (copy @work).into_pile().carried(changes)
-  Block { size: pile.size(), bad_splits: @bad_splits, work: :waiting(pile) }
+  Block { size, bounds, bad_splits: @bad_splits, work }
 }
 
-// Adds an item that belongs somewhere among the block's ranks.
-pub fn Block.add(edit self, item: Index) {
+// Adds an item that belongs somewhere among the block's ranks. It's known to be within `passed`,
+// and may be beyond any other bound.
+pub fn Block.add(edit self, item: Index, passed: Bounds = Bounds {}) {
   proved require @size < Size.max_items()
   claim is_permutation(@items(), (old self).items() + [item])
+  claim if (old self).has_its_bounds() { @has_its_bounds() }
   claim every keys: Keys {
-    if (old self).fits(keys) { @fits(keys) }
+    if (old self).fits(keys) and passed.fits([item], keys) { @fits(keys) }
   }
+
+  if @bounds.least != passed.least { @bounds.least = none }
+  if @bounds.greatest != passed.greatest { @bounds.greatest = none }
 
   if edit @work is :splitting(partition) {
     partition.add(item)
@@ -283,4 +309,27 @@ pub fn Block.add(edit self, item: Index) {
   }
 
   @size += 1
+}
+
+pub fn Block.search_for(self, end: End) -> Search {
+  proved require @size > 0
+  claim result.end == end and result.is_among(@items())
+  claim every keys: Keys {
+    if @fits(keys) { result.fits(@items(), keys) }
+  }
+
+  Search((copy @work).into_pile(), end)
+}
+
+pub fn Block.set_bound(edit self, end: End, item: Index) {
+  claim @items() == (old self).items()
+  claim if (old self).has_its_bounds() and @items().has(item) { @has_its_bounds() }
+  claim every keys: Keys {
+    if (old self).fits(keys) and end.is_at(item, @items(), keys) { @fits(keys) }
+  }
+
+  match end {
+    :least => @bounds.least = item
+    :greatest => @bounds.greatest = item
+  }
 }

@@ -34,3 +34,22 @@ test "a split that has begun is finished before a sort" {
   block.work_toward(everything)
   expect block.into_outcome() is :split(_, _)
 }
+
+test "the second part of a split knows its least item, until that's gone or may be passed" {
+  var block = scrambled_block()
+  block.work_toward(first_ten)
+  :split(before, after) = block.into_outcome() else panic("the block wasn't split")
+  pivot = before.size
+  expect before.bounds == Bounds {} and after.bounds == Bounds { least: pivot }
+
+  gone = each(0, pivot)
+  kept = List.filled_by(1000, index => index).filter(index => index != gone)
+  var carried = after.carried(Changes.of(kept, 1000) else panic("the indexes rise"))
+  bounds = carried.bounds
+  expect if gone == pivot { bounds.least is none } else { bounds.least == Index(pivot - 1) }
+
+  carried.add(1000, bounds)
+  expect carried.bounds == bounds
+  carried.add(1001)
+  expect carried.bounds == Bounds {}
+}

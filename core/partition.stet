@@ -49,13 +49,6 @@ pub fn Partition.new(take pile: Pile, pivot: Index) -> Partition {
 
 fn last_run_size(pile: Pile) -> Size { pile.runs.last()?.size else 0 }
 
-pub fn Partition.size(self) -> Size {
-  proved require @items().size <= 1 << 56
-  claim result == @items().size
-
-  @before.size() + @after.size() + @rest.size()
-}
-
 pub fn Partition.is_done(self) -> Bool { @rest.loose.is_empty() and @rest.runs.is_empty() }
 
 // Returns none once the partition is done. One question may compare the pivot with itself.

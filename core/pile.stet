@@ -56,6 +56,12 @@ pub fn Pile.list_into(self, edit out: List<Index>) {
   out.extend(@loose)
 }
 
+pub fn Pile.has(self, item: Index) -> Bool {
+  claim result == @items().has(item)
+
+  @loose.has(item) or @runs.any(run => run.has(item))
+}
+
 pub fn Pile.size(self) -> Size {
   proved require @items().size <= 1 << 56
   claim result == @items().size

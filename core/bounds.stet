@@ -1,0 +1,88 @@
+// The items at the two ends of a block. A new item is compared with one of them, to tell which side
+// of a split it belongs on.
+
+import ./changes { Changes }
+import ./ordering { Index, Keys, Question, is_true_answer, precedes }
+import ./pile { Pile }
+
+pub type End = least | greatest
+
+// None of the items is nearer to this end than `bound` is.
+pub spec fn End.is_at(self, bound: Index, items: [Index], keys: Keys) -> Bool {
+  every item in items {
+    not if self is :least { precedes(item, bound, keys) } else { precedes(bound, item, keys) }
+  }
+}
+
+// Each is none if it isn't known.
+pub data Bounds { least: Index? = none, greatest: Index? = none }
+
+pub spec fn Bounds.fits(self, items: [Index], keys: Keys) -> Bool {
+  (if @least is some(bound) { End.least.is_at(bound, items, keys) })
+    and if @greatest is some(bound) { End.greatest.is_at(bound, items, keys) }
+}
+
+pub spec fn Bounds.are_among(self, items: [Index]) -> Bool {
+  (if @least is some(bound) { items.has(bound) })
+    and if @greatest is some(bound) { items.has(bound) }
+}
+
+// Returns the bounds that are still among the kept items, by their new indexes.
+pub fn Bounds.carried(self, changes: Changes, kept: Pile) -> Bounds {
+  Bounds {
+    least: carried_bound(@least, changes, kept),
+    greatest: carried_bound(@greatest, changes, kept),
+  }
+}
+
+fn carried_bound(bound: Index?, changes: Changes, kept: Pile) -> Index? {
+  item = try changes.new_index(try bound)
+  if kept.has(item) { item } else { none }
+}
+
+// Finds the item at one end of a pile, one comparison at a time. `best` is the nearest to it of the
+// candidates before `at`.
+pub type Search { pub readonly end: End, candidates: List<Index>, at: Size, best: Index }
+  claim @at < @candidates.size and @candidates.has(@best)
+
+pub spec fn Search.questions_left(self) -> Int { @candidates.size - @at }
+
+pub spec fn Search.is_among(self, items: [Index]) -> Bool {
+  every candidate in @candidates { items.has(candidate) }
+}
+
+pub spec fn Search.fits(self, items: [Index], keys: Keys) -> Bool {
+  @end.is_at(@best, @candidates[..@at], keys) and every bound: Index {
+    if @end.is_at(bound, @candidates, keys) { @end.is_at(bound, items, keys) }
+  }
+}
+
+// Of each run, only the item at that end is a candidate.
+pub fn Search.new(take pile: Pile, end: End) -> Search {
+  proved require pile.has_no_empty_run() and pile.items().size > 0
+  claim result.end == end and result.is_among((old pile).items())
+  claim every keys: Keys {
+    if (old pile).fits(keys) { result.fits((old pile).items(), keys) }
+  }
+
+  var candidates = take pile.loose
+  for run in pile.runs {
+    candidates.push(if end is :least { run[0] } else { run[run.size - 1] })
+  }
+
+  best = candidates[0]
+  Search { end, candidates, at: 0, best }
+}
+
+pub fn Search.cost(self) -> Size { @candidates.size }
+
+// The first question compares an item with itself, which costs nothing.
+pub fn Search.question(self) -> Question { Question { first: @candidates[@at], second: @best } }
+
+// Returns the item once it's found.
+pub fn Search.answer(edit self, is_before: Bool) -> Index? {
+  if is_before == (@end is :least) { @best = @candidates[@at] }
+  if @at + 1 == @candidates.size { return @best }
+  @at += 1
+  none
+}
