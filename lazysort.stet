@@ -111,14 +111,8 @@ export fn Sorter.refresh(self, old_indexes: [Int]) -> Sorter fails Problem {
 
   changes = Changes.of(old_indexes, @count) else fail :out_of_range
   count = old_indexes.size
-  var block = match @tree {
-    :open(earlier) => earlier.carried(changes)
-    :sorted(run) => Block.of_run(changes.carry(run))
-    :split(_, _, _) => return Sorter(count)
-  }
-
-  for item in reverse new_items(old_indexes) { block.add(item) }
-  Sorter { count, tree: Tree.leaf(block), transcript: Transcript(count) }
+  tree = @tree.refreshed(changes, new_items(old_indexes))
+  Sorter { count, tree, transcript: Transcript(count) }
 }
 
 // Returns every index, in order.

@@ -896,3 +896,74 @@ test "dropping each file that can't be read doesn't start a page again" {
     return
   }
 }
+
+test "a refresh loses at most two comparisons an item of an interrupted request" {
+  two_runs = List.filled_by(300, at => at % 150)
+  keys = each(random_keys(300, 300, 9), two_runs, Folder.in_order.keys(300))
+  (start, size) = each((0, 255), (0, 10), (150, 1))
+  var unbroken = Sorter(300)
+  whole_cost = unbroken.cost_of_page(start, size, keys)
+  for patience in 0..whole_cost by 23 {
+    var earlier = Sorter(300)
+    request = Request { start: u8(start), size: u8(size), patience: u16(patience) }
+    expect earlier.attempt(request, (a, b) => by_keys(keys, a, b)) is none
+    var sorter = earlier.refresh(unchanged(keys).old_indexes)
+    expect patience + sorter.cost_of_page(start, size, keys) <= whole_cost + 2 * 300
+    expect patience + earlier.cost_of_page(start, size, keys) == whole_cost
+  }
+}
+
+test "after a few changes, the same page costs under a tenth of what a new sorter's does" {
+  seed = each(0..5)
+  start = each(0, 5000, 9975, 19_940)
+  keys = random_keys(20_000, 20_000, seed)
+  var earlier = Sorter(keys.size)
+  _ = earlier.cost_of_page(start, 50, keys)
+
+  listing = changed(keys, 5, 5, 20_000, seed)
+  var sorter = earlier.refresh(listing.old_indexes), fresh = Sorter(keys.size)
+  expect 10 * sorter.cost_of_page(start, 50, listing.keys)
+    < fresh.cost_of_page(start, 50, listing.keys)
+  for rank in start..start + 50 { expect sorter.peek(rank) == fresh.peek(rank) }
+}
+
+test "a split outlives its pivot, and the search for another is made only once" {
+  keys = random_keys(20_000, 20_000, 11)
+  start = each(0, 19_950)
+  var earlier = Sorter(keys.size), times_asked = List.filled(keys.size, 0)
+  _ = earlier.page(start, 50, (a, b) => {
+    times_asked[b] += 1
+    by_keys(keys, a, b)
+  })
+
+  var listing = unchanged(keys)
+  listing.remove(times_asked.find_max_by(times => times) else panic("there are items"))
+  listing.insert(0, 10_000)
+  var sorter = earlier.refresh(listing.old_indexes)
+  expect 1 < sorter.cost_of_page(start, 50, listing.keys) < 2000
+
+  var next = unchanged(listing.keys)
+  next.insert(0, 10_000)
+  var again = sorter.refresh(next.old_indexes)
+  expect again.cost_of_page(start + 1, 49, next.keys) == 1
+}
+
+test "with nothing added, the ranks that were settled still are" {
+  keys = random_keys(1000, 1000, 12)
+  var earlier = Sorter(1000), listing = unchanged(keys)
+  listing.remove(earlier.page(500, 20, (a, b) => by_keys(keys, a, b))[3])
+  (sorter, expected) = (earlier.refresh(listing.old_indexes), plain_order(listing.keys))
+  for rank in 500..519 { expect sorter.peek(rank) == expected[rank] }
+}
+
+test "a page stays cheap however often the folder has changed" {
+  var keys = random_keys(2000, 2000, 13), sorter = Sorter(2000)
+  _ = sorter.cost_of_page(0, 10, keys)
+  for round in 1..=200 {
+    // The newest come first, so that every round splits the same end.
+    var listing = unchanged(keys)
+    for key in random_keys(30, 100, round) { listing.insert(listing.keys.size, key - 100 * round) }
+    (sorter, keys) = (sorter.refresh(listing.old_indexes), listing.keys)
+    expect sorter.cost_of_page(0, 10, keys) <= 30 * 20
+  }
+}

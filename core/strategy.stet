@@ -58,3 +58,13 @@ pub fn pivot_position(sample_size: Size, size: Size, bad_splits: Size, wanted: S
 
 // Adds about one and a half standard deviations to an expected number of sampled items.
 fn with_margin(expected: Size) -> Int { expected + (2 * expected).isqrt() }
+
+// Returns where to cut the parts `low..=high`, given the rank that each starts at. It goes by their
+// sizes, since a new item most likely belongs in a large part.
+pub fn middle_cut(starts: [Size], low: Size, high: Size) -> Size {
+  require low < high < starts.size - 1
+  claim low < result <= high
+
+  middle = (starts[low] + starts[high + 1]) / 2
+  low + 1 + starts[low + 1..high].partition_point(start => start < middle)
+}

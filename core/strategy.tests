@@ -17,3 +17,10 @@ test "a sample's positions are different and in range" {
   positions = sample_positions(size)
   expect Set.of(positions).size == size.isqrt() and positions.all(at => at < size)
 }
+
+test middle_cut {
+  [0, 10, 20, 30, 40], 0, 3      => 2
+  [0, 10, 20, 30, 1000], 0, 3    => 3
+  [0, 970, 980, 990, 1000], 0, 3 => 1
+  [0, 10, 20, 30, 1000], 1, 2    => 2
+}

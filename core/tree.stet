@@ -2,13 +2,19 @@
 
 import ./block { Block }
 import ./callback { Interruption, Reply, Transcript, no_reply_is_an_error, was_stopped_by }
+import ./changes { Changes }
+import ./layout { Layout, are_in_order, items_of }
 import ./ordering { Index, Keys, Run, are_split, is_run, precedes }
+import ./placing { Placing }
 import ./strategy { Span }
 import ./unbroken { State, joined, opened }
 
 // A split holds the size of its first part. Each split either shrinks a block by an eighth or uses
 // up one of its few bad splits, so the depth is logarithmic whatever the callback does.
-pub type Tree = open(Block) | sorted(Run) | split(Size, Tree, Tree)
+//
+// A refreshed tree may start as `placing`. Its new items could then go anywhere, so no rank is
+// settled.
+pub type Tree = open(Block) | sorted(Run) | split(Size, Tree, Tree) | placing(Box<Placing>)
 
 // An item that's settled is at its rank here.
 pub spec fn Tree.items(self) -> [Index] {
@@ -16,6 +22,7 @@ pub spec fn Tree.items(self) -> [Index] {
     :open(block) => block.items()
     :sorted(run) => run
     :split(_, before, after) => before.items() + after.items()
+    :placing(placing) => placing.items()
   }
 }
 
@@ -25,6 +32,7 @@ pub spec fn Tree.is_valid(self) -> Bool {
   match self {
     :open(block) => block.size > 0
     :sorted(_) => true
+    :placing(placing) => placing.items().size > 0
     :split(cut, before, after) => cut == before.items().size
       and before.is_valid()
       and after.is_valid()
@@ -36,7 +44,7 @@ pub spec fn Tree.is_settled(self, rank: Int) -> Bool {
   claim if result and @is_valid() { 0 <= rank < @items().size }
 
   match self {
-    :open(_) => false
+    :open(_) | :placing(_) => false
     :sorted(run) => 0 <= rank < run.size
     :split(cut, before, after) => if rank < cut {
       before.is_settled(rank)
@@ -49,6 +57,7 @@ pub spec fn Tree.is_settled(self, rank: Int) -> Bool {
 pub spec fn Tree.fits(self, keys: Keys) -> Bool {
   match self {
     :open(block) => block.fits(keys)
+    :placing(placing) => placing.fits(keys)
     :sorted(run) => is_run(run, keys)
     :split(_, before, after) =>
       before.fits(keys) and after.fits(keys) and are_split(before.items(), after.items(), keys)
@@ -60,19 +69,72 @@ pub spec fn Tree.max_height(self) -> Int {
 
   match self {
     :open(block) => block.splits_left()
+    :placing(placing) => height_limit(placing.layout.parts.size, placing.items().size) + 1
     :sorted(_) => 0
     :split(_, before, after) => 1 + max(before.max_height(), after.max_height())
   }
 }
+
+spec fn height_limit(parts: Int, items: Int) -> Int { parts + items + strategy.max_bad_splits }
 
 // No request would ever settle a block of no items, so that starts as sorted.
 pub fn Tree.new(take block: Block) -> Tree {
   if block.size == 0 { :sorted([]) } else { :open(block) }
 }
 
-// The same, except that items whose order is known are settled at once.
-pub fn Tree.leaf(take block: Block) -> Tree {
-  if block.known_order() is some(run) { :sorted(run) } else { Tree(block) }
+// Returns a tree of the items that were kept and those that have arrived, by their new indexes.
+pub fn Tree.refreshed(self, changes: Changes, take arrivals: List<Index>) -> Tree {
+  var layout = @carried(changes)
+  layout.arrivals.append(arrivals)
+  if layout.arrivals.is_empty() { return Tree.of_parts(take layout.parts) }
+  if layout.parts.size > 1 { return :placing(Box.of(Placing(layout))) }
+
+  var block = layout.parts.pop() else Block([])
+  for item in reverse layout.arrivals { block.add(item) }
+  :open(block)
+}
+
+fn Tree.carried(self, changes: Changes) -> Layout {
+  claim changes.carries(@items(), result.items()) and result.is_valid()
+  claim every old_keys: Keys {
+    every keys: Keys {
+      if changes.keeps(old_keys, keys) and @fits(old_keys) { result.fits(keys) }
+    }
+  }
+
+  match self {
+    :open(block) => Layout.of(block.carried(changes))
+    :placing(placing) => placing.layout.carried(changes)
+    :sorted(run) => Layout.of(Block.of_run(changes.carry(run)))
+    :split(_, before, after) => {
+      var layout = before.carried(changes)
+      layout.append(after.carried(changes))
+      layout
+    }
+  }
+}
+
+// Returns a balanced tree, in which the parts whose order is known are settled.
+pub fn Tree.of_parts(take parts: List<Block>) -> Tree {
+  proved require items_of(parts).size <= Size.max_items()
+  decreases parts.size
+  claim result.is_valid() and result.items() == items_of(old parts)
+  claim if (old parts).size > 1 { result is :sorted(_) | :split(_, _, _) }
+  claim result.max_height() <= height_limit((old parts).size, items_of(old parts).size)
+  claim every keys: Keys {
+    if are_in_order(old parts, keys) { result.fits(keys) }
+  }
+
+  if parts.size <= 1 {
+    block = parts.pop() else return :sorted([])
+    return if block.known_order() is some(run) { :sorted(run) } else { Tree(block) }
+  }
+
+  later = parts.split_off(parts.size / 2)
+  cut = parts.sum(part => part.size)
+  var tree: Tree = :split(cut, Tree.of_parts(parts), Tree.of_parts(later))
+  tree.join()
+  tree
 }
 
 // Returns the item at a rank, or none if that isn't settled yet.
@@ -82,7 +144,7 @@ pub fn Tree.item_at(self, rank: Size) -> Index? {
   claim if result is some(item) { item == @items()[rank] }
 
   match self {
-    :open(_) => none
+    :open(_) | :placing(_) => none
     :sorted(run) => run.get(rank)
     :split(cut, before, after) => if rank < cut {
       before.item_at(rank)
@@ -132,6 +194,7 @@ pub fn Tree.settle(
 
   if wanted.from == wanted.to { return }
 
+  if self is :placing(_) { @place_arrivals(wanted, edit transcript, compare) }
   if edit self is :open(block) {
     finish(edit block, wanted, edit transcript, compare)
     spec done = block
@@ -234,5 +297,25 @@ fn finish(
     is_before = transcript.ask_is_before(question, compare)
     block.answer(is_before)
     proof unbroken.answering_leads_on(ready, earlier, is_before, block, transcript, wanted)
+  }
+}
+
+fn Tree.place_arrivals(
+  edit self,
+  wanted: Span,
+  edit transcript: Transcript,
+  compare: fn(Index, Index) -> Reply,
+) fails Interruption {
+  require wanted.from != wanted.to
+
+  if edit self is :placing(placing) {
+    while placing.question() is some(question) {
+      placing.answer(transcript.ask_is_before(question, compare))
+    }
+  }
+
+  self = match replace(edit self, :sorted([])) {
+    :placing(placing) => Tree.of_parts(placing.into_parts())
+    else => panic("the tree was placing")
   }
 }

@@ -51,7 +51,7 @@ pub spec fn ending(tree: Tree, wanted: Span, so_far: [Comparison], script: Scrip
 
   if wanted.from == wanted.to { return Ending { tree, answers: so_far } }
   match tree {
-    :sorted(_) => Ending { tree, answers: so_far }
+    :sorted(_) | :placing(_) => Ending { tree, answers: so_far }
     :split(cut, before, after) => {
       first = ending(before, wanted.before(cut), so_far, script)
       second = ending(after, wanted.after(cut), first.answers, script)
