@@ -967,3 +967,79 @@ test "a page stays cheap however often the folder has changed" {
     expect sorter.cost_of_page(0, 10, keys) <= 30 * 20
   }
 }
+
+// What each new item may cost after a finished sort.
+fn allowance(count: Int) -> Int {
+  var bits = 0
+  while (1 << bits) < count { bits += 1 }
+  3 * bits
+}
+
+// Makes drawn requests, most of which are soon abandoned, and then sorts. Returns the answers
+// taken.
+fn Sorter.cost_of_browsing(edit self, keys: [Int], requests: Int, seed: Int) -> Int {
+  var rng = random.stream(seed, 4), cost = 0
+  for _ in 0..requests {
+    (start, size) = if rng.below(2) == 0 {
+      (0, keys.size)
+    } else {
+      (rng.below(keys.size + 1), 1 + rng.below(9))
+    }
+
+    allowed = cost + rng.below(1 << rng.below(8))
+    _ = @page(start, size, (a, b) => {
+      if cost == allowed { return Reply { error: canceled } }
+      cost += 1
+      by_keys(keys, a, b)
+    }) catch :interrupted(_) {}
+  }
+
+  cost + @cost_of_page(0, keys.size, keys)
+}
+
+test "after a sort, each new item stays within its allowance, whatever is asked for" {
+  set_time_limit(120s)
+  count = each(0, 1, 2, 3, 7, 14, 30, 120, 700)
+  added = each(1, 2, 3, 9, 16, 33, 130, 320)
+  for seed in 0..12 {
+    keys = if seed % 4 == 0 { Folder.in_order.keys(count) } else { random_keys(count, 1000, seed) }
+
+    // With a small spread, the new items all land in one place.
+    first = changed(keys, seed % 2, added / 2, [1000, 1, 20][seed % 3], seed)
+    second = changed(first.keys, 0, added - added / 2, [1000, 1, 20][seed % 3], seed + 1)
+    var sorter = sorted_by_keys(keys).refresh(first.old_indexes).refresh(second.old_indexes)
+    cost = sorter.cost_of_browsing(second.keys, 40 * seed, seed)
+    expect cost <= added * allowance(second.keys.size)
+    expect sorter.sort((_, _) => Reply { error: canceled }) == plain_order(second.keys)
+  }
+}
+
+test "after a sort, one new item takes a binary search, even for a page" {
+  var listing = unchanged(random_keys(4096, 5000, 14))
+  earlier = sorted_by_keys(listing.keys)
+  listing.insert(2000, each(-1, 1234, 5000))
+  var sorter = earlier.refresh(listing.old_indexes)
+  expect sorter.cost_of_browsing(listing.keys, 100, 1) <= 13 + 2
+}
+
+test "a page stays lazy when many items are added, even if it breaks into their sort" {
+  (count, added) = each((0, 5000), (100, 5000), (5000, 4000))
+  keys = random_keys(count, 5000, 15)
+  listing = changed(keys, 0, added, 5000, 16)
+  var sorter = sorted_by_keys(keys).refresh(listing.old_indexes), answers = 0
+  patience = each(0, 3000)
+  expect sorter.sort((a, b) => {
+    answers += 1
+    if answers > patience { Reply { error: canceled } } else { by_keys(listing.keys, a, b) }
+  }) fails :interrupted(_)
+
+  expect sorter.cost_of_page(0, 20, listing.keys) <= added * 5 / 2
+}
+
+test "a sort uses the runs among many new items" {
+  var listing = unchanged(random_keys(4000, 4000, 17))
+  earlier = sorted_by_keys(listing.keys)
+  for at in 0..2000 { listing.insert(listing.keys.size, 2 * at) }
+  var sorter = earlier.refresh(listing.old_indexes)
+  expect sorter.cost_of_page(0, 6000, listing.keys) <= 5 * 2000
+}

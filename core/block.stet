@@ -64,6 +64,8 @@ pub type Block {
   pub readonly size: Size,
   pub readonly bounds: Bounds = Bounds {},
   bad_splits: Size,
+  // Its items were in order until a refresh added to them.
+  was_sorted: Bool = false,
   work: Work,
 }
   claim @work.is_valid() and @size == @work.items().size
@@ -123,7 +125,7 @@ pub fn Block.of_run(take run: Run) -> Block {
   bounds = Bounds { least: run.first(), greatest: run.last() }
   var pile = Pile {}
   pile.add_run(run)
-  Block { size: pile.size(), bounds, bad_splits: 0, work: :waiting(pile) }
+  Block { size: pile.size(), bounds, bad_splits: 0, was_sorted: true, work: :waiting(pile) }
 }
 
 // Returns the items in order, if that's known without any work.
@@ -155,13 +157,24 @@ pub fn Block.aim_at(edit self, wanted: Span) {
   if @is_on_course(wanted) { return }
 
   should_sort = strategy.should_sort(@size, @bad_splits, wanted)
+  (size, may_halve) = (@size, @was_sorted and @bad_splits < strategy.max_bad_splits)
   @work = match replace(edit @work, :waiting(Pile {})) {
-    :waiting(pile) => if should_sort or pile.may_be_one_run() {
+    :waiting(pile) => if may_halve
+        and strategy.run_to_halve(pile.runs, size, should_sort) is some(at) {
+      :splitting(Box.of(Partition.halving(pile, at)))
+    } else if should_sort or pile.may_be_one_run() {
       :sorting(Box.of(MergeSort(pile)))
     } else {
       begin_sampling(pile)
     }
-    :sorting(sort) => begin_sampling(sort.into_pile())
+    :sorting(sort) => {
+      pile = sort.into_pile()
+      if may_halve and strategy.run_to_halve(pile.runs, size, should_sort) is some(at) {
+        :splitting(Box.of(Partition.halving(pile, at)))
+      } else {
+        begin_sampling(pile)
+      }
+    }
     :sampling(pile, sample) => {
       run = sample.into_run()
       pivot = run[strategy.pivot_position(run.size, @size, @bad_splits, wanted)]
@@ -239,19 +252,28 @@ pub fn Block.into_outcome(take self) -> Outcome {
     if (old self).fits(keys) { result.fits(keys) }
   }
 
-  (size, bounds, bad_splits) = (@size, @bounds, @bad_splits)
+  (size, bounds, bad_splits, was_sorted) = (@size, @bounds, @bad_splits, @was_sorted)
   match take @work {
     :waiting(_) | :sampling(_, _) => panic("the block isn't done")
     :sorting(sort) => :sorted(sort.into_run())
     :splitting(partition) => {
       (lower, upper) = (Bounds { least: bounds.least }, Bounds { ..bounds, least: partition.pivot })
       (before, after) = partition.into_piles()
-      :split(part_of(before, lower, size, bad_splits), part_of(after, upper, size, bad_splits))
+      :split(
+        part_of(before, lower, size, bad_splits, was_sorted),
+        part_of(after, upper, size, bad_splits, was_sorted),
+      )
     }
   }
 }
 
-fn part_of(take pile: Pile, bounds: Bounds, whole_size: Size, bad_splits: Size) -> Block {
+fn part_of(
+  take pile: Pile,
+  bounds: Bounds,
+  whole_size: Size,
+  bad_splits: Size,
+  was_sorted: Bool,
+) -> Block {
   proved require pile.has_no_empty_run() and pile.items().size <= whole_size
   proved require bad_splits < strategy.max_bad_splits
 
@@ -261,6 +283,7 @@ fn part_of(take pile: Pile, bounds: Bounds, whole_size: Size, bad_splits: Size) 
     size,
     bounds,
     bad_splits: if is_bad { bad_splits + 1 } else { bad_splits },
+    was_sorted,
     work: :waiting(pile),
   }
 }
@@ -274,7 +297,8 @@ pub fn Block.carried(self, changes: Changes) -> Block {
     }
   }
 
-  pile = (copy @work).into_pile().carried(changes)
+  var pile = (copy @work).into_pile().carried(changes)
+  if pile.is_one_run() { return Block.of_run(pile.take_run()) }
   (size, bounds) = (pile.size(), @bounds.carried(changes, pile))
 
   // A split goes on from where it was, unless its pivot is gone.
@@ -284,7 +308,7 @@ pub fn Block.carried(self, changes: Changes) -> Block {
     :waiting(pile)
   }
 
-  Block { size, bounds, bad_splits: @bad_splits, work }
+  Block { size, bounds, bad_splits: @bad_splits, was_sorted: @was_sorted, work }
 }
 
 // Adds an item that belongs somewhere among the block's ranks. It's known to be within `passed`,

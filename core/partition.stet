@@ -47,6 +47,24 @@ pub fn Partition.new(take pile: Pile, pivot: Index) -> Partition {
   Partition { pivot, rest: pile, before: Pile {}, after: Pile {}, low: 0, high }
 }
 
+// Splits at the middle item of one of the runs, which takes no comparisons to cut.
+pub fn Partition.halving(take pile: Pile, at: Size) -> Partition {
+  require at < pile.runs.size
+  proved require pile.has_no_empty_run()
+  claim is_permutation(result.items(), (old pile).items()) and result.items().has(result.pivot)
+  claim every keys: Keys {
+    if (old pile).fits(keys) { result.fits(keys) }
+  }
+
+  run = pile.runs.remove(at)
+  middle = run.size / 2
+  var before = Pile {}, after = Pile {}
+  before.add_run(run[..middle])
+  after.add_run(run[middle..])
+  high = last_run_size(pile)
+  Partition { pivot: run[middle], rest: pile, before, after, low: 0, high }
+}
+
 fn last_run_size(pile: Pile) -> Size { pile.runs.last()?.size else 0 }
 
 pub fn Partition.is_done(self) -> Bool { @rest.loose.is_empty() and @rest.runs.is_empty() }

@@ -44,3 +44,15 @@ test "a split that's given up has its runs whole again" {
 
   expect partition.into_pile() == pile
 }
+
+test "halving a run takes no questions about it" {
+  var partition = Partition.halving(Pile { runs: [[0, 2, 4, 6], [5]], loose: [3] }, 0), asked = 0
+  while partition.question() is some(question) {
+    partition.answer(question.first < question.second)
+    asked += 1
+  }
+
+  (before, after) = partition.into_piles()
+  expect asked == 2 and before == Pile { runs: [[0, 2]], loose: [3] }
+  expect after == Pile { runs: [[4, 6], [5]] }
+}

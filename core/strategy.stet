@@ -2,6 +2,7 @@
 // comparisons are made, and never the order.
 
 import random
+import ./ordering { Run }
 
 // The ranks `from..to`, counted from the start of a block or a subtree.
 pub data Span { from: Size, to: Size }
@@ -26,6 +27,22 @@ pub fn is_bad_split(part_size: Size, whole_size: Size) -> Bool { 8 * part_size >
 
 pub fn should_sort(size: Size, bad_splits: Size, wanted: Span) -> Bool {
   size <= small_size or bad_splits >= max_bad_splits or 4 * (wanted.to - wanted.from) >= 3 * size
+}
+
+// Merging new items uses any runs among them, but a page that breaks into a merge can waste a
+// search at each level. It takes about this many items to make that a small cost for each.
+const min_items_to_merge = 256
+
+// For a block that was sorted before a refresh, returns which run to split at its middle, if any.
+// That's a binary search for all the new items at once, which only goes as far as a request needs.
+// A sample could cost far more than the new items may, unless they outnumber the run's.
+pub fn run_to_halve(runs: [Run], size: Size, is_all_wanted: Bool) -> Size? {
+  claim if result is some(at) { at < runs.size }
+
+  longest = try runs.find_max_by(run => run.size)
+  others = size - runs[longest].size
+  if size <= 2 or others == 0 or 2 * others > size { return none }
+  if is_all_wanted and others >= min_items_to_merge { none } else { longest }
 }
 
 // Returns about √size rising positions. Each is jittered within its stretch, so that a pattern in
