@@ -1043,3 +1043,34 @@ test "a sort uses the runs among many new items" {
   var sorter = earlier.refresh(listing.old_indexes)
   expect sorter.cost_of_page(0, 6000, listing.keys) <= 5 * 2000
 }
+
+test "a folder that's still sorted after a refresh takes at most one pass" (seed: Int, share: u8) {
+  count = each(2, 3, 14, 200)
+  keys = each(Folder.all).keys(count)
+  var rng = random.new(seed), kept = List<Int>(), old_indexes = List<Int>()
+  for key in keys {
+    is_new = rng.below(256) < share
+    old_indexes.push(if is_new { -1 } else { kept.size })
+    if not is_new { kept.push(key) }
+  }
+
+  var earlier = Sorter(kept.size)
+  request = Request { start: 0, size: 1, patience: u16(rng.below(2 * count)) }
+  was_sorted = earlier.attempt(request, (a, b) => by_keys(kept, a, b)) is not none
+
+  var sorter = earlier.refresh(old_indexes)
+  cost = sorter.cost_of_browsing(keys, 10, seed)
+  expect cost < count and if was_sorted { cost <= 2 * (count - kept.size) } else { true }
+  expect sorter.sort((_, _) => Reply { error: canceled }) == plain_order(keys)
+}
+
+test "a refresh at any point of that pass loses none of it" {
+  keys = each(Folder.all).keys(100)
+  var sorter = Sorter(100), attempts = 1
+  request = Request { start: 50, size: 5, patience: 3 }
+  while sorter.attempt(request, (a, b) => by_keys(keys, a, b)) is none {
+    sorter = sorter.refresh(unchanged(keys).old_indexes)
+    attempts += 1
+    expect attempts <= 33
+  }
+}

@@ -8,6 +8,7 @@ import ./merge_sort { MergeSort }
 import ./ordering { Index, Keys, Question, Run, are_split, is_run, is_true_answer }
 import ./partition { Partition }
 import ./pile { Pile }
+import ./rescan { Rescan }
 import ./strategy { Span }
 
 // Every node of the tree has room for one of these, so the large ones are boxed.
@@ -17,12 +18,14 @@ type Work =
   // The sort has copies of a few of the pile's items, and one of them will be the pivot.
   | sampling(Pile, Box<MergeSort>)
   | splitting(Box<Partition>)
+  | rescanning(Box<Rescan>)
 
 spec fn Work.items(self) -> [Index] {
   match self {
     :waiting(pile) | :sampling(pile, _) => pile.items()
     :sorting(sort) => sort.items()
     :splitting(partition) => partition.items()
+    :rescanning(rescan) => rescan.items()
   }
 }
 
@@ -34,6 +37,7 @@ spec fn Work.is_valid(self) -> Bool {
       and sample.items().size > 0
       and every item in sample.items() { pile.items().has(item) }
     :splitting(partition) => partition.items().has(partition.pivot)
+    :rescanning(rescan) => rescan.question() is not none
   }
 }
 
@@ -42,6 +46,7 @@ spec fn Work.fits(self, keys: Keys) -> Bool {
     :waiting(pile) | :sampling(pile, _) => pile.fits(keys)
     :sorting(sort) => sort.fits(keys)
     :splitting(partition) => partition.fits(keys)
+    :rescanning(rescan) => rescan.fits(keys)
   }
 }
 
@@ -57,6 +62,7 @@ fn Work.into_pile(take self) -> Pile {
     :waiting(pile) | :sampling(pile, _) => pile
     :sorting(sort) => sort.into_pile()
     :splitting(partition) => partition.into_pile()
+    :rescanning(rescan) => rescan.into_pile()
   }
 }
 
@@ -69,7 +75,7 @@ pub type Block {
   work: Work,
 }
   claim @work.is_valid() and @size == @work.items().size
-  claim @bad_splits < strategy.max_bad_splits or @work is :waiting(_) | :sorting(_)
+  claim @bad_splits < strategy.max_bad_splits or @work is :waiting(_) | :sorting(_) | :rescanning(_)
 
 pub spec fn Block.items(self) -> [Index] { @work.items() }
 
@@ -82,6 +88,7 @@ pub spec fn Block.has_its_bounds(self) -> Bool { @bounds.are_among(@items()) }
 
 pub spec fn Block.effort(self) -> Effort {
   match @work {
+    :rescanning(rescan) => Effort { stages: 4, items: rescan.items_left() }
     :waiting(_) => Effort { stages: 3 }
     :sorting(sort) => Effort { ..sort.effort(), stages: 2 }
     :sampling(_, sample) => Effort { ..sample.effort(), stages: 1 }
@@ -181,6 +188,7 @@ pub fn Block.aim_at(edit self, wanted: Span) {
       :splitting(Box.of(Partition(pile, pivot)))
     }
     :splitting(partition) => :splitting(partition)
+    :rescanning(rescan) => :rescanning(rescan)
   }
 }
 
@@ -189,7 +197,7 @@ pub fn Block.is_on_course(self, wanted: Span) -> Bool {
     :waiting(_) => false
     :sorting(sort) => sort.has_one_run() or strategy.should_sort(@size, @bad_splits, wanted)
     :sampling(_, sample) => not sample.is_done()
-    :splitting(_) => true
+    :splitting(_) | :rescanning(_) => true
   }
 }
 
@@ -206,7 +214,7 @@ fn begin_sampling(take pile: Pile) -> Work {
 
 pub fn Block.is_done(self) -> Bool {
   match @work {
-    :waiting(_) | :sampling(_, _) => false
+    :waiting(_) | :sampling(_, _) | :rescanning(_) => false
     :sorting(sort) => sort.is_done()
     :splitting(partition) => partition.is_done()
   }
@@ -220,6 +228,7 @@ pub fn Block.question(self) -> Question? {
     :waiting(_) => none
     :sorting(sort) | :sampling(_, sort) => sort.question()
     :splitting(partition) => partition.question()
+    :rescanning(rescan) => rescan.question()
   }
 }
 
@@ -238,6 +247,9 @@ pub fn Block.answer(edit self, is_before: Bool) {
     :sorting(sort) => sort.answer(is_before)
     :sampling(_, sample) => sample.answer(is_before)
     :splitting(partition) => partition.answer(is_before)
+    :rescanning(rescan) => if not rescan.answer(is_before) {
+      @work = :waiting(replace(edit @work, :waiting(Pile {})).into_pile())
+    }
   }
 }
 
@@ -254,7 +266,7 @@ pub fn Block.into_outcome(take self) -> Outcome {
 
   (size, bounds, bad_splits, was_sorted) = (@size, @bounds, @bad_splits, @was_sorted)
   match take @work {
-    :waiting(_) | :sampling(_, _) => panic("the block isn't done")
+    :waiting(_) | :sampling(_, _) | :rescanning(_) => panic("the block isn't done")
     :sorting(sort) => :sorted(sort.into_run())
     :splitting(partition) => {
       (lower, upper) = (Bounds { least: bounds.least }, Bounds { ..bounds, least: partition.pivot })
@@ -333,6 +345,28 @@ pub fn Block.add(edit self, item: Index, passed: Bounds = Bounds {}) {
   }
 
   @size += 1
+}
+
+// For a block that's the whole of a refreshed listing. Its items will be looked at in the listing's
+// order, so that a sorted folder still takes one pass.
+pub fn Block.follow_listing(edit self) {
+  claim is_permutation(@items(), (old self).items())
+  claim every keys: Keys {
+    if (old self).fits(keys) { @fits(keys) }
+  }
+
+  if @work is not :waiting(_) { return }
+  var pile = replace(edit @work, :waiting(Pile {})).into_pile()
+
+  // One item doesn't show which way the listing goes.
+  if pile.runs is [[_]] { pile.loose.append(pile.take_run()) }
+  pile.loose.sort_by_int(item => -item)
+  @work = if pile.runs.size == 1 and not pile.loose.is_empty() {
+    run = pile.take_run()
+    :rescanning(Box.of(Rescan(run, take pile.loose)))
+  } else {
+    :waiting(pile)
+  }
 }
 
 pub fn Block.search_for(self, end: End) -> Search {

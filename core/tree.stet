@@ -86,12 +86,15 @@ pub fn Tree.new(take block: Block) -> Tree {
 pub fn Tree.refreshed(self, changes: Changes, take arrivals: List<Index>) -> Tree {
   var layout = @carried(changes)
   layout.arrivals.append(arrivals)
-  if layout.arrivals.is_empty() { return Tree.of_parts(take layout.parts) }
-  if layout.parts.size > 1 { return :placing(Box.of(Placing(layout))) }
+  if layout.parts.size > 1 {
+    if layout.arrivals.is_empty() { return Tree.of_parts(take layout.parts) }
+    return :placing(Box.of(Placing(layout)))
+  }
 
   var block = layout.parts.pop() else Block([])
   for item in reverse layout.arrivals { block.add(item) }
-  :open(block)
+  block.follow_listing()
+  Tree.of_parts([block])
 }
 
 fn Tree.carried(self, changes: Changes) -> Layout {
