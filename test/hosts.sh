@@ -21,6 +21,9 @@ dist/history
 compile large
 dist/large
 
+compile refresh
+dist/refresh
+
 compile browse
 work=$(mktemp -d)
 trap 'rm -r "$work"' EXIT

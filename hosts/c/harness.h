@@ -4,6 +4,7 @@
 
 #include "lazysort.h"
 #include <errno.h>
+#include <pthread.h>
 #include <stdio.h>
 #include <stdlib.h>
 #include <string.h>
@@ -75,6 +76,16 @@ static inline void expect_indexes(lazysort_IntListOrProblem got, const int64_t *
   EXPECT(got.kind == lazysort_IntListOrProblem_ok && got.ok.size == size);
   for (size_t i = 0; i < size; i++) EXPECT(got.ok.data[i] == expected[i]);
   lazysort_drop_IntList(&got.ok);
+}
+
+// A browser would sort on a worker thread, whose stack may be small.
+static inline void run_on_a_small_stack(void *(*work)(void *)) {
+  pthread_attr_t attributes;
+  pthread_t worker;
+  EXPECT(pthread_attr_init(&attributes) == 0);
+  EXPECT(pthread_attr_setstacksize(&attributes, 256 * 1024) == 0);
+  EXPECT(pthread_create(&worker, &attributes, work, NULL) == 0);
+  EXPECT(pthread_join(worker, NULL) == 0);
 }
 
 #endif

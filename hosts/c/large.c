@@ -1,7 +1,6 @@
 // Runs a million items through each call. It checks the answers and the number of comparisons, and
 // prints that number for each item, along with the time.
 #include "harness.h"
-#include <pthread.h>
 #include <time.h>
 
 enum { COUNT = 1000000, PAGE = 50 };
@@ -139,12 +138,4 @@ static void *measure_all(void *unused) {
   return unused;
 }
 
-// A browser would sort on a worker thread, whose stack may be small.
-int main(void) {
-  pthread_attr_t attributes;
-  pthread_t worker;
-  EXPECT(pthread_attr_init(&attributes) == 0);
-  EXPECT(pthread_attr_setstacksize(&attributes, 256 * 1024) == 0);
-  EXPECT(pthread_create(&worker, &attributes, measure_all, NULL) == 0);
-  EXPECT(pthread_join(worker, NULL) == 0);
-}
+int main(void) { run_on_a_small_stack(measure_all); }

@@ -139,7 +139,69 @@ static void test_48_bytes_an_item_are_enough(int64_t count) {
   free(items.keys);
 }
 
+static void select_drawn_rank(lazysort_Heap *heap, lazysort_Sorter *sorter, Items *items) {
+  EXPECT(lazysort_TRY(heap, lazysort_Sorter_select(sorter, rand() % COUNT, compare_keys, items)) ==
+         lazysort_RETURNED);
+}
+
+static void expect_sort_and_free(lazysort_Heap *heap, lazysort_Sorter *sorter, Items *items,
+                                 const int64_t *expected) {
+  lazysort_IntListOrProblem got;
+  EXPECT(lazysort_TRY(heap, got = lazysort_Sorter_sort(sorter, compare_keys, items)) ==
+         lazysort_RETURNED);
+  EXPECT(got.kind == lazysort_IntListOrProblem_ok && got.ok.size == COUNT);
+  EXPECT(memcmp(got.ok.data, expected, COUNT * sizeof *expected) == 0);
+  lazysort_free_heap(heap);
+}
+
+// Refreshes the sorter into a heap of its own, with every tenth item changed. Each allocation fails
+// in turn, and loses only that heap.
+static void fail_each_allocation_of_a_refresh(const lazysort_Sorter *sorter) {
+  static int64_t old_indexes[COUNT];
+  for (int64_t i = 0; i < COUNT; i++) old_indexes[i] = i % 10 ? i : -1;
+  lazysort_IntSlice listing = {old_indexes, COUNT};
+
+  lazysort_TryStatus status = lazysort_OUT_OF_MEMORY;
+  for (volatile int64_t allowed = 0; status == lazysort_OUT_OF_MEMORY; allowed++) {
+    Allocator allocator = {.allowed = allowed};
+    lazysort_Heap heap = {.allocate = allocate, .release = release, .context = &allocator};
+    status = lazysort_TRY(&heap, lazysort_Sorter_refresh(sorter, listing));
+    EXPECT(status == lazysort_OUT_OF_MEMORY || (status == lazysort_RETURNED && allowed > 0));
+    if (status == lazysort_RETURNED) lazysort_free_heap(&heap);
+    EXPECT(allocator.live == 0);
+  }
+}
+
+// The old sorter has selected that many ranks. A refresh that runs out of memory doesn't harm it.
+static void test_a_refreshed_sorter_has_its_own_heap(int selects, int change_every) {
+  Items items = random_items(COUNT, COUNT);
+  int64_t *expected = plain_order(&items);
+  lazysort_Heap old_heap = {0}, heap = {.limit = 100 * COUNT + 65536};
+  lazysort_SorterOrProblem old, made;
+  EXPECT(lazysort_TRY(&old_heap, old = lazysort_Sorter_new(COUNT)) == lazysort_RETURNED);
+  for (int i = 0; i < selects; i++) select_drawn_rank(&old_heap, &old.ok, &items);
+
+  size_t old_size = old_heap.size;
+  fail_each_allocation_of_a_refresh(&old.ok);
+
+  static int64_t old_indexes[COUNT];
+  for (int64_t i = 0; i < COUNT; i++) old_indexes[i] = i % change_every ? i : -1;
+  lazysort_IntSlice listing = {old_indexes, COUNT};
+  EXPECT(lazysort_TRY(&heap, made = lazysort_Sorter_refresh(&old.ok, listing)) ==
+         lazysort_RETURNED);
+  EXPECT(old_heap.size == old_size);
+
+  expect_sort_and_free(&old_heap, &old.ok, &items, expected);
+  expect_sort_and_free(&heap, &made.ok, &items, expected);
+  free(expected);
+  free(items.keys);
+}
+
 int main(void) {
+  for (int selects = 0; selects < 10 * COUNT; selects = 3 * selects + 1) {
+    test_a_refreshed_sorter_has_its_own_heap(selects, 1000);
+    test_a_refreshed_sorter_has_its_own_heap(selects, 2);
+  }
   test_running_out_loses_only_that_heap();
   test_the_largest_count_runs_out_of_memory();
   test_48_bytes_an_item_are_enough(10000);

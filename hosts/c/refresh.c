@@ -1,0 +1,187 @@
+// Tests what a refresh costs in large folders: comparisons, time and stack.
+#include "harness.h"
+#include <time.h>
+
+enum { COUNT = 100000, MILLION = 1000000, PAGE = 50 };
+
+// A folder, and its changes since the sorter was last refreshed.
+typedef struct {
+  Items items;
+  int64_t *old_indexes;
+  lazysort_Sorter sorter;
+} Folder;
+
+static void forget_changes(Folder *folder) {
+  for (int64_t i = 0; i < folder->items.count; i++) folder->old_indexes[i] = i;
+}
+
+// It has room for a million more items.
+static Folder shuffled_folder(int64_t count) {
+  Folder folder = {random_items(count + MILLION, count), calloc(count + MILLION, sizeof(int64_t)),
+                   new_sorter(count)};
+  EXPECT(folder.old_indexes);
+  folder.items.count = count;
+  forget_changes(&folder);
+  return folder;
+}
+
+static void drop_folder(Folder *folder) {
+  lazysort_drop_Sorter(&folder->sorter);
+  free(folder->old_indexes);
+  free(folder->items.keys);
+}
+
+static void move_tail(Folder *folder, int64_t from, int64_t to) {
+  size_t bytes = (folder->items.count - from) * sizeof(int64_t);
+  memmove(folder->items.keys + to, folder->items.keys + from, bytes);
+  memmove(folder->old_indexes + to, folder->old_indexes + from, bytes);
+  folder->items.count += to - from;
+}
+
+static void remove_item(Folder *folder, int64_t index) { move_tail(folder, index + 1, index); }
+
+static void add_item(Folder *folder, int64_t index, int64_t key) {
+  move_tail(folder, index, index + 1);
+  folder->items.keys[index] = key;
+  folder->old_indexes[index] = -1;
+}
+
+static void add_drawn_item(Folder *folder) {
+  add_item(folder, rand() % (folder->items.count + 1), rand() % folder->items.count);
+}
+
+static void replace_drawn_items(Folder *folder, int count) {
+  for (int i = 0; i < count; i++) remove_item(folder, rand() % folder->items.count);
+  for (int i = 0; i < count; i++) add_drawn_item(folder);
+}
+
+// Also starts the count of answers again.
+static void refresh(Folder *folder) {
+  lazysort_SorterOrProblem made = lazysort_Sorter_refresh(
+      &folder->sorter, (lazysort_IntSlice){folder->old_indexes, folder->items.count});
+  EXPECT(made.kind == lazysort_SorterOrProblem_ok);
+  lazysort_drop_Sorter(&folder->sorter);
+  folder->sorter = made.ok;
+  folder->items.calls = folder->items.answers = 0;
+  forget_changes(folder);
+}
+
+// Repeats the request until it has its page.
+static lazysort_IntListOrProblem get_page(Folder *folder, int64_t start, int64_t size) {
+  lazysort_IntListOrProblem got;
+  do got = lazysort_Sorter_page(&folder->sorter, start, size, compare_keys, &folder->items);
+  while (got.kind == lazysort_IntListOrProblem_failed);
+  return got;
+}
+
+static void expect_page(Folder *folder, int64_t start, int64_t size) {
+  int64_t *expected = plain_order(&folder->items);
+  expect_indexes(get_page(folder, start, size), expected + start, size);
+  free(expected);
+}
+
+static void expect_sort(Folder *folder) { expect_page(folder, 0, folder->items.count); }
+
+static void report(const char *name, const Folder *folder, int64_t limit) {
+  printf("%-52s %8lld comparisons\n", name, (long long)folder->items.answers);
+  EXPECT(folder->items.answers <= limit);
+}
+
+static void test_ten_changes_after_a_sort(int refreshes, int64_t cancel_every) {
+  Folder folder = shuffled_folder(COUNT);
+  expect_sort(&folder);
+  for (int i = 0; i < refreshes; i++) {
+    replace_drawn_items(&folder, 10 / refreshes);
+    refresh(&folder);
+  }
+  folder.items.cancel_every = cancel_every;
+  expect_page(&folder, COUNT / 2, PAGE);
+  expect_sort(&folder);
+  report("a page and a sort, after ten changes", &folder, 510);
+  drop_folder(&folder);
+}
+
+static void test_the_first_page_again(void) {
+  Folder folder = shuffled_folder(COUNT);
+  expect_page(&folder, 0, PAGE);
+  remove_item(&folder, lazysort_Sorter_peek(&folder.sorter, 3).value);
+  add_drawn_item(&folder);
+  refresh(&folder);
+  expect_page(&folder, 0, PAGE);
+  report("the first page again", &folder, 9999);
+  drop_folder(&folder);
+}
+
+static void test_a_canceled_sort_goes_on(void) {
+  Folder folder = shuffled_folder(COUNT);
+  folder.items.cancel_every = MILLION + 1;
+  EXPECT(lazysort_Sorter_sort(&folder.sorter, compare_keys, &folder.items).kind ==
+         lazysort_IntListOrProblem_failed);
+  add_drawn_item(&folder);
+  refresh(&folder);
+  expect_sort(&folder);
+  report("the rest of a sort that was canceled after a million", &folder, 749999);
+  drop_folder(&folder);
+}
+
+// Each round splits the same end of the folder, which would make an unbalanced tree as deep as there
+// are rounds.
+static void test_thousands_of_refreshes(void) {
+  Folder folder = shuffled_folder(100);
+  for (int64_t round = 1; round <= 3000; round++) {
+    for (int i = 0; i < 20; i++) add_item(&folder, folder.items.count, 100 * round + rand() % 100);
+    refresh(&folder);
+    lazysort_IntListOrProblem got = get_page(&folder, folder.items.count - 1, 1);
+    EXPECT(folder.items.keys[got.ok.data[0]] >= 100 * round && folder.items.answers <= 20 * 30);
+    lazysort_drop_IntList(&got.ok);
+  }
+  expect_sort(&folder);
+  drop_folder(&folder);
+}
+
+// However many pieces earlier pages have left, a refresh takes less processor time than a sort.
+static void test_a_million_items(void) {
+  Folder sorted = shuffled_folder(MILLION);
+  clock_t began = clock();
+  lazysort_IntListOrProblem got = get_page(&sorted, 0, MILLION);
+  clock_t sort_ticks = clock() - began;
+  lazysort_drop_IntList(&got.ok);
+
+  Folder in_pieces = shuffled_folder(MILLION);
+  for (int i = 0; i < MILLION / 20; i++) {
+    got = get_page(&in_pieces, rand() % MILLION, 1);
+    lazysort_drop_IntList(&got.ok);
+  }
+
+  Folder *folders[] = {&sorted, &in_pieces};
+  for (int i = 0; i < 2; i++) {
+    replace_drawn_items(folders[i], 10);
+    began = clock();
+    refresh(folders[i]);
+    clock_t ticks = clock() - began;
+    printf("a refresh of a million takes %.3f s\n", (double)ticks / CLOCKS_PER_SEC);
+    EXPECT(ticks < sort_ticks);
+
+    folders[i]->items.cancel_every = 2;
+    expect_sort(folders[i]);
+  }
+  report("a sort of a million, after ten changes", &sorted, 600);
+  drop_folder(&sorted);
+  drop_folder(&in_pieces);
+}
+
+static void *test_all(void *unused) {
+  test_ten_changes_after_a_sort(1, 0);
+  test_ten_changes_after_a_sort(10, 0);
+  test_ten_changes_after_a_sort(1, 2);
+  test_the_first_page_again();
+  test_a_canceled_sort_goes_on();
+  test_thousands_of_refreshes();
+  test_a_million_items();
+  return unused;
+}
+
+int main(void) {
+  run_on_a_small_stack(test_all);
+  puts("The refresh tests passed.");
+}
