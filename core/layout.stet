@@ -25,6 +25,20 @@ pub spec fn Layout.is_valid(self) -> Bool {
 
 pub spec fn Layout.fits(self, keys: Keys) -> Bool { are_in_order(@parts, keys) }
 
+pub fn size_of(parts: [Block]) -> Size {
+  proved require items_of(parts).size <= Size.max_items()
+  claim result == items_of(parts).size
+
+  var size: Size = 0
+  for at, part in parts {
+    invariant size == items_of(parts[..at]).size
+
+    size += part.size
+  }
+
+  size
+}
+
 pub fn Layout.of(take block: Block) -> Layout {
   proved require block.has_its_bounds()
   claim result.is_valid() and result.items() == (old block).items() and result.arrivals.is_empty()

@@ -3,7 +3,7 @@
 import ./block { Block }
 import ./callback { Interruption, Reply, Transcript, no_reply_is_an_error, was_stopped_by }
 import ./changes { Changes }
-import ./layout { Layout, are_in_order, items_of }
+import ./layout { Layout, are_in_order, items_of, size_of }
 import ./ordering { Index, Keys, Run, are_split, is_run, precedes }
 import ./placing { Placing }
 import ./strategy { Span }
@@ -120,22 +120,33 @@ fn Tree.carried(self, changes: Changes) -> Layout {
 // Returns a balanced tree, in which the parts whose order is known are settled.
 pub fn Tree.of_parts(take parts: List<Block>) -> Tree {
   proved require items_of(parts).size <= Size.max_items()
-  decreases parts.size
-  claim result.is_valid() and result.items() == items_of(old parts)
-  claim if (old parts).size > 1 { result is :sorted(_) | :split(_, _, _) }
-  claim result.max_height() <= height_limit((old parts).size, items_of(old parts).size)
+
+  take_parts_from(0, edit parts)
+}
+
+fn take_parts_from(from: Size, edit parts: List<Block>) -> Tree {
+  require from <= parts.size
+  proved require items_of(parts[from..]).size <= Size.max_items()
+  decreases parts.size - from
+  spec taken = (old parts)[from..]
+  claim identical(parts, (old parts)[..from])
+  claim result.is_valid() and result.items() == items_of(taken)
+  claim if taken.size > 1 { result is :sorted(_) | :split(_, _, _) }
+  claim result.max_height() <= height_limit(taken.size, items_of(taken).size)
   claim every keys: Keys {
-    if are_in_order(old parts, keys) { result.fits(keys) }
+    if are_in_order(taken, keys) { result.fits(keys) }
   }
 
-  if parts.size <= 1 {
-    block = parts.pop() else return :sorted([])
+  if from == parts.size { return :sorted([]) }
+  if from + 1 == parts.size {
+    block = parts.remove(from)
     return if block.known_order() is some(run) { :sorted(run) } else { Tree(block) }
   }
 
-  later = parts.split_off(parts.size / 2)
-  cut = parts.sum(part => part.size)
-  var tree: Tree = :split(cut, Tree.of_parts(parts), Tree.of_parts(later))
+  middle = (from + parts.size) / 2
+  cut = size_of(parts[from..middle])
+  after = take_parts_from(middle, edit parts)
+  var tree: Tree = :split(cut, take_parts_from(from, edit parts), after)
   tree.join()
   tree
 }
