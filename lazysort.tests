@@ -1074,3 +1074,28 @@ test "a refresh at any point of that pass loses none of it" {
     expect attempts <= 33
   }
 }
+
+test "after a sort, every rank stays settled whichever items are removed, down to the last" {
+  chosen = each(0..16)
+  kept = List.filled_by(4, index => index).filter(index => (chosen >> index) % 2 == 1)
+  var sorter = sorted_by_keys(the_four)
+
+  // An item that comes and goes before anything is asked makes no difference.
+  if each(false, true) {
+    sorter = sorter.refresh([-1, 0, 1, 2, 3]).refresh([1, 2, 3, 4])
+  }
+
+  sorter = sorter.refresh(kept)
+  for rank, index in plain_order(kept.map(was => the_four[was])) {
+    expect sorter.peek(rank) == index
+  }
+}
+
+test "a rank is settled as soon as no new item could move it" {
+  keys = random_keys(1000, 1000, 18)
+  var listing = unchanged(keys)
+  listing.insert(500, 900)
+  var sorter = sorted_by_keys(keys).refresh(listing.old_indexes)
+  _ = sorter.cost_of_page(0, 1, listing.keys)
+  expect sorter.peek(499) == plain_order(listing.keys)[499] and sorter.peek(900) is none
+}

@@ -135,7 +135,7 @@ pub fn Block.of_run(take run: Run) -> Block {
   Block { size: pile.size(), bounds, bad_splits: 0, was_sorted: true, work: :waiting(pile) }
 }
 
-// Returns the items in order, if that's known without any work.
+// Returns the items in order, if they were sorted before a refresh and no new item is among them.
 pub fn Block.known_order(self) -> [Index]? {
   claim if result is some(run) {
     run == @items() and every keys: Keys {
@@ -143,7 +143,7 @@ pub fn Block.known_order(self) -> [Index]? {
     }
   }
 
-  if @work is :waiting(pile) and pile.is_one_run() { pile.runs[0] } else { none }
+  if @was_sorted and @work is :waiting(pile) and pile.is_one_run() { pile.runs[0] } else { none }
 }
 
 // Chooses the work that leads to the wanted ranks. Call it before each `question`.
@@ -355,13 +355,14 @@ pub fn Block.follow_listing(edit self) {
     if (old self).fits(keys) { @fits(keys) }
   }
 
-  if @work is not :waiting(_) { return }
+  :waiting(waiting) = @work else return
+  if waiting.loose.is_empty() { return }
   var pile = replace(edit @work, :waiting(Pile {})).into_pile()
 
   // One item doesn't show which way the listing goes.
   if pile.runs is [[_]] { pile.loose.append(pile.take_run()) }
   pile.loose.sort_by_int(item => -item)
-  @work = if pile.runs.size == 1 and not pile.loose.is_empty() {
+  @work = if pile.runs.size == 1 {
     run = pile.take_run()
     :rescanning(Box.of(Rescan(run, take pile.loose)))
   } else {

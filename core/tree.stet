@@ -79,6 +79,7 @@ spec fn height_limit(parts: Int, items: Int) -> Int { parts + items + strategy.m
 
 // No request would ever settle a block of no items, so that starts as sorted.
 pub fn Tree.new(take block: Block) -> Tree {
+  if block.known_order() is some(run) { return :sorted(run) }
   if block.size == 0 { :sorted([]) } else { :open(block) }
 }
 
@@ -94,7 +95,7 @@ pub fn Tree.refreshed(self, changes: Changes, take arrivals: List<Index>) -> Tre
   var block = layout.parts.pop() else Block([])
   for item in reverse layout.arrivals { block.add(item) }
   block.follow_listing()
-  Tree.of_parts([block])
+  Tree(block)
 }
 
 fn Tree.carried(self, changes: Changes) -> Layout {
@@ -138,10 +139,7 @@ fn take_parts_from(from: Size, edit parts: List<Block>) -> Tree {
   }
 
   if from == parts.size { return :sorted([]) }
-  if from + 1 == parts.size {
-    block = parts.remove(from)
-    return if block.known_order() is some(run) { :sorted(run) } else { Tree(block) }
-  }
+  if from + 1 == parts.size { return Tree(parts.remove(from)) }
 
   middle = (from + parts.size) / 2
   cut = size_of(parts[from..middle])
