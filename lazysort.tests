@@ -1099,3 +1099,17 @@ test "a rank is settled as soon as no new item could move it" {
   _ = sorter.cost_of_page(0, 1, listing.keys)
   expect sorter.peek(499) == plain_order(listing.keys)[499] and sorter.peek(900) is none
 }
+
+test "a refresh loses at most two comparisons an item at any point in a small folder too" {
+  seed = each(0..200)
+  keys = random_keys(14, 100, seed)
+  var unbroken = Sorter(14)
+  whole_cost = unbroken.cost_of_page(seed % 14, 3, keys)
+  for patience in 0..whole_cost {
+    var earlier = Sorter(14)
+    request = Request { start: u8(seed % 14), size: 3, patience: u16(patience) }
+    expect earlier.attempt(request, (a, b) => by_keys(keys, a, b)) is none
+    var sorter = earlier.refresh(unchanged(keys).old_indexes)
+    expect patience + sorter.cost_of_page(seed % 14, 3, keys) <= whole_cost + 2 * 14
+  }
+}

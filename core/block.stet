@@ -66,6 +66,29 @@ fn Work.into_pile(take self) -> Pile {
   }
 }
 
+// Returns the same work on the items that were kept, or none if its step has to be given up.
+fn Work.carried(self, changes: Changes) -> Work? {
+  proved require @is_valid()
+  claim if result is some(work) {
+    work.is_valid() and (work is :sorting(_) or self is :splitting(_))
+  }
+
+  claim if result is some(work) { changes.carries(@items(), work.items()) }
+  claim if result is some(work) {
+    every old_keys: Keys {
+      every keys: Keys {
+        if changes.keeps(old_keys, keys) and @fits(old_keys) { work.fits(keys) }
+      }
+    }
+  }
+
+  match self {
+    :sorting(sort) => :sorting(Box.of(try sort.carried(changes)))
+    :splitting(partition) => :splitting(Box.of(try partition.carried(changes)))
+    :waiting(_) | :sampling(_, _) | :rescanning(_) => none
+  }
+}
+
 pub type Block {
   pub readonly size: Size,
   pub readonly bounds: Bounds = Bounds {},
@@ -312,14 +335,7 @@ pub fn Block.carried(self, changes: Changes) -> Block {
   var pile = (copy @work).into_pile().carried(changes)
   if pile.is_one_run() { return Block.of_run(pile.take_run()) }
   (size, bounds) = (pile.size(), @bounds.carried(changes, pile))
-
-  // A split goes on from where it was, unless its pivot is gone.
-  work: Work = if @work is :splitting(begun) and begun.carried(changes) is some(partition) {
-    :splitting(Box.of(partition))
-  } else {
-    :waiting(pile)
-  }
-
+  work = @work.carried(changes) else :waiting(pile)
   Block { size, bounds, bad_splits: @bad_splits, was_sorted: @was_sorted, work }
 }
 

@@ -1,5 +1,6 @@
 // Merges two runs, one comparison at a time.
 
+import ./changes { Changes }
 import ./effort { Effort }
 import ./ordering { Index, Keys, Question, Run, are_split, is_run, is_true_answer, precedes }
 
@@ -124,4 +125,25 @@ pub fn Merge.into_runs(take self) -> (Run, Run) {
   var merged = take @merged
   merged.extend(@target.rest())
   (merged, copy @source.rest())
+}
+
+// Returns the same merge of the items that were kept, or none if the rest of either run is gone.
+pub fn Merge.carried(self, changes: Changes) -> Merge? {
+  claim if result is some(merge) { not merge.is_done() }
+  claim if result is some(merge) { changes.carries(@items(), merge.items()) }
+  claim if result is some(merge) {
+    every old_keys: Keys {
+      every keys: Keys {
+        if changes.keeps(old_keys, keys) and @fits(old_keys) { merge.fits(keys) }
+      }
+    }
+  }
+
+  (source, target) = (changes.carry(@source.rest()), changes.carry(@target.rest()))
+  if source.is_empty() or target.is_empty() { return none }
+
+  var merged = changes.carry(@merged)
+  merged.reserve(source.size + target.size)
+  high = target.size
+  Merge { merged, source: Cursor { run: source }, target: Cursor { run: target }, low: 0, high }
 }

@@ -1,5 +1,6 @@
 // Sorts a pile, one comparison at a time, by finding the runs in its loose items and merging them.
 
+import ./changes { Changes }
 import ./effort { Effort }
 import ./merge { Merge }
 import ./ordering { Index, Keys, Question, Run, is_run, is_true_answer }
@@ -117,6 +118,27 @@ pub fn MergeSort.into_pile(take self) -> Pile {
   var pile = take @pile
   end_step(take @step, edit pile)
   pile
+}
+
+// Returns the same sort of the items that were kept, or none if its step has nothing left to ask.
+pub fn MergeSort.carried(self, changes: Changes) -> MergeSort? {
+  claim if result is some(sort) { changes.carries(@items(), sort.items()) }
+  claim if result is some(sort) {
+    every old_keys: Keys {
+      every keys: Keys {
+        if changes.keeps(old_keys, keys) and @fits(old_keys) { sort.fits(keys) }
+      }
+    }
+  }
+
+  pile = @pile.carried(changes)
+  step: Step = match @step {
+    :scanning(scan) if not pile.loose.is_empty() => :scanning(try scan.carried(changes))
+    :merging(merge) => :merging(try merge.carried(changes))
+    :idle | :scanning(_) => return none
+  }
+
+  MergeSort { pile, step, insertions_left: @insertions_left }
 }
 
 pub fn MergeSort.into_run(take self) -> Run {

@@ -1,5 +1,6 @@
 // Finds a run that's already in order, or in the opposite order.
 
+import ./changes { Changes }
 import ./ordering { Index, Keys, Question, Run, is_run, is_true_answer, precedes }
 
 pub type Scan { found: List<Index>, is_rising: Bool }
@@ -48,4 +49,19 @@ pub fn Scan.into_run(take self) -> Run {
   }
 
   if @is_rising { take @found } else { @found.reversed() }
+}
+
+// Returns the same scan of the items that were kept, or none if they're all gone.
+pub fn Scan.carried(self, changes: Changes) -> Scan? {
+  claim if result is some(scan) { changes.carries(@items(), scan.items()) }
+  claim if result is some(scan) {
+    every old_keys: Keys {
+      every keys: Keys {
+        if changes.keeps(old_keys, keys) and @fits(old_keys) { scan.fits(keys) }
+      }
+    }
+  }
+
+  found = changes.carry(@found)
+  if found.is_empty() { none } else { Scan { found, is_rising: @is_rising } }
 }
