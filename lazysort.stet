@@ -8,7 +8,7 @@ import ./core/block { Block }
 import ./core/callback {
   Interruption, Reply, Transcript, no_reply_is_an_error, replies_follow, was_given, was_stopped_by,
 }
-import ./core/changes { Changes, is_listing, new_items }
+import ./core/changes { Changes, is_listing, keeps_keys, new_items }
 import ./core/check { Check }
 import ./core/ordering { Index, Keys, is_run }
 import ./core/ranks { has_each_index_once, rank_of }
@@ -29,13 +29,15 @@ pub type Sorter {
   tree: Tree,
   unfinished_check: Check? = none,
   pub readonly transcript: Transcript,
+  // What it knew before its first answer, which is nothing unless it was made by a refresh.
+  inherited: ProofOnly<Tree> = proof_only(:sorted([])),
 }
   // No index is ever lost or repeated, however the callback behaves.
   claim @tree.is_valid() and has_each_index_once(@tree.items(), @count)
   claim @transcript.count == @count
   // If some keys explain all the answers so far, all that the sorter knows is true of them.
   claim every keys: Keys {
-    if @transcript.follows(keys) { @tree.fits(keys) }
+    if @follows(keys) { @tree.fits(keys) }
   }
   claim if @unfinished_check is some(pass) {
     pass.is_valid(@tree.items(), @transcript) and every rank in 0..@count { @tree.is_settled(rank) }
@@ -48,6 +50,7 @@ pub type Sorter {
     }
   }
   claim every method except [check] { identical(@unfinished_check, old @unfinished_check) }
+  claim every method { identical(@inherited, old @inherited) }
   // Once a rank has its index, it keeps it, however the callback behaves.
   claim every method {
     @count == old @count and every rank: Int {
@@ -60,6 +63,11 @@ pub type Sorter {
       if (old @transcript).follows(keys) and replies_follow(keys) { @transcript.follows(keys) }
     }
   }
+
+// These keys explain all the answers that it has had, and all that it was given by a refresh.
+pub spec fn Sorter.follows(self, keys: Keys) -> Bool {
+  @transcript.follows(keys) and @inherited.fits(keys)
+}
 
 pub spec fn Sorter.settled_at(self, rank: Int) -> Index? {
   if @tree.is_settled(rank) { @tree.items().get(rank) } else { none }
@@ -86,7 +94,9 @@ const max_count = 1 << 48
 export fn Sorter.new(count: Int) -> Sorter fails Problem {
   claim never panics
   claim succeeds == (0 <= count <= max_count)
-  claim if succeeds { result.count == count }
+  claim if succeeds {
+    result.count == count and every keys: Keys { result.follows(keys) }
+  }
 
   if not 0 <= count <= max_count { fail :out_of_range }
   Sorter {
@@ -109,10 +119,20 @@ export fn Sorter.refresh(self, old_indexes: [Int]) -> Sorter fails Problem {
     result.count == old_indexes.size and result.unfinished_check is none
   }
 
+  // If every change is declared, all that it passes on is true of the new listing.
+  claim every old_keys: Keys {
+    every keys: Keys {
+      if succeeds and @follows(old_keys) and keeps_keys(old_indexes, old_keys, keys) {
+        result.follows(keys)
+      }
+    }
+  }
+
   changes = Changes.of(old_indexes, @count) else fail :out_of_range
+  proof changes.same_keys_keep_the_order()
   count = old_indexes.size
   tree = @tree.refreshed(changes, new_items(old_indexes))
-  Sorter { count, tree, transcript: Transcript(count) }
+  Sorter { count, inherited: proof_only(tree), tree, transcript: Transcript(count) }
 }
 
 // Returns every index, in order.
@@ -125,7 +145,7 @@ export fn Sorter.sort(edit self, compare: fn(Index, Index) -> Reply) -> List<Ind
   claim never panics except ["deep recursion"]
   claim never fails :out_of_range
   claim every keys: Keys {
-    if succeeds and @transcript.follows(keys) {
+    if succeeds and @follows(keys) {
       is_run(result, keys) and every rank, index in result { rank_of(index, @count, keys) == rank }
     }
   }
@@ -164,7 +184,7 @@ export fn Sorter.page(
   }
 
   claim every keys: Keys {
-    if succeeds and @transcript.follows(keys) {
+    if succeeds and @follows(keys) {
       every at, index in result { rank_of(index, @count, keys) == start + at }
     }
   }
@@ -203,7 +223,7 @@ export fn Sorter.select(edit self, rank: Int, compare: fn(Index, Index) -> Reply
   claim if fails :out_of_range { identical(self, old self) }
   claim if succeeds { result < @count and @settled_at(rank) == result }
   claim every keys: Keys {
-    if succeeds and @transcript.follows(keys) { rank_of(result, @count, keys) == rank }
+    if succeeds and @follows(keys) { rank_of(result, @count, keys) == rank }
   }
 
   claim if fails :interrupted(stop) { was_stopped_by(stop) } else { no_reply_is_an_error() }
@@ -256,7 +276,7 @@ export fn Sorter.check(edit self, reach: Int, compare: fn(Index, Index) -> Reply
 
   // A consistent callback is never accused.
   claim every keys: Keys {
-    if succeeds and @transcript.follows(keys) { result is :consistent }
+    if succeeds and @follows(keys) { result is :consistent }
   }
 
   claim if fails :interrupted(stop) { was_stopped_by(stop) } else { no_reply_is_an_error() }

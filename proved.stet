@@ -2,6 +2,7 @@
 
 import ./core/audit { Finding }
 import ./core/callback { Interruption, Reply, Transcript, replies_follow }
+import ./core/changes { keeps_keys }
 import ./core/ordering { Index, Keys, Question, is_run }
 import ./core/ranks { has_each_index_once }
 import ./core/unbroken { Script, keeps_to }
@@ -22,7 +23,7 @@ pub fn page_and_sort(
 ) -> (List<Index>, List<Index>) fails Problem {
   require paged.count == whole.count, start + size <= paged.count
   claim every keys: Keys {
-    if succeeds and paged.transcript.follows(keys) and whole.transcript.follows(keys) {
+    if succeeds and paged.follows(keys) and whole.follows(keys) {
       result.0 == result.1[start..start + size]
     }
   }
@@ -30,9 +31,7 @@ pub fn page_and_sort(
   page = paged.page(start, size, Callback.compare)
   order = whole.sort(Callback.compare)
   prove every keys: Keys {
-    if paged.transcript.follows(keys) and whole.transcript.follows(keys) {
-      page == order[start..start + size]
-    }
+    if paged.follows(keys) and whole.follows(keys) { page == order[start..start + size] }
   } by {
     prove every at in 0..size { page[at] == order[start + at] } by {
       ranks.ranks_follow_the_order(page[at], order[start + at], whole.count, keys)
@@ -76,6 +75,27 @@ pub fn browse(
   page = sorter.page(start, size, Callback.compare)
   order = sorter.sort(Callback.compare)
   (page, order, sorter.check(reach, Callback.compare))
+}
+
+// Whatever the old sorter was asked or refreshed from, a refreshed one gives the page
+// that a new one does, if every change is declared and the replies are consistent.
+pub fn refresh_and_start_again(earlier: Sorter, old_indexes: [Int], start: Size, size: Size) -> Bool
+    fails Problem {
+  require start + size <= old_indexes.size
+  claim every old_keys: Keys {
+    every keys: Keys {
+      if succeeds
+          and earlier.follows(old_keys)
+          and keeps_keys(old_indexes, old_keys, keys)
+          and replies_follow(keys) {
+        result
+      }
+    }
+  }
+
+  var refreshed = earlier.refresh(old_indexes), fresh = Sorter(old_indexes.size)
+  (page, order) = page_and_sort(edit refreshed, edit fresh, start, size)
+  page == order[start..start + size]
 }
 
 // A request that's repeated after any number of interruptions asks just what an unbroken one does,

@@ -52,7 +52,7 @@ spec fn Work.fits(self, keys: Keys) -> Bool {
 
 // Gives up the step that's in progress, and keeps the runs.
 fn Work.into_pile(take self) -> Pile {
-  proved require @is_valid()
+  proved require @is_valid() or self is :rescanning(_)
   claim is_permutation(result.items(), (old self).items()) and result.has_no_empty_run()
   claim every keys: Keys {
     if (old self).fits(keys) { result.fits(keys) }
@@ -333,15 +333,20 @@ pub fn Block.carried(self, changes: Changes) -> Block {
   }
 
   var pile = (copy @work).into_pile().carried(changes)
+  prove changes.carries(@items(), pile.items())
   if pile.is_one_run() { return Block.of_run(pile.take_run()) }
   (size, bounds) = (pile.size(), @bounds.carried(changes, pile))
+  spec kept = pile.items()
   work = @work.carried(changes) else :waiting(pile)
+  prove changes.carries(@items(), work.items())
+  prove is_permutation(work.items(), kept)
+  proof bounds.still_hold(@bounds, changes, @items(), work.items())
   Block { size, bounds, bad_splits: @bad_splits, was_sorted: @was_sorted, work }
 }
 
 // Adds an item that belongs somewhere among the block's ranks. It's known to be within `passed`,
 // and may be beyond any other bound.
-pub fn Block.add(edit self, item: Index, passed: Bounds = Bounds {}) {
+pub fn Block.add(edit self, item: Index, passed: Bounds) {
   proved require @size < Size.max_items()
   claim is_permutation(@items(), (old self).items() + [item])
   claim if (old self).has_its_bounds() { @has_its_bounds() }
@@ -361,6 +366,20 @@ pub fn Block.add(edit self, item: Index, passed: Bounds = Bounds {}) {
   }
 
   @size += 1
+}
+
+pub fn Block.add_all(edit self, items: [Index]) {
+  proved require @size + items.size <= Size.max_items()
+  claim is_permutation(@items(), (old self).items() + items)
+  claim every keys: Keys {
+    if (old self).fits(keys) { @fits(keys) }
+  }
+
+  for at, item in reverse items {
+    invariant is_permutation(@items(), (old self).items() + items[at..])
+
+    @add(item, Bounds {})
+  }
 }
 
 // For a block that's the whole of a refreshed listing. Its items will be looked at in the listing's

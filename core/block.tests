@@ -50,6 +50,6 @@ test "the second part of a split knows its least item, until that's gone or may 
 
   carried.add(1000, bounds)
   expect carried.bounds == bounds
-  carried.add(1001)
+  carried.add(1001, Bounds {})
   expect carried.bounds == Bounds {}
 }

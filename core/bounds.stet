@@ -29,9 +29,35 @@ pub spec fn Bounds.are_among(self, items: [Index]) -> Bool {
 
 // Returns the bounds that are still among the kept items, by their new indexes.
 pub fn Bounds.carried(self, changes: Changes, kept: Pile) -> Bounds {
+  claim result.are_among(kept.items()) and result.came_from(self, changes)
+
   Bounds {
     least: carried_bound(@least, changes, kept),
     greatest: carried_bound(@greatest, changes, kept),
+  }
+}
+
+pub spec fn Bounds.came_from(self, earlier: Bounds, changes: Changes) -> Bool {
+  (if @least is some(bound) {
+    changes.is_kept(bound) and earlier.least == changes.old_index(bound)
+  })
+    and if @greatest is some(bound) {
+      changes.is_kept(bound) and earlier.greatest == changes.old_index(bound)
+    }
+}
+
+pub proof fn Bounds.still_hold(
+  self,
+  earlier: Bounds,
+  changes: Changes,
+  old_items: [Index],
+  items: [Index],
+) {
+  require @came_from(earlier, changes), changes.came_from(old_items, items)
+  claim every old_keys: Keys {
+    every keys: Keys {
+      if changes.keeps(old_keys, keys) and earlier.fits(old_items, old_keys) { @fits(items, keys) }
+    }
   }
 }
 

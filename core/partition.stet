@@ -3,7 +3,7 @@
 
 import ./changes { Changes }
 import ./effort { Effort }
-import ./ordering { Index, Keys, Question, are_split, is_true_answer, precedes }
+import ./ordering { Index, Keys, Question, Run, are_split, is_run, is_true_answer, precedes }
 import ./pile { Pile }
 
 // Of the last run in `rest`, between `low` and `high` items come before the pivot.
@@ -24,7 +24,7 @@ pub spec fn Partition.fits(self, keys: Keys) -> Bool {
   @rest.fits(keys)
     and @before.fits(keys)
     and @after.fits(keys)
-    and (every item in @before.items() { precedes(item, @pivot, keys) })
+    and (every item in @before.items() { not precedes(@pivot, item, keys) })
     and (every item in @after.items() { not precedes(item, @pivot, keys) })
     and if @rest.runs.last() is some(run) {
       (every at in 0..@low { precedes(run[at], @pivot, keys) })
@@ -140,20 +140,50 @@ pub fn Partition.into_pile(take self) -> Pile {
     if (old self).fits(keys) { result.fits(keys) }
   }
 
-  var pile = take @rest, before = take @before, after = take @after
-  while not (before.runs.is_empty() and after.runs.is_empty()) {
-    pile.add_run((before.runs.pop() else []) + (after.runs.pop() else []))
+  while not (@before.runs.is_empty() and @after.runs.is_empty()) {
+    decreases @before.runs.size + @after.runs.size
+    invariant is_permutation(@items(), (old self).items())
+    invariant every keys: Keys {
+      if (old self).fits(keys) { @fits(keys) }
+    }
+
+    @rejoin_run()
   }
 
-  pile.loose.append(after.loose.reversed())
-  pile.loose.append(before.loose.reversed())
+  var pile = take @rest
+  pile.loose.append(@after.loose.reversed())
+  pile.loose.append(@before.loose.reversed())
   pile
+}
+
+// Any run before the pivot leads on to any run after it.
+fn Partition.rejoin_run(edit self) {
+  require not (@before.runs.is_empty() and @after.runs.is_empty())
+  claim @before.runs.size + @after.runs.size < old @before.runs.size + old @after.runs.size
+  claim is_permutation(@items(), (old self).items())
+  claim every keys: Keys {
+    if (old self).fits(keys) { @fits(keys) }
+  }
+
+  lower: Run = if @before.runs.is_empty() { [] } else { @before.take_run() }
+  upper: Run = if @after.runs.is_empty() { [] } else { @after.take_run() }
+  prove every item in lower { (old @before).items().has(item) }
+  prove every item in upper { (old @after).items().has(item) }
+  prove every keys: Keys {
+    if (old self).fits(keys) {
+      is_run(lower, keys) and is_run(upper, keys) and are_split(lower, upper, keys)
+    }
+  }
+
+  @rest.add_run(lower + upper)
+  (@low, @high) = (0, last_run_size(@rest))
 }
 
 // Returns the same split of the items that were kept, or none if its pivot is gone.
 pub fn Partition.carried(self, changes: Changes) -> Partition? {
   claim if result is some(partition) {
-    changes.carries(@items(), partition.items()) and changes.old_index(partition.pivot) == @pivot
+    changes.carries(@items(), partition.items())
+      and if @items().has(@pivot) { partition.items().has(partition.pivot) }
   }
 
   claim if result is some(partition) {
@@ -167,6 +197,9 @@ pub fn Partition.carried(self, changes: Changes) -> Partition? {
   pivot = try changes.new_index(@pivot)
   (rest, before, after) =
     (@rest.carried(changes), @before.carried(changes), @after.carried(changes))
+  prove changes.is_kept(pivot) and changes.old_index(pivot) == @pivot
+  prove changes.carries(@items(), before.items() + after.items() + rest.items())
+  prove (before.items() + after.items() + rest.items()).count_of(pivot) == @items().count_of(@pivot)
   high = last_run_size(rest)
   Partition { pivot, rest, before, after, low: 0, high }
 }

@@ -4,18 +4,15 @@
 import ./block { Block }
 import ./bounds { Bounds, End, Search }
 import ./effort { Effort }
-import ./layout { Layout }
-import ./ordering { Index, Keys, Question, is_true_answer }
+import ./layout { Layout, belongs_in, items_of }
+import ./ordering { Index, Keys, Question, is_true_answer, precedes }
 import ./strategy
 
 // An item belongs in one of the parts `low..=high`, since it's within `passed`.
 type Window { low: Size, high: Size, passed: Bounds = Bounds {} }
 
 spec fn Window.fits(self, item: Index, parts: [Block], keys: Keys) -> Bool {
-  @passed.fits([item], keys) and every at, part in parts {
-    (if at < @low { End.greatest.is_at(item, part.items(), keys) })
-      and if at > @high { End.least.is_at(item, part.items(), keys) }
-  }
+  @passed.fits([item], keys) and belongs_in(@low, @high, item, parts, keys)
 }
 
 type Edge { part: Size, end: End }
@@ -89,10 +86,16 @@ pub fn Placing.new(take layout: Layout) -> Placing {
 }
 
 fn starts_of(parts: [Block]) -> List<Size> {
+  proved require items_of(parts).size <= Size.max_items()
   claim result.size == parts.size + 1
 
   var starts: List<Size> = [0]
-  for at, part in parts { starts.push(starts[at] + part.size) }
+  for at, part in parts {
+    invariant starts.size == at + 1 and starts[at] == items_of(parts[..at]).size
+
+    starts.push(starts[at] + part.size)
+  }
+
   starts
 }
 
@@ -121,26 +124,68 @@ pub fn Placing.answer(edit self, is_before: Bool) {
 
   if edit @step is :searching(edge, search) {
     item = search.answer(is_before) else return
-    @layout.parts[edge.part].set_bound(edge.end, item)
+    @layout.set_bound(edge.part, edge.end, item)
     @step = :comparing(edge, item)
   } else if @step is :comparing(edge, item) {
-    @window.narrow(edge, item, is_before)
-    if @window.low == @window.high {
-      @layout.place(@window.low, @window.passed)
-      @window = Window { low: 0, high: @layout.parts.size - 1 }
-    }
-
-    @step = next_step(@layout, @starts, @window)
+    window = @window.narrowed(edge, item, is_before)
+    proof narrowing_fits(@layout, @window, edge, item, is_before)
+    @go_on_in(window)
   }
 }
 
-fn Window.narrow(edit self, edge: Edge, item: Index, is_before: Bool) {
+// Places the last arrival if just one part is left for it.
+fn Placing.go_on_in(edit self, window: Window) {
+  require window.low <= window.high < @layout.parts.size, not @layout.arrivals.is_empty()
+  claim if window.high - window.low < old @window.high - old @window.low {
+    @effort().is_less((old self).effort())
+  }
+
+  claim is_permutation(@items(), (old self).items())
+  claim @layout.parts.size == old @layout.parts.size
+  spec arrival = (old @layout.arrivals)[old @layout.arrivals.size - 1]
+  claim every keys: Keys {
+    if (old @layout).fits(keys) and window.fits(arrival, old @layout.parts, keys) { @fits(keys) }
+  }
+
+  if window.low < window.high {
+    @window = window
+  } else {
+    @layout.place(window.low, window.passed)
+    @window = Window { low: 0, high: @layout.parts.size - 1 }
+  }
+
+  @step = next_step(@layout, @starts, @window)
+}
+
+fn Window.narrowed(self, edge: Edge, item: Index, is_before: Bool) -> Window {
   require @low < edge.cut() <= @high
 
   if is_before {
-    (@high, @passed.greatest) = (edge.cut() - 1, item)
+    Window { ..self, high: edge.cut() - 1, passed: Bounds { ..@passed, greatest: item } }
   } else {
-    (@low, @passed.least) = (edge.cut(), item)
+    Window { ..self, low: edge.cut(), passed: Bounds { ..@passed, least: item } }
+  }
+}
+
+proof fn narrowing_fits(layout: Layout, window: Window, edge: Edge, item: Index, is_before: Bool) {
+  require window.low < edge.cut() <= window.high < layout.parts.size
+  require items_at(edge, layout.parts).has(item), not layout.arrivals.is_empty()
+
+  spec arrival = layout.arrivals[layout.arrivals.size - 1]
+  claim every keys: Keys {
+    if layout.fits(keys)
+        and edge.end.is_at(item, items_at(edge, layout.parts), keys)
+        and window.fits(arrival, layout.parts, keys)
+        and is_before == precedes(arrival, item, keys) {
+      window.narrowed(edge, item, is_before).fits(arrival, layout.parts, keys)
+    }
+  }
+
+  // The item at the edge divides all the parts, and not just the two beside it.
+  prove every keys: Keys {
+    if layout.fits(keys) and edge.end.is_at(item, items_at(edge, layout.parts), keys) {
+      belongs_in(edge.cut(), edge.cut() - 1, item, layout.parts, keys)
+    }
   }
 }
 

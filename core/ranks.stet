@@ -61,6 +61,22 @@ proof fn any_order_gives_the_rank(order: [Index], count: Size, index: Index, key
   prove is_permutation(order, range_list(0, count))
 }
 
+pub proof fn counts_give_the_size(order: [Index], count: Size) {
+  require every index: Index {
+    order.count_of(index) == if index < count { 1 } else { 0 }
+  }
+
+  claim has_each_index_once(order, count)
+
+  prove every other in order + range_list(0, count) {
+    order.count_of(other) == range_list(0, count).count_of(other)
+  } by {
+    range_has_each_once(count, other)
+  }
+
+  prove is_permutation(order, range_list(0, count))
+}
+
 proof fn range_has_each_once(count: Size, index: Int) {
   claim range_list(0, count).count_of(index) == if 0 <= index < count { 1 } else { 0 }
 

@@ -52,7 +52,8 @@ pub fn Rescan.new(take run: Run, take loose: List<Index>) -> Rescan {
   var found = List<Index>()
   found.reserve(run.size + loose.size)
   var rescan = Rescan { is_rising, found, anchored: 0, kept: run, at: 0, loose }
-  if rescan.is_kept_next() { rescan.pass_known() } else { rescan.take_next() }
+  rescan.take_next()
+  rescan.pass_known()
   rescan
 }
 
@@ -91,7 +92,17 @@ pub fn Rescan.answer(edit self, is_before: Bool) -> Bool {
   @next() is not none
 }
 
+spec fn Rescan.is_continued(self, keys: Keys) -> Bool {
+  next = @next() else return true
+  every item in @found { may_follow(next, item, @is_rising, keys) }
+}
+
 fn Rescan.take_next(edit self) {
+  claim is_permutation(@items(), (old self).items())
+  claim every keys: Keys {
+    if (old self).fits(keys) and (old self).is_continued(keys) { @fits(keys) }
+  }
+
   if @is_kept_next() {
     @found.push(@kept[@at])
     (@at, @anchored) = (@at + 1, @found.size)
@@ -101,8 +112,15 @@ fn Rescan.take_next(edit self) {
 }
 
 fn Rescan.pass_known(edit self) {
+  claim is_permutation(@items(), (old self).items()) and @loose.size == old @loose.size
+  claim @found.size >= old @found.size and @items_left() <= (old self).items_left()
+  claim every keys: Keys {
+    if (old self).fits(keys) { @fits(keys) }
+  }
+
   while @anchored == @found.size and @is_kept_next() {
     decreases @kept.size - @at
+    invariant is_permutation(@items(), (old self).items()) and @loose.size == old @loose.size
 
     @take_next()
   }

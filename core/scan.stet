@@ -62,6 +62,7 @@ pub fn Scan.carried(self, changes: Changes) -> Scan? {
     }
   }
 
-  found = changes.carry(@found)
+  var found = changes.carry((copy self).into_run())
+  if not @is_rising { found.reverse() }
   if found.is_empty() { none } else { Scan { found, is_rising: @is_rising } }
 }

@@ -2,10 +2,11 @@
 
 import ./block { Block }
 import ./callback { Interruption, Reply, Transcript, no_reply_is_an_error, was_stopped_by }
-import ./changes { Changes }
-import ./layout { Layout, are_in_order, items_of, size_of }
+import ./changes { Changes, are_new_items }
+import ./layout { Layout, are_in_order, items_of, parts_are_split, size_of }
 import ./ordering { Index, Keys, Run, are_split, is_run, precedes }
 import ./placing { Placing }
+import ./ranks { has_each_index_once }
 import ./strategy { Span }
 import ./unbroken { State, joined, opened }
 
@@ -85,15 +86,27 @@ pub fn Tree.new(take block: Block) -> Tree {
 
 // Returns a tree of the items that were kept and those that have arrived, by their new indexes.
 pub fn Tree.refreshed(self, changes: Changes, take arrivals: List<Index>) -> Tree {
+  proved require has_each_index_once(@items(), changes.old_count())
+  proved require are_new_items(arrivals, changes.old_indexes)
+  claim result.is_valid() and has_each_index_once(result.items(), changes.old_indexes.size)
+  claim every old_keys: Keys {
+    every keys: Keys {
+      if changes.keeps(old_keys, keys) and @fits(old_keys) { result.fits(keys) }
+    }
+  }
+
   var layout = @carried(changes)
+  proof changes.listing_is_whole(@items(), layout.items(), arrivals)
+  spec listing = layout.items() + arrivals
   layout.arrivals.append(arrivals)
+  prove layout.items() == listing
   if layout.parts.size > 1 {
     if layout.arrivals.is_empty() { return Tree.of_parts(take layout.parts) }
     return :placing(Box.of(Placing(layout)))
   }
 
   var block = layout.parts.pop() else Block([])
-  for item in reverse layout.arrivals { block.add(item) }
+  block.add_all(layout.arrivals)
   block.follow_listing()
   Tree(block)
 }
@@ -112,7 +125,14 @@ fn Tree.carried(self, changes: Changes) -> Layout {
     :sorted(run) => Layout.of(Block.of_run(changes.carry(run)))
     :split(_, before, after) => {
       var layout = before.carried(changes)
-      layout.append(after.carried(changes))
+      later = after.carried(changes)
+      proof changes.split_is_kept(
+        before.items(),
+        after.items(),
+        items_of(layout.parts),
+        items_of(later.parts),
+      )
+      layout.append(later)
       layout
     }
   }
@@ -132,7 +152,6 @@ fn take_parts_from(from: Size, edit parts: List<Block>) -> Tree {
   spec taken = (old parts)[from..]
   claim identical(parts, (old parts)[..from])
   claim result.is_valid() and result.items() == items_of(taken)
-  claim if taken.size > 1 { result is :sorted(_) | :split(_, _, _) }
   claim result.max_height() <= height_limit(taken.size, items_of(taken).size)
   claim every keys: Keys {
     if are_in_order(taken, keys) { result.fits(keys) }
@@ -142,9 +161,19 @@ fn take_parts_from(from: Size, edit parts: List<Block>) -> Tree {
   if from + 1 == parts.size { return Tree(parts.remove(from)) }
 
   middle = (from + parts.size) / 2
+  proof parts_are_split(taken, middle - from)
+  prove identical(taken[..middle - from], parts[from..middle])
+    and identical(taken[middle - from..], parts[middle..])
   cut = size_of(parts[from..middle])
   after = take_parts_from(middle, edit parts)
-  var tree: Tree = :split(cut, take_parts_from(from, edit parts), after)
+  prove identical(parts[from..], taken[..middle - from])
+  Tree.pair(cut, take_parts_from(from, edit parts), after)
+}
+
+fn Tree.pair(cut: Size, take before: Tree, take after: Tree) -> Tree {
+  proved require cut == before.items().size and before.is_valid() and after.is_valid()
+
+  var tree: Tree = :split(cut, before, after)
   tree.join()
   tree
 }
@@ -206,7 +235,11 @@ pub fn Tree.settle(
 
   if wanted.from == wanted.to { return }
 
-  if self is :placing(_) { @place_arrivals(wanted, edit transcript, compare) }
+  if self is :placing(_) {
+    @place_arrivals(proof_only(wanted), edit transcript, compare)
+    return @settle(wanted, edit transcript, compare)
+  }
+
   if edit self is :open(block) {
     finish(edit block, wanted, edit transcript, compare)
     spec done = block
@@ -263,7 +296,7 @@ pub fn Tree.of(take block: Block) -> Tree {
 
   match block.into_outcome() {
     :sorted(run) => :sorted(run)
-    :split(before, after) => :split(before.size, Tree(before), Tree(after))
+    :split(before, after) => Tree.pair(before.size, Tree(before), Tree(after))
   }
 }
 
@@ -312,22 +345,72 @@ fn finish(
   }
 }
 
+// Puts each new item in its part, and then makes a tree of the parts.
 fn Tree.place_arrivals(
   edit self,
-  wanted: Span,
+  wanted: ProofOnly<Span>,
   edit transcript: Transcript,
   compare: fn(Index, Index) -> Reply,
 ) fails Interruption {
-  require wanted.from != wanted.to
-
-  if edit self is :placing(placing) {
-    while placing.question() is some(question) {
-      placing.answer(transcript.ask_is_before(question, compare))
-    }
+  proved require self is :placing(_) and @is_valid() and wanted.from != wanted.to
+  proved require transcript.can_ask_about(@items())
+  claim @is_valid() and is_permutation(@items(), (old self).items())
+  claim if fails { self is :placing(_) } else { @max_height() < (old self).max_height() }
+  claim transcript.includes(old transcript.answers)
+  claim transcript.is_faithful_since(old transcript)
+  claim if fails stop { was_stopped_by(stop) } else { no_reply_is_an_error() }
+  claim every keys: Keys {
+    if (old self).fits(keys) and transcript.follows(keys) { @fits(keys) }
   }
 
-  self = match replace(edit self, :sorted([])) {
-    :placing(placing) => Tree.of_parts(placing.into_parts())
-    else => panic("the tree was placing")
+  spec start = State { tree: old self, transcript: old transcript }
+  claim start.leads_to(State { tree: self, transcript }, wanted)
+  claim if fails stop { State { tree: self, transcript }.waits_at(stop, wanted) }
+
+  :placing(begun) = replace(edit self, :sorted([])) else panic("the tree was placing")
+  var placing = begun
+  finish_placing(edit placing, wanted, edit transcript, compare) catch stop {
+    self = :placing(placing)
+    fail stop
+  }
+
+  spec done = placing
+  self = Tree.of_parts(placing.into_parts())
+  proof unbroken.building_leads_on(done, self, transcript, wanted)
+}
+
+fn finish_placing(
+  edit placing: Box<Placing>,
+  wanted: ProofOnly<Span>,
+  edit transcript: Transcript,
+  compare: fn(Index, Index) -> Reply,
+) fails Interruption {
+  proved require wanted.from != wanted.to and transcript.can_ask_about(placing.items())
+  claim is_permutation(placing.items(), (old placing).items())
+  claim placing.layout.parts.size == old placing.layout.parts.size
+  claim if succeeds { placing.layout.arrivals.is_empty() }
+  claim transcript.includes(old transcript.answers)
+  claim transcript.is_faithful_since(old transcript)
+  claim if fails stop { was_stopped_by(stop) } else { no_reply_is_an_error() }
+  claim every keys: Keys {
+    if (old placing).fits(keys) and transcript.follows(keys) { placing.fits(keys) }
+  }
+
+  spec start = State { tree: :placing(old placing), transcript: old transcript }
+  claim start.leads_to(State { tree: :placing(placing), transcript }, wanted)
+  claim if fails stop {
+    State { tree: :placing(placing), transcript }.waits_at(stop, wanted)
+  }
+
+  while placing.question() is some(question) {
+    decreases (placing.effort().steps, placing.effort().items, placing.effort().places)
+    invariant is_permutation(placing.items(), (old placing).items())
+    invariant start.leads_to(State { tree: :placing(placing), transcript }, wanted)
+
+    spec (ready, earlier) = (placing, transcript)
+    proof unbroken.placing_waits(placing, transcript, wanted)
+    is_before = transcript.ask_is_before(question, compare)
+    placing.answer(is_before)
+    proof unbroken.placing_leads_on(ready, earlier, is_before, placing, transcript, wanted)
   }
 }

@@ -7,6 +7,7 @@ import ./block { Block }
 import ./callback { Comparison, Interruption, Relation, Transcript }
 import ./effort { Effort }
 import ./ordering { Question }
+import ./placing { Placing }
 import ./strategy { Span }
 import ./tree { Tree }
 
@@ -51,7 +52,7 @@ pub spec fn ending(tree: Tree, wanted: Span, so_far: [Comparison], script: Scrip
 
   if wanted.from == wanted.to { return Ending { tree, answers: so_far } }
   match tree {
-    :sorted(_) | :placing(_) => Ending { tree, answers: so_far }
+    :sorted(_) => Ending { tree, answers: so_far }
     :split(cut, before, after) => {
       first = ending(before, wanted.before(cut), so_far, script)
       second = ending(after, wanted.after(cut), first.answers, script)
@@ -68,6 +69,16 @@ pub spec fn ending(tree: Tree, wanted: Span, so_far: [Comparison], script: Scrip
       next = answered(ready, is_before) else return Ending { tree: :open(ready), answers }
       ending(:open(next), wanted, answers, script)
     }
+    :placing(placing) => {
+      question = placing.question() else {
+        parts = built(placing) else return Ending { tree, answers: so_far }
+        return ending(parts, wanted, so_far, script)
+      }
+
+      (is_before, answers) = scripted(question, so_far, script)
+      next = placed(placing, is_before) else return Ending { tree, answers }
+      ending(:placing(next), wanted, answers, script)
+    }
   }
 }
 
@@ -79,7 +90,11 @@ pub spec fn joined(tree: Tree) -> Tree {
 }
 
 spec fn effort(tree: Tree) -> Effort {
-  if tree is :open(block) { block.effort() } else { Effort {} }
+  match tree {
+    :open(block) => block.effort()
+    :placing(placing) => placing.effort()
+    :sorted(_) | :split(_, _, _) => Effort {}
+  }
 }
 
 // These run the real steps on a copy. A recursive spec function can't suppose that code returns, so
@@ -101,6 +116,17 @@ fn answered(block: Block, is_before: Bool) -> Block? {
 
 fn grown(block: Block) -> Tree? {
   if block.is_done() { Tree.of(block) } else { none }
+}
+
+fn placed(placing: Box<Placing>, is_before: Bool) -> Box<Placing>? {
+  if placing.layout.arrivals.is_empty() { return none }
+  var next = copy placing
+  next.answer(is_before)
+  next
+}
+
+fn built(placing: Box<Placing>) -> Tree? {
+  if placing.layout.arrivals.is_empty() { Tree.of_parts((copy placing).into_parts()) } else { none }
 }
 
 // A tree, and the answers that it has had.
@@ -214,6 +240,62 @@ pub proof fn growing_leads_on(done: Block, tree: Tree, transcript: Transcript, w
   require wanted.from != wanted.to, wanted.from <= done.size, done.is_on_course(wanted)
   require identical(grown(done), some(tree))
   claim opened(done, transcript).leads_to(State { tree, transcript }, wanted)
+}
+
+pub proof fn placing_waits(placing: Box<Placing>, transcript: Transcript, wanted: Span) {
+  require wanted.from != wanted.to
+
+  spec state = State { tree: :placing(placing), transcript }
+  claim every stop: Interruption {
+    if stop.first != stop.second
+        and placing.question() == Question { first: stop.first, second: stop.second } {
+      state.waits_at(stop, wanted)
+    }
+  }
+
+  prove every script: Script {
+    if placing.question() is some(question) {
+      scripted(question, transcript.answers, script).1
+        .is_prefix_of(state.ending(wanted, script).answers)
+    }
+  } by {
+    unfold ending(:placing(placing), wanted, transcript.answers, script)
+  }
+}
+
+pub proof fn placing_leads_on(
+  ready: Box<Placing>,
+  earlier: Transcript,
+  is_before: Bool,
+  next: Box<Placing>,
+  now: Transcript,
+  wanted: Span,
+) {
+  require wanted.from != wanted.to
+  require ready.question() is some(question) and has_answered(now, earlier, question, is_before)
+  require identical(placed(ready, is_before), some(next))
+
+  spec start = State { tree: :placing(ready), transcript: earlier }
+  spec later = State { tree: :placing(next), transcript: now }
+  claim start.leads_to(later, wanted)
+
+  prove every script: Script {
+    if keeps_to(now, script) {
+      identical(later.ending(wanted, script), start.ending(wanted, script))
+    }
+  } by {
+    unfold ending(:placing(ready), wanted, earlier.answers, script)
+  }
+}
+
+pub proof fn building_leads_on(
+  done: Box<Placing>,
+  tree: Tree,
+  transcript: Transcript,
+  wanted: Span,
+) {
+  require wanted.from != wanted.to, identical(built(done), some(tree))
+  claim State { tree: :placing(done), transcript }.leads_to(State { tree, transcript }, wanted)
 }
 
 pub proof fn joining_leads_on(
