@@ -1113,3 +1113,25 @@ test "a refresh loses at most two comparisons an item at any point in a small fo
     expect patience + sorter.cost_of_page(seed % 14, 3, keys) <= whole_cost + 2 * 14
   }
 }
+
+test "a folder takes at most one pass once its only stray item is removed or put right" {
+  sorted = each(Folder.in_order, :reversed).keys(600)
+  stray = each(0, 1, 200, 599)
+  var keys = copy sorted, listing = unchanged(sorted)
+  keys[stray] = sorted[400]
+  listing.remove(stray)
+  if each(false, true) { listing.insert(stray, sorted[stray]) }
+
+  (start, size) = each((0, 20), (300, 20), (0, 600))
+  for patience in [50, 230, 400, 620, 5000] {
+    var earlier = Sorter(600), answers = 0
+    _ = earlier.page(start, size, (a, b) => {
+      answers += 1
+      if answers > patience { Reply { error: canceled } } else { by_keys(keys, a, b) }
+    }) catch :interrupted(_) {}
+
+    var sorter = earlier.refresh(listing.old_indexes), cost = 0
+    for from in 0..600 by 20 { cost += sorter.cost_of_page(from, 20, listing.keys) }
+    expect cost < listing.keys.size
+  }
+}

@@ -95,6 +95,8 @@ pub type Block {
   bad_splits: Size,
   // Its items were in order until a refresh added to them.
   was_sorted: Bool = false,
+  // Some item has left the listing, and `follow_listing` hasn't yet looked at what that means.
+  follows_a_removal: Bool = false,
   work: Work,
 }
   claim @work.is_valid() and @size == @work.items().size
@@ -341,7 +343,8 @@ pub fn Block.carried(self, changes: Changes) -> Block {
   prove changes.carries(@items(), work.items())
   prove is_permutation(work.items(), kept)
   proof bounds.still_hold(@bounds, changes, @items(), work.items())
-  Block { size, bounds, bad_splits: @bad_splits, was_sorted: @was_sorted, work }
+  follows_a_removal = @follows_a_removal or changes.removes_any
+  Block { size, bounds, bad_splits: @bad_splits, was_sorted: @was_sorted, follows_a_removal, work }
 }
 
 // Adds an item that belongs somewhere among the block's ranks. It's known to be within `passed`,
@@ -382,27 +385,57 @@ pub fn Block.add_all(edit self, items: [Index]) {
   }
 }
 
-// For a block that's the whole of a refreshed listing. Its items will be looked at in the listing's
-// order, so that a sorted folder still takes one pass.
+// After a refresh, has items that are one stretch of the listing looked at in its order, so that a
+// sorted folder still takes one pass.
 pub fn Block.follow_listing(edit self) {
+  claim @splits_left() == (old self).splits_left()
   claim is_permutation(@items(), (old self).items())
   claim every keys: Keys {
     if (old self).fits(keys) { @fits(keys) }
   }
 
-  :waiting(waiting) = @work else return
-  if waiting.loose.is_empty() { return }
-  var pile = replace(edit @work, :waiting(Pile {})).into_pile()
+  var pile = (copy @work).into_pile()
+  may_restart = replace(edit @follows_a_removal, false)
+  if not pile.is_one_stretch() { return }
+
+  // What was out of order may be gone, and then a scan is cheaper than the work that has begun.
+  if may_restart and [true, false].any(is_rising => @work.agrees_with_listing(pile, is_rising)) {
+    pile.keep_longest_run()
+  } else if @work is not :waiting(_) {
+    return
+  }
+
+  prove is_permutation(pile.items(), @items())
+  @work = begin_rescan(pile)
+}
+
+// A pile with no run, or several, is left for the usual steps.
+fn begin_rescan(take pile: Pile) -> Work {
+  proved require pile.has_no_empty_run()
+  claim result.is_valid() and result is :waiting(_) | :rescanning(_)
+  claim is_permutation(result.items(), (old pile).items())
+  claim every keys: Keys {
+    if (old pile).fits(keys) { result.fits(keys) }
+  }
+
+  if pile.loose.is_empty() { return :waiting(pile) }
 
   // One item doesn't show which way the listing goes.
   if pile.runs is [[_]] { pile.loose.append(pile.take_run()) }
-  pile.loose.sort_by_int(item => -item)
-  @work = if pile.runs.size == 1 {
-    run = pile.take_run()
-    :rescanning(Box.of(Rescan(run, take pile.loose)))
-  } else {
-    :waiting(pile)
-  }
+  prove is_permutation(pile.items(), (old pile).items())
+  pile.sort_loose()
+  prove is_permutation(pile.items(), (old pile).items())
+  if pile.runs.size != 1 { return :waiting(pile) }
+
+  run = pile.take_run()
+  prove is_permutation(run + pile.loose, (old pile).items())
+  :rescanning(Box.of(Rescan(run, take pile.loose)))
+}
+
+// Whether all that's known of its items, which are `pile`, suits a listing that's sorted that way.
+fn Work.agrees_with_listing(self, pile: Pile, is_rising: Bool) -> Bool {
+  if self is :splitting(partition) and not partition.agrees_with_listing(is_rising) { return false }
+  pile.agrees_with_listing(is_rising)
 }
 
 pub fn Block.search_for(self, end: End) -> Search {

@@ -26,7 +26,11 @@ pub spec fn are_new_items(items: [Index], old_indexes: [Int]) -> Bool {
 }
 
 // Each list has an entry for every item of one listing, which is its index in the other.
-pub type Changes { pub readonly old_indexes: ProofOnly<List<Int>>, new_indexes: List<Int> }
+pub type Changes {
+  pub readonly old_indexes: ProofOnly<List<Int>>,
+  new_indexes: List<Int>,
+  pub readonly removes_any: Bool,
+}
   claim is_listing(@old_indexes, @new_indexes.size) and @old_indexes.size <= Size.max_items()
   claim every index, was in @old_indexes { was == absent or @new_indexes.get(was) == index }
   claim every was, index in @new_indexes { index == absent or @old_indexes.get(index) == was }
@@ -118,7 +122,8 @@ pub fn Changes.of(old_indexes: [Int], old_count: Size) -> Changes? {
     latest = was
   }
 
-  Changes { old_indexes: proof_only(old_indexes), new_indexes }
+  removes_any = new_indexes.has(absent)
+  Changes { old_indexes: proof_only(old_indexes), new_indexes, removes_any }
 }
 
 // Returns the items that are new or have changed, in the order of the listing.

@@ -212,3 +212,9 @@ pub fn Partition.add(edit self, item: Index) {
 
   @rest.loose.push(item)
 }
+
+// Whether each item so far went to the side that its place in the listing would suggest.
+pub fn Partition.agrees_with_listing(self, is_rising: Bool) -> Bool {
+  @before.all(item => (item < @pivot) == is_rising)
+    and @after.all(item => item == @pivot or (item > @pivot) == is_rising)
+}

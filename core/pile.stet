@@ -62,6 +62,10 @@ pub fn Pile.has(self, item: Index) -> Bool {
   @loose.has(item) or @runs.any(run => run.has(item))
 }
 
+pub fn Pile.all(self, is_wanted: fn(Index) -> Bool) -> Bool {
+  @loose.all(is_wanted) and @runs.all(run => run.all(is_wanted))
+}
+
 pub fn Pile.size(self) -> Size {
   proved require @items().size <= 1 << 56
   claim result == @items().size
@@ -98,4 +102,39 @@ pub fn Pile.carried(self, changes: Changes) -> Pile {
   }
 
   pile
+}
+
+// Whether every run is in the order of the listing, or else in the opposite order.
+pub fn Pile.agrees_with_listing(self, is_rising: Bool) -> Bool {
+  @runs.all(run => every at in 1..run.size { (run[at - 1] < run[at]) == is_rising })
+}
+
+// Whether the items are next to each other in the listing.
+pub fn Pile.is_one_stretch(self) -> Bool {
+  var items = List<Index>()
+  @list_into(edit items)
+  items.min() is some(first) and items.all(item => item - first < items.size)
+}
+
+// Makes the items of all the other runs loose.
+pub fn Pile.keep_longest_run(edit self) {
+  proved require @has_no_empty_run()
+  claim is_permutation(@items(), (old self).items()) and @has_no_empty_run()
+  claim every keys: Keys {
+    if (old self).fits(keys) { @fits(keys) }
+  }
+
+  at = @runs.find_max_by(run => run.size) else return
+  longest = @runs.remove(at)
+  var loose = List<Index>()
+  @list_into(edit loose)
+  self = Pile { runs: [longest], loose }
+}
+
+// Has the loose items looked at in the order of the listing.
+pub fn Pile.sort_loose(edit self) {
+  claim is_permutation(@items(), (old self).items())
+  claim identical(@runs, old @runs) and @loose.size == old @loose.size
+
+  @loose.sort_by_int(item => -item)
 }

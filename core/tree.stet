@@ -107,6 +107,16 @@ pub fn Tree.refreshed(self, changes: Changes, take arrivals: List<Index>) -> Tre
 
   var block = layout.parts.pop() else Block([])
   block.add_all(layout.arrivals)
+  Tree.of_part(block)
+}
+
+fn Tree.of_part(take block: Block) -> Tree {
+  claim result.is_valid() and is_permutation(result.items(), (old block).items())
+  claim result.max_height() <= (old block).splits_left()
+  claim every keys: Keys {
+    if (old block).fits(keys) { result.fits(keys) }
+  }
+
   block.follow_listing()
   Tree(block)
 }
@@ -151,14 +161,14 @@ fn take_parts_from(from: Size, edit parts: List<Block>) -> Tree {
   decreases parts.size - from
   spec taken = (old parts)[from..]
   claim identical(parts, (old parts)[..from])
-  claim result.is_valid() and result.items() == items_of(taken)
+  claim result.is_valid() and is_permutation(result.items(), items_of(taken))
   claim result.max_height() <= height_limit(taken.size, items_of(taken).size)
   claim every keys: Keys {
     if are_in_order(taken, keys) { result.fits(keys) }
   }
 
   if from == parts.size { return :sorted([]) }
-  if from + 1 == parts.size { return Tree(parts.remove(from)) }
+  if from + 1 == parts.size { return Tree.of_part(parts.remove(from)) }
 
   middle = (from + parts.size) / 2
   proof parts_are_split(taken, middle - from)
@@ -248,6 +258,10 @@ pub fn Tree.settle(
   }
 
   prove @is_valid() and is_permutation(@items(), (old self).items())
+  prove every keys: Keys {
+    if (old self).fits(keys) and transcript.follows(keys) { @fits(keys) }
+  }
+
   spec grown = self
 
   if edit self is :split(cut, before, after) {
@@ -257,8 +271,22 @@ pub fn Tree.settle(
     proof unbroken.first_part_leads_on(cut, before, after, transcript, wanted)
     before.settle(wanted.before(cut), edit transcript, compare)
     prove start.leads_to(State { tree: :split(cut, before, after), transcript }, wanted)
+
+    // Without these steps about the order, its proof is long enough to be lost in an edit.
+    prove every keys: Keys {
+      if (old self).fits(keys) and transcript.follows(keys) {
+        before.fits(keys) and after.fits(keys) and are_split(before.items(), after.items(), keys)
+      }
+    }
+
     proof unbroken.second_part_leads_on(cut, before, after, transcript, wanted)
     after.settle(wanted.after(cut), edit transcript, compare)
+    prove every keys: Keys {
+      if (old self).fits(keys) and transcript.follows(keys) {
+        before.fits(keys) and after.fits(keys) and are_split(before.items(), after.items(), keys)
+      }
+    }
+
     prove start.leads_to(State { tree: :split(cut, before, after), transcript }, wanted)
   }
 

@@ -78,6 +78,21 @@ static void scroll_by_ten(Session *session) {
   for (int64_t start = 0; start < COUNT; start += 10) get_page(session, start, 10);
 }
 
+// Changes that share of the items, and goes on with a refreshed sorter in the same heap.
+static void change_items(Session *session, int percent) {
+  static int64_t old_indexes[COUNT];
+  for (int64_t i = 0; i < COUNT; i++) {
+    old_indexes[i] = rand() % 100 < percent ? -1 : i;
+    if (old_indexes[i] < 0) session->items.keys[i] = rand() % COUNT;
+  }
+
+  lazysort_IntSlice listing = {old_indexes, COUNT};
+  lazysort_SorterOrProblem made;
+  CALL(session, made = lazysort_Sorter_refresh(&session->sorter, listing));
+  CALL(session, lazysort_drop_Sorter(&session->sorter));
+  session->sorter = made.ok;
+}
+
 static int64_t draw_page_size(void) { return 1 + rand() % (1 << rand() % 8); }
 
 // Scrolls over part of the folder, in either direction.
@@ -120,6 +135,13 @@ static void draw_history(Session *session) {
   get_finding(session, 1 + rand() % 3);
 }
 
+static void draw_history_with_changes(Session *session) {
+  void (*kinds[])(Session *) = {sort, draw_scroll, draw_jumps, draw_abandoned_page};
+  kinds[rand() % 4](session);
+  change_items(session, 1 + rand() % 70);
+  draw_history(session);
+}
+
 int main(void) {
   usual_ticks = run(sort, BYTES_PER_SCROLLED_ITEM);
   run(scroll_halfway_and_sort, BYTES_PER_SCROLLED_ITEM);
@@ -127,6 +149,7 @@ int main(void) {
   for (int seed = 1; seed <= 30; seed++) {
     srand(seed);
     run(draw_history, BYTES_PER_ITEM);
+    run(draw_history_with_changes, 2 * BYTES_PER_ITEM);  // The heap holds both sorters.
   }
   puts("The history tests passed.");
 }
