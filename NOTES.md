@@ -1,7 +1,7 @@
 # Notes
 
 ## Open questions
-None.
+- Does rule 7's one pass have to cover a folder that a refresh both makes sorted and adds many items to, after pages had split it? Each new item first takes a search among the splits, on top of the pass. Avoiding that would mean trying a whole pass first, which would undo the laziness that a refresh has to keep. So the search stays, and README.md says so.
 
 ## Rules that must always hold
 1. No file is lost or listed twice, however the callback behaves.
@@ -37,3 +37,6 @@ None.
 - Items that come in the opposite order with ties among them aren't one run, so they take a few passes.
 - A list for `refresh` is `out_of_range` unless its old indexes exist and strictly rise, with -1 anywhere among them.
 - A refresh doesn't carry over an unfinished check.
+- After a refresh that adds nothing, the kept items that were settled still are. After one that adds any, no rank is settled until a request has been made.
+- The first request after a refresh places every new item among the earlier splits, whichever ranks it wants.
+- After a removal, a stretch of the listing that may now be sorted is scanned, and gives up its step in progress and all but its longest run.

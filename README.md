@@ -5,6 +5,7 @@ A library for C that sorts, selects and pages through items whose comparison may
 - A full sort uses the runs that are already in order. A page or a rank partitions only as much as it needs. Items that are all in order take one pass, whatever you ask for.
 - Equal items keep their original order, and pages match a full sort, in whatever sequence you ask for them.
 - Any comparison may stop the call. Make the call again, and it goes on from that comparison.
+- When items are added, removed or changed, a refresh keeps what's known about the rest.
 - A checking pass reports circular comparisons among items that are near each other in the order, and tests the first item against all the rest.
 
 ## Using it
@@ -34,6 +35,17 @@ int main(void) {
     puts(strerror(page.failed.interrupted.error));  // The same call would resume.
   }
 
+  // Now "music" is removed, and "books" is added. Each item gives its old index, or -1.
+  const char *new_names[] = {"notes", "todo", "books", "art", "photos"};
+  int64_t old_indexes[] = {0, 2, -1, 3, 4};
+  made = lazysort_Sorter_refresh(&sorter, (lazysort_IntSlice){old_indexes, 5});
+  lazysort_drop_Sorter(&sorter);
+  if (made.kind != lazysort_SorterOrProblem_ok) return 1;
+  sorter = made.ok;
+
+  lazysort_IntOrProblem second = lazysort_Sorter_select(&sorter, 1, by_name, new_names);
+  if (second.kind == lazysort_IntOrProblem_ok) puts(new_names[second.ok]);  // books
+
   lazysort_drop_Sorter(&sorter);
 }
 ```
@@ -49,6 +61,7 @@ out/example
 | `lazysort_Sorter_…` | Gives | Free it with |
 |-|-|-|
 | `new(count)` | A sorter for the items 0 to count - 1 | `lazysort_drop_Sorter` |
+| `refresh(&sorter, old_indexes)` | Another sorter, for a listing that has changed | `lazysort_drop_Sorter` |
 | `sort(&sorter, compare, context)` | Every index, in order | `lazysort_drop_IntList` |
 | `page(&sorter, start, size, compare, context)` | The indexes from rank `start` on | `lazysort_drop_IntList` |
 | `select(&sorter, rank, compare, context)` | The index at one rank, counting from 0 | |
@@ -65,8 +78,34 @@ Only a check of every pair rules out every circle. **A circle among items that a
 
 What a caller has to do:
 
-- Make a new sorter when the items or the comparison change.
+- Refresh the sorter when the items change, and make a new one when the comparison does.
 - Use a sorter from one thread at a time, and never from its own callback. To cancel from elsewhere, set a flag that the callback reads. Have the callback return, and not `longjmp`.
+
+## When the items change
+
+`refresh` takes a number for each item of the new listing, in order: its old index, or -1 if it's new or has changed. An old index that's left out was removed. The old indexes have to exist and strictly rise, or the call is `out_of_range`.
+
+It compares nothing, and leaves the old sorter as it was. Either sorter may be used or dropped first. The new one takes every call, and uses only the new indexes, so equal items go in the order of the new listing. Its `peek` gives a rank only once no new item could move it, and its first check starts afresh.
+
+A refresh takes your word for what has changed. If you leave a change out, the order may be stale, though it still has every index once, and a check judges it like any other.
+
+| If the old sorter had | Then with consistent comparisons |
+|-|-|
+| Finished a sort | Removing items costs nothing, and `peek` gives every rank at once. Each new item costs at most 3 × ⌈log₂ count⌉ comparisons over all later requests, and usually about a third of that. |
+| Only some pages or ranks | It's still lazy. The first request finds which piece of the folder each new item is in. After a few changes to a large shuffled folder, the same page usually costs under a tenth of what a new sorter's would. |
+| Been interrupted | The work is kept, except that the step in progress may be done again, at up to two comparisons an item. Later splits may pick other pivots, so a page can also be luckier or unluckier than it would have been. |
+
+A listing that's in order still takes at most one pass. If pages had split it while it was out of order, finding the piece for each new item is extra.
+
+For 100,000 shuffled items, hosts/c/refresh.c counts these:
+
+| Request | Comparisons |
+|-|-:|
+| A page and a sort, after a sort and ten changes | about 180 |
+| The first page again, with one item removed and one added elsewhere | 1 |
+| The rest of a sort that had made 1,000,000 of its 1,541,000, with one added | 541,000 |
+
+The refresh itself takes time in step with the sizes of the two listings. For a million items that's 0.04 s after a sort, and 0.2 s if small pages have left them in many pieces.
 
 ## Running out of memory
 
@@ -79,6 +118,8 @@ if (lazysort_TRY(&heap, made = lazysort_Sorter_new(count)) != lazysort_RETURNED)
 ```
 
 Unlike an interruption, `lazysort_OUT_OF_MEMORY` can't be resumed. **The sorter is lost, along with its work and every list or finding that it has returned.** Their memory has already been freed, so don't read or drop them, and copy any page that you need to keep. A later `lazysort_TRY` with that heap makes no call, and gives `lazysort_HEAP_LOST`. Start again with a new heap and a new sorter. Sorters that have other heaps aren't affected.
+
+**Call `refresh` with the new sorter's heap,** since it only reads the old sorter, and the two share no memory. If that's a fresh heap and memory runs out, only the new sorter is lost, and the old one keeps all its work and results. If you use the old sorter's heap instead, running out loses both.
 
 ## The demo
 
@@ -105,7 +146,7 @@ These are comparisons per item, for a million items, as hosts/c/large.c counts t
 | Every page in turn, shuffled | 22.5 |
 | A check that says `consistent`, after the sort | 2 × reach + 2 |
 
-Memory peaks at 20 to 48 bytes an item for a sort, a check or scrolling. Small pages from all over the folder leave it in many pieces, so if you set a heap's limit, allow 100 bytes an item plus 64 KB.
+Memory peaks at 20 to 48 bytes an item for a sort, a check or scrolling. Small pages from all over the folder leave it in many pieces, so if you set a heap's limit, allow 100 bytes an item plus 64 KB. Allow the same for a refreshed sorter, counting the items of the longer of its two listings.
 
 ## What's proved
 
@@ -113,7 +154,8 @@ However the callback behaves, as long as it returns:
 
 - A sort gives every index exactly once. Two ranks never have the same index, and a rank keeps its index once it has one.
 - The callback is only asked about two different items that exist.
-- Every call ends, and none panics. A call is refused exactly when a number is out of range, and then changes nothing.
+- All of this list holds for a refreshed sorter and its new listing too, even if a change wasn't declared. So it never asks about an item that's gone.
+- Every call ends, and none panics. A call is refused exactly when a number is out of range or a refresh's old indexes don't rise, and then changes nothing.
 - The callback's first error stops the call, which reports that code and pair. Nothing else interrupts a call.
 - An interrupted sort, page or select loses no work. Repeat it, and it starts with the pair that failed. However often that happens, it makes the comparisons that an unbroken call would, in the same order, and gives the same result, if the callback gives the same answers.
 - A page whose ranks are all settled costs no comparisons, and nor does repeating a sort.
@@ -124,6 +166,7 @@ If the callback's replies so far are consistent, meaning that some number for ea
 
 - A sort is in order, with equal items in their original order. Pages and ranks match it.
 - A check reports `consistent`.
+- Both still hold after any number of refreshes, if every item that was kept has the number that it had. So a refreshed sorter gives the order, pages and ranks that a new one would, and `peek` gives no others.
 
 The claims are on the functions in lazysort.stet, and proved.stet has the laws about several calls.
 
@@ -137,6 +180,7 @@ The claims are on the functions in lazysort.stet, and proved.stet has the laws a
 ## What's only tested
 
 - The numbers of comparisons. That includes one pass for a sorted folder, whatever is asked for, and a callback that spoils every pivot.
+- That a refresh keeps any work at all, and each of its costs above. The proof only says that what it keeps is true.
 - On shuffled folders, different requests that keep interrupting each other cost at most 15% more than they would one by one. On nearly sorted ones, a page that breaks into a sort adds under three comparisons an item.
 - The library's own time keeps in step with the comparisons, whatever was asked before and however often it's paused.
 - A check that reports `consistent` asks each of its pairs just once each way, and no others, even if it's interrupted and resumed with another reach. The proof only says that it leaves out no pair and forgets no answer.
@@ -144,6 +188,6 @@ The claims are on the functions in lazysort.stet, and proved.stet has the laws a
 - The copy that a check sorts after it meets misplaced neighbors has its first item compared with every other too.
 - A check of every pair reports a circle if there is one, as long as the answers don't change. The proof only rules out `consistent`, so it would allow `misplaced`.
 - What happens when memory runs out, how much is used, and that a small stack is enough.
-- The C interface and the demo, which test/hosts.sh runs.
+- The C interface, the example above and the demo, which test/hosts.sh runs.
 
 No rule rests on a check at run time.

@@ -4,10 +4,16 @@ set -e
 
 stet build --lib c lazysort.stet -o dist/c
 
+# Takes a program's name, and its folder if that isn't hosts/c.
 compile() {
-  cc -O2 -Wall -Wextra -iquote dist/c "hosts/c/$1.c" dist/c/lazysort_rt.c dist/c/liblazysort.a \
-    -pthread -o "dist/$1"
+  cc -O2 -Wall -Wextra -iquote dist/c "${2:-hosts/c}/$1.c" dist/c/lazysort_rt.c \
+    dist/c/liblazysort.a -pthread -o "dist/$1"
 }
+
+awk '/^```/ { if (inside) exit; inside = 1; next } inside' README.md >dist/example.c
+compile example dist
+shown=$(dist/example)
+test "$shown" = "$(printf '%s\n' art music books)"
 
 compile tests
 dist/tests
