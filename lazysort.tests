@@ -1135,3 +1135,7 @@ test "a folder takes at most one pass once its only stray item is removed or put
     expect cost < listing.keys.size
   }
 }
+
+test "the last item of a sorted folder is settled again once a new one has come and gone" {
+  expect sorted_by_keys(the_four).refresh([-1, 2]).refresh([1]).peek(0) == 0
+}

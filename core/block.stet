@@ -335,6 +335,7 @@ pub fn Block.carried(self, changes: Changes) -> Block {
   }
 
   var pile = (copy @work).into_pile().carried(changes)
+  if pile.runs.is_empty() and pile.loose.size == 1 { pile.add_run([pile.take_loose()]) }
   prove changes.carries(@items(), pile.items())
   if pile.is_one_run() { return Block.of_run(pile.take_run()) }
   (size, bounds) = (pile.size(), @bounds.carried(changes, pile))

@@ -124,8 +124,8 @@ static void test_a_canceled_sort_goes_on(void) {
   drop_folder(&folder);
 }
 
-// Each round splits the same end of the folder, which would make an unbalanced tree as deep as there
-// are rounds.
+// Each round splits the same end of the folder, which would make an unbalanced tree as deep as
+// there are rounds.
 static void test_thousands_of_refreshes(void) {
   Folder folder = shuffled_folder(100);
   for (int64_t round = 1; round <= 3000; round++) {
