@@ -129,6 +129,8 @@ export fn Sorter.refresh(self, old_indexes: [Int]) -> Sorter fails Problem {
   }
 
   changes = Changes.of(old_indexes, @count) else fail :out_of_range
+
+  // The old indexes rise, so even two kept items that tie are in the order that they were.
   proof changes.same_keys_keep_the_order()
   count = old_indexes.size
   tree = @tree.refreshed(changes, new_items(old_indexes))

@@ -406,7 +406,6 @@ pub fn Block.follow_listing(edit self) {
     return
   }
 
-  prove is_permutation(pile.items(), @items())
   @work = begin_rescan(pile)
 }
 
@@ -423,9 +422,7 @@ fn begin_rescan(take pile: Pile) -> Work {
 
   // One item doesn't show which way the listing goes.
   if pile.runs is [[_]] { pile.loose.append(pile.take_run()) }
-  prove is_permutation(pile.items(), (old pile).items())
   pile.sort_loose()
-  prove is_permutation(pile.items(), (old pile).items())
   if pile.runs.size != 1 { return :waiting(pile) }
 
   run = pile.take_run()

@@ -100,10 +100,6 @@ pub proof fn Changes.listing_is_whole(self, old_items: [Index], kept: [Index], a
   require @carries(old_items, kept), are_new_items(arrivals, @old_indexes)
   claim has_each_index_once(kept + arrivals, @old_indexes.size)
 
-  prove every index: Index {
-    kept.count_of(index) == if @is_kept(index) { 1 } else { 0 }
-  }
-
   ranks.counts_give_the_size(kept + arrivals, @old_indexes.size)
 }
 
@@ -158,14 +154,7 @@ pub fn Changes.carry(self, old_items: [Index]) -> List<Index> {
 
   var items = List<Index>()
   items.reserve(old_items.size)
-  for at, old_item in old_items {
-    invariant @carries(old_items[..at], items)
-    invariant every old_keys: Keys {
-      every keys: Keys {
-        if @keeps(old_keys, keys) and is_run(old_items, old_keys) { is_run(items, keys) }
-      }
-    }
-
+  for old_item in old_items {
     if @new_index(old_item) is some(item) { items.push(item) }
   }
 

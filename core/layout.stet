@@ -36,9 +36,6 @@ pub proof fn parts_are_split(parts: [Block], cut: Size) {
 proof fn items_around(parts: [Block], at: Size) {
   require at < parts.size
   claim items_of(parts) == items_of(parts[..at]) + parts[at].items() + items_of(parts[at + 1..])
-
-  parts_are_split(parts, at)
-  prove items_of(parts[at..]) == parts[at].items() + items_of(parts[at + 1..])
 }
 
 proof fn part_follows_the_earlier(parts: [Block], at: Size) {

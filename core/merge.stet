@@ -143,8 +143,6 @@ pub fn Merge.carried(self, changes: Changes) -> Merge? {
   if source.is_empty() or target.is_empty() { return none }
 
   var merged = changes.carry(@merged)
-  proof changes.split_is_kept(@merged, @source.rest(), merged, source)
-  proof changes.split_is_kept(@merged, @target.rest(), merged, target)
   merged.reserve(source.size + target.size)
   high = target.size
   Merge { merged, source: Cursor { run: source }, target: Cursor { run: target }, low: 0, high }

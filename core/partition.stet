@@ -143,9 +143,6 @@ pub fn Partition.into_pile(take self) -> Pile {
   while not (@before.runs.is_empty() and @after.runs.is_empty()) {
     decreases @before.runs.size + @after.runs.size
     invariant is_permutation(@items(), (old self).items())
-    invariant every keys: Keys {
-      if (old self).fits(keys) { @fits(keys) }
-    }
 
     @rejoin_run()
   }
@@ -167,14 +164,6 @@ fn Partition.rejoin_run(edit self) {
 
   lower: Run = if @before.runs.is_empty() { [] } else { @before.take_run() }
   upper: Run = if @after.runs.is_empty() { [] } else { @after.take_run() }
-  prove every item in lower { (old @before).items().has(item) }
-  prove every item in upper { (old @after).items().has(item) }
-  prove every keys: Keys {
-    if (old self).fits(keys) {
-      is_run(lower, keys) and is_run(upper, keys) and are_split(lower, upper, keys)
-    }
-  }
-
   @rest.add_run(lower + upper)
   (@low, @high) = (0, last_run_size(@rest))
 }

@@ -90,16 +90,7 @@ pub fn Pile.carried(self, changes: Changes) -> Pile {
   }
 
   var pile = Pile { loose: changes.carry(@loose) }
-  for at, run in @runs {
-    invariant changes.carries(@runs[..at].flat_map(each => each) + @loose, pile.items())
-    invariant every old_keys: Keys {
-      every keys: Keys {
-        if changes.keeps(old_keys, keys) and @fits(old_keys) { pile.fits(keys) }
-      }
-    }
-
-    pile.add_run(changes.carry(run))
-  }
+  for run in @runs { pile.add_run(changes.carry(run)) }
 
   pile
 }

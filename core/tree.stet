@@ -172,11 +172,8 @@ fn take_parts_from(from: Size, edit parts: List<Block>) -> Tree {
 
   middle = (from + parts.size) / 2
   proof parts_are_split(taken, middle - from)
-  prove identical(taken[..middle - from], parts[from..middle])
-    and identical(taken[middle - from..], parts[middle..])
   cut = size_of(parts[from..middle])
   after = take_parts_from(middle, edit parts)
-  prove identical(parts[from..], taken[..middle - from])
   Tree.pair(cut, take_parts_from(from, edit parts), after)
 }
 
@@ -433,7 +430,6 @@ fn finish_placing(
   while placing.question() is some(question) {
     decreases (placing.effort().steps, placing.effort().items, placing.effort().places)
     invariant is_permutation(placing.items(), (old placing).items())
-    invariant start.leads_to(State { tree: :placing(placing), transcript }, wanted)
 
     spec (ready, earlier) = (placing, transcript)
     proof unbroken.placing_waits(placing, transcript, wanted)

@@ -252,15 +252,6 @@ pub proof fn placing_waits(placing: Box<Placing>, transcript: Transcript, wanted
       state.waits_at(stop, wanted)
     }
   }
-
-  prove every script: Script {
-    if placing.question() is some(question) {
-      scripted(question, transcript.answers, script).1
-        .is_prefix_of(state.ending(wanted, script).answers)
-    }
-  } by {
-    unfold ending(:placing(placing), wanted, transcript.answers, script)
-  }
 }
 
 pub proof fn placing_leads_on(
@@ -278,14 +269,6 @@ pub proof fn placing_leads_on(
   spec start = State { tree: :placing(ready), transcript: earlier }
   spec later = State { tree: :placing(next), transcript: now }
   claim start.leads_to(later, wanted)
-
-  prove every script: Script {
-    if keeps_to(now, script) {
-      identical(later.ending(wanted, script), start.ending(wanted, script))
-    }
-  } by {
-    unfold ending(:placing(ready), wanted, earlier.answers, script)
-  }
 }
 
 pub proof fn building_leads_on(
@@ -308,8 +291,6 @@ pub proof fn joining_leads_on(
   require wanted.from != wanted.to, identical(tree, joined(apart))
   require start.leads_to(State { tree: apart, transcript }, wanted)
   claim start.leads_to(State { tree, transcript }, wanted)
-
-  prove State { tree: apart, transcript }.leads_to(State { tree, transcript }, wanted)
 }
 
 // Work on one part of a split is work on the whole, if the whole would do that part next.
