@@ -77,8 +77,8 @@ pub fn browse(
   (page, order, sorter.check(reach, Callback.compare))
 }
 
-// Whatever the old sorter was asked or refreshed from, a refreshed one gives the page
-// that a new one does, if every change is declared and the replies are consistent.
+// Whatever the old sorter was asked or refreshed from, a refreshed one gives the page that a new
+// one does, if every change is declared and the replies are consistent.
 pub fn refresh_and_start_again(earlier: Sorter, old_indexes: [Int], start: Size, size: Size) -> Bool
     fails Problem {
   require start + size <= old_indexes.size
@@ -139,10 +139,11 @@ pub fn ask_by_keys(edit transcript: Transcript, question: Question, keys: Keys) 
 }
 
 // Every call ends, whatever the callback replies, as long as the callback itself returns.
-pub fn make_each_call(edit sorter: Sorter, start: Int, size: Int, reach: Int) {
+pub fn make_each_call(edit sorter: Sorter, start: Int, size: Int, reach: Int, old_indexes: [Int]) {
   claim terminates
 
   _ = sorter.peek(start)
+  _ = sorter.refresh(old_indexes) catch _ {}
   var paged = copy sorter, selected = copy sorter, sorted = copy sorter
   _ = paged.page(start, size, Callback.compare) catch _ {}
   _ = selected.select(start, Callback.compare) catch _ {}
