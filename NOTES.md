@@ -1,7 +1,7 @@
 # Notes
 
 ## Open questions
-- Does rule 7's one pass have to cover a folder that a refresh both makes sorted and adds many items to, after pages had split it? Each new item first takes a search among the splits, on top of the pass. Avoiding that would mean trying a whole pass first, which would undo the laziness that a refresh has to keep. So the search stays, and README.md says so.
+None.
 
 ## Rules that must always hold
 1. No file is lost or listed twice, however the callback behaves.
@@ -10,15 +10,15 @@
 4. A failure or a cancel loses no work: repeating the call goes on from the comparison that was interrupted.
 5. A circle that's reported is real: the callback gave each of its answers, and no order satisfies them all. A consistent comparison is never accused.
 6. The callback is only asked about two different items that exist.
-7. Comparisons aren't wasted: a sorted folder takes one pass, whatever pages or ranks are asked for, and one page of a shuffled folder costs far less than a full sort.
+7. Comparisons aren't wasted: a sorted folder takes one pass, whatever pages or ranks are asked for, and one page of a shuffled folder costs far less than a full sort. Where pages had split it before a refresh, finding each new or moved item's piece may come on top of the pass.
 8. Resuming is cheap: the library's own work keeps in step with its comparisons and the indexes that it returns, whatever was asked before.
 9. A check says `consistent` only if every pair within reach, and the first item with every other, agreed with the order both ways round, however it was interrupted.
 10. With consistent comparisons and every change declared, a refreshed sorter gives just the order, pages and ranks that a new sorter of that listing would, whatever was asked, interrupted or refreshed before.
 11. A refreshed sorter keeps all these rules for the new listing, so the callback is never asked about an item that's gone.
-12. A refresh compares nothing and leaves the old sorter as it was. Its time keeps in step with the sizes of the two listings.
-13. A refresh keeps what was learned about the kept items, even by way of one that's gone. Only the step in progress may be done again, at up to two comparisons an item.
-14. After a finished sort, a removal costs nothing, and each new item at most 3 × ⌈log₂ count⌉ comparisons in all, whatever is asked for.
-15. `peek` gives a rank only once no new item could move it.
+12. A refresh compares nothing and leaves the old sorter as it was. Its time keeps in step with the sizes of the two listings, times a logarithm if the old indexes don't rise.
+13. A refresh keeps what was learned about the kept items, even by way of one that's gone. Only the step in progress may be done again, at up to two comparisons an item, and a moved item may cost what a new one may. The moved items are the fewest that would have to be taken out for the other old indexes to rise.
+14. After a finished sort, a removal costs nothing, and each new or moved item at most 3 × ⌈log₂ count⌉ comparisons in all, whatever is asked for. All the moves together also cost at most one comparison for each item of the new listing.
+15. `peek` gives a rank only once no new or moved item could change it.
 
 ## Other rules
 - A page that runs past the last item is shorter, and one that starts past it is empty.
@@ -35,8 +35,8 @@
 - A check that meets two neighbors the wrong way round sorts a copy and checks that in the same way, with the copy's own first item, to look for the circle. So it can cost another sort and another pass.
 - The demo exits with 1 if its check finds a contradiction, and with 2 if it can't read the folder or write the listing.
 - Items that come in the opposite order with ties among them aren't one run, so they take a few passes.
-- A list for `refresh` is `out_of_range` unless its old indexes exist and strictly rise, with -1 anywhere among them.
+- A list for `refresh` is `out_of_range` only if it has an old index twice, or a number that's neither -1 nor an old index.
 - A refresh doesn't carry over an unfinished check.
-- After a refresh that adds nothing, the kept items that were settled still are. After one that adds any, no rank is settled until a request has been made.
-- The first request after a refresh places every new item among the earlier splits, whichever ranks it wants.
+- After a refresh that adds and moves nothing, the kept items that were settled still are. After one that adds or moves any, no rank is settled until a request has been made.
+- The first request after a refresh places every new or moved item among the earlier splits, whichever ranks it wants.
 - After a removal, a stretch of the listing that may now be sorted is scanned, and gives up its step in progress and all but its longest run.
