@@ -8,8 +8,9 @@ import ./core/block { Block }
 import ./core/callback {
   Interruption, Reply, Transcript, no_reply_is_an_error, replies_follow, was_given, was_stopped_by,
 }
-import ./core/changes { Changes, is_listing, keeps_keys, new_items }
+import ./core/changes { Changes, is_listing, keeps_keys }
 import ./core/check { Check }
+import ./core/moves
 import ./core/ordering { Index, Keys, is_run }
 import ./core/ranks { has_each_index_once, rank_of }
 import ./core/strategy { Span }
@@ -110,7 +111,8 @@ export fn Sorter.new(count: Int) -> Sorter fails Problem {
 // were kept. It compares nothing, and the two sorters share nothing.
 //
 // `old_indexes` has a number for each item of the new listing: its old index, or -1 if it's new or
-// has changed. It's out of range unless the old indexes exist and strictly rise.
+// has changed. The old indexes may come in any order. It's out of range if one of them is there
+// twice, or doesn't exist.
 export fn Sorter.refresh(self, old_indexes: [Int]) -> Sorter fails Problem {
   claim never panics except ["deep recursion"]
   claim succeeds == is_listing(old_indexes, @count)
@@ -129,11 +131,8 @@ export fn Sorter.refresh(self, old_indexes: [Int]) -> Sorter fails Problem {
   }
 
   changes = Changes.of(old_indexes, @count) else fail :out_of_range
-
-  // The old indexes rise, so even two kept items that tie are in the order that they were.
-  proof changes.same_keys_keep_the_order()
   count = old_indexes.size
-  tree = @tree.refreshed(changes, new_items(old_indexes))
+  tree = moves.refresh(@tree, changes, old_indexes)
   Sorter { count, inherited: proof_only(tree), tree, transcript: Transcript(count) }
 }
 

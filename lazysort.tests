@@ -732,16 +732,8 @@ test "a changed item moves if that's declared, and otherwise a check finds it mi
     and (pair.first, pair.second) == (2, 0)
 }
 
-test "old indexes that don't exist or don't rise are refused" {
-  lists: List<List<Int>> = [
-    [0, 4],
-    [1, 1],
-    [2, -1, 1],
-    [-2],
-    [0, -1, 0],
-    [Int.min_value()],
-    [Int.max_value()],
-  ]
+test "old indexes that don't exist or come twice are refused" {
+  lists: List<List<Int>> = [[0, 4], [1, 1], [-2], [0, -1, 0], [Int.min_value()], [Int.max_value()]]
   expect sorted_by_keys(the_four).refresh(each(lists)) fails :out_of_range
 }
 
@@ -807,8 +799,20 @@ fn changed(keys: [Int], removed: Int, added: Int, spread: Int, seed: Int) -> Lis
   listing
 }
 
-// A refresh removes and adds that many items, halved up to seven times.
-type Event = ask(Request) | glance(u8) | refresh(u8, u8, u8)
+fn Listing.move(edit self, from: Int, to: Int) {
+  @keys.insert(to, @keys.remove(from))
+  @old_indexes.insert(to, @old_indexes.remove(from))
+}
+
+// Takes that many drawn items to drawn places.
+fn Listing.move_drawn(edit self, moves: Int, seed: Int) {
+  if @keys.is_empty() { return }
+  var rng = random.stream(seed, 5)
+  for _ in 0..moves { @move(rng.below(@keys.size), rng.below(@keys.size)) }
+}
+
+// A refresh removes and adds that many items, and a move moves them, halved up to seven times.
+type Event = ask(Request) | glance(u8) | refresh(u8, u8, u8) | move(u8, u8, u8)
 
 // Takes a folder of 120 through the events, and returns its last sorter and keys. Each page that's
 // returned goes to `inspect`, with the folder's keys and the rank that it starts at.
@@ -827,6 +831,12 @@ fn live_through(
       :refresh(removed, added, halvings) => {
         listing =
           changed(keys, removed >> (halvings % 8), added >> (halvings % 8), spread, seed ^ at)
+        (sorter, keys) = (sorter.refresh(listing.old_indexes), listing.keys)
+        continue
+      }
+      :move(moved, replaced, halvings) => {
+        var listing = changed(keys, replaced % 4, replaced / 64, spread, seed ^ at)
+        listing.move_drawn(moved >> (halvings % 8), seed ^ at)
         (sorter, keys) = (sorter.refresh(listing.old_indexes), listing.keys)
         continue
       }
@@ -1138,4 +1148,49 @@ test "a folder takes at most one pass once its only stray item is removed or put
 
 test "the last item of a sorted folder is settled again once a new one has come and gone" {
   expect sorted_by_keys(the_four).refresh([-1, 2]).refresh([1]).peek(0) == 0
+}
+
+const the_five: List<Int> = [30, 10, 50, 20, 40]
+
+test "the last item can fill the gap that a removed one left, whether or not they were sorted" {
+  earlier = if each(true, false) { sorted_by_keys(the_five) } else { Sorter(5) }
+  var sorter = earlier.refresh([0, 4, 2, 3])
+  expect sorter.page(1, 2, (a, b) => by_keys([30, 40, 50, 20], a, b)) == [0, 1]
+  expect sorter.sort((a, b) => by_keys([30, 40, 50, 20], a, b)) == [3, 0, 1, 2]
+}
+
+test "one refresh can move, add and remove items" {
+  var sorter = sorted_by_keys(the_five).refresh([2, -1, 1])
+  expect sorter.sort((a, b) => by_keys([50, 25, 10], a, b)) == [2, 1, 0]
+  expect sorter.check(1, (a, b) => by_keys([50, 25, 10], a, b)) == :consistent
+}
+
+test "a repeated or missing old index is refused among moved ones too" {
+  lists: List<List<Int>> = [[1, 1], [3, 0, 3], [2, -1, 2], [5, 0], [1, 0, -2]]
+  expect sorted_by_keys(the_five).refresh(each(lists)) fails :out_of_range
+}
+
+test "a moved item lands among its equals in the order of the new listing" {
+  var sorter = sorted_by_keys([7, 7, 7, 3, 7]).refresh([0, 4, 1, 2, 3])
+  expect sorter.peek_all().all(index => index is none)
+  expect sorter.sort((a, b) => by_keys([7, 7, 7, 7, 3], a, b)) == [4, 0, 1, 2, 3]
+}
+
+test "one moved item costs no more than a new one would, whatever had been asked" {
+  keys = random_keys(1000, 300, 19)
+  (start, size) = each((0, 1000), (0, 20), (500, 1))
+  patience = each(300, 3000, 20_000)
+  var earlier = Sorter(1000), answers = 0
+  _ = earlier.page(start, size, (a, b) => {
+    answers += 1
+    if answers > patience { Reply { error: canceled } } else { by_keys(keys, a, b) }
+  }) catch :interrupted(_) {}
+
+  (from, to) = each((999, 7), (0, 999))
+  var moved = unchanged(keys), replaced = unchanged(keys)
+  moved.move(from, to)
+  replaced.remove(from)
+  replaced.insert(to, keys[from])
+  var sorter = earlier.refresh(moved.old_indexes), other = earlier.refresh(replaced.old_indexes)
+  expect sorter.cost_of_page(start, size, moved.keys) <= other.cost_of_page(start, size, moved.keys)
 }

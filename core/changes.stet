@@ -4,13 +4,20 @@ import ./ordering { Index, Keys, are_split, is_run, key_of, precedes }
 import ./ranks { has_each_index_once }
 
 // Stands for an item that the other listing doesn't have.
-const absent = -1
+pub const absent = -1
 
-// The old indexes exist and strictly rise, with -1 anywhere among them. So a tie between two kept
-// items goes the same way in both listings.
+// The old indexes exist and all differ, with -1 anywhere among them.
 pub spec fn is_listing(old_indexes: [Int], old_count: Int) -> Bool {
   every index, was in old_indexes {
-    was == -1 or (0 <= was < old_count and every earlier in 0..index { old_indexes[earlier] < was })
+    was == -1
+      or (0 <= was < old_count and every earlier in 0..index { old_indexes[earlier] != was })
+  }
+}
+
+// No item has moved, so a tie between two kept items goes the same way in both listings.
+pub spec fn rises(old_indexes: [Int]) -> Bool {
+  every index, was in old_indexes {
+    was == -1 or every earlier in 0..index { old_indexes[earlier] < was }
   }
 }
 
@@ -30,12 +37,14 @@ pub type Changes {
   pub readonly old_indexes: ProofOnly<List<Int>>,
   new_indexes: List<Int>,
   pub readonly removes_any: Bool,
+  pub readonly moves_any: Bool,
 }
+  claim @moves_any or rises(@old_indexes)
   claim is_listing(@old_indexes, @new_indexes.size) and @old_indexes.size <= Size.max_items()
   claim every index, was in @old_indexes { was == absent or @new_indexes.get(was) == index }
   claim every was, index in @new_indexes { index == absent or @old_indexes.get(index) == was }
 
-pub spec fn Changes.old_count(self) -> Int { @new_indexes.size }
+pub fn Changes.old_count(self) -> Size { @new_indexes.size }
 
 pub spec fn Changes.is_kept(self, index: Index) -> Bool {
   index < @old_indexes.size and @old_indexes[index] != absent
@@ -58,6 +67,7 @@ pub spec fn Changes.keeps(self, old_keys: Keys, keys: Keys) -> Bool {
 }
 
 pub proof fn Changes.same_keys_keep_the_order(self) {
+  require rises(@old_indexes)
   claim every old_keys: Keys {
     every keys: Keys {
       if keeps_keys(@old_indexes, old_keys, keys) { @keeps(old_keys, keys) }
@@ -110,16 +120,17 @@ pub fn Changes.of(old_indexes: [Int], old_count: Size) -> Changes? {
     changes.old_indexes == old_indexes and changes.old_count() == old_count
   }
 
-  var new_indexes = List.filled(old_count, absent), latest = absent
+  var new_indexes = List.filled(old_count, absent), latest = absent, moves_any = false
   for index, was in old_indexes {
     if was == absent { continue }
-    if not latest < was < old_count { return none }
+    if new_indexes.get(was) != absent { return none }
+    if was < latest { moves_any = true }
     new_indexes[was] = index
     latest = was
   }
 
   removes_any = new_indexes.has(absent)
-  Changes { old_indexes: proof_only(old_indexes), new_indexes, removes_any }
+  Changes { old_indexes: proof_only(old_indexes), new_indexes, removes_any, moves_any }
 }
 
 // Returns the items that are new or have changed, in the order of the listing.

@@ -55,6 +55,32 @@ static void replace_drawn_items(Folder *folder, int count) {
   for (int i = 0; i < count; i++) add_drawn_item(folder);
 }
 
+// Removes an item, and has the last one take its place.
+static void fill_gap(Folder *folder, int64_t index) {
+  int64_t last = --folder->items.count;
+  folder->items.keys[index] = folder->items.keys[last];
+  folder->old_indexes[index] = folder->old_indexes[last];
+}
+
+static void shuffle(Folder *folder) {
+  for (int64_t i = 1; i < folder->items.count; i++) {
+    int64_t other = rand() % (i + 1), key = folder->items.keys[i], was = folder->old_indexes[i];
+    folder->items.keys[i] = folder->items.keys[other];
+    folder->old_indexes[i] = folder->old_indexes[other];
+    folder->items.keys[other] = key;
+    folder->old_indexes[other] = was;
+  }
+}
+
+// The sizes 1 to COUNT, shuffled.
+static Folder large_folder(void) {
+  Folder folder = shuffled_folder(COUNT);
+  for (int64_t i = 0; i < COUNT; i++) folder.items.keys[i] = i + 1;
+  shuffle(&folder);
+  forget_changes(&folder);
+  return folder;
+}
+
 // Also starts the count of answers again.
 static void refresh(Folder *folder) {
   lazysort_SorterOrProblem made = lazysort_Sorter_refresh(
@@ -124,6 +150,24 @@ static void test_a_canceled_sort_goes_on(void) {
   drop_folder(&folder);
 }
 
+static void test_the_last_item_fills_a_gap(void) {
+  Folder folder = large_folder();
+  expect_sort(&folder);
+  fill_gap(&folder, 7);
+  refresh(&folder);
+  expect_sort(&folder);
+  report("a sort, after the last item fills a gap", &folder, 51);
+  drop_folder(&folder);
+
+  folder = large_folder();
+  expect_page(&folder, 0, PAGE);
+  fill_gap(&folder, 7);
+  refresh(&folder);
+  expect_page(&folder, 0, PAGE);
+  report("the first page again, after the same move", &folder, 9999);
+  drop_folder(&folder);
+}
+
 // Each round splits the same end of the folder, which would make an unbalanced tree as deep as
 // there are rounds.
 static void test_thousands_of_refreshes(void) {
@@ -176,6 +220,7 @@ static void *test_all(void *unused) {
   test_ten_changes_after_a_sort(1, 2);
   test_the_first_page_again();
   test_a_canceled_sort_goes_on();
+  test_the_last_item_fills_a_gap();
   test_thousands_of_refreshes();
   test_a_million_items();
   return unused;

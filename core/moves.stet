@@ -1,0 +1,58 @@
+// Decides what a refresh keeps when items have moved in the listing. A move changes no item's key,
+// but ties go by the listing, so a moved item may belong on the other side of its equals.
+
+import ./changes { Changes, absent, is_listing, keeps_keys, new_items, rises }
+import ./ordering { Keys }
+import ./ranks { has_each_index_once }
+import ./tree { Tree }
+
+// Returns the tree for a new listing, in which the moved items are placed like new ones.
+pub fn refresh(tree: Tree, changes: Changes, old_indexes: [Int]) -> Tree {
+  proved require has_each_index_once(tree.items(), changes.old_count())
+  proved require changes.old_indexes == old_indexes
+  claim result.is_valid() and has_each_index_once(result.items(), old_indexes.size)
+  claim every old_keys: Keys {
+    every keys: Keys {
+      if keeps_keys(old_indexes, old_keys, keys) and tree.fits(old_keys) { result.fits(keys) }
+    }
+  }
+
+  if not changes.moves_any {
+    // The old indexes rise, so even two kept items that tie are in the order that they were.
+    proof changes.same_keys_keep_the_order()
+    return tree.refreshed(changes, new_items(old_indexes))
+  }
+
+  rising = without_moves(old_indexes)
+  unmoved = Changes.of(rising, changes.old_count()) else panic("it's part of a listing")
+  proof unmoved.same_keys_keep_the_order()
+  tree.refreshed(unmoved, new_items(rising))
+}
+
+// Returns the list with -1 for each moved item. Those are the fewest that have to be taken out for
+// the other old indexes to rise, which patience sorting finds.
+fn without_moves(old_indexes: [Int]) -> List<Int> {
+  claim result.size == old_indexes.size and rises(result)
+  claim every index, was in result { was == absent or was == old_indexes[index] }
+
+  // An item's depth is the most that rise before it. `lowest` has the least old index at each
+  // depth.
+  var depths = List.filled(old_indexes.size, 0), lowest = List<Int>()
+  for index, was in old_indexes {
+    if was == absent { continue }
+    depth = lowest.partition_point(other => other < was)
+    if depth == lowest.size { lowest.push(was) } else { lowest[depth] = was }
+    depths[index] = depth
+  }
+
+  var rising = List.filled(old_indexes.size, absent)
+  var wanted_depth = lowest.size - 1, next = Int.max_value()
+  for index, was in reverse old_indexes {
+    if absent < was < next and depths[index] == wanted_depth {
+      rising[index] = was
+      (wanted_depth, next) = (depths[index] - 1, was)
+    }
+  }
+
+  rising
+}
