@@ -5,7 +5,7 @@ import ./bounds { Bounds, End, Search }
 import ./changes { Changes }
 import ./effort { Effort }
 import ./merge_sort { MergeSort }
-import ./ordering { Index, Keys, Question, Run, are_split, is_run, is_true_answer }
+import ./ordering { Answer, Index, Keys, Question, Run, are_split, is_run }
 import ./partition { Partition }
 import ./pile { Pile }
 import ./rescan { Rescan }
@@ -257,22 +257,20 @@ pub fn Block.question(self) -> Question? {
   }
 }
 
-pub fn Block.answer(edit self, is_before: Bool) {
+pub fn Block.answer(edit self, answer: Answer) {
   proved require @question() is not none
   claim @effort().is_less((old self).effort())
   claim is_permutation(@items(), (old self).items())
   claim every keys: Keys {
-    if (old self).fits(keys) and is_true_answer((old self).question(), is_before, keys) {
-      @fits(keys)
-    }
+    if (old self).fits(keys) and answer.is_true((old self).question(), keys) { @fits(keys) }
   }
 
   match edit @work {
     :waiting(_) => panic("a block that's waiting has asked nothing")
-    :sorting(sort) => sort.answer(is_before)
-    :sampling(_, sample) => sample.answer(is_before)
-    :splitting(partition) => partition.answer(is_before)
-    :rescanning(rescan) => if not rescan.answer(is_before) {
+    :sorting(sort) => sort.answer(answer.is_before)
+    :sampling(_, sample) => sample.answer(answer.is_before)
+    :splitting(partition) => partition.answer(answer.is_before)
+    :rescanning(rescan) => if not rescan.answer(answer.is_before) {
       @work = :waiting(replace(edit @work, :waiting(Pile {})).into_pile())
     }
   }

@@ -8,7 +8,7 @@ fn Block.work_toward(edit self, wanted: Span, limit: Int = Int.max_value()) {
   for _ in 0..limit {
     @aim_at(wanted)
     question = @question() else return
-    @answer(question.first < question.second)
+    @answer(Answer { is_before: question.first < question.second })
   }
 }
 

@@ -1,6 +1,6 @@
 // The one place that calls the caller's comparison.
 
-import ./ordering { Index, Keys, Question, key_of, precedes }
+import ./ordering { Answer, Index, Keys, Question, key_of }
 import ./unbroken { has_answered }
 
 // What the callback returns for a pair of items. Every value of both fields has a meaning, so no
@@ -24,6 +24,10 @@ pub data Comparison { first: Index, second: Index, relation: Relation }
 // Whether a stable sort puts `first` before `second`.
 pub fn Comparison.is_in_order(self) -> Bool {
   @relation is :less or (@relation is :equal and @first < @second)
+}
+
+pub fn Comparison.answer(self) -> Answer {
+  Answer { is_before: @is_in_order(), is_tie: @relation is :equal }
 }
 
 pub spec fn Comparison.is_true_of(self, keys: Keys) -> Bool {
@@ -146,7 +150,7 @@ pub fn Transcript.ask_is_before(
   edit self,
   question: Question,
   compare: fn(Index, Index) -> Reply,
-) -> Bool fails Interruption {
+) -> Answer fails Interruption {
   proved require question.first < @count and question.second < @count
   claim @includes(old @answers)
   claim if fails stop {
@@ -160,10 +164,12 @@ pub fn Transcript.ask_is_before(
   claim @is_faithful_since(old self)
   claim if fails stop { was_stopped_by(stop) } else { no_reply_is_an_error() }
   claim every keys: Keys {
-    if succeeds and @follows(keys) { result == precedes(question.first, question.second, keys) }
+    if succeeds and @follows(keys) { result.is_true(question, keys) }
   }
 
   Question { first, second } = question
-  if first == second { return false }  // A partition has come to its own pivot.
-  Comparison { first, second, relation: @ask(question, compare) }.is_in_order()
+
+  // A partition has come to its own pivot.
+  if first == second { return Answer { is_before: false, is_tie: true } }
+  Comparison { first, second, relation: @ask(question, compare) }.answer()
 }

@@ -13,6 +13,9 @@ pub type Run = List<Index>
 // the steps move items about.
 pub data Question { first: Index, second: Index }
 
+// `is_tie` says that the two are equal, so that only their indexes decided.
+pub data Answer { is_before: Bool, is_tie: Bool = false }
+
 pub spec fn Question.is_about(self, items: [Index]) -> Bool {
   items.has(@first) and items.has(@second)
 }
@@ -46,4 +49,10 @@ pub spec fn are_split(earlier: [Index], later: [Index], keys: Keys) -> Bool {
 
 pub spec fn is_true_answer(question: Question?, is_before: Bool, keys: Keys) -> Bool {
   question is some(asked) and is_before == precedes(asked.first, asked.second, keys)
+}
+
+pub spec fn Answer.is_true(self, question: Question?, keys: Keys) -> Bool {
+  is_true_answer(question, @is_before, keys)
+    and question is some(asked)
+    and @is_tie == (key_of(asked.first, keys) == key_of(asked.second, keys))
 }

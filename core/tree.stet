@@ -364,9 +364,9 @@ fn finish(
     question = block.question() else return
 
     spec (ready, earlier) = (block, transcript)
-    is_before = transcript.ask_is_before(question, compare)
-    block.answer(is_before)
-    proof unbroken.answering_leads_on(ready, earlier, is_before, block, transcript, wanted)
+    answer = transcript.ask_is_before(question, compare)
+    block.answer(answer)
+    proof unbroken.answering_leads_on(ready, earlier, answer, block, transcript, wanted)
   }
 }
 
@@ -433,8 +433,8 @@ fn finish_placing(
 
     spec (ready, earlier) = (placing, transcript)
     proof unbroken.placing_waits(placing, transcript, wanted)
-    is_before = transcript.ask_is_before(question, compare)
-    placing.answer(is_before)
-    proof unbroken.placing_leads_on(ready, earlier, is_before, placing, transcript, wanted)
+    answer = transcript.ask_is_before(question, compare)
+    placing.answer(answer.is_before)
+    proof unbroken.placing_leads_on(ready, earlier, answer, placing, transcript, wanted)
   }
 }

@@ -6,7 +6,7 @@
 import ./block { Block }
 import ./callback { Comparison, Interruption, Relation, Transcript }
 import ./effort { Effort }
-import ./ordering { Question }
+import ./ordering { Answer, Question }
 import ./placing { Placing }
 import ./strategy { Span }
 import ./tree { Tree }
@@ -27,11 +27,11 @@ pub spec fn scripted(
   question: Question,
   so_far: [Comparison],
   script: Script,
-) -> (Bool, [Comparison]) {
+) -> (Answer, [Comparison]) {
   Question { first, second } = question
-  if first == second { return (false, so_far) }
-  answer = Comparison { first, second, relation: said_at(so_far.size, script) }
-  (answer.is_in_order(), so_far + [answer])
+  if first == second { return (Answer { is_before: false, is_tie: true }, so_far) }
+  said = Comparison { first, second, relation: said_at(so_far.size, script) }
+  (said.answer(), so_far + [said])
 }
 
 // The tree once the wanted ranks are settled, and all the answers that there have been by then.
@@ -65,8 +65,8 @@ pub spec fn ending(tree: Tree, wanted: Span, so_far: [Comparison], script: Scrip
         return ending(parts, wanted, so_far, script)
       }
 
-      (is_before, answers) = scripted(question, so_far, script)
-      next = answered(ready, is_before) else return Ending { tree: :open(ready), answers }
+      (answer, answers) = scripted(question, so_far, script)
+      next = answered(ready, answer) else return Ending { tree: :open(ready), answers }
       ending(:open(next), wanted, answers, script)
     }
     :placing(placing) => {
@@ -75,8 +75,8 @@ pub spec fn ending(tree: Tree, wanted: Span, so_far: [Comparison], script: Scrip
         return ending(parts, wanted, so_far, script)
       }
 
-      (is_before, answers) = scripted(question, so_far, script)
-      next = placed(placing, is_before) else return Ending { tree, answers }
+      (answer, answers) = scripted(question, so_far, script)
+      next = placed(placing, answer) else return Ending { tree, answers }
       ending(:placing(next), wanted, answers, script)
     }
   }
@@ -107,10 +107,10 @@ fn aimed(block: Block, wanted: Span) -> Block? {
   next
 }
 
-fn answered(block: Block, is_before: Bool) -> Block? {
+fn answered(block: Block, answer: Answer) -> Block? {
   if block.question() is none { return none }
   var next = copy block
-  next.answer(is_before)
+  next.answer(answer)
   next
 }
 
@@ -118,10 +118,10 @@ fn grown(block: Block) -> Tree? {
   if block.is_done() { Tree.of(block) } else { none }
 }
 
-fn placed(placing: Box<Placing>, is_before: Bool) -> Box<Placing>? {
+fn placed(placing: Box<Placing>, answer: Answer) -> Box<Placing>? {
   if placing.layout.arrivals.is_empty() { return none }
   var next = copy placing
-  next.answer(is_before)
+  next.answer(answer.is_before)
   next
 }
 
@@ -200,12 +200,12 @@ pub spec fn has_answered(
   now: Transcript,
   earlier: Transcript,
   question: Question,
-  is_before: Bool,
+  answer: Answer,
 ) -> Bool {
   every script: Script {
     if keeps_to(now, script) {
       keeps_to(earlier, script)
-        and scripted(question, earlier.answers, script) == (is_before, now.answers)
+        and scripted(question, earlier.answers, script) == (answer, now.answers)
     }
   }
 }
@@ -213,14 +213,14 @@ pub spec fn has_answered(
 pub proof fn answering_leads_on(
   ready: Block,
   earlier: Transcript,
-  is_before: Bool,
+  answer: Answer,
   next: Block,
   now: Transcript,
   wanted: Span,
 ) {
   require wanted.from != wanted.to, wanted.from <= ready.size, ready.is_on_course(wanted)
-  require ready.question() is some(question) and has_answered(now, earlier, question, is_before)
-  require identical(answered(ready, is_before), some(next))
+  require ready.question() is some(question) and has_answered(now, earlier, question, answer)
+  require identical(answered(ready, answer), some(next))
   claim opened(ready, earlier).leads_to(opened(next, now), wanted)
 
   prove identical(aimed(ready, wanted), some(ready))
@@ -257,14 +257,14 @@ pub proof fn placing_waits(placing: Box<Placing>, transcript: Transcript, wanted
 pub proof fn placing_leads_on(
   ready: Box<Placing>,
   earlier: Transcript,
-  is_before: Bool,
+  answer: Answer,
   next: Box<Placing>,
   now: Transcript,
   wanted: Span,
 ) {
   require wanted.from != wanted.to
-  require ready.question() is some(question) and has_answered(now, earlier, question, is_before)
-  require identical(placed(ready, is_before), some(next))
+  require ready.question() is some(question) and has_answered(now, earlier, question, answer)
+  require identical(placed(ready, answer), some(next))
 
   spec start = State { tree: :placing(ready), transcript: earlier }
   spec later = State { tree: :placing(next), transcript: now }
