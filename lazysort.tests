@@ -1194,3 +1194,34 @@ test "one moved item costs no more than a new one would, whatever had been asked
   var sorter = earlier.refresh(moved.old_indexes), other = earlier.refresh(replaced.old_indexes)
   expect sorter.cost_of_page(start, size, moved.keys) <= other.cost_of_page(start, size, moved.keys)
 }
+
+test "after a sort, a reversed listing takes one pass, and the old sorter stays" {
+  var earlier = sorted_by_keys(the_five)
+  var sorter = earlier.refresh([4, 3, 2, 1, 0])
+  expect sorter.cost_of_page(0, 5, the_five.reversed()) <= 5
+  expect sorter.peek_all() == [3, 1, 4, 0, 2]
+  expect earlier.sort((_, _) => Reply { error: canceled }) == [1, 3, 0, 4, 2]
+}
+
+test "after a sort, moves cost no more than new items or one pass, whatever is asked for" {
+  set_time_limit(120s)
+  count = each(2, 3, 7, 14, 30, 120, 500)
+  moves = each(1, 2, 5, 18, 19, 60, 2000)
+  for seed in 0..12 {
+    (spread, added) = ([1000, 1, 20][seed % 3], [0, 0, 1, 9][seed % 4])
+    keys = random_keys(count, spread, seed)
+    var listing = changed(keys, seed % 2, added, spread, seed)
+    listing.move_drawn(moves, seed)
+    var sorter = sorted_by_keys(keys).refresh(listing.old_indexes)
+    (size, each_item) = (listing.keys.size, allowance(listing.keys.size))
+    cost = sorter.cost_of_browsing(listing.keys, 10 * seed, seed)
+    expect cost <= min(moves * each_item, size) + added * each_item
+    expect sorter.sort((_, _) => Reply { error: canceled }) == plain_order(listing.keys)
+  }
+}
+
+test "a change that wasn't declared among many moves loses no item" {
+  var keys = the_five.reversed(), sorter = sorted_by_keys(the_five).refresh([4, 3, 2, 1, 0])
+  keys[each(0..5)] = each(0, 30, 99)
+  expect lists_each_index(sorter.sort((a, b) => by_keys(keys, a, b)), 5)
+}

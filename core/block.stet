@@ -8,6 +8,7 @@ import ./merge_sort { MergeSort }
 import ./ordering { Answer, Index, Keys, Question, Run, are_split, is_run }
 import ./partition { Partition }
 import ./pile { Pile }
+import ./regroup { Regroup }
 import ./rescan { Rescan }
 import ./strategy { Span }
 
@@ -19,6 +20,7 @@ type Work =
   | sampling(Pile, Box<MergeSort>)
   | splitting(Box<Partition>)
   | rescanning(Box<Rescan>)
+  | regrouping(Box<Regroup>)
 
 spec fn Work.items(self) -> [Index] {
   match self {
@@ -26,6 +28,7 @@ spec fn Work.items(self) -> [Index] {
     :sorting(sort) => sort.items()
     :splitting(partition) => partition.items()
     :rescanning(rescan) => rescan.items()
+    :regrouping(regroup) => regroup.items()
   }
 }
 
@@ -38,6 +41,7 @@ spec fn Work.is_valid(self) -> Bool {
       and every item in sample.items() { pile.items().has(item) }
     :splitting(partition) => partition.items().has(partition.pivot)
     :rescanning(rescan) => rescan.question() is not none
+    :regrouping(regroup) => regroup.question() is not none
   }
 }
 
@@ -47,12 +51,13 @@ spec fn Work.fits(self, keys: Keys) -> Bool {
     :sorting(sort) => sort.fits(keys)
     :splitting(partition) => partition.fits(keys)
     :rescanning(rescan) => rescan.fits(keys)
+    :regrouping(regroup) => regroup.fits(keys)
   }
 }
 
 // Gives up the step that's in progress, and keeps the runs.
 fn Work.into_pile(take self) -> Pile {
-  proved require @is_valid() or self is :rescanning(_)
+  proved require @is_valid() or self is :rescanning(_) | :regrouping(_)
   claim is_permutation(result.items(), (old self).items()) and result.has_no_empty_run()
   claim every keys: Keys {
     if (old self).fits(keys) { result.fits(keys) }
@@ -63,6 +68,7 @@ fn Work.into_pile(take self) -> Pile {
     :sorting(sort) => sort.into_pile()
     :splitting(partition) => partition.into_pile()
     :rescanning(rescan) => rescan.into_pile()
+    :regrouping(regroup) => regroup.into_pile()
   }
 }
 
@@ -85,7 +91,7 @@ fn Work.carried(self, changes: Changes) -> Work? {
   match self {
     :sorting(sort) => :sorting(Box.of(try sort.carried(changes)))
     :splitting(partition) => :splitting(Box.of(try partition.carried(changes)))
-    :waiting(_) | :sampling(_, _) | :rescanning(_) => none
+    :waiting(_) | :sampling(_, _) | :rescanning(_) | :regrouping(_) => none
   }
 }
 
@@ -100,7 +106,7 @@ pub type Block {
   work: Work,
 }
   claim @work.is_valid() and @size == @work.items().size
-  claim @bad_splits < strategy.max_bad_splits or @work is :waiting(_) | :sorting(_) | :rescanning(_)
+  claim @bad_splits < strategy.max_bad_splits or @work is not :sampling(_, _) | :splitting(_)
 
 pub spec fn Block.items(self) -> [Index] { @work.items() }
 
@@ -113,6 +119,7 @@ pub spec fn Block.has_its_bounds(self) -> Bool { @bounds.are_among(@items()) }
 
 pub spec fn Block.effort(self) -> Effort {
   match @work {
+    :regrouping(regroup) => Effort { stages: 5, items: regroup.items_left() }
     :rescanning(rescan) => Effort { stages: 4, items: rescan.items_left() }
     :waiting(_) => Effort { stages: 3 }
     :sorting(sort) => Effort { ..sort.effort(), stages: 2 }
@@ -158,6 +165,22 @@ pub fn Block.of_run(take run: Run) -> Block {
   var pile = Pile {}
   pile.add_run(run)
   Block { size: pile.size(), bounds, bad_splits: 0, was_sorted: true, work: :waiting(pile) }
+}
+
+pub fn Block.of_regroup(take regroup: Regroup) -> Block {
+  claim is_permutation(result.items(), (old regroup).items())
+  claim every keys: Keys {
+    if (old regroup).fits(keys) { result.fits(keys) }
+  }
+
+  size = regroup.size()
+  work: Work = if regroup.question() is none {
+    begin_rescan(regroup.into_pile())
+  } else {
+    :regrouping(Box.of(regroup))
+  }
+
+  Block { size, bad_splits: 0, was_sorted: true, work }
 }
 
 // Returns the items in order, if they were sorted before a refresh and no new item is among them.
@@ -214,6 +237,7 @@ pub fn Block.aim_at(edit self, wanted: Span) {
     }
     :splitting(partition) => :splitting(partition)
     :rescanning(rescan) => :rescanning(rescan)
+    :regrouping(regroup) => :regrouping(regroup)
   }
 }
 
@@ -222,7 +246,7 @@ pub fn Block.is_on_course(self, wanted: Span) -> Bool {
     :waiting(_) => false
     :sorting(sort) => sort.has_one_run() or strategy.should_sort(@size, @bad_splits, wanted)
     :sampling(_, sample) => not sample.is_done()
-    :splitting(_) | :rescanning(_) => true
+    :splitting(_) | :rescanning(_) | :regrouping(_) => true
   }
 }
 
@@ -239,7 +263,7 @@ fn begin_sampling(take pile: Pile) -> Work {
 
 pub fn Block.is_done(self) -> Bool {
   match @work {
-    :waiting(_) | :sampling(_, _) | :rescanning(_) => false
+    :waiting(_) | :sampling(_, _) | :rescanning(_) | :regrouping(_) => false
     :sorting(sort) => sort.is_done()
     :splitting(partition) => partition.is_done()
   }
@@ -254,6 +278,7 @@ pub fn Block.question(self) -> Question? {
     :sorting(sort) | :sampling(_, sort) => sort.question()
     :splitting(partition) => partition.question()
     :rescanning(rescan) => rescan.question()
+    :regrouping(regroup) => regroup.question()
   }
 }
 
@@ -273,6 +298,9 @@ pub fn Block.answer(edit self, answer: Answer) {
     :rescanning(rescan) => if not rescan.answer(answer.is_before) {
       @work = :waiting(replace(edit @work, :waiting(Pile {})).into_pile())
     }
+    :regrouping(regroup) => if not regroup.answer(answer) {
+      @work = begin_rescan(replace(edit @work, :waiting(Pile {})).into_pile())
+    }
   }
 }
 
@@ -289,7 +317,7 @@ pub fn Block.into_outcome(take self) -> Outcome {
 
   (size, bounds, bad_splits, was_sorted) = (@size, @bounds, @bad_splits, @was_sorted)
   match take @work {
-    :waiting(_) | :sampling(_, _) | :rescanning(_) => panic("the block isn't done")
+    :waiting(_) | :sampling(_, _) | :rescanning(_) | :regrouping(_) => panic("the block isn't done")
     :sorting(sort) => :sorted(sort.into_run())
     :splitting(partition) => {
       (lower, upper) = (Bounds { least: bounds.least }, Bounds { ..bounds, least: partition.pivot })

@@ -1,12 +1,16 @@
 // Decides what a refresh keeps when items have moved in the listing. A move changes no item's key,
 // but ties go by the listing, so a moved item may belong on the other side of its equals.
 
+import ./block { Block }
 import ./changes { Changes, absent, is_listing, keeps_keys, new_items, rises }
 import ./ordering { Keys }
 import ./ranks { has_each_index_once }
+import ./regroup { Regroup }
+import ./strategy
 import ./tree { Tree }
 
-// Returns the tree for a new listing, in which the moved items are placed like new ones.
+// Returns the tree for a new listing, in which a few moved items are placed like new ones, and many
+// take one pass over the order that they had.
 pub fn refresh(tree: Tree, changes: Changes, old_indexes: [Int]) -> Tree {
   proved require has_each_index_once(tree.items(), changes.old_count())
   proved require changes.old_indexes == old_indexes
@@ -25,6 +29,13 @@ pub fn refresh(tree: Tree, changes: Changes, old_indexes: [Int]) -> Tree {
 
   rising = without_moves(old_indexes)
   unmoved = Changes.of(rising, changes.old_count()) else panic("it's part of a listing")
+  if tree is :sorted(run) {
+    order = changes.carry(run)
+    if strategy.should_regroup(order.size - unmoved.carry(run).size, old_indexes.size) {
+      return Tree(Block.of_regroup(Regroup(order, old_indexes.size)))
+    }
+  }
+
   proof unmoved.same_keys_keep_the_order()
   tree.refreshed(unmoved, new_items(rising))
 }

@@ -45,6 +45,14 @@ pub fn run_to_halve(runs: [Run], size: Size, is_all_wanted: Bool) -> Size? {
   if is_all_wanted and others >= min_items_to_merge { none } else { longest }
 }
 
+// Whether one pass over the listing has to stand in for placing that many items. Placing one may
+// take 3 × ⌈log₂ count⌉ comparisons, and all the moves together may only take one for each item.
+pub fn should_regroup(placings: Int, count: Size) -> Bool {
+  claim if result { placings > 0 }
+
+  count > 1 and placings > count / (3 * (64 - u64(count - 1).leading_zeros()))
+}
+
 // Returns about √size rising positions. Each is jittered within its stretch, so that a pattern in
 // the items can't line up with them. The seed is fixed so that a run can be repeated.
 pub fn sample_positions(size: Size) -> List<Size> {

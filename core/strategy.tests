@@ -24,3 +24,13 @@ test middle_cut {
   [0, 970, 980, 990, 1000], 0, 3 => 1
   [0, 10, 20, 30, 1000], 1, 2    => 2
 }
+
+test should_regroup {
+  0, 2          => false
+  1, 2          => true
+  1, 1          => false
+  34, 1024      => false
+  35, 1024      => true
+  1960, 100_000 => false
+  1961, 100_000 => true
+}

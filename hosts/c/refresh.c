@@ -168,6 +168,30 @@ static void test_the_last_item_fills_a_gap(void) {
   drop_folder(&folder);
 }
 
+static void test_a_drawn_order_after_a_sort(int64_t cancel_every) {
+  Folder folder = large_folder();
+  expect_sort(&folder);
+  shuffle(&folder);
+  refresh(&folder);
+  folder.items.cancel_every = cancel_every;
+  expect_page(&folder, COUNT / 2, PAGE);
+  expect_sort(&folder);
+  report("a page and a sort, in a drawn order", &folder, COUNT);
+  drop_folder(&folder);
+}
+
+static void test_a_drawn_order_with_ten_changes(void) {
+  Folder folder = large_folder();
+  expect_sort(&folder);
+  for (int i = 1; i <= 10; i++) remove_item(&folder, rand() % folder.items.count);
+  for (int i = 1; i <= 10; i++) add_item(&folder, 0, COUNT + i);
+  shuffle(&folder);
+  refresh(&folder);
+  expect_sort(&folder);
+  report("a sort, in a drawn order with ten changes", &folder, COUNT + 510);
+  drop_folder(&folder);
+}
+
 // Each round splits the same end of the folder, which would make an unbalanced tree as deep as
 // there are rounds.
 static void test_thousands_of_refreshes(void) {
@@ -221,6 +245,9 @@ static void *test_all(void *unused) {
   test_the_first_page_again();
   test_a_canceled_sort_goes_on();
   test_the_last_item_fills_a_gap();
+  test_a_drawn_order_after_a_sort(0);
+  test_a_drawn_order_after_a_sort(2);
+  test_a_drawn_order_with_ten_changes();
   test_thousands_of_refreshes();
   test_a_million_items();
   return unused;
