@@ -1225,3 +1225,46 @@ test "a change that wasn't declared among many moves loses no item" {
   keys[each(0..5)] = each(0, 30, 99)
   expect lists_each_index(sorter.sort((a, b) => by_keys(keys, a, b)), 5)
 }
+
+// Returns an earlier folder's keys, and the list that makes `keys` of it. About `share` in 256 of
+// the items are new, and that many of the others have been moved.
+fn folder_before(keys: [Int], share: Int, moves: Int, seed: Int) -> (List<Int>, List<Int>) {
+  var rng = random.new(seed), earlier = unchanged(keys)
+  for index in reverse 0..keys.size {
+    if rng.below(256) < share { earlier.remove(index) }
+  }
+
+  earlier.move_drawn(moves, seed)
+  var old_indexes = List.filled(keys.size, -1)
+  for was, index in earlier.old_indexes { old_indexes[index] = was }
+  (earlier.keys, old_indexes)
+}
+
+test "a folder that comes back in order takes at most one pass, with its new items" (
+  seed: Int,
+  share: u8,
+) {
+  count = each(3, 5, 14, 100)
+  keys = each(Folder.all).keys(count)
+  (old_keys, old_indexes) = folder_before(keys, share, each(1, 300), seed)
+  var sorter = sorted_by_keys(old_keys).refresh(old_indexes)
+  expect sorter.cost_of_browsing(keys, 10, seed) < count
+  expect sorter.sort((_, _) => Reply { error: canceled }) == plain_order(keys)
+}
+
+test "equal items that swap places take one pass with the new ones around them" {
+  var sorter = sorted_by_keys([5, 5]).refresh([-1, 1, -1, 0, -1])
+  expect sorter.cost_of_page(0, 5, [1, 5, 5, 5, 9]) == 4
+}
+
+test "new items that are almost in place cost no more for coming with many moves" {
+  // The last new item is too large, so the guesses before it are given up.
+  kept = Folder.in_order.keys(100).map(key => 1000 * key)
+  keys = kept[..50] + List.filled_by(40, at => 49_001 + at) + [200_000] + kept[50..]
+  unmoved = List.filled_by(141, at => if at < 50 { at } else if at < 91 { -1 } else { at - 41 })
+  var still = sorted_by_keys(kept).refresh(unmoved)
+  var moved =
+    sorted_by_keys(kept.reversed()).refresh(unmoved.map(was => if was < 0 { -1 } else { 99 - was }))
+  expect moved.cost_of_page(0, 141, keys) <= 141 + still.cost_of_page(0, 141, keys)
+  expect moved.sort((_, _) => Reply { error: canceled }) == plain_order(keys)
+}

@@ -119,7 +119,7 @@ pub spec fn Block.has_its_bounds(self) -> Bool { @bounds.are_among(@items()) }
 
 pub spec fn Block.effort(self) -> Effort {
   match @work {
-    :regrouping(regroup) => Effort { stages: 5, items: regroup.items_left() }
+    :regrouping(regroup) => Effort { stages: 5, items: regroup.steps_left() }
     :rescanning(rescan) => Effort { stages: 4, items: rescan.items_left() }
     :waiting(_) => Effort { stages: 3 }
     :sorting(sort) => Effort { ..sort.effort(), stages: 2 }

@@ -20,21 +20,36 @@ spec fn levels_fit(entries: [Entry], keys: Keys) -> Bool {
   }
 }
 
-// `rest` is taken from the end. Its order is only expected, so an item that breaks it becomes
+// `rest` is taken from the end. Its order is only expected, so an item that breaks it is made
 // loose.
-pub type Regroup { found: List<Entry>, rest: List<Index>, loose: List<Index> }
-  claim not @found.is_empty()
-  claim every entry in @found {
-    entry.level <= @found[@found.size - 1].level and entry.level + @rest.size <= Size.max_items()
+//
+// A sorted folder may only take one pass, new items included. So until a guess proves wrong, the
+// pass guesses that the listing is in order from the item `start`, and takes each of the `guesses`
+// where that would put it. The items found after the first `anchored` are all guesses.
+pub type Regroup {
+  found: List<Entry>,
+  anchored: Size,
+  rest: List<Index>,
+  start: Index,
+  guesses: List<Index>,
+  loose: List<Index>,
+}
+  claim 0 < @anchored <= @found.size
+  claim every j in 0..@found.size {
+    every i in 0..j { @found[i].level <= @found[j].level }
   }
+  claim every entry in @found { entry.level + @rest.size + @guesses.size <= Size.max_items() }
 
-pub spec fn Regroup.items(self) -> [Index] { items_of(@found) + @rest + @loose }
+pub spec fn Regroup.items(self) -> [Index] { items_of(@found) + @rest + @guesses + @loose }
 
 pub spec fn Regroup.fits(self, keys: Keys) -> Bool { levels_fit(@found, keys) }
 
-pub spec fn Regroup.items_left(self) -> Int { @rest.size }
+// A guess may have to be both taken and given up.
+pub spec fn Regroup.steps_left(self) -> Int {
+  @rest.size + 2 * @guesses.size + @found.size - @anchored
+}
 
-// `order` has some of the listing's items, whose keys should rise. The others are loose.
+// `order` has some of the listing's items, whose keys should rise. Nothing is known of the others.
 pub fn Regroup.new(order: [Index], count: Size) -> Regroup {
   proved require order.size > 0 and count <= Size.max_items()
   proved require every item in order { item < count }
@@ -44,45 +59,75 @@ pub fn Regroup.new(order: [Index], count: Size) -> Regroup {
   var ranks = List.filled(count, absent)
   for rank, item in order { ranks[item] = rank }
 
-  var rest = List<Index>(), loose = List<Index>()
+  // A listing in the opposite order is read from its end.
+  is_falling = every at in 1..order.size { order[at - 1] > order[at] }
+  start = if is_falling { order[0] } else { order.min() else panic("there are items") }
+  var rest = List<Index>(), guesses = List<Index>(), loose = List<Index>()
   for item, rank in ranks {
-    if rank == absent { loose.push(item) } else { rest.push(item) }
+    if rank != absent {
+      rest.push(item)
+    } else if (item < start) == is_falling {
+      guesses.push(item)
+    } else {
+      loose.push(item)
+    }
   }
+
+  if not is_falling { guesses.reverse() }
 
   rest.sort_by_int(item => -ranks[item])
   first = rest.remove(rest.size - 1)
-  Regroup { found: [Entry { item: first, level: 0 }], rest, loose }
+  Regroup { found: [Entry { item: first, level: 0 }], anchored: 1, rest, start, guesses, loose }
 }
 
-pub fn Regroup.size(self) -> Size { @found.size + @rest.size + @loose.size }
+pub fn Regroup.size(self) -> Size { @found.size + @rest.size + @guesses.size + @loose.size }
+
+fn Regroup.is_guess_next(self) -> Bool {
+  @guesses.last() is some(guess) and (guess - @start).abs() == @found.size
+}
 
 // Returns none at the end of the pass.
 pub fn Regroup.question(self) -> Question? {
   claim if result is some(question) { question.is_about(@items()) }
 
-  Question { first: @found[@found.size - 1].item, second: try @rest.last() }
+  expected = try @rest.last()
+  second = if @is_guess_next() { @guesses[@guesses.size - 1] } else { expected }
+  Question { first: @found[@found.size - 1].item, second }
 }
 
 // Returns whether there's another question.
 pub fn Regroup.answer(edit self, answer: Answer) -> Bool {
   proved require @question() is not none
-  claim result == (@question() is not none) and @items_left() < (old self).items_left()
+  claim result == (@question() is not none) and @steps_left() < (old self).steps_left()
   claim is_permutation(@items(), (old self).items())
   claim every keys: Keys {
     if (old self).fits(keys) and answer.is_true((old self).question(), keys) { @fits(keys) }
   }
 
-  item = @rest.remove(@rest.size - 1)
-  level = @found[@found.size - 1].level
-  if answer.is_tie {
-    @found.push(Entry { item, level })
-  } else if answer.is_before {
-    @found.push(Entry { item, level: level + 1 })
+  is_guess = @is_guess_next()
+  if answer.is_tie or answer.is_before {
+    item = if is_guess { @guesses.remove(@guesses.size - 1) } else { @rest.remove(@rest.size - 1) }
+    level = @found[@found.size - 1].level
+    @found.push(Entry { item, level: if answer.is_tie { level } else { level + 1 } })
+    if not is_guess { @anchored = @found.size }
+  } else if is_guess or @anchored < @found.size {
+    @stop_guessing()
   } else {
-    @loose.push(item)
+    @loose.push(@rest.remove(@rest.size - 1))
   }
 
   not @rest.is_empty()
+}
+
+fn Regroup.stop_guessing(edit self) {
+  claim is_permutation(@items(), (old self).items()) and @rest == old @rest
+  claim @guesses.is_empty() and @anchored == @found.size
+  claim every keys: Keys {
+    if (old self).fits(keys) { @fits(keys) }
+  }
+
+  @loose.append(replace(edit @guesses, []))
+  @loose.append(@found.split_off(@anchored).map(entry => entry.item))
 }
 
 // Stops, and returns the items as one run and some loose ones.
@@ -93,6 +138,7 @@ pub fn Regroup.into_pile(take self) -> Pile {
   }
 
   var found = take @found, pile = Pile { loose: take @loose }
+  pile.loose.append(take @guesses)
   pile.loose.append(take @rest)
   found.sort_by_int(entry => entry.item)
   found.sort_by_int(entry => entry.level)
