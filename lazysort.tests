@@ -1268,3 +1268,40 @@ test "new items that are almost in place cost no more for coming with many moves
   expect moved.cost_of_page(0, 141, keys) <= 141 + still.cost_of_page(0, 141, keys)
   expect moved.sort((_, _) => Reply { error: canceled }) == plain_order(keys)
 }
+
+test "refreshes during the pass over moved items lose none of it, even if they move more" {
+  (spread, moves, added) = (each(1, 30, 1000), each(0, 1, 500), each(0, 60))
+  keys = random_keys(200, spread, 20)
+  var listing = changed(keys, 0, if spread == 1 { 0 } else { added }, spread, 21)
+  listing.move_drawn(500, 22)
+  var sorter = sorted_by_keys(keys).refresh(listing.old_indexes)
+  for round in 0..9 {
+    request = Request { start: 0, size: 5, patience: 20 }
+    expect sorter.attempt(request, (a, b) => by_keys(listing.keys, a, b)) is none
+    listing = changed(listing.keys, round % 2, 0, spread, round)
+    listing.move_drawn(moves, round)
+    sorter = sorter.refresh(listing.old_indexes)
+  }
+
+  (size, cost) = (listing.keys.size, sorter.cost_of_page(0, 300, listing.keys))
+  expect cost <= 200 - 9 * 20 + if size > 200 { added * allowance(size) / 2 } else { 0 }
+  expect sorter.sort((_, _) => Reply { error: canceled }) == plain_order(listing.keys)
+}
+
+test "a folder that's in order after a second refresh takes at most one pass" (
+  seed: Int,
+  share: u8,
+  patience: u8,
+) {
+  keys = each(Folder.all).keys(40)
+  (middle_keys, second) = folder_before(keys, share, each(0, 100), seed)
+  (old_keys, first) = folder_before(middle_keys, share / 4, 100, seed / 2)
+  var earlier = sorted_by_keys(old_keys).refresh(first)
+  request = Request { start: 0, size: 40, patience: patience % 40 }
+  _ = earlier.attempt(request, (a, b) => by_keys(middle_keys, a, b))
+  if earlier.tree is :open(block) and block.regroup() is not none {
+    var sorter = earlier.refresh(second)
+    expect sorter.cost_of_browsing(keys, 10, seed) < 40
+    expect sorter.sort((_, _) => Reply { error: canceled }) == plain_order(keys)
+  }
+}

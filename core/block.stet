@@ -183,6 +183,10 @@ pub fn Block.of_regroup(take regroup: Regroup) -> Block {
   Block { size, bad_splits: 0, was_sorted: true, work }
 }
 
+pub fn Block.regroup(self) -> read Regroup? {
+  if @work is :regrouping(regroup) { regroup } else { none }
+}
+
 // Returns the items in order, if they were sorted before a refresh and no new item is among them.
 pub fn Block.known_order(self) -> [Index]? {
   claim if result is some(run) {

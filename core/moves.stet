@@ -21,6 +21,10 @@ pub fn refresh(tree: Tree, changes: Changes, old_indexes: [Int]) -> Tree {
     }
   }
 
+  if tree is :open(block) and block.regroup()?.carried(changes, old_indexes) is some(regroup) {
+    return Tree(Block.of_regroup(regroup))
+  }
+
   if not changes.moves_any {
     // The old indexes rise, so even two kept items that tie are in the order that they were.
     proof changes.same_keys_keep_the_order()

@@ -2,7 +2,7 @@
 // equal items can be out of place. One pass over the neighbors finds the groups of equals, and each
 // group is then put in the order of the new listing, which takes no comparisons.
 
-import ./changes { absent }
+import ./changes { Changes, absent, keeps_keys, new_items }
 import ./ordering { Answer, Index, Keys, Question, key_of }
 import ./pile { Pile }
 import ./ranks { has_each_index_once }
@@ -144,4 +144,44 @@ pub fn Regroup.into_pile(take self) -> Pile {
   found.sort_by_int(entry => entry.level)
   pile.add_run(found.map(entry => entry.item))
   pile
+}
+
+// Returns the same pass over a new listing, or none if all of its order is gone. Levels don't
+// depend on the indexes, so they hold however the items have moved.
+pub fn Regroup.carried(self, changes: Changes, old_indexes: [Int]) -> Regroup? {
+  proved require has_each_index_once(@items(), changes.old_count())
+  proved require changes.old_indexes == old_indexes
+  claim if result is some(regroup) { has_each_index_once(regroup.items(), old_indexes.size) }
+  claim if result is some(regroup) {
+    every old_keys: Keys {
+      every keys: Keys {
+        if keeps_keys(old_indexes, old_keys, keys) and @fits(old_keys) { regroup.fits(keys) }
+      }
+    }
+  }
+
+  var earlier = copy self
+  earlier.stop_guessing()
+  (found, rest) = (carry_entries(earlier.found, changes), changes.carry(earlier.rest))
+  loose = changes.carry(earlier.loose) + new_items(old_indexes)
+
+  // Going on without guesses could take a sorted folder over one pass, at two questions for each
+  // loose item, unless more than that many items are behind it.
+  if found.is_empty() or (found.size <= loose.size and may_be_in_order(found)) {
+    order = found.map(entry => entry.item) + rest.reversed()
+    return if order.is_empty() { none } else { Regroup(order, old_indexes.size) }
+  }
+
+  Regroup { anchored: found.size, found, rest, start: 0, guesses: [], loose }
+}
+
+fn carry_entries(entries: [Entry], changes: Changes) -> List<Entry> {
+  entries.filter_map(entry => Entry { ..entry, item: try changes.new_index(entry.item) })
+}
+
+// Whether these levels suit a listing that's sorted, one way or the other.
+fn may_be_in_order(found: [Entry]) -> Bool {
+  [true, false].any(is_rising => every at in 1..found.size {
+    found[at - 1].level == found[at].level or (found[at - 1].item < found[at].item) == is_rising
+  })
 }
