@@ -1299,9 +1299,46 @@ test "a folder that's in order after a second refresh takes at most one pass" (
   var earlier = sorted_by_keys(old_keys).refresh(first)
   request = Request { start: 0, size: 40, patience: patience % 40 }
   _ = earlier.attempt(request, (a, b) => by_keys(middle_keys, a, b))
-  if earlier.tree is :open(block) and block.regroup() is not none {
-    var sorter = earlier.refresh(second)
-    expect sorter.cost_of_browsing(keys, 10, seed) < 40
-    expect sorter.sort((_, _) => Reply { error: canceled }) == plain_order(keys)
+  var sorter = earlier.refresh(second)
+  cost = sorter.cost_of_browsing(keys, 10, seed)
+  expect cost < 40 or not earlier.tree.knows_only_one_run()  // Earlier splits may come on top.
+  expect sorter.sort((_, _) => Reply { error: canceled }) == plain_order(keys)
+}
+
+test "a sorted folder keeps its order through many moves, though only pages are asked for" {
+  var keys = random_keys(1000, 300, 23)
+  var sorter = sorted_by_keys(keys)
+  for round in 0..8 {
+    var listing = changed(keys, 2, 2, 300, round)
+    listing.move_drawn(if round % 2 == 0 { 3000 } else { 3 }, round)
+    (sorter, keys) = (sorter.refresh(listing.old_indexes), listing.keys)
+    expect sorter.cost_of_page(100 * round, 10, keys) <= 1000 + 2 * allowance(1000)
   }
+
+  // The pages may have left any of the 16 new items unplaced, and the 12 that moved in threes.
+  expect sorter.cost_of_page(0, 1000, keys) <= (16 + 12) * allowance(1000)
+  expect sorter.sort((_, _) => Reply { error: canceled }) == plain_order(keys)
+}
+
+test "moves after new items take one pass too, if nothing was asked in between" {
+  keys = random_keys(1000, 300, 24)
+  first = changed(keys, 0, 20, 300, 25)
+  var second = unchanged(first.keys)
+  second.move_drawn(3000, 26)
+  var sorter = sorted_by_keys(keys).refresh(first.old_indexes).refresh(second.old_indexes)
+  expect sorter.cost_of_browsing(second.keys, 50, 27) <= 1020 + 20 * allowance(1020)
+  expect sorter.sort((_, _) => Reply { error: canceled }) == plain_order(second.keys)
+}
+
+test "moves within a sorted part don't cost the splits of all the rest" {
+  keys = random_keys(2000, 2000, 28)
+  var earlier = Sorter(2000), listing = unchanged(keys)
+  for start in 0..2000 by 100 { _ = earlier.cost_of_page(start, 10, keys) }
+  for index in earlier.page(0, 100, (a, b) => by_keys(keys, a, b)).sorted() {
+    listing.move(index, 0)
+  }
+
+  var sorter = earlier.refresh(listing.old_indexes), cost = 0
+  for start in 0..2000 by 100 { cost += sorter.cost_of_page(start, 10, listing.keys) }
+  expect cost <= 100 * allowance(2000) / 2
 }

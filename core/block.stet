@@ -466,6 +466,8 @@ fn Work.agrees_with_listing(self, pile: Pile, is_rising: Bool) -> Bool {
   pile.agrees_with_listing(is_rising)
 }
 
+pub fn Block.runs(self) -> List<Run> { (copy @work).into_pile().runs }
+
 pub fn Block.search_for(self, end: End) -> Search {
   proved require @size > 0
   claim result.end == end and result.is_among(@items())

@@ -3,7 +3,7 @@
 
 import ./block { Block }
 import ./changes { Changes, absent, is_listing, keeps_keys, new_items, rises }
-import ./ordering { Keys }
+import ./ordering { Index, Keys }
 import ./ranks { has_each_index_once }
 import ./regroup { Regroup }
 import ./strategy
@@ -33,15 +33,20 @@ pub fn refresh(tree: Tree, changes: Changes, old_indexes: [Int]) -> Tree {
 
   rising = without_moves(old_indexes)
   unmoved = Changes.of(rising, changes.old_count()) else panic("it's part of a listing")
-  if tree is :sorted(run) {
-    order = changes.carry(run)
-    if strategy.should_regroup(order.size - unmoved.carry(run).size, old_indexes.size) {
-      return Tree(Block.of_regroup(Regroup(order, old_indexes.size)))
-    }
+  arrivals = new_items(rising)
+
+  var known = List<Index>()
+  tree.list_known_order(edit known)
+  (order, staying) = (changes.carry(known), unmoved.carry(known).size)
+
+  // A pass saves placing the moved items of that order, but forgets all about the items outside it.
+  forgotten = if tree.knows_only_one_run() { 0 } else { old_indexes.size - arrivals.size - staying }
+  if strategy.should_regroup(order.size - staying - forgotten, old_indexes.size) {
+    return Tree(Block.of_regroup(Regroup(order, old_indexes.size)))
   }
 
   proof unmoved.same_keys_keep_the_order()
-  tree.refreshed(unmoved, new_items(rising))
+  tree.refreshed(unmoved, arrivals)
 }
 
 // Returns the list with -1 for each moved item. Those are the fewest that have to be taken out for

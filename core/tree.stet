@@ -148,6 +148,29 @@ fn Tree.carried(self, changes: Changes) -> Layout {
   }
 }
 
+// Adds the longest run of each part to `out`, so that together they make one run.
+pub fn Tree.list_known_order(self, edit out: List<Index>) {
+  match self {
+    :open(block) => list_longest_run(block, edit out)
+    :sorted(run) => out.extend(run)
+    :placing(placing) => for part in placing.layout.parts { list_longest_run(part, edit out) }
+    :split(_, before, after) => {
+      before.list_known_order(edit out)
+      after.list_known_order(edit out)
+    }
+  }
+}
+
+fn list_longest_run(block: Block, edit out: List<Index>) {
+  runs = block.runs()
+  if runs.max_by(run => run.size) is some(longest) { out.extend(longest) }
+}
+
+// Whether that run is all that it knows, apart from a step in progress.
+pub fn Tree.knows_only_one_run(self) -> Bool {
+  self is :sorted(_) or (self is :open(block) and block.runs().size <= 1)
+}
+
 // Returns a balanced tree, in which the parts whose order is known are settled.
 pub fn Tree.of_parts(take parts: List<Block>) -> Tree {
   proved require items_of(parts).size <= Size.max_items()
