@@ -28,6 +28,8 @@ pub type Problem =
 pub type Sorter {
   pub readonly count: Size,
   tree: Tree,
+  // The order that its items had before a few of them moved, until a request begins to place those.
+  earlier_order: List<Index> = [],
   unfinished_check: Check? = none,
   pub readonly transcript: Transcript,
   // What it knew before its first answer, which is nothing unless it was made by a refresh.
@@ -132,8 +134,8 @@ export fn Sorter.refresh(self, old_indexes: [Int]) -> Sorter fails Problem {
 
   changes = Changes.of(old_indexes, @count) else fail :out_of_range
   count = old_indexes.size
-  tree = moves.refresh(@tree, changes, old_indexes)
-  Sorter { count, inherited: proof_only(tree), tree, transcript: Transcript(count) }
+  (tree, earlier_order) = moves.refresh(@tree, @earlier_order, changes, old_indexes)
+  Sorter { count, inherited: proof_only(tree), tree, earlier_order, transcript: Transcript(count) }
 }
 
 // Returns every index, in order.
@@ -206,6 +208,7 @@ export fn Sorter.page(
   if start < 0 or size < 0 { fail :out_of_range }
   if start >= @count { return [] }
 
+  @earlier_order = []
   wanted = Span { from: start, to: start + min(size, @count - start) }
   @tree.settle(wanted, edit @transcript, compare) catch stop { fail :interrupted(stop) }
 

@@ -1342,3 +1342,32 @@ test "moves within a sorted part don't cost the splits of all the rest" {
   for start in 0..2000 by 100 { cost += sorter.cost_of_page(start, 10, listing.keys) }
   expect cost <= 100 * allowance(2000) / 2
 }
+
+test "moves cost at most one pass in all, through many refreshes with nothing asked between" {
+  (refreshes, moves, removed) = each((3, 2, 0), (2, 12, 0), (30, 5, 1), (2, 900, 0), (2, 12, 180))
+  (spread, added) = (each(1, 40, 1000), each(0, 1))
+  var keys = random_keys(400, spread, 29)
+  var sorter = sorted_by_keys(keys)
+  for round in 0..refreshes {
+    var listing = changed(keys, removed, added, spread, round)
+    listing.move_drawn(moves, round)
+    (sorter, keys) = (sorter.refresh(listing.old_indexes), listing.keys)
+    sorter = sorter.refresh(unchanged(keys).old_indexes)
+  }
+
+  each_item = allowance(keys.size)
+  expect sorter.cost_of_browsing(keys, 30, 30)
+    <= min(refreshes * moves * each_item, keys.size) + refreshes * added * each_item
+  expect sorter.sort((_, _) => Reply { error: canceled }) == plain_order(keys)
+}
+
+test "moves that have been paid for don't add up to a pass" {
+  var keys = random_keys(1000, 300, 31)
+  var sorter = sorted_by_keys(keys)
+  for round in 0..30 {
+    var listing = unchanged(keys)
+    listing.move_drawn(3, round)
+    (sorter, keys) = (sorter.refresh(listing.old_indexes), listing.keys)
+    expect sorter.cost_of_page(0, 1000, keys) <= 3 * allowance(1000)
+  }
+}

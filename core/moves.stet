@@ -11,24 +11,33 @@ import ./tree { Tree }
 
 // Returns the tree for a new listing, in which a few moved items are placed like new ones, and many
 // take one pass over the order that they had.
-pub fn refresh(tree: Tree, changes: Changes, old_indexes: [Int]) -> Tree {
+//
+// A few moves at a time can add up to many. So if the tree had just one run, this also returns that
+// order with the moved items still in it, to be the next refresh's `earlier_order`. It's otherwise
+// empty, and only ever affects the cost.
+pub fn refresh(
+  tree: Tree,
+  earlier_order: [Index],
+  changes: Changes,
+  old_indexes: [Int],
+) -> (Tree, List<Index>) {
   proved require has_each_index_once(tree.items(), changes.old_count())
   proved require changes.old_indexes == old_indexes
-  claim result.is_valid() and has_each_index_once(result.items(), old_indexes.size)
+  claim result.0.is_valid() and has_each_index_once(result.0.items(), old_indexes.size)
   claim every old_keys: Keys {
     every keys: Keys {
-      if keeps_keys(old_indexes, old_keys, keys) and tree.fits(old_keys) { result.fits(keys) }
+      if keeps_keys(old_indexes, old_keys, keys) and tree.fits(old_keys) { result.0.fits(keys) }
     }
   }
 
   if tree is :open(block) and block.regroup()?.carried(changes, old_indexes) is some(regroup) {
-    return Tree(Block.of_regroup(regroup))
+    return (Tree(Block.of_regroup(regroup)), [])
   }
 
-  if not changes.moves_any {
+  if not changes.moves_any and earlier_order.is_empty() {
     // The old indexes rise, so even two kept items that tie are in the order that they were.
     proof changes.same_keys_keep_the_order()
-    return tree.refreshed(changes, new_items(old_indexes))
+    return (tree.refreshed(changes, new_items(old_indexes)), [])
   }
 
   rising = without_moves(old_indexes)
@@ -37,16 +46,18 @@ pub fn refresh(tree: Tree, changes: Changes, old_indexes: [Int]) -> Tree {
 
   var known = List<Index>()
   tree.list_known_order(edit known)
-  (order, staying) = (changes.carry(known), unmoved.carry(known).size)
+  order = changes.carry(if earlier_order.is_empty() { known[..] } else { earlier_order })
+  staying = unmoved.carry(known).size
 
   // A pass saves placing the moved items of that order, but forgets all about the items outside it.
-  forgotten = if tree.knows_only_one_run() { 0 } else { old_indexes.size - arrivals.size - staying }
+  has_one_run = tree.knows_only_one_run()
+  forgotten = if has_one_run { 0 } else { old_indexes.size - arrivals.size - staying }
   if strategy.should_regroup(order.size - staying - forgotten, old_indexes.size) {
-    return Tree(Block.of_regroup(Regroup(order, old_indexes.size)))
+    return (Tree(Block.of_regroup(Regroup(order, old_indexes.size))), [])
   }
 
   proof unmoved.same_keys_keep_the_order()
-  tree.refreshed(unmoved, arrivals)
+  (tree.refreshed(unmoved, arrivals), if has_one_run { order } else { [] })
 }
 
 // Returns the list with -1 for each moved item. Those are the fewest that have to be taken out for
