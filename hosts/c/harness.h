@@ -44,6 +44,18 @@ static inline Items random_items(int64_t count, int64_t spread) {
   return items;
 }
 
+// Swaps that many drawn pairs of items, along with their old indexes.
+static inline void swap_drawn_items(Items *items, int64_t *old_indexes, int64_t swaps) {
+  for (; swaps > 0; swaps--) {
+    int64_t a = rand() % items->count, b = rand() % items->count;
+    int64_t key = items->keys[a], was = old_indexes[a];
+    items->keys[a] = items->keys[b];
+    old_indexes[a] = old_indexes[b];
+    items->keys[b] = key;
+    old_indexes[b] = was;
+  }
+}
+
 static inline lazysort_Sorter new_sorter(int64_t count) {
   lazysort_SorterOrProblem made = lazysort_Sorter_new(count);
   EXPECT(made.kind == lazysort_SorterOrProblem_ok);

@@ -78,13 +78,14 @@ static void scroll_by_ten(Session *session) {
   for (int64_t start = 0; start < COUNT; start += 10) get_page(session, start, 10);
 }
 
-// Changes that share of the items, and goes on with a refreshed sorter in the same heap.
-static void change_items(Session *session, int percent) {
+// Changes that share of the items, swaps some, and goes on with a refreshed sorter in the same heap.
+static void change_items(Session *session, int percent, int64_t swaps) {
   static int64_t old_indexes[COUNT];
   for (int64_t i = 0; i < COUNT; i++) {
     old_indexes[i] = rand() % 100 < percent ? -1 : i;
     if (old_indexes[i] < 0) session->items.keys[i] = rand() % COUNT;
   }
+  swap_drawn_items(&session->items, old_indexes, swaps);
 
   lazysort_IntSlice listing = {old_indexes, COUNT};
   lazysort_SorterOrProblem made;
@@ -138,7 +139,16 @@ static void draw_history(Session *session) {
 static void draw_history_with_changes(Session *session) {
   void (*kinds[])(Session *) = {sort, draw_scroll, draw_jumps, draw_abandoned_page};
   kinds[rand() % 4](session);
-  change_items(session, 1 + rand() % 70);
+  change_items(session, 1 + rand() % 70, 0);
+  draw_history(session);
+}
+
+static void draw_history_with_moves(Session *session) {
+  void (*kinds[])(Session *) = {sort, sort, draw_scroll, draw_jumps, draw_abandoned_page};
+  kinds[rand() % 5](session);
+  for (int left = 1 + rand() % 2; left > 0; left--) {
+    change_items(session, rand() % 2 ? 0 : rand() % 30, COUNT >> rand() % 10);
+  }
   draw_history(session);
 }
 
@@ -150,6 +160,7 @@ int main(void) {
     srand(seed);
     run(draw_history, BYTES_PER_ITEM);
     run(draw_history_with_changes, 2 * BYTES_PER_ITEM);  // The heap holds both sorters.
+    if (seed <= 12) run(draw_history_with_moves, 2 * BYTES_PER_ITEM);
   }
   puts("The history tests passed.");
 }

@@ -173,7 +173,7 @@ static void fail_each_allocation_of_a_refresh(const lazysort_Sorter *sorter) {
 }
 
 // The old sorter has selected that many ranks. A refresh that runs out of memory doesn't harm it.
-static void test_a_refreshed_sorter_has_its_own_heap(int selects, int change_every) {
+static void test_a_refreshed_sorter_has_its_own_heap(int selects, int change_every, int swaps) {
   Items items = random_items(COUNT, COUNT);
   int64_t *expected = plain_order(&items);
   lazysort_Heap old_heap = {0}, heap = {.limit = 100 * COUNT + 65536};
@@ -182,25 +182,33 @@ static void test_a_refreshed_sorter_has_its_own_heap(int selects, int change_eve
   for (int i = 0; i < selects; i++) select_drawn_rank(&old_heap, &old.ok, &items);
 
   size_t old_size = old_heap.size;
-  fail_each_allocation_of_a_refresh(&old.ok);
+  if (swaps == 0) fail_each_allocation_of_a_refresh(&old.ok);
 
   static int64_t old_indexes[COUNT];
   for (int64_t i = 0; i < COUNT; i++) old_indexes[i] = i % change_every ? i : -1;
+  Items moved = random_items(COUNT, 1);
+  memcpy(moved.keys, items.keys, COUNT * sizeof *items.keys);
+  swap_drawn_items(&moved, old_indexes, swaps);
+  int64_t *expected_if_moved = plain_order(&moved);
   lazysort_IntSlice listing = {old_indexes, COUNT};
   EXPECT(lazysort_TRY(&heap, made = lazysort_Sorter_refresh(&old.ok, listing)) ==
          lazysort_RETURNED);
   EXPECT(old_heap.size == old_size);
 
   expect_sort_and_free(&old_heap, &old.ok, &items, expected);
-  expect_sort_and_free(&heap, &made.ok, &items, expected);
+  expect_sort_and_free(&heap, &made.ok, &moved, expected_if_moved);
+  free(expected_if_moved);
+  free(moved.keys);
   free(expected);
   free(items.keys);
 }
 
 int main(void) {
   for (int selects = 0; selects < 10 * COUNT; selects = 3 * selects + 1) {
-    test_a_refreshed_sorter_has_its_own_heap(selects, 1000);
-    test_a_refreshed_sorter_has_its_own_heap(selects, 2);
+    for (int swaps = 0; swaps <= 10 * COUNT; swaps = 30 * swaps + 3) {
+      test_a_refreshed_sorter_has_its_own_heap(selects, 1000, swaps);
+      test_a_refreshed_sorter_has_its_own_heap(selects, 2, swaps);
+    }
   }
   test_running_out_loses_only_that_heap();
   test_the_largest_count_runs_out_of_memory();

@@ -238,6 +238,34 @@ static void test_a_million_items(void) {
   drop_folder(&in_pieces);
 }
 
+// A refresh and the pass after it take less processor time than a sort, even if every item ties.
+static void test_a_million_moved_items(void) {
+  Folder shuffled = shuffled_folder(MILLION), equal = shuffled_folder(MILLION);
+  memset(equal.items.keys, 0, MILLION * sizeof(int64_t));
+  expect_sort(&equal);
+  clock_t began = clock();
+  lazysort_IntListOrProblem got = get_page(&shuffled, 0, MILLION);
+  clock_t sort_ticks = clock() - began;
+  lazysort_drop_IntList(&got.ok);
+
+  Folder *folders[] = {&shuffled, &equal};
+  for (int i = 0; i < 2; i++) {
+    shuffle(folders[i]);
+    int64_t *expected = plain_order(&folders[i]->items);
+    began = clock();
+    refresh(folders[i]);
+    clock_t refresh_ticks = clock() - began;
+    expect_indexes(get_page(folders[i], 0, MILLION), expected, MILLION);
+    clock_t ticks = clock() - began;
+    printf("a refresh of a million moved takes %.3f s, and %.3f s with the pass\n",
+           (double)refresh_ticks / CLOCKS_PER_SEC, (double)ticks / CLOCKS_PER_SEC);
+    EXPECT(ticks < sort_ticks);
+    report("a sort of a million, in a drawn order", folders[i], MILLION);
+    free(expected);
+    drop_folder(folders[i]);
+  }
+}
+
 static void *test_all(void *unused) {
   test_ten_changes_after_a_sort(1, 0);
   test_ten_changes_after_a_sort(10, 0);
@@ -250,6 +278,7 @@ static void *test_all(void *unused) {
   test_a_drawn_order_with_ten_changes();
   test_thousands_of_refreshes();
   test_a_million_items();
+  test_a_million_moved_items();
   return unused;
 }
 
