@@ -273,8 +273,8 @@ pub fn Block.is_done(self) -> Bool {
   }
 }
 
-// Returns none once the block is done.
-pub fn Block.question(self) -> Question? {
+// Returns none once the block is done. Without `inline`, a sort takes 8% more instructions.
+pub inline fn Block.question(self) -> Question? {
   claim if result is some(question) { question.is_about(@items()) }
 
   match @work {
