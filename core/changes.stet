@@ -122,6 +122,11 @@ pub fn Changes.of(old_indexes: [Int], old_count: Size) -> Changes? {
 
   var new_indexes = List.filled(old_count, absent), latest = absent, moves_any = false
   for index, was in old_indexes {
+    invariant latest >= absent
+      and if not moves_any {
+        rises(old_indexes[..index]) and every earlier in 0..index { old_indexes[earlier] <= latest }
+      }
+
     if was == absent { continue }
     if new_indexes.get(was) != absent { return none }
     if was < latest { moves_any = true }

@@ -79,6 +79,10 @@ fn without_moves(old_indexes: [Int]) -> List<Int> {
   var rising = List.filled(old_indexes.size, absent)
   var wanted_depth = lowest.size - 1, next = Int.max_value()
   for index, was in reverse old_indexes {
+    invariant rises(rising) and every at, kept in rising {
+      kept == absent or (at >= index and kept >= next and kept == old_indexes[at])
+    }
+
     if absent < was < next and depths[index] == wanted_depth {
       rising[index] = was
       (wanted_depth, next) = (depths[index] - 1, was)

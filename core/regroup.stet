@@ -12,6 +12,12 @@ type Entry { item: Index, level: Size }
 
 spec fn items_of(entries: [Entry]) -> [Index] { entries.map(entry => entry.item) }
 
+spec fn levels_rise(entries: [Entry]) -> Bool {
+  every j in 0..entries.size {
+    every i in 0..j { entries[i].level <= entries[j].level }
+  }
+}
+
 spec fn levels_fit(entries: [Entry], keys: Keys) -> Bool {
   every a in entries {
     every b in entries {
@@ -34,10 +40,7 @@ pub type Regroup {
   guesses: List<Index>,
   loose: List<Index>,
 }
-  claim 0 < @anchored <= @found.size
-  claim every j in 0..@found.size {
-    every i in 0..j { @found[i].level <= @found[j].level }
-  }
+  claim 0 < @anchored <= @found.size and levels_rise(@found)
   claim every entry in @found { entry.level + @rest.size + @guesses.size <= Size.max_items() }
 
 pub spec fn Regroup.items(self) -> [Index] { items_of(@found) + @rest + @guesses + @loose }
@@ -51,19 +54,30 @@ pub spec fn Regroup.steps_left(self) -> Int {
 
 // `order` has some of the listing's items, whose keys should rise. Nothing is known of the others.
 pub fn Regroup.new(order: [Index], count: Size) -> Regroup {
-  proved require order.size > 0 and count <= Size.max_items()
+  require order.size > 0
+  proved require count <= Size.max_items()
   proved require every item in order { item < count }
   claim has_each_index_once(result.items(), count)
   claim every keys: Keys { result.fits(keys) }
 
   var ranks = List.filled(count, absent)
-  for rank, item in order { ranks[item] = rank }
+  for rank, item in order {
+    invariant ranks.size == count and if rank > 0 { ranks[order[0]] != absent }
+
+    ranks[item] = rank
+  }
 
   // A listing in the opposite order is read from its end.
   is_falling = every at in 1..order.size { order[at - 1] > order[at] }
   start = if is_falling { order[0] } else { order.min() else panic("there are items") }
   var rest = List<Index>(), guesses = List<Index>(), loose = List<Index>()
   for item, rank in ranks {
+    invariant rest.size + guesses.size + loose.size == item
+    invariant if order[0] < item { rest.size > 0 }
+    invariant every index: Index {
+      rest.count_of(index) + guesses.count_of(index) + loose.count_of(index) == Int(index < item)
+    }
+
     if rank != absent {
       rest.push(item)
     } else if (item < start) == is_falling {
@@ -165,6 +179,11 @@ pub fn Regroup.carried(self, changes: Changes, old_indexes: [Int]) -> Regroup? {
   (found, rest) = (carry_entries(earlier.found, changes), changes.carry(earlier.rest))
   loose = changes.carry(earlier.loose) + new_items(old_indexes)
 
+  spec kept = items_of(found) + rest + changes.carry(earlier.loose)
+  prove changes.carries(earlier.items(), kept)
+  proof changes.listing_is_whole(earlier.items(), kept, new_items(old_indexes))
+  prove has_each_index_once(items_of(found) + rest + loose, old_indexes.size)
+
   // Going on without guesses could take a sorted folder over one pass, at two questions for each
   // loose item, unless more than that many items are behind it.
   if found.is_empty() or (found.size <= loose.size and may_be_in_order(found)) {
@@ -176,7 +195,20 @@ pub fn Regroup.carried(self, changes: Changes, old_indexes: [Int]) -> Regroup? {
 }
 
 fn carry_entries(entries: [Entry], changes: Changes) -> List<Entry> {
-  entries.filter_map(entry => Entry { ..entry, item: try changes.new_index(entry.item) })
+  claim changes.carries(items_of(entries), items_of(result))
+  claim every entry in result {
+    changes.is_kept(entry.item)
+      and entries.has(Entry { ..entry, item: changes.old_index(entry.item) })
+  }
+
+  claim if levels_rise(entries) { levels_rise(result) }
+
+  var carried = List<Entry>()
+  for entry in entries {
+    if changes.new_index(entry.item) is some(item) { carried.push(Entry { ..entry, item }) }
+  }
+
+  carried
 }
 
 // Whether these levels suit a listing that's sorted, one way or the other.
