@@ -2,7 +2,7 @@
 // equal items can be out of place. One pass over the neighbors finds the groups of equals, and each
 // group is then put in the order of the new listing, which takes no comparisons.
 
-import ./changes { Changes, absent, keeps_keys, new_items }
+import ./changes { Changes, keeps_keys, new_items }
 import ./ordering { Answer, Index, Keys, Question, key_of }
 import ./pile { Pile }
 import ./ranks { has_each_index_once }
@@ -60,36 +60,30 @@ pub fn Regroup.new(order: [Index], count: Size) -> Regroup {
   claim has_each_index_once(result.items(), count)
   claim every keys: Keys { result.fits(keys) }
 
-  var ranks = List.filled(count, absent)
-  for rank, item in order {
-    invariant ranks.size == count and if rank > 0 { ranks[order[0]] != absent }
+  var is_listed = List.filled(count, false), rest = List<Index>()
+  for at, item in reverse order {
+    invariant is_listed.size == count and if at < order.size { rest.size > 0 }
+    invariant every index: Index { rest.count_of(index) == Int(is_listed.get(index) == true) }
 
-    ranks[item] = rank
+    if not is_listed[item] { rest.push(item) }
+    is_listed[item] = true
   }
 
   // A listing in the opposite order is read from its end.
   is_falling = every at in 1..order.size { order[at - 1] > order[at] }
   start = if is_falling { order[0] } else { order.min() else panic("there are items") }
-  var rest = List<Index>(), guesses = List<Index>(), loose = List<Index>()
-  for item, rank in ranks {
-    invariant rest.size + guesses.size + loose.size == item
-    invariant if order[0] < item { rest.size > 0 }
+  var guesses = List<Index>(), loose = List<Index>()
+  for item in 0..count {
     invariant every index: Index {
-      rest.count_of(index) + guesses.count_of(index) + loose.count_of(index) == Int(index < item)
+      guesses.count_of(index) + loose.count_of(index) == Int(index < item and not is_listed[index])
     }
 
-    if rank != absent {
-      rest.push(item)
-    } else if (item < start) == is_falling {
-      guesses.push(item)
-    } else {
-      loose.push(item)
-    }
+    if is_listed[item] { continue }
+    if (item < start) == is_falling { guesses.push(item) } else { loose.push(item) }
   }
 
   if not is_falling { guesses.reverse() }
-
-  rest.sort_by_int(item => -ranks[item])
+  proof ranks.counts_give_the_size(rest + guesses + loose, count)
   first = rest.remove(rest.size - 1)
   Regroup { found: [Entry { item: first, level: 0 }], anchored: 1, rest, start, guesses, loose }
 }
