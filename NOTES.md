@@ -37,6 +37,11 @@ None.
 - Items that come in the opposite order with ties among them aren't one run, so they take a few passes.
 - A list for `refresh` is `out_of_range` only if it has an old index twice, or a number that's neither -1 nor an old index.
 - A refresh doesn't carry over an unfinished check.
-- After a refresh that adds and moves nothing, the kept items that were settled still are. After one that adds or moves any, no rank is settled until a request has been made.
+- After a refresh that adds and moves nothing, the kept items that were settled still are. After one that adds any, no rank is settled until a request has been made, and the same may be so after a move.
 - The first request after a refresh places every new or moved item among the earlier splits, whichever ranks it wants.
-- After a removal, a stretch of the listing that may now be sorted is scanned, and gives up its step in progress and all but its longest run.
+- A few moved items are placed like new ones. Once their limits add up to more than one comparison an item, the first request makes one pass over the order that was known, whichever ranks it wants.
+- The moves of several refreshes share that pass if nothing was asked between them. Moves that a request has begun to place don't count toward a later one.
+- If the old sorter knew only part of the order, the pass covers the longest run of each piece, and all the other items count as new. It's only chosen if it saves placing many more items than it forgets.
+- A refresh during the pass keeps its answers, unless the listing may be in order and has at least as many unplaced items as the pass has reached. Then it begins again.
+- An item that contradicts the known order during the pass is placed like a new one, so a change that wasn't declared can cost up to a full sort.
+- After a removal or a move, a stretch of the listing that may now be sorted is scanned, and gives up its step in progress and all but its longest run.

@@ -5,7 +5,7 @@ A library for C that sorts, selects and pages through items whose comparison may
 - A full sort uses the runs that are already in order. A page or a rank partitions only as much as it needs. Items that are all in order take one pass, whatever you ask for.
 - Equal items keep their original order, and pages match a full sort, in whatever sequence you ask for them.
 - Any comparison may stop the call. Make the call again, and it goes on from that comparison.
-- When items are added, removed or changed, a refresh keeps what's known about the rest.
+- When items are added, removed, changed or moved, a refresh keeps what's known.
 - A checking pass reports circular comparisons among items that are near each other in the order, and tests the first item against all the rest.
 
 ## Using it
@@ -35,9 +35,10 @@ int main(void) {
     puts(strerror(page.failed.interrupted.error));  // The same call would resume.
   }
 
-  // Now "music" is removed, and "books" is added. Each item gives its old index, or -1.
-  const char *new_names[] = {"notes", "todo", "books", "art", "photos"};
-  int64_t old_indexes[] = {0, 2, -1, 3, 4};
+  // Now "music" is removed, "photos" takes its place, and "books" is added. Each item gives its old
+  // index, or -1.
+  const char *new_names[] = {"notes", "photos", "todo", "art", "books"};
+  int64_t old_indexes[] = {0, 4, 2, 3, -1};
   made = lazysort_Sorter_refresh(&sorter, (lazysort_IntSlice){old_indexes, 5});
   lazysort_drop_Sorter(&sorter);
   if (made.kind != lazysort_SorterOrProblem_ok) return 1;
@@ -83,9 +84,9 @@ What a caller has to do:
 
 ## When the items change
 
-`refresh` takes a number for each item of the new listing, in order: its old index, or -1 if it's new or has changed. An old index that's left out was removed. The old indexes have to exist and strictly rise, or the call is `out_of_range`.
+`refresh` takes a number for each item of the new listing, in order: its old index, or -1 if it's new or has changed. An old index that's left out was removed. The old indexes may come in any order. The call is `out_of_range` only if the list has an old index twice, or a number that's neither -1 nor an old index.
 
-It compares nothing, and leaves the old sorter as it was. Either sorter may be used or dropped first. The new one takes every call, and uses only the new indexes, so equal items go in the order of the new listing. Its `peek` gives a rank only once no new item could move it, and its first check starts afresh.
+It compares nothing, and leaves the old sorter as it was. Either sorter may be used or dropped first. The new one takes every call, and uses only the new indexes, so equal items go in the order of the new listing. Its `peek` gives a rank only once no new or moved item could change it, and its first check starts afresh.
 
 A refresh takes your word for what has changed. If you leave a change out, the order may be stale, though it still has every index once, and a check judges it like any other.
 
@@ -95,7 +96,13 @@ A refresh takes your word for what has changed. If you leave a change out, the o
 | Only some pages or ranks | It's still lazy. The first request finds which piece of the folder each new item is in. After a few changes to a large shuffled folder, the same page usually costs under a tenth of what a new sorter's would. |
 | Been interrupted | The work is kept, except that the step in progress may be done again, at up to two comparisons an item. Later splits may pick other pivots, so a page can also be luckier or unluckier than it would have been. |
 
-A listing that's in order still takes at most one pass. If pages had split it while it was out of order, finding the piece for each new item is extra.
+The *moved* items are the fewest that would have to be taken out for the other old indexes to rise. So filling a gap with the last item moves just that one. A move isn't free, since only a comparison can tell whether the item has passed one of its equals. With consistent comparisons:
+
+- A moved item has the same limits on its cost as a new one, in each row of that table.
+- After a finished sort, all the moves together also cost at most one comparison for each item of the new listing, over all later requests. New items cost what they otherwise would, on top. That also holds through several refreshes with nothing asked between them.
+- If so many have moved that their limits add up to more than that, the first request makes the whole pass, even for one page. In a folder of 100,000, that starts at about 2,000 moves.
+
+A listing that's in order still takes at most one pass. If pages had split it while it was out of order, finding the piece for each new or moved item is extra.
 
 For 100,000 shuffled items, hosts/c/refresh.c counts these:
 
@@ -104,8 +111,10 @@ For 100,000 shuffled items, hosts/c/refresh.c counts these:
 | A page and a sort, after a sort and ten changes | about 180 |
 | The first page again, with one item removed and one added elsewhere | 1 |
 | The rest of a sort that had made 1,000,000 of its 1,541,000, with one added | 541,000 |
+| A sort, after a sort and the last item filling a gap | 18 |
+| A page and a sort, after a sort and a new order for the whole listing | 99,999 |
 
-The refresh itself takes time in step with the sizes of the two listings. For a million items that's 0.04 s after a sort, and 0.2 s if small pages have left them in many pieces.
+The refresh itself takes time in step with the sizes of the two listings. For a million items that's 0.04 s after a sort, and 0.2 s if small pages have left them in many pieces. If the old indexes don't rise, that may grow by a logarithm, and a million in a drawn order take 0.1 s after a sort.
 
 ## Running out of memory
 
@@ -154,8 +163,8 @@ However the callback behaves, as long as it returns:
 
 - A sort gives every index exactly once. Two ranks never have the same index, and a rank keeps its index once it has one.
 - The callback is only asked about two different items that exist.
-- All of this list holds for a refreshed sorter and its new listing too, even if a change wasn't declared. So it never asks about an item that's gone.
-- Every call ends, and none panics. A call is refused exactly when a number is out of range or a refresh's old indexes don't rise, and then changes nothing.
+- All of this list holds for a refreshed sorter and its new listing too, in whatever order that comes, and even if a change wasn't declared. So it never asks about an item that's gone.
+- Every call ends, and none panics. A call is refused exactly when a number is out of range or a refresh's list has an old index twice, and then changes nothing.
 - The callback's first error stops the call, which reports that code and pair. Nothing else interrupts a call.
 - An interrupted sort, page or select loses no work. Repeat it, and it starts with the pair that failed. However often that happens, it makes the comparisons that an unbroken call would, in the same order, and gives the same result, if the callback gives the same answers.
 - A page whose ranks are all settled costs no comparisons, and nor does repeating a sort.
@@ -166,7 +175,7 @@ If the callback's replies so far are consistent, meaning that some number for ea
 
 - A sort is in order, with equal items in their original order. Pages and ranks match it.
 - A check reports `consistent`.
-- Both still hold after any number of refreshes, if every item that was kept has the number that it had. So a refreshed sorter gives the order, pages and ranks that a new one would, and `peek` gives no others.
+- Both still hold after any number of refreshes, if every item that was kept has the number that it had, wherever it has moved. So a refreshed sorter gives the order, pages and ranks that a new one would, and `peek` gives no others.
 
 The claims are on the functions in lazysort.stet, and proved.stet has the laws about several calls.
 
@@ -180,7 +189,7 @@ The claims are on the functions in lazysort.stet, and proved.stet has the laws a
 ## What's only tested
 
 - The numbers of comparisons. That includes one pass for a sorted folder, whatever is asked for, and a callback that spoils every pivot.
-- That a refresh keeps any work at all, and each of its costs above. The proof only says that what it keeps is true.
+- That a refresh keeps any work at all, and each of its costs above, including that it counts the fewest items as moved. The proof only says that what it keeps is true.
 - On shuffled folders, different requests that keep interrupting each other cost at most 15% more than they would one by one. On nearly sorted ones, a page that breaks into a sort adds under three comparisons an item.
 - The library's own time keeps in step with the comparisons, whatever was asked before and however often it's paused.
 - A check that reports `consistent` asks each of its pairs just once each way, and no others, even if it's interrupted and resumed with another reach. The proof only says that it leaves out no pair and forgets no answer.
