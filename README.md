@@ -163,19 +163,20 @@ However the callback behaves, as long as it returns:
 
 - A sort gives every index exactly once. Two ranks never have the same index, and a rank keeps its index once it has one.
 - The callback is only asked about two different items that exist.
-- All of this list holds for a refreshed sorter and its new listing too, in whatever order that comes, and even if a change wasn't declared. So it never asks about an item that's gone.
 - Every call ends, and none panics. A call is refused exactly when a number is out of range or a refresh's list has an old index twice, and then changes nothing.
 - The callback's first error stops the call, which reports that code and pair. Nothing else interrupts a call.
-- An interrupted sort, page or select loses no work. Repeat it, and it starts with the pair that failed. However often that happens, it makes the comparisons that an unbroken call would, in the same order, and gives the same result, if the callback gives the same answers.
-- A page whose ranks are all settled costs no comparisons, and nor does repeating a sort.
+- An interrupted sort, page or select loses no work. Repeat it, and it starts with the pair that failed. Given the same answers, it makes the same comparisons and gives the same result as an unbroken call, however often it's interrupted.
+- A page costs no comparisons if `peek` already gives all its ranks, and nor does repeating a finished sort.
 - Each answer in a finding was given by the callback, and no order can satisfy those in a circle.
-- A check that reports `consistent` has itself asked about every two items within reach, and the first item with every other, both ways round, and all the answers that it has had since the sort agree with each other and with the order. That holds even if it was interrupted, and resumed with another reach.
+- A check that reports `consistent` has itself asked about every two items within reach, and the first item with every other, both ways round. All its answers after the sort agree with each other and with the order. That holds even if it was interrupted, and the reach is then that of the last call.
+
+A refreshed sorter keeps each of those rules for its own listing, whatever has moved, and even if a change wasn't declared. So it never asks about an item that's gone.
 
 If the callback's replies so far are consistent, meaning that some number for each item explains them all, then after any sequence of calls and interruptions:
 
 - A sort is in order, with equal items in their original order. Pages and ranks match it.
 - A check reports `consistent`.
-- Both still hold after any number of refreshes, if every item that was kept has the number that it had, wherever it has moved. So a refreshed sorter gives the order, pages and ranks that a new one would, and `peek` gives no others.
+- Both still hold after any number of refreshes and moves, if every change was declared, so that the kept items compare as they did. So a refreshed sorter gives the order, pages and ranks that a new one would, and `peek` gives no others.
 
 The claims are on the functions in lazysort.stet, and proved.stet has the laws about several calls.
 
@@ -184,7 +185,8 @@ The claims are on the functions in lazysort.stet, and proved.stet has the laws a
 - They're about the Stet code. They trust the compiler and its C interface, and that the caller does what's listed under "Using it".
 - They suppose that memory and stack don't run out.
 - They see the callback's replies through `Transcript.ask` in core/callback.stet, which is the one place that calls it. That nothing calls it some other way is only tested.
-- "Loses no work" compares a request with the same request unbroken, with nothing else asked in between. It doesn't say that either takes few comparisons.
+- "Loses no work" is about repeating one request on one sorter, with no other request or refresh in between. A refresh may begin the step in progress again, so frequent refreshes can keep a page from ever finishing.
+- They don't say that a request takes few comparisons.
 
 ## What's only tested
 
