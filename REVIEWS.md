@@ -63,3 +63,80 @@ Everything was called through the C interface, by programs that aren't committed
 - The least heap for sorts, checks and scattered ranks. A sorter that's never refreshed needed at most
   57 bytes an item.
 - The demo, with broken and looping links, an empty folder and bad arguments.
+
+## 2027-01-07, a second review, of 9302922
+
+I found one more bug, about wasted comparisons. I saw no wrong order, lost item or panic. The code
+hasn't changed since the review above, so its findings are still open.
+
+### Bug: in a nearly sorted folder, each removal or change can start an interrupted request again
+
+The folder has 100,000 items, and item i has the size i, except that items 10 and 11 are swapped.
+Items 250, 750, 1,250 and so on can't be read, which is 200 in all, so the callback returns `EIO` for
+any pair that has one. After each error, refresh without that item, and repeat the request.
+
+| Request | Comparisons | If every item can be read | If the folder is shuffled |
+|-|-:|-:|-:|
+| The first page of 50 | 6,899,340 | 101,765 | 102,726 |
+| The page of 50 from rank 50,000 | 6,949,274 | 152,021 | 159,218 |
+| A sort | 5,070,507 | 100,009 | 1,535,012 |
+
+- **The right answer** is about the middle column, as it is for a shuffled folder, or if items 10 and
+  11 aren't swapped. SPEC.md says that the library uses runs and resumes interrupted work, and a test
+  is named "dropping each file that can't be read doesn't start a page again".
+- **The program** gives the right order, but the first page costs more than four full sorts of a
+  shuffled folder. At 0.1 ms a comparison, that's 11 minutes in place of 10 seconds. With 1,000
+  unreadable items (50, 150, 250 and so on), the sort takes 24,848,505 comparisons.
+
+It also happens in a folder that's in order with 100 drawn sizes changed, whose first page took
+6,284,680. And it happens in a strictly reversed one, if each unreadable item is declared as changed
+and then compares as the largest. That first page took 9,939,845.
+
+**If one file keeps changing, as a download does, the request may never end.** Here every item can be
+read. Cancel after each 10,000 answers, add 1 to the last item's size, refresh with -1 for it, and
+repeat the request. None of these had ended after 10,000,000 comparisons, nor had they when the last
+item was removed each time instead.
+
+| Size of item i | Request | Comparisons if the refreshes change nothing |
+|-|-|-:|
+| i, with 10 and 11 swapped | The first page of 50 | 101,765 |
+| The same | A sort | 100,010 |
+| i mod 12,500, which is eight runs | A sort | 399,990 |
+| 100 × ⌊i / 100⌋ + (37 × i mod 100) | The page of 50 from rank 50,000 | 153,445 |
+
+The first two don't end with 50,000 answers between the changes either. A shuffled folder ends all
+three kinds of request, at most 3% dearer than with no refresh.
+
+The smallest case is one removal. In the first folder, cancel the first page after 90,000 answers. It
+needs 11,765 more after a refresh that changes nothing, and 101,761 after one without the last item.
+
+No single refresh went over README.md's two comparisons an item, and the last line of NOTES.md allows
+a scan of a stretch "that may now be sorted". I count it as a bug because of the total, and because
+items 10 and 11 were seen to be out of order and are both still there. It differs from the first gap
+above, which needs no change, but under 2,500 answers between refreshes.
+
+### For the owner to decide
+
+Nothing new. I didn't try the six gaps above again.
+
+### What I tried
+
+Everything was called through the C interface of a release build, by programs that aren't committed.
+"Each shape" is 16 shapes of folder, from shuffled to nearly sorted, with and without ties.
+
+- Many refreshes during one request, in each shape, which found the bug. Unreadable items were
+  removed, replaced by the last item, or declared as changed.
+- The ticket's rule that rising old indexes behave as before. In 100,000 drawn histories, some with
+  wrong replies, every question, result and `peek` matched a build of ed1a473.
+- 400,000 checks of up to 71 items, after pages, cancels, moves and undeclared changes. The callbacks
+  had a tolerance, a wrapped difference, one wrong pair or an item that ties with all. A check of every
+  pair gave `circular` exactly when there was a circle, and so did reach 1 for a wrapped difference.
+- One removal during an interrupted sort, in 30,000 drawn histories, most with many new items. The
+  most that was lost was 1.46 comparisons an item.
+- A listing that grows by 1,000 items at a time, and 1,000 rounds of deleting a file from the first
+  page and adding another, in each shape. I also declared a split's pivot as changed. All stayed cheaper
+  than a sort of a shuffled folder, or within 2% of one.
+- Four threads refreshing one sorter at once, a callback that uses another sorter and runs out of
+  memory there, and chains of refreshes that free each old heap at once. Valgrind found no fault.
+- A fiber, and thread stacks down to 32 KB, with 20,000 items.
+- The least heap for scattered ranks in each shape, with no refresh, which was under 50 bytes an item.
