@@ -30,6 +30,9 @@ dist/large
 compile refresh
 dist/refresh
 
+compile restarts
+dist/restarts
+
 compile browse
 work=$(mktemp -d)
 trap 'rm -r "$work"' EXIT

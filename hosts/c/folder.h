@@ -27,6 +27,12 @@ static inline Folder shuffled_folder(int64_t count) {
   return folder;
 }
 
+static inline Folder folder_of(int64_t (*size_of_item)(int64_t)) {
+  Folder folder = shuffled_folder(COUNT);
+  for (int64_t i = 0; i < COUNT; i++) folder.items.keys[i] = size_of_item(i);
+  return folder;
+}
+
 static inline void drop_folder(Folder *folder) {
   lazysort_drop_Sorter(&folder->sorter);
   free(folder->old_indexes);
