@@ -888,6 +888,34 @@ test "even with random replies, a refreshed sorter has each item once, and asks 
   expect lists_each_index(sorter.sort((_, _) => Reply { sign: rng.below(3) - 1 }), keys.size)
 }
 
+test "after any history, unchanged refreshes make no difference to what a request asks" (
+  events: List<Event>,
+  request: Request,
+  spread: u8,
+  seed: Int,
+) {
+  (last, keys) =
+    live_through(events.first_items(6), Int(spread) + 1, seed, by_keys, (_, _, _) => {})
+  var unbroken = copy last, questions = List<(Index, Index)>()
+  expected = unbroken.page(request.start, request.size, (a, b) => {
+    questions.push((a, b))
+    by_keys(keys, a, b)
+  })
+
+  var sorter = last, answered = 0
+  loop {
+    sorter = sorter.refresh(unchanged(keys).old_indexes)
+    page = sorter.attempt(Request { ..request, patience: 1 + request.patience % 8 }, (a, b) => {
+      expect questions.get(answered) == (a, b)
+      answered += 1
+      by_keys(keys, a, b)
+    }) else continue
+
+    expect answered == questions.size and page == expected
+    return
+  }
+}
+
 test "dropping each file that can't be read doesn't start a page again" {
   var keys = random_keys(3000, 3000, 10), sorter = Sorter(3000), cost = 0
   loop {

@@ -100,12 +100,13 @@ pub fn refresh_and_start_again(earlier: Sorter, old_indexes: [Int], start: Size,
 
 // A request that's repeated after any number of interruptions asks just what an unbroken one does,
 // in the same order, and gives the same page. The callback only has to give both the same answers.
+// Each of the `breaks` says whether it's followed by a refresh with the unchanged listing.
 pub fn repeat_page(
   edit whole: Sorter,
   edit repeated: Sorter,
   start: Size,
   size: Size,
-  breaks: Size,
+  breaks: [Bool],
 ) -> (List<Index>, List<Index>) fails Problem {
   proved require identical(whole, repeated)
   claim every script: Script {
@@ -116,11 +117,14 @@ pub fn repeat_page(
 
   spec wanted = whole.span(start, size)
   expected = whole.page(start, size, Callback.compare)
-  for _ in 0..breaks {
+  for is_refreshed in breaks {
     // No attempt changes how the request will end, however far it gets.
     invariant (old repeated).state().leads_to(repeated.state(), wanted)
 
     _ = repeated.page(start, size, Callback.compare) catch _ {}
+    if is_refreshed {
+      repeated = repeated.refresh(List.filled_by(repeated.count, index => index))
+    }
   }
 
   page = repeated.page(start, size, Callback.compare)
