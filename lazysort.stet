@@ -8,10 +8,10 @@ import ./core/block { Block }
 import ./core/callback {
   Interruption, Reply, Transcript, no_reply_is_an_error, replies_follow, was_given, was_stopped_by,
 }
-import ./core/changes { Changes, is_listing, keeps_keys }
+import ./core/changes { Changes, is_listing, is_unchanged, keeps_keys }
 import ./core/check { Check }
 import ./core/moves
-import ./core/ordering { Index, Keys, is_run }
+import ./core/ordering { Index, Keys, agree_below, is_run }
 import ./core/ranks { has_each_index_once, rank_of }
 import ./core/strategy { Span }
 import ./core/tree { Tree }
@@ -67,9 +67,12 @@ pub type Sorter {
     }
   }
 
-// These keys explain all the answers that it has had, and all that it was given by a refresh.
+// These keys explain all the answers that it has had, and all that it was given by a refresh. Any
+// keys beyond its count make no difference.
 pub spec fn Sorter.follows(self, keys: Keys) -> Bool {
-  @transcript.follows(keys) and @inherited.fits(keys)
+  @transcript.follows(keys) and @inherited.fits(keys) and every others: Keys {
+    if agree_below(@count, keys, others) { @inherited.fits(others) }
+  }
 }
 
 pub spec fn Sorter.settled_at(self, rank: Int) -> Index? {
@@ -129,6 +132,19 @@ export fn Sorter.refresh(self, old_indexes: [Int]) -> Sorter fails Problem {
       if succeeds and @follows(old_keys) and keeps_keys(old_indexes, old_keys, keys) {
         result.follows(keys)
       }
+    }
+  }
+
+  // If nothing has changed, every request goes on just as it would have.
+  claim if is_unchanged(old_indexes, @count) { succeeds and identical(result.state(), @state()) }
+
+  if is_unchanged(old_indexes, @count) {
+    return Sorter {
+      count: @count,
+      tree: copy @tree,
+      earlier_order: copy @earlier_order,
+      transcript: @transcript,
+      inherited: @inherited,
     }
   }
 

@@ -2,7 +2,7 @@
 
 import ./core/audit { Finding }
 import ./core/callback { Interruption, Reply, Transcript, replies_follow }
-import ./core/changes { keeps_keys }
+import ./core/changes { is_unchanged, keeps_keys }
 import ./core/ordering { Index, Keys, Question, is_run }
 import ./core/ranks { has_each_index_once }
 import ./core/unbroken { Script, keeps_to }
@@ -123,7 +123,9 @@ pub fn repeat_page(
 
     _ = repeated.page(start, size, Callback.compare) catch _ {}
     if is_refreshed {
-      repeated = repeated.refresh(List.filled_by(repeated.count, index => index))
+      unchanged = List.filled_by(repeated.count, index => index)
+      prove is_unchanged(unchanged, repeated.count)
+      repeated = repeated.refresh(unchanged)
     }
   }
 

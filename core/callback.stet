@@ -47,6 +47,7 @@ pub type Transcript {
   // Those since `begin_check`. A check has to ask for itself, and can't rest on older answers.
   pub readonly recent: ProofOnly<List<Comparison>>,
 }
+  claim every answer in @answers { answer.first < @count and answer.second < @count }
 
 pub fn Transcript.new(count: Size) -> Transcript {
   Transcript { count: proof_only(count), answers: proof_only([]), recent: proof_only([]) }

@@ -14,6 +14,10 @@ pub spec fn is_listing(old_indexes: [Int], old_count: Int) -> Bool {
   }
 }
 
+pub fn is_unchanged(old_indexes: [Int], old_count: Size) -> Bool {
+  old_indexes.size == old_count and every index, was in old_indexes { was == index }
+}
+
 // No item has moved, so a tie between two kept items goes the same way in both listings.
 pub spec fn rises(old_indexes: [Int]) -> Bool {
   every index, was in old_indexes {

@@ -29,6 +29,10 @@ pub spec fn key_of(index: Int, keys: Keys) -> Int {
   if 0 <= index < keys.size { keys[index] } else { 0 }
 }
 
+pub spec fn agree_below(count: Int, keys: Keys, others: Keys) -> Bool {
+  every index in 0..count { key_of(index, keys) == key_of(index, others) }
+}
+
 // The stable order.
 pub spec fn precedes(a: Int, b: Int, keys: Keys) -> Bool {
   key_of(a, keys) < key_of(b, keys) or (key_of(a, keys) == key_of(b, keys) and a < b)
