@@ -17,15 +17,17 @@ static inline void forget_changes(Folder *folder) {
   for (int64_t i = 0; i < folder->items.count; i++) folder->old_indexes[i] = i;
 }
 
-// It has room for a million more items.
-static inline Folder shuffled_folder(int64_t count) {
-  Folder folder = {random_items(count + MILLION, count), calloc(count + MILLION, sizeof(int64_t)),
+// It can take `room` more items.
+static inline Folder folder_with_room(int64_t count, int64_t room) {
+  Folder folder = {random_items(count + room, count), calloc(count + room, sizeof(int64_t)),
                    new_sorter(count)};
   EXPECT(folder.old_indexes);
   folder.items.count = count;
   forget_changes(&folder);
   return folder;
 }
+
+static inline Folder shuffled_folder(int64_t count) { return folder_with_room(count, MILLION); }
 
 static inline Folder folder_of(int64_t (*size_of_item)(int64_t)) {
   Folder folder = shuffled_folder(COUNT);

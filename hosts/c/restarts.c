@@ -149,6 +149,123 @@ static void test_a_sort_after_many_moves(void) {
              1000, leave_unchanged, 204000);
 }
 
+enum { DRAWN_COUNT = 4000 };
+
+static int times_asked[DRAWN_COUNT];
+
+static lazysort_Reply compare_and_tally(void *context, int64_t first, int64_t second) {
+  times_asked[first]++;
+  times_asked[second]++;
+  return compare_keys(context, first, second);
+}
+
+// A folder of some shape, with a few items out of place.
+static Folder draw_folder(void) {
+  Folder folder = folder_with_room(DRAWN_COUNT, 4 * DRAWN_COUNT);
+  int64_t *keys = folder.items.keys, shape = rand() % 6, step = rand() % 3 ? 10 : -10;
+  for (int64_t i = 0; i < DRAWN_COUNT; i++) {
+    int64_t sizes[] = {i, i, i / 1500, i % 500, hundreds(i), keys[i]};
+    keys[i] = step * sizes[shape];
+  }
+  for (int left = rand() % 4; left > 0; left--) {
+    keys[rand() % DRAWN_COUNT] = keys[rand() % DRAWN_COUNT];
+  }
+  return folder;
+}
+
+// Sorts the folder, and then declares all or half of the items in a stretch to be new.
+static void sort_and_add(Folder *folder) {
+  int64_t from = rand() % DRAWN_COUNT, to = from + rand() % (DRAWN_COUNT - from);
+  EXPECT(attempt(folder, 0, MILLION, MILLION));
+  for (int64_t i = from, step = 1 + rand() % 2; i < to; i += step) folder->old_indexes[i] = -1;
+}
+
+// The same, but it's sorted while it's in another order.
+static void sort_move_and_add(Folder *folder) {
+  int64_t keys[DRAWN_COUNT], old_indexes[DRAWN_COUNT];
+  memcpy(keys, folder->items.keys, sizeof keys);
+  shuffle(folder);
+  for (int64_t i = 0; i < DRAWN_COUNT; i++) old_indexes[folder->old_indexes[i]] = i;
+  refresh(folder);
+  memcpy(folder->old_indexes, old_indexes, sizeof old_indexes);
+  sort_and_add(folder);
+  memcpy(folder->items.keys, keys, sizeof keys);
+}
+
+// Changes the items at some splits, which leaves a search for the items that are now beside them.
+static void page_and_change_pivots(Folder *folder) {
+  memset(times_asked, 0, sizeof times_asked);
+  lazysort_IntListOrProblem got = lazysort_Sorter_page(&folder->sorter, rand() % DRAWN_COUNT, PAGE,
+                                                       compare_and_tally, &folder->items);
+  lazysort_drop_IntList(&got.ok);
+  for (int64_t i = 0; i < DRAWN_COUNT; i++) {
+    if (times_asked[i] > DRAWN_COUNT / 8) folder->old_indexes[i] = -1;
+  }
+}
+
+static int64_t download;
+
+static void grow_download(Folder *folder) { grow_item(folder, download); }
+
+static void remove_first(Folder *folder) { remove_item(folder, 0); }
+
+static void remove_drawn(Folder *folder) { remove_item(folder, rand() % folder->items.count); }
+
+static void touch_drawn(Folder *folder) { folder->old_indexes[rand() % folder->items.count] = -1; }
+
+// Returns what the request would cost with no break, and tallies what it would ask about.
+static int64_t rehearse(Folder *folder, int64_t start, int64_t size) {
+  lazysort_SorterOrProblem twin = lazysort_Sorter_refresh(
+      &folder->sorter, (lazysort_IntSlice){folder->old_indexes, folder->items.count});
+  Items items = {.keys = folder->items.keys, .count = folder->items.count};
+  memset(times_asked, 0, sizeof times_asked);
+  lazysort_IntListOrProblem got =
+      lazysort_Sorter_page(&twin.ok, start, size, compare_and_tally, &items);
+  lazysort_drop_IntList(&got.ok);
+  lazysort_drop_Sorter(&twin.ok);
+  return items.answers;
+}
+
+// This is often a pivot.
+static int64_t most_asked_item(void) {
+  int64_t most = 0;
+  for (int64_t i = 0; i < DRAWN_COUNT; i++) {
+    if (times_asked[i] > times_asked[most]) most = i;
+  }
+  return most;
+}
+
+// Whatever the folder, its history and the request, a change after every few hundred answers costs
+// about what placing a file does. The rest of the limit is for a pivot that's lost or unlucky.
+static void test_drawn_changes(int seed) {
+  void (*histories[])(Folder *) = {leave_unchanged, leave_unchanged, sort_and_add, sort_move_and_add,
+                                   page_and_change_pivots};
+  void (*changes[])(Folder *) = {grow_download, grow_download, grow_last,  remove_last,
+                                 remove_first,  remove_drawn,  touch_drawn};
+  srand(seed);
+  Folder folder = draw_folder();
+  histories[rand() % 5](&folder);
+  refresh(&folder);
+
+  int64_t start = rand() % 2 ? 0 : rand() % (DRAWN_COUNT / 2), size = rand() % 3 ? PAGE : MILLION;
+  bool is_stray = rand() % 2;
+  if (is_stray) {
+    download = rand() % DRAWN_COUNT;
+    folder.items.keys[download] = folder.items.keys[rand() % DRAWN_COUNT];
+    grow_download(&folder);
+    refresh(&folder);
+  }
+  int64_t unbroken = rehearse(&folder, start, size), patience = 150 + rand() % 300;
+  if (!is_stray) download = most_asked_item();
+
+  int64_t limit = unbroken * 5 / 4 + 2 * DRAWN_COUNT;
+  int64_t cost = cost_with_changes(&folder, start, size, patience, changes[rand() % 7], limit);
+  if (cost > limit) fprintf(stderr, "seed %d takes over %lld comparisons\n", seed, (long long)limit);
+  EXPECT(cost <= limit);
+  expect_page(&folder, start, size == PAGE ? PAGE : folder.items.count - start);
+  drop_folder(&folder);
+}
+
 int main(void) {
   test_a_page_on_a_timer();
   test_a_sort_after_many_moves();
@@ -156,5 +273,6 @@ int main(void) {
   test_unreadable_files();
   test_the_last_file_keeps_changing("swapped, first page, as the last file grows", grow_last);
   test_the_last_file_keeps_changing("swapped, first page, as files are removed", remove_last);
+  for (int seed = 1; seed <= 2000; seed++) test_drawn_changes(seed);
   puts("The restart tests passed.");
 }
