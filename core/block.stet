@@ -76,7 +76,7 @@ fn Work.into_pile(take self) -> Pile {
 fn Work.carried(self, changes: Changes) -> Work? {
   proved require @is_valid()
   claim if result is some(work) {
-    work.is_valid() and (work is :sorting(_) or self is :splitting(_))
+    work.is_valid() and (work is :sorting(_) or self is :sampling(_, _) | :splitting(_))
   }
 
   claim if result is some(work) { changes.carries(@items(), work.items()) }
@@ -90,8 +90,9 @@ fn Work.carried(self, changes: Changes) -> Work? {
 
   match self {
     :sorting(sort) => :sorting(Box.of(try sort.carried(changes)))
+    :sampling(pile, sample) => :sampling(pile.carried(changes), Box.of(try sample.carried(changes)))
     :splitting(partition) => :splitting(Box.of(try partition.carried(changes)))
-    :waiting(_) | :sampling(_, _) | :rescanning(_) | :regrouping(_) => none
+    :waiting(_) | :rescanning(_) | :regrouping(_) => none
   }
 }
 
@@ -391,12 +392,14 @@ pub fn Block.add(edit self, item: Index, passed: Bounds) {
   if @bounds.least != passed.least { @bounds.least = none }
   if @bounds.greatest != passed.greatest { @bounds.greatest = none }
 
-  if edit @work is :splitting(partition) {
-    partition.add(item)
-  } else {
-    var pile = replace(edit @work, :waiting(Pile {})).into_pile()
-    pile.loose.push(item)
-    @work = :waiting(pile)
+  match edit @work {
+    :waiting(pile) | :sampling(pile, _) => pile.loose.push(item)
+    :splitting(partition) => partition.add(item)
+    else => {
+      var pile = replace(edit @work, :waiting(Pile {})).into_pile()
+      pile.loose.push(item)
+      @work = :waiting(pile)
+    }
   }
 
   @size += 1

@@ -25,6 +25,15 @@ spec fn Step.fits(self, keys: Keys) -> Bool {
   }
 }
 
+// Returns none if too few of its items were kept for it to go on.
+fn Step.carried(self, changes: Changes) -> Step? {
+  match self {
+    :idle => none
+    :scanning(scan) => :scanning(try scan.carried(changes))
+    :merging(merge) => :merging(try merge.carried(changes))
+  }
+}
+
 // The step has a question, unless there's nothing left to sort.
 spec fn Step.is_ready(self, pile: Pile) -> Bool {
   match self {
@@ -120,9 +129,12 @@ pub fn MergeSort.into_pile(take self) -> Pile {
   pile
 }
 
-// Returns the same sort of the items that were kept, or none if its step has nothing left to ask.
+// Returns the same sort of the items that were kept, or none if they're all gone.
 pub fn MergeSort.carried(self, changes: Changes) -> MergeSort? {
-  claim if result is some(sort) { changes.carries(@items(), sort.items()) }
+  claim if result is some(sort) {
+    changes.carries(@items(), sort.items()) and sort.items().size > 0
+  }
+
   claim if result is some(sort) {
     every old_keys: Keys {
       every keys: Keys {
@@ -132,13 +144,12 @@ pub fn MergeSort.carried(self, changes: Changes) -> MergeSort? {
   }
 
   pile = @pile.carried(changes)
-  step: Step = match @step {
-    :scanning(scan) if not pile.loose.is_empty() => :scanning(try scan.carried(changes))
-    :merging(merge) => :merging(try merge.carried(changes))
-    :idle | :scanning(_) => return none
+  if @step.carried(changes) is some(step) and (step is :merging(_) or not pile.loose.is_empty()) {
+    return MergeSort { pile, step, insertions_left: @insertions_left }
   }
 
-  MergeSort { pile, step, insertions_left: @insertions_left }
+  whole = (copy self).into_pile().carried(changes)
+  if whole.runs.is_empty() and whole.loose.is_empty() { none } else { MergeSort(whole) }
 }
 
 pub fn MergeSort.into_run(take self) -> Run {
