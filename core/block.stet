@@ -102,8 +102,6 @@ pub type Block {
   bad_splits: Size,
   // Its items were in order until a refresh added to them.
   was_sorted: Bool = false,
-  // Some item has left the listing, and `follow_listing` hasn't yet looked at what that means.
-  follows_a_removal: Bool = false,
   work: Work,
 }
   claim @work.is_valid() and @size == @work.items().size
@@ -375,8 +373,7 @@ pub fn Block.carried(self, changes: Changes) -> Block {
   prove changes.carries(@items(), work.items())
   prove is_permutation(work.items(), kept)
   proof bounds.still_hold(@bounds, changes, @items(), work.items())
-  follows_a_removal = @follows_a_removal or changes.removes_any
-  Block { size, bounds, bad_splits: @bad_splits, was_sorted: @was_sorted, follows_a_removal, work }
+  Block { size, bounds, bad_splits: @bad_splits, was_sorted: @was_sorted, work }
 }
 
 // Adds an item that belongs somewhere among the block's ranks. It's known to be within `passed`,
@@ -394,6 +391,7 @@ pub fn Block.add(edit self, item: Index, passed: Bounds) {
 
   match edit @work {
     :waiting(pile) | :sampling(pile, _) => pile.loose.push(item)
+    :sorting(sort) if not sort.is_done() => sort.add(item)
     :splitting(partition) => partition.add(item)
     else => {
       var pile = replace(edit @work, :waiting(Pile {})).into_pile()
@@ -429,11 +427,10 @@ pub fn Block.follow_listing(edit self) {
   }
 
   var pile = (copy @work).into_pile()
-  may_restart = replace(edit @follows_a_removal, false)
   if not pile.is_one_stretch() { return }
 
-  // What was out of order may be gone, and then a scan is cheaper than the work that has begun.
-  if may_restart and [true, false].any(is_rising => @work.agrees_with_listing(pile, is_rising)) {
+  // If the listing is in order, a scan is cheaper than the work that has begun.
+  if [true, false].any(is_rising => @work.agrees_with_listing(pile, is_rising)) {
     pile.keep_longest_run()
   } else if @work is not :waiting(_) {
     return

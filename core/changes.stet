@@ -40,7 +40,6 @@ pub spec fn are_new_items(items: [Index], old_indexes: [Int]) -> Bool {
 pub type Changes {
   pub readonly old_indexes: ProofOnly<List<Int>>,
   new_indexes: List<Int>,
-  pub readonly removes_any: Bool,
   pub readonly moves_any: Bool,
 }
   claim @moves_any or rises(@old_indexes)
@@ -138,8 +137,7 @@ pub fn Changes.of(old_indexes: [Int], old_count: Size) -> Changes? {
     latest = was
   }
 
-  removes_any = new_indexes.has(absent)
-  Changes { old_indexes: proof_only(old_indexes), new_indexes, removes_any, moves_any }
+  Changes { old_indexes: proof_only(old_indexes), new_indexes, moves_any }
 }
 
 // Returns the items that are new or have changed, in the order of the listing.

@@ -44,15 +44,17 @@ spec fn Step.is_ready(self, pile: Pile) -> Bool {
 }
 
 // The pile's runs are used as a stack. `insertions_left` is how many more loose items go into the
-// newest one.
-pub type MergeSort { pile: Pile, step: Step, insertions_left: Size }
+// newest one. The `late` items were added after it began, and wait until no others are loose, so
+// that they don't break a run.
+pub type MergeSort { pile: Pile, step: Step, insertions_left: Size, late: List<Index> = [] }
   claim @pile.has_no_empty_run() and @step.is_ready(@pile)
+  claim if @step is :idle { @late.is_empty() }
 
-pub spec fn MergeSort.items(self) -> [Index] { @pile.items() + @step.items() }
+pub spec fn MergeSort.items(self) -> [Index] { @pile.items() + @step.items() + @late }
 pub spec fn MergeSort.fits(self, keys: Keys) -> Bool { @pile.fits(keys) and @step.fits(keys) }
 
 pub spec fn MergeSort.effort(self) -> Effort {
-  steps = steps_left(@pile, @step)
+  steps = steps_left(@pile, @step) + 2 * @late.size
   if @step is :merging(merge) { Effort { ..merge.effort(), steps } } else { Effort { steps } }
 }
 
@@ -114,7 +116,18 @@ pub fn MergeSort.answer(edit self, is_before: Bool) {
   }
 
   end_step(replace(edit @step, :idle), edit @pile)
+  if @pile.loose.is_empty() { swap(edit @pile.loose, edit @late) }
   @step = begin_step(edit @pile, edit @insertions_left)
+}
+
+pub fn MergeSort.add(edit self, item: Index) {
+  require not @is_done()
+  claim @items() == (old self).items() + [item]
+  claim every keys: Keys {
+    if (old self).fits(keys) { @fits(keys) }
+  }
+
+  @late.push(item)
 }
 
 // Stops, and returns the items along with the runs that have been made so far.
@@ -126,6 +139,7 @@ pub fn MergeSort.into_pile(take self) -> Pile {
 
   var pile = take @pile
   end_step(take @step, edit pile)
+  if not @late.is_empty() { pile.loose = @late + pile.loose }
   pile
 }
 
@@ -145,7 +159,7 @@ pub fn MergeSort.carried(self, changes: Changes) -> MergeSort? {
 
   pile = @pile.carried(changes)
   if @step.carried(changes) is some(step) and (step is :merging(_) or not pile.loose.is_empty()) {
-    return MergeSort { pile, step, insertions_left: @insertions_left }
+    return MergeSort { pile, step, insertions_left: @insertions_left, late: changes.carry(@late) }
   }
 
   whole = (copy self).into_pile().carried(changes)

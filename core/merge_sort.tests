@@ -55,3 +55,12 @@ test "a sort can be turned back into a pile at any point" {
   _ = again.answer_up_to(Int.max_value())
   expect again.into_run() == counting(80)
 }
+
+test "an item that's added at any point of a sort takes only a search" {
+  items = counting(400).map(at => Index(at % 100 * 8 + at / 100 * 2))
+  var sort = MergeSort(Pile.of(items))
+  asked = sort.answer_up_to(each(0..100) * 11)
+  sort.add(333)
+  expect asked + sort.answer_up_to(Int.max_value()) <= cost_to_sort(items) + 12
+  expect sort.into_run() == (items + [333]).sorted()
+}
