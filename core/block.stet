@@ -19,7 +19,6 @@ type Work =
   // The sort has copies of a few of the pile's items, and one of them will be the pivot.
   | sampling(Pile, Box<MergeSort>)
   | splitting(Box<Partition>)
-  | rescanning(Box<Rescan>)
   | regrouping(Box<Regroup>)
 
 spec fn Work.items(self) -> [Index] {
@@ -27,7 +26,6 @@ spec fn Work.items(self) -> [Index] {
     :waiting(pile) | :sampling(pile, _) => pile.items()
     :sorting(sort) => sort.items()
     :splitting(partition) => partition.items()
-    :rescanning(rescan) => rescan.items()
     :regrouping(regroup) => regroup.items()
   }
 }
@@ -40,7 +38,6 @@ spec fn Work.is_valid(self) -> Bool {
       and sample.items().size > 0
       and every item in sample.items() { pile.items().has(item) }
     :splitting(partition) => partition.items().has(partition.pivot)
-    :rescanning(rescan) => rescan.question() is not none
     :regrouping(regroup) => regroup.question() is not none
   }
 }
@@ -50,14 +47,13 @@ spec fn Work.fits(self, keys: Keys) -> Bool {
     :waiting(pile) | :sampling(pile, _) => pile.fits(keys)
     :sorting(sort) => sort.fits(keys)
     :splitting(partition) => partition.fits(keys)
-    :rescanning(rescan) => rescan.fits(keys)
     :regrouping(regroup) => regroup.fits(keys)
   }
 }
 
 // Gives up the step that's in progress, and keeps the runs.
 fn Work.into_pile(take self) -> Pile {
-  proved require @is_valid() or self is :rescanning(_) | :regrouping(_)
+  proved require @is_valid() or self is :regrouping(_)
   claim is_permutation(result.items(), (old self).items()) and result.has_no_empty_run()
   claim every keys: Keys {
     if (old self).fits(keys) { result.fits(keys) }
@@ -67,7 +63,6 @@ fn Work.into_pile(take self) -> Pile {
     :waiting(pile) | :sampling(pile, _) => pile
     :sorting(sort) => sort.into_pile()
     :splitting(partition) => partition.into_pile()
-    :rescanning(rescan) => rescan.into_pile()
     :regrouping(regroup) => regroup.into_pile()
   }
 }
@@ -92,7 +87,7 @@ fn Work.carried(self, changes: Changes) -> Work? {
     :sorting(sort) => :sorting(Box.of(try sort.carried(changes)))
     :sampling(pile, sample) => :sampling(pile.carried(changes), Box.of(try sample.carried(changes)))
     :splitting(partition) => :splitting(Box.of(try partition.carried(changes)))
-    :waiting(_) | :rescanning(_) | :regrouping(_) => none
+    :waiting(_) | :regrouping(_) => none
   }
 }
 
@@ -103,23 +98,34 @@ pub type Block {
   // Its items were in order until a refresh added to them.
   was_sorted: Bool = false,
   work: Work,
+  // The work waits while this has a question.
+  rescan: Box<Rescan>? = none,
 }
   claim @work.is_valid() and @size == @work.items().size
   claim @bad_splits < strategy.max_bad_splits or @work is not :sampling(_, _) | :splitting(_)
+  claim if @rescan is some(rescan) {
+    @work is not :regrouping(_)
+      and if rescan.question() is not none { rescan.stretch.is_among(@work.items()) }
+  }
 
 pub spec fn Block.items(self) -> [Index] { @work.items() }
 
 pub spec fn Block.fits(self, keys: Keys) -> Bool {
-  @work.fits(keys) and @bounds.fits(@items(), keys)
+  @work.fits(keys)
+    and @bounds.fits(@items(), keys)
+    and if @rescan is some(rescan) { rescan.fits(keys) }
 }
 
 // An inconsistent callback can leave a bound on the wrong side of a split.
 pub spec fn Block.has_its_bounds(self) -> Bool { @bounds.are_among(@items()) }
 
 pub spec fn Block.effort(self) -> Effort {
+  if @rescan is some(rescan) and rescan.question() is not none {
+    return Effort { stages: 4, items: rescan.links_left() }
+  }
+
   match @work {
     :regrouping(regroup) => Effort { stages: 5, items: regroup.steps_left() }
-    :rescanning(rescan) => Effort { stages: 4, items: rescan.items_left() }
     :waiting(_) => Effort { stages: 3 }
     :sorting(sort) => Effort { ..sort.effort(), stages: 2 }
     :sampling(_, sample) => Effort { ..sample.effort(), stages: 1 }
@@ -174,12 +180,14 @@ pub fn Block.of_regroup(take regroup: Regroup) -> Block {
 
   size = regroup.size()
   work: Work = if regroup.question() is none {
-    begin_rescan(regroup.into_pile())
+    :waiting(regroup.into_pile())
   } else {
     :regrouping(Box.of(regroup))
   }
 
-  Block { size, bad_splits: 0, was_sorted: true, work }
+  var block = Block { size, bad_splits: 0, was_sorted: true, work }
+  block.follow_listing()
+  block
 }
 
 pub fn Block.regroup(self) -> read Regroup? {
@@ -239,17 +247,18 @@ pub fn Block.aim_at(edit self, wanted: Span) {
       :splitting(Box.of(Partition(pile, pivot)))
     }
     :splitting(partition) => :splitting(partition)
-    :rescanning(rescan) => :rescanning(rescan)
     :regrouping(regroup) => :regrouping(regroup)
   }
 }
 
+fn Block.is_rescanning(self) -> Bool { @rescan is some(rescan) and rescan.question() is not none }
+
 pub fn Block.is_on_course(self, wanted: Span) -> Bool {
-  match @work {
+  @is_rescanning() or match @work {
     :waiting(_) => false
     :sorting(sort) => sort.has_one_run() or strategy.should_sort(@size, @bad_splits, wanted)
     :sampling(_, sample) => not sample.is_done()
-    :splitting(_) | :rescanning(_) | :regrouping(_) => true
+    :splitting(_) | :regrouping(_) => true
   }
 }
 
@@ -265,8 +274,8 @@ fn begin_sampling(take pile: Pile) -> Work {
 }
 
 pub fn Block.is_done(self) -> Bool {
-  match @work {
-    :waiting(_) | :sampling(_, _) | :rescanning(_) | :regrouping(_) => false
+  not @is_rescanning() and match @work {
+    :waiting(_) | :sampling(_, _) | :regrouping(_) => false
     :sorting(sort) => sort.is_done()
     :splitting(partition) => partition.is_done()
   }
@@ -276,11 +285,11 @@ pub fn Block.is_done(self) -> Bool {
 pub inline fn Block.question(self) -> Question? {
   claim if result is some(question) { question.is_about(@items()) }
 
+  if @rescan is some(rescan) and rescan.question() is some(question) { return question }
   match @work {
     :waiting(_) => none
     :sorting(sort) | :sampling(_, sort) => sort.question()
     :splitting(partition) => partition.question()
-    :rescanning(rescan) => rescan.question()
     :regrouping(regroup) => regroup.question()
   }
 }
@@ -293,16 +302,20 @@ pub fn Block.answer(edit self, answer: Answer) {
     if (old self).fits(keys) and answer.is_true((old self).question(), keys) { @fits(keys) }
   }
 
+  if edit @rescan is some(rescan) and rescan.question() is not none {
+    rescan.answer(answer.is_before)
+    if rescan.question() is none { @work = @rescanned_work() }
+    return
+  }
+
   match edit @work {
     :waiting(_) => panic("a block that's waiting has asked nothing")
     :sorting(sort) => sort.answer(answer.is_before)
     :sampling(_, sample) => sample.answer(answer.is_before)
     :splitting(partition) => partition.answer(answer.is_before)
-    :rescanning(rescan) => if not rescan.answer(answer.is_before) {
-      @work = :waiting(replace(edit @work, :waiting(Pile {})).into_pile())
-    }
     :regrouping(regroup) => if not regroup.answer(answer) {
-      @work = begin_rescan(replace(edit @work, :waiting(Pile {})).into_pile())
+      @work = :waiting(replace(edit @work, :waiting(Pile {})).into_pile())
+      @follow_listing()
     }
   }
 }
@@ -320,7 +333,7 @@ pub fn Block.into_outcome(take self) -> Outcome {
 
   (size, bounds, bad_splits, was_sorted) = (@size, @bounds, @bad_splits, @was_sorted)
   match take @work {
-    :waiting(_) | :sampling(_, _) | :rescanning(_) | :regrouping(_) => panic("the block isn't done")
+    :waiting(_) | :sampling(_, _) | :regrouping(_) => panic("the block isn't done")
     :sorting(sort) => :sorted(sort.into_run())
     :splitting(partition) => {
       (lower, upper) = (Bounds { least: bounds.least }, Bounds { ..bounds, least: partition.pivot })
@@ -363,17 +376,19 @@ pub fn Block.carried(self, changes: Changes) -> Block {
     }
   }
 
-  var pile = (copy @work).into_pile().carried(changes)
+  earlier = @rescanned_work()
+  var pile = (copy earlier).into_pile().carried(changes)
   if pile.runs.is_empty() and pile.loose.size == 1 { pile.add_run([pile.take_loose()]) }
   prove changes.carries(@items(), pile.items())
   if pile.is_one_run() { return Block.of_run(pile.take_run()) }
   (size, bounds) = (pile.size(), @bounds.carried(changes, pile))
   spec kept = pile.items()
-  work = @work.carried(changes) else :waiting(pile)
+  work = earlier.carried(changes) else :waiting(pile)
   prove changes.carries(@items(), work.items())
   prove is_permutation(work.items(), kept)
   proof bounds.still_hold(@bounds, changes, @items(), work.items())
-  Block { size, bounds, bad_splits: @bad_splits, was_sorted: @was_sorted, work }
+  rescan = @rescan?.carried(changes).map(each => Box.of(each))
+  Block { size, bounds, bad_splits: @bad_splits, was_sorted: @was_sorted, work, rescan }
 }
 
 // Adds an item that belongs somewhere among the block's ranks. It's known to be within `passed`,
@@ -417,47 +432,54 @@ pub fn Block.add_all(edit self, items: [Index]) {
   }
 }
 
-// After a refresh, has items that are one stretch of the listing looked at in its order, so that a
-// sorted folder still takes one pass.
+// After a refresh, begins a rescan if the items are a stretch of the listing that may be in order,
+// so that a sorted folder still takes one pass.
 pub fn Block.follow_listing(edit self) {
   claim @splits_left() == (old self).splits_left()
   claim is_permutation(@items(), (old self).items())
+  claim if old @work is :waiting(_) { @work is :waiting(_) }
   claim every keys: Keys {
     if (old self).fits(keys) { @fits(keys) }
   }
 
-  var pile = (copy @work).into_pile()
-  if not pile.is_one_stretch() { return }
+  if @work is :regrouping(_) { return }
+  earlier = @rescan.take()
+  pile = (copy @work).into_pile()
+  stretch = pile.stretch() else return
+  if edit @work is :waiting(waiting) { waiting.sort_loose() }
+  if not [true, false].any(is_rising => @work.agrees_with_listing(pile, is_rising)) { return }
 
-  // If the listing is in order, a scan is cheaper than the work that has begun.
-  if [true, false].any(is_rising => @work.agrees_with_listing(pile, is_rising)) {
-    pile.keep_longest_run()
-  } else if @work is not :waiting(_) {
-    return
-  }
-
-  @work = begin_rescan(pile)
+  @rescan = Box.of(Rescan(stretch, pile.runs, earlier))
+  if not @is_rescanning() { @work = @rescanned_work() }
 }
 
-// A pile with no run, or several, is left for the usual steps.
-fn begin_rescan(take pile: Pile) -> Work {
-  proved require pile.has_no_empty_run()
-  claim result.is_valid() and result is :waiting(_) | :rescanning(_)
-  claim is_permutation(result.items(), (old pile).items())
+// Returns the work to go on with. It gives up its step for the run that a rescan has found, but
+// only if that saves more than the step has cost.
+fn Block.rescanned_work(self) -> Work {
+  claim result.is_valid() and (result is :waiting(_) or identical(result, @work))
+  claim is_permutation(result.items(), @items())
   claim every keys: Keys {
-    if (old pile).fits(keys) { result.fits(keys) }
+    if @fits(keys) { result.fits(keys) }
   }
 
-  if pile.loose.is_empty() { return :waiting(pile) }
+  if @rescan is some(rescan) {
+    var pile = (copy @work).into_pile()
+    (stretch, is_rising) = rescan.found()
+    saved = pile.join(stretch, is_rising) - 1
+    if pile.is_one_run() or saved > @cost_of_step() { return :waiting(pile) }
+  }
 
-  // One item doesn't show which way the listing goes.
-  if pile.runs is [[_]] { pile.loose.append(pile.take_run()) }
-  pile.sort_loose()
-  if pile.runs.size != 1 { return :waiting(pile) }
+  copy @work
+}
 
-  run = pile.take_run()
-  prove is_permutation(run + pile.loose, (old pile).items())
-  :rescanning(Box.of(Rescan(run, take pile.loose)))
+// About how many comparisons it would lose by giving up the step in progress.
+fn Block.cost_of_step(self) -> Int {
+  match @work {
+    :waiting(_) | :regrouping(_) => 0
+    :sorting(_) => strategy.search_cost(@size)
+    :sampling(_, _) => strategy.sample_cost(@size)
+    :splitting(partition) => strategy.sample_cost(@size) + partition.progress()
+  }
 }
 
 // Whether all that's known of its items, which are `pile`, suits a listing that's sorted that way.
@@ -466,7 +488,7 @@ fn Work.agrees_with_listing(self, pile: Pile, is_rising: Bool) -> Bool {
   pile.agrees_with_listing(is_rising)
 }
 
-pub fn Block.runs(self) -> List<Run> { (copy @work).into_pile().runs }
+pub fn Block.runs(self) -> List<Run> { @rescanned_work().into_pile().runs }
 
 pub fn Block.search_for(self, end: End) -> Search {
   proved require @size > 0

@@ -9,6 +9,11 @@ pub type Index = Size
 // Items that are known to be in order.
 pub type Run = List<Index>
 
+// Items that are next to each other in the listing.
+pub data Stretch { first: Index, last: Index } where first <= last
+
+pub fn Stretch.has(self, item: Index) -> Bool { @first <= item <= @last }
+
 // Does `first` come before `second`? A tie goes to the lower index, so the result is stable however
 // the steps move items about.
 pub data Question { first: Index, second: Index }
@@ -41,6 +46,21 @@ pub spec fn precedes(a: Int, b: Int, keys: Keys) -> Bool {
 pub spec fn is_run(items: [Index], keys: Keys) -> Bool {
   every j in 0..items.size {
     every i in 0..j { not precedes(items[j], items[i], keys) }
+  }
+}
+
+pub spec fn Stretch.is_among(self, items: [Index]) -> Bool {
+  every item: Index {
+    if @has(item) { items.has(item) }
+  }
+}
+
+// The listing has them in order, or else in the opposite order.
+pub spec fn Stretch.is_in_order(self, is_rising: Bool, keys: Keys) -> Bool {
+  every a: Int {
+    every b: Int {
+      if @first <= a < b <= @last { precedes(a, b, keys) == is_rising }
+    }
   }
 }
 

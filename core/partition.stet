@@ -69,6 +69,9 @@ fn last_run_size(pile: Pile) -> Size { pile.runs.last()?.size else 0 }
 
 pub fn Partition.is_done(self) -> Bool { @rest.loose.is_empty() and @rest.runs.is_empty() }
 
+// How many loose items it has put on their sides.
+pub fn Partition.progress(self) -> Int { @before.loose.size + @after.loose.size }
+
 // Returns none once the partition is done. One question may compare the pivot with itself.
 pub fn Partition.question(self) -> Question? {
   claim (result is none) == @is_done()

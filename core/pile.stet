@@ -1,7 +1,7 @@
 // Some items, and what's known so far about their order.
 
 import ./changes { Changes }
-import ./ordering { Index, Keys, Run, is_run }
+import ./ordering { Index, Keys, Run, Stretch, is_run }
 
 // Nothing is known about the `loose` items. The steps take them from the end.
 pub data Pile { runs: List<Run> = [], loose: List<Index> = [] }
@@ -100,26 +100,45 @@ pub fn Pile.agrees_with_listing(self, is_rising: Bool) -> Bool {
   @runs.all(run => every at in 1..run.size { (run[at - 1] < run[at]) == is_rising })
 }
 
-// Whether the items are next to each other in the listing.
-pub fn Pile.is_one_stretch(self) -> Bool {
+// Returns none unless the items are next to each other in the listing.
+pub fn Pile.stretch(self) -> Stretch? {
+  claim if result is some(stretch) { stretch.is_among(@items()) }
+
   var items = List<Index>()
   @list_into(edit items)
-  items.min() is some(first) and items.all(item => item - first < items.size)
+  (first, last) = (try items.min(), try items.max())
+  if last - first != items.size - 1 { return none }
+
+  var is_here = List.filled(items.size, false)
+  for item in items { is_here[item - first] = true }
+  if is_here.has(false) { none } else { Stretch { first, last } }
 }
 
-// Makes the items of all the other runs loose.
-pub fn Pile.keep_longest_run(edit self) {
+// Makes one run of the loose items and whole runs that are within a stretch that's in order.
+// Returns how many of them it joined.
+pub fn Pile.join(edit self, stretch: Stretch, is_rising: Bool) -> Int {
   proved require @has_no_empty_run()
   claim is_permutation(@items(), (old self).items()) and @has_no_empty_run()
   claim every keys: Keys {
-    if (old self).fits(keys) { @fits(keys) }
+    if (old self).fits(keys) and stretch.is_in_order(is_rising, keys) { @fits(keys) }
   }
 
-  at = @runs.find_max_by(run => run.size) else return
-  longest = @runs.remove(at)
-  var loose = List<Index>()
-  @list_into(edit loose)
-  self = Pile { runs: [longest], loose }
+  var joined = @loose.filter(item => stretch.has(item)), others = List<Run>()
+  var pieces = joined.size
+  @loose.retain(item => not stretch.has(item))
+  for run in take @runs.take() {
+    if run.all(item => stretch.has(item)) {
+      joined.append(run)
+      pieces += 1
+    } else {
+      others.push(run)
+    }
+  }
+
+  joined.sort_by_int(item => if is_rising { item } else { -item })
+  @add_run(joined)
+  @runs.append(others)
+  pieces
 }
 
 // Has the loose items looked at in the order of the listing.

@@ -1,145 +1,142 @@
-// Finds whether a refreshed listing is still in order, or in the opposite order. It goes through
-// the listing like a scan, but doesn't ask about two neighbors that are both in the run that was
-// kept.
+// Finds whether a stretch of a refreshed listing is in order, or in the opposite order. It goes
+// through the stretch like a scan, but only asks about neighbors whose order isn't known. It holds
+// no items, so whatever step was in progress can wait until it ends, and then go on.
 
-import ./ordering { Index, Keys, Question, Run, is_run, is_true_answer, precedes }
-import ./pile { Pile }
+import ./changes { Changes }
+import ./ordering { Index, Keys, Question, Run, Stretch, is_run, is_true_answer, precedes }
 
-// `found` is the start of the listing, and the rest is `kept[at..]` mixed with `loose`, which is
-// taken from the end. Only the first `anchored` items found are known to lead on to `kept[at..]`.
-pub type Rescan {
-  is_rising: Bool,
-  found: List<Index>,
-  anchored: Size,
-  kept: List<Index>,
-  at: Size,
-  loose: List<Index>,
-}
-  claim @anchored <= @found.size and @at <= @kept.size
+// What's known of an item and the next one in the listing.
+type Link = unknown | rising | falling
 
-pub spec fn Rescan.items(self) -> [Index] { @found + @kept[@at..] + @loose }
-
-pub spec fn Rescan.items_left(self) -> Int { @kept.size - @at + @loose.size }
-
-spec fn may_follow(later: Index, earlier: Index, is_rising: Bool, keys: Keys) -> Bool {
-  not if is_rising { precedes(later, earlier, keys) } else { precedes(earlier, later, keys) }
+spec fn Link.fits(self, item: Int, keys: Keys) -> Bool {
+  self is :unknown or (self is :rising) == precedes(item, item + 1, keys)
 }
 
-spec fn is_ordered(items: [Index], is_rising: Bool, keys: Keys) -> Bool {
-  every j in 0..items.size {
-    every i in 0..j { may_follow(items[j], items[i], is_rising, keys) }
-  }
-}
+// It asks about the link `at`, which is past the end once it has ended. The links are still kept
+// then, so that a later rescan needn't ask about them again.
+pub type Rescan { pub readonly stretch: Stretch, links: List<Link>, at: Size }
+  claim @links.size == @stretch.last - @stretch.first and @at <= @links.size
+
+pub spec fn Rescan.links_left(self) -> Int { @links.size - @at }
 
 pub spec fn Rescan.fits(self, keys: Keys) -> Bool {
-  is_ordered(@found, @is_rising, keys)
-    and is_ordered(@kept, @is_rising, keys)
-    and every j in @at..@kept.size {
-      every i in 0..@anchored { may_follow(@kept[j], @found[i], @is_rising, keys) }
-    }
+  every at, link in @links { link.fits(@stretch.first + at, keys) }
 }
 
-pub fn Rescan.new(take run: Run, take loose: List<Index>) -> Rescan {
-  require not run.is_empty(), not loose.is_empty()
-  claim is_permutation(result.items(), old run + old loose) and result.question() is not none
+// Begins with what the runs show, and what an earlier rescan of this listing knew.
+pub fn Rescan.new(stretch: Stretch, runs: [Run], earlier: Box<Rescan>?) -> Rescan {
+  claim result.stretch == stretch
   claim every keys: Keys {
-    if is_run(old run, keys) { result.fits(keys) }
+    if (every run in runs { is_run(run, keys) })
+        and (if earlier is some(known) { known.fits(keys) }) {
+      result.fits(keys)
+    }
   }
 
-  is_rising = run[0] < run[run.size - 1]
-  if not is_rising { run.reverse() }
+  var rescan = ended_rescan(stretch)
+  if earlier is some(known) {
+    for at, link in known.links { rescan.note(known.stretch.first + at, link) }
+  }
 
-  var found = List<Index>()
-  found.reserve(run.size + loose.size)
-  var rescan = Rescan { is_rising, found, anchored: 0, kept: run, at: 0, loose }
-  rescan.take_next()
-  rescan.pass_known()
+  for run in runs { rescan.note_run(run) }
+  rescan.go_on_from(0)
   rescan
 }
 
-fn Rescan.is_kept_next(self) -> Bool {
-  @at < @kept.size and (@loose.is_empty() or @kept[@at] < @loose[@loose.size - 1])
+fn ended_rescan(stretch: Stretch) -> Rescan {
+  size = stretch.last - stretch.first
+  Rescan { stretch, links: List.filled(size, Link.unknown), at: size }
 }
 
-fn Rescan.next(self) -> Index? {
-  if @is_kept_next() { @kept[@at] } else { @loose.last() }
+fn Rescan.note(edit self, item: Index, link: Link) {
+  if @stretch.first <= item < @stretch.last { @links[item - @stretch.first] = link }
 }
 
-// Returns none at the end of the listing.
-pub fn Rescan.question(self) -> Question? {
-  claim if result is some(question) { question.is_about(@items()) }
-
-  Question { first: try @found.last(), second: try @next() }
-}
-
-// Returns whether there's another question, which there isn't once the order is broken.
-pub fn Rescan.answer(edit self, is_before: Bool) -> Bool {
-  proved require @question() is not none
-  claim if result {
-    @question() is not none and @items_left() < (old self).items_left()
+fn Rescan.note_run(edit self, run: [Index]) {
+  claim @stretch == old @stretch
+  claim every keys: Keys {
+    if (old self).fits(keys) and is_run(run, keys) { @fits(keys) }
   }
 
-  claim is_permutation(@items(), (old self).items())
+  for at in 1..run.size {
+    (lower, higher) = (run[at - 1], run[at])
+    if higher == lower + 1 { @note(lower, :rising) }
+    if lower == higher + 1 { @note(higher, :falling) }
+  }
+}
+
+// Moves to the next link that's unknown, unless one before that goes against the first.
+fn Rescan.go_on_from(edit self, from: Size) {
+  require from <= @links.size
+  claim @at >= from and @stretch == old @stretch and @links == old @links
+
+  var at = from
+  while at < @links.size and @links[at] is not :unknown {
+    at = if @links[at] == @links[0] { at + 1 } else { @links.size }
+  }
+
+  @at = at
+}
+
+// Returns none once it has ended.
+pub fn Rescan.question(self) -> Question? {
+  if @at == @links.size { return none }
+  Question { first: @stretch.first + @at, second: @stretch.first + @at + 1 }
+}
+
+pub fn Rescan.answer(edit self, is_before: Bool) {
+  proved require @question() is not none
+  claim 0 <= @links_left() < (old self).links_left() and @stretch == old @stretch
   claim every keys: Keys {
     if (old self).fits(keys) and is_true_answer((old self).question(), is_before, keys) {
       @fits(keys)
     }
   }
 
-  if is_before != @is_rising { return false }
-  @take_next()
-  @pass_known()
-  @next() is not none
+  @links[@at] = if is_before { :rising } else { :falling }
+  @go_on_from(if @links[@at] == @links[0] { @at + 1 } else { @links.size })
 }
 
-spec fn Rescan.is_continued(self, keys: Keys) -> Bool {
-  next = @next() else return true
-  every item in @found { may_follow(next, item, @is_rising, keys) }
-}
-
-fn Rescan.take_next(edit self) {
-  claim is_permutation(@items(), (old self).items())
+// Returns the longest start of the stretch that's known to be in order, and whether it rises.
+pub fn Rescan.found(self) -> (Stretch, Bool) {
   claim every keys: Keys {
-    if (old self).fits(keys) and (old self).is_continued(keys) { @fits(keys) }
+    if @fits(keys) { result.0.is_in_order(result.1, keys) }
   }
 
-  if @is_kept_next() {
-    @found.push(@kept[@at])
-    (@at, @anchored) = (@at + 1, @found.size)
-  } else if @loose.pop() is some(item) {
-    @found.push(item)
+  is_rising = @links.first() == Link.rising
+  var found = Stretch { first: @stretch.first, last: @stretch.first }
+  for at, link in @links {
+    invariant found.first == @stretch.first and found.last == @stretch.first + at
+    invariant every keys: Keys {
+      if @fits(keys) { found.is_in_order(is_rising, keys) }
+    }
+
+    if link != if is_rising { Link.rising } else { Link.falling } { break }
+    found.last += 1
   }
+
+  (found, is_rising)
 }
 
-fn Rescan.pass_known(edit self) {
-  claim is_permutation(@items(), (old self).items()) and @loose.size == old @loose.size
-  claim @found.size >= old @found.size and @items_left() <= (old self).items_left()
-  claim every keys: Keys {
-    if (old self).fits(keys) { @fits(keys) }
+// Returns an ended rescan that knows the links between kept items that are still neighbors.
+pub fn Rescan.carried(self, changes: Changes) -> Rescan? {
+  claim if result is some(rescan) {
+    rescan.question() is none and every old_keys: Keys {
+      every keys: Keys {
+        if changes.keeps(old_keys, keys) and @fits(old_keys) { rescan.fits(keys) }
+      }
+    }
   }
 
-  while @anchored == @found.size and @is_kept_next() {
-    decreases @kept.size - @at
-    invariant is_permutation(@items(), (old self).items()) and @loose.size == old @loose.size
-
-    @take_next()
-  }
-}
-
-// Stops, and returns the items as one run and some loose ones.
-pub fn Rescan.into_pile(take self) -> Pile {
-  claim is_permutation(result.items(), (old self).items()) and result.has_no_empty_run()
-  claim every keys: Keys {
-    if (old self).fits(keys) { result.fits(keys) }
+  kept = changes.carry(List.filled_by(@links.size + 1, at => Index(@stretch.first + at)))
+  (first, last) = (try kept.min(), try kept.max())
+  var rescan = ended_rescan(Stretch { first, last })
+  for at, link in @links {
+    item = changes.new_index(@stretch.first + at) else continue
+    if changes.new_index(@stretch.first + at + 1) is some(next) and next == item + 1 {
+      rescan.note(item, link)
+    }
   }
 
-  var run = take @found, pile = Pile { loose: take @loose }
-  if @at < @kept.size {
-    pile.loose.append(run.split_off(@anchored).reversed())
-    run.extend(@kept[@at..])
-  }
-
-  if not @is_rising { run.reverse() }
-  pile.add_run(run)
-  pile
+  rescan
 }

@@ -45,12 +45,18 @@ pub fn run_to_halve(runs: [Run], size: Size, is_all_wanted: Bool) -> Size? {
   if is_all_wanted and others >= min_items_to_merge { none } else { longest }
 }
 
+// About how many comparisons a binary search takes, which is ⌈log₂ size⌉.
+pub fn search_cost(size: Size) -> Int { 64 - u64(max(size - 1, 0)).leading_zeros() }
+
+// About how many it takes to sort the sample of a block.
+pub fn sample_cost(size: Size) -> Int { size.isqrt() * search_cost(size.isqrt()) }
+
 // Whether one pass over the listing has to stand in for placing that many items. Placing one may
-// take 3 × ⌈log₂ count⌉ comparisons, and all the moves together may only take one for each item.
+// take three searches, and all the moves together may only take one comparison for each item.
 pub fn should_regroup(placings: Int, count: Size) -> Bool {
   claim if result { placings > 0 }
 
-  count > 1 and placings > count / (3 * (64 - u64(count - 1).leading_zeros()))
+  count > 1 and placings > count / (3 * search_cost(count))
 }
 
 // Returns about √size rising positions. Each is jittered within its stretch, so that a pattern in
