@@ -1316,6 +1316,23 @@ test "refreshes during the pass over moved items lose none of it, even if they m
   expect sorter.sort((_, _) => Reply { error: canceled }) == plain_order(listing.keys)
 }
 
+test "removals during that pass don't cost a listing that's in order its new items' share" {
+  (share, patience) = (each(60, 200), each(1, 7, 40))
+  var keys = each(Folder.all).keys(300)
+  (old_keys, old_indexes) = folder_before(keys, share, 1000, 32)
+  var sorter = sorted_by_keys(old_keys).refresh(old_indexes), refreshes = 0
+  request = Request { start: 0, size: 1, patience: u16(patience) }
+  while sorter.attempt(request, (a, b) => by_keys(keys, a, b)) is none {
+    var listing = unchanged(keys)
+    listing.remove(keys.size - 1)
+    (sorter, keys) = (sorter.refresh(listing.old_indexes), listing.keys)
+    refreshes += 1
+  }
+
+  expect refreshes * patience < 300
+  expect sorter.sort((_, _) => Reply { error: canceled }) == plain_order(keys)
+}
+
 test "a folder that's in order after a second refresh takes at most one pass" (
   seed: Int,
   share: u8,

@@ -30,17 +30,18 @@ spec fn levels_fit(entries: [Entry], keys: Keys) -> Bool {
 // loose.
 //
 // A sorted folder may only take one pass, new items included. So until a guess proves wrong, the
-// pass guesses that the listing is in order from the item `start`, and takes each of the `guesses`
-// where that would put it. The items found after the first `anchored` are all guesses.
+// pass guesses that the listing is in order, and takes each of the `guesses` once it has found as
+// many items as that one is away from `start`. The items found after the first `anchored` are all
+// guesses.
 pub type Regroup {
   found: List<Entry>,
   anchored: Size,
   rest: List<Index>,
-  start: Index,
+  start: Int,
   guesses: List<Index>,
   loose: List<Index>,
 }
-  claim 0 < @anchored <= @found.size and levels_rise(@found)
+  claim 0 < @anchored <= @found.size and levels_rise(@found) and -(1 << 57) <= @start <= 1 << 57
   claim every entry in @found { entry.level + @rest.size + @guesses.size <= Size.max_items() }
 
 pub spec fn Regroup.items(self) -> [Index] { items_of(@found) + @rest + @guesses + @loose }
@@ -70,7 +71,7 @@ pub fn Regroup.new(order: [Index], count: Size) -> Regroup {
   }
 
   // A listing in the opposite order is read from its end.
-  is_falling = every at in 1..order.size { order[at - 1] > order[at] }
+  is_falling = falls(order)
   start = if is_falling { order[0] } else { order.min() else panic("there are items") }
   var guesses = List<Index>(), loose = List<Index>()
   for item in 0..count {
@@ -168,24 +169,75 @@ pub fn Regroup.carried(self, changes: Changes, old_indexes: [Int]) -> Regroup? {
     }
   }
 
-  var earlier = copy self
-  earlier.stop_guessing()
-  (found, rest) = (carry_entries(earlier.found, changes), changes.carry(earlier.rest))
-  loose = changes.carry(earlier.loose) + new_items(old_indexes)
+  (found, rest) = (carry_entries(@found, changes), changes.carry(@rest))
+  loose = changes.carry(@guesses + @loose) + new_items(old_indexes)
 
-  spec kept = items_of(found) + rest + changes.carry(earlier.loose)
-  prove changes.carries(earlier.items(), kept)
-  proof changes.listing_is_whole(earlier.items(), kept, new_items(old_indexes))
+  spec kept = items_of(found) + rest + changes.carry(@guesses + @loose)
+  prove changes.carries(@items(), kept)
+  proof changes.listing_is_whole(@items(), kept, new_items(old_indexes))
   prove has_each_index_once(items_of(found) + rest + loose, old_indexes.size)
 
-  // Going on without guesses could take a sorted folder over one pass, at two questions for each
-  // loose item, unless more than that many items are behind it.
-  if found.is_empty() or (found.size <= loose.size and may_be_in_order(found)) {
-    order = found.map(entry => entry.item) + rest.reversed()
-    return if order.is_empty() { none } else { Regroup(order, old_indexes.size) }
+  anchored =
+    found.size - @found[@anchored..].count(entry => changes.new_index(entry.item) is not none)
+  if anchored <= 0 {
+    return if rest.is_empty() { none } else { Regroup(rest.reversed(), old_indexes.size) }
   }
 
-  Regroup { anchored: found.size, found, rest, start: 0, guesses: [], loose }
+  var regroup = Regroup { found: renumbered(found), anchored, rest, start: 0, guesses: [], loose }
+  regroup.guess_again(changes.moves_any)
+  regroup
+}
+
+// If the listing may be in order, goes on guessing from the place that the pass has reached in it.
+fn Regroup.guess_again(edit self, has_moves: Bool) {
+  proved require @guesses.is_empty() and @items().size <= Size.max_items()
+  proved require every entry in @found { entry.level < @found.size }
+  claim is_permutation(@items(), (old self).items())
+  claim every keys: Keys {
+    if (old self).fits(keys) { @fits(keys) }
+  }
+
+  // The guesses that it has taken only stand if that's still where they are.
+  if has_moves or @place().0 != @found[@found.size - 1].item { @stop_guessing() }
+  if not may_be_in_order(@found) { return @stop_guessing() }
+
+  (place, is_falling) = @place()
+  var guesses = @loose.filter(item => (item < place) == is_falling)
+  @loose.retain(item => (item < place) != is_falling)
+  guesses.sort_by_int(item => if is_falling { item } else { -item })
+  @guesses = guesses
+  @start = if is_falling { place + @found.size - 1 } else { place - @found.size + 1 }
+}
+
+// Returns where a listing that's in order would have the last item found, or one of its equals, and
+// whether it would be in the opposite order.
+fn Regroup.place(self) -> (Index, Bool) {
+  var order = @found.map(entry => entry.item) + @rest.reversed()
+  is_falling = falls(order)
+  if not is_falling { order.sort_by_int(item => item) }
+  (order[@found.size - 1], is_falling)
+}
+
+fn falls(order: [Index]) -> Bool {
+  every at in 1..order.size { order[at - 1] > order[at] }
+}
+
+// Closes up the levels, so that no number of refreshes can use them all up.
+fn renumbered(entries: [Entry]) -> List<Entry> {
+  proved require levels_rise(entries)
+  claim items_of(result) == items_of(entries) and levels_rise(result)
+  claim every entry in result { entry.level < result.size }
+  claim every keys: Keys {
+    if levels_fit(entries, keys) { levels_fit(result, keys) }
+  }
+
+  var closed = List<Entry>()
+  for at, entry in entries {
+    is_tie = at > 0 and entries[at - 1].level == entry.level
+    closed.push(Entry { ..entry, level: if is_tie { closed[at - 1].level } else { at } })
+  }
+
+  closed
 }
 
 fn carry_entries(entries: [Entry], changes: Changes) -> List<Entry> {
