@@ -77,8 +77,12 @@ pub spec fn Search.is_among(self, items: [Index]) -> Bool {
   every candidate in @candidates { items.has(candidate) }
 }
 
+pub spec fn Search.has_its_best(self, keys: Keys) -> Bool {
+  @end.is_at(@best, @candidates[..@at], keys)
+}
+
 pub spec fn Search.fits(self, items: [Index], keys: Keys) -> Bool {
-  @end.is_at(@best, @candidates[..@at], keys) and every bound: Index {
+  @has_its_best(keys) and every bound: Index {
     if @end.is_at(bound, @candidates, keys) { @end.is_at(bound, items, keys) }
   }
 }
@@ -111,4 +115,48 @@ pub fn Search.answer(edit self, is_before: Bool) -> Index? {
   if @at + 1 == @candidates.size { return @best }
   @at += 1
   none
+}
+
+// How far a search had got before a refresh: `best` is nearer to the end than all that it has
+// beaten.
+pub data Lead { end: End, best: Index, beaten: List<Index> }
+
+pub spec fn Lead.fits(self, keys: Keys) -> Bool { @end.is_at(@best, @beaten, keys) }
+
+// Returns none if its best item is gone.
+pub fn Search.lead(self, changes: Changes) -> Lead? {
+  claim if result is some(lead) {
+    every old_keys: Keys {
+      every keys: Keys {
+        if changes.keeps(old_keys, keys) and @has_its_best(old_keys) { lead.fits(keys) }
+      }
+    }
+  }
+
+  Lead { end: @end, best: try changes.new_index(@best), beaten: changes.carry(@candidates[..@at]) }
+}
+
+// Returns the same search with the beaten candidates behind it, or none if the lead isn't its own.
+pub fn Search.resumed(self, lead: Lead) -> Search? {
+  claim if result is some(search) {
+    search.end == @end
+      and is_permutation(search.candidates, @candidates + [lead.best])
+      and @candidates.has(lead.best)
+      and every keys: Keys {
+        if lead.fits(keys) { search.has_its_best(keys) }
+      }
+  }
+
+  if lead.end != @end or not @candidates.has(lead.best) { return none }
+  var is_beaten = List<Bool>()
+  for item in lead.beaten {
+    is_beaten.grow_to(item + 1, false)
+    is_beaten[item] = true
+  }
+
+  var candidates = @candidates.filter(item => is_beaten.get(item) == true)
+  at = candidates.size
+  candidates.push(lead.best)
+  candidates.append(@candidates.filter(item => is_beaten.get(item) != true))
+  Search { end: @end, candidates, at, best: lead.best }
 }

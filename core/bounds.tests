@@ -22,3 +22,18 @@ test "an end is found with one question for each run or loose item" (
   expect search_all(pile, :least) == (least, cost)
   expect search_all(pile, :greatest) == (greatest, cost)
 }
+
+test "a search that's resumed after a refresh asks only about the items that it hadn't beaten" {
+  pile = Pile { loose: [5, 3, 8, 1, 7, 0, 4, 2, 6] }
+  var search = Search(pile, :least)
+  for _ in 0..5 {
+    _ = search.answer(search.question().first < search.question().second)
+  }
+
+  // The item 8 is removed, and then the best so far is too.
+  changes = Changes.of([0, 1, 2, 3, 4, 5, 6, 7], 9) else panic("it's a listing")
+  lead = search.lead(changes) else panic("the best item was kept")
+  resumed = Search(pile.carried(changes), :least).resumed(lead) else panic("it has the best item")
+  expect resumed.candidates[resumed.at..] == [1, 0, 4, 2, 6]
+  expect search.lead(Changes.of([0, 2], 9) else panic("it's a listing")) is none
+}

@@ -2,7 +2,8 @@
 // binary search of the parts, which compares the arrival with an item at the edge of one.
 
 import ./block { Block }
-import ./bounds { Bounds, End, Search }
+import ./bounds { Bounds, End, Lead, Search }
+import ./changes { Changes }
 import ./effort { Effort }
 import ./layout { Layout, belongs_in, items_of }
 import ./ordering { Index, Keys, Question, is_true_answer, precedes }
@@ -71,18 +72,52 @@ pub spec fn Placing.effort(self) -> Effort {
   }
 }
 
-pub fn Placing.new(take layout: Layout) -> Placing {
-  require layout.parts.size > 1
+// A search that a refresh broke into is finished first, so that no other can take its place.
+pub fn Placing.new(take layout: Layout, lead: Lead?) -> Placing {
+  require layout.parts.size > 1, not layout.arrivals.is_empty()
   proved require layout.is_valid() and layout.items().size <= Size.max_items()
   claim identical(result.layout, old layout)
   claim every keys: Keys {
-    if (old layout).fits(keys) { result.fits(keys) }
+    if (old layout).fits(keys) and (if lead is some(known) { known.fits(keys) }) {
+      result.fits(keys)
+    }
   }
 
   starts = starts_of(layout.parts)
   window = Window { low: 0, high: layout.parts.size - 1 }
-  step = next_step(layout, starts, window)
+  step = resumed_search(layout, window, lead) else next_step(layout, starts, window)
   Placing { layout, starts, window, step }
+}
+
+// Returns how far its search has got, by the new indexes.
+pub fn Placing.lead(self, changes: Changes) -> Lead? {
+  claim if result is some(lead) {
+    every old_keys: Keys {
+      every keys: Keys {
+        if changes.keeps(old_keys, keys) and @fits(old_keys) { lead.fits(keys) }
+      }
+    }
+  }
+
+  if @step is :searching(_, search) { search.lead(changes) } else { none }
+}
+
+fn resumed_search(layout: Layout, window: Window, lead: Lead?) -> Step? {
+  proved require layout.is_valid() and not layout.arrivals.is_empty()
+  claim if result is some(step) {
+    step.is_valid(layout, window) and lead is some(known) and every keys: Keys {
+      if layout.fits(keys) and known.fits(keys) { step.fits(layout.parts, keys) }
+    }
+  }
+
+  known = try lead
+  for at, part in layout.parts {
+    edge = Edge { part: at, end: known.end }
+    if not window.low < edge.cut() <= window.high { continue }
+    if part.search_for(known.end).resumed(known) is some(search) { return :searching(edge, search) }
+  }
+
+  none
 }
 
 fn starts_of(parts: [Block]) -> List<Size> {

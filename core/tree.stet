@@ -102,7 +102,8 @@ pub fn Tree.refreshed(self, changes: Changes, take arrivals: List<Index>) -> Tre
   prove layout.items() == listing
   if layout.parts.size > 1 {
     if layout.arrivals.is_empty() { return Tree.of_parts(take layout.parts) }
-    return :placing(Box.of(Placing(layout)))
+    lead = if self is :placing(placing) { placing.lead(changes) } else { none }
+    return :placing(Box.of(Placing(layout, lead)))
   }
 
   var block = layout.parts.pop() else Block([])
