@@ -97,6 +97,9 @@ pub type Block {
   bad_splits: Size,
   // Its items were in order until a refresh added to them.
   was_sorted: Bool = false,
+  // Each pivot that's lost changes the next sample, so one file that keeps changing can't always be
+  // the pivot.
+  lost_pivots: u8 = 0,
   work: Work,
   // The work waits while this has a question.
   rescan: Box<Rescan>? = none,
@@ -224,6 +227,7 @@ pub fn Block.aim_at(edit self, wanted: Span) {
 
   should_sort = strategy.should_sort(@size, @bad_splits, wanted)
   (size, may_halve) = (@size, @was_sorted and @bad_splits < strategy.max_bad_splits)
+  lost_pivots = @lost_pivots
   @work = match replace(edit @work, :waiting(Pile {})) {
     :waiting(pile) => if may_halve
         and strategy.run_to_halve(pile.runs, size, should_sort) is some(at) {
@@ -231,14 +235,14 @@ pub fn Block.aim_at(edit self, wanted: Span) {
     } else if should_sort or pile.may_be_one_run() {
       :sorting(Box.of(MergeSort(pile)))
     } else {
-      begin_sampling(pile)
+      begin_sampling(pile, lost_pivots)
     }
     :sorting(sort) => {
       pile = sort.into_pile()
       if may_halve and strategy.run_to_halve(pile.runs, size, should_sort) is some(at) {
         :splitting(Box.of(Partition.halving(pile, at)))
       } else {
-        begin_sampling(pile)
+        begin_sampling(pile, lost_pivots)
       }
     }
     :sampling(pile, sample) => {
@@ -262,14 +266,14 @@ pub fn Block.is_on_course(self, wanted: Span) -> Bool {
   }
 }
 
-fn begin_sampling(take pile: Pile) -> Work {
+fn begin_sampling(take pile: Pile, lost_pivots: u8) -> Work {
   proved require pile.has_no_empty_run() and pile.items().size >= 4
   claim result.is_valid() and result.items() == (old pile).items()
   claim result is :sampling(_, sort) and not sort.is_done()
 
   var items = List<Index>()
   pile.list_into(edit items)
-  sample = strategy.sample_positions(items.size).map(at => items[at])
+  sample = strategy.sample_positions(items.size, lost_pivots).map(at => items[at])
   :sampling(pile, Box.of(MergeSort(Pile.of(sample))))
 }
 
@@ -387,8 +391,17 @@ pub fn Block.carried(self, changes: Changes) -> Block {
   prove changes.carries(@items(), work.items())
   prove is_permutation(work.items(), kept)
   proof bounds.still_hold(@bounds, changes, @items(), work.items())
+  lost_pivots = @lost_pivots +% u8(earlier is :splitting(_) and work is :waiting(_))
   rescan = @rescan?.carried(changes).map(each => Box.of(each))
-  Block { size, bounds, bad_splits: @bad_splits, was_sorted: @was_sorted, work, rescan }
+  Block {
+    size,
+    bounds,
+    bad_splits: @bad_splits,
+    was_sorted: @was_sorted,
+    lost_pivots,
+    work,
+    rescan,
+  }
 }
 
 // Adds an item that belongs somewhere among the block's ranks. It's known to be within `passed`,

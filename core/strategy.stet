@@ -60,14 +60,15 @@ pub fn should_regroup(placings: Int, count: Size) -> Bool {
 }
 
 // Returns about √size rising positions. Each is jittered within its stretch, so that a pattern in
-// the items can't line up with them. The seed is fixed so that a run can be repeated.
-pub fn sample_positions(size: Size) -> List<Size> {
+// the items can't line up with them. The seed is fixed for each attempt, so that a run can be
+// repeated.
+pub fn sample_positions(size: Size, attempt: u8 = 0) -> List<Size> {
   require size > 0
   claim result.size == size.isqrt() and every position in result { position < size }
 
   count = size.isqrt()
   stretch = size / count
-  var rng = random.new(size)
+  var rng = random.new(size + attempt)
   List.filled_by(count, at => Size(at * stretch + rng.below(stretch)))
 }
 
