@@ -31,8 +31,8 @@ spec fn levels_fit(entries: [Entry], keys: Keys) -> Bool {
 //
 // A sorted folder may only take one pass, new items included. So until a guess proves wrong, the
 // pass guesses that the listing is in order, and takes each of the `guesses` once it has found as
-// many items as that one is away from `start`. The items found after the first `anchored` are all
-// guesses.
+// many items as that one is away from `start`. Only the first `anchored` items found are known to
+// lead on to the rest, and the others are all guesses.
 pub type Regroup {
   found: List<Entry>,
   anchored: Size,
@@ -118,7 +118,7 @@ pub fn Regroup.answer(edit self, answer: Answer) -> Bool {
     item = if is_guess { @guesses.remove(@guesses.size - 1) } else { @rest.remove(@rest.size - 1) }
     level = @found[@found.size - 1].level
     @found.push(Entry { item, level: if answer.is_tie { level } else { level + 1 } })
-    if not is_guess { @anchored = @found.size }
+    if not is_guess or (answer.is_tie and @anchored == @found.size - 1) { @anchored = @found.size }
   } else if is_guess or @anchored < @found.size {
     @stop_guessing()
   } else {
@@ -184,12 +184,12 @@ pub fn Regroup.carried(self, changes: Changes, old_indexes: [Int]) -> Regroup? {
   }
 
   var regroup = Regroup { found: renumbered(found), anchored, rest, start: 0, guesses: [], loose }
-  regroup.guess_again(changes.moves_any)
+  regroup.guess_again()
   regroup
 }
 
 // If the listing may be in order, goes on guessing from the place that the pass has reached in it.
-fn Regroup.guess_again(edit self, has_moves: Bool) {
+fn Regroup.guess_again(edit self) {
   proved require @guesses.is_empty() and @items().size <= Size.max_items()
   proved require every entry in @found { entry.level < @found.size }
   claim is_permutation(@items(), (old self).items())
@@ -197,25 +197,40 @@ fn Regroup.guess_again(edit self, has_moves: Bool) {
     if (old self).fits(keys) { @fits(keys) }
   }
 
-  // The guesses that it has taken only stand if that's still where they are.
-  if has_moves or @place().0 != @found[@found.size - 1].item { @stop_guessing() }
-  if not may_be_in_order(@found) { return @stop_guessing() }
+  is_falling = falls(@found[..@anchored].map(entry => entry.item) + @rest.reversed())
+  furthest = furthest_place(@found, is_falling) else return @stop_guessing()
 
-  (place, is_falling) = @place()
-  var guesses = @loose.filter(item => (item < place) == is_falling)
-  @loose.retain(item => (item < place) != is_falling)
-  guesses.sort_by_int(item => if is_falling { item } else { -item })
-  @guesses = guesses
-  @start = if is_falling { place + @found.size - 1 } else { place - @found.size + 1 }
+  // The guesses that it has taken only stand if the listing has all the rest after them.
+  if @rest.any(item => place_of(item, is_falling) < furthest) { @stop_guessing() }
+
+  // A listing that's in order has the last item found here, or else one of its equals.
+  var listed = @found.map(entry => entry.item) + @rest
+  listed.sort_by_int(item => place_of(item, is_falling))
+  reached = listed[@found.size - 1]
+  @start = if is_falling { reached + @found.size - 1 } else { reached - @found.size + 1 }
+
+  @guesses = @loose.filter(item => (item < reached) == is_falling)
+  @loose.retain(item => (item < reached) != is_falling)
+  @guesses.sort_by_int(item => -place_of(item, is_falling))
 }
 
-// Returns where a listing that's in order would have the last item found, or one of its equals, and
-// whether it would be in the opposite order.
-fn Regroup.place(self) -> (Index, Bool) {
-  var order = @found.map(entry => entry.item) + @rest.reversed()
-  is_falling = falls(order)
-  if not is_falling { order.sort_by_int(item => item) }
-  (order[@found.size - 1], is_falling)
+// A listing in the opposite order is read from its end.
+fn place_of(item: Index, is_falling: Bool) -> Int {
+  if is_falling { -item } else { item }
+}
+
+// Returns the furthest place of these items, or none if their levels show that the listing isn't in
+// order.
+fn furthest_place(found: [Entry], is_falling: Bool) -> Int? {
+  var furthest = Int.min_value(), furthest_below = Int.min_value()
+  for at, entry in found {
+    if at > 0 and found[at - 1].level < entry.level { furthest_below = furthest }
+    place = place_of(entry.item, is_falling)
+    if place < furthest_below { return none }
+    furthest = max(furthest, place)
+  }
+
+  furthest
 }
 
 fn falls(order: [Index]) -> Bool {
@@ -255,11 +270,4 @@ fn carry_entries(entries: [Entry], changes: Changes) -> List<Entry> {
   }
 
   carried
-}
-
-// Whether these levels suit a listing that's sorted, one way or the other.
-fn may_be_in_order(found: [Entry]) -> Bool {
-  [true, false].any(is_rising => every at in 1..found.size {
-    found[at - 1].level == found[at].level or (found[at - 1].item < found[at].item) == is_rising
-  })
 }
