@@ -1350,6 +1350,49 @@ test "a folder that's in order after a second refresh takes at most one pass" (
   expect sorter.sort((_, _) => Reply { error: canceled }) == plain_order(keys)
 }
 
+test "after any interrupted work, a listing in order takes one pass, besides finding pieces" (
+  seed: Int,
+  count: u8,
+) {
+  var rng = random.new(seed), keys = each(Folder.all).keys(2 + count % 40)
+  var listings = List<Listing>()
+
+  // The history is drawn backward. Each earlier folder has other items, which are later removed.
+  for round in 0..1 + rng.below(3) {
+    (kept, old_indexes) =
+      folder_before(keys, rng.below(200), [0, 0, 1, 99][rng.below(4)], seed ^ round)
+    earlier = changed(kept, 0, rng.below(3), 20, seed ^ round)
+    listings.push(Listing {
+      keys,
+      old_indexes: old_indexes.map(was => {
+        if was < 0 { -1 } else { earlier.old_indexes.find(was) else panic("it was kept") }
+      }),
+    })
+
+    keys = earlier.keys
+  }
+
+  var sorter = Sorter(keys.size)
+  for listing in reverse listings {
+    patience = u16(rng.below(1 << rng.below(10)))
+    request = Request { start: 0, size: if rng.below(3) == 0 { 1 } else { 255 }, patience }
+    _ = sorter.attempt(request, (a, b) => by_keys(keys, a, b))
+    (sorter, keys) = (sorter.refresh(listing.old_indexes), listing.keys)
+  }
+
+  has_pieces_to_find = sorter.tree is :placing(_)
+  expect sorter.cost_of_browsing(keys, 3, seed) < keys.size or has_pieces_to_find
+  expect sorter.sort((_, _) => Reply { error: canceled }) == plain_order(keys)
+}
+
+test "equal items that moved don't hide which way a listing is in order" {
+  var earlier = sorted_by_keys([0, 0]).refresh([1, -1, -1, 0])
+  request = Request { start: 0, size: 1, patience: 1 }
+  expect earlier.attempt(request, (a, b) => by_keys([0, 1, 1, 0], a, b)) is none
+  var sorter = earlier.refresh([0, -1, 3, 1, 2])
+  expect sorter.cost_of_page(0, 5, [0, 0, 0, 1, 1]) <= 4
+}
+
 test "a sorted folder keeps its order through many moves, though only pages are asked for" {
   var keys = random_keys(1000, 300, 23)
   var sorter = sorted_by_keys(keys)

@@ -197,7 +197,8 @@ fn Regroup.guess_again(edit self) {
     if (old self).fits(keys) { @fits(keys) }
   }
 
-  is_falling = falls(@found[..@anchored].map(entry => entry.item) + @rest.reversed())
+  order = @found[..@anchored].map(entry => entry.item) + @rest.reversed()
+  is_falling = falls(order) and furthest_place(@found, true) is not none
   furthest = furthest_place(@found, is_falling) else return @stop_guessing()
 
   // The guesses that it has taken only stand if the listing has all the rest after them.
