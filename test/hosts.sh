@@ -33,6 +33,9 @@ dist/refresh
 compile restarts
 dist/restarts
 
+compile pieces
+dist/pieces
+
 compile browse
 work=$(mktemp -d)
 trap 'rm -r "$work"' EXIT

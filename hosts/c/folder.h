@@ -29,6 +29,9 @@ static inline Folder folder_with_room(int64_t count, int64_t room) {
 
 static inline Folder shuffled_folder(int64_t count) { return folder_with_room(count, MILLION); }
 
+// Sizes that seem to be shuffled.
+static inline int64_t mixed(int64_t i) { return i * i * i % 100019; }
+
 static inline Folder folder_of(int64_t (*size_of_item)(int64_t)) {
   Folder folder = shuffled_folder(COUNT);
   for (int64_t i = 0; i < COUNT; i++) folder.items.keys[i] = size_of_item(i);

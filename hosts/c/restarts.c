@@ -7,7 +7,6 @@ static int64_t swapped(int64_t i) { return i == 10 ? 11 : i == 11 ? 10 : i; }
 static int64_t reversed(int64_t i) { return COUNT - i; }
 static int64_t eight_runs(int64_t i) { return i % 12500; }
 static int64_t hundreds(int64_t i) { return 100 * (i / 100) + 37 * i % 100; }
-static int64_t mixed(int64_t i) { return i * i * i % 100019; }
 
 // A sorted folder with many empty files, which has come back in another order with new ones.
 static Folder folder_after_many_moves(void) {
