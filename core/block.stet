@@ -12,7 +12,7 @@ import ./regroup { Regroup }
 import ./rescan { Rescan }
 import ./strategy { Span }
 
-// Every node of the tree has room for one of these, so the large ones are boxed.
+// Every block has room for one of these, so the large ones are boxed.
 type Work =
   | waiting(Pile)
   | sorting(Box<MergeSort>)

@@ -7,17 +7,17 @@ import ./changes { Changes }
 import ./ordering { Index, Keys, are_split }
 
 // Each part's items come before the next one's. Nothing is known about the `arrivals`.
-pub data Layout { parts: List<Block> = [], arrivals: List<Index> = [] }
+pub data Layout { parts: List<Box<Block>> = [], arrivals: List<Index> = [] }
 
-pub spec fn items_of(parts: [Block]) -> [Index] { parts.flat_map(part => part.items()) }
+pub spec fn items_of(parts: [Box<Block>]) -> [Index] { parts.flat_map(part => part.items()) }
 
-pub spec fn are_in_order(parts: [Block], keys: Keys) -> Bool {
+pub spec fn are_in_order(parts: [Box<Block>], keys: Keys) -> Bool {
   (every part in parts { part.fits(keys) }) and every j in 0..parts.size {
     every i in 0..j { are_split(parts[i].items(), parts[j].items(), keys) }
   }
 }
 
-pub proof fn parts_are_split(parts: [Block], cut: Size) {
+pub proof fn parts_are_split(parts: [Box<Block>], cut: Size) {
   require cut <= parts.size
   claim items_of(parts) == items_of(parts[..cut]) + items_of(parts[cut..])
   claim every keys: Keys {
@@ -33,12 +33,12 @@ pub proof fn parts_are_split(parts: [Block], cut: Size) {
   }
 }
 
-proof fn items_around(parts: [Block], at: Size) {
+proof fn items_around(parts: [Box<Block>], at: Size) {
   require at < parts.size
   claim items_of(parts) == items_of(parts[..at]) + parts[at].items() + items_of(parts[at + 1..])
 }
 
-proof fn part_follows_the_earlier(parts: [Block], at: Size) {
+proof fn part_follows_the_earlier(parts: [Box<Block>], at: Size) {
   require at < parts.size
   claim every keys: Keys {
     if are_in_order(parts, keys) { are_split(items_of(parts[..at]), parts[at].items(), keys) }
@@ -46,7 +46,7 @@ proof fn part_follows_the_earlier(parts: [Block], at: Size) {
 }
 
 // The item comes after the parts below `low`, and before those above `high`.
-pub spec fn belongs_in(low: Int, high: Int, item: Index, parts: [Block], keys: Keys) -> Bool {
+pub spec fn belongs_in(low: Int, high: Int, item: Index, parts: [Box<Block>], keys: Keys) -> Bool {
   every at, part in parts {
     (if at < low { End.greatest.is_at(item, part.items(), keys) })
       and if at > high { End.least.is_at(item, part.items(), keys) }
@@ -61,7 +61,7 @@ pub spec fn Layout.is_valid(self) -> Bool {
 
 pub spec fn Layout.fits(self, keys: Keys) -> Bool { are_in_order(@parts, keys) }
 
-pub fn size_of(parts: [Block]) -> Size {
+pub fn size_of(parts: [Box<Block>]) -> Size {
   proved require items_of(parts).size <= Size.max_items()
   claim result == items_of(parts).size
 
@@ -82,7 +82,7 @@ pub fn Layout.of(take block: Block) -> Layout {
     if (old block).fits(keys) { result.fits(keys) }
   }
 
-  if block.size == 0 { Layout {} } else { Layout { parts: [block] } }
+  if block.size == 0 { Layout {} } else { Layout { parts: [Box.of(block)] } }
 }
 
 pub fn Layout.append(edit self, take later: Layout) {

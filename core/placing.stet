@@ -12,7 +12,7 @@ import ./strategy
 // An item belongs in one of the parts `low..=high`, since it's within `passed`.
 type Window { low: Size, high: Size, passed: Bounds = Bounds {} }
 
-spec fn Window.fits(self, item: Index, parts: [Block], keys: Keys) -> Bool {
+spec fn Window.fits(self, item: Index, parts: [Box<Block>], keys: Keys) -> Bool {
   @passed.fits([item], keys) and belongs_in(@low, @high, item, parts, keys)
 }
 
@@ -37,7 +37,7 @@ spec fn Step.is_valid(self, layout: Layout, window: Window) -> Bool {
   }
 }
 
-spec fn Step.fits(self, parts: [Block], keys: Keys) -> Bool {
+spec fn Step.fits(self, parts: [Box<Block>], keys: Keys) -> Bool {
   match self {
     :done => true
     :searching(edge, search) => search.fits(items_at(edge, parts), keys)
@@ -45,7 +45,7 @@ spec fn Step.fits(self, parts: [Block], keys: Keys) -> Bool {
   }
 }
 
-spec fn items_at(edge: Edge, parts: [Block]) -> [Index] {
+spec fn items_at(edge: Edge, parts: [Box<Block>]) -> [Index] {
   if edge.part < parts.size { parts[edge.part].items() } else { [] }
 }
 
@@ -120,7 +120,7 @@ fn resumed_search(layout: Layout, window: Window, lead: Lead?) -> Step? {
   none
 }
 
-fn starts_of(parts: [Block]) -> List<Size> {
+fn starts_of(parts: [Box<Block>]) -> List<Size> {
   proved require items_of(parts).size <= Size.max_items()
   claim result.size == parts.size + 1
 
@@ -245,7 +245,7 @@ fn next_step(layout: Layout, starts: [Size], window: Window) -> Step {
   if below.cost() < above.cost() { :searching(lower, below) } else { :searching(upper, above) }
 }
 
-pub fn Placing.into_parts(take self) -> List<Block> {
+pub fn Placing.into_parts(take self) -> List<Box<Block>> {
   require @layout.arrivals.is_empty()
 
   take @layout.parts

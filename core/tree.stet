@@ -15,7 +15,9 @@ import ./unbroken { State, joined, opened }
 //
 // A refreshed tree may start as `placing`. Its new items could then go anywhere, so no rank is
 // settled.
-pub type Tree = open(Block) | sorted(Run) | split(Size, Tree, Tree) | placing(Box<Placing>)
+//
+// A block is boxed, since every node has room for the largest case.
+pub type Tree = open(Box<Block>) | sorted(Run) | split(Size, Tree, Tree) | placing(Box<Placing>)
 
 // An item that's settled is at its rank here.
 pub spec fn Tree.items(self) -> [Index] {
@@ -81,7 +83,7 @@ spec fn height_limit(parts: Int, items: Int) -> Int { parts + items + strategy.m
 // No request would ever settle a block of no items, so that starts as sorted.
 pub fn Tree.new(take block: Block) -> Tree {
   if block.known_order() is some(run) { return :sorted(run) }
-  if block.size == 0 { :sorted([]) } else { :open(block) }
+  if block.size == 0 { :sorted([]) } else { :open(Box.of(block)) }
 }
 
 // Returns a tree of the items that were kept and those that have arrived, by their new indexes.
@@ -106,7 +108,7 @@ pub fn Tree.refreshed(self, changes: Changes, take arrivals: List<Index>) -> Tre
     return :placing(Box.of(Placing(layout, lead)))
   }
 
-  var block = layout.parts.pop() else Block([])
+  var block = layout.parts.pop() else Box.of(Block([]))
   block.add_all(layout.arrivals)
   Tree.of_part(block)
 }
@@ -173,13 +175,13 @@ pub fn Tree.knows_only_one_run(self) -> Bool {
 }
 
 // Returns a balanced tree, in which the parts whose order is known are settled.
-pub fn Tree.of_parts(take parts: List<Block>) -> Tree {
+pub fn Tree.of_parts(take parts: List<Box<Block>>) -> Tree {
   proved require items_of(parts).size <= Size.max_items()
 
   take_parts_from(0, edit parts)
 }
 
-fn take_parts_from(from: Size, edit parts: List<Block>) -> Tree {
+fn take_parts_from(from: Size, edit parts: List<Box<Block>>) -> Tree {
   require from <= parts.size
   proved require items_of(parts[from..]).size <= Size.max_items()
   decreases parts.size - from
@@ -274,7 +276,7 @@ pub fn Tree.settle(
   if edit self is :open(block) {
     finish(edit block, wanted, edit transcript, compare)
     spec done = block
-    self = Tree.of(replace(edit block, Block([])))
+    self = Tree.of(replace(edit block, Box.of(Block([]))))
     proof unbroken.growing_leads_on(done, self, transcript, wanted)
   }
 
@@ -350,7 +352,7 @@ pub fn Tree.of(take block: Block) -> Tree {
 }
 
 fn finish(
-  edit block: Block,
+  edit block: Box<Block>,
   wanted: Span,
   edit transcript: Transcript,
   compare: fn(Index, Index) -> Reply,

@@ -100,21 +100,21 @@ spec fn effort(tree: Tree) -> Effort {
 // These run the real steps on a copy. A recursive spec function can't suppose that code returns, so
 // their results are optional, and to a proof they're none if it doesn't.
 
-fn aimed(block: Block, wanted: Span) -> Block? {
+fn aimed(block: Box<Block>, wanted: Span) -> Box<Block>? {
   if wanted.from > block.size { return none }
   var next = copy block
   next.aim_at(wanted)
   next
 }
 
-fn answered(block: Block, answer: Answer) -> Block? {
+fn answered(block: Box<Block>, answer: Answer) -> Box<Block>? {
   if block.question() is none { return none }
   var next = copy block
   next.answer(answer)
   next
 }
 
-fn grown(block: Block) -> Tree? {
+fn grown(block: Box<Block>) -> Tree? {
   if block.is_done() { Tree.of(block) } else { none }
 }
 
@@ -132,7 +132,7 @@ fn built(placing: Box<Placing>) -> Tree? {
 // A tree, and the answers that it has had.
 pub spec data State { tree: Tree, transcript: Transcript }
 
-pub spec fn opened(block: Block, transcript: Transcript) -> State {
+pub spec fn opened(block: Box<Block>, transcript: Transcript) -> State {
   State { tree: :open(block), transcript }
 }
 
@@ -175,7 +175,12 @@ proof fn steps_join_up(first: State, second: State, third: State, wanted: Span) 
   }
 }
 
-pub proof fn aiming_leads_on(block: Block, ready: Block, transcript: Transcript, wanted: Span) {
+pub proof fn aiming_leads_on(
+  block: Box<Block>,
+  ready: Box<Block>,
+  transcript: Transcript,
+  wanted: Span,
+) {
   require wanted.from != wanted.to, identical(aimed(block, wanted), some(ready))
   claim opened(block, transcript).leads_to(opened(ready, transcript), wanted)
   claim every stop: Interruption {
@@ -211,10 +216,10 @@ pub spec fn has_answered(
 }
 
 pub proof fn answering_leads_on(
-  ready: Block,
+  ready: Box<Block>,
   earlier: Transcript,
   answer: Answer,
-  next: Block,
+  next: Box<Block>,
   now: Transcript,
   wanted: Span,
 ) {
@@ -236,7 +241,7 @@ pub proof fn answering_leads_on(
   }
 }
 
-pub proof fn growing_leads_on(done: Block, tree: Tree, transcript: Transcript, wanted: Span) {
+pub proof fn growing_leads_on(done: Box<Block>, tree: Tree, transcript: Transcript, wanted: Span) {
   require wanted.from != wanted.to, wanted.from <= done.size, done.is_on_course(wanted)
   require identical(grown(done), some(tree))
   claim opened(done, transcript).leads_to(State { tree, transcript }, wanted)
