@@ -155,7 +155,9 @@ These are comparisons per item, for a million items, as hosts/c/large.c counts t
 | Every page in turn, shuffled | 22.5 |
 | A check that says `consistent`, after the sort | 2 × reach + 2 |
 
-Memory peaks at 20 to 48 bytes an item for a sort, a check or scrolling. Small pages from all over the folder leave it in many pieces, so if you set a heap's limit, allow 100 bytes an item plus 64 KB. Allow the same for a refreshed sorter, counting the items of the longer of its two listings.
+Memory peaks at 20 to 48 bytes an item for a sort, a check or scrolling. Small pages from all over the folder leave it in many pieces, which take about twice that. Removals and changes can shrink those to an item or two each, and the most that's been measured then is 280 bytes an item.
+
+**If you set a heap's limit, allow 500 bytes an item plus 64 KB.** For a refreshed sorter, count the items of the longer of its two listings. That's enough for one sorter, whatever was asked or refreshed before. Any earlier results that you keep, and any other sorter in the same heap, come on top.
 
 ## What's proved
 

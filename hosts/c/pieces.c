@@ -1,7 +1,7 @@
 // Tests that the heap that README.md advises is enough for a folder that's in many pieces.
 #include "folder.h"
 
-enum { ADVISED_BYTES_PER_ITEM = 100, SPARE_BYTES = 65536 };
+enum { ADVISED_BYTES_PER_ITEM = 500, SPARE_BYTES = 65536 };
 
 static void ask_for_pages(Folder *folder, int64_t size, int64_t step) {
   for (int64_t start = 0; start < folder->items.count; start += step) {
@@ -36,6 +36,7 @@ static void expect_refresh_within(Folder *folder, size_t bytes_per_item) {
   drop_folder(folder);
 }
 
+// These refreshes need only a fifth of the advice.
 static void test_a_folder_that_has_shrunk(int64_t page_size, int64_t step) {
   Folder folder = folder_of(mixed);
   ask_for_pages(&folder, page_size, 100);
