@@ -1459,3 +1459,20 @@ test "moves that have been paid for don't add up to a pass" {
     expect sorter.cost_of_page(0, 1000, keys) <= 3 * allowance(1000)
   }
 }
+
+test "finding pieces may come on top of one pass where an interrupted sort had split the folder" {
+  var earlier = sorted_by_keys([3, 2, 0]).refresh([0, 1, 2, -1, -1])
+  request = Request { start: 0, size: 5, patience: 5 }
+  _ = earlier.attempt(request, (a, b) => by_keys([3, 2, 0, 3, 9], a, b))
+  var sorter = earlier.refresh([2, 1, -1, 3, 0, 4])
+  expect sorter.cost_of_page(0, 6, [0, 2, 2, 3, 3, 9]) <= 7
+  expect sorter.peek_all() == [0, 1, 2, 3, 4, 5]
+}
+
+test "a moved item's limit goes by the longest listing since it moved" {
+  keys = [1, 0, 3, 2] + List.filled_by(31, at => at + 4)
+  var sorter = sorted_by_keys(Folder.in_order.keys(35)).refresh(keys)
+  sorter = sorter.refresh(List.filled_by(32, index => index))
+  expect sorter.cost_of_page(0, 32, keys[..32]) <= min(2 * allowance(35), 32)
+  expect sorter.sort((_, _) => Reply { error: canceled }) == plain_order(keys[..32])
+}
