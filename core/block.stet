@@ -213,7 +213,8 @@ pub fn Block.known_order(self) -> [Index]? {
 // Whatever is wanted, a sort goes on while the items make one run, so those that are already in
 // order take one pass. After that it gives way to a split, which can use its runs. A split that has
 // begun is always finished, so requests that keep interrupting each other still make progress.
-pub fn Block.aim_at(edit self, wanted: Span) {
+// Without `inline`, a sort takes 5% more instructions.
+pub inline fn Block.aim_at(edit self, wanted: Span) {
   require wanted.from <= @size
   claim identical(self, old self) or @effort().is_less((old self).effort())
   claim is_permutation(@items(), (old self).items())
