@@ -3,7 +3,7 @@
 
 import ./changes { Changes }
 import ./ordering { Index, Keys, Question, is_true_answer, precedes }
-import ./pile { Pile }
+import ./pile { Pile, take_where }
 
 pub type End = least | greatest
 
@@ -154,9 +154,7 @@ pub fn Search.resumed(self, lead: Lead) -> Search? {
     is_beaten[item] = true
   }
 
-  var candidates = @candidates.filter(item => is_beaten.get(item) == true)
-  at = candidates.size
-  candidates.push(lead.best)
-  candidates.append(@candidates.filter(item => is_beaten.get(item) != true))
-  Search { end: @end, candidates, at, best: lead.best }
+  var rest = copy @candidates
+  beaten = take_where(edit rest, item => is_beaten.get(item) == true)
+  Search { end: @end, at: beaten.size, candidates: beaten + [lead.best] + rest, best: lead.best }
 }

@@ -110,35 +110,72 @@ pub fn Pile.stretch(self) -> Stretch? {
   if last - first != items.size - 1 { return none }
 
   var is_here = List.filled(items.size, false)
-  for item in items { is_here[item - first] = true }
+  for item in items {
+    invariant is_here.size == items.size
+    invariant every index: Index {
+      if is_here.get(index - first) == true { items.has(index) }
+    }
+
+    is_here[item - first] = true
+  }
+
   if is_here.has(false) { none } else { Stretch { first, last } }
 }
 
 // Makes one run of the loose items and whole runs that are within a stretch that's in order.
 // Returns how many of them it joined.
-pub fn Pile.join(edit self, stretch: Stretch, is_rising: Bool) -> Int {
+pub fn Pile.join(edit self, stretch: Stretch, is_rising: Bool) -> Size {
   proved require @has_no_empty_run()
   claim is_permutation(@items(), (old self).items()) and @has_no_empty_run()
   claim every keys: Keys {
     if (old self).fits(keys) and stretch.is_in_order(is_rising, keys) { @fits(keys) }
   }
 
-  var joined = @loose.filter(item => stretch.has(item)), others = List<Run>()
+  var joined = take_where(edit @loose, item => stretch.has(item)), others = Pile {}
   var pieces = joined.size
-  @loose.retain(item => not stretch.has(item))
-  for run in take @runs.take() {
+  for at, run in @runs {
+    invariant is_permutation(
+      joined + others.items() + @loose,
+      old @loose + @runs[..at].flat_map(each => each),
+    )
+    invariant others.loose.is_empty() and others.has_no_empty_run() and 0 <= pieces <= joined.size
+    invariant every item in joined { stretch.has(item) }
+    invariant every keys: Keys {
+      if (old self).fits(keys) { others.fits(keys) }
+    }
+
     if run.all(item => stretch.has(item)) {
-      joined.append(run)
+      joined.extend(run)
       pieces += 1
     } else {
-      others.push(run)
+      others.add_run(run)
     }
   }
 
-  joined.sort_by_int(item => if is_rising { item } else { -item })
-  @add_run(joined)
-  @runs.append(others)
+  run = into_run(joined, proof_only(stretch), is_rising)
+  @runs = if run.is_empty() { take others.runs } else { [run] + others.runs }
   pieces
+}
+
+fn into_run(take items: List<Index>, stretch: ProofOnly<Stretch>, is_rising: Bool) -> Run {
+  proved require every item in items { stretch.has(item) }
+  claim is_permutation(result, old items)
+  claim every keys: Keys {
+    if stretch.is_in_order(is_rising, keys) { is_run(result, keys) }
+  }
+
+  items.sort_by_int(item => if is_rising { item } else { -item })
+  items
+}
+
+// Removes the items that are wanted, and returns them.
+pub fn take_where(edit items: List<Index>, is_wanted: pure fn(Index) -> Bool) -> List<Index> {
+  claim is_permutation(result + items, old items)
+  claim every item in result { is_wanted(item) }
+
+  taken = items.filter(is_wanted)
+  items.retain(item => not is_wanted(item))
+  taken
 }
 
 // Has the loose items looked at in the order of the listing.

@@ -4,7 +4,7 @@
 
 import ./changes { Changes, keeps_keys, new_items }
 import ./ordering { Answer, Index, Keys, Question, key_of }
-import ./pile { Pile }
+import ./pile { Pile, take_where }
 import ./ranks { has_each_index_once }
 
 // Equal items have the same level.
@@ -131,6 +131,7 @@ pub fn Regroup.answer(edit self, answer: Answer) -> Bool {
 fn Regroup.stop_guessing(edit self) {
   claim is_permutation(@items(), (old self).items()) and @rest == old @rest
   claim @guesses.is_empty() and @anchored == @found.size
+  claim @found == (old @found)[..old @anchored]
   claim every keys: Keys {
     if (old self).fits(keys) { @fits(keys) }
   }
@@ -191,7 +192,7 @@ pub fn Regroup.carried(self, changes: Changes, old_indexes: [Int]) -> Regroup? {
 // If the listing may be in order, goes on guessing from the place that the pass has reached in it.
 fn Regroup.guess_again(edit self) {
   proved require @guesses.is_empty() and @items().size <= Size.max_items()
-  proved require every entry in @found { entry.level < @found.size }
+  proved require every at, entry in @found { entry.level <= at }
   claim is_permutation(@items(), (old self).items())
   claim every keys: Keys {
     if (old self).fits(keys) { @fits(keys) }
@@ -203,6 +204,14 @@ fn Regroup.guess_again(edit self) {
 
   // The guesses that it has taken only stand if the listing has all the rest after them.
   if @rest.any(item => place_of(item, is_falling) < furthest) { @stop_guessing() }
+  @take_guesses(is_falling)
+}
+
+// Makes guesses of the loose items that the listing has beyond the place that the pass has reached.
+fn Regroup.take_guesses(edit self, is_falling: Bool) {
+  proved require @guesses.is_empty() and @items().size <= Size.max_items()
+  proved require every at, entry in @found { entry.level <= at }
+  claim is_permutation(@items(), (old self).items()) and @found == old @found
 
   // A listing that's in order has the last item found here, or else one of its equals.
   var listed = @found.map(entry => entry.item) + @rest
@@ -210,9 +219,9 @@ fn Regroup.guess_again(edit self) {
   reached = listed[@found.size - 1]
   @start = if is_falling { reached + @found.size - 1 } else { reached - @found.size + 1 }
 
-  @guesses = @loose.filter(item => (item < reached) == is_falling)
-  @loose.retain(item => (item < reached) != is_falling)
-  @guesses.sort_by_int(item => -place_of(item, is_falling))
+  var guesses = take_where(edit @loose, item => (item < reached) == is_falling)
+  guesses.sort_by_int(item => -place_of(item, is_falling))
+  @guesses = guesses
 }
 
 // A listing in the opposite order is read from its end.
@@ -242,7 +251,7 @@ fn falls(order: [Index]) -> Bool {
 fn renumbered(entries: [Entry]) -> List<Entry> {
   proved require levels_rise(entries)
   claim items_of(result) == items_of(entries) and levels_rise(result)
-  claim every entry in result { entry.level < result.size }
+  claim every at, entry in result { entry.level <= at }
   claim every keys: Keys {
     if levels_fit(entries, keys) { levels_fit(result, keys) }
   }
