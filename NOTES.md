@@ -7,18 +7,19 @@ None.
 1. No file is lost or listed twice, however the callback behaves.
 2. With consistent comparisons the order is sorted, and equal items keep their original order.
 3. With consistent comparisons, pages and ranks asked for in any sequence match a full sort.
-4. A failure or a cancel loses no work: repeating the call goes on from the comparison that was interrupted.
+4. A failure or a cancel loses no work: repeating the call goes on from the comparison that was interrupted. A refresh with the unchanged listing doesn't start a sort, page or rank again, whenever it's done.
 5. A circle that's reported is real: the callback gave each of its answers, and no order satisfies them all. A consistent comparison is never accused.
 6. The callback is only asked about two different items that exist.
-7. Comparisons aren't wasted: a sorted folder takes one pass, whatever pages or ranks are asked for, and one page of a shuffled folder costs far less than a full sort. Where pages had split it before a refresh, finding each new or moved item's piece may come on top of the pass.
+7. Comparisons aren't wasted: a sorted folder takes one pass, whatever pages or ranks are asked for, and one page of a shuffled folder costs far less than a full sort. Where pages or an interrupted sort had split it before a refresh, finding each new or moved item's piece may come on top of the pass.
 8. Resuming is cheap: the library's own work keeps in step with its comparisons and the indexes that it returns, whatever was asked before.
 9. A check says `consistent` only if every pair within reach, and the first item with every other, agreed with the order both ways round, however it was interrupted.
 10. With consistent comparisons and every change declared, a refreshed sorter gives just the order, pages and ranks that a new sorter of that listing would, whatever was asked, interrupted or refreshed before.
 11. A refreshed sorter keeps all these rules for the new listing, so the callback is never asked about an item that's gone.
 12. A refresh compares nothing and leaves the old sorter as it was. Its time keeps in step with the sizes of the two listings, times a logarithm if the old indexes don't rise.
-13. A refresh keeps what was learned about the kept items, even by way of one that's gone. Only the step in progress may be done again, at up to two comparisons an item, and a moved item may cost what a new one may. The moved items are the fewest that would have to be taken out for the other old indexes to rise.
-14. After a finished sort, a removal costs nothing, and each new or moved item at most 3 × ⌈log₂ count⌉ comparisons in all, whatever is asked for. All the moves together also cost at most one comparison for each item of the new listing.
+13. A refresh keeps what was learned about the kept items, even by way of one that's gone. A removal or a change seldom costs more than placing a new item. Only the step in progress may be done again, at up to two comparisons an item, in the cases that README.md lists. A moved item may cost what a new one may. The moved items are the fewest that would have to be taken out for the other old indexes to rise.
+14. After a finished sort, a removal costs nothing, and each new or moved item at most 3 × ⌈log₂ count⌉ comparisons in all, whatever is asked for. The count is that of the longest listing since it was added or moved. All the moves together also cost at most one comparison for each item of the new listing.
 15. `peek` gives a rank only once no new or moved item could change it.
+16. A heap with the limit that README.md advises is enough, whatever was asked or refreshed before.
 
 ## Other rules
 - A page that runs past the last item is shorter, and one that starts past it is empty.
@@ -42,6 +43,7 @@ None.
 - A few moved items are placed like new ones. Once their limits add up to more than one comparison an item, the first request makes one pass over the order that was known, whichever ranks it wants.
 - The moves of several refreshes share that pass if nothing was asked between them. Moves that a request has begun to place don't count toward a later one.
 - If the old sorter knew only part of the order, the pass covers the longest run of each piece, and all the other items count as new. It's only chosen if it saves placing many more items than it forgets.
-- A refresh during the pass keeps its answers, unless the listing may be in order and has at least as many unplaced items as the pass has reached. Then it begins again.
+- A refresh during the pass keeps its place, unless every item that it had passed is gone.
 - An item that contradicts the known order during the pass is placed like a new one, so a change that wasn't declared can cost up to a full sort.
-- After a removal or a move, a stretch of the listing that may now be sorted is scanned, and gives up its step in progress and all but its longest run.
+- After a refresh that changes the listing, a stretch of it that may now be in order is scanned, without asking about neighbors whose order is known. The step in progress waits, and only gives way if the scan has saved more than that step had cost.
+- Items that are added during a sort are sorted after the others.

@@ -92,17 +92,27 @@ A refresh takes your word for what has changed. If you leave a change out, the o
 
 | If the old sorter had | Then with consistent comparisons |
 |-|-|
-| Finished a sort | Removing items costs nothing, and `peek` gives every rank at once. Each new item costs at most 3 × ⌈log₂ count⌉ comparisons over all later requests, and usually about a third of that. |
+| Finished a sort | Removing items costs nothing, and `peek` gives every rank at once. Each new item costs at most 3 × ⌈log₂ count⌉ comparisons over all later requests, and usually about a third of that. The count is that of the longest listing since the item was added or moved. |
 | Only some pages or ranks | It's still lazy. The first request finds which piece of the folder each new item is in. After a few changes to a large shuffled folder, the same page usually costs under a tenth of what a new sorter's would. |
-| Been interrupted | The work is kept, except that the step in progress may be done again, at up to two comparisons an item. Later splits may pick other pivots, so a page can also be luckier or unluckier than it would have been. |
+| Been interrupted | The request goes on where it stopped. Removing or changing an item seldom costs more than placing a new one. Later splits may pick other pivots, so a page can also be luckier or unluckier than it would have been. |
+
+A refresh with the unchanged listing costs a sort, page or rank no comparisons at all, so you can refresh on a timer. A removal or a change can still cost up to two comparisons an item, in these cases:
+
+- The item was the pivot of a split in progress, which begins again.
+- It was the pivot of a finished split. The next new item that needs that split waits for a search of one of the pieces beside it. That search begins again if the best item that it has found so far is removed, changed or moved.
+- It was out of place in a listing that may now be in order. A scan goes on to the next item that's out of place, and then the request resumes.
+- The pass over moved items, described below, was trying a stretch of new items where the listing has them. It may try those again.
+
+If one of those happens at every refresh, a request may not end until the changes stop.
 
 The *moved* items are the fewest that would have to be taken out for the other old indexes to rise. So filling a gap with the last item moves just that one. A move isn't free, since only a comparison can tell whether the item has passed one of its equals. With consistent comparisons:
 
 - A moved item has the same limits on its cost as a new one, in each row of that table.
 - After a finished sort, all the moves together also cost at most one comparison for each item of the new listing, over all later requests. New items cost what they otherwise would, on top. That also holds through several refreshes with nothing asked between them.
 - If so many have moved that their limits add up to more than that, the first request makes the whole pass, even for one page. In a folder of 100,000, that starts at about 2,000 moves.
+- **After scattered pages and many moves, a page can cost several times what a new sorter's would,** since each moved item has to find its piece. If the whole listing comes back in another order and wasn't sorted, a new sorter may be cheaper.
 
-A listing that's in order still takes at most one pass. If pages had split it while it was out of order, finding the piece for each new or moved item is extra.
+A listing that's in order still takes at most one pass. If pages or an interrupted sort had split it while it was out of order, finding the piece for each new or moved item is extra.
 
 For 100,000 shuffled items, hosts/c/refresh.c counts these:
 
@@ -111,7 +121,7 @@ For 100,000 shuffled items, hosts/c/refresh.c counts these:
 | A page and a sort, after a sort and ten changes | about 180 |
 | The first page again, with one item removed and one added elsewhere | 1 |
 | The rest of a sort that had made 1,000,000 of its 1,541,000, with one added | 541,000 |
-| A sort, after a sort and the last item filling a gap | 18 |
+| A sort, after a sort and the last item filling a gap | 17 |
 | A page and a sort, after a sort and a new order for the whole listing | 99,999 |
 
 The refresh itself takes time in step with the sizes of the two listings. For a million items that's 0.04 s after a sort, and 0.2 s if small pages have left them in many pieces. If the old indexes don't rise, that may grow by a logarithm, and a million in a drawn order take 0.1 s after a sort.
@@ -167,7 +177,7 @@ However the callback behaves, as long as it returns:
 - The callback is only asked about two different items that exist.
 - Every call ends, and none panics. A call is refused exactly when a number is out of range or a refresh's list has an old index twice, and then changes nothing.
 - The callback's first error stops the call, which reports that code and pair. Nothing else interrupts a call.
-- An interrupted sort, page or select loses no work. Repeat it, and it starts with the pair that failed. Given the same answers, it makes the same comparisons and gives the same result as an unbroken call, however often it's interrupted.
+- An interrupted sort, page or select loses no work. Repeat it, and it starts with the pair that failed. Given the same answers, it makes the same comparisons and gives the same result as an unbroken call, however often it's interrupted. That also holds if you refresh with the unchanged listing between any two attempts.
 - A page costs no comparisons if `peek` already gives all its ranks, and nor does repeating a finished sort.
 - Each answer in a finding was given by the callback, and no order can satisfy those in a circle.
 - A check that reports `consistent` has itself asked about every two items within reach, and the first item with every other, both ways round. All its answers after the sort agree with each other and with the order. That holds even if it was interrupted, and the reach is then that of the last call.
@@ -187,20 +197,20 @@ The claims are on the functions in lazysort.stet, and proved.stet has the laws a
 - They're about the Stet code. They trust the compiler and its C interface, and that the caller does what's listed under "Using it".
 - They suppose that memory and stack don't run out.
 - They see the callback's replies through `Transcript.ask` in core/callback.stet, which is the one place that calls it. That nothing calls it some other way is only tested.
-- "Loses no work" is about repeating one request on one sorter, with no other request or refresh in between. A refresh may begin the step in progress again, so frequent refreshes can keep a page from ever finishing.
+- "Loses no work" is about repeating one request on one sorter, with no other request in between, and no refresh that changes the listing.
 - They don't say that a request takes few comparisons.
 
 ## What's only tested
 
 - The numbers of comparisons. That includes one pass for a sorted folder, whatever is asked for, and a callback that spoils every pivot.
-- That a refresh keeps any work at all, and each of its costs above, including that it counts the fewest items as moved. The proof only says that what it keeps is true.
+- That a refresh which changes the listing keeps any work at all, and each of its costs above, including that it counts the fewest items as moved. The proof only says that what it keeps is true.
 - On shuffled folders, different requests that keep interrupting each other cost at most 15% more than they would one by one. On nearly sorted ones, a page that breaks into a sort adds under three comparisons an item.
 - The library's own time keeps in step with the comparisons, whatever was asked before and however often it's paused.
 - A check that reports `consistent` asks each of its pairs just once each way, and no others, even if it's interrupted and resumed with another reach. The proof only says that it leaves out no pair and forgets no answer.
 - A difference that wraps at 32 bits is reported as a circle even at a short reach, if it makes one.
 - The copy that a check sorts after it meets misplaced neighbors has its first item compared with every other too.
 - A check of every pair reports a circle if there is one, as long as the answers don't change. The proof only rules out `consistent`, so it would allow `misplaced`.
-- What happens when memory runs out, how much is used, and that a small stack is enough.
+- What happens when memory runs out, how much is used, that the advised limit is enough, and that a small stack is enough.
 - The C interface, the example above and the demo, which test/hosts.sh runs.
 
 No rule rests on a check at run time.

@@ -113,7 +113,8 @@ export fn Sorter.new(count: Int) -> Sorter fails Problem {
 }
 
 // Returns a sorter for a new listing, which knows what this one has learned about the items that
-// were kept. It compares nothing, and the two sorters share nothing.
+// were kept. It compares nothing, and the two sorters share nothing. An interrupted sort, page or
+// select goes on where it stopped.
 //
 // `old_indexes` has a number for each item of the new listing: its old index, or -1 if it's new or
 // has changed. The old indexes may come in any order. It's out of range if one of them is there
