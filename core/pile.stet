@@ -111,7 +111,6 @@ pub fn Pile.stretch(self) -> Stretch? {
 
   var is_here = List.filled(items.size, false)
   for item in items {
-    invariant is_here.size == items.size
     invariant every index: Index {
       if is_here.get(index - first) == true { items.has(index) }
     }
