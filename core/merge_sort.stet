@@ -46,7 +46,13 @@ spec fn Step.is_ready(self, pile: Pile) -> Bool {
 // The pile's runs are used as a stack. `insertions_left` is how many more loose items go into the
 // newest one. The `late` items were added after it began, and wait until no others are loose, so
 // that they don't break a run.
-pub type MergeSort { pile: Pile, step: Step, insertions_left: Size, late: List<Index> = [] }
+pub type MergeSort {
+  pile: Pile,
+  step: Step,
+  insertions_left: Size,
+  late: List<Index> = [],
+  was_carried: Bool = false,
+}
   claim @pile.has_no_empty_run() and @step.is_ready(@pile)
   claim if @step is :idle { @late.is_empty() }
 
@@ -77,7 +83,7 @@ pub fn MergeSort.new(take pile: Pile) -> MergeSort {
   }
 
   var insertions_left: Size = 0
-  step = begin_step(edit pile, edit insertions_left)
+  step = begin_step(edit pile, edit insertions_left, false)
   MergeSort { pile, step, insertions_left }
 }
 
@@ -117,7 +123,7 @@ pub fn MergeSort.answer(edit self, is_before: Bool) {
 
   end_step(replace(edit @step, :idle), edit @pile)
   if @pile.loose.is_empty() { swap(edit @pile.loose, edit @late) }
-  @step = begin_step(edit @pile, edit @insertions_left)
+  @step = begin_step(edit @pile, edit @insertions_left, @was_carried)
 }
 
 pub fn MergeSort.add(edit self, item: Index) {
@@ -159,7 +165,13 @@ pub fn MergeSort.carried(self, changes: Changes) -> MergeSort? {
 
   pile = @pile.carried(changes)
   if @step.carried(changes) is some(step) and (step is :merging(_) or not pile.loose.is_empty()) {
-    return MergeSort { pile, step, insertions_left: @insertions_left, late: changes.carry(@late) }
+    return MergeSort {
+      pile,
+      step,
+      insertions_left: @insertions_left,
+      late: changes.carry(@late),
+      was_carried: true,
+    }
   }
 
   whole = (copy self).into_pile().carried(changes)
@@ -178,7 +190,7 @@ pub fn MergeSort.into_run(take self) -> Run {
 }
 
 // Moves the next step's items out of the pile. It's idle only if the pile is sorted.
-fn begin_step(edit pile: Pile, edit insertions_left: Size) -> Step {
+fn begin_step(edit pile: Pile, edit insertions_left: Size, was_carried: Bool) -> Step {
   proved require pile.has_no_empty_run()
   claim pile.has_no_empty_run() and result.is_ready(pile)
   claim steps_left(pile, result) <= steps_left(old pile, :idle)
@@ -193,14 +205,22 @@ fn begin_step(edit pile: Pile, edit insertions_left: Size) -> Step {
   }
 
   if pile.loose.size == 1 { pile.add_run([pile.take_loose()]) }
-  if should_merge(pile) { return :merging(Merge(pile.take_run(), pile.take_run())) }
+  if should_merge(pile, was_carried) { return :merging(Merge(pile.take_run(), pile.take_run())) }
   if pile.loose.is_empty() { :idle } else { :scanning(Scan(pile.take_loose())) }
 }
 
 // The two newest runs are merged once the newer is about as long as the older, as in Shivers' sort.
-fn should_merge(pile: Pile) -> Bool {
+fn should_merge(pile: Pile, was_carried: Bool) -> Bool {
   [.., older, newer] = pile.runs else return false
-  pile.loose.is_empty() or u64(newer.size).leading_zeros() <= u64(older.size).leading_zeros()
+  pile.loose.is_empty() or level_of(newer, was_carried) >= level_of(older, was_carried)
+}
+
+// Grown runs double as they're merged, so one that has lost a few items to a refresh would be a
+// level too low, and be merged with runs of half its size. So after a refresh, a size is rounded
+// up.
+fn level_of(run: [Index], was_carried: Bool) -> Int {
+  slack = if was_carried { run.size / grown_run_size + 1 } else { 0 }
+  64 - u64(run.size + slack).leading_zeros()
 }
 
 // Returns whether the step has another question.

@@ -64,3 +64,13 @@ test "an item that's added at any point of a sort takes only a search" {
   expect asked + sort.answer_up_to(Int.max_value()) <= cost_to_sort(items) + 12
   expect sort.into_run() == (items + [333]).sorted()
 }
+
+test "a removal doesn't make the later merges uneven" {
+  (items, gone) = (shuffled(2048), each(0..20) * 100)
+  var earlier = MergeSort(Pile.of(items))
+  asked = earlier.answer_up_to(9000)
+  kept = List.filled_by(2048, index => index).filter(index => index != gone)
+  changes = Changes.of(kept, 2048) else panic("the indexes rise")
+  var sort = earlier.carried(changes) else panic("items were kept")
+  expect asked + sort.answer_up_to(Int.max_value()) <= cost_to_sort(items) + 33
+}
