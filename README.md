@@ -94,13 +94,13 @@ A refresh takes your word for what has changed. If you leave a change out, the o
 |-|-|
 | Finished a sort | Removing items costs nothing, and `peek` gives every rank at once. Each new item costs at most 3 × ⌈log₂ count⌉ comparisons over all later requests, and usually about a third of that. The count is that of the longest listing since the item was added or moved. |
 | Only some pages or ranks | It's still lazy. The first request finds which piece of the folder each new item is in. After a few changes to a large shuffled folder, the same page usually costs under a tenth of what a new sorter's would. |
-| Been interrupted | The request goes on where it stopped. Removing or changing an item seldom costs more than placing a new one. Later splits may pick other pivots, so a page can also be luckier or unluckier than it would have been. |
+| Been interrupted | The request goes on where it stopped. Removing or changing an item seldom costs more than placing a new one. Later splits may pick other pivots, and later merges other runs, so a request can also be luckier or unluckier than it would have been. |
 
 A refresh with the unchanged listing costs a sort, page or rank no comparisons at all, so you can refresh on a timer. A removal or a change can still cost up to two comparisons an item, in these cases:
 
 - The item was the pivot of a split in progress, which begins again.
 - It was the pivot of a finished split. The next new item that needs that split waits for a search of one of the pieces beside it. That search begins again if the best item that it has found so far is removed, changed or moved.
-- It was out of place in a listing that may now be in order. A scan goes on to the next item that's out of place, and then the request resumes.
+- The listing, or the stretch of it that's being worked on, is nearly sorted and may now be in order, as when the item was the one out of place. A scan goes as far as the first item that's out of place, and then the request resumes. Later scans don't repeat it.
 - The pass over moved items, described below, was trying a stretch of new items where the listing has them. It may try those again.
 
 If one of those happens at every refresh, a request may not end until the changes stop.
