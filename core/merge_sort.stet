@@ -216,8 +216,7 @@ fn should_merge(pile: Pile, was_carried: Bool) -> Bool {
 }
 
 // Grown runs double as they're merged, so one that has lost a few items to a refresh would be a
-// level too low, and be merged with runs of half its size. So after a refresh, a size is rounded
-// up.
+// level too low, and be merged with runs of half its size. So sizes are then rounded up.
 fn level_of(run: [Index], was_carried: Bool) -> Int {
   slack = if was_carried { run.size / grown_run_size + 1 } else { 0 }
   64 - u64(run.size + slack).leading_zeros()

@@ -51,7 +51,9 @@ static inline void move_tail(Folder *folder, int64_t from, int64_t to) {
   folder->items.count += to - from;
 }
 
-static inline void remove_item(Folder *folder, int64_t index) { move_tail(folder, index + 1, index); }
+static inline void remove_item(Folder *folder, int64_t index) {
+  move_tail(folder, index + 1, index);
+}
 
 static inline void add_item(Folder *folder, int64_t index, int64_t key) {
   move_tail(folder, index, index + 1);

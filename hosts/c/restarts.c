@@ -84,7 +84,9 @@ enum { UNREADABLE = -1 };
 
 static lazysort_Reply compare_readable(void *context, int64_t first, int64_t second) {
   const int64_t *keys = ((Items *)context)->keys;
-  if (keys[first] == UNREADABLE || keys[second] == UNREADABLE) return (lazysort_Reply){.error = EIO};
+  if (keys[first] == UNREADABLE || keys[second] == UNREADABLE) {
+    return (lazysort_Reply){.error = EIO};
+  }
   return compare_keys(context, first, second);
 }
 
@@ -237,8 +239,8 @@ static int64_t most_asked_item(void) {
 // Whatever the folder, its history and the request, a change after every few hundred answers costs
 // about what placing a file does. The rest of the limit is for a pivot that's lost or unlucky.
 static void test_drawn_changes(int seed) {
-  void (*histories[])(Folder *) = {leave_unchanged, leave_unchanged, sort_and_add, sort_move_and_add,
-                                   page_and_change_pivots};
+  void (*histories[])(Folder *) = {leave_unchanged, leave_unchanged, sort_and_add,
+                                   sort_move_and_add, page_and_change_pivots};
   void (*changes[])(Folder *) = {grow_download, grow_download, grow_last,  remove_last,
                                  remove_first,  remove_drawn,  touch_drawn};
   srand(seed);
@@ -259,7 +261,7 @@ static void test_drawn_changes(int seed) {
 
   int64_t limit = unbroken * 5 / 4 + 2 * DRAWN_COUNT;
   int64_t cost = cost_with_changes(&folder, start, size, patience, changes[rand() % 7], limit);
-  if (cost > limit) fprintf(stderr, "seed %d takes over %lld comparisons\n", seed, (long long)limit);
+  if (cost > limit) fprintf(stderr, "seed %d takes too many comparisons\n", seed);
   EXPECT(cost <= limit);
   expect_page(&folder, start, size == PAGE ? PAGE : folder.items.count - start);
   drop_folder(&folder);
