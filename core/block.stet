@@ -384,11 +384,13 @@ pub fn Block.carried(self, changes: Changes) -> Block {
   earlier = @rescanned_work()
   var pile = (copy earlier).into_pile().carried(changes)
   if pile.runs.is_empty() and pile.loose.size == 1 { pile.add_run([pile.take_loose()]) }
+  prove changes.carries(earlier.items(), pile.items())
   prove changes.carries(@items(), pile.items())
   if pile.is_one_run() { return Block.of_run(pile.take_run()) }
   (size, bounds) = (pile.size(), @bounds.carried(changes, pile))
   spec kept = pile.items()
   work = earlier.carried(changes) else :waiting(pile)
+  prove changes.carries(earlier.items(), work.items())
   prove changes.carries(@items(), work.items())
   prove is_permutation(work.items(), kept)
   proof bounds.still_hold(@bounds, changes, @items(), work.items())
