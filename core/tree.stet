@@ -1,6 +1,5 @@
 // The splits that have been made so far. Each request works only on the blocks that it overlaps.
 
-import hint
 import ./block { Block }
 import ./callback { Interruption, Reply, Transcript, no_reply_is_an_error, was_stopped_by }
 import ./changes { Changes, are_new_items }
@@ -373,7 +372,6 @@ fn finish(
   claim opened(old block, old transcript).leads_to(opened(block, transcript), wanted)
   claim if fails stop { opened(block, transcript).waits_at(stop, wanted) }
 
-  hint.no_inline()  // Inside `Tree.settle`, each comparison would test the stack.
   loop {
     decreases (
       block.effort().stages,
