@@ -384,13 +384,16 @@ pub fn Block.carried(self, changes: Changes) -> Block {
   earlier = @rescanned_work()
   var pile = (copy earlier).into_pile().carried(changes)
   if pile.runs.is_empty() and pile.loose.size == 1 { pile.add_run([pile.take_loose()]) }
-  prove changes.carries(earlier.items(), pile.items())
   prove changes.carries(@items(), pile.items())
-  if pile.is_one_run() { return Block.of_run(pile.take_run()) }
-  (size, bounds) = (pile.size(), @bounds.carried(changes, pile))
   spec kept = pile.items()
+  if pile.is_one_run() {
+    run = pile.take_run()
+    prove is_permutation(run, kept)
+    return Block.of_run(run)
+  }
+
+  (size, bounds) = (pile.size(), @bounds.carried(changes, pile))
   work = earlier.carried(changes) else :waiting(pile)
-  prove changes.carries(earlier.items(), work.items())
   prove changes.carries(@items(), work.items())
   prove is_permutation(work.items(), kept)
   proof bounds.still_hold(@bounds, changes, @items(), work.items())
