@@ -109,7 +109,8 @@ The *moved* items are the fewest that would have to be taken out for the other o
 
 - A moved item has the same limits on its cost as a new one, in each row of that table.
 - After a finished sort, all the moves together also cost at most one comparison for each item of the new listing, over all later requests. New items cost what they otherwise would, on top. That also holds through several refreshes with nothing asked between them.
-- If so many have moved that their limits add up to more than that, the first request makes the whole pass, even for one page. In a folder of 100,000, that starts at about 2,000 moves.
+- If so many have moved that their limits add up to more than that, the first request makes the whole pass, even for one page. In a folder of 100,000, that starts at about 2,000 moves, so a few more moves can make a page 25 times dearer.
+- One change that isn't declared among many moves can cost a whole sort.
 - **After scattered pages and many moves, a page can cost several times what a new sorter's would,** since each moved item has to find its piece. If the whole listing comes back in another order and wasn't sorted, a new sorter may be cheaper.
 
 A listing that's in order still takes at most one pass. If pages or an interrupted sort had split it while it was out of order, finding the piece for each new or moved item is extra.
