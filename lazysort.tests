@@ -73,16 +73,13 @@ test "a request that's canceled at every other call asks just what an unbroken o
   })
 
   var sorter = Sorter(keys.size), answered = List<(Index, Index)>()
-  for allowed in 1..=expected.size {
-    page = sorter.page(start, size, (a, b) => {
-      if answered.size == allowed { return Reply { error: canceled } }
+  for attempts in 1..=expected.size {
+    page = attempt_page(edit sorter, start, size, 1, (a, b) => {
       answered.push((a, b))
       by_keys(keys, a, b)
-    }) catch :interrupted(_) {
-      continue
-    }
+    }) else continue
 
-    expect allowed == expected.size and page == plain_order(keys)[start..start + size]
+    expect attempts == expected.size and page == plain_order(keys)[start..start + size]
     expect answered == expected
     return
   }
@@ -90,16 +87,47 @@ test "a request that's canceled at every other call asks just what an unbroken o
   panic("the request didn't finish")
 }
 
-// A request for a page, whose callback cancels it after `patience` answers.
+// A drawn request for a page, which is canceled after `patience` answers.
 data Request { start: u8, size: u8, patience: u16 }
 
-// Returns none if the request was canceled.
-fn Sorter.attempt(edit self, request: Request, compare: fn(Index, Index) -> Reply) -> List<Index>? {
-  var answers = 0
-  @page(request.start, request.size, (a, b) => {
-    answers += 1
-    if answers > request.patience { Reply { error: canceled } } else { compare(a, b) }
-  }) catch :interrupted(_) {
+type Compare = fn(Index, Index) -> Reply
+
+// Replies as `compare` does until the patience has run out, and then cancels.
+fn reply_or_cancel(edit patience: Int, first: Index, second: Index, compare: Compare) -> Reply {
+  if patience == 0 { return Reply { error: canceled } }
+  patience -= 1
+  compare(first, second)
+}
+
+// Each of these is canceled after `patience` answers, and then returns none.
+
+fn attempt_page(
+  edit sorter: Sorter,
+  start: Int,
+  size: Int,
+  patience: Int,
+  compare: Compare,
+) -> List<Index>? {
+  var left = patience
+  sorter.page(
+    start,
+    size,
+    (a, b) => reply_or_cancel(edit left, a, b, compare),
+  ) catch :interrupted(_) {
+    return none
+  }
+}
+
+fn attempt_sort(edit sorter: Sorter, patience: Int, compare: Compare) -> List<Index>? {
+  var left = patience
+  sorter.sort((a, b) => reply_or_cancel(edit left, a, b, compare)) catch :interrupted(_) {
+    return none
+  }
+}
+
+fn attempt_check(edit sorter: Sorter, reach: Int, patience: Int, compare: Compare) -> Finding? {
+  var left = patience
+  sorter.check(reach, (a, b) => reply_or_cancel(edit left, a, b, compare)) catch :interrupted(_) {
     return none
   }
 }
@@ -112,9 +140,10 @@ test "pages in any sequence match the plain version, though some are abandoned" 
   keys = random_keys(250, Int(spread) + 1, seed)
   expected = plain_order(keys)
   var sorter = Sorter(keys.size)
-  for request in requests {
-    page = sorter.attempt(request, (a, b) => by_keys(keys, a, b)) else continue
-    expect page == expected[min(Int(request.start), 250)..].first_items(request.size)
+  for Request { start, size, patience } in requests {
+    page =
+      attempt_page(edit sorter, start, size, patience, (a, b) => by_keys(keys, a, b)) else continue
+    expect page == expected[min(Int(start), 250)..].first_items(size)
   }
 
   expect sorter.sort((a, b) => by_keys(keys, a, b)) == expected
@@ -125,9 +154,12 @@ test "even with random replies, a page never changes and no index is on two" (
   seed: Int,
 ) {
   var sorter = Sorter(255), rng = random.new(seed), shown = List<(u8, List<Index>)>()
-  for request in requests {
-    page = sorter.attempt(request, (_, _) => Reply { sign: rng.below(3) - 1 }) else continue
-    shown.push((request.start, page))
+  for Request { start, size, patience } in requests {
+    page = attempt_page(edit sorter, start, size, patience, (_, _) => {
+      Reply { sign: rng.below(3) - 1 }
+    }) else continue
+
+    shown.push((start, page))
   }
 
   order = sorter.sort((_, _) => Reply { sign: rng.below(3) - 1 })
@@ -214,7 +246,7 @@ test "a sorted folder takes one pass, however its requests interrupt each other"
   keys = folder.keys(250)
   var sorter = Sorter(250), cost = 0
   for (start, size, patience) in requests {
-    _ = sorter.attempt(Request { start, size, patience }, (a, b) => {
+    _ = attempt_page(edit sorter, start, size, patience, (a, b) => {
       cost += 1
       by_keys(keys, a, b)
     })
@@ -234,12 +266,7 @@ test "a page uses the runs that a canceled sort made" {
   keys = random_keys(5000, 5000, 5)
   var sorter = Sorter(5000)
   most_of_a_sort = 50_000
-  var answers = 0
-  expect sorter.sort((a, b) => {
-    answers += 1
-    if answers > most_of_a_sort { Reply { error: canceled } } else { by_keys(keys, a, b) }
-  }) fails :interrupted(_)
-
+  expect attempt_sort(edit sorter, most_of_a_sort, (a, b) => by_keys(keys, a, b)) is none
   expect sorter.cost_of_page(0, 20, keys) <= 1000
 }
 
@@ -254,16 +281,13 @@ fn take_turns(keys: [Int], pages: [(Int, Int)], patience: Int) -> Tally {
   var sorter = Sorter(keys.size), tally = Tally {}, waiting = Deque<(Int, Int)>()
   for page in pages { waiting.push_back(page) }
   while waiting.pop_front() is some((start, size)) {
-    allowed = tally.answers + patience
-    _ = sorter.page(start, size, (a, b) => {
-      if tally.answers == allowed { return Reply { error: canceled } }
+    page = attempt_page(edit sorter, start, size, patience, (a, b) => {
       tally.answers += 1
       tally.pairs.add((min(a, b), max(a, b)))
       by_keys(keys, a, b)
-    }) catch :interrupted(_) {
-      waiting.push_back((start, size))
-    }
+    })
 
+    if page is none { waiting.push_back((start, size)) }
     expect tally.answers <= 20 * keys.size  // Requests that undid each other would never end.
   }
 
@@ -317,7 +341,7 @@ type Signs = List<List<Int>>
 // Starts from consistent answers, and gives a few pairs a random one.
 fn spoiled_signs(count: Size, spoiled_pairs: Size, seed: Int) -> Signs {
   keys = random_keys(count, count, seed)
-  var signs = keys.map(a => keys.map(b => (a - b).sign())), rng = random.stream(seed, 1)
+  var signs = signs_by_keys(keys), rng = random.stream(seed, 1)
   for _ in 0..spoiled_pairs {
     (a, b, sign) = (rng.below(count), rng.below(count), rng.below(3) - 1)
     if a != b { (signs[a][b], signs[b][a]) = (sign, -sign) }
@@ -373,7 +397,7 @@ fn is_real_evidence(finding: Finding, order: [Index], signs: Signs) -> Bool {
 
 test "a check finds one changed answer, exactly if it contradicts the others that it asks for" {
   keys = [3, 1, 4, 1, 5, 9, 2, 6, 5]
-  var sorter = Sorter(9), signs = keys.map(a => keys.map(b => (a - b).sign()))
+  var sorter = Sorter(9), signs = signs_by_keys(keys)
   order = sorter.sort((a, b) => by_keys(keys, a, b))
   (from, to) = (each(0..9), each(0..9))
   if from == to { return }
@@ -408,15 +432,12 @@ test "a check that resumes with other reaches covers its last, and ignores no an
   var sorter = Sorter(10), rng = random.stream(seed, 2), asked = List<(Index, Index)>(), longest = 0
   order = sorter.sort((a, b) => Reply { sign: signs[a][b] })
   loop {
-    (reach, allowed) = (1 + rng.below(6), asked.size + rng.below(50))
+    (reach, patience) = (1 + rng.below(6), rng.below(50))
     longest = max(longest, reach)
-    finding = sorter.check(reach, (a, b) => {
-      if asked.size == allowed { return Reply { error: canceled } }
+    finding = attempt_check(edit sorter, reach, patience, (a, b) => {
       asked.push((a, b))
       Reply { sign: signs[a][b] }
-    }) catch :interrupted(_) {
-      continue
-    }
+    }) else continue
 
     if finding == :consistent {
       expect is_sound_within(reach, order, signs)
@@ -609,10 +630,9 @@ test "after any history, a call that's repeated until it ends does just what an 
   signs = spoiled_signs(70, spoiled_pairs, seed)
   var sorter = Sorter(70), rng = random.new(seed)
   for (earlier, patience) in history.first_items(4) {
-    var answers = 0
+    var left: Int = patience
     _ = sorter.make(earlier, (a, b) => {
-      answers += 1
-      if answers > patience { Reply { error: canceled } } else { Reply { sign: signs[a][b] } }
+      reply_or_cancel(edit left, a, b, (_, _) => Reply { sign: signs[a][b] })
     }) catch :interrupted(_) {}
   }
 
@@ -640,14 +660,14 @@ test "after any history, a call that's repeated until it ends does just what an 
   }
 }
 
-// Returns how many times the callback was called.
+// Cancels the call after `patience` answers, and returns how many times the callback was called.
 fn Sorter.count_calls(edit self, call: Call, patience: Int, signs: Signs) -> Int {
   tested claim if succeeds { result == callback.call_back.calls.size }
 
-  var calls = 0
+  var calls = 0, left = patience
   _ = @make(call, (a, b) => {
     calls += 1
-    if calls > patience { Reply { error: canceled } } else { Reply { sign: signs[a][b] } }
+    reply_or_cancel(edit left, a, b, (_, _) => Reply { sign: signs[a][b] })
   }) catch :interrupted(_) {}
 
   calls
@@ -669,22 +689,15 @@ test "a check that's canceled at every other call does just what an unbroken one
 
   // An order that came from other answers takes the check through all of its stages.
   if each(false, true) { _ = unbroken.sort((_, _) => Reply {}) }
-  var sorter = copy unbroken, answers = 0
+  var sorter = copy unbroken
   expected = unbroken.check(3, (a, b) => {
     cost += 1
     Reply { sign: signs[a][b] }
   })
 
-  for allowed in 1..=cost {
-    finding = sorter.check(3, (a, b) => {
-      if answers == allowed { return Reply { error: canceled } }
-      answers += 1
-      Reply { sign: signs[a][b] }
-    }) catch :interrupted(_) {
-      continue
-    }
-
-    expect allowed == cost and finding == expected
+  for attempts in 1..=cost {
+    finding = attempt_check(edit sorter, 3, 1, (a, b) => Reply { sign: signs[a][b] }) else continue
+    expect attempts == cost and finding == expected
     return
   }
 
@@ -755,12 +768,8 @@ test "a sort goes on without the item that it couldn't read" {
 }
 
 test "a refreshed sorter's first check starts afresh" {
-  var earlier = sorted_by_keys(Folder.in_order.keys(1000)), answers = 0
-  expect earlier.check(1, (a, b) => {
-    if answers == 501 { return Reply { error: canceled } }
-    answers += 1
-    Reply { sign: a - b }
-  }) fails :interrupted(_)
+  var earlier = sorted_by_keys(Folder.in_order.keys(1000))
+  expect attempt_check(edit earlier, 1, 501, (a, b) => Reply { sign: a - b }) is none
 
   var sorter = earlier.refresh(List.filled_by(999, index => index)), cost = 0
   finding = sorter.check(1, (a, b) => {
@@ -825,9 +834,9 @@ fn live_through(
 ) -> (Sorter, List<Int>) {
   var keys = random_keys(120, spread, seed), sorter = Sorter(120)
   for at, event in events {
-    request = match event {
+    Request { start, size, patience } = match event {
       :ask(asked) => asked
-      :glance(start) => Request { start, size: 3, patience: 5000 }
+      :glance(rank) => Request { start: rank, size: 3, patience: 5000 }
       :refresh(removed, added, halvings) => {
         listing =
           changed(keys, removed >> (halvings % 8), added >> (halvings % 8), spread, seed ^ at)
@@ -842,8 +851,9 @@ fn live_through(
       }
     }
 
-    page = sorter.attempt(request, (a, b) => compare(keys, a, b)) else continue
-    inspect(keys, min(Int(request.start), keys.size), page)
+    page =
+      attempt_page(edit sorter, start, size, patience, (a, b) => compare(keys, a, b)) else continue
+    inspect(keys, min(Int(start), keys.size), page)
   }
 
   (sorter, keys)
@@ -905,11 +915,17 @@ test "after any history, unchanged refreshes make no difference to what a reques
   var sorter = last, answered = 0
   loop {
     sorter = sorter.refresh(unchanged(keys).old_indexes)
-    page = sorter.attempt(Request { ..request, patience: 1 + request.patience % 8 }, (a, b) => {
-      expect questions.get(answered) == (a, b)
-      answered += 1
-      by_keys(keys, a, b)
-    }) else continue
+    page = attempt_page(
+      edit sorter,
+      request.start,
+      request.size,
+      1 + request.patience % 8,
+      (a, b) => {
+        expect questions.get(answered) == (a, b)
+        answered += 1
+        by_keys(keys, a, b)
+      },
+    ) else continue
 
     expect answered == questions.size and page == expected
     return
@@ -943,8 +959,7 @@ test "a refresh loses at most two comparisons an item of an interrupted request"
   whole_cost = unbroken.cost_of_page(start, size, keys)
   for patience in 0..whole_cost by 23 {
     var earlier = Sorter(300)
-    request = Request { start: u8(start), size: u8(size), patience: u16(patience) }
-    expect earlier.attempt(request, (a, b) => by_keys(keys, a, b)) is none
+    expect attempt_page(edit earlier, start, size, patience, (a, b) => by_keys(keys, a, b)) is none
     var sorter = earlier.refresh(unchanged(keys).old_indexes)
     expect patience + sorter.cost_of_page(start, size, keys) <= whole_cost + 2 * 300
     expect patience + earlier.cost_of_page(start, size, keys) == whole_cost
@@ -1024,12 +1039,11 @@ fn Sorter.cost_of_browsing(edit self, keys: [Int], requests: Int, seed: Int) -> 
       (rng.below(keys.size + 1), 1 + rng.below(9))
     }
 
-    allowed = cost + rng.below(1 << rng.below(8))
-    _ = @page(start, size, (a, b) => {
-      if cost == allowed { return Reply { error: canceled } }
+    patience = rng.below(1 << rng.below(8))
+    _ = attempt_page(edit self, start, size, patience, (a, b) => {
       cost += 1
       by_keys(keys, a, b)
-    }) catch :interrupted(_) {}
+    })
   }
 
   cost + @cost_of_page(0, keys.size, keys)
@@ -1064,13 +1078,8 @@ test "a page stays lazy when many items are added, even if it breaks into their 
   (count, added) = each((0, 5000), (100, 5000), (5000, 4000))
   keys = random_keys(count, 5000, 15)
   listing = changed(keys, 0, added, 5000, 16)
-  var sorter = sorted_by_keys(keys).refresh(listing.old_indexes), answers = 0
-  patience = each(0, 3000)
-  expect sorter.sort((a, b) => {
-    answers += 1
-    if answers > patience { Reply { error: canceled } } else { by_keys(listing.keys, a, b) }
-  }) fails :interrupted(_)
-
+  var sorter = sorted_by_keys(keys).refresh(listing.old_indexes)
+  expect attempt_sort(edit sorter, each(0, 3000), (a, b) => by_keys(listing.keys, a, b)) is none
   expect sorter.cost_of_page(0, 20, listing.keys) <= added * 5 / 2
 }
 
@@ -1093,8 +1102,8 @@ test "a folder that's still sorted after a refresh takes at most one pass" (seed
   }
 
   var earlier = Sorter(kept.size)
-  request = Request { start: 0, size: 1, patience: u16(rng.below(2 * count)) }
-  was_sorted = earlier.attempt(request, (a, b) => by_keys(kept, a, b)) is not none
+  was_sorted = attempt_page(edit earlier, 0, 1, rng.below(2 * count), (a, b) => by_keys(kept, a, b))
+    is not none
 
   var sorter = earlier.refresh(old_indexes)
   cost = sorter.cost_of_browsing(keys, 10, seed)
@@ -1105,8 +1114,7 @@ test "a folder that's still sorted after a refresh takes at most one pass" (seed
 test "a refresh at any point of that pass loses none of it" {
   keys = each(Folder.all).keys(100)
   var sorter = Sorter(100), attempts = 1
-  request = Request { start: 50, size: 5, patience: 3 }
-  while sorter.attempt(request, (a, b) => by_keys(keys, a, b)) is none {
+  while attempt_page(edit sorter, 50, 5, 3, (a, b) => by_keys(keys, a, b)) is none {
     sorter = sorter.refresh(unchanged(keys).old_indexes)
     attempts += 1
     expect attempts <= 33
@@ -1145,8 +1153,7 @@ test "a refresh loses at most two comparisons an item at any point in a small fo
   whole_cost = unbroken.cost_of_page(seed % 14, 3, keys)
   for patience in 0..whole_cost {
     var earlier = Sorter(14)
-    request = Request { start: u8(seed % 14), size: 3, patience: u16(patience) }
-    expect earlier.attempt(request, (a, b) => by_keys(keys, a, b)) is none
+    expect attempt_page(edit earlier, seed % 14, 3, patience, (a, b) => by_keys(keys, a, b)) is none
     var sorter = earlier.refresh(unchanged(keys).old_indexes)
     expect patience + sorter.cost_of_page(seed % 14, 3, keys) <= whole_cost + 2 * 14
   }
@@ -1162,11 +1169,8 @@ test "a folder takes at most one pass once its only stray item is removed or put
 
   (start, size) = each((0, 20), (300, 20), (0, 600))
   for patience in [50, 230, 400, 620, 5000] {
-    var earlier = Sorter(600), answers = 0
-    _ = earlier.page(start, size, (a, b) => {
-      answers += 1
-      if answers > patience { Reply { error: canceled } } else { by_keys(keys, a, b) }
-    }) catch :interrupted(_) {}
+    var earlier = Sorter(600)
+    _ = attempt_page(edit earlier, start, size, patience, (a, b) => by_keys(keys, a, b))
 
     var sorter = earlier.refresh(listing.old_indexes), cost = 0
     for from in 0..600 by 20 { cost += sorter.cost_of_page(from, 20, listing.keys) }
@@ -1208,11 +1212,8 @@ test "one moved item costs no more than a new one would, whatever had been asked
   keys = random_keys(1000, 300, 19)
   (start, size) = each((0, 1000), (0, 20), (500, 1))
   patience = each(300, 3000, 20_000)
-  var earlier = Sorter(1000), answers = 0
-  _ = earlier.page(start, size, (a, b) => {
-    answers += 1
-    if answers > patience { Reply { error: canceled } } else { by_keys(keys, a, b) }
-  }) catch :interrupted(_) {}
+  var earlier = Sorter(1000)
+  _ = attempt_page(edit earlier, start, size, patience, (a, b) => by_keys(keys, a, b))
 
   (from, to) = each((999, 7), (0, 999))
   var moved = unchanged(keys), replaced = unchanged(keys)
@@ -1304,8 +1305,7 @@ test "refreshes during the pass over moved items lose none of it, even if they m
   listing.move_drawn(500, 22)
   var sorter = sorted_by_keys(keys).refresh(listing.old_indexes)
   for round in 0..9 {
-    request = Request { start: 0, size: 5, patience: 20 }
-    expect sorter.attempt(request, (a, b) => by_keys(listing.keys, a, b)) is none
+    expect attempt_page(edit sorter, 0, 5, 20, (a, b) => by_keys(listing.keys, a, b)) is none
     listing = changed(listing.keys, round % 2, 0, spread, round)
     listing.move_drawn(moves, round)
     sorter = sorter.refresh(listing.old_indexes)
@@ -1321,8 +1321,7 @@ test "removals during that pass don't cost a listing that's in order its new ite
   var keys = each(Folder.all).keys(300)
   (old_keys, old_indexes) = folder_before(keys, share, 1000, 32)
   var sorter = sorted_by_keys(old_keys).refresh(old_indexes), refreshes = 0
-  request = Request { start: 0, size: 1, patience: u16(patience) }
-  while sorter.attempt(request, (a, b) => by_keys(keys, a, b)) is none {
+  while attempt_page(edit sorter, 0, 1, patience, (a, b) => by_keys(keys, a, b)) is none {
     var listing = unchanged(keys)
     listing.remove(keys.size - 1)
     (sorter, keys) = (sorter.refresh(listing.old_indexes), listing.keys)
@@ -1342,8 +1341,7 @@ test "a folder that's in order after a second refresh takes at most one pass" (
   (middle_keys, second) = folder_before(keys, share, each(0, 100), seed)
   (old_keys, first) = folder_before(middle_keys, share / 4, 100, seed / 2)
   var earlier = sorted_by_keys(old_keys).refresh(first)
-  request = Request { start: 0, size: 40, patience: patience % 40 }
-  _ = earlier.attempt(request, (a, b) => by_keys(middle_keys, a, b))
+  _ = attempt_page(edit earlier, 0, 40, patience % 40, (a, b) => by_keys(middle_keys, a, b))
   var sorter = earlier.refresh(second)
   cost = sorter.cost_of_browsing(keys, 10, seed)
   expect cost < 40 or not earlier.tree.knows_only_one_run()  // Earlier splits may come on top.
@@ -1374,9 +1372,9 @@ test "after any interrupted work, a listing in order takes one pass, besides fin
 
   var sorter = Sorter(keys.size)
   for listing in reverse listings {
-    patience = u16(rng.below(1 << rng.below(10)))
-    request = Request { start: 0, size: if rng.below(3) == 0 { 1 } else { 255 }, patience }
-    _ = sorter.attempt(request, (a, b) => by_keys(keys, a, b))
+    patience = rng.below(1 << rng.below(10))
+    size = if rng.below(3) == 0 { 1 } else { 255 }
+    _ = attempt_page(edit sorter, 0, size, patience, (a, b) => by_keys(keys, a, b))
     (sorter, keys) = (sorter.refresh(listing.old_indexes), listing.keys)
   }
 
@@ -1387,8 +1385,7 @@ test "after any interrupted work, a listing in order takes one pass, besides fin
 
 test "equal items that moved don't hide which way a listing is in order" {
   var earlier = sorted_by_keys([0, 0]).refresh([1, -1, -1, 0])
-  request = Request { start: 0, size: 1, patience: 1 }
-  expect earlier.attempt(request, (a, b) => by_keys([0, 1, 1, 0], a, b)) is none
+  expect attempt_page(edit earlier, 0, 1, 1, (a, b) => by_keys([0, 1, 1, 0], a, b)) is none
   var sorter = earlier.refresh([0, -1, 3, 1, 2])
   expect sorter.cost_of_page(0, 5, [0, 0, 0, 1, 1]) <= 4
 }
@@ -1462,8 +1459,7 @@ test "moves that have been paid for don't add up to a pass" {
 
 test "finding pieces may come on top of one pass where an interrupted sort had split the folder" {
   var earlier = sorted_by_keys([3, 2, 0]).refresh([0, 1, 2, -1, -1])
-  request = Request { start: 0, size: 5, patience: 5 }
-  _ = earlier.attempt(request, (a, b) => by_keys([3, 2, 0, 3, 9], a, b))
+  _ = attempt_page(edit earlier, 0, 5, 5, (a, b) => by_keys([3, 2, 0, 3, 9], a, b))
   var sorter = earlier.refresh([2, 1, -1, 3, 0, 4])
   expect sorter.cost_of_page(0, 6, [0, 2, 2, 3, 3, 9]) <= 7
   expect sorter.peek_all() == [0, 1, 2, 3, 4, 5]
