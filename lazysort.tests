@@ -951,17 +951,32 @@ test "dropping each file that can't be read doesn't start a page again" {
   }
 }
 
-test "a refresh loses at most two comparisons an item of an interrupted request" {
+test "a removal loses at most two comparisons an item of a request, and an unchanged listing none" {
   two_runs = List.filled_by(300, at => at % 150)
   keys = each(random_keys(300, 300, 9), two_runs, Folder.in_order.keys(300))
   (start, size) = each((0, 255), (0, 10), (150, 1))
-  var unbroken = Sorter(300)
-  whole_cost = unbroken.cost_of_page(start, size, keys)
+  var unbroken = Sorter(300), questions = List<(Index, Index)>()
+  _ = unbroken.page(start, size, (a, b) => {
+    questions.push((a, b))
+    by_keys(keys, a, b)
+  })
+
+  whole_cost = questions.size
   for patience in 0..whole_cost by 23 {
     var earlier = Sorter(300)
     expect attempt_page(edit earlier, start, size, patience, (a, b) => by_keys(keys, a, b)) is none
+
+    // If a split is in progress, the second item of the interrupted pair is its pivot.
+    (first, second) = questions[patience]
+    for gone in [first, second] {
+      var listing = unchanged(keys)
+      listing.remove(gone)
+      var shorter = earlier.refresh(listing.old_indexes)
+      expect patience + shorter.cost_of_page(start, size, listing.keys) <= whole_cost + 2 * 300
+    }
+
     var sorter = earlier.refresh(unchanged(keys).old_indexes)
-    expect patience + sorter.cost_of_page(start, size, keys) <= whole_cost + 2 * 300
+    expect patience + sorter.cost_of_page(start, size, keys) == whole_cost
     expect patience + earlier.cost_of_page(start, size, keys) == whole_cost
   }
 }
@@ -1111,7 +1126,7 @@ test "a folder that's still sorted after a refresh takes at most one pass" (seed
   expect sorter.sort((_, _) => Reply { error: canceled }) == plain_order(keys)
 }
 
-test "a refresh at any point of that pass loses none of it" {
+test "unchanged refreshes leave a sorted folder at one pass" {
   keys = each(Folder.all).keys(100)
   var sorter = Sorter(100), attempts = 1
   while attempt_page(edit sorter, 50, 5, 3, (a, b) => by_keys(keys, a, b)) is none {
@@ -1146,7 +1161,7 @@ test "a rank is settled as soon as no new item could move it" {
   expect sorter.peek(499) == plain_order(listing.keys)[499] and sorter.peek(900) is none
 }
 
-test "a refresh loses at most two comparisons an item at any point in a small folder too" {
+test "an unchanged refresh costs nothing at any point in a small folder" {
   seed = each(0..200)
   keys = random_keys(14, 100, seed)
   var unbroken = Sorter(14)
@@ -1155,7 +1170,7 @@ test "a refresh loses at most two comparisons an item at any point in a small fo
     var earlier = Sorter(14)
     expect attempt_page(edit earlier, seed % 14, 3, patience, (a, b) => by_keys(keys, a, b)) is none
     var sorter = earlier.refresh(unchanged(keys).old_indexes)
-    expect patience + sorter.cost_of_page(seed % 14, 3, keys) <= whole_cost + 2 * 14
+    expect patience + sorter.cost_of_page(seed % 14, 3, keys) == whole_cost
   }
 }
 
