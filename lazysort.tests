@@ -1,29 +1,18 @@
 import random
-
-const canceled: i32 = 125
-
-fn by_keys(keys: [Int], first: Index, second: Index) -> Reply {
-  expect first != second
-  Reply { sign: keys[first] - keys[second] }
+import ./tests/helpers/callbacks {
+  Signs, by_keys, canceled, reply_or_cancel, signs_by_keys, spoiled_signs, wrapped_signs,
 }
-
-fn random_keys(count: Size, spread: Int, seed: Int) -> List<Int> {
-  var rng = random.new(seed)
-  List.filled_by(count, _ => rng.below(spread))
+import ./tests/helpers/folders {
+  Folder, Listing, changed, folder_before, random_keys, the_five, the_four, unchanged,
 }
-
-// The plain version: each item goes in front of the first earlier one that's greater.
-fn plain_order(keys: [Int]) -> List<Index> {
-  var order = List<Index>()
-  for index, key in keys {
-    order.insert(order.find_where(earlier => keys[earlier] > key) else order.size, index)
-  }
-
-  order
+import ./tests/helpers/histories { Call, Event, Request, live_through, make_call }
+import ./tests/helpers/plain {
+  allowance, is_consistent, is_real_circle, is_real_evidence, is_sound_within, lists_each_index,
+  plain_order, questions_due,
 }
-
-fn lists_each_index(order: [Index], count: Size) -> Bool {
-  order.sorted() == List.filled_by(count, index => Index(index))
+import ./tests/helpers/requests {
+  attempt_check, attempt_page, attempt_sort, cost_of_browsing, cost_of_page, peek_all,
+  sorted_by_keys,
 }
 
 test "equal items keep their original order" {
@@ -85,51 +74,6 @@ test "a request that's canceled at every other call asks just what an unbroken o
   }
 
   panic("the request didn't finish")
-}
-
-// A drawn request for a page, which is canceled after `patience` answers.
-data Request { start: u8, size: u8, patience: u16 }
-
-type Compare = fn(Index, Index) -> Reply
-
-// Replies as `compare` does until the patience has run out, and then cancels.
-fn reply_or_cancel(edit patience: Int, first: Index, second: Index, compare: Compare) -> Reply {
-  if patience == 0 { return Reply { error: canceled } }
-  patience -= 1
-  compare(first, second)
-}
-
-// Each of these is canceled after `patience` answers, and then returns none.
-
-fn attempt_page(
-  edit sorter: Sorter,
-  start: Int,
-  size: Int,
-  patience: Int,
-  compare: Compare,
-) -> List<Index>? {
-  var left = patience
-  sorter.page(
-    start,
-    size,
-    (a, b) => reply_or_cancel(edit left, a, b, compare),
-  ) catch :interrupted(_) {
-    return none
-  }
-}
-
-fn attempt_sort(edit sorter: Sorter, patience: Int, compare: Compare) -> List<Index>? {
-  var left = patience
-  sorter.sort((a, b) => reply_or_cancel(edit left, a, b, compare)) catch :interrupted(_) {
-    return none
-  }
-}
-
-fn attempt_check(edit sorter: Sorter, reach: Int, patience: Int, compare: Compare) -> Finding? {
-  var left = patience
-  sorter.check(reach, (a, b) => reply_or_cancel(edit left, a, b, compare)) catch :interrupted(_) {
-    return none
-  }
 }
 
 test "pages in any sequence match the plain version, though some are abandoned" (
@@ -196,47 +140,25 @@ test "a page is cut off at the end, and a rank that doesn't exist is refused" {
   expect sorter.peek(each(-1, 3)) is none
 }
 
-// Returns how many comparisons a page takes.
-fn Sorter.cost_of_page(edit self, start: Int, size: Int, keys: [Int]) -> Int {
-  var cost = 0
-  _ = @page(start, size, (a, b) => {
-    cost += 1
-    by_keys(keys, a, b)
-  })
-
-  cost
-}
-
 test "a page at either end takes little over one pass, and the middle under three" {
   (start, limit) = each((0, 6500), (4980, 6500), (2490, 15_000))
   var sorter = Sorter(5000)
-  expect sorter.cost_of_page(start, 20, random_keys(5000, 5000, 3)) <= limit
+  expect cost_of_page(edit sorter, start, 20, random_keys(5000, 5000, 3)) <= limit
 }
 
 test "scrolling through every page takes at most half as much again as one sort" {
   keys = random_keys(5000, 5000, 4)
   var whole = Sorter(5000), paged = Sorter(5000), cost = 0
-  for start in 0..5000 by 20 { cost += paged.cost_of_page(start, 20, keys) }
-  expect 2 * cost <= 3 * whole.cost_of_page(0, 5000, keys)
-}
-
-type Folder = in_order | reversed | all_equal | rising_with_ties
-
-fn Folder.keys(self, count: Size) -> List<Int> {
-  List.filled_by(count, at => match self {
-    :in_order => at
-    :reversed => -at
-    :all_equal => 0
-    :rising_with_ties => at / 3
-  })
+  for start in 0..5000 by 20 { cost += cost_of_page(edit paged, start, 20, keys) }
+  expect 2 * cost <= 3 * cost_of_page(edit whole, 0, 5000, keys)
 }
 
 test "any page of a sorted folder takes one pass, and all the others are then free" {
   count = each(2, 13, 14, 2000)
   keys = each(Folder.all).keys(count)
   var sorter = Sorter(count)
-  expect sorter.cost_of_page(each(0, count / 2, count - 1), each(1, 50), keys) == count - 1
-  for start in 0..count by 50 { expect sorter.cost_of_page(start, 50, keys) == 0 }
+  expect cost_of_page(edit sorter, each(0, count / 2, count - 1), each(1, 50), keys) == count - 1
+  for start in 0..count by 50 { expect cost_of_page(edit sorter, start, 50, keys) == 0 }
 }
 
 test "a sorted folder takes one pass, however its requests interrupt each other" (
@@ -252,13 +174,13 @@ test "a sorted folder takes one pass, however its requests interrupt each other"
     })
   }
 
-  expect cost + sorter.cost_of_page(0, 250, keys) == 249
+  expect cost + cost_of_page(edit sorter, 0, 250, keys) == 249
 }
 
 test "the pass isn't wasted if a few new items follow the sorted ones" {
   keys = Folder.in_order.keys(4990) + random_keys(10, 5000, 6)
   var sorter = Sorter(5000), cost = 0
-  for start in 0..5000 by 20 { cost += sorter.cost_of_page(start, 20, keys) }
+  for start in 0..5000 by 20 { cost += cost_of_page(edit sorter, start, 20, keys) }
   expect cost <= 6500
 }
 
@@ -267,7 +189,7 @@ test "a page uses the runs that a canceled sort made" {
   var sorter = Sorter(5000)
   most_of_a_sort = 50_000
   expect attempt_sort(edit sorter, most_of_a_sort, (a, b) => by_keys(keys, a, b)) is none
-  expect sorter.cost_of_page(0, 20, keys) <= 1000
+  expect cost_of_page(edit sorter, 0, 20, keys) <= 1000
 }
 
 // What the callback has answered. A pair is the same either way round.
@@ -335,37 +257,6 @@ test "a page that breaks into the sort of a nearly sorted folder adds under thre
   }
 }
 
-// Each pair's sign is looked up in a table, so the answers may be circular but never change.
-type Signs = List<List<Int>>
-
-// Starts from consistent answers, and gives a few pairs a random one.
-fn spoiled_signs(count: Size, spoiled_pairs: Size, seed: Int) -> Signs {
-  keys = random_keys(count, count, seed)
-  var signs = signs_by_keys(keys), rng = random.stream(seed, 1)
-  for _ in 0..spoiled_pairs {
-    (a, b, sign) = (rng.below(count), rng.below(count), rng.below(3) - 1)
-    if a != b { (signs[a][b], signs[b][a]) = (sign, -sign) }
-  }
-
-  signs
-}
-
-// The plain version of a check: the answers have to match how many items each one is above.
-fn is_consistent(signs: Signs) -> Bool {
-  above = signs.map(row => row.count(sign => sign > 0))
-  every a in 0..signs.size {
-    every b in 0..signs.size { signs[a][b] == (above[a] - above[b]).sign() }
-  }
-}
-
-fn is_real_circle(finding: Finding, signs: Signs) -> Bool {
-  :circular(links) = finding else return false
-  given = links.map(link => signs[link.first][link.second])
-  links.map(link => Int(link.relation) - 1) == given
-    and given.has(-1) != given.has(1)
-    and every at, link in links { link.second == links[(at + 1) % links.size].first }
-}
-
 test "a check of every pair finds a real circle, exactly if there is one" {
   seed = each(0..300)
   signs = spoiled_signs(30, [0, 1, 3, 30, 300][seed % 5], seed)
@@ -373,26 +264,6 @@ test "a check of every pair finds a real circle, exactly if there is one" {
   _ = sorter.page(seed % 37, 2, (a, b) => Reply { sign: signs[a][b] })
   finding = sorter.check(30, (a, b) => Reply { sign: signs[a][b] })
   expect if is_consistent(signs) { finding == :consistent } else { is_real_circle(finding, signs) }
-}
-
-// The plain version of a shorter check: each stretch that it spans is in order, and is consistent
-// when the first item is added to it.
-fn is_sound_within(reach: Int, order: [Index], signs: Signs) -> Bool {
-  every from in 0..order.size {
-    stretch = order[from..].first_items(reach + 1)
-    items = order[..1] + stretch
-    is_consistent(items.map(a => items.map(b => signs[a][b])))
-      and every b in stretch[1..] { (signs[order[from]][b], order[from]) < (0, b) }
-  }
-}
-
-fn is_real_evidence(finding: Finding, order: [Index], signs: Signs) -> Bool {
-  :misplaced(pair) = finding else return is_real_circle(finding, signs)
-  at = order.find(pair.first) else return false
-  sign = signs[pair.first][pair.second]
-  order.get(at + 1) == pair.second
-    and Int(pair.relation) - 1 == sign
-    and (sign, pair.first) > (0, pair.second)
 }
 
 test "a check finds one changed answer, exactly if it contradicts the others that it asks for" {
@@ -412,18 +283,6 @@ test "a check finds one changed answer, exactly if it contradicts the others tha
     if reach < (from - to).abs() { expect (finding == :consistent) == (min(from, to) > 0) }
     if finding != :consistent { expect is_real_evidence(finding, order, signs) }
   }
-}
-
-// What a check has to ask, if it meets no contradiction.
-fn questions_due(reach: Int, order: [Index]) -> Set<(Index, Index)> {
-  var due = Set<(Index, Index)>()
-  for from, a in order {
-    for to, b in order {
-      if a != b and (min(from, to) == 0 or (from - to).abs() <= reach) { due.add((a, b)) }
-    }
-  }
-
-  due
 }
 
 test "a check that resumes with other reaches covers its last, and ignores no answer" {
@@ -476,11 +335,6 @@ test "every possible callback for three items is judged rightly" {
   expect if is_consistent(signs) { finding == :consistent } else { is_real_circle(finding, signs) }
 }
 
-// A common slip in C, which keeps only the low 32 bits of a difference.
-fn wrapped_signs(sizes: [Int]) -> Signs {
-  sizes.map(a => sizes.map(b => Int(i32.wrap(a - b)).sign()))
-}
-
 test "a difference that wraps is a circle, though every pair within reach agrees" {
   signs = wrapped_signs([2_000_000_000, 3_000_000_000, 4_000_000_000, 700_000_000])
   var sorter = Sorter(4)
@@ -529,8 +383,6 @@ test "the first item of a sorted copy is compared with every other too" {
   expect is_real_circle(sorter.check(1, (a, b) => Reply { sign: signs[a][b] }), signs)
   expect sorter.sort((_, _) => Reply { error: canceled }) == [0, 1, 2, 3]
 }
-
-fn signs_by_keys(keys: [Int]) -> Signs { keys.map(a => keys.map(b => (a - b).sign())) }
 
 test "a consistent check asks each pair that's due once each way, and no others" {
   (count, reach, cost) =
@@ -607,20 +459,6 @@ test "an item that changed after a check is misplaced at the next, and stays whe
   expect sorter.sort((_, _) => Reply { error: canceled }) == [0, 1, 2]
 }
 
-type Call = page(u8, u8) | select(u8) | sort | check(u8)
-
-// What a call returned, in a form that suits them all.
-type Returned = indexes(List<Index>) | finding(Finding)
-
-fn Sorter.make(edit self, call: Call, compare: fn(Index, Index) -> Reply) -> Returned {
-  match call {
-    :page(start, size) => :indexes(@page(start % @count, size % 16, compare))
-    :select(rank) => :indexes([@select(rank % @count, compare)])
-    :sort => :indexes(@sort(compare))
-    :check(reach) => :finding(@check(1 + reach % 4, compare))
-  }
-}
-
 test "after any history, a call that's repeated until it ends does just what an unbroken one does" (
   history: List<(Call, u8)>,
   call: Call,
@@ -631,13 +469,13 @@ test "after any history, a call that's repeated until it ends does just what an 
   var sorter = Sorter(70), rng = random.new(seed)
   for (earlier, patience) in history.first_items(4) {
     var left: Int = patience
-    _ = sorter.make(earlier, (a, b) => {
+    _ = make_call(edit sorter, earlier, (a, b) => {
       reply_or_cancel(edit left, a, b, (_, _) => Reply { sign: signs[a][b] })
     }) catch :interrupted(_) {}
   }
 
   var unbroken = copy sorter, questions = List<(Index, Index)>()
-  expected = unbroken.make(call, (a, b) => {
+  expected = make_call(edit unbroken, call, (a, b) => {
     questions.push((a, b))
     Reply { sign: signs[a][b] }
   })
@@ -645,7 +483,7 @@ test "after any history, a call that's repeated until it ends does just what an 
   // Half of the comparisons fail, some of them several times in a row.
   var answered = 0, error: i32 = 0
   loop {
-    returned = sorter.make(call, (a, b) => {
+    returned = make_call(edit sorter, call, (a, b) => {
       expect error == 0 and questions.get(answered) == (a, b)
       if rng.below(2) == 0 { answered += 1 } else { error = i32(1 + rng.below(100)) }
       Reply { sign: signs[a][b], error }
@@ -665,7 +503,7 @@ fn Sorter.count_calls(edit self, call: Call, patience: Int, signs: Signs) -> Int
   tested claim if succeeds { result == callback.call_back.calls.size }
 
   var calls = 0, left = patience
-  _ = @make(call, (a, b) => {
+  _ = make_call(edit self, call, (a, b) => {
     calls += 1
     reply_or_cancel(edit left, a, b, (_, _) => Reply { sign: signs[a][b] })
   }) catch :interrupted(_) {}
@@ -710,19 +548,9 @@ test "a check needs a reach, but no items" {
   expect sorter.check(1, (_, _) => Reply { error: canceled }) == :consistent
 }
 
-const the_four: List<Int> = [30, 10, 20, 10]
-
-fn sorted_by_keys(keys: [Int]) -> Sorter {
-  var sorter = Sorter(keys.size)
-  _ = sorter.sort((a, b) => by_keys(keys, a, b))
-  sorter
-}
-
-fn Sorter.peek_all(self) -> List<Index?> { List.filled_by(@count, rank => @peek(rank)) }
-
 test "after a sort, removing an item leaves every rank settled" {
   var sorter = sorted_by_keys(the_four).refresh([0, 1, 3])
-  expect sorter.peek_all() == [1, 2, 0]
+  expect peek_all(sorter) == [1, 2, 0]
   expect sorter.sort((_, _) => Reply { error: canceled }) == [1, 2, 0]
 }
 
@@ -730,7 +558,7 @@ test "new items land among their equals in the order of the listing, and the old
   keys = [10, 30, 10, 10, 20, 10, 10]
   var earlier = sorted_by_keys(the_four)
   var sorter = earlier.refresh([-1, 0, 1, -1, 2, 3, -1])
-  expect sorter.peek_all().all(index => index is none)
+  expect peek_all(sorter).all(index => index is none)
   expect sorter.page(1, 3, (a, b) => by_keys(keys, a, b)) == [2, 3, 5]
   expect sorter.sort((a, b) => by_keys(keys, a, b)) == [0, 2, 3, 5, 6, 4, 1]
   expect earlier.sort((_, _) => Reply { error: canceled }) == [1, 3, 2, 0]
@@ -780,85 +608,6 @@ test "a refreshed sorter's first check starts afresh" {
   expect finding == :consistent and cost == 3990
 }
 
-// A folder after some changes, and the list that tells a sorter of them.
-type Listing { keys: List<Int>, old_indexes: List<Int> }
-
-fn unchanged(keys: [Int]) -> Listing {
-  Listing { keys, old_indexes: List.filled_by(keys.size, index => index) }
-}
-
-fn Listing.remove(edit self, index: Int) {
-  _ = @keys.remove(index)
-  _ = @old_indexes.remove(index)
-}
-
-fn Listing.insert(edit self, index: Int, key: Int) {
-  @keys.insert(index, key)
-  @old_indexes.insert(index, -1)
-}
-
-// Removes items and adds others, at drawn places and with drawn keys.
-fn changed(keys: [Int], removed: Int, added: Int, spread: Int, seed: Int) -> Listing {
-  var listing = unchanged(keys), rng = random.stream(seed, 3)
-  for _ in 0..min(removed, keys.size) { listing.remove(rng.below(listing.keys.size)) }
-  for _ in 0..added {
-    listing.insert(rng.below(listing.keys.size + 1), rng.below(spread))
-  }
-
-  listing
-}
-
-fn Listing.move(edit self, from: Int, to: Int) {
-  @keys.insert(to, @keys.remove(from))
-  @old_indexes.insert(to, @old_indexes.remove(from))
-}
-
-// Takes that many drawn items to drawn places.
-fn Listing.move_drawn(edit self, moves: Int, seed: Int) {
-  if @keys.is_empty() { return }
-  var rng = random.stream(seed, 5)
-  for _ in 0..moves { @move(rng.below(@keys.size), rng.below(@keys.size)) }
-}
-
-// A refresh removes and adds that many items, and a move moves them, halved up to seven times.
-type Event = ask(Request) | glance(u8) | refresh(u8, u8, u8) | move(u8, u8, u8)
-
-// Takes a folder of 120 through the events, and returns its last sorter and keys. Each page that's
-// returned goes to `inspect`, with the folder's keys and the rank that it starts at.
-fn live_through(
-  events: [Event],
-  spread: Int,
-  seed: Int,
-  compare: fn([Int], Index, Index) -> Reply,
-  inspect: fn([Int], Int, [Index]),
-) -> (Sorter, List<Int>) {
-  var keys = random_keys(120, spread, seed), sorter = Sorter(120)
-  for at, event in events {
-    Request { start, size, patience } = match event {
-      :ask(asked) => asked
-      :glance(rank) => Request { start: rank, size: 3, patience: 5000 }
-      :refresh(removed, added, halvings) => {
-        listing =
-          changed(keys, removed >> (halvings % 8), added >> (halvings % 8), spread, seed ^ at)
-        (sorter, keys) = (sorter.refresh(listing.old_indexes), listing.keys)
-        continue
-      }
-      :move(moved, replaced, halvings) => {
-        var listing = changed(keys, replaced % 4, replaced / 64, spread, seed ^ at)
-        listing.move_drawn(moved >> (halvings % 8), seed ^ at)
-        (sorter, keys) = (sorter.refresh(listing.old_indexes), listing.keys)
-        continue
-      }
-    }
-
-    page =
-      attempt_page(edit sorter, start, size, patience, (a, b) => compare(keys, a, b)) else continue
-    inspect(keys, min(Int(start), keys.size), page)
-  }
-
-  (sorter, keys)
-}
-
 test "after any history of refreshes, pages, peeks and a sort match the plain version" (
   events: List<Event>,
   spread: u8,
@@ -874,7 +623,7 @@ test "after any history of refreshes, pages, peeks and a sort match the plain ve
 
   var sorter = last
   expected = plain_order(keys)
-  for rank, known in sorter.peek_all() { expect known is none or known == expected[rank] }
+  for rank, known in peek_all(sorter) { expect known is none or known == expected[rank] }
   expect sorter.sort((a, b) => by_keys(keys, a, b)) == expected
 }
 
@@ -913,19 +662,14 @@ test "after any history, unchanged refreshes make no difference to what a reques
   })
 
   var sorter = last, answered = 0
+  patience = 1 + request.patience % 8
   loop {
     sorter = sorter.refresh(unchanged(keys).old_indexes)
-    page = attempt_page(
-      edit sorter,
-      request.start,
-      request.size,
-      1 + request.patience % 8,
-      (a, b) => {
-        expect questions.get(answered) == (a, b)
-        answered += 1
-        by_keys(keys, a, b)
-      },
-    ) else continue
+    page = attempt_page(edit sorter, request.start, request.size, patience, (a, b) => {
+      expect questions.get(answered) == (a, b)
+      answered += 1
+      by_keys(keys, a, b)
+    }) else continue
 
     expect answered == questions.size and page == expected
     return
@@ -972,12 +716,13 @@ test "a removal loses at most two comparisons an item of a request, and an uncha
       var listing = unchanged(keys)
       listing.remove(gone)
       var shorter = earlier.refresh(listing.old_indexes)
-      expect patience + shorter.cost_of_page(start, size, listing.keys) <= whole_cost + 2 * 300
+      expect patience + cost_of_page(edit shorter, start, size, listing.keys)
+        <= whole_cost + 2 * 300
     }
 
     var sorter = earlier.refresh(unchanged(keys).old_indexes)
-    expect patience + sorter.cost_of_page(start, size, keys) == whole_cost
-    expect patience + earlier.cost_of_page(start, size, keys) == whole_cost
+    expect patience + cost_of_page(edit sorter, start, size, keys) == whole_cost
+    expect patience + cost_of_page(edit earlier, start, size, keys) == whole_cost
   }
 }
 
@@ -986,12 +731,12 @@ test "after a few changes, the same page costs under a tenth of what a new sorte
   start = each(0, 5000, 9975, 19_940)
   keys = random_keys(20_000, 20_000, seed)
   var earlier = Sorter(keys.size)
-  _ = earlier.cost_of_page(start, 50, keys)
+  _ = cost_of_page(edit earlier, start, 50, keys)
 
   listing = changed(keys, 5, 5, 20_000, seed)
   var sorter = earlier.refresh(listing.old_indexes), fresh = Sorter(keys.size)
-  expect 10 * sorter.cost_of_page(start, 50, listing.keys)
-    < fresh.cost_of_page(start, 50, listing.keys)
+  expect 10 * cost_of_page(edit sorter, start, 50, listing.keys)
+    < cost_of_page(edit fresh, start, 50, listing.keys)
   for rank in start..start + 50 { expect sorter.peek(rank) == fresh.peek(rank) }
 }
 
@@ -1008,12 +753,12 @@ test "a split outlives its pivot, and the search for another is made only once" 
   listing.remove(times_asked.find_max_by(times => times) else panic("there are items"))
   listing.insert(0, 10_000)
   var sorter = earlier.refresh(listing.old_indexes)
-  expect 1 < sorter.cost_of_page(start, 50, listing.keys) < 2000
+  expect 1 < cost_of_page(edit sorter, start, 50, listing.keys) < 2000
 
   var next = unchanged(listing.keys)
   next.insert(0, 10_000)
   var again = sorter.refresh(next.old_indexes)
-  expect again.cost_of_page(start + 1, 49, next.keys) == 1
+  expect cost_of_page(edit again, start + 1, 49, next.keys) == 1
 }
 
 test "with nothing added, the ranks that were settled still are" {
@@ -1026,42 +771,14 @@ test "with nothing added, the ranks that were settled still are" {
 
 test "a page stays cheap however often the folder has changed" {
   var keys = random_keys(2000, 2000, 13), sorter = Sorter(2000)
-  _ = sorter.cost_of_page(0, 10, keys)
+  _ = cost_of_page(edit sorter, 0, 10, keys)
   for round in 1..=200 {
     // The newest come first, so that every round splits the same end.
     var listing = unchanged(keys)
     for key in random_keys(30, 100, round) { listing.insert(listing.keys.size, key - 100 * round) }
     (sorter, keys) = (sorter.refresh(listing.old_indexes), listing.keys)
-    expect sorter.cost_of_page(0, 10, keys) <= 30 * 20
+    expect cost_of_page(edit sorter, 0, 10, keys) <= 30 * 20
   }
-}
-
-// What each new item may cost after a finished sort.
-fn allowance(count: Int) -> Int {
-  var bits = 0
-  while (1 << bits) < count { bits += 1 }
-  3 * bits
-}
-
-// Makes drawn requests, most of which are soon abandoned, and then sorts. Returns the answers
-// taken.
-fn Sorter.cost_of_browsing(edit self, keys: [Int], requests: Int, seed: Int) -> Int {
-  var rng = random.stream(seed, 4), cost = 0
-  for _ in 0..requests {
-    (start, size) = if rng.below(2) == 0 {
-      (0, keys.size)
-    } else {
-      (rng.below(keys.size + 1), 1 + rng.below(9))
-    }
-
-    patience = rng.below(1 << rng.below(8))
-    _ = attempt_page(edit self, start, size, patience, (a, b) => {
-      cost += 1
-      by_keys(keys, a, b)
-    })
-  }
-
-  cost + @cost_of_page(0, keys.size, keys)
 }
 
 test "after a sort, each new item stays within its allowance, whatever is asked for" {
@@ -1075,7 +792,7 @@ test "after a sort, each new item stays within its allowance, whatever is asked 
     first = changed(keys, seed % 2, added / 2, [1000, 1, 20][seed % 3], seed)
     second = changed(first.keys, 0, added - added / 2, [1000, 1, 20][seed % 3], seed + 1)
     var sorter = sorted_by_keys(keys).refresh(first.old_indexes).refresh(second.old_indexes)
-    cost = sorter.cost_of_browsing(second.keys, 40 * seed, seed)
+    cost = cost_of_browsing(edit sorter, second.keys, 40 * seed, seed)
     expect cost <= added * allowance(second.keys.size)
     expect sorter.sort((_, _) => Reply { error: canceled }) == plain_order(second.keys)
   }
@@ -1086,7 +803,7 @@ test "after a sort, one new item takes a binary search, even for a page" {
   earlier = sorted_by_keys(listing.keys)
   listing.insert(2000, each(-1, 1234, 5000))
   var sorter = earlier.refresh(listing.old_indexes)
-  expect sorter.cost_of_browsing(listing.keys, 100, 1) <= 13 + 2
+  expect cost_of_browsing(edit sorter, listing.keys, 100, 1) <= 13 + 2
 }
 
 test "a page stays lazy when many items are added, even if it breaks into their sort" {
@@ -1095,7 +812,7 @@ test "a page stays lazy when many items are added, even if it breaks into their 
   listing = changed(keys, 0, added, 5000, 16)
   var sorter = sorted_by_keys(keys).refresh(listing.old_indexes)
   expect attempt_sort(edit sorter, each(0, 3000), (a, b) => by_keys(listing.keys, a, b)) is none
-  expect sorter.cost_of_page(0, 20, listing.keys) <= added * 5 / 2
+  expect cost_of_page(edit sorter, 0, 20, listing.keys) <= added * 5 / 2
 }
 
 test "a sort uses the runs among many new items" {
@@ -1103,7 +820,7 @@ test "a sort uses the runs among many new items" {
   earlier = sorted_by_keys(listing.keys)
   for at in 0..2000 { listing.insert(listing.keys.size, 2 * at) }
   var sorter = earlier.refresh(listing.old_indexes)
-  expect sorter.cost_of_page(0, 6000, listing.keys) <= 5 * 2000
+  expect cost_of_page(edit sorter, 0, 6000, listing.keys) <= 5 * 2000
 }
 
 test "a folder that's still sorted after a refresh takes at most one pass" (seed: Int, share: u8) {
@@ -1121,7 +838,7 @@ test "a folder that's still sorted after a refresh takes at most one pass" (seed
     is not none
 
   var sorter = earlier.refresh(old_indexes)
-  cost = sorter.cost_of_browsing(keys, 10, seed)
+  cost = cost_of_browsing(edit sorter, keys, 10, seed)
   expect cost < count and if was_sorted { cost <= 2 * (count - kept.size) } else { true }
   expect sorter.sort((_, _) => Reply { error: canceled }) == plain_order(keys)
 }
@@ -1157,7 +874,7 @@ test "a rank is settled as soon as no new item could move it" {
   var listing = unchanged(keys)
   listing.insert(500, 900)
   var sorter = sorted_by_keys(keys).refresh(listing.old_indexes)
-  _ = sorter.cost_of_page(0, 1, listing.keys)
+  _ = cost_of_page(edit sorter, 0, 1, listing.keys)
   expect sorter.peek(499) == plain_order(listing.keys)[499] and sorter.peek(900) is none
 }
 
@@ -1165,12 +882,12 @@ test "an unchanged refresh costs nothing at any point in a small folder" {
   seed = each(0..200)
   keys = random_keys(14, 100, seed)
   var unbroken = Sorter(14)
-  whole_cost = unbroken.cost_of_page(seed % 14, 3, keys)
+  whole_cost = cost_of_page(edit unbroken, seed % 14, 3, keys)
   for patience in 0..whole_cost {
     var earlier = Sorter(14)
     expect attempt_page(edit earlier, seed % 14, 3, patience, (a, b) => by_keys(keys, a, b)) is none
     var sorter = earlier.refresh(unchanged(keys).old_indexes)
-    expect patience + sorter.cost_of_page(seed % 14, 3, keys) == whole_cost
+    expect patience + cost_of_page(edit sorter, seed % 14, 3, keys) == whole_cost
   }
 }
 
@@ -1188,7 +905,7 @@ test "a folder takes at most one pass once its only stray item is removed or put
     _ = attempt_page(edit earlier, start, size, patience, (a, b) => by_keys(keys, a, b))
 
     var sorter = earlier.refresh(listing.old_indexes), cost = 0
-    for from in 0..600 by 20 { cost += sorter.cost_of_page(from, 20, listing.keys) }
+    for from in 0..600 by 20 { cost += cost_of_page(edit sorter, from, 20, listing.keys) }
     expect cost < listing.keys.size
   }
 }
@@ -1196,8 +913,6 @@ test "a folder takes at most one pass once its only stray item is removed or put
 test "the last item of a sorted folder is settled again once a new one has come and gone" {
   expect sorted_by_keys(the_four).refresh([-1, 2]).refresh([1]).peek(0) == 0
 }
-
-const the_five: List<Int> = [30, 10, 50, 20, 40]
 
 test "the last item can fill the gap that a removed one left, whether or not they were sorted" {
   earlier = if each(true, false) { sorted_by_keys(the_five) } else { Sorter(5) }
@@ -1219,7 +934,7 @@ test "a repeated or missing old index is refused among moved ones too" {
 
 test "a moved item lands among its equals in the order of the new listing" {
   var sorter = sorted_by_keys([7, 7, 7, 3, 7]).refresh([0, 4, 1, 2, 3])
-  expect sorter.peek_all().all(index => index is none)
+  expect peek_all(sorter).all(index => index is none)
   expect sorter.sort((a, b) => by_keys([7, 7, 7, 7, 3], a, b)) == [4, 0, 1, 2, 3]
 }
 
@@ -1236,14 +951,15 @@ test "one moved item costs no more than a new one would, whatever had been asked
   replaced.remove(from)
   replaced.insert(to, keys[from])
   var sorter = earlier.refresh(moved.old_indexes), other = earlier.refresh(replaced.old_indexes)
-  expect sorter.cost_of_page(start, size, moved.keys) <= other.cost_of_page(start, size, moved.keys)
+  expect cost_of_page(edit sorter, start, size, moved.keys)
+    <= cost_of_page(edit other, start, size, moved.keys)
 }
 
 test "after a sort, a reversed listing takes one pass, and the old sorter stays" {
   var earlier = sorted_by_keys(the_five)
   var sorter = earlier.refresh([4, 3, 2, 1, 0])
-  expect sorter.cost_of_page(0, 5, the_five.reversed()) <= 5
-  expect sorter.peek_all() == [3, 1, 4, 0, 2]
+  expect cost_of_page(edit sorter, 0, 5, the_five.reversed()) <= 5
+  expect peek_all(sorter) == [3, 1, 4, 0, 2]
   expect earlier.sort((_, _) => Reply { error: canceled }) == [1, 3, 0, 4, 2]
 }
 
@@ -1258,7 +974,7 @@ test "after a sort, moves cost no more than new items or one pass, whatever is a
     listing.move_drawn(moves, seed)
     var sorter = sorted_by_keys(keys).refresh(listing.old_indexes)
     (size, each_item) = (listing.keys.size, allowance(listing.keys.size))
-    cost = sorter.cost_of_browsing(listing.keys, 10 * seed, seed)
+    cost = cost_of_browsing(edit sorter, listing.keys, 10 * seed, seed)
     expect cost <= min(moves * each_item, size) + added * each_item
     expect sorter.sort((_, _) => Reply { error: canceled }) == plain_order(listing.keys)
   }
@@ -1270,20 +986,6 @@ test "a change that wasn't declared among many moves loses no item" {
   expect lists_each_index(sorter.sort((a, b) => by_keys(keys, a, b)), 5)
 }
 
-// Returns an earlier folder's keys, and the list that makes `keys` of it. About `share` in 256 of
-// the items are new, and that many of the others have been moved.
-fn folder_before(keys: [Int], share: Int, moves: Int, seed: Int) -> (List<Int>, List<Int>) {
-  var rng = random.new(seed), earlier = unchanged(keys)
-  for index in reverse 0..keys.size {
-    if rng.below(256) < share { earlier.remove(index) }
-  }
-
-  earlier.move_drawn(moves, seed)
-  var old_indexes = List.filled(keys.size, -1)
-  for was, index in earlier.old_indexes { old_indexes[index] = was }
-  (earlier.keys, old_indexes)
-}
-
 test "a folder that comes back in order takes at most one pass, with its new items" (
   seed: Int,
   share: u8,
@@ -1292,13 +994,13 @@ test "a folder that comes back in order takes at most one pass, with its new ite
   keys = each(Folder.all).keys(count)
   (old_keys, old_indexes) = folder_before(keys, share, each(1, 300), seed)
   var sorter = sorted_by_keys(old_keys).refresh(old_indexes)
-  expect sorter.cost_of_browsing(keys, 10, seed) < count
+  expect cost_of_browsing(edit sorter, keys, 10, seed) < count
   expect sorter.sort((_, _) => Reply { error: canceled }) == plain_order(keys)
 }
 
 test "equal items that swap places take one pass with the new ones around them" {
   var sorter = sorted_by_keys([5, 5]).refresh([-1, 1, -1, 0, -1])
-  expect sorter.cost_of_page(0, 5, [1, 5, 5, 5, 9]) == 4
+  expect cost_of_page(edit sorter, 0, 5, [1, 5, 5, 5, 9]) == 4
 }
 
 test "new items that are almost in place cost no more for coming with many moves" {
@@ -1309,7 +1011,7 @@ test "new items that are almost in place cost no more for coming with many moves
   var still = sorted_by_keys(kept).refresh(unmoved)
   var moved =
     sorted_by_keys(kept.reversed()).refresh(unmoved.map(was => if was < 0 { -1 } else { 99 - was }))
-  expect moved.cost_of_page(0, 141, keys) <= 141 + still.cost_of_page(0, 141, keys)
+  expect cost_of_page(edit moved, 0, 141, keys) <= 141 + cost_of_page(edit still, 0, 141, keys)
   expect moved.sort((_, _) => Reply { error: canceled }) == plain_order(keys)
 }
 
@@ -1326,7 +1028,7 @@ test "refreshes during the pass over moved items lose none of it, even if they m
     sorter = sorter.refresh(listing.old_indexes)
   }
 
-  (size, cost) = (listing.keys.size, sorter.cost_of_page(0, 300, listing.keys))
+  (size, cost) = (listing.keys.size, cost_of_page(edit sorter, 0, 300, listing.keys))
   expect cost <= 200 - 9 * 20 + if size > 200 { added * allowance(size) / 2 } else { 0 }
   expect sorter.sort((_, _) => Reply { error: canceled }) == plain_order(listing.keys)
 }
@@ -1358,7 +1060,7 @@ test "a folder that's in order after a second refresh takes at most one pass" (
   var earlier = sorted_by_keys(old_keys).refresh(first)
   _ = attempt_page(edit earlier, 0, 40, patience % 40, (a, b) => by_keys(middle_keys, a, b))
   var sorter = earlier.refresh(second)
-  cost = sorter.cost_of_browsing(keys, 10, seed)
+  cost = cost_of_browsing(edit sorter, keys, 10, seed)
   expect cost < 40 or not earlier.tree.knows_only_one_run()  // Earlier splits may come on top.
   expect sorter.sort((_, _) => Reply { error: canceled }) == plain_order(keys)
 }
@@ -1394,7 +1096,7 @@ test "after any interrupted work, a listing in order takes one pass, besides fin
   }
 
   has_pieces_to_find = sorter.tree is :placing(_)
-  expect sorter.cost_of_browsing(keys, 3, seed) < keys.size or has_pieces_to_find
+  expect cost_of_browsing(edit sorter, keys, 3, seed) < keys.size or has_pieces_to_find
   expect sorter.sort((_, _) => Reply { error: canceled }) == plain_order(keys)
 }
 
@@ -1402,7 +1104,7 @@ test "equal items that moved don't hide which way a listing is in order" {
   var earlier = sorted_by_keys([0, 0]).refresh([1, -1, -1, 0])
   expect attempt_page(edit earlier, 0, 1, 1, (a, b) => by_keys([0, 1, 1, 0], a, b)) is none
   var sorter = earlier.refresh([0, -1, 3, 1, 2])
-  expect sorter.cost_of_page(0, 5, [0, 0, 0, 1, 1]) <= 4
+  expect cost_of_page(edit sorter, 0, 5, [0, 0, 0, 1, 1]) <= 4
 }
 
 test "a sorted folder keeps its order through many moves, though only pages are asked for" {
@@ -1412,11 +1114,11 @@ test "a sorted folder keeps its order through many moves, though only pages are 
     var listing = changed(keys, 2, 2, 300, round)
     listing.move_drawn(if round % 2 == 0 { 3000 } else { 3 }, round)
     (sorter, keys) = (sorter.refresh(listing.old_indexes), listing.keys)
-    expect sorter.cost_of_page(100 * round, 10, keys) <= 1000 + 2 * allowance(1000)
+    expect cost_of_page(edit sorter, 100 * round, 10, keys) <= 1000 + 2 * allowance(1000)
   }
 
   // The pages may have left any of the 16 new items unplaced, and the 12 that moved in threes.
-  expect sorter.cost_of_page(0, 1000, keys) <= (16 + 12) * allowance(1000)
+  expect cost_of_page(edit sorter, 0, 1000, keys) <= (16 + 12) * allowance(1000)
   expect sorter.sort((_, _) => Reply { error: canceled }) == plain_order(keys)
 }
 
@@ -1426,20 +1128,20 @@ test "moves after new items take one pass too, if nothing was asked in between" 
   var second = unchanged(first.keys)
   second.move_drawn(3000, 26)
   var sorter = sorted_by_keys(keys).refresh(first.old_indexes).refresh(second.old_indexes)
-  expect sorter.cost_of_browsing(second.keys, 50, 27) <= 1020 + 20 * allowance(1020)
+  expect cost_of_browsing(edit sorter, second.keys, 50, 27) <= 1020 + 20 * allowance(1020)
   expect sorter.sort((_, _) => Reply { error: canceled }) == plain_order(second.keys)
 }
 
 test "moves within a sorted part don't cost the splits of all the rest" {
   keys = random_keys(2000, 2000, 28)
   var earlier = Sorter(2000), listing = unchanged(keys)
-  for start in 0..2000 by 100 { _ = earlier.cost_of_page(start, 10, keys) }
+  for start in 0..2000 by 100 { _ = cost_of_page(edit earlier, start, 10, keys) }
   for index in earlier.page(0, 100, (a, b) => by_keys(keys, a, b)).sorted() {
     listing.move(index, 0)
   }
 
   var sorter = earlier.refresh(listing.old_indexes), cost = 0
-  for start in 0..2000 by 100 { cost += sorter.cost_of_page(start, 10, listing.keys) }
+  for start in 0..2000 by 100 { cost += cost_of_page(edit sorter, start, 10, listing.keys) }
   expect cost <= 100 * allowance(2000) / 2
 }
 
@@ -1456,7 +1158,7 @@ test "moves cost at most one pass in all, through many refreshes with nothing as
   }
 
   each_item = allowance(keys.size)
-  expect sorter.cost_of_browsing(keys, 30, 30)
+  expect cost_of_browsing(edit sorter, keys, 30, 30)
     <= min(refreshes * moves * each_item, keys.size) + refreshes * added * each_item
   expect sorter.sort((_, _) => Reply { error: canceled }) == plain_order(keys)
 }
@@ -1468,7 +1170,7 @@ test "moves that have been paid for don't add up to a pass" {
     var listing = unchanged(keys)
     listing.move_drawn(3, round)
     (sorter, keys) = (sorter.refresh(listing.old_indexes), listing.keys)
-    expect sorter.cost_of_page(0, 1000, keys) <= 3 * allowance(1000)
+    expect cost_of_page(edit sorter, 0, 1000, keys) <= 3 * allowance(1000)
   }
 }
 
@@ -1476,14 +1178,14 @@ test "finding pieces may come on top of one pass where an interrupted sort had s
   var earlier = sorted_by_keys([3, 2, 0]).refresh([0, 1, 2, -1, -1])
   _ = attempt_page(edit earlier, 0, 5, 5, (a, b) => by_keys([3, 2, 0, 3, 9], a, b))
   var sorter = earlier.refresh([2, 1, -1, 3, 0, 4])
-  expect sorter.cost_of_page(0, 6, [0, 2, 2, 3, 3, 9]) <= 7
-  expect sorter.peek_all() == [0, 1, 2, 3, 4, 5]
+  expect cost_of_page(edit sorter, 0, 6, [0, 2, 2, 3, 3, 9]) <= 7
+  expect peek_all(sorter) == [0, 1, 2, 3, 4, 5]
 }
 
 test "a moved item's limit goes by the longest listing since it moved" {
   keys = [1, 0, 3, 2] + List.filled_by(31, at => at + 4)
   var sorter = sorted_by_keys(Folder.in_order.keys(35)).refresh(keys)
   sorter = sorter.refresh(List.filled_by(32, index => index))
-  expect sorter.cost_of_page(0, 32, keys[..32]) <= min(2 * allowance(35), 32)
+  expect cost_of_page(edit sorter, 0, 32, keys[..32]) <= min(2 * allowance(35), 32)
   expect sorter.sort((_, _) => Reply { error: canceled }) == plain_order(keys[..32])
 }
