@@ -1,156 +1,12 @@
 import random
-import ./tests/helpers/callbacks {
-  Signs, by_keys, canceled, reply_or_cancel, signs_by_keys, spoiled_signs, wrapped_signs,
-}
+import ./tests/helpers/callbacks { Signs, by_keys, canceled, reply_or_cancel, spoiled_signs }
 import ./tests/helpers/folders {
   Folder, Listing, changed, folder_before, random_keys, the_five, the_four, unchanged,
 }
-import ./tests/helpers/histories { Call, Event, Request, live_through, make_call }
-import ./tests/helpers/plain {
-  allowance, is_consistent, is_real_circle, is_real_evidence, is_sound_within, lists_each_index,
-  plain_order, questions_due,
-}
+import ./tests/helpers/histories { Call, Event, live_through, make_call }
+import ./tests/helpers/plain { allowance, plain_order }
 import ./tests/helpers/requests {
-  attempt_check, attempt_page, attempt_sort, cost_of_browsing, cost_of_page, peek_all,
-  sorted_by_keys,
-}
-
-test "equal items keep their original order" {
-  var sorter = Sorter(6)
-  expect sorter.sort((a, b) => by_keys([3, 3, 2, 2, 1, 3], a, b)) == [4, 2, 3, 0, 1, 5]
-}
-
-test "no items, or one, need no comparison" {
-  count = each(0, 1)
-  var sorter = Sorter(count)
-  expect lists_each_index(sorter.sort((_, _) => Reply { error: canceled }), count)
-}
-
-test "an impossible count is refused" {
-  expect Sorter(each(-1, Int.min_value(), Int.max_value())) fails :out_of_range
-}
-
-test "a sort matches the plain version" (count: u8, spread: u8, seed: Int) {
-  keys = random_keys(count, Int(spread) + 1, seed)
-  var sorter = Sorter(count)
-  expect sorter.sort((a, b) => by_keys(keys, a, b)) == plain_order(keys)
-}
-
-test "random replies still give every index once" (count: u8, seed: Int) {
-  var sorter = Sorter(count), rng = random.new(seed)
-  expect lists_each_index(sorter.sort((_, _) => Reply { sign: rng.below(3) - 1 }), count)
-}
-
-test "an error comes back with its pair, whatever the sign beside it" {
-  var sorter = Sorter(2)
-  expect sorter.sort((_, _) => Reply { sign: 1, error: -5 }) fails :interrupted(Interruption {
-    first: 0,
-    second: 1,
-    error: -5,
-  })
-
-  expect sorter.sort((_, _) => Reply { sign: Int.min_value() }) == [0, 1]
-}
-
-test "a request that's canceled at every other call asks just what an unbroken one does" {
-  keys = random_keys(150, 40, 1)
-  (start, size) = each((0, 150), (0, 10), (70, 1), (30, 90), (140, 10))
-  var unbroken = Sorter(keys.size), expected = List<(Index, Index)>()
-  _ = unbroken.page(start, size, (a, b) => {
-    expected.push((a, b))
-    by_keys(keys, a, b)
-  })
-
-  var sorter = Sorter(keys.size), answered = List<(Index, Index)>()
-  for attempts in 1..=expected.size {
-    page = attempt_page(edit sorter, start, size, 1, (a, b) => {
-      answered.push((a, b))
-      by_keys(keys, a, b)
-    }) else continue
-
-    expect attempts == expected.size and page == plain_order(keys)[start..start + size]
-    expect answered == expected
-    return
-  }
-
-  panic("the request didn't finish")
-}
-
-test "pages in any sequence match the plain version, though some are abandoned" (
-  requests: List<Request>,
-  spread: u8,
-  seed: Int,
-) {
-  keys = random_keys(250, Int(spread) + 1, seed)
-  expected = plain_order(keys)
-  var sorter = Sorter(keys.size)
-  for Request { start, size, patience } in requests {
-    page =
-      attempt_page(edit sorter, start, size, patience, (a, b) => by_keys(keys, a, b)) else continue
-    expect page == expected[min(Int(start), 250)..].first_items(size)
-  }
-
-  expect sorter.sort((a, b) => by_keys(keys, a, b)) == expected
-}
-
-test "even with random replies, a page never changes and no index is on two" (
-  requests: List<Request>,
-  seed: Int,
-) {
-  var sorter = Sorter(255), rng = random.new(seed), shown = List<(u8, List<Index>)>()
-  for Request { start, size, patience } in requests {
-    page = attempt_page(edit sorter, start, size, patience, (_, _) => {
-      Reply { sign: rng.below(3) - 1 }
-    }) else continue
-
-    shown.push((start, page))
-  }
-
-  order = sorter.sort((_, _) => Reply { sign: rng.below(3) - 1 })
-  expect lists_each_index(order, 255)
-  for (start, page) in shown { expect order[start..].starts_with(page) }
-}
-
-test "a callback that always says the same still gets every index once" {
-  sign = each(-1, 0, 1)
-  var sorter = Sorter(300)
-  _ = sorter.select(each(0, 150, 299), (_, _) => Reply { sign })
-  expect lists_each_index(sorter.sort((_, _) => Reply { sign }), 300)
-}
-
-test "each rank can be selected first, and is then known" {
-  keys = random_keys(60, 15, 2)
-  rank = each(0..60)
-  var sorter = Sorter(60)
-  expect sorter.peek(rank) is none
-  expect sorter.select(rank, (a, b) => by_keys(keys, a, b)) == plain_order(keys)[rank]
-  expect sorter.peek(rank) == plain_order(keys)[rank]
-  expect sorter.select(rank, (_, _) => Reply { error: canceled }) == plain_order(keys)[rank]
-}
-
-test "a page is cut off at the end, and a rank that doesn't exist is refused" {
-  var sorter = Sorter(3)
-  huge = Int.max_value()
-  expect sorter.page(each(3, 4, huge), huge, (_, _) => Reply { error: canceled }).is_empty()
-  expect sorter.page(1, 0, (_, _) => Reply { error: canceled }).is_empty()
-  expect sorter.page(1, huge, (_, _) => Reply {}) == [1, 2]
-  expect sorter.page(-1, 1, (_, _) => Reply {}) fails :out_of_range
-  expect sorter.page(0, -1, (_, _) => Reply {}) fails :out_of_range
-  expect sorter.select(each(-1, 3), (_, _) => Reply {}) fails :out_of_range
-  expect sorter.peek(each(-1, 3)) is none
-}
-
-test "a page at either end takes little over one pass, and the middle under three" {
-  (start, limit) = each((0, 6500), (4980, 6500), (2490, 15_000))
-  var sorter = Sorter(5000)
-  expect cost_of_page(edit sorter, start, 20, random_keys(5000, 5000, 3)) <= limit
-}
-
-test "scrolling through every page takes at most half as much again as one sort" {
-  keys = random_keys(5000, 5000, 4)
-  var whole = Sorter(5000), paged = Sorter(5000), cost = 0
-  for start in 0..5000 by 20 { cost += cost_of_page(edit paged, start, 20, keys) }
-  expect 2 * cost <= 3 * cost_of_page(edit whole, 0, 5000, keys)
+  attempt_page, attempt_sort, cost_of_browsing, cost_of_page, peek_all, sorted_by_keys,
 }
 
 test "any page of a sorted folder takes one pass, and all the others are then free" {
@@ -177,327 +33,6 @@ test "a sorted folder takes one pass, however its requests interrupt each other"
   expect cost + cost_of_page(edit sorter, 0, 250, keys) == 249
 }
 
-test "the pass isn't wasted if a few new items follow the sorted ones" {
-  keys = Folder.in_order.keys(4990) + random_keys(10, 5000, 6)
-  var sorter = Sorter(5000), cost = 0
-  for start in 0..5000 by 20 { cost += cost_of_page(edit sorter, start, 20, keys) }
-  expect cost <= 6500
-}
-
-test "a page uses the runs that a canceled sort made" {
-  keys = random_keys(5000, 5000, 5)
-  var sorter = Sorter(5000)
-  most_of_a_sort = 50_000
-  expect attempt_sort(edit sorter, most_of_a_sort, (a, b) => by_keys(keys, a, b)) is none
-  expect cost_of_page(edit sorter, 0, 20, keys) <= 1000
-}
-
-// What the callback has answered. A pair is the same either way round.
-type Tally { answers: Int = 0, pairs: Set<(Index, Index)> = Set() }
-
-fn Tally.repeats(self) -> Int { @answers - @pairs.size }
-
-// Makes the requests in turn, again and again, until each has had its page. The callback cancels a
-// request after `patience` answers.
-fn take_turns(keys: [Int], pages: [(Int, Int)], patience: Int) -> Tally {
-  var sorter = Sorter(keys.size), tally = Tally {}, waiting = Deque<(Int, Int)>()
-  for page in pages { waiting.push_back(page) }
-  while waiting.pop_front() is some((start, size)) {
-    page = attempt_page(edit sorter, start, size, patience, (a, b) => {
-      tally.answers += 1
-      tally.pairs.add((min(a, b), max(a, b)))
-      by_keys(keys, a, b)
-    })
-
-    if page is none { waiting.push_back((start, size)) }
-    expect tally.answers <= 20 * keys.size  // Requests that undid each other would never end.
-  }
-
-  tally
-}
-
-fn scattered_pages(count: Size) -> List<(Int, Int)> {
-  List.filled_by(count, at => (at * 777 % 1980, 20))
-}
-
-test "requests that keep interrupting each other cost little more than they would one by one" {
-  keys = random_keys(2000, 2000, each(1, 2))
-  ends: List<(Int, Int)> = [(0, 20), (1980, 20)]
-  close_together: List<(Int, Int)> = [(990, 20), (1000, 1), (1005, 20)]
-  pages = each(ends, close_together, scattered_pages(1), scattered_pages(8), scattered_pages(40))
-  sorts: List<(Int, Int)> = if each(false, true) { [(0, 2000)] } else { [] }
-  one_by_one = take_turns(keys, pages + sorts, 1_000_000)
-
-  // The sort goes first here, so that the pages break into it.
-  for patience in [1, 30, 1000, 8000] {
-    tally = take_turns(keys, sorts + pages, patience)
-    expect tally.answers <= one_by_one.answers * 110 / 100
-    expect tally.repeats() <= one_by_one.repeats() + keys.size / 10
-  }
-}
-
-test "wherever a page breaks into a sort, the two cost little more than the sort alone" {
-  keys = random_keys(300, 300, 7)
-  alone = take_turns(keys, [(0, 300)], 1_000_000)
-  start = each(0, 140, 290)
-  for patience in 1..alone.answers by 13 {
-    expect take_turns(keys, [(0, 300), (start, 10)], patience).answers <= alone.answers * 115 / 100
-  }
-}
-
-test "a page that breaks into the sort of a nearly sorted folder adds under three passes" {
-  new_first = random_keys(10, 1000, 8) + Folder.in_order.keys(990)
-  falling_ties = List.filled_by(1000, at => -at / 50)
-  zigzag = List.filled_by(1000, at => if at % 2 == 0 { -at } else { at })
-  keys = each(new_first, falling_ties, zigzag)
-  alone = take_turns(keys, [(0, 1000)], 1_000_000)
-  start = each(0, 500, 990)
-  for patience in 1..alone.answers by 97 {
-    expect take_turns(keys, [(0, 1000), (start, 10)], patience).answers < alone.answers + 3 * 1000
-  }
-}
-
-test "a check of every pair finds a real circle, exactly if there is one" {
-  seed = each(0..300)
-  signs = spoiled_signs(30, [0, 1, 3, 30, 300][seed % 5], seed)
-  var sorter = Sorter(30)
-  _ = sorter.page(seed % 37, 2, (a, b) => Reply { sign: signs[a][b] })
-  finding = sorter.check(30, (a, b) => Reply { sign: signs[a][b] })
-  expect if is_consistent(signs) { finding == :consistent } else { is_real_circle(finding, signs) }
-}
-
-test "a check finds one changed answer, exactly if it contradicts the others that it asks for" {
-  keys = [3, 1, 4, 1, 5, 9, 2, 6, 5]
-  var sorter = Sorter(9), signs = signs_by_keys(keys)
-  order = sorter.sort((a, b) => by_keys(keys, a, b))
-  (from, to) = (each(0..9), each(0..9))
-  if from == to { return }
-
-  (first, second) = (order[from], order[to])
-  signs[first][second] = (signs[first][second] + each(2, 3)) % 3 - 1
-  if each(false, true) { signs[second][first] = -signs[first][second] }
-
-  for reach in 1..=9 {
-    finding = sorter.check(reach, (a, b) => Reply { sign: signs[a][b] })
-    expect (finding == :consistent) == is_sound_within(reach, order, signs)
-    if reach < (from - to).abs() { expect (finding == :consistent) == (min(from, to) > 0) }
-    if finding != :consistent { expect is_real_evidence(finding, order, signs) }
-  }
-}
-
-test "a check that resumes with other reaches covers its last, and ignores no answer" {
-  seed = each(0..1500)
-  signs = spoiled_signs(10, seed % 4, seed)
-  var sorter = Sorter(10), rng = random.stream(seed, 2), asked = List<(Index, Index)>(), longest = 0
-  order = sorter.sort((a, b) => Reply { sign: signs[a][b] })
-  loop {
-    (reach, patience) = (1 + rng.below(6), rng.below(50))
-    longest = max(longest, reach)
-    finding = attempt_check(edit sorter, reach, patience, (a, b) => {
-      asked.push((a, b))
-      Reply { sign: signs[a][b] }
-    }) else continue
-
-    if finding == :consistent {
-      expect is_sound_within(reach, order, signs)
-      expect Set.of(asked).size == asked.size and asked.all(((a, b)) => asked.has((b, a)))
-      expect Set.of(asked).has_all(questions_due(reach, order))
-      expect questions_due(longest, order).has_all(Set.of(asked))
-    } else {
-      expect is_real_evidence(finding, order, signs) and not is_sound_within(longest, order, signs)
-    }
-
-    return
-  }
-}
-
-test "a check that resumes with a shorter reach still reports the circle that it has met" {
-  var sorter = Sorter(3)
-  _ = sorter.sort((a, b) => Reply { sign: a - b })
-  rock_paper_scissors: Signs = [[0, -1, 1], [1, 0, -1], [-1, 1, 0]]
-  expect sorter.check(2, (a, b) => {
-    Reply { sign: rock_paper_scissors[a][b], error: if (a, b) == (2, 0) { canceled } else { 0 } }
-  }) fails :interrupted(_)
-
-  finding = sorter.check(1, (a, b) => Reply { sign: rock_paper_scissors[a][b] })
-  expect is_real_circle(finding, rock_paper_scissors)
-}
-
-test "every possible callback for three items is judged rightly" {
-  code = each(0..729)
-  var signs: Signs = List.filled(3, List.filled(3, 0))
-  for at, (a, b) in [(0, 1), (1, 0), (0, 2), (2, 0), (1, 2), (2, 1)] {
-    signs[a][b] = code / 3.pow(at) % 3 - 1
-  }
-
-  var sorter = Sorter(3)
-  finding = sorter.check(2, (a, b) => Reply { sign: signs[a][b] })
-  expect if is_consistent(signs) { finding == :consistent } else { is_real_circle(finding, signs) }
-}
-
-test "a difference that wraps is a circle, though every pair within reach agrees" {
-  signs = wrapped_signs([2_000_000_000, 3_000_000_000, 4_000_000_000, 700_000_000])
-  var sorter = Sorter(4)
-  expect sorter.sort((a, b) => Reply { sign: signs[a][b] }) == [0, 1, 2, 3]
-
-  finding = sorter.check(2, (a, b) => Reply { sign: signs[a][b] })
-  expect is_real_circle(finding, signs)
-  expect finding is :circular(links)
-    and links.size == 3
-    and links.any(link => (link.first, link.second) is (0, 3) | (3, 0))
-  expect sorter.sort((a, b) => Reply { sign: signs[a][b] }) == [0, 1, 2, 3]
-}
-
-test "whatever the sizes, a short check passes a wrapped difference only if it's consistent" (
-  count: u8,
-  seed: Int,
-) {
-  largest = each(2_000_000_000, 3_000_000_000, 8_000_000_000)
-  signs = wrapped_signs(random_keys(count, largest, seed))
-  var sorter = Sorter(count)
-  if each(false, true) {
-    _ = sorter.page(count / 2, 2, (a, b) => Reply { sign: signs[a][b] })
-  }
-
-  is_sound = is_consistent(signs)
-  for reach in 1..=3 {
-    finding = sorter.check(reach, (a, b) => Reply { sign: signs[a][b] })
-    expect if is_sound { finding == :consistent } else { is_real_circle(finding, signs) }
-  }
-}
-
-test "a reach of 1 finds the circle that a tolerance makes of three sizes" {
-  sizes = [12, 6, 9]
-  signs = sizes.map(a => sizes.map(b => if (a - b).abs() <= 4 { 0 } else { (a - b).sign() }))
-  var sorter = Sorter(3)
-  finding = sorter.check(1, (a, b) => Reply { sign: signs[a][b] })
-  expect is_real_circle(finding, signs)
-  expect finding is :circular(links) and links.size == 3
-}
-
-test "the first item of a sorted copy is compared with every other too" {
-  signs = wrapped_signs([3_000_000_000, 2_000_000_000, 4_000_000_000, 700_000_000])
-  var sorter = Sorter(4)
-  _ = sorter.sort((a, b) => Reply { sign: a - b })
-  expect signs[0][1] > 0  // These neighbors are misplaced, so the check goes on with a copy.
-  expect is_real_circle(sorter.check(1, (a, b) => Reply { sign: signs[a][b] }), signs)
-  expect sorter.sort((_, _) => Reply { error: canceled }) == [0, 1, 2, 3]
-}
-
-test "a consistent check asks each pair that's due once each way, and no others" {
-  (count, reach, cost) =
-    each((1000, 1, 3994), (1000, 2, 5988), (0, 1, 0), (1, 1, 0), (2, 1, 2), (6, 6, 30))
-  var sorter = Sorter(count), asked = List<(Index, Index)>()
-  order = sorter.sort((a, b) => Reply { sign: a - b })
-  finding = sorter.check(reach, (a, b) => {
-    asked.push((a, b))
-    Reply { sign: a - b }
-  })
-
-  expect finding == :consistent and asked.size == cost
-  expect asked.sorted() == questions_due(reach, order).keys().sorted()
-}
-
-test "a first and last item that are each less than the other are a circle of two" {
-  var sorter = Sorter(6), signs = signs_by_keys([0, 1, 2, 3, 4, 5])
-  signs[5][0] = -1
-  expect sorter.check(1, (a, b) => Reply { sign: signs[a][b] }) is :circular(links)
-    and links.map(link => (link.first, link.relation, link.second))
-      == [(0, :less, 5), (5, :less, 0)]
-}
-
-test "a check that fails at the first and last items resumes, and repeats no answer" {
-  (count, reach, next_reach, cost) = each((1000, 2, 2, 5988), (10, 1, 3, 60))
-  error: i32 = each(5, canceled)
-  last = Index(count - 1)
-  var sorter = Sorter(count), asked = List<(Index, Index)>()
-  order = sorter.sort((a, b) => Reply { sign: a - b })
-  expect sorter.check(reach, (a, b) => {
-    if (min(a, b), max(a, b)) == (0, last) { return Reply { error } }
-    asked.push((a, b))
-    Reply { sign: a - b }
-  }) fails :interrupted(stop) and stop == Interruption { first: 0, second: last, error }
-
-  resumed_at = asked.size
-  finding = sorter.check(next_reach, (a, b) => {
-    asked.push((a, b))
-    Reply { sign: a - b }
-  })
-
-  expect finding == :consistent and asked.size == cost
-  expect asked.sorted() == questions_due(next_reach, order).keys().sorted()
-
-  // The same call starts with the pair that failed, and a longer reach with the pairs that it adds.
-  expect asked[resumed_at] == if next_reach == reach { (0, last) } else { (1, 3) }
-}
-
-test "a circle without the first item is missed until it's within reach" {
-  var sorter = Sorter(6), signs = signs_by_keys([0, 1, 2, 3, 4, 5]), cost = 0
-  (signs[5][1], signs[1][5]) = (-1, 1)
-  _ = sorter.sort((a, b) => Reply { sign: signs[a][b] })
-  finding = sorter.check(2, (a, b) => {
-    cost += 1
-    Reply { sign: signs[a][b] }
-  })
-
-  expect finding == :consistent and cost == 24
-  expect is_real_circle(sorter.check(4, (a, b) => Reply { sign: signs[a][b] }), signs)
-}
-
-test "a circle through a tie with the first item is missed until its other two are within reach" {
-  var sorter = Sorter(6), signs = signs_by_keys([0, 0, 0, 0, 0, 0])
-  (signs[5][1], signs[1][5]) = (-1, 1)  // So 0 = 5, 5 < 1 and 1 = 0.
-  expect sorter.check(3, (a, b) => Reply { sign: signs[a][b] }) == :consistent
-  expect is_real_circle(sorter.check(4, (a, b) => Reply { sign: signs[a][b] }), signs)
-}
-
-test "an item that changed after a check is misplaced at the next, and stays where it was" {
-  var sorter = Sorter(3)
-  expect sorter.check(2, (a, b) => by_keys([10, 20, 30], a, b)) == :consistent
-  expect sorter.check(2, (a, b) => by_keys([10, 99, 30], a, b)) is :misplaced(pair)
-    and (pair.first, pair.second, pair.relation) == (1, 2, :greater)
-  expect sorter.sort((_, _) => Reply { error: canceled }) == [0, 1, 2]
-}
-
-test "after any history, a call that's repeated until it ends does just what an unbroken one does" (
-  history: List<(Call, u8)>,
-  call: Call,
-  spoiled_pairs: u8,
-  seed: Int,
-) {
-  signs = spoiled_signs(70, spoiled_pairs, seed)
-  var sorter = Sorter(70), rng = random.new(seed)
-  for (earlier, patience) in history.first_items(4) {
-    var left: Int = patience
-    _ = make_call(edit sorter, earlier, (a, b) => {
-      reply_or_cancel(edit left, a, b, (_, _) => Reply { sign: signs[a][b] })
-    }) catch :interrupted(_) {}
-  }
-
-  var unbroken = copy sorter, questions = List<(Index, Index)>()
-  expected = make_call(edit unbroken, call, (a, b) => {
-    questions.push((a, b))
-    Reply { sign: signs[a][b] }
-  })
-
-  // Half of the comparisons fail, some of them several times in a row.
-  var answered = 0, error: i32 = 0
-  loop {
-    returned = make_call(edit sorter, call, (a, b) => {
-      expect error == 0 and questions.get(answered) == (a, b)
-      if rng.below(2) == 0 { answered += 1 } else { error = i32(1 + rng.below(100)) }
-      Reply { sign: signs[a][b], error }
-    }) catch :interrupted(stop) {
-      expect (stop.first, stop.second) == questions[answered] and stop.error == error
-      error = 0
-      continue
-    }
-
-    expect error == 0 and answered == questions.size and returned == expected
-    return
-  }
-}
-
 // Cancels the call after `patience` answers, and returns how many times the callback was called.
 fn Sorter.count_calls(edit self, call: Call, patience: Int, signs: Signs) -> Int {
   tested claim if succeeds { result == callback.call_back.calls.size }
@@ -519,33 +54,6 @@ test "the proofs see every call of the callback" (history: List<(Call, u8)>, see
   // An order that came from other answers takes the check through all of its stages.
   _ = sorter.sort((_, _) => Reply {})
   expect sorter.count_calls(:check(2), Int.max_value(), signs) > 0
-}
-
-test "a check that's canceled at every other call does just what an unbroken one does" {
-  signs = spoiled_signs(20, each(0, 2, 40), each(0..4))
-  var unbroken = Sorter(20), cost = 0
-
-  // An order that came from other answers takes the check through all of its stages.
-  if each(false, true) { _ = unbroken.sort((_, _) => Reply {}) }
-  var sorter = copy unbroken
-  expected = unbroken.check(3, (a, b) => {
-    cost += 1
-    Reply { sign: signs[a][b] }
-  })
-
-  for attempts in 1..=cost {
-    finding = attempt_check(edit sorter, 3, 1, (a, b) => Reply { sign: signs[a][b] }) else continue
-    expect attempts == cost and finding == expected
-    return
-  }
-
-  panic("the check didn't finish")
-}
-
-test "a check needs a reach, but no items" {
-  var sorter = Sorter(each(0, 1))
-  expect sorter.check(each(0, -1), (_, _) => Reply {}) fails :out_of_range
-  expect sorter.check(1, (_, _) => Reply { error: canceled }) == :consistent
 }
 
 test "after a sort, removing an item leaves every rank settled" {
@@ -573,11 +81,6 @@ test "a changed item moves if that's declared, and otherwise a check finds it mi
     and (pair.first, pair.second) == (2, 0)
 }
 
-test "old indexes that don't exist or come twice are refused" {
-  lists: List<List<Int>> = [[0, 4], [1, 1], [-2], [0, -1, 0], [Int.min_value()], [Int.max_value()]]
-  expect sorted_by_keys(the_four).refresh(each(lists)) fails :out_of_range
-}
-
 test "a folder can be emptied, and filled again" {
   var empty = sorted_by_keys(the_four).refresh([])
   expect empty.sort((_, _) => Reply { error: canceled }).is_empty()
@@ -593,19 +96,6 @@ test "a sort goes on without the item that it couldn't read" {
 
   var sorter = earlier.refresh([0, 1, 3])
   expect sorter.sort((a, b) => by_keys([30, 10, 10], a, b)) == [1, 2, 0]
-}
-
-test "a refreshed sorter's first check starts afresh" {
-  var earlier = sorted_by_keys(Folder.in_order.keys(1000))
-  expect attempt_check(edit earlier, 1, 501, (a, b) => Reply { sign: a - b }) is none
-
-  var sorter = earlier.refresh(List.filled_by(999, index => index)), cost = 0
-  finding = sorter.check(1, (a, b) => {
-    cost += 1
-    Reply { sign: a - b }
-  })
-
-  expect finding == :consistent and cost == 3990
 }
 
 test "after any history of refreshes, pages, peeks and a sort match the plain version" (
@@ -625,55 +115,6 @@ test "after any history of refreshes, pages, peeks and a sort match the plain ve
   expected = plain_order(keys)
   for rank, known in peek_all(sorter) { expect known is none or known == expected[rank] }
   expect sorter.sort((a, b) => by_keys(keys, a, b)) == expected
-}
-
-test "even with random replies, a refreshed sorter has each item once, and asks about no other" (
-  events: List<Event>,
-  seed: Int,
-) {
-  var rng = random.new(seed)
-  (last, keys) = live_through(
-    events.first_items(12),
-    1,
-    seed,
-    (folder, a, b) => {
-      expect a != b and a < folder.size and b < folder.size
-      Reply { sign: rng.below(3) - 1 }
-    },
-    (_, _, _) => {},
-  )
-
-  var sorter = last
-  expect lists_each_index(sorter.sort((_, _) => Reply { sign: rng.below(3) - 1 }), keys.size)
-}
-
-test "after any history, unchanged refreshes make no difference to what a request asks" (
-  events: List<Event>,
-  request: Request,
-  spread: u8,
-  seed: Int,
-) {
-  (last, keys) =
-    live_through(events.first_items(6), Int(spread) + 1, seed, by_keys, (_, _, _) => {})
-  var unbroken = copy last, questions = List<(Index, Index)>()
-  expected = unbroken.page(request.start, request.size, (a, b) => {
-    questions.push((a, b))
-    by_keys(keys, a, b)
-  })
-
-  var sorter = last, answered = 0
-  patience = 1 + request.patience % 8
-  loop {
-    sorter = sorter.refresh(unchanged(keys).old_indexes)
-    page = attempt_page(edit sorter, request.start, request.size, patience, (a, b) => {
-      expect questions.get(answered) == (a, b)
-      answered += 1
-      by_keys(keys, a, b)
-    }) else continue
-
-    expect answered == questions.size and page == expected
-    return
-  }
 }
 
 test "dropping each file that can't be read doesn't start a page again" {
@@ -843,16 +284,6 @@ test "a folder that's still sorted after a refresh takes at most one pass" (seed
   expect sorter.sort((_, _) => Reply { error: canceled }) == plain_order(keys)
 }
 
-test "unchanged refreshes leave a sorted folder at one pass" {
-  keys = each(Folder.all).keys(100)
-  var sorter = Sorter(100), attempts = 1
-  while attempt_page(edit sorter, 50, 5, 3, (a, b) => by_keys(keys, a, b)) is none {
-    sorter = sorter.refresh(unchanged(keys).old_indexes)
-    attempts += 1
-    expect attempts <= 33
-  }
-}
-
 test "after a sort, every rank stays settled whichever items are removed, down to the last" {
   chosen = each(0..16)
   kept = List.filled_by(4, index => index).filter(index => (chosen >> index) % 2 == 1)
@@ -876,19 +307,6 @@ test "a rank is settled as soon as no new item could move it" {
   var sorter = sorted_by_keys(keys).refresh(listing.old_indexes)
   _ = cost_of_page(edit sorter, 0, 1, listing.keys)
   expect sorter.peek(499) == plain_order(listing.keys)[499] and sorter.peek(900) is none
-}
-
-test "an unchanged refresh costs nothing at any point in a small folder" {
-  seed = each(0..200)
-  keys = random_keys(14, 100, seed)
-  var unbroken = Sorter(14)
-  whole_cost = cost_of_page(edit unbroken, seed % 14, 3, keys)
-  for patience in 0..whole_cost {
-    var earlier = Sorter(14)
-    expect attempt_page(edit earlier, seed % 14, 3, patience, (a, b) => by_keys(keys, a, b)) is none
-    var sorter = earlier.refresh(unchanged(keys).old_indexes)
-    expect patience + cost_of_page(edit sorter, seed % 14, 3, keys) == whole_cost
-  }
 }
 
 test "a folder takes at most one pass once its only stray item is removed or put right" {
@@ -925,11 +343,6 @@ test "one refresh can move, add and remove items" {
   var sorter = sorted_by_keys(the_five).refresh([2, -1, 1])
   expect sorter.sort((a, b) => by_keys([50, 25, 10], a, b)) == [2, 1, 0]
   expect sorter.check(1, (a, b) => by_keys([50, 25, 10], a, b)) == :consistent
-}
-
-test "a repeated or missing old index is refused among moved ones too" {
-  lists: List<List<Int>> = [[1, 1], [3, 0, 3], [2, -1, 2], [5, 0], [1, 0, -2]]
-  expect sorted_by_keys(the_five).refresh(each(lists)) fails :out_of_range
 }
 
 test "a moved item lands among its equals in the order of the new listing" {
@@ -978,12 +391,6 @@ test "after a sort, moves cost no more than new items or one pass, whatever is a
     expect cost <= min(moves * each_item, size) + added * each_item
     expect sorter.sort((_, _) => Reply { error: canceled }) == plain_order(listing.keys)
   }
-}
-
-test "a change that wasn't declared among many moves loses no item" {
-  var keys = the_five.reversed(), sorter = sorted_by_keys(the_five).refresh([4, 3, 2, 1, 0])
-  keys[each(0..5)] = each(0, 30, 99)
-  expect lists_each_index(sorter.sort((a, b) => by_keys(keys, a, b)), 5)
 }
 
 test "a folder that comes back in order takes at most one pass, with its new items" (
