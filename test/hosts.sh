@@ -39,24 +39,48 @@ dist/pieces
 compile browse
 work=$(mktemp -d)
 trap 'rm -r "$work"' EXIT
-mkdir "$work/folder"
-for number in $(seq 10 32); do head -c $((50 - number)) /dev/zero >"$work/folder/f$number"; done
-ln -s nowhere "$work/folder/broken"
 
 # Takes the exit code and then the arguments. The expected output comes from standard input.
 expect_browse() {
   wanted_code=$1
   shift
   code=0
-  dist/browse "$work/folder" "$@" >"$work/out" 2>"$work/errors" || code=$?
+  dist/browse "$@" >"$work/out" 2>"$work/errors" || code=$?
   diff - "$work/out"
-  echo "broken: No such file or directory" | diff - "$work/errors"
   test "$code" = "$wanted_code"
 }
 
-printf 'f%s\n' $(seq 32 -1 23) | expect_browse 0
-printf '%s\n' f12 f11 f10 broken | expect_browse 0 3 0
-expect_browse 1 9 1 <<END
+# Takes arguments that the demo refuses with one line.
+expect_refusal() {
+  expect_browse 2 "$@" </dev/null
+  test "$(wc -l <"$work/errors")" -eq 1
+}
+
+mkdir "$work/empty" "$work/few"
+for name in also small .hidden; do printf 1 >"$work/few/$name"; done
+printf 12345 >"$work/few/big"
+printf '%s\n' also small big | expect_browse 0 "$work/few"
+printf '%s\n' also big small | expect_browse 0 "$work/few" 1 4
+expect_browse 0 "$work/few" 2 </dev/null
+expect_browse 0 "$work/empty" </dev/null
+expect_refusal
+expect_refusal "$work/few" 0
+expect_refusal "$work/few" x
+expect_refusal "$work/missing"
+
+# This folder has several pages, and a file that can't be read, which is reported once.
+mkdir "$work/folder"
+for number in $(seq 10 32); do head -c $((50 - number)) /dev/zero >"$work/folder/f$number"; done
+ln -s nowhere "$work/folder/broken"
+
+expect_with_broken_link() {
+  expect_browse "$@"
+  echo "broken: No such file or directory" | diff - "$work/errors"
+}
+
+printf 'f%s\n' $(seq 32 -1 23) | expect_with_broken_link 0 "$work/folder"
+printf '%s\n' f12 f11 f10 broken | expect_with_broken_link 0 "$work/folder" 3 0
+expect_with_broken_link 1 "$work/folder" 9 1 <<END
 These comparisons are circular:
   f28 = f29
   f29 = f30

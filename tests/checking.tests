@@ -1,11 +1,12 @@
 // A check can be trusted: it asks about each pair that's due, and what it reports is real.
 
 import random
+import ../core/audit { Finding }
 import ../core/callback { Interruption, Reply }
 import ../core/ordering { Index }
 import ../lazysort { Sorter }
 import ./helpers/callbacks { Signs, by_keys, canceled, signs_by_keys, spoiled_signs, wrapped_signs }
-import ./helpers/folders { Folder, random_keys }
+import ./helpers/folders { Folder, random_keys, unchanged }
 import ./helpers/plain {
   is_consistent, is_real_circle, is_real_evidence, is_sound_within, questions_due,
 }
@@ -118,6 +119,15 @@ test "the first item of a sorted copy is compared with every other too" {
   expect sorter.sort((_, _) => Reply { error: canceled }) == [0, 1, 2, 3]
 }
 
+test "a circle through a new item is reported, and the order stays as it was sorted" {
+  rock_paper_scissors: Signs = [[0, -1, 1], [1, 0, -1], [-1, 1, 0]]
+  var sorter = sorted_by_keys([0, 1]).refresh([0, 1, -1])
+  expect sorter.check(1, (a, b) => Reply { sign: rock_paper_scissors[a][b] }) is :circular(links)
+    and links.map(link => (link.first, link.relation, link.second))
+      == [(0, :less, 1), (1, :less, 2), (2, :less, 0)]
+  expect sorter.sort((_, _) => Reply { error: canceled }) == [0, 1, 2]
+}
+
 // What it asks, and so what it can miss.
 
 test "a consistent check asks each pair that's due once each way, and no others" {
@@ -223,11 +233,26 @@ test "a refreshed sorter's first check starts afresh" {
   var earlier = sorted_by_keys(Folder.in_order.keys(1000))
   expect attempt_check(edit earlier, 1, 501, (a, b) => Reply { sign: a - b }) is none
 
-  var sorter = earlier.refresh(List.filled_by(999, index => index)), cost = 0
-  finding = sorter.check(1, (a, b) => {
+  var sorter = earlier.refresh(List.filled_by(999, index => index))
+  expect check_and_count(edit sorter, 1, Folder.in_order.keys(999)) == (:consistent, 3990)
+}
+
+test "an unchanged refresh starts a check again, though the old sorter's still resumes" {
+  keys = Folder.in_order.keys(6)
+  var earlier = sorted_by_keys(keys)
+  expect attempt_check(edit earlier, 1, 7, (a, b) => by_keys(keys, a, b)) is none
+  var sorter = earlier.refresh(unchanged(keys).old_indexes)
+  expect check_and_count(edit sorter, 1, keys) == (:consistent, 18)
+  expect check_and_count(edit earlier, 1, keys) == (:consistent, 11)
+}
+
+// Returns the finding, and how many comparisons it took.
+fn check_and_count(edit sorter: Sorter, reach: Int, keys: [Int]) -> (Finding, Int) {
+  var cost = 0
+  finding = sorter.check(reach, (a, b) => {
     cost += 1
-    Reply { sign: a - b }
+    by_keys(keys, a, b)
   })
 
-  expect finding == :consistent and cost == 3990
+  (finding, cost)
 }

@@ -2,7 +2,7 @@
 
 import ../core/callback { Reply }
 import ../lazysort { Sorter }
-import ./helpers/callbacks { by_keys, canceled }
+import ./helpers/callbacks { by_keys, canceled, never_asked }
 import ./helpers/folders { random_keys, the_five, the_four, unchanged }
 import ./helpers/histories { Event, live_through }
 import ./helpers/plain { plain_order }
@@ -63,6 +63,17 @@ test "a sort goes on without the item that it couldn't read" {
   expect sorter.sort((a, b) => by_keys([30, 10, 10], a, b)) == [1, 2, 0]
 }
 
+test "two refreshes of one sorter each outlive it" {
+  (longer, shorter) = {
+    earlier = sorted_by_keys(the_five)
+    (earlier.refresh([0, 1, 2, 3, 4, -1]), earlier.refresh([4, 2, 0]))
+  }
+
+  var first = longer, second = shorter
+  expect first.sort((a, b) => by_keys(the_five + [25], a, b)) == [1, 3, 5, 0, 4, 2]
+  expect second.sort((a, b) => by_keys([40, 50, 30], a, b)) == [2, 0, 1]
+}
+
 // Moves.
 
 test "the last item can fill the gap that a removed one left, whether or not they were sorted" {
@@ -98,6 +109,29 @@ test "after a sort, removing an item leaves every rank settled" {
   var sorter = sorted_by_keys(the_four).refresh([0, 1, 3])
   expect peek_all(sorter) == [1, 2, 0]
   expect sorter.sort((_, _) => Reply { error: canceled }) == [1, 2, 0]
+}
+
+test "a shorter listing has only its own ranks, and the old sorter keeps all of its" {
+  var earlier = sorted_by_keys(the_five)
+  var sorter = earlier.refresh([0, 1, 3])
+  expect sorter.select(2, never_asked) == 0
+  expect sorter.select(3, never_asked) fails :out_of_range
+  expect sorter.peek(3) is none
+  expect sorter.page(2, 5, never_asked) == [0]
+  expect earlier.select(4, never_asked) == 2
+}
+
+test "a new item that can't be read unsettles every rank, until it's removed" {
+  var earlier = sorted_by_keys(the_five).refresh([0, 1, 2, 3, 4, -1])
+  expect earlier.page(0, 2, (a, b) => {
+    if a == 5 or b == 5 { Reply { error: 5 } } else { by_keys(the_five, a, b) }
+  }) fails :interrupted(stop) and stop.error == 5
+
+  expect peek_all(earlier).all(index => index is none)
+
+  var sorter = earlier.refresh([0, 1, 2, 3, 4])
+  expect peek_all(sorter) == [1, 3, 0, 4, 2]
+  expect sorter.sort(never_asked) == [1, 3, 0, 4, 2]
 }
 
 test "after a sort, every rank stays settled whichever items are removed, down to the last" {

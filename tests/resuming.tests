@@ -4,7 +4,7 @@ import random
 import ../core/callback { Interruption, Reply }
 import ../core/ordering { Index }
 import ../lazysort { Sorter }
-import ./helpers/callbacks { by_keys, reply_or_cancel, spoiled_signs }
+import ./helpers/callbacks { by_keys, never_asked, reply_or_cancel, spoiled_signs }
 import ./helpers/folders { Folder, random_keys, unchanged }
 import ./helpers/histories { Call, Event, Request, live_through, make_call }
 import ./helpers/plain { plain_order }
@@ -43,6 +43,34 @@ test "a request that's canceled at every other call asks just what an unbroken o
   }
 
   panic("the request didn't finish")
+}
+
+test "calls that are refused or empty make no difference to a canceled page" {
+  keys = List.filled_by(100, index => index.pow(3) % 101)
+  var unbroken = Sorter(100), expected = List<(Index, Index)>()
+  _ = unbroken.page(10, 5, (a, b) => {
+    expected.push((a, b))
+    by_keys(keys, a, b)
+  })
+
+  var sorter = Sorter(100), answered = List<(Index, Index)>()
+  expect attempt_page(edit sorter, 10, 5, 60, (a, b) => {
+    answered.push((a, b))
+    by_keys(keys, a, b)
+  }) is none
+
+  expect sorter.page(-1, 5, never_asked) fails :out_of_range
+  expect sorter.select(100, never_asked) fails :out_of_range
+  expect sorter.check(0, never_asked) fails :out_of_range
+  expect sorter.refresh([0, 0]) fails :out_of_range
+  expect sorter.page(100, 5, never_asked).is_empty()
+
+  page = sorter.page(10, 5, (a, b) => {
+    answered.push((a, b))
+    by_keys(keys, a, b)
+  })
+
+  expect page == [91, 12, 74, 77, 6] and answered == expected
 }
 
 test "a check that's canceled at every other call does just what an unbroken one does" {

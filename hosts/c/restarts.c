@@ -80,6 +80,23 @@ static void test_one_removal(void) {
   expect_cost("the rest of a page, after a removal", &folder, 0, PAGE, folder.items.answers, 19999);
 }
 
+// The page stops partway through a split, whose pivot is the second item of the pair.
+static void test_removing_an_item_of_the_interrupted_pair(int64_t gone, int64_t cost) {
+  Folder folder = folder_of(mixed);
+  folder.items.cancel_every = 50001;
+  lazysort_IntListOrProblem got =
+      lazysort_Sorter_page(&folder.sorter, 0, PAGE, compare_keys, &folder.items);
+  EXPECT(got.kind == lazysort_IntListOrProblem_failed);
+  EXPECT(got.failed.interrupted.first == 47769 && got.failed.interrupted.second == 26544);
+
+  folder.items.cancel_every = 0;
+  remove_item(&folder, gone);
+  refresh(&folder);
+  expect_page(&folder, 0, PAGE);
+  EXPECT(folder.items.answers == cost);
+  drop_folder(&folder);
+}
+
 enum { UNREADABLE = -1 };
 
 static lazysort_Reply compare_readable(void *context, int64_t first, int64_t second) {
@@ -271,6 +288,8 @@ int main(void) {
   test_a_page_on_a_timer();
   test_a_sort_after_many_moves();
   test_one_removal();
+  test_removing_an_item_of_the_interrupted_pair(47769, 55181);
+  test_removing_an_item_of_the_interrupted_pair(26544, 105075);
   test_unreadable_files();
   test_the_last_file_keeps_changing("swapped, first page, as the last file grows", grow_last);
   test_the_last_file_keeps_changing("swapped, first page, as files are removed", remove_last);

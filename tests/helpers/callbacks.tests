@@ -12,6 +12,8 @@ pub fn by_keys(keys: [Int], first: Index, second: Index) -> Reply {
   Reply { sign: keys[first] - keys[second] }
 }
 
+pub fn never_asked(_first: Index, _second: Index) -> Reply { panic("it needs no comparison") }
+
 pub const canceled: i32 = 125
 
 // Replies as `compare` does until the patience has run out, and then cancels.
