@@ -1,6 +1,8 @@
 // Items that are known to fill a range of ranks, in an order that isn't known yet. Work on a block
 // ends when it's either sorted or split in two. This file runs a request, and its parts have
 // all that a refresh does to a block.
+//
+// What's marked `inline` runs for every comparison, and a sort is several percent slower otherwise.
 
 part block/refreshing, block/rescanning
 
@@ -12,24 +14,22 @@ import ./ordering { Answer, Index, Keys, Question, Run, are_split, is_run }
 import ./partition { Partition }
 import ./pile { Pile }
 import ./regroup { Regroup }
-import ./rescan { Rescan }
+import ./rescan { Links, Rescan }
 import ./strategy { Span }
 
-// Every block has room for one of these, so the large ones are boxed.
+// The step that a block has reached. Every block has room for one, so the large ones are boxed.
 type Work =
   | waiting(Pile)
   | sorting(Box<MergeSort>)
   // The sort has copies of a few of the pile's items, and one of them will be the pivot.
   | sampling(Pile, Box<MergeSort>)
   | splitting(Box<Partition>)
-  | regrouping(Box<Regroup>)
 
 spec fn Work.items(self) -> [Index] {
   match self {
     :waiting(pile) | :sampling(pile, _) => pile.items()
     :sorting(sort) => sort.items()
     :splitting(partition) => partition.items()
-    :regrouping(regroup) => regroup.items()
   }
 }
 
@@ -41,7 +41,6 @@ spec fn Work.is_valid(self) -> Bool {
       and sample.items().size > 0
       and every item in sample.items() { pile.items().has(item) }
     :splitting(partition) => partition.items().has(partition.pivot)
-    :regrouping(regroup) => regroup.question() is not none
   }
 }
 
@@ -50,13 +49,53 @@ spec fn Work.fits(self, keys: Keys) -> Bool {
     :waiting(pile) | :sampling(pile, _) => pile.fits(keys)
     :sorting(sort) => sort.fits(keys)
     :splitting(partition) => partition.fits(keys)
-    :regrouping(regroup) => regroup.fits(keys)
   }
 }
 
+spec fn Work.effort(self) -> Effort {
+  match self {
+    :waiting(_) => Effort { stages: 3 }
+    :sorting(sort) => Effort { ..sort.effort(), stages: 2 }
+    :sampling(_, sample) => Effort { ..sample.effort(), stages: 1 }
+    :splitting(partition) => partition.effort()
+  }
+}
+
+spec fn Work.leads_to_a_split(self) -> Bool { self is :sampling(_, _) | :splitting(_) }
+
+fn Work.is_done(self) -> Bool {
+  match self {
+    :waiting(_) | :sampling(_, _) => false
+    :sorting(sort) => sort.is_done()
+    :splitting(partition) => partition.is_done()
+  }
+}
+
+inline fn Work.question(self) -> Question? {
+  match self {
+    :waiting(_) => none
+    :sorting(sort) | :sampling(_, sort) => sort.question()
+    :splitting(partition) => partition.question()
+  }
+}
+
+inline fn Work.answer(edit self, is_before: Bool) {
+  proved require @question() is not none
+
+  match edit self {
+    :waiting(_) => panic("work that's waiting has asked nothing")
+    :sorting(sort) => sort.answer(is_before)
+    :sampling(_, sample) => sample.answer(is_before)
+    :splitting(partition) => partition.answer(is_before)
+  }
+}
+
+// Moves the work out, so that its items can go on to the next step without being copied.
+fn Work.take_out(edit self) -> Work { replace(edit self, :waiting(Pile {})) }
+
 // Gives up the step that's in progress, and keeps the runs.
 fn Work.into_pile(take self) -> Pile {
-  proved require @is_valid() or self is :regrouping(_)
+  proved require @is_valid()
   claim is_permutation(result.items(), (old self).items()) and result.has_no_empty_run()
   claim every keys: Keys {
     if (old self).fits(keys) { result.fits(keys) }
@@ -66,9 +105,44 @@ fn Work.into_pile(take self) -> Pile {
     :waiting(pile) | :sampling(pile, _) => pile
     :sorting(sort) => sort.into_pile()
     :splitting(partition) => partition.into_pile()
-    :regrouping(regroup) => regroup.into_pile()
   }
 }
+
+// A refresh may give a block one of two passes to make, before it gets on with its work.
+type Stage =
+  | regrouping(Box<Regroup>)
+  // The work is paused until the rescan ends.
+  | rescanning(Box<Rescan>, Box<Work>)
+  | working(Work)
+
+spec fn Stage.items(self) -> [Index] {
+  match self {
+    :regrouping(regroup) => regroup.items()
+    :rescanning(_, paused) => paused.items()
+    :working(work) => work.items()
+  }
+}
+
+spec fn Stage.is_valid(self, may_split: Bool) -> Bool {
+  match self {
+    :regrouping(regroup) => regroup.question() is not none
+    :rescanning(rescan, paused) => not rescan.is_done()
+      and rescan.links.stretch.is_among(paused.items())
+      and paused.is_valid()
+      and (may_split or not paused.leads_to_a_split())
+    :working(work) => work.is_valid() and (may_split or not work.leads_to_a_split())
+  }
+}
+
+spec fn Stage.fits(self, keys: Keys) -> Bool {
+  match self {
+    :regrouping(regroup) => regroup.fits(keys)
+    :rescanning(rescan, paused) => rescan.links.fits(keys) and paused.fits(keys)
+    :working(work) => work.fits(keys)
+  }
+}
+
+fn Stage.take_out(edit self) -> Stage { replace(edit self, :working(:waiting(Pile {}))) }
 
 pub type Block {
   pub readonly size: Size,
@@ -77,41 +151,30 @@ pub type Block {
   // Its items were in order until a refresh added to them.
   was_sorted: Bool = false,
   // Each pivot that's lost changes the next sample, so one file that keeps changing can't always be
-  // the pivot.
+  // the pivot. It's only a seed, and it wraps so that the sample never stops changing.
   lost_pivots: u8 = 0,
-  work: Work,
-  // The work waits while this has a question.
-  rescan: Box<Rescan>? = none,
+  stage: Stage,
+  // What its latest rescan found, once that has ended.
+  links: Box<Links>? = none,
 }
-  claim @work.is_valid() and @size == @work.items().size
-  claim @bad_splits < strategy.max_bad_splits or @work is not :sampling(_, _) | :splitting(_)
-  claim if @rescan is some(rescan) {
-    @work is not :regrouping(_)
-      and if rescan.question() is not none { rescan.stretch.is_among(@work.items()) }
-  }
+  claim @stage.is_valid(@bad_splits < strategy.max_bad_splits) and @size == @stage.items().size
 
-pub spec fn Block.items(self) -> [Index] { @work.items() }
+pub spec fn Block.items(self) -> [Index] { @stage.items() }
 
 pub spec fn Block.fits(self, keys: Keys) -> Bool {
-  @work.fits(keys)
+  @stage.fits(keys)
     and @bounds.fits(@items(), keys)
-    and if @rescan is some(rescan) { rescan.fits(keys) }
+    and if @links is some(links) { links.fits(keys) }
 }
 
 // An inconsistent callback can leave a bound on the wrong side of a split.
 pub spec fn Block.has_its_bounds(self) -> Bool { @bounds.are_among(@items()) }
 
 pub spec fn Block.effort(self) -> Effort {
-  if @rescan is some(rescan) and rescan.question() is not none {
-    return Effort { stages: 4, items: rescan.links_left() }
-  }
-
-  match @work {
+  match @stage {
     :regrouping(regroup) => Effort { stages: 5, items: regroup.steps_left() }
-    :waiting(_) => Effort { stages: 3 }
-    :sorting(sort) => Effort { ..sort.effort(), stages: 2 }
-    :sampling(_, sample) => Effort { ..sample.effort(), stages: 1 }
-    :splitting(partition) => partition.effort()
+    :rescanning(rescan, _) => Effort { stages: 4, items: rescan.links_left() }
+    :working(work) => work.effort()
   }
 }
 
@@ -139,7 +202,7 @@ pub fn Block.new(items: [Index]) -> Block {
   claim is_permutation(result.items(), items)
   claim every keys: Keys { result.fits(keys) }
 
-  Block { size: items.size, bad_splits: 0, work: :waiting(Pile.of(items)) }
+  Block { size: items.size, bad_splits: 0, stage: :working(:waiting(Pile.of(items))) }
 }
 
 // Chooses the work that leads to the wanted ranks. Call it before each `question`.
@@ -147,7 +210,6 @@ pub fn Block.new(items: [Index]) -> Block {
 // Whatever is wanted, a sort goes on while the items make one run, so those that are already in
 // order take one pass. After that it gives way to a split, which can use its runs. A split that has
 // begun is always finished, so requests that keep interrupting each other still make progress.
-// Without `inline`, a sort takes 5% more instructions.
 pub inline fn Block.aim_at(edit self, wanted: Span) {
   require wanted.from <= @size
   claim identical(self, old self) or @effort().is_less((old self).effort())
@@ -158,46 +220,49 @@ pub inline fn Block.aim_at(edit self, wanted: Span) {
     if (old self).fits(keys) { @fits(keys) }
   }
 
-  if @is_on_course(wanted) { return }
-
-  should_sort = strategy.should_sort(@size, @bad_splits, wanted)
-  (size, may_halve) = (@size, @was_sorted and @bad_splits < strategy.max_bad_splits)
-  lost_pivots = @lost_pivots
-  @work = match replace(edit @work, :waiting(Pile {})) {
-    :waiting(pile) => if may_halve
-        and strategy.run_to_halve(pile.runs, size, should_sort) is some(at) {
-      :splitting(Box.of(Partition.halving(pile, at)))
-    } else if should_sort or pile.may_be_one_run() {
-      :sorting(Box.of(MergeSort(pile)))
-    } else {
-      begin_sampling(pile, lost_pivots)
-    }
-    :sorting(sort) => {
-      pile = sort.into_pile()
-      if may_halve and strategy.run_to_halve(pile.runs, size, should_sort) is some(at) {
-        :splitting(Box.of(Partition.halving(pile, at)))
-      } else {
-        begin_sampling(pile, lost_pivots)
-      }
-    }
-    :sampling(pile, sample) => {
-      run = sample.into_run()
-      pivot = run[strategy.pivot_position(run.size, @size, @bad_splits, wanted)]
-      :splitting(Box.of(Partition(pile, pivot)))
-    }
-    :splitting(partition) => :splitting(partition)
-    :regrouping(regroup) => :regrouping(regroup)
-  }
+  if not @is_on_course(wanted) { @change_course(wanted) }
 }
 
-fn Block.is_rescanning(self) -> Bool { @rescan is some(rescan) and rescan.question() is not none }
+fn Block.change_course(edit self, wanted: Span) {
+  require wanted.from <= @size
+  proved require not @is_on_course(wanted)
+  claim @effort().is_less((old self).effort())
+  claim is_permutation(@items(), (old self).items())
+  claim @is_on_course(wanted) and (@is_done() or @question() is not none)
+  claim every keys: Keys {
+    if (old self).fits(keys) { @fits(keys) }
+  }
+
+  :working(work) = @stage.take_out() else panic("a pass is always on course")
+  if work is :sampling(pile, sample) {
+    run = sample.into_run()
+    pivot = run[strategy.pivot_position(run.size, @size, @bad_splits, wanted)]
+    @stage = :working(:splitting(Box.of(Partition(pile, pivot))))
+    return
+  }
+
+  // It's waiting, or else has a sort that has to give way.
+  pile = work.into_pile()
+  should_sort = strategy.should_sort(@size, @bad_splits, wanted)
+  may_halve = @was_sorted and @bad_splits < strategy.max_bad_splits
+  next: Work = if may_halve and strategy.run_to_halve(pile.runs, @size, should_sort) is some(at) {
+    :splitting(Box.of(Partition.halving(pile, at)))
+  } else if should_sort or pile.may_be_one_run() {
+    :sorting(Box.of(MergeSort(pile)))
+  } else {
+    begin_sampling(pile, @lost_pivots)
+  }
+
+  @stage = :working(next)
+}
 
 pub fn Block.is_on_course(self, wanted: Span) -> Bool {
-  @is_rescanning() or match @work {
+  :working(work) = @stage else return true
+  match work {
     :waiting(_) => false
     :sorting(sort) => sort.has_one_run() or strategy.should_sort(@size, @bad_splits, wanted)
     :sampling(_, sample) => not sample.is_done()
-    :splitting(_) | :regrouping(_) => true
+    :splitting(_) => true
   }
 }
 
@@ -212,28 +277,20 @@ fn begin_sampling(take pile: Pile, lost_pivots: u8) -> Work {
   :sampling(pile, Box.of(MergeSort(Pile.of(sample))))
 }
 
-pub fn Block.is_done(self) -> Bool {
-  not @is_rescanning() and match @work {
-    :waiting(_) | :sampling(_, _) | :regrouping(_) => false
-    :sorting(sort) => sort.is_done()
-    :splitting(partition) => partition.is_done()
-  }
-}
+pub fn Block.is_done(self) -> Bool { @stage is :working(work) and work.is_done() }
 
-// Returns none once the block is done. Without `inline`, a sort takes 8% more instructions.
+// Returns none once the block is done.
 pub inline fn Block.question(self) -> Question? {
   claim if result is some(question) { question.is_about(@items()) }
 
-  if @rescan is some(rescan) and rescan.question() is some(question) { return question }
-  match @work {
-    :waiting(_) => none
-    :sorting(sort) | :sampling(_, sort) => sort.question()
-    :splitting(partition) => partition.question()
+  match @stage {
+    :working(work) => work.question()
     :regrouping(regroup) => regroup.question()
+    :rescanning(rescan, _) => rescan.question()
   }
 }
 
-pub fn Block.answer(edit self, answer: Answer) {
+pub inline fn Block.answer(edit self, answer: Answer) {
   proved require @question() is not none
   claim @effort().is_less((old self).effort())
   claim is_permutation(@items(), (old self).items())
@@ -241,20 +298,15 @@ pub fn Block.answer(edit self, answer: Answer) {
     if (old self).fits(keys) and answer.is_true((old self).question(), keys) { @fits(keys) }
   }
 
-  if edit @rescan is some(rescan) and rescan.question() is not none {
-    rescan.answer(answer.is_before)
-    if rescan.question() is none { @work = @rescanned_work() }
-    return
-  }
-
-  match edit @work {
-    :waiting(_) => panic("a block that's waiting has asked nothing")
-    :sorting(sort) => sort.answer(answer.is_before)
-    :sampling(_, sample) => sample.answer(answer.is_before)
-    :splitting(partition) => partition.answer(answer.is_before)
+  match edit @stage {
+    :working(work) => work.answer(answer.is_before)
     :regrouping(regroup) => if not regroup.answer(answer) {
-      @work = :waiting(replace(edit @work, :waiting(Pile {})).into_pile())
+      @stage.end_regroup()
       @follow_listing()
+    }
+    :rescanning(rescan, _) => {
+      rescan.answer(answer.is_before)
+      if rescan.is_done() { @links = Box.of(@stage.end_rescan(@size)) }
     }
   }
 }
@@ -271,10 +323,9 @@ pub fn Block.into_outcome(take self) -> Outcome {
   }
 
   (size, bounds, bad_splits, was_sorted) = (@size, @bounds, @bad_splits, @was_sorted)
-  match take @work {
-    :waiting(_) | :sampling(_, _) | :regrouping(_) => panic("the block isn't done")
-    :sorting(sort) => :sorted(sort.into_run())
-    :splitting(partition) => {
+  match take @stage {
+    :working(:sorting(sort)) => :sorted(sort.into_run())
+    :working(:splitting(partition)) => {
       (lower, upper) = (Bounds { least: bounds.least }, Bounds { ..bounds, least: partition.pivot })
       (before, after) = partition.into_piles()
       :split(
@@ -282,6 +333,7 @@ pub fn Block.into_outcome(take self) -> Outcome {
         part_of(after, upper, size, bad_splits, was_sorted),
       )
     }
+    else => panic("the block isn't done")
   }
 }
 
@@ -302,6 +354,6 @@ fn part_of(
     bounds,
     bad_splits: if is_bad { bad_splits + 1 } else { bad_splits },
     was_sorted,
-    work: :waiting(pile),
+    stage: :working(:waiting(pile)),
   }
 }

@@ -64,5 +64,6 @@ test "a sample goes on after an item is removed and another is added" {
   block.work_toward(first_ten, 60)
   var carried = block.carried(without(999))
   carried.add(999, Bounds {})
-  expect carried.work is :sampling(_, sample) and (copy sample).into_pile().runs[0].size >= 15
+  expect carried.stage is :working(:sampling(_, sample))
+    and (copy sample).into_pile().runs[0].size >= 15
 }

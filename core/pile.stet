@@ -45,7 +45,7 @@ pub fn Pile.take_loose(edit self) -> Index {
   require not @loose.is_empty()
   claim @items() + [result] == (old self).items()
 
-  @loose.remove(@loose.size - 1)
+  @loose.pop() else panic("an item is loose")
 }
 
 // Adds the items to `out`, in no particular order.

@@ -128,6 +128,15 @@ pub fn Regroup.answer(edit self, answer: Answer) -> Bool {
   not @rest.is_empty()
 }
 
+pub fn Regroup.add(edit self, item: Index) {
+  claim @items() == (old self).items() + [item] and @question() == (old self).question()
+  claim every keys: Keys {
+    if (old self).fits(keys) { @fits(keys) }
+  }
+
+  @loose.push(item)
+}
+
 fn Regroup.stop_guessing(edit self) {
   claim is_permutation(@items(), (old self).items()) and @rest == old @rest
   claim @guesses.is_empty() and @anchored == @found.size

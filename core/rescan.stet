@@ -12,19 +12,17 @@ spec fn Link.fits(self, item: Int, keys: Keys) -> Bool {
   self is :unknown or (self is :rising) == precedes(item, item + 1, keys)
 }
 
-// It asks about the link `at`, which is past the end once it has ended. The links are still kept
-// then, so that a later rescan needn't ask about them again.
-pub type Rescan { pub readonly stretch: Stretch, links: List<Link>, at: Size }
-  claim @links.size == @stretch.last - @stretch.first and @at <= @links.size
+// A link for each item of a stretch but its last. They outlive a rescan, so that a later one
+// needn't ask about them again.
+pub type Links { pub readonly stretch: Stretch, list: List<Link> }
+  claim @list.size == @stretch.last - @stretch.first
 
-pub spec fn Rescan.links_left(self) -> Int { @links.size - @at }
-
-pub spec fn Rescan.fits(self, keys: Keys) -> Bool {
-  every at, link in @links { link.fits(@stretch.first + at, keys) }
+pub spec fn Links.fits(self, keys: Keys) -> Bool {
+  every at, link in @list { link.fits(@stretch.first + at, keys) }
 }
 
-// Begins with what the runs show, and what an earlier rescan of this listing knew.
-pub fn Rescan.new(stretch: Stretch, runs: [Run], earlier: Box<Rescan>?) -> Rescan {
+// Returns what the runs show, and what an earlier rescan of this listing found.
+pub fn Links.known_from(stretch: Stretch, runs: [Run], earlier: Box<Links>?) -> Links {
   claim result.stretch == stretch
   claim every keys: Keys {
     if (every run in runs { is_run(run, keys) })
@@ -33,26 +31,24 @@ pub fn Rescan.new(stretch: Stretch, runs: [Run], earlier: Box<Rescan>?) -> Resca
     }
   }
 
-  var rescan = ended_rescan(stretch)
+  var links = unknown_links(stretch)
   if earlier is some(known) {
-    for at, link in known.links { rescan.note(known.stretch.first + at, link) }
+    for at, link in known.list { links.note(known.stretch.first + at, link) }
   }
 
-  for run in runs { rescan.note_run(run) }
-  rescan.go_on_from(0)
-  rescan
+  for run in runs { links.note_run(run) }
+  links
 }
 
-fn ended_rescan(stretch: Stretch) -> Rescan {
-  size = stretch.last - stretch.first
-  Rescan { stretch, links: List.filled(size, Link.unknown), at: size }
+fn unknown_links(stretch: Stretch) -> Links {
+  Links { stretch, list: List.filled(stretch.last - stretch.first, Link.unknown) }
 }
 
-fn Rescan.note(edit self, item: Index, link: Link) {
-  if @stretch.first <= item < @stretch.last { @links[item - @stretch.first] = link }
+fn Links.note(edit self, item: Index, link: Link) {
+  if @stretch.first <= item < @stretch.last { @list[item - @stretch.first] = link }
 }
 
-fn Rescan.note_run(edit self, run: [Index]) {
+fn Links.note_run(edit self, run: [Index]) {
   claim @stretch == old @stretch
   claim every keys: Keys {
     if (old self).fits(keys) and is_run(run, keys) { @fits(keys) }
@@ -65,47 +61,15 @@ fn Rescan.note_run(edit self, run: [Index]) {
   }
 }
 
-// Moves to the next link that's unknown, unless one before that goes against the first.
-fn Rescan.go_on_from(edit self, from: Size) {
-  require from <= @links.size
-  claim @at >= from and @stretch == old @stretch and @links == old @links
-
-  var at = from
-  while at < @links.size and @links[at] is not :unknown {
-    at = if @links[at] == @links[0] { at + 1 } else { @links.size }
-  }
-
-  @at = at
-}
-
-// Returns none once it has ended.
-pub fn Rescan.question(self) -> Question? {
-  if @at == @links.size { return none }
-  Question { first: @stretch.first + @at, second: @stretch.first + @at + 1 }
-}
-
-pub fn Rescan.answer(edit self, is_before: Bool) {
-  proved require @question() is not none
-  claim 0 <= @links_left() < (old self).links_left() and @stretch == old @stretch
-  claim every keys: Keys {
-    if (old self).fits(keys) and is_true_answer((old self).question(), is_before, keys) {
-      @fits(keys)
-    }
-  }
-
-  @links[@at] = if is_before { :rising } else { :falling }
-  @go_on_from(if @links[@at] == @links[0] { @at + 1 } else { @links.size })
-}
-
 // Returns the longest start of the stretch that's known to be in order, and whether it rises.
-pub fn Rescan.found(self) -> (Stretch, Bool) {
+pub fn Links.first_run(self) -> (Stretch, Bool) {
   claim every keys: Keys {
     if @fits(keys) { result.0.is_in_order(result.1, keys) }
   }
 
-  is_rising = @links.first() == Link.rising
+  is_rising = @list.first() == Link.rising
   var found = Stretch { first: @stretch.first, last: @stretch.first }
-  for at, link in @links {
+  for at, link in @list {
     invariant found.first == @stretch.first and found.last == @stretch.first + at
     invariant every keys: Keys {
       if @fits(keys) { found.is_in_order(is_rising, keys) }
@@ -118,25 +82,78 @@ pub fn Rescan.found(self) -> (Stretch, Bool) {
   (found, is_rising)
 }
 
-// Returns an ended rescan that knows the links between kept items that are still neighbors.
-pub fn Rescan.carried(self, changes: Changes) -> Rescan? {
-  claim if result is some(rescan) {
-    rescan.question() is none and every old_keys: Keys {
+// Returns the links between kept items that are still neighbors, or none if all the items are gone.
+pub fn Links.carried(self, changes: Changes) -> Links? {
+  claim if result is some(links) {
+    every old_keys: Keys {
       every keys: Keys {
-        if changes.keeps(old_keys, keys) and @fits(old_keys) { rescan.fits(keys) }
+        if changes.keeps(old_keys, keys) and @fits(old_keys) { links.fits(keys) }
       }
     }
   }
 
-  kept = changes.carry(List.filled_by(@links.size + 1, at => Index(@stretch.first + at)))
+  kept = changes.carry(List.filled_by(@list.size + 1, at => Index(@stretch.first + at)))
   (first, last) = (try kept.min(), try kept.max())
-  var rescan = ended_rescan(Stretch { first, last })
-  for at, link in @links {
+  var links = unknown_links(Stretch { first, last })
+  for at, link in @list {
     item = changes.new_index(@stretch.first + at) else continue
     if changes.new_index(@stretch.first + at + 1) is some(next) and next == item + 1 {
-      rescan.note(item, link)
+      links.note(item, link)
     }
   }
 
+  links
+}
+
+// It asks about the link `at`, which is past the end once it has ended.
+pub type Rescan { pub readonly links: Links, at: Size }
+  claim @at <= @links.list.size
+
+pub spec fn Rescan.links_left(self) -> Int { @links.list.size - @at }
+
+pub fn Rescan.new(take links: Links) -> Rescan {
+  claim result.links == old links
+
+  var rescan = Rescan { links, at: 0 }
+  rescan.go_on_from(0)
   rescan
 }
+
+// Moves to the next link that's unknown, unless one before that goes against the first.
+fn Rescan.go_on_from(edit self, from: Size) {
+  require from <= @links.list.size
+  claim @at >= from and @links == old @links
+
+  list = @links.list
+  var at = from
+  while at < list.size and list[at] is not :unknown {
+    at = if list[at] == list[0] { at + 1 } else { list.size }
+  }
+
+  @at = at
+}
+
+pub fn Rescan.is_done(self) -> Bool { @at == @links.list.size }
+
+// Returns none once it has ended.
+pub fn Rescan.question(self) -> Question? {
+  if @is_done() { return none }
+  first = @links.stretch.first + @at
+  Question { first, second: first + 1 }
+}
+
+pub fn Rescan.answer(edit self, is_before: Bool) {
+  proved require not @is_done()
+  claim 0 <= @links_left() < (old self).links_left() and @links.stretch == old @links.stretch
+  claim every keys: Keys {
+    if (old @links).fits(keys) and is_true_answer((old self).question(), is_before, keys) {
+      @links.fits(keys)
+    }
+  }
+
+  link: Link = if is_before { :rising } else { :falling }
+  @links.list[@at] = link
+  @go_on_from(if link == @links.list[0] { @at + 1 } else { @links.list.size })
+}
+
+pub fn Rescan.into_links(take self) -> Links { take @links }

@@ -11,7 +11,13 @@ pub fn Block.of_run(take run: Run) -> Block {
   bounds = Bounds { least: run.first(), greatest: run.last() }
   var pile = Pile {}
   pile.add_run(run)
-  Block { size: pile.size(), bounds, bad_splits: 0, was_sorted: true, work: :waiting(pile) }
+  Block {
+    size: pile.size(),
+    bounds,
+    bad_splits: 0,
+    was_sorted: true,
+    stage: :working(:waiting(pile)),
+  }
 }
 
 pub fn Block.of_regroup(take regroup: Regroup) -> Block {
@@ -21,19 +27,26 @@ pub fn Block.of_regroup(take regroup: Regroup) -> Block {
   }
 
   size = regroup.size()
-  work: Work = if regroup.question() is none {
-    :waiting(regroup.into_pile())
+  stage: Stage = if regroup.question() is none {
+    :working(:waiting(regroup.into_pile()))
   } else {
     :regrouping(Box.of(regroup))
   }
 
-  var block = Block { size, bad_splits: 0, was_sorted: true, work }
+  var block = Block { size, bad_splits: 0, was_sorted: true, stage }
   block.follow_listing()
   block
 }
 
+fn Stage.end_regroup(edit self) {
+  proved require self is :regrouping(_)
+
+  :regrouping(regroup) = @take_out() else panic("it was regrouping")
+  self = :working(:waiting(regroup.into_pile()))
+}
+
 pub fn Block.regroup(self) -> read Regroup? {
-  if @work is :regrouping(regroup) { regroup } else { none }
+  if @stage is :regrouping(regroup) { regroup } else { none }
 }
 
 // Returns the items in order, if they were sorted before a refresh and no new item is among them.
@@ -44,7 +57,11 @@ pub fn Block.known_order(self) -> [Index]? {
     }
   }
 
-  if @was_sorted and @work is :waiting(pile) and pile.is_one_run() { pile.runs[0] } else { none }
+  if @was_sorted and @stage is :working(:waiting(pile)) and pile.is_one_run() {
+    pile.runs[0]
+  } else {
+    none
+  }
 }
 
 // Returns a block of the items that were kept, by their new indexes.
@@ -56,8 +73,36 @@ pub fn Block.carried(self, changes: Changes) -> Block {
     }
   }
 
-  earlier = @rescanned_work()
-  var pile = (copy earlier).into_pile().carried(changes)
+  @lend_work(work => @carried_with(work, changes))
+}
+
+// Lets `look` see the work that a refresh goes on from. That ends any pass where it has got to.
+fn Block.lend_work<T: Owned>(self, look: fn(Work) -> T) -> T {
+  match @stage {
+    :regrouping(regroup) => look(:waiting((copy regroup).into_pile()))
+    :rescanning(rescan, paused) => paused.lend_after(rescan.links, @size, look)
+    :working(work) => if @links is some(links) {
+      work.lend_after(links, @size, look)
+    } else {
+      look(work)
+    }
+  }
+}
+
+// Does the job of `carried`, as if the block's work were `old_work`.
+fn Block.carried_with(self, old_work: Work, changes: Changes) -> Block {
+  proved require old_work.is_valid() and is_permutation(old_work.items(), @items())
+  proved require @bad_splits < strategy.max_bad_splits or not old_work.leads_to_a_split()
+  claim changes.carries(@items(), result.items()) and result.has_its_bounds()
+  claim every old_keys: Keys {
+    every keys: Keys {
+      if changes.keeps(old_keys, keys) and @fits(old_keys) and old_work.fits(old_keys) {
+        result.fits(keys)
+      }
+    }
+  }
+
+  var pile = (copy old_work).into_pile().carried(changes)
   if pile.runs.is_empty() and pile.loose.size == 1 { pile.add_run([pile.take_loose()]) }
   prove changes.carries(@items(), pile.items())
   spec kept = pile.items()
@@ -68,20 +113,20 @@ pub fn Block.carried(self, changes: Changes) -> Block {
   }
 
   (size, bounds) = (pile.size(), @bounds.carried(changes, pile))
-  work = earlier.carried(changes) else :waiting(pile)
+  work = old_work.carried(changes) else :waiting(pile)
   prove changes.carries(@items(), work.items())
   prove is_permutation(work.items(), kept)
   proof bounds.still_hold(@bounds, changes, @items(), work.items())
-  lost_pivots = @lost_pivots +% u8(earlier is :splitting(_) and work is :waiting(_))
-  rescan = @rescan?.carried(changes).map(each => Box.of(each))
+  lost_pivots = @lost_pivots +% u8(old_work is :splitting(_) and work is :waiting(_))
+  links = @latest_links()?.carried(changes).map(each => Box.of(each))
   Block {
     size,
     bounds,
     bad_splits: @bad_splits,
     was_sorted: @was_sorted,
     lost_pivots,
-    work,
-    rescan,
+    stage: :working(work),
+    links,
   }
 }
 
@@ -89,7 +134,7 @@ pub fn Block.carried(self, changes: Changes) -> Block {
 fn Work.carried(self, changes: Changes) -> Work? {
   proved require @is_valid()
   claim if result is some(work) {
-    work.is_valid() and (work is :sorting(_) or self is :sampling(_, _) | :splitting(_))
+    work.is_valid() and (work is :sorting(_) or @leads_to_a_split())
   }
 
   claim if result is some(work) { changes.carries(@items(), work.items()) }
@@ -105,7 +150,7 @@ fn Work.carried(self, changes: Changes) -> Work? {
     :sorting(sort) => :sorting(Box.of(try sort.carried(changes)))
     :sampling(pile, sample) => :sampling(pile.carried(changes), Box.of(try sample.carried(changes)))
     :splitting(partition) => :splitting(Box.of(try partition.carried(changes)))
-    :waiting(_) | :regrouping(_) => none
+    :waiting(_) => none
   }
 }
 
@@ -122,18 +167,33 @@ pub fn Block.add(edit self, item: Index, passed: Bounds) {
   if @bounds.least != passed.least { @bounds.least = none }
   if @bounds.greatest != passed.greatest { @bounds.greatest = none }
 
-  match edit @work {
-    :waiting(pile) | :sampling(pile, _) => pile.loose.push(item)
-    :sorting(sort) if not sort.is_done() => sort.add(item)
-    :splitting(partition) => partition.add(item)
-    else => {
-      var pile = replace(edit @work, :waiting(Pile {})).into_pile()
-      pile.loose.push(item)
-      @work = :waiting(pile)
-    }
+  match edit @stage {
+    :regrouping(regroup) => regroup.add(item)
+    :rescanning(_, paused) => paused.add(item)
+    :working(work) => work.add(item)
   }
 
   @size += 1
+}
+
+fn Work.add(edit self, item: Index) {
+  proved require @is_valid()
+  claim @is_valid() and (not @leads_to_a_split() or (old self).leads_to_a_split())
+  claim is_permutation(@items(), (old self).items() + [item])
+  claim every keys: Keys {
+    if (old self).fits(keys) { @fits(keys) }
+  }
+
+  match edit self {
+    :waiting(pile) | :sampling(pile, _) => pile.loose.push(item)
+    :sorting(sort) if not sort.is_done() => sort.add(item)
+    :splitting(partition) => partition.add(item)
+    :sorting(_) => {
+      var pile = @take_out().into_pile()
+      pile.loose.push(item)
+      self = :waiting(pile)
+    }
+  }
 }
 
 pub fn Block.add_all(edit self, items: [Index]) {
@@ -150,7 +210,7 @@ pub fn Block.add_all(edit self, items: [Index]) {
   }
 }
 
-pub fn Block.runs(self) -> List<Run> { @rescanned_work().into_pile().runs }
+pub fn Block.runs(self) -> List<Run> { @lend_work(work => (copy work).into_pile().runs) }
 
 pub fn Block.search_for(self, end: End) -> Search {
   proved require @size > 0
@@ -159,7 +219,11 @@ pub fn Block.search_for(self, end: End) -> Search {
     if @fits(keys) { result.fits(@items(), keys) }
   }
 
-  Search((copy @work).into_pile(), end)
+  match @stage {
+    :regrouping(regroup) => Search((copy regroup).into_pile(), end)
+    :rescanning(_, paused) => Search((copy paused).into_pile(), end)
+    :working(work) => Search((copy work).into_pile(), end)
+  }
 }
 
 pub fn Block.set_bound(edit self, end: End, item: Index) {
