@@ -88,14 +88,14 @@ pub spec fn Search.fits(self, items: [Index], keys: Keys) -> Bool {
 }
 
 // Of each run, only the item at that end is a candidate.
-pub fn Search.new(take pile: Pile, end: End) -> Search {
+pub fn Search.new(pile: Pile, end: End) -> Search {
   proved require pile.has_no_empty_run() and pile.items().size > 0
-  claim result.end == end and result.is_among((old pile).items())
+  claim result.end == end and result.is_among(pile.items())
   claim every keys: Keys {
-    if (old pile).fits(keys) { result.fits((old pile).items(), keys) }
+    if pile.fits(keys) { result.fits(pile.items(), keys) }
   }
 
-  var candidates = take pile.loose
+  var candidates = copy pile.loose
   for run in pile.runs {
     candidates.push(if end is :least { run[0] } else { run[run.size - 1] })
   }

@@ -121,39 +121,39 @@ pub fn Pile.stretch(self) -> Stretch? {
   if is_here.has(false) { none } else { Stretch { first, last } }
 }
 
-// Makes one run of the loose items and whole runs that are within a stretch that's in order.
-// Returns how many of them it joined.
-pub fn Pile.join(edit self, stretch: Stretch, is_rising: Bool) -> Size {
+// Returns the pile with one run made of the loose items and whole runs that are within a stretch
+// that's in order, and how many of them were joined.
+pub fn Pile.joined(self, stretch: Stretch, is_rising: Bool) -> (Pile, Size) {
   proved require @has_no_empty_run()
-  claim is_permutation(@items(), (old self).items()) and @has_no_empty_run()
+  claim is_permutation(result.0.items(), @items()) and result.0.has_no_empty_run()
   claim every keys: Keys {
-    if (old self).fits(keys) and stretch.is_in_order(is_rising, keys) { @fits(keys) }
+    if @fits(keys) and stretch.is_in_order(is_rising, keys) { result.0.fits(keys) }
   }
 
-  var joined = take_where(edit @loose, item => stretch.has(item)), others = Pile {}
-  var pieces = joined.size
+  var loose = copy @loose, others = Pile {}
+  var joined = take_where(edit loose, item => stretch.has(item)), count = joined.size
   for at, run in @runs {
     invariant is_permutation(
-      joined + others.items() + @loose,
-      old @loose + @runs[..at].flat_map(each => each),
+      joined + others.items() + loose,
+      @loose + @runs[..at].flat_map(each => each),
     )
-    invariant others.loose.is_empty() and others.has_no_empty_run() and 0 <= pieces <= joined.size
+    invariant others.loose.is_empty() and others.has_no_empty_run() and 0 <= count <= joined.size
     invariant every item in joined { stretch.has(item) }
     invariant every keys: Keys {
-      if (old self).fits(keys) { others.fits(keys) }
+      if @fits(keys) { others.fits(keys) }
     }
 
     if run.all(item => stretch.has(item)) {
       joined.extend(run)
-      pieces += 1
+      count += 1
     } else {
       others.add_run(run)
     }
   }
 
   run = into_run(joined, proof_only(stretch), is_rising)
-  @runs = if run.is_empty() { take others.runs } else { [run] + others.runs }
-  pieces
+  runs = if run.is_empty() { take others.runs } else { [run] + others.runs }
+  (Pile { runs, loose }, count)
 }
 
 fn into_run(take items: List<Index>, stretch: ProofOnly<Stretch>, is_rising: Bool) -> Run {

@@ -165,13 +165,12 @@ pub fn Tree.list_known_order(self, edit out: List<Index>) {
 }
 
 fn list_longest_run(block: Block, edit out: List<Index>) {
-  runs = block.runs()
-  if runs.max_by(run => run.size) is some(longest) { out.extend(longest) }
+  block.lend_runs(runs => if runs.max_by(run => run.size) is some(longest) { out.extend(longest) })
 }
 
 // Whether that run is all that it knows, apart from a step in progress.
 pub fn Tree.knows_only_one_run(self) -> Bool {
-  self is :sorted(_) or (self is :open(block) and block.runs().size <= 1)
+  self is :sorted(_) or (self is :open(block) and block.lend_runs(runs => runs.size <= 1))
 }
 
 // Returns a balanced tree, in which the parts whose order is known are settled.

@@ -38,6 +38,7 @@ pub fn Block.of_regroup(take regroup: Regroup) -> Block {
   block
 }
 
+// Stops the pass over moved items, and leaves the work waiting with what it has found.
 fn Stage.end_regroup(edit self) {
   proved require self is :regrouping(_)
 
@@ -76,7 +77,8 @@ pub fn Block.carried(self, changes: Changes) -> Block {
   @lend_work(work => @carried_with(work, changes))
 }
 
-// Lets `look` see the work that a refresh goes on from. That ends any pass where it has got to.
+// Lets `look` see the work that a refresh goes on from, which is what a pass would leave if it
+// ended now.
 fn Block.lend_work<T: Owned>(self, look: fn(Work) -> T) -> T {
   match @stage {
     :regrouping(regroup) => look(:waiting((copy regroup).into_pile()))
@@ -102,7 +104,7 @@ fn Block.carried_with(self, old_work: Work, changes: Changes) -> Block {
     }
   }
 
-  var pile = (copy old_work).into_pile().carried(changes)
+  var pile = old_work.lend_pile(old_pile => old_pile.carried(changes))
   if pile.runs.is_empty() and pile.loose.size == 1 { pile.add_run([pile.take_loose()]) }
   prove changes.carries(@items(), pile.items())
   spec kept = pile.items()
@@ -117,14 +119,14 @@ fn Block.carried_with(self, old_work: Work, changes: Changes) -> Block {
   prove changes.carries(@items(), work.items())
   prove is_permutation(work.items(), kept)
   proof bounds.still_hold(@bounds, changes, @items(), work.items())
-  lost_pivots = @lost_pivots +% u8(old_work is :splitting(_) and work is :waiting(_))
+  has_lost_pivot = old_work is :splitting(_) and work is :waiting(_)
   links = @latest_links()?.carried(changes).map(each => Box.of(each))
   Block {
     size,
     bounds,
     bad_splits: @bad_splits,
     was_sorted: @was_sorted,
-    lost_pivots,
+    lost_pivots: @lost_pivots +% u8(has_lost_pivot),
     stage: :working(work),
     links,
   }
@@ -210,7 +212,10 @@ pub fn Block.add_all(edit self, items: [Index]) {
   }
 }
 
-pub fn Block.runs(self) -> List<Run> { @lend_work(work => (copy work).into_pile().runs) }
+// Lets `look` see the runs that a refresh would keep.
+pub fn Block.lend_runs<T: Owned>(self, look: fn([Run]) -> T) -> T {
+  @lend_work(work => work.lend_pile(pile => look(pile.runs)))
+}
 
 pub fn Block.search_for(self, end: End) -> Search {
   proved require @size > 0
@@ -221,8 +226,8 @@ pub fn Block.search_for(self, end: End) -> Search {
 
   match @stage {
     :regrouping(regroup) => Search((copy regroup).into_pile(), end)
-    :rescanning(_, paused) => Search((copy paused).into_pile(), end)
-    :working(work) => Search((copy work).into_pile(), end)
+    :rescanning(_, paused) => paused.lend_pile(pile => Search(pile, end))
+    :working(work) => work.lend_pile(pile => Search(pile, end))
   }
 }
 

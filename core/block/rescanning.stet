@@ -10,6 +10,9 @@
 
 part of block
 
+// How a block's items lie in the listing. They're `scattered` unless they're a stretch of it.
+type Outlook = scattered | out_of_order | may_be_in_order(Links)
+
 // After a refresh, begins a rescan if the items are a stretch of the listing that may be in order.
 pub fn Block.follow_listing(edit self) {
   claim @splits_left() == (old self).splits_left()
@@ -20,12 +23,11 @@ pub fn Block.follow_listing(edit self) {
 
   if edit @stage is :working(work) {
     earlier_links = @links.take()
-    pile = (copy work).into_pile()
-    stretch = pile.stretch() else return
-    if edit work is :waiting(waiting) { waiting.sort_loose() }
-    if not [true, false].any(is_rising => work.agrees_with_listing(pile, is_rising)) { return }
+    outlook = work.lend_pile(pile => work.outlook(pile, earlier_links))
+    if outlook is not :scattered and edit work is :waiting(pile) { pile.sort_loose() }
+    :may_be_in_order(links) = take outlook else return
 
-    rescan = Rescan(Links.known_from(stretch, pile.runs, earlier_links))
+    rescan = Rescan(links)
     is_done = rescan.is_done()
     paused = work.take_out()
     @stage = :rescanning(Box.of(rescan), Box.of(paused))
@@ -33,7 +35,24 @@ pub fn Block.follow_listing(edit self) {
   }
 }
 
-// Whether all that's known of its items, which are `pile`, suits a listing that's sorted that way.
+// Goes by all that's known of its items, which are `pile`.
+fn Work.outlook(self, pile: Pile, earlier_links: Box<Links>?) -> Outlook {
+  claim if result is :may_be_in_order(links) {
+    links.stretch.is_among(pile.items()) and every keys: Keys {
+      if pile.fits(keys) and (if earlier_links is some(known) { known.fits(keys) }) {
+        links.fits(keys)
+      }
+    }
+  }
+
+  stretch = pile.stretch() else return :scattered
+  if not [true, false].any(is_rising => @agrees_with_listing(pile, is_rising)) {
+    return :out_of_order
+  }
+
+  :may_be_in_order(Links.known_from(stretch, pile.runs, earlier_links))
+}
+
 fn Work.agrees_with_listing(self, pile: Pile, is_rising: Bool) -> Bool {
   if self is :splitting(partition) and not partition.agrees_with_listing(is_rising) { return false }
   pile.agrees_with_listing(is_rising)
@@ -74,10 +93,9 @@ fn Work.shortcut(self, links: Links, size: Size) -> Pile? {
     }
   }
 
-  var pile = (copy self).into_pile()
   (stretch, is_rising) = links.first_run()
-  saved = pile.join(stretch, is_rising) - 1
-  if pile.is_one_run() or saved > @cost_so_far(size) { pile } else { none }
+  (pile, count) = @lend_pile(unjoined => unjoined.joined(stretch, is_rising))
+  if pile.is_one_run() or count - 1 > @cost_so_far(size) { pile } else { none }
 }
 
 // About how many comparisons it would lose by giving up the step in progress.
