@@ -26,22 +26,26 @@ spec fn levels_fit(entries: [Entry], keys: Keys) -> Bool {
   }
 }
 
+// A listing that's in order would have the item that was found at `position` at this index, or else
+// one of its equals. Each later item would be one index further on.
+type Landmark { position: Size, index: Index }
+
 // `rest` is taken from the end. Its order is only expected, so an item that breaks it is made
 // loose.
 //
 // A sorted folder may only take one pass, new items included. So until a guess proves wrong, the
-// pass guesses that the listing is in order, and takes each of the `guesses` once it has found as
-// many items as that one is away from `start`. Only the first `anchored` items found are known to
-// lead on to the rest, and the others are all guesses.
+// pass guesses that the listing is in order, and tries each of the `guesses` at the position that
+// the landmark gives it. Only the first `anchored` items found are known to lead on to the rest.
+// The others are all guesses, and are given up if one proves wrong.
 pub type Regroup {
   found: List<Entry>,
   anchored: Size,
   rest: List<Index>,
-  start: Int,
-  guesses: List<Index>,
+  landmark: Landmark = Landmark { position: 0, index: 0 },
+  guesses: List<Index> = [],
   loose: List<Index>,
 }
-  claim 0 < @anchored <= @found.size and levels_rise(@found) and -(1 << 57) <= @start <= 1 << 57
+  claim 0 < @anchored <= @found.size and levels_rise(@found)
   claim every entry in @found { entry.level + @rest.size + @guesses.size <= Size.max_items() }
 
 pub spec fn Regroup.items(self) -> [Index] { items_of(@found) + @rest + @guesses + @loose }
@@ -62,6 +66,7 @@ pub fn Regroup.new(order: [Index], count: Size) -> Regroup {
   claim every keys: Keys { result.fits(keys) }
 
   var is_listed = List.filled(count, false), rest = List<Index>()
+  rest.reserve(order.size)
   for at, item in reverse order {
     invariant is_listed.size == count and if at < order.size { rest.size > 0 }
     invariant every index: Index { rest.count_of(index) == Int(is_listed.get(index) == true) }
@@ -70,29 +75,45 @@ pub fn Regroup.new(order: [Index], count: Size) -> Regroup {
     is_listed[item] = true
   }
 
-  // A listing in the opposite order is read from its end.
-  is_falling = falls(order)
-  start = if is_falling { order[0] } else { order.min() else panic("there are items") }
-  var guesses = List<Index>(), loose = List<Index>()
+  var loose = List<Index>()
+  loose.reserve(count - rest.size)
   for item in 0..count {
     invariant every index: Index {
-      guesses.count_of(index) + loose.count_of(index) == Int(index < item and not is_listed[index])
+      loose.count_of(index) == Int(index < item and not is_listed[index])
     }
 
-    if is_listed[item] { continue }
-    if (item < start) == is_falling { guesses.push(item) } else { loose.push(item) }
+    if not is_listed[item] { loose.push(item) }
   }
 
-  if not is_falling { guesses.reverse() }
-  proof ranks.counts_give_the_size(rest + guesses + loose, count)
+  proof ranks.counts_give_the_size(rest + loose, count)
   first = rest.remove(rest.size - 1)
-  Regroup { found: [Entry { item: first, level: 0 }], anchored: 1, rest, start, guesses, loose }
+  var regroup = Regroup { found: [Entry { item: first, level: 0 }], anchored: 1, rest, loose }
+
+  // A listing that's in order has the first item found before all the rest.
+  is_rising = not falls(order)
+  reached = if is_rising { order.min() else panic("there are items") } else { order[0] }
+  regroup.guess_beyond(reached, is_rising)
+  regroup
 }
 
 pub fn Regroup.size(self) -> Size { @found.size + @rest.size + @guesses.size + @loose.size }
 
+// Makes guesses of the loose items that the listing has beyond `reached`, which is where it would
+// have the last item found if it were in order.
+fn Regroup.guess_beyond(edit self, reached: Index, is_rising: Bool) {
+  proved require @guesses.is_empty() and @items().size <= Size.max_items()
+  proved require every at, entry in @found { entry.level <= at }
+  claim is_permutation(@items(), (old self).items()) and @found == old @found
+
+  @landmark = Landmark { position: @found.size - 1, index: reached }
+  var guesses = take_where(edit @loose, item => (item >= reached) == is_rising)
+  guesses.sort_by_int(item => -place_of(item, is_rising))
+  @guesses = guesses
+}
+
 fn Regroup.is_guess_next(self) -> Bool {
-  @guesses.last() is some(guess) and (guess - @start).abs() == @found.size
+  guess = @guesses.last() else return false
+  (guess - @landmark.index).abs() == @found.size - @landmark.position
 }
 
 // Returns none at the end of the pass.
@@ -118,7 +139,11 @@ pub fn Regroup.answer(edit self, answer: Answer) -> Bool {
     item = if is_guess { @guesses.remove(@guesses.size - 1) } else { @rest.remove(@rest.size - 1) }
     level = @found[@found.size - 1].level
     @found.push(Entry { item, level: if answer.is_tie { level } else { level + 1 } })
-    if not is_guess or (answer.is_tie and @anchored == @found.size - 1) { @anchored = @found.size }
+
+    // A guess that equals an anchored item leads on to the rest just as that one does. Otherwise a
+    // long stretch of equal guesses could be given up, and tried again, at every refresh.
+    equals_an_anchor = answer.is_tie and @anchored == @found.size - 1
+    if not is_guess or equals_an_anchor { @anchored = @found.size }
   } else if is_guess or @anchored < @found.size {
     @stop_guessing()
   } else {
@@ -193,7 +218,7 @@ pub fn Regroup.carried(self, changes: Changes, old_indexes: [Int]) -> Regroup? {
     return if rest.is_empty() { none } else { Regroup(rest.reversed(), old_indexes.size) }
   }
 
-  var regroup = Regroup { found: renumbered(found), anchored, rest, start: 0, guesses: [], loose }
+  var regroup = Regroup { found: renumbered(found), anchored, rest, loose }
   regroup.guess_again()
   regroup
 }
@@ -208,43 +233,29 @@ fn Regroup.guess_again(edit self) {
   }
 
   order = @found[..@anchored].map(entry => entry.item) + @rest.reversed()
-  is_falling = falls(order) and furthest_place(@found, true) is not none
-  furthest = furthest_place(@found, is_falling) else return @stop_guessing()
+  is_rising = not falls(order) or furthest_place(@found, is_rising: false) is none
+  furthest = furthest_place(@found, is_rising) else return @stop_guessing()
 
   // The guesses that it has taken only stand if the listing has all the rest after them.
-  if @rest.any(item => place_of(item, is_falling) < furthest) { @stop_guessing() }
-  @take_guesses(is_falling)
-}
+  if @rest.any(item => place_of(item, is_rising) < furthest) { @stop_guessing() }
 
-// Makes guesses of the loose items that the listing has beyond the place that the pass has reached.
-fn Regroup.take_guesses(edit self, is_falling: Bool) {
-  proved require @guesses.is_empty() and @items().size <= Size.max_items()
-  proved require every at, entry in @found { entry.level <= at }
-  claim is_permutation(@items(), (old self).items()) and @found == old @found
-
-  // A listing that's in order has the last item found here, or else one of its equals.
   var listed = @found.map(entry => entry.item) + @rest
-  listed.sort_by_int(item => place_of(item, is_falling))
-  reached = listed[@found.size - 1]
-  @start = if is_falling { reached + @found.size - 1 } else { reached - @found.size + 1 }
-
-  var guesses = take_where(edit @loose, item => (item < reached) == is_falling)
-  guesses.sort_by_int(item => -place_of(item, is_falling))
-  @guesses = guesses
+  listed.sort_by_int(item => place_of(item, is_rising))
+  @guess_beyond(listed[@found.size - 1], is_rising)
 }
 
 // A listing in the opposite order is read from its end.
-fn place_of(item: Index, is_falling: Bool) -> Int {
-  if is_falling { -item } else { item }
+fn place_of(item: Index, is_rising: Bool) -> Int {
+  if is_rising { item } else { -item }
 }
 
 // Returns the furthest place of these items, or none if their levels show that the listing isn't in
 // order.
-fn furthest_place(found: [Entry], is_falling: Bool) -> Int? {
+fn furthest_place(found: [Entry], is_rising: Bool) -> Int? {
   var furthest = Int.min_value(), furthest_below = Int.min_value()
   for at, entry in found {
     if at > 0 and found[at - 1].level < entry.level { furthest_below = furthest }
-    place = place_of(entry.item, is_falling)
+    place = place_of(entry.item, is_rising)
     if place < furthest_below { return none }
     furthest = max(furthest, place)
   }
