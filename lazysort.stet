@@ -10,9 +10,10 @@ import ./core/callback {
 }
 import ./core/changes { Changes, is_listing, is_unchanged, keeps_keys }
 import ./core/check { Check }
-import ./core/moves
+import ./core/moves { PendingMoves }
 import ./core/ordering { Index, Keys, agree_below, is_run }
 import ./core/ranks { has_each_index_once, rank_of }
+import ./core/refresh
 import ./core/strategy { Span }
 import ./core/tree { Tree }
 import ./core/unbroken { State }
@@ -28,8 +29,7 @@ pub type Problem =
 pub type Sorter {
   pub readonly count: Size,
   tree: Tree,
-  // The order that its items had before a few of them moved, until a request begins to place those.
-  earlier_order: List<Index> = [],
+  pending_moves: PendingMoves = PendingMoves {},
   unfinished_check: Check? = none,
   pub readonly transcript: Transcript,
   // What it knew before its first answer, which is nothing unless it was made by a refresh.
@@ -107,7 +107,7 @@ export fn Sorter.new(count: Int) -> Sorter fails Problem {
   if not 0 <= count <= max_count { fail :out_of_range }
   Sorter {
     count,
-    tree: Tree(Block(List.filled_by(count, index => Index(index)))),
+    tree: Tree.leaf(Block(List.filled_by(count, index => Index(index)))),
     transcript: Transcript(count),
   }
 }
@@ -143,7 +143,7 @@ export fn Sorter.refresh(self, old_indexes: [Int]) -> Sorter fails Problem {
     return Sorter {
       count: @count,
       tree: copy @tree,
-      earlier_order: copy @earlier_order,
+      pending_moves: copy @pending_moves,
       transcript: @transcript,
       inherited: @inherited,
     }
@@ -151,8 +151,8 @@ export fn Sorter.refresh(self, old_indexes: [Int]) -> Sorter fails Problem {
 
   changes = Changes.of(old_indexes, @count) else fail :out_of_range
   count = old_indexes.size
-  (tree, earlier_order) = moves.refresh(@tree, @earlier_order, changes, old_indexes)
-  Sorter { count, inherited: proof_only(tree), tree, earlier_order, transcript: Transcript(count) }
+  (tree, pending_moves) = refresh.apply(@tree, @pending_moves, changes)
+  Sorter { count, inherited: proof_only(tree), tree, pending_moves, transcript: Transcript(count) }
 }
 
 // Returns every index, in order.
@@ -225,7 +225,9 @@ export fn Sorter.page(
   if start < 0 or size < 0 { fail :out_of_range }
   if start >= @count { return [] }
 
-  @earlier_order = []
+  // A request begins by placing the moved items, so they mustn't count toward a later pass as well.
+  @pending_moves = PendingMoves {}
+
   wanted = Span { from: start, to: start + min(size, @count - start) }
   @tree.settle(wanted, edit @transcript, compare) catch stop { fail :interrupted(stop) }
 

@@ -28,6 +28,6 @@ test "the proofs see every call of the callback" (history: List<(Call, u8)>, see
 }
 
 // These two tell a test whether earlier splits can add to the cost of a listing that's in order.
-pub fn knows_one_run(sorter: Sorter) -> Bool { sorter.tree.knows_only_one_run() }
+pub fn knows_one_run(sorter: Sorter) -> Bool { moves.knows_only_one_run(sorter.tree) }
 
 pub fn is_placing(sorter: Sorter) -> Bool { sorter.tree is :placing(_) }

@@ -43,7 +43,7 @@ test "the second part of a split knows its least item, until that's gone or may 
   expect before.bounds == Bounds {} and after.bounds == Bounds { least: pivot }
 
   gone = each(0, pivot)
-  var carried = after.carried(without(gone))
+  var carried = after.without(gone)
   bounds = carried.bounds
   expect if gone == pivot { bounds.least is none } else { bounds.least == Index(pivot - 1) }
 
@@ -53,16 +53,16 @@ test "the second part of a split knows its least item, until that's gone or may 
   expect carried.bounds == Bounds {}
 }
 
-// The listing of 1,000 items, without one of them.
-fn without(gone: Index) -> Changes {
+// Carries a block over to the listing of 1,000 items without one of them.
+fn Block.without(self, gone: Index) -> Block {
   kept = List.filled_by(1000, index => index).filter(index => index != gone)
-  Changes.of(kept, 1000) else panic("the indexes rise")
+  @carried(Changes.of(kept, 1000) else panic("the indexes rise"))
 }
 
 test "a sample goes on after an item is removed and another is added" {
   var block = scrambled_block()
   block.work_toward(first_ten, 60)
-  var carried = block.carried(without(999))
+  var carried = block.without(999)
   carried.add(999, Bounds {})
   expect carried.stage is :working(:sampling(_, sample))
     and (copy sample).into_pile().runs[0].size >= 15

@@ -38,7 +38,7 @@ pub spec fn are_new_items(items: [Index], old_indexes: [Int]) -> Bool {
 
 // Each list has an entry for every item of one listing, which is its index in the other.
 pub type Changes {
-  pub readonly old_indexes: ProofOnly<List<Int>>,
+  pub readonly old_indexes: [Int],
   new_indexes: List<Int>,
   pub readonly moves_any: Bool,
 }
@@ -46,6 +46,8 @@ pub type Changes {
   claim is_listing(@old_indexes, @new_indexes.size) and @old_indexes.size <= Size.max_items()
   claim every index, was in @old_indexes { was == absent or @new_indexes.get(was) == index }
   claim every was, index in @new_indexes { index == absent or @old_indexes.get(index) == was }
+
+pub fn Changes.count(self) -> Size { @old_indexes.size }
 
 pub fn Changes.old_count(self) -> Size { @new_indexes.size }
 
@@ -137,15 +139,15 @@ pub fn Changes.of(old_indexes: [Int], old_count: Size) -> Changes? {
     latest = was
   }
 
-  Changes { old_indexes: proof_only(old_indexes), new_indexes, moves_any }
+  Changes { old_indexes, new_indexes, moves_any }
 }
 
 // Returns the items that are new or have changed, in the order of the listing.
-pub fn new_items(old_indexes: [Int]) -> List<Index> {
-  claim are_new_items(result, old_indexes)
+pub fn Changes.new_items(self) -> List<Index> {
+  claim are_new_items(result, @old_indexes)
 
   var items = List<Index>()
-  for index, was in old_indexes {
+  for index, was in @old_indexes {
     if was == absent { items.push(index) }
   }
 

@@ -5,6 +5,7 @@ import ./block { Block }
 import ./bounds { Bounds, End }
 import ./changes { Changes }
 import ./ordering { Index, Keys, are_split }
+import ./tree { Tree, height_limit }
 
 // Each part's items come before the next one's. Nothing is known about the `arrivals`.
 pub data Layout { parts: List<Box<Block>> = [], arrivals: List<Index> = [] }
@@ -17,7 +18,7 @@ pub spec fn are_in_order(parts: [Box<Block>], keys: Keys) -> Bool {
   }
 }
 
-pub proof fn parts_are_split(parts: [Box<Block>], cut: Size) {
+proof fn parts_are_split(parts: [Box<Block>], cut: Size) {
   require cut <= parts.size
   claim items_of(parts) == items_of(parts[..cut]) + items_of(parts[cut..])
   claim every keys: Keys {
@@ -61,7 +62,7 @@ pub spec fn Layout.is_valid(self) -> Bool {
 
 pub spec fn Layout.fits(self, keys: Keys) -> Bool { are_in_order(@parts, keys) }
 
-pub fn size_of(parts: [Box<Block>]) -> Size {
+fn size_of(parts: [Box<Block>]) -> Size {
   proved require items_of(parts).size <= Size.max_items()
   claim result == items_of(parts).size
 
@@ -172,4 +173,45 @@ pub fn Layout.set_bound(edit self, part: Size, end: End, item: Index) {
   }
 
   @parts[part].set_bound(end, item)
+}
+
+// Returns a balanced tree, in which the parts whose order is known are settled.
+pub fn balanced_tree(take parts: List<Box<Block>>) -> Tree {
+  proved require items_of(parts).size <= Size.max_items()
+
+  take_parts_from(0, edit parts)
+}
+
+fn take_parts_from(from: Size, edit parts: List<Box<Block>>) -> Tree {
+  require from <= parts.size
+  proved require items_of(parts[from..]).size <= Size.max_items()
+  decreases parts.size - from
+  spec taken = (old parts)[from..]
+  claim identical(parts, (old parts)[..from])
+  claim result.is_valid() and is_permutation(result.items(), items_of(taken))
+  claim result.max_height() <= height_limit(taken.size, items_of(taken).size)
+  claim every keys: Keys {
+    if are_in_order(taken, keys) { result.fits(keys) }
+  }
+
+  if from == parts.size { return :sorted([]) }
+  if from + 1 == parts.size { return refreshed_leaf(parts.remove(from)) }
+
+  middle = (from + parts.size) / 2
+  proof parts_are_split(taken, middle - from)
+  cut = size_of(parts[from..middle])
+  after = take_parts_from(middle, edit parts)
+  Tree.pair(cut, take_parts_from(from, edit parts), after)
+}
+
+// Returns a tree of just this block, which first looks whether the new listing has it in order.
+pub fn refreshed_leaf(take block: Block) -> Tree {
+  claim result.is_valid() and is_permutation(result.items(), (old block).items())
+  claim result.max_height() <= (old block).splits_left()
+  claim every keys: Keys {
+    if (old block).fits(keys) { result.fits(keys) }
+  }
+
+  block.follow_listing()
+  Tree.leaf(block)
 }

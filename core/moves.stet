@@ -1,68 +1,76 @@
-// Decides what a refresh keeps when items have moved in the listing. A move changes no item's key,
-// but ties go by the listing, so a moved item may belong on the other side of its equals.
+// Decides what to do about items that have moved in the listing. A move changes no item's key, but
+// ties go by the listing, so a moved item may belong on the other side of its equals.
 
 import ./block { Block }
-import ./changes { Changes, absent, is_listing, keeps_keys, new_items, rises }
-import ./ordering { Index, Keys }
-import ./ranks { has_each_index_once }
-import ./regroup { Regroup }
+import ./changes { Changes, absent, rises }
+import ./ordering { Index }
 import ./strategy
 import ./tree { Tree }
 
-// Returns the tree for a new listing, in which a few moved items are placed like new ones, and many
-// take one pass over the order that they had.
-//
-// A few moves at a time can add up to many. So if the tree had just one run, this also returns that
-// order with the moved items still in it, to be the next refresh's `earlier_order`. It's otherwise
-// empty, and only ever affects the cost.
-pub fn refresh(
-  tree: Tree,
-  earlier_order: [Index],
-  changes: Changes,
-  old_indexes: [Int],
-) -> (Tree, List<Index>) {
-  proved require has_each_index_once(tree.items(), changes.old_count())
-  proved require changes.old_indexes == old_indexes
-  claim result.0.is_valid() and has_each_index_once(result.0.items(), old_indexes.size)
-  claim every old_keys: Keys {
-    every keys: Keys {
-      if keeps_keys(old_indexes, old_keys, keys) and tree.fits(old_keys) { result.0.fits(keys) }
-    }
-  }
+// A few moves at a time can add up to many, which one pass would serve better. But a tree forgets
+// where its moved items were. So if it had just one run, that's kept here with them still in it,
+// until a request begins to place them. It's otherwise empty, and only ever affects the cost.
+pub data PendingMoves { earlier_order: List<Index> = [] }
 
-  if tree is :open(block) and block.regroup()?.carried(changes, old_indexes) is some(regroup) {
-    return (Tree(Block.of_regroup(regroup)), [])
-  }
+pub fn PendingMoves.is_empty(self) -> Bool { @earlier_order.is_empty() }
 
-  if not changes.moves_any and earlier_order.is_empty() {
-    // The old indexes rise, so even two kept items that tie are in the order that they were.
-    proof changes.same_keys_keep_the_order()
-    return (tree.refreshed(changes, new_items(old_indexes)), [])
-  }
+pub type Plan =
+  // A few moved items are placed like new ones.
+  | one_by_one(PendingMoves)
+  // Many take one pass over the order that they had, which is given by their new indexes.
+  | one_pass(List<Index>)
 
-  rising = without_moves(old_indexes)
-  unmoved = Changes.of(rising, changes.old_count()) else panic("it's part of a listing")
-  arrivals = new_items(rising)
+// `unmoved` is the same listing as `changes`, with each moved item counted as new.
+pub fn plan(tree: Tree, pending: PendingMoves, changes: Changes, unmoved: Changes) -> Plan {
+  claim if result is :one_pass(order) {
+    order.size > 0 and every item in order { item < changes.count() }
+  }
 
   var known = List<Index>()
-  tree.list_known_order(edit known)
-  order = changes.carry(if earlier_order.is_empty() { known[..] } else { earlier_order })
-  staying = unmoved.carry(known).size
+  list_known_order(tree, edit known)
+  order = changes.carry(if pending.is_empty() { known[..] } else { pending.earlier_order[..] })
+  staying = known.count(item => unmoved.new_index(item) is not none)
 
   // A pass saves placing the moved items of that order, but forgets all about the items outside it.
-  has_one_run = tree.knows_only_one_run()
-  forgotten = if has_one_run { 0 } else { old_indexes.size - arrivals.size - staying }
-  if strategy.should_regroup(order.size - staying - forgotten, old_indexes.size) {
-    return (Tree(Block.of_regroup(Regroup(order, old_indexes.size))), [])
+  has_one_run = knows_only_one_run(tree)
+  forgotten = if has_one_run {
+    0
+  } else {
+    unmoved.old_indexes.count(was => was != absent) - staying
   }
 
-  proof unmoved.same_keys_keep_the_order()
-  (tree.refreshed(unmoved, arrivals), if has_one_run { order } else { [] })
+  if strategy.should_regroup(order.size - staying - forgotten, changes.count()) {
+    return :one_pass(order)
+  }
+
+  :one_by_one(if has_one_run { PendingMoves { earlier_order: order } } else { PendingMoves {} })
+}
+
+// Adds the longest run of each part to `out`, so that together they make one run.
+fn list_known_order(tree: Tree, edit out: List<Index>) {
+  match tree {
+    :open(block) => list_longest_run(block, edit out)
+    :sorted(run) => out.extend(run)
+    :placing(placing) => for part in placing.layout.parts { list_longest_run(part, edit out) }
+    :split(_, before, after) => {
+      list_known_order(before, edit out)
+      list_known_order(after, edit out)
+    }
+  }
+}
+
+fn list_longest_run(block: Block, edit out: List<Index>) {
+  block.lend_runs(runs => if runs.max_by(run => run.size) is some(longest) { out.extend(longest) })
+}
+
+// Whether that run is all that it knows, apart from a step in progress.
+pub fn knows_only_one_run(tree: Tree) -> Bool {
+  tree is :sorted(_) or (tree is :open(block) and block.lend_runs(runs => runs.size <= 1))
 }
 
 // Returns the list with -1 for each moved item. Those are the fewest that have to be taken out for
 // the other old indexes to rise, which patience sorting finds.
-fn without_moves(old_indexes: [Int]) -> List<Int> {
+pub fn without_moves(old_indexes: [Int]) -> List<Int> {
   claim result.size == old_indexes.size and rises(result)
   claim every index, was in result { was == absent or was == old_indexes[index] }
 

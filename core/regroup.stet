@@ -2,7 +2,7 @@
 // equal items can be out of place. One pass over the neighbors finds the groups of equals, and each
 // group is then put in the order of the new listing, which takes no comparisons.
 
-import ./changes { Changes, keeps_keys, new_items }
+import ./changes { Changes, keeps_keys }
 import ./ordering { Answer, Index, Keys, Question, key_of }
 import ./pile { Pile, take_where }
 import ./ranks { has_each_index_once }
@@ -192,30 +192,31 @@ pub fn Regroup.into_pile(take self) -> Pile {
 
 // Returns the same pass over a new listing, or none if all of its order is gone. Levels don't
 // depend on the indexes, so they hold however the items have moved.
-pub fn Regroup.carried(self, changes: Changes, old_indexes: [Int]) -> Regroup? {
+pub fn Regroup.carried(self, changes: Changes) -> Regroup? {
   proved require has_each_index_once(@items(), changes.old_count())
-  proved require changes.old_indexes == old_indexes
-  claim if result is some(regroup) { has_each_index_once(regroup.items(), old_indexes.size) }
+  claim if result is some(regroup) { has_each_index_once(regroup.items(), changes.count()) }
   claim if result is some(regroup) {
     every old_keys: Keys {
       every keys: Keys {
-        if keeps_keys(old_indexes, old_keys, keys) and @fits(old_keys) { regroup.fits(keys) }
+        if keeps_keys(changes.old_indexes, old_keys, keys) and @fits(old_keys) {
+          regroup.fits(keys)
+        }
       }
     }
   }
 
   (found, rest) = (carry_entries(@found, changes), changes.carry(@rest))
-  loose = changes.carry(@guesses + @loose) + new_items(old_indexes)
+  loose = changes.carry(@guesses + @loose) + changes.new_items()
 
   spec kept = items_of(found) + rest + changes.carry(@guesses + @loose)
   prove changes.carries(@items(), kept)
-  proof changes.listing_is_whole(@items(), kept, new_items(old_indexes))
-  prove has_each_index_once(items_of(found) + rest + loose, old_indexes.size)
+  proof changes.listing_is_whole(@items(), kept, changes.new_items())
+  prove has_each_index_once(items_of(found) + rest + loose, changes.count())
 
   anchored =
     found.size - @found[@anchored..].count(entry => changes.new_index(entry.item) is not none)
   if anchored <= 0 {
-    return if rest.is_empty() { none } else { Regroup(rest.reversed(), old_indexes.size) }
+    return if rest.is_empty() { none } else { Regroup(rest.reversed(), changes.count()) }
   }
 
   var regroup = Regroup { found: renumbered(found), anchored, rest, loose }

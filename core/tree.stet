@@ -2,11 +2,9 @@
 
 import ./block { Block }
 import ./callback { Interruption, Reply, Transcript, no_reply_is_an_error, was_stopped_by }
-import ./changes { Changes, are_new_items }
-import ./layout { Layout, are_in_order, items_of, parts_are_split, size_of }
+import ./layout
 import ./ordering { Index, Keys, Run, are_split, is_run, precedes }
 import ./placing { Placing }
-import ./ranks { has_each_index_once }
 import ./strategy { Span }
 import ./unbroken { State, joined, opened }
 
@@ -78,131 +76,17 @@ pub spec fn Tree.max_height(self) -> Int {
   }
 }
 
-spec fn height_limit(parts: Int, items: Int) -> Int { parts + items + strategy.max_bad_splits }
+pub spec fn height_limit(parts: Int, items: Int) -> Int { parts + items + strategy.max_bad_splits }
 
-// No request would ever settle a block of no items, so that starts as sorted.
-pub fn Tree.new(take block: Block) -> Tree {
+// Returns a tree of just this block. No request would ever settle one of no items, so that starts
+// as sorted.
+pub fn Tree.leaf(take block: Block) -> Tree {
   if block.known_order() is some(run) { return :sorted(run) }
   if block.size == 0 { :sorted([]) } else { :open(Box.of(block)) }
 }
 
-// Returns a tree of the items that were kept and those that have arrived, by their new indexes.
-pub fn Tree.refreshed(self, changes: Changes, take arrivals: List<Index>) -> Tree {
-  proved require has_each_index_once(@items(), changes.old_count())
-  proved require are_new_items(arrivals, changes.old_indexes)
-  claim result.is_valid() and has_each_index_once(result.items(), changes.old_indexes.size)
-  claim every old_keys: Keys {
-    every keys: Keys {
-      if changes.keeps(old_keys, keys) and @fits(old_keys) { result.fits(keys) }
-    }
-  }
-
-  var layout = @carried(changes)
-  proof changes.listing_is_whole(@items(), layout.items(), arrivals)
-  spec listing = layout.items() + arrivals
-  layout.arrivals.append(arrivals)
-  prove layout.items() == listing
-  if layout.parts.size > 1 {
-    if layout.arrivals.is_empty() { return Tree.of_parts(take layout.parts) }
-    lead = if self is :placing(placing) { placing.lead(changes) } else { none }
-    return :placing(Box.of(Placing(layout, lead)))
-  }
-
-  var block = layout.parts.pop() else Box.of(Block([]))
-  block.add_all(layout.arrivals)
-  Tree.of_part(block)
-}
-
-fn Tree.of_part(take block: Block) -> Tree {
-  claim result.is_valid() and is_permutation(result.items(), (old block).items())
-  claim result.max_height() <= (old block).splits_left()
-  claim every keys: Keys {
-    if (old block).fits(keys) { result.fits(keys) }
-  }
-
-  block.follow_listing()
-  Tree(block)
-}
-
-fn Tree.carried(self, changes: Changes) -> Layout {
-  claim changes.carries(@items(), result.items()) and result.is_valid()
-  claim every old_keys: Keys {
-    every keys: Keys {
-      if changes.keeps(old_keys, keys) and @fits(old_keys) { result.fits(keys) }
-    }
-  }
-
-  match self {
-    :open(block) => Layout.of(block.carried(changes))
-    :placing(placing) => placing.layout.carried(changes)
-    :sorted(run) => Layout.of(Block.of_run(changes.carry(run)))
-    :split(_, before, after) => {
-      var layout = before.carried(changes)
-      later = after.carried(changes)
-      proof changes.split_is_kept(
-        before.items(),
-        after.items(),
-        items_of(layout.parts),
-        items_of(later.parts),
-      )
-      layout.append(later)
-      layout
-    }
-  }
-}
-
-// Adds the longest run of each part to `out`, so that together they make one run.
-pub fn Tree.list_known_order(self, edit out: List<Index>) {
-  match self {
-    :open(block) => list_longest_run(block, edit out)
-    :sorted(run) => out.extend(run)
-    :placing(placing) => for part in placing.layout.parts { list_longest_run(part, edit out) }
-    :split(_, before, after) => {
-      before.list_known_order(edit out)
-      after.list_known_order(edit out)
-    }
-  }
-}
-
-fn list_longest_run(block: Block, edit out: List<Index>) {
-  block.lend_runs(runs => if runs.max_by(run => run.size) is some(longest) { out.extend(longest) })
-}
-
-// Whether that run is all that it knows, apart from a step in progress.
-pub fn Tree.knows_only_one_run(self) -> Bool {
-  self is :sorted(_) or (self is :open(block) and block.lend_runs(runs => runs.size <= 1))
-}
-
-// Returns a balanced tree, in which the parts whose order is known are settled.
-pub fn Tree.of_parts(take parts: List<Box<Block>>) -> Tree {
-  proved require items_of(parts).size <= Size.max_items()
-
-  take_parts_from(0, edit parts)
-}
-
-fn take_parts_from(from: Size, edit parts: List<Box<Block>>) -> Tree {
-  require from <= parts.size
-  proved require items_of(parts[from..]).size <= Size.max_items()
-  decreases parts.size - from
-  spec taken = (old parts)[from..]
-  claim identical(parts, (old parts)[..from])
-  claim result.is_valid() and is_permutation(result.items(), items_of(taken))
-  claim result.max_height() <= height_limit(taken.size, items_of(taken).size)
-  claim every keys: Keys {
-    if are_in_order(taken, keys) { result.fits(keys) }
-  }
-
-  if from == parts.size { return :sorted([]) }
-  if from + 1 == parts.size { return Tree.of_part(parts.remove(from)) }
-
-  middle = (from + parts.size) / 2
-  proof parts_are_split(taken, middle - from)
-  cut = size_of(parts[from..middle])
-  after = take_parts_from(middle, edit parts)
-  Tree.pair(cut, take_parts_from(from, edit parts), after)
-}
-
-fn Tree.pair(cut: Size, take before: Tree, take after: Tree) -> Tree {
+// Returns a split, or one run if both of its sides are sorted.
+pub fn Tree.pair(cut: Size, take before: Tree, take after: Tree) -> Tree {
   proved require cut == before.items().size and before.is_valid() and after.is_valid()
 
   var tree: Tree = :split(cut, before, after)
@@ -275,7 +159,7 @@ pub fn Tree.settle(
   if edit self is :open(block) {
     finish(edit block, wanted, edit transcript, compare)
     spec done = block
-    self = Tree.of(replace(edit block, Box.of(Block([]))))
+    self = Tree.of_finished_block(replace(edit block, Box.of(Block([]))))
     proof unbroken.growing_leads_on(done, self, transcript, wanted)
   }
 
@@ -337,7 +221,8 @@ fn Tree.join(edit self) {
   if self is :split(_, :sorted(before), :sorted(after)) { self = :sorted(before + after) }
 }
 
-pub fn Tree.of(take block: Block) -> Tree {
+// Returns the run that the block was sorted into, or the split that was made of it.
+pub fn Tree.of_finished_block(take block: Block) -> Tree {
   require block.is_done()
   claim result.items() == (old block).items() and if (old block).size > 0 { result.is_valid() }
   claim every keys: Keys {
@@ -346,7 +231,7 @@ pub fn Tree.of(take block: Block) -> Tree {
 
   match block.into_outcome() {
     :sorted(run) => :sorted(run)
-    :split(before, after) => Tree.pair(before.size, Tree(before), Tree(after))
+    :split(before, after) => Tree.pair(before.size, Tree.leaf(before), Tree.leaf(after))
   }
 }
 
@@ -425,7 +310,7 @@ fn Tree.place_arrivals(
   }
 
   spec done = placing
-  self = Tree.of_parts(placing.into_parts())
+  self = layout.balanced_tree(placing.into_parts())
   proof unbroken.building_leads_on(done, self, transcript, wanted)
 }
 

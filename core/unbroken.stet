@@ -6,6 +6,7 @@
 import ./block { Block }
 import ./callback { Comparison, Interruption, Relation, Transcript }
 import ./effort { Effort }
+import ./layout { balanced_tree }
 import ./ordering { Answer, Question }
 import ./placing { Placing }
 import ./strategy { Span }
@@ -115,7 +116,7 @@ fn answered(block: Box<Block>, answer: Answer) -> Box<Block>? {
 }
 
 fn grown(block: Box<Block>) -> Tree? {
-  if block.is_done() { Tree.of(block) } else { none }
+  if block.is_done() { Tree.of_finished_block(block) } else { none }
 }
 
 fn placed(placing: Box<Placing>, answer: Answer) -> Box<Placing>? {
@@ -126,7 +127,7 @@ fn placed(placing: Box<Placing>, answer: Answer) -> Box<Placing>? {
 }
 
 fn built(placing: Box<Placing>) -> Tree? {
-  if placing.layout.arrivals.is_empty() { Tree.of_parts((copy placing).into_parts()) } else { none }
+  if placing.layout.arrivals.is_empty() { balanced_tree((copy placing).into_parts()) } else { none }
 }
 
 // A tree, and the answers that it has had.
