@@ -43,16 +43,17 @@ spec fn Step.is_ready(self, pile: Pile) -> Bool {
   }
 }
 
-// The pile's runs are used as a stack. `insertions_left` is how many more loose items go into the
-// newest one. The `late` items were added after it began, and wait until no others are loose, so
-// that they don't break a run.
-pub type MergeSort {
-  pile: Pile,
-  step: Step,
-  insertions_left: Size,
-  late: List<Index> = [],
-  was_carried: Bool = false,
+// What decides the next step, besides the pile.
+type Schedule {
+  // How many more loose items go into the newest run.
+  insertions_left: Size = 0,
+  // A refresh has carried the sort over, so its runs may be a little shorter than they were made.
+  runs_may_have_shrunk: Bool = false,
 }
+
+// The pile's runs are used as a stack. The `late` items were added after it began, and wait until
+// no others are loose, so that they don't break a run.
+pub type MergeSort { pile: Pile, step: Step, schedule: Schedule, late: List<Index> = [] }
   claim @pile.has_no_empty_run() and @step.is_ready(@pile)
   claim if @step is :idle { @late.is_empty() }
 
@@ -82,9 +83,9 @@ pub fn MergeSort.new(take pile: Pile) -> MergeSort {
     if (old pile).fits(keys) { result.fits(keys) }
   }
 
-  var insertions_left: Size = 0
-  step = begin_step(edit pile, edit insertions_left, false)
-  MergeSort { pile, step, insertions_left }
+  var schedule = Schedule {}
+  step = schedule.begin_step(edit pile)
+  MergeSort { pile, step, schedule }
 }
 
 pub fn MergeSort.is_done(self) -> Bool { @step is :idle }
@@ -118,12 +119,12 @@ pub fn MergeSort.answer(edit self, is_before: Bool) {
 
   if advance_step(edit @step, edit @pile.loose, is_before) { return }
   if @step is :scanning(scan) and scan.size() < natural_run_size {
-    @insertions_left = grown_run_size - scan.size()
+    @schedule.insertions_left = grown_run_size - scan.size()
   }
 
   end_step(replace(edit @step, :idle), edit @pile)
   if @pile.loose.is_empty() { swap(edit @pile.loose, edit @late) }
-  @step = begin_step(edit @pile, edit @insertions_left, @was_carried)
+  @step = @schedule.begin_step(edit @pile)
 }
 
 pub fn MergeSort.add(edit self, item: Index) {
@@ -165,13 +166,8 @@ pub fn MergeSort.carried(self, changes: Changes) -> MergeSort? {
 
   pile = @pile.carried(changes)
   if @step.carried(changes) is some(step) and (step is :merging(_) or not pile.loose.is_empty()) {
-    return MergeSort {
-      pile,
-      step,
-      insertions_left: @insertions_left,
-      late: changes.carry(@late),
-      was_carried: true,
-    }
+    schedule = Schedule { ..@schedule, runs_may_have_shrunk: true }
+    return MergeSort { pile, step, schedule, late: changes.carry(@late) }
   }
 
   whole = (copy self).into_pile().carried(changes)
@@ -190,7 +186,7 @@ pub fn MergeSort.into_run(take self) -> Run {
 }
 
 // Moves the next step's items out of the pile. It's idle only if the pile is sorted.
-fn begin_step(edit pile: Pile, edit insertions_left: Size, was_carried: Bool) -> Step {
+fn Schedule.begin_step(edit self, edit pile: Pile) -> Step {
   proved require pile.has_no_empty_run()
   claim pile.has_no_empty_run() and result.is_ready(pile)
   claim steps_left(pile, result) <= steps_left(old pile, :idle)
@@ -199,26 +195,26 @@ fn begin_step(edit pile: Pile, edit insertions_left: Size, was_carried: Bool) ->
     if (old pile).fits(keys) { pile.fits(keys) and result.fits(keys) }
   }
 
-  if insertions_left > 0 and not pile.runs.is_empty() and not pile.loose.is_empty() {
-    insertions_left -= 1
+  if @insertions_left > 0 and not pile.runs.is_empty() and not pile.loose.is_empty() {
+    @insertions_left -= 1
     return :merging(Merge([pile.take_loose()], pile.take_run()))
   }
 
   if pile.loose.size == 1 { pile.add_run([pile.take_loose()]) }
-  if should_merge(pile, was_carried) { return :merging(Merge(pile.take_run(), pile.take_run())) }
+  if @should_merge(pile) { return :merging(Merge(pile.take_run(), pile.take_run())) }
   if pile.loose.is_empty() { :idle } else { :scanning(Scan(pile.take_loose())) }
 }
 
 // The two newest runs are merged once the newer is about as long as the older, as in Shivers' sort.
-fn should_merge(pile: Pile, was_carried: Bool) -> Bool {
+fn Schedule.should_merge(self, pile: Pile) -> Bool {
   [.., older, newer] = pile.runs else return false
-  pile.loose.is_empty() or level_of(newer, was_carried) >= level_of(older, was_carried)
+  pile.loose.is_empty() or @level_of(newer) >= @level_of(older)
 }
 
 // Grown runs double as they're merged, so one that has lost a few items to a refresh would be a
 // level too low, and be merged with runs of half its size. So sizes are then rounded up.
-fn level_of(run: [Index], was_carried: Bool) -> Int {
-  slack = if was_carried { run.size / grown_run_size + 1 } else { 0 }
+fn Schedule.level_of(self, run: [Index]) -> Int {
+  slack = if @runs_may_have_shrunk { run.size / grown_run_size + 1 } else { 0 }
   64 - u64(run.size + slack).leading_zeros()
 }
 
