@@ -3,7 +3,8 @@
 
 import ./changes { Changes }
 import ./ordering { Index, Keys, Question, is_true_answer, precedes }
-import ./pile { Pile, take_where }
+import ./pile { Pile }
+import ./lists
 
 pub type End = least | greatest
 
@@ -155,6 +156,6 @@ pub fn Search.resumed(self, lead: Lead) -> Search? {
   }
 
   var rest = copy @candidates
-  beaten = take_where(edit rest, item => is_beaten.get(item) == true)
+  beaten = lists.take_where(edit rest, item => is_beaten.get(item) == true)
   Search { end: @end, at: beaten.size, candidates: beaten + [lead.best] + rest, best: lead.best }
 }

@@ -147,7 +147,8 @@ pub fn Transcript.ask(edit self, question: Question, compare: fn(Index, Index) -
   relation
 }
 
-pub fn Transcript.ask_is_before(
+// Returns which item a stable sort puts first, and whether the two tie.
+pub fn Transcript.answer_to(
   edit self,
   question: Question,
   compare: fn(Index, Index) -> Reply,
@@ -170,7 +171,8 @@ pub fn Transcript.ask_is_before(
 
   Question { first, second } = question
 
-  // A partition has come to its own pivot.
+  // A partition comes to its own pivot, and a search begins with its best item. The callback is
+  // never asked about those.
   if first == second { return Answer { is_before: false, is_tie: true } }
   Comparison { first, second, relation: @ask(question, compare) }.answer()
 }

@@ -134,6 +134,6 @@ fn finish_sort(
   while sort.question() is some(question) {
     decreases (sort.effort().steps, sort.effort().items, sort.effort().places)
 
-    sort.answer(transcript.ask_is_before(question, compare).is_before)
+    sort.answer(transcript.answer_to(question, compare).is_before)
   }
 }

@@ -2,6 +2,7 @@
 
 import ./changes { Changes }
 import ./ordering { Index, Keys, Run, Stretch, is_run }
+import ./lists
 
 // Nothing is known about the `loose` items. The steps take them from the end.
 pub data Pile { runs: List<Run> = [], loose: List<Index> = [] }
@@ -131,7 +132,7 @@ pub fn Pile.joined(self, stretch: Stretch, is_rising: Bool) -> (Pile, Size) {
   }
 
   var loose = copy @loose, others = Pile {}
-  var joined = take_where(edit loose, item => stretch.has(item)), count = joined.size
+  var joined = lists.take_where(edit loose, item => stretch.has(item)), count = joined.size
   for at, run in @runs {
     invariant is_permutation(
       joined + others.items() + loose,
@@ -151,12 +152,13 @@ pub fn Pile.joined(self, stretch: Stretch, is_rising: Bool) -> (Pile, Size) {
     }
   }
 
-  run = into_run(joined, proof_only(stretch), is_rising)
+  run = sorted_by_index(joined, proof_only(stretch), is_rising)
   runs = if run.is_empty() { take others.runs } else { [run] + others.runs }
   (Pile { runs, loose }, count)
 }
 
-fn into_run(take items: List<Index>, stretch: ProofOnly<Stretch>, is_rising: Bool) -> Run {
+// Returns the items in the listing's order, or else the opposite one, as the stretch is.
+fn sorted_by_index(take items: List<Index>, stretch: ProofOnly<Stretch>, is_rising: Bool) -> Run {
   proved require every item in items { stretch.has(item) }
   claim is_permutation(result, old items)
   claim every keys: Keys {
@@ -165,16 +167,6 @@ fn into_run(take items: List<Index>, stretch: ProofOnly<Stretch>, is_rising: Boo
 
   items.sort_by_int(item => if is_rising { item } else { -item })
   items
-}
-
-// Removes the items that are wanted, and returns them.
-pub fn take_where(edit items: List<Index>, is_wanted: pure fn(Index) -> Bool) -> List<Index> {
-  claim is_permutation(result + items, old items)
-  claim every item in result { is_wanted(item) }
-
-  taken = items.filter(is_wanted)
-  items.retain(item => not is_wanted(item))
-  taken
 }
 
 // Has the loose items looked at in the order of the listing.

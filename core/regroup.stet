@@ -4,8 +4,9 @@
 
 import ./changes { Changes, keeps_keys }
 import ./ordering { Answer, Index, Keys, Question, key_of }
-import ./pile { Pile, take_where }
+import ./pile { Pile }
 import ./ranks { has_each_index_once }
+import ./lists
 
 // Equal items have the same level.
 type Entry { item: Index, level: Size }
@@ -106,7 +107,7 @@ fn Regroup.guess_beyond(edit self, reached: Index, is_rising: Bool) {
   claim is_permutation(@items(), (old self).items()) and @found == old @found
 
   @landmark = Landmark { position: @found.size - 1, index: reached }
-  var guesses = take_where(edit @loose, item => (item >= reached) == is_rising)
+  var guesses = lists.take_where(edit @loose, item => (item >= reached) == is_rising)
   guesses.sort_by_int(item => -place_of(item, is_rising))
   @guesses = guesses
 }

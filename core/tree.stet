@@ -274,7 +274,7 @@ fn finish(
     question = block.question() else return
 
     spec (ready, earlier) = (block, transcript)
-    answer = transcript.ask_is_before(question, compare)
+    answer = transcript.answer_to(question, compare)
     block.answer(answer)
     proof unbroken.answering_leads_on(ready, earlier, answer, block, transcript, wanted)
   }
@@ -343,7 +343,7 @@ fn finish_placing(
 
     spec (ready, earlier) = (placing, transcript)
     proof unbroken.placing_waits(placing, transcript, wanted)
-    answer = transcript.ask_is_before(question, compare)
+    answer = transcript.answer_to(question, compare)
     placing.answer(answer.is_before)
     proof unbroken.placing_leads_on(ready, earlier, answer, placing, transcript, wanted)
   }

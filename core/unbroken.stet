@@ -23,7 +23,7 @@ pub spec fn keeps_to(transcript: Transcript, script: Script) -> Bool {
 
 spec fn said_at(at: Int, script: Script) -> Relation { script.get(at) else :equal }
 
-// Returns what `Transcript.ask_is_before` would, and the answers that it would leave.
+// Returns what `Transcript.answer_to` would, and the answers that it would leave.
 pub spec fn scripted(
   question: Question,
   so_far: [Comparison],
