@@ -238,15 +238,15 @@ pub fn Block.into_outcome(take self) -> Outcome {
       (lower, upper) = (Bounds { least: bounds.least }, Bounds { ..bounds, least: partition.pivot })
       (before, after) = partition.into_piles()
       :split(
-        part_of(before, lower, size, bad_splits, was_sorted),
-        part_of(after, upper, size, bad_splits, was_sorted),
+        side_of_split(before, lower, size, bad_splits, was_sorted),
+        side_of_split(after, upper, size, bad_splits, was_sorted),
       )
     }
     else => panic("the block isn't done")
   }
 }
 
-fn part_of(
+fn side_of_split(
   take pile: Pile,
   bounds: Bounds,
   whole_size: Size,

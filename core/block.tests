@@ -18,7 +18,7 @@ test "a block that's all wanted is sorted" {
   expect block.into_outcome() is :sorted(run) and run == List.filled_by(1000, at => Index(at))
 }
 
-test "a few wanted ranks are split off in a small part, even partway through a sort" {
+test "a few wanted ranks are split off in a small block, even partway through a sort" {
   var block = scrambled_block()
   block.work_toward(everything, each(0, 1, 5000))
   block.work_toward(first_ten)
@@ -35,7 +35,7 @@ test "a split that has begun is finished before a sort" {
   expect block.into_outcome() is :split(_, _)
 }
 
-test "the second part of a split knows its least item, until that's gone or may be passed" {
+test "the second side of a split knows its least item, until that's gone or may be passed" {
   var block = scrambled_block()
   block.work_toward(first_ten)
   :split(before, after) = block.into_outcome() else panic("the block wasn't split")

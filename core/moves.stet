@@ -46,12 +46,12 @@ pub fn plan(tree: Tree, pending: PendingMoves, changes: Changes, unmoved: Change
   :one_by_one(if has_one_run { PendingMoves { earlier_order: order } } else { PendingMoves {} })
 }
 
-// Adds the longest run of each part to `out`, so that together they make one run.
+// Adds the longest run of each block to `out`, so that together they make one run.
 fn list_known_order(tree: Tree, edit out: List<Index>) {
   match tree {
     :open(block) => list_longest_run(block, edit out)
     :sorted(run) => out.extend(run)
-    :placing(placing) => for part in placing.layout.parts { list_longest_run(part, edit out) }
+    :placing(placing) => for block in placing.layout.blocks { list_longest_run(block, edit out) }
     :split(_, before, after) => {
       list_known_order(before, edit out)
       list_known_order(after, edit out)

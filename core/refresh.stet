@@ -67,14 +67,14 @@ fn carried_tree(tree: Tree, changes: Changes) -> Tree {
   spec listing = layout.items() + arrivals
   layout.arrivals.append(arrivals)
   prove layout.items() == listing
-  if layout.parts.size > 1 {
-    if layout.arrivals.is_empty() { return balanced_tree(take layout.parts) }
+  if layout.blocks.size > 1 {
+    if layout.arrivals.is_empty() { return balanced_tree(take layout.blocks) }
     lead = if tree is :placing(placing) { placing.lead(changes) } else { none }
     return :placing(Box.of(Placing(layout, lead)))
   }
 
   // With no split to be placed among, the new items can go straight into the one block.
-  var block = layout.parts.pop() else Box.of(Block([]))
+  var block = layout.blocks.pop() else Box.of(Block([]))
   block.add_all(layout.arrivals)
   refreshed_leaf(block)
 }
@@ -98,8 +98,8 @@ fn kept_layout(tree: Tree, changes: Changes) -> Layout {
       proof changes.split_is_kept(
         before.items(),
         after.items(),
-        items_of(layout.parts),
-        items_of(later.parts),
+        items_of(layout.blocks),
+        items_of(later.blocks),
       )
       layout.append(later)
       layout

@@ -7,7 +7,7 @@ import ./ordering { Run }
 // The ranks `from..to`, counted from the start of a block or a subtree.
 pub data Span { from: Size, to: Size }
 
-// The ranks in each part of a split, counted from the start of that part.
+// The ranks in each side of a split, counted from the start of that side.
 pub fn Span.before(self, cut: Size) -> Span { Span { from: min(@from, cut), to: min(@to, cut) } }
 
 pub fn Span.after(self, cut: Size) -> Span {
@@ -23,7 +23,7 @@ const small_size = 12
 const max_aimed_splits = 2
 pub const max_bad_splits = 5
 
-pub fn is_bad_split(part_size: Size, whole_size: Size) -> Bool { 8 * part_size > 7 * whole_size }
+pub fn is_bad_split(side_size: Size, whole_size: Size) -> Bool { 8 * side_size > 7 * whole_size }
 
 pub fn should_sort(size: Size, bad_splits: Size, wanted: Span) -> Bool {
   size <= small_size or bad_splits >= max_bad_splits or 4 * (wanted.to - wanted.from) >= 3 * size
@@ -73,7 +73,7 @@ pub fn sample_positions(size: Size, attempt: u8 = 0) -> List<Size> {
 }
 
 // Returns which item of the sorted sample to split at. As in Floyd and Rivest's selection, it aims
-// just beyond the wanted ranks, so that they probably land in a small part.
+// just beyond the wanted ranks, so that they probably land in a small block.
 pub fn pivot_position(sample_size: Size, size: Size, bad_splits: Size, wanted: Span) -> Size {
   require sample_size > 0, size > 0, wanted.from <= size
   claim result < sample_size
@@ -91,8 +91,8 @@ pub fn pivot_position(sample_size: Size, size: Size, bad_splits: Size, wanted: S
 // Adds about one and a half standard deviations to an expected number of sampled items.
 fn with_margin(expected: Size) -> Int { expected + (2 * expected).isqrt() }
 
-// Returns where to cut the parts `low..=high`, given the rank that each starts at. It goes by their
-// sizes, since a new item most likely belongs in a large part.
+// Returns where to cut the blocks `low..=high`, given the rank that each starts at. It goes by
+// their sizes, since a new item most likely belongs in a large block.
 pub fn middle_cut(starts: [Size], low: Size, high: Size) -> Size {
   require low < high < starts.size - 1
   claim low < result <= high

@@ -8,7 +8,7 @@ import ./placing { Placing }
 import ./strategy { Span }
 import ./unbroken { State, joined, opened }
 
-// A split holds the size of its first part. Each split either shrinks a block by an eighth or uses
+// A split holds the size of its first side. Each split either shrinks a block by an eighth or uses
 // up one of its few bad splits, so the depth is logarithmic whatever the callback does.
 //
 // A refreshed tree may start as `placing`. Its new items could then go anywhere, so no rank is
@@ -70,13 +70,15 @@ pub spec fn Tree.max_height(self) -> Int {
 
   match self {
     :open(block) => block.splits_left()
-    :placing(placing) => height_limit(placing.layout.parts.size, placing.items().size) + 1
+    :placing(placing) => height_limit(placing.layout.blocks.size, placing.items().size) + 1
     :sorted(_) => 0
     :split(_, before, after) => 1 + max(before.max_height(), after.max_height())
   }
 }
 
-pub spec fn height_limit(parts: Int, items: Int) -> Int { parts + items + strategy.max_bad_splits }
+pub spec fn height_limit(blocks: Int, items: Int) -> Int {
+  blocks + items + strategy.max_bad_splits
+}
 
 // Returns a tree of just this block. No request would ever settle one of no items, so that starts
 // as sorted.
@@ -173,8 +175,8 @@ pub fn Tree.settle(
   if edit self is :split(cut, before, after) {
     prove start.leads_to(State { tree: :split(cut, before, after), transcript }, wanted)
 
-    // An unbroken request would settle the parts in this order too.
-    proof unbroken.first_part_leads_on(cut, before, after, transcript, wanted)
+    // An unbroken request would settle the sides in this order too.
+    proof unbroken.first_side_leads_on(cut, before, after, transcript, wanted)
     before.settle(wanted.before(cut), edit transcript, compare)
     prove start.leads_to(State { tree: :split(cut, before, after), transcript }, wanted)
 
@@ -185,7 +187,7 @@ pub fn Tree.settle(
       }
     }
 
-    proof unbroken.second_part_leads_on(cut, before, after, transcript, wanted)
+    proof unbroken.second_side_leads_on(cut, before, after, transcript, wanted)
     after.settle(wanted.after(cut), edit transcript, compare)
     prove every keys: Keys {
       if (old self).fits(keys) and transcript.follows(keys) {
@@ -204,7 +206,7 @@ pub fn Tree.settle(
   proof unbroken.joining_leads_on(start, apart, self, transcript, wanted)
 }
 
-// Makes one run of a split whose parts are both sorted.
+// Makes one run of a split whose sides are both sorted.
 fn Tree.join(edit self) {
   proved require if self is :split(cut, before, after) {
     cut == before.items().size and before.is_valid() and after.is_valid()
@@ -280,7 +282,7 @@ fn finish(
   }
 }
 
-// Puts each new item in its part, and then makes a tree of the parts.
+// Puts each new item in its block, and then makes a tree of the blocks.
 fn Tree.place_arrivals(
   edit self,
   wanted: ProofOnly<Span>,
@@ -310,7 +312,7 @@ fn Tree.place_arrivals(
   }
 
   spec done = placing
-  self = layout.balanced_tree(placing.into_parts())
+  self = layout.balanced_tree(placing.into_blocks())
   proof unbroken.building_leads_on(done, self, transcript, wanted)
 }
 
@@ -322,7 +324,7 @@ fn finish_placing(
 ) fails Interruption {
   proved require wanted.from != wanted.to and transcript.can_ask_about(placing.items())
   claim is_permutation(placing.items(), (old placing).items())
-  claim placing.layout.parts.size == old placing.layout.parts.size
+  claim placing.layout.blocks.size == old placing.layout.blocks.size
   claim if succeeds { placing.layout.arrivals.is_empty() }
   claim transcript.includes(old transcript.answers)
   claim transcript.is_faithful_since(old transcript)

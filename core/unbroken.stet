@@ -62,8 +62,8 @@ pub spec fn ending(tree: Tree, wanted: Span, so_far: [Comparison], script: Scrip
     :open(block) => {
       ready = aimed(block, wanted) else return Ending { tree, answers: so_far }
       question = ready.question() else {
-        parts = grown(ready) else return Ending { tree: :open(ready), answers: so_far }
-        return ending(parts, wanted, so_far, script)
+        grown_tree = grown(ready) else return Ending { tree: :open(ready), answers: so_far }
+        return ending(grown_tree, wanted, so_far, script)
       }
 
       (answer, answers) = scripted(question, so_far, script)
@@ -72,8 +72,8 @@ pub spec fn ending(tree: Tree, wanted: Span, so_far: [Comparison], script: Scrip
     }
     :placing(placing) => {
       question = placing.question() else {
-        parts = built(placing) else return Ending { tree, answers: so_far }
-        return ending(parts, wanted, so_far, script)
+        built_tree = built(placing) else return Ending { tree, answers: so_far }
+        return ending(built_tree, wanted, so_far, script)
       }
 
       (answer, answers) = scripted(question, so_far, script)
@@ -127,7 +127,11 @@ fn placed(placing: Box<Placing>, answer: Answer) -> Box<Placing>? {
 }
 
 fn built(placing: Box<Placing>) -> Tree? {
-  if placing.layout.arrivals.is_empty() { balanced_tree((copy placing).into_parts()) } else { none }
+  if placing.layout.arrivals.is_empty() {
+    balanced_tree((copy placing).into_blocks())
+  } else {
+    none
+  }
 }
 
 // A tree, and the answers that it has had.
@@ -299,22 +303,22 @@ pub proof fn joining_leads_on(
   claim start.leads_to(State { tree, transcript }, wanted)
 }
 
-// Work on one part of a split is work on the whole, if the whole would do that part next.
-pub spec fn is_next_part(
-  part: State,
-  part_wanted: Span,
+// Work on one side of a split is work on the whole, if the whole would do that side next.
+pub spec fn is_next_side(
+  side: State,
+  side_wanted: Span,
   whole: State,
   wanted: Span,
   later: State,
   later_whole: State,
 ) -> Bool {
-  (if part.leads_to(later, part_wanted) { whole.leads_to(later_whole, wanted) })
+  (if side.leads_to(later, side_wanted) { whole.leads_to(later_whole, wanted) })
     and every stop: Interruption {
-      if later.waits_at(stop, part_wanted) { later_whole.waits_at(stop, wanted) }
+      if later.waits_at(stop, side_wanted) { later_whole.waits_at(stop, wanted) }
     }
 }
 
-proof fn split_ends_by_parts(
+proof fn split_ends_by_sides(
   cut: Size,
   before: Tree,
   after: Tree,
@@ -333,7 +337,7 @@ proof fn split_ends_by_parts(
   }
 }
 
-pub proof fn first_part_leads_on(
+pub proof fn first_side_leads_on(
   cut: Size,
   before: Tree,
   after: Tree,
@@ -342,7 +346,7 @@ pub proof fn first_part_leads_on(
 ) {
   require wanted.from != wanted.to
   claim every later: State {
-    is_next_part(
+    is_next_side(
       State { tree: before, transcript },
       wanted.before(cut),
       State { tree: :split(cut, before, after), transcript },
@@ -353,7 +357,7 @@ pub proof fn first_part_leads_on(
   }
 }
 
-pub proof fn second_part_leads_on(
+pub proof fn second_side_leads_on(
   cut: Size,
   before: Tree,
   after: Tree,
@@ -363,7 +367,7 @@ pub proof fn second_part_leads_on(
   require wanted.from < wanted.to, before.is_valid()
   require every rank in wanted.before(cut).from..wanted.before(cut).to { before.is_settled(rank) }
   claim every later: State {
-    is_next_part(
+    is_next_side(
       State { tree: after, transcript },
       wanted.after(cut),
       State { tree: :split(cut, before, after), transcript },

@@ -33,8 +33,8 @@ dist/refresh
 compile restarts
 dist/restarts
 
-compile pieces
-dist/pieces
+compile blocks
+dist/blocks
 
 compile browse
 work=$(mktemp -d)

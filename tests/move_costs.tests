@@ -41,7 +41,7 @@ test "after a sort, moves cost no more than new items or one pass, whatever is a
   }
 }
 
-test "moves within a sorted part don't cost the splits of all the rest" {
+test "moves within a sorted block don't cost the splits of all the rest" {
   keys = random_keys(2000, 2000, 28)
   var earlier = Sorter(2000), listing = unchanged(keys)
   for start in 0..2000 by 100 { _ = cost_of_page(edit earlier, start, 10, keys) }

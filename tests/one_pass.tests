@@ -131,7 +131,7 @@ test "a folder that's in order after a second refresh takes at most one pass" (
   expect sorter.sort((_, _) => Reply { error: canceled }) == plain_order(keys)
 }
 
-test "after any interrupted work, a listing in order takes one pass, besides finding pieces" (
+test "after any interrupted work, a listing in order takes one pass, besides finding blocks" (
   seed: Int,
   count: u8,
 ) {
@@ -166,7 +166,7 @@ test "after any interrupted work, a listing in order takes one pass, besides fin
   expect sorter.sort((_, _) => Reply { error: canceled }) == plain_order(keys)
 }
 
-test "finding pieces may come on top of one pass where an interrupted sort had split the folder" {
+test "finding blocks may come on top of one pass where an interrupted sort had split the folder" {
   var earlier = sorted_by_keys([3, 2, 0]).refresh([0, 1, 2, -1, -1])
   _ = attempt_page(edit earlier, 0, 5, 5, (a, b) => by_keys([3, 2, 0, 3, 9], a, b))
   var sorter = earlier.refresh([2, 1, -1, 3, 0, 4])

@@ -122,7 +122,7 @@ static void draw_abandoned_page(Session *session) {
 }
 
 // A few requests of any kind, and then one that needs every rank. A callback that answers at random
-// makes lopsided splits, and some that leave a part empty.
+// makes lopsided splits, and some that leave a side empty.
 static void draw_history(Session *session) {
   void (*kinds[])(Session *) = {draw_scroll, draw_jumps, draw_long_page, draw_abandoned_page};
   session->percent_less = rand() % 2 ? 0 : 15 + rand() % 70;

@@ -96,7 +96,7 @@ static void test_thousands_of_refreshes(void) {
   drop_folder(&folder);
 }
 
-// However many pieces earlier pages have left, a refresh takes less processor time than a sort.
+// However many blocks earlier pages have left, a refresh takes less processor time than a sort.
 static void test_a_million_items(void) {
   Folder sorted = shuffled_folder(MILLION);
   clock_t began = clock();
@@ -104,13 +104,13 @@ static void test_a_million_items(void) {
   clock_t sort_ticks = clock() - began;
   lazysort_drop_IntList(&got.ok);
 
-  Folder in_pieces = shuffled_folder(MILLION);
+  Folder in_blocks = shuffled_folder(MILLION);
   for (int i = 0; i < MILLION / 20; i++) {
-    got = get_page(&in_pieces, rand() % MILLION, 1);
+    got = get_page(&in_blocks, rand() % MILLION, 1);
     lazysort_drop_IntList(&got.ok);
   }
 
-  Folder *folders[] = {&sorted, &in_pieces};
+  Folder *folders[] = {&sorted, &in_blocks};
   for (int i = 0; i < 2; i++) {
     replace_drawn_items(folders[i], 10);
     began = clock();
@@ -124,7 +124,7 @@ static void test_a_million_items(void) {
   }
   report("a sort of a million, after ten changes", &sorted, 600);
   drop_folder(&sorted);
-  drop_folder(&in_pieces);
+  drop_folder(&in_blocks);
 }
 
 // A refresh and the pass after it take less processor time than a sort, even if every item ties.

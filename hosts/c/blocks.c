@@ -1,4 +1,4 @@
-// Tests that the heap that README.md advises is enough for a folder that's in many pieces.
+// Tests that the heap that README.md advises is enough for a folder that's in many blocks.
 #include "folder.h"
 
 enum { ADVISED_BYTES_PER_ITEM = 500, SPARE_BYTES = 65536 };
@@ -115,7 +115,7 @@ static void select_ranks(Session *session, int64_t step, int64_t patience) {
   }
 }
 
-// Keeps the first few of every `step` ranks, and perhaps a later one, so that each piece is tiny.
+// Keeps the first few of every `step` ranks, and perhaps a later one, so that each block is tiny.
 static void thin_out(Folder *folder, int64_t step) {
   int64_t *order = plain_order(&folder->items);
   int64_t width = 1 + rand() % 3, later = rand() % 2 * step / 2;
@@ -141,7 +141,7 @@ static void draw_change(Folder *folder) {
   }
 }
 
-// The most memory goes on tiny pieces that each have a step in progress, so the history aims for
+// The most memory goes on tiny blocks that each have a step in progress, so the history aims for
 // those.
 static void test_drawn_history(int seed) {
   srand(seed);
@@ -178,5 +178,5 @@ int main(void) {
   test_a_folder_that_has_shrunk(1, 27);
   test_ranks_after_many_changes();
   for (int seed = 1; seed <= 100; seed++) test_drawn_history(seed);
-  puts("The tests of many pieces passed.");
+  puts("The tests of many blocks passed.");
 }
