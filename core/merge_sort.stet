@@ -107,7 +107,8 @@ pub fn MergeSort.question(self) -> Question? {
   }
 }
 
-pub fn MergeSort.answer(edit self, is_before: Bool) {
+// Without `inline`, a sort takes 3% more instructions.
+pub inline fn MergeSort.answer(edit self, is_before: Bool) {
   require not @is_done()
   claim @effort().is_less((old self).effort())
   claim is_permutation(@items(), (old self).items())

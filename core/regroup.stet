@@ -137,7 +137,7 @@ pub fn Regroup.answer(edit self, answer: Answer) -> Bool {
 
   is_guess = @is_guess_next()
   if answer.is_tie or answer.is_before {
-    item = if is_guess { @guesses.remove(@guesses.size - 1) } else { @rest.remove(@rest.size - 1) }
+    item = (if is_guess { @guesses.pop() } else { @rest.pop() }) else panic("it was asked about")
     level = @found[@found.size - 1].level
     @found.push(Entry { item, level: if answer.is_tie { level } else { level + 1 } })
 
