@@ -5,8 +5,7 @@ enum { ADVISED_BYTES_PER_ITEM = 500, SPARE_BYTES = 65536 };
 
 static void ask_for_pages(Folder *folder, int64_t size, int64_t step) {
   for (int64_t start = 0; start < folder->items.count; start += step) {
-    lazysort_IntListOrProblem got = get_page(folder, start, size);
-    lazysort_drop_IntList(&got.ok);
+    drop_page(folder, get_page(folder, start, size));
   }
 }
 
@@ -27,12 +26,7 @@ static void change_every(Folder *folder, int64_t step) {
 // Refreshes the folder into a fresh heap, and then drops it.
 static void expect_refresh_within(Folder *folder, size_t bytes_per_item) {
   lazysort_Heap heap = {.limit = bytes_per_item * folder->items.count + SPARE_BYTES};
-  lazysort_IntSlice listing = {folder->old_indexes, folder->items.count};
-  lazysort_SorterOrProblem made;
-  EXPECT(lazysort_TRY(&heap, made = lazysort_Sorter_refresh(&folder->sorter, listing)) ==
-         lazysort_RETURNED);
-  EXPECT(made.kind == lazysort_SorterOrProblem_ok);
-  lazysort_free_heap(&heap);
+  refresh_into(folder, &heap);
   drop_folder(folder);
 }
 
@@ -53,65 +47,32 @@ static void test_ranks_after_many_changes(void) {
   expect_refresh_within(&folder, 100);
 }
 
-// A folder whose sorter always has a fresh heap of its own, with the advised limit.
-typedef struct {
-  Folder folder;
-  lazysort_Heap heaps[2], *heap;
-  int64_t patience;
-  bool is_hostile;
-} Session;
-
-#define CALL(session, call) EXPECT(lazysort_TRY((session)->heap, call) == lazysort_RETURNED)
-
-static lazysort_Reply compare(void *context, int64_t first, int64_t second) {
-  Session *session = context;
-  if (session->patience-- <= 0) return (lazysort_Reply){.error = ECANCELED};
-  if (session->is_hostile) return (lazysort_Reply){.sign = rand() % 4 ? 1 : -1};
-  return compare_keys(&session->folder.items, first, second);
+// Each sorter of a drawn history has a fresh heap with the advised limit, so two take turns.
+static lazysort_Heap *fresh_heap(const Folder *folder, int64_t count) {
+  static lazysort_Heap heaps[2];
+  lazysort_Heap *heap = &heaps[folder->heap == &heaps[0]];
+  *heap = (lazysort_Heap){.limit = ADVISED_BYTES_PER_ITEM * count + SPARE_BYTES};
+  return heap;
 }
 
-static void take_fresh_heap(Session *session, int64_t count) {
-  session->heap = &session->heaps[session->heap == &session->heaps[0]];
-  *session->heap = (lazysort_Heap){.limit = ADVISED_BYTES_PER_ITEM * count + SPARE_BYTES};
-}
-
-static void refresh_session(Session *session, int64_t old_count) {
-  Folder *folder = &session->folder;
-  lazysort_Heap *old_heap = session->heap;
-  lazysort_IntSlice listing = {folder->old_indexes, folder->items.count};
-  lazysort_SorterOrProblem made;
-  take_fresh_heap(session, old_count > folder->items.count ? old_count : folder->items.count);
-  CALL(session, made = lazysort_Sorter_refresh(&folder->sorter, listing));
-  EXPECT(made.kind == lazysort_SorterOrProblem_ok);
-  folder->sorter = made.ok;
+static void refresh_into_fresh_heap(Folder *folder, int64_t old_count) {
+  lazysort_Heap *old_heap = folder->heap;
+  int64_t count = folder->items.count;
+  refresh_into(folder, fresh_heap(folder, old_count > count ? old_count : count));
   lazysort_free_heap(old_heap);
-  forget_changes(folder);
 }
 
-static void begin_session(Session *session) {
-  Folder *folder = &session->folder;
-  lazysort_drop_Sorter(&folder->sorter);
-  take_fresh_heap(session, folder->items.count);
-  CALL(session, folder->sorter = lazysort_Sorter_new(folder->items.count).ok);
-}
-
-static void check_and_end_session(Session *session) {
-  session->patience = INT64_MAX;
-  CALL(session, lazysort_Sorter_check(&session->folder.sorter, 1, compare, session));
-  lazysort_free_heap(session->heap);
-  free(session->folder.old_indexes);
-  free(session->folder.items.keys);
-}
-
-static void select_rank(Session *session, int64_t rank) {
-  CALL(session, lazysort_Sorter_select(&session->folder.sorter, rank, compare, session));
+static lazysort_Reply compare_with_hostility(void *context, int64_t first, int64_t second) {
+  lazysort_Reply reply = compare_keys(context, first, second);
+  if (!reply.error) reply.sign = rand() % 4 ? 1 : -1;
+  return reply;
 }
 
 // Selects every so many ranks, and abandons each request after `patience` answers.
-static void select_ranks(Session *session, int64_t step, int64_t patience) {
-  for (int64_t rank = rand() % step; rank < session->folder.items.count; rank += step) {
-    session->patience = patience;
-    select_rank(session, rank);
+static void select_ranks(Folder *folder, int64_t step, int64_t patience) {
+  for (volatile int64_t rank = rand() % step; rank < folder->items.count; rank += step) {
+    set_patience(folder, patience);
+    CALL(folder, lazysort_Sorter_select(&folder->sorter, rank, folder->compare, &folder->items));
   }
 }
 
@@ -146,31 +107,33 @@ static void draw_change(Folder *folder) {
 static void test_drawn_history(int seed) {
   srand(seed);
   int64_t count = 30000 + rand() % 30000, step = 4 + rand() % 30, spread = 1 << rand() % 20;
-  Session session = {.folder = folder_with_room(count, 0), .is_hostile = rand() % 6 == 0};
-  Folder *folder = &session.folder;
-  for (int64_t i = 0; i < count; i++) folder->items.keys[i] = i + rand() % spread;
-  begin_session(&session);
+  Folder folder = folder_with_room(count, 0);
+  if (rand() % 6 == 0) folder.compare = compare_with_hostility;
+  for (int64_t i = 0; i < count; i++) folder.items.keys[i] = i + rand() % spread;
+  begin_in_heap(&folder, fresh_heap(&folder, count));
 
   if (rand() % 2) {
-    select_ranks(&session, 1, MILLION);
-    change_every(folder, 2 + rand() % 3);
-    refresh_session(&session, count);
+    select_ranks(&folder, 1, MILLION);
+    change_every(&folder, 2 + rand() % 3);
+    refresh_into_fresh_heap(&folder, count);
   }
   for (int64_t wide = step << rand() % 10; wide >= step; wide /= 2) {
-    select_ranks(&session, wide, MILLION);
+    select_ranks(&folder, wide, MILLION);
   }
-  if (rand() % 4) thin_out(folder, step);
-  refresh_session(&session, count);
+  if (rand() % 4) thin_out(&folder, step);
+  refresh_into_fresh_heap(&folder, count);
 
   for (int round = 0; round < 4; round++) {
-    count = folder->items.count;
-    if (rand() % 2) select_ranks(&session, count, MILLION);
-    select_ranks(&session, 1 + rand() % 3, rand() % 2 ? 0 : rand() % 4);
-    draw_change(folder);
-    refresh_session(&session, count);
+    count = folder.items.count;
+    if (rand() % 2) select_ranks(&folder, count, MILLION);
+    select_ranks(&folder, 1 + rand() % 3, rand() % 2 ? 0 : rand() % 4);
+    draw_change(&folder);
+    refresh_into_fresh_heap(&folder, count);
   }
-  select_ranks(&session, 1, 0);
-  check_and_end_session(&session);
+  select_ranks(&folder, 1, 0);
+  folder.items.cancel_every = 0;
+  passes_check(&folder, 1);
+  drop_folder(&folder);
 }
 
 int main(void) {

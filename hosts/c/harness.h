@@ -44,18 +44,6 @@ static inline Items random_items(int64_t count, int64_t spread) {
   return items;
 }
 
-// Swaps that many drawn pairs of items, along with their old indexes.
-static inline void swap_drawn_items(Items *items, int64_t *old_indexes, int64_t swaps) {
-  for (; swaps > 0; swaps--) {
-    int64_t a = rand() % items->count, b = rand() % items->count;
-    int64_t key = items->keys[a], was = old_indexes[a];
-    items->keys[a] = items->keys[b];
-    old_indexes[a] = old_indexes[b];
-    items->keys[b] = key;
-    old_indexes[b] = was;
-  }
-}
-
 static inline lazysort_Sorter new_sorter(int64_t count) {
   lazysort_SorterOrProblem made = lazysort_Sorter_new(count);
   EXPECT(made.kind == lazysort_SorterOrProblem_ok);
@@ -88,6 +76,12 @@ static inline void expect_indexes(lazysort_IntListOrProblem got, const int64_t *
   EXPECT(got.kind == lazysort_IntListOrProblem_ok && got.ok.size == size);
   for (size_t i = 0; i < size; i++) EXPECT(got.ok.data[i] == expected[i]);
   lazysort_drop_IntList(&got.ok);
+}
+
+// Prints what a request cost, and holds that to a limit.
+static inline void report(const char *name, int64_t comparisons, int64_t limit) {
+  printf("%-52s %8lld comparisons\n", name, (long long)comparisons);
+  EXPECT(comparisons <= limit);
 }
 
 // A browser would sort on a worker thread, whose stack may be small.

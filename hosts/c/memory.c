@@ -1,7 +1,7 @@
 // Tests what README.md says about running out of memory inside lazysort_TRY.
-#include "harness.h"
+#include "folder.h"
 
-enum { COUNT = 10000, PAGE = 10 };
+enum { ITEMS = 10000, ROWS = 10 };
 
 // Counts a heap's blocks, and refuses them once it has given `allowed`.
 typedef struct {
@@ -45,9 +45,9 @@ static lazysort_TryStatus browse(lazysort_Heap *heap, lazysort_SorterOrProblem *
   EXPECT(made->kind == lazysort_SorterOrProblem_ok);
 
   stage = FIRST_PAGE;
-  TRY_OR_RETURN(heap, got = lazysort_Sorter_page(sorter, 0, PAGE, compare_keys, items));
-  EXPECT(got.kind == lazysort_IntListOrProblem_ok && got.ok.size == PAGE);
-  EXPECT(memcmp(got.ok.data, expected, PAGE * sizeof *expected) == 0);
+  TRY_OR_RETURN(heap, got = lazysort_Sorter_page(sorter, 0, ROWS, compare_keys, items));
+  EXPECT(got.kind == lazysort_IntListOrProblem_ok && got.ok.size == ROWS);
+  EXPECT(memcmp(got.ok.data, expected, ROWS * sizeof *expected) == 0);
   TRY_OR_RETURN(heap, lazysort_drop_IntList(&got.ok));
 
   stage = SELECT;
@@ -100,14 +100,14 @@ static void fail_each_allocation(Items *items, const int64_t *expected) {
 }
 
 static void test_running_out_loses_only_that_heap(void) {
-  Items items = random_items(COUNT, COUNT);
+  Items items = random_items(ITEMS, ITEMS);
   int64_t *expected = plain_order(&items);
 
   // This sorter has another heap, and is partway through its work.
   lazysort_Heap heap = {0};
   lazysort_SorterOrProblem made;
   lazysort_IntListOrProblem got;
-  EXPECT(lazysort_TRY(&heap, made = lazysort_Sorter_new(COUNT)) == lazysort_RETURNED);
+  EXPECT(lazysort_TRY(&heap, made = lazysort_Sorter_new(ITEMS)) == lazysort_RETURNED);
   EXPECT(lazysort_TRY(&heap, lazysort_Sorter_select(&made.ok, 0, compare_keys, &items)) ==
          lazysort_RETURNED);
 
@@ -115,8 +115,8 @@ static void test_running_out_loses_only_that_heap(void) {
 
   EXPECT(lazysort_TRY(&heap, got = lazysort_Sorter_sort(&made.ok, compare_keys, &items)) ==
          lazysort_RETURNED);
-  EXPECT(got.kind == lazysort_IntListOrProblem_ok && got.ok.size == COUNT);
-  EXPECT(memcmp(got.ok.data, expected, COUNT * sizeof *expected) == 0);
+  EXPECT(got.kind == lazysort_IntListOrProblem_ok && got.ok.size == ITEMS);
+  EXPECT(memcmp(got.ok.data, expected, ITEMS * sizeof *expected) == 0);
   lazysort_free_heap(&heap);
   free(expected);
   free(items.keys);
@@ -140,7 +140,7 @@ static void test_48_bytes_an_item_are_enough(int64_t count) {
 }
 
 static void select_drawn_rank(lazysort_Heap *heap, lazysort_Sorter *sorter, Items *items) {
-  EXPECT(lazysort_TRY(heap, lazysort_Sorter_select(sorter, rand() % COUNT, compare_keys, items)) ==
+  EXPECT(lazysort_TRY(heap, lazysort_Sorter_select(sorter, rand() % ITEMS, compare_keys, items)) ==
          lazysort_RETURNED);
 }
 
@@ -149,17 +149,17 @@ static void expect_sort_and_free(lazysort_Heap *heap, lazysort_Sorter *sorter, I
   lazysort_IntListOrProblem got;
   EXPECT(lazysort_TRY(heap, got = lazysort_Sorter_sort(sorter, compare_keys, items)) ==
          lazysort_RETURNED);
-  EXPECT(got.kind == lazysort_IntListOrProblem_ok && got.ok.size == COUNT);
-  EXPECT(memcmp(got.ok.data, expected, COUNT * sizeof *expected) == 0);
+  EXPECT(got.kind == lazysort_IntListOrProblem_ok && got.ok.size == ITEMS);
+  EXPECT(memcmp(got.ok.data, expected, ITEMS * sizeof *expected) == 0);
   lazysort_free_heap(heap);
 }
 
 // Refreshes the sorter into a heap of its own, with every tenth item changed. Each allocation fails
 // in turn, and loses only that heap.
 static void fail_each_allocation_of_a_refresh(const lazysort_Sorter *sorter) {
-  static int64_t old_indexes[COUNT];
-  for (int64_t i = 0; i < COUNT; i++) old_indexes[i] = i % 10 ? i : -1;
-  lazysort_IntSlice listing = {old_indexes, COUNT};
+  static int64_t old_indexes[ITEMS];
+  for (int64_t i = 0; i < ITEMS; i++) old_indexes[i] = i % 10 ? i : -1;
+  lazysort_IntSlice listing = {old_indexes, ITEMS};
 
   lazysort_TryStatus status = lazysort_OUT_OF_MEMORY;
   for (volatile int64_t allowed = 0; status == lazysort_OUT_OF_MEMORY; allowed++) {
@@ -174,23 +174,23 @@ static void fail_each_allocation_of_a_refresh(const lazysort_Sorter *sorter) {
 
 // The old sorter has selected that many ranks. A refresh that runs out of memory doesn't harm it.
 static void test_a_refreshed_sorter_has_its_own_heap(int selects, int change_every, int swaps) {
-  Items items = random_items(COUNT, COUNT);
+  Items items = random_items(ITEMS, ITEMS);
   int64_t *expected = plain_order(&items);
-  lazysort_Heap old_heap = {0}, heap = {.limit = 100 * COUNT + 65536};
+  lazysort_Heap old_heap = {0}, heap = {.limit = 100 * ITEMS + 65536};
   lazysort_SorterOrProblem old, made;
-  EXPECT(lazysort_TRY(&old_heap, old = lazysort_Sorter_new(COUNT)) == lazysort_RETURNED);
+  EXPECT(lazysort_TRY(&old_heap, old = lazysort_Sorter_new(ITEMS)) == lazysort_RETURNED);
   for (int i = 0; i < selects; i++) select_drawn_rank(&old_heap, &old.ok, &items);
 
   size_t old_size = old_heap.size;
   if (swaps == 0) fail_each_allocation_of_a_refresh(&old.ok);
 
-  static int64_t old_indexes[COUNT];
-  for (int64_t i = 0; i < COUNT; i++) old_indexes[i] = i % change_every ? i : -1;
-  Items moved = random_items(COUNT, 1);
-  memcpy(moved.keys, items.keys, COUNT * sizeof *items.keys);
-  swap_drawn_items(&moved, old_indexes, swaps);
+  static int64_t old_indexes[ITEMS];
+  for (int64_t i = 0; i < ITEMS; i++) old_indexes[i] = i % change_every ? i : -1;
+  Items moved = random_items(ITEMS, 1);
+  memcpy(moved.keys, items.keys, ITEMS * sizeof *items.keys);
+  swap_drawn_items(&(Folder){.items = moved, .old_indexes = old_indexes}, swaps);
   int64_t *expected_if_moved = plain_order(&moved);
-  lazysort_IntSlice listing = {old_indexes, COUNT};
+  lazysort_IntSlice listing = {old_indexes, ITEMS};
   EXPECT(lazysort_TRY(&heap, made = lazysort_Sorter_refresh(&old.ok, listing)) ==
          lazysort_RETURNED);
   EXPECT(old_heap.size == old_size);
@@ -204,8 +204,8 @@ static void test_a_refreshed_sorter_has_its_own_heap(int selects, int change_eve
 }
 
 int main(void) {
-  for (int selects = 0; selects < 10 * COUNT; selects = 3 * selects + 1) {
-    for (int swaps = 0; swaps <= 10 * COUNT; swaps = 30 * swaps + 3) {
+  for (int selects = 0; selects < 10 * ITEMS; selects = 3 * selects + 1) {
+    for (int swaps = 0; swaps <= 10 * ITEMS; swaps = 30 * swaps + 3) {
       test_a_refreshed_sorter_has_its_own_heap(selects, 1000, swaps);
       test_a_refreshed_sorter_has_its_own_heap(selects, 2, swaps);
     }

@@ -36,21 +36,17 @@ static void grow_last(Folder *folder) { grow_item(folder, folder->items.count - 
 // Checks what a finished request cost, and its result. Also drops the folder.
 static void expect_cost(const char *name, Folder *folder, int64_t start, int64_t size, int64_t cost,
                         int64_t limit) {
-  folder->items.answers = cost;
-  report(name, folder, limit);
+  report(name, cost, limit);
   expect_page(folder, start, size < folder->items.count ? size : folder->items.count);
   drop_folder(folder);
 }
 
 // Returns whether the request ended before it was canceled, after `patience` answers.
 static bool attempt(Folder *folder, int64_t start, int64_t size, int64_t patience) {
-  folder->items.calls = folder->items.answers = 0;
-  folder->items.cancel_every = patience + 1;
-  lazysort_IntListOrProblem got =
-      lazysort_Sorter_page(&folder->sorter, start, size, compare_keys, &folder->items);
+  set_patience(folder, patience);
+  bool has_ended = drop_page(folder, try_page(folder, start, size));
   folder->items.cancel_every = 0;
-  if (got.kind == lazysort_IntListOrProblem_ok) lazysort_drop_IntList(&got.ok);
-  return got.kind == lazysort_IntListOrProblem_ok;
+  return has_ended;
 }
 
 // Repeats a request, and has the folder change and be refreshed after every `patience` answers.
@@ -83,9 +79,8 @@ static void test_one_removal(void) {
 // The page stops partway through a split, whose pivot is the second item of the pair.
 static void test_removing_an_item_of_the_interrupted_pair(int64_t gone, int64_t cost) {
   Folder folder = folder_of(mixed);
-  folder.items.cancel_every = 50001;
-  lazysort_IntListOrProblem got =
-      lazysort_Sorter_page(&folder.sorter, 0, PAGE, compare_keys, &folder.items);
+  set_patience(&folder, 50000);
+  lazysort_IntListOrProblem got = try_page(&folder, 0, PAGE);
   EXPECT(got.kind == lazysort_IntListOrProblem_failed);
   EXPECT(got.failed.interrupted.first == 47769 && got.failed.interrupted.second == 26544);
 
@@ -121,10 +116,7 @@ static void expect_end_past_errors(const char *name, Folder folder, int64_t star
     lazysort_IntListOrProblem got =
         lazysort_Sorter_page(&folder.sorter, start, size, compare_readable, &folder.items);
     cost += folder.items.answers;
-    if (got.kind == lazysort_IntListOrProblem_ok) {
-      lazysort_drop_IntList(&got.ok);
-      break;
-    }
+    if (drop_page(&folder, got)) break;
     lazysort_Interruption stop = got.failed.interrupted;
     mend(&folder, folder.items.keys[stop.first] == UNREADABLE ? stop.first : stop.second);
     refresh(&folder);
