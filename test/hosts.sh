@@ -15,26 +15,15 @@ compile example dist
 shown=$(dist/example)
 test "$shown" = "$(printf '%s\n' art music books)"
 
-compile tests
-dist/tests
-
-compile memory
-dist/memory
-
-compile history
-dist/history
-
-compile large
-dist/large
-
-compile refresh
-dist/refresh
-
-compile restarts
-dist/restarts
-
-compile blocks
-dist/blocks
+# They run side by side, and each is waited for even if another has failed.
+running=
+for program in tests memory history large refresh restarts blocks; do
+  compile $program && dist/$program &
+  running="$running $!"
+done
+failures=0
+for process in $running; do wait "$process" || failures=$((failures + 1)); done
+test $failures = 0
 
 compile browse
 work=$(mktemp -d)

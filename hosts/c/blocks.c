@@ -1,7 +1,6 @@
 // Tests that the heap that README.md advises is enough for a folder that's in many blocks.
 #include "folder.h"
-
-enum { ADVISED_BYTES_PER_ITEM = 500, SPARE_BYTES = 65536 };
+#include "heaps.h"
 
 static void ask_for_pages(Folder *folder, int64_t size, int64_t step) {
   for (int64_t start = 0; start < folder->items.count; start += step) {
@@ -23,19 +22,18 @@ static void change_every(Folder *folder, int64_t step) {
   for (int64_t i = 0; i < folder->items.count; i += step) folder->old_indexes[i] = -1;
 }
 
-// Refreshes the folder into a fresh heap, and then drops it.
-static void expect_refresh_within(Folder *folder, size_t bytes_per_item) {
-  lazysort_Heap heap = {.limit = bytes_per_item * folder->items.count + SPARE_BYTES};
+// Refreshes the folder into a fresh heap with the ordinary limit, and then drops it.
+static void expect_ordinary_refresh(Folder *folder) {
+  lazysort_Heap heap = heap_for(folder->items.count, ORDINARY_BYTES, SPARE_BYTES);
   refresh_into(folder, &heap);
   drop_folder(folder);
 }
 
-// These refreshes need only a fifth of the advice.
 static void test_a_folder_that_has_shrunk(int64_t page_size, int64_t step) {
   Folder folder = folder_of(mixed);
   ask_for_pages(&folder, page_size, 100);
   keep_every(&folder, step);
-  expect_refresh_within(&folder, 100);
+  expect_ordinary_refresh(&folder);
 }
 
 static void test_ranks_after_many_changes(void) {
@@ -44,14 +42,14 @@ static void test_ranks_after_many_changes(void) {
   change_every(&folder, 3);
   refresh(&folder);
   ask_for_pages(&folder, 1, 10);
-  expect_refresh_within(&folder, 100);
+  expect_ordinary_refresh(&folder);
 }
 
 // Each sorter of a drawn history has a fresh heap with the advised limit, so two take turns.
 static lazysort_Heap *fresh_heap(const Folder *folder, int64_t count) {
   static lazysort_Heap heaps[2];
   lazysort_Heap *heap = &heaps[folder->heap == &heaps[0]];
-  *heap = (lazysort_Heap){.limit = ADVISED_BYTES_PER_ITEM * count + SPARE_BYTES};
+  *heap = heap_for(count, ADVISED_BYTES, SPARE_BYTES);
   return heap;
 }
 

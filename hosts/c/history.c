@@ -1,9 +1,10 @@
 // Tests that what a sorter has been asked before doesn't make it slow or large. The library's own
 // work makes no comparisons, so this goes by processor time, with a wide margin.
 #include "folder.h"
+#include "heaps.h"
 #include <time.h>
 
-enum { ITEMS = 50000, BYTES_PER_SCROLLED_ITEM = 48, BYTES_PER_ITEM = 100 };
+enum { ITEMS = 50000 };
 
 // The processor time for each call of the callback, when a new sorter is paused at every other one.
 static double usual_ticks;
@@ -34,7 +35,7 @@ static void show_page(Folder *folder, int64_t start, int64_t size) {
 
 // Makes the requests of a new sorter, pausing at every other call. Returns the ticks for each call.
 static double run(void (*make_requests)(Folder *), size_t bytes_per_item) {
-  lazysort_Heap heap = {.limit = bytes_per_item * ITEMS};
+  lazysort_Heap heap = heap_for(ITEMS, bytes_per_item, 0);
   Folder folder = folder_with_room(ITEMS, 0);
   folder.compare = compare_and_time;
   folder.items.cancel_every = 2;
@@ -128,14 +129,14 @@ static void draw_history_with_moves(Folder *folder) {
 }
 
 int main(void) {
-  usual_ticks = run(sort, BYTES_PER_SCROLLED_ITEM);
-  run(scroll_halfway_and_sort, BYTES_PER_SCROLLED_ITEM);
-  run(scroll_by_ten, BYTES_PER_SCROLLED_ITEM);
+  usual_ticks = run(sort, SORTING_BYTES);
+  run(scroll_halfway_and_sort, SORTING_BYTES);
+  run(scroll_by_ten, SORTING_BYTES);
   for (int seed = 1; seed <= 30; seed++) {
     srand(seed);
-    run(draw_history, BYTES_PER_ITEM);
-    run(draw_history_with_changes, 2 * BYTES_PER_ITEM);  // The heap holds both sorters.
-    if (seed <= 12) run(draw_history_with_moves, 2 * BYTES_PER_ITEM);
+    run(draw_history, ORDINARY_BYTES);
+    run(draw_history_with_changes, 2 * ORDINARY_BYTES);  // The heap holds both sorters.
+    if (seed <= 12) run(draw_history_with_moves, 2 * ORDINARY_BYTES);
   }
   puts("The history tests passed.");
 }

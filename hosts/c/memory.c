@@ -1,5 +1,6 @@
 // Tests what README.md says about running out of memory inside lazysort_TRY.
 #include "folder.h"
+#include "heaps.h"
 
 enum { ITEMS = 10000, ROWS = 10 };
 
@@ -127,10 +128,10 @@ static void test_the_largest_count_runs_out_of_memory(void) {
   EXPECT(lazysort_TRY(&heap, lazysort_Sorter_new(1LL << 48)) == lazysort_OUT_OF_MEMORY);
 }
 
-static void test_48_bytes_an_item_are_enough(int64_t count) {
+static void test_the_peak_of_a_sort(int64_t count) {
   Items items = random_items(count, count);
   int64_t *expected = plain_order(&items);
-  lazysort_Heap heap = {.limit = 48 * count};
+  lazysort_Heap heap = heap_for(count, SORTING_BYTES, 0);
   lazysort_SorterOrProblem made;
   EXPECT(browse(&heap, &made, &items, expected) == lazysort_RETURNED);
   EXPECT(heap.size == 0);  // The drops freed it all.
@@ -176,7 +177,7 @@ static void fail_each_allocation_of_a_refresh(const lazysort_Sorter *sorter) {
 static void test_a_refreshed_sorter_has_its_own_heap(int selects, int change_every, int swaps) {
   Items items = random_items(ITEMS, ITEMS);
   int64_t *expected = plain_order(&items);
-  lazysort_Heap old_heap = {0}, heap = {.limit = 100 * ITEMS + 65536};
+  lazysort_Heap old_heap = {0}, heap = heap_for(ITEMS, ORDINARY_BYTES, SPARE_BYTES);
   lazysort_SorterOrProblem old, made;
   EXPECT(lazysort_TRY(&old_heap, old = lazysort_Sorter_new(ITEMS)) == lazysort_RETURNED);
   for (int i = 0; i < selects; i++) select_drawn_rank(&old_heap, &old.ok, &items);
@@ -212,7 +213,7 @@ int main(void) {
   }
   test_running_out_loses_only_that_heap();
   test_the_largest_count_runs_out_of_memory();
-  test_48_bytes_an_item_are_enough(10000);
-  test_48_bytes_an_item_are_enough(1000000);
+  test_the_peak_of_a_sort(10000);
+  test_the_peak_of_a_sort(1000000);
   puts("The memory tests passed.");
 }
