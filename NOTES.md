@@ -16,16 +16,12 @@ None.
 
 ## Other rules
 Requests:
-- A page that runs past the last item is shorter, and one that starts past it is empty.
-- These are `out_of_range`, and change nothing: a negative start or size, a rank for `select` that doesn't exist, a reach under 1, and a count that's negative or over 2^48, the most that a List holds.
 - A reply with an error is an error, whatever its sign. The library doesn't tell a failure from a cancel: the caller's code does.
-- An interrupted call returns no indexes. `peek` gives those that are already settled.
 - A comparison that fails is never skipped, since any place for that item would be a guess. A callback that wants unreadable files last can answer so itself.
 - Answers aren't cached, so a pair may be asked about more than once, and either way round.
 - Pages follow only the first run in a folder, where a sort uses them all, so that the first page stays cheap.
 - Items that come in the opposite order with ties among them aren't one run, so they take a few passes.
 - A page uses the runs of an unfinished sort, though the step that was in progress may repeat a few comparisons. A split that has begun is finished by the next request that overlaps it.
-- The demo exits with 1 if its check finds a contradiction, and with 2 if it can't read the folder or write the listing.
 
 Checks:
 - A check reports one contradiction, and never repairs the order. It asks about the pairs within reach before the first item's other pairs.
@@ -42,3 +38,6 @@ The pass over moved items:
 - If the old sorter knew only part of the order, the pass covers the longest run of each block, and all the other items count as new. It's only chosen if it saves placing many more items than it forgets.
 - A refresh during the pass keeps its place, unless every item that it had passed is gone.
 - An item that contradicts the known order during the pass is placed like a new one.
+
+The demo:
+- It exits with 1 if its check finds a contradiction, and with 2 if it has bad arguments, or can't read the folder or write the listing.

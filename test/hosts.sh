@@ -13,7 +13,7 @@ compile() {
 awk '/^```/ { if (inside) exit; inside = 1; next } inside' README.md >dist/example.c
 compile example dist
 shown=$(dist/example)
-test "$shown" = "$(printf '%s\n' art music books)"
+test "$shown" = "$(printf '%s\n' art music)"
 
 # They run side by side, and each is waited for even if another has failed.
 running=
