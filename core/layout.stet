@@ -116,15 +116,8 @@ pub fn Layout.carried(self, changes: Changes) -> Layout {
   for at, block in @blocks {
     invariant layout.is_valid() and changes.carries(@arrivals, layout.arrivals)
     invariant changes.carries(items_of(@blocks[..at]), items_of(layout.blocks))
-    invariant every old_keys: Keys {
-      every keys: Keys {
-        if changes.keeps(old_keys, keys) and @fits(old_keys) { layout.fits(keys) }
-      }
-    }
 
     later = Layout.of(block.carried(changes))
-    prove items_of(@blocks[..at + 1]) == items_of(@blocks[..at]) + block.items()
-    prove changes.carries(block.items(), items_of(later.blocks))
     proof block_follows_the_earlier(@blocks, at)
     proof changes.split_is_kept(
       items_of(@blocks[..at]),

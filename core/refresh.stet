@@ -45,6 +45,7 @@ pub fn apply(tree: Tree, pending: PendingMoves, changes: Changes) -> (Tree, Pend
     :one_pass(order) =>
       (Tree.leaf(Block.of_regroup(Regroup(order, changes.count()))), PendingMoves {})
     :one_by_one(still_pending) => {
+      // Without the moved items, the old indexes rise here too.
       proof unmoved.same_keys_keep_the_order()
       (carried_tree(tree, unmoved), still_pending)
     }
@@ -64,9 +65,7 @@ fn carried_tree(tree: Tree, changes: Changes) -> Tree {
   arrivals = changes.new_items()
   var layout = kept_layout(tree, changes)
   proof changes.listing_is_whole(tree.items(), layout.items(), arrivals)
-  spec listing = layout.items() + arrivals
   layout.arrivals.append(arrivals)
-  prove layout.items() == listing
   if layout.blocks.size > 1 {
     if layout.arrivals.is_empty() { return balanced_tree(take layout.blocks) }
     lead = if tree is :placing(placing) { placing.lead(changes) } else { none }

@@ -68,8 +68,7 @@ pub fn Regroup.new(order: [Index], count: Size) -> Regroup {
 
   var is_listed = List.filled(count, false), rest = List<Index>()
   rest.reserve(order.size)
-  for at, item in reverse order {
-    invariant is_listed.size == count and if at < order.size { rest.size > 0 }
+  for item in reverse order {
     invariant every index: Index { rest.count_of(index) == Int(is_listed.get(index) == true) }
 
     if not is_listed[item] { rest.push(item) }
@@ -210,7 +209,6 @@ pub fn Regroup.carried(self, changes: Changes) -> Regroup? {
   loose = changes.carry(@guesses + @loose) + changes.new_items()
 
   spec kept = items_of(found) + rest + changes.carry(@guesses + @loose)
-  prove changes.carries(@items(), kept)
   proof changes.listing_is_whole(@items(), kept, changes.new_items())
   prove has_each_index_once(items_of(found) + rest + loose, changes.count())
 

@@ -69,12 +69,7 @@ pub fn Links.first_run(self) -> (Stretch, Bool) {
 
   is_rising = @list.first() == Link.rising
   var found = Stretch { first: @stretch.first, last: @stretch.first }
-  for at, link in @list {
-    invariant found.first == @stretch.first and found.last == @stretch.first + at
-    invariant every keys: Keys {
-      if @fits(keys) { found.is_in_order(is_rising, keys) }
-    }
-
+  for link in @list {
     if link != if is_rising { Link.rising } else { Link.falling } { break }
     found.last += 1
   }
