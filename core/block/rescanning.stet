@@ -17,6 +17,7 @@ type Outlook = scattered | out_of_order | may_be_in_order(Links)
 pub fn Block.follow_listing(edit self) {
   claim @splits_left() == (old self).splits_left()
   claim is_permutation(@items(), (old self).items())
+  claim if (old @stage).has_waiting_work() { @stage.has_waiting_work() }
   claim every keys: Keys {
     if (old self).fits(keys) { @fits(keys) }
   }
@@ -33,6 +34,10 @@ pub fn Block.follow_listing(edit self) {
     @stage = :rescanning(Box.of(rescan), Box.of(paused))
     if is_done { @links = Box.of(@stage.end_rescan(@size)) }
   }
+}
+
+spec fn Stage.has_waiting_work(self) -> Bool {
+  self is :working(:waiting(_)) or (self is :rescanning(_, paused) and paused is :waiting(_))
 }
 
 // Goes by all that's known of its items, which are `pile`.
